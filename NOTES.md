@@ -1,0 +1,44 @@
+# Notes
+
+## Open questions
+The brief leaves these open. Each says what the app does today.
+
+- **Where does a booster start next week?** Where the rides left it, unless the organizer gives it a start for that week. Sending it back to a usual place by itself would call Monday's ride ready while the booster is still at school.
+- **Does a ride that's short still move its boosters?** Yes. It's expected to be mended and driven, so the boosters that it does find go where its driver said. One that it doesn't find stays where it is.
+- **May a change leave someone else's ride short?** Yes. The driver is warned first, and the other ride is flagged. Refusing would stop people from saying what's really going to happen.
+- **May the organizer edit someone's ride?** No. The one exception is that removing a parent from the carpool cancels the rides that they haven't begun, since nobody else could.
+
+## Rules that always hold
+
+### Who may see and do what
+- A visitor, or someone who has joined but hasn't been let in, sees nothing of the carpool and can change nothing in it.
+- A parent sees the whole plan: the homes, children, cars, boosters and everyone's rides. Only an organizer sees email addresses.
+- Only an organizer lets someone in or removes them.
+- Only an organizer lists the school, the homes, the children and the boosters, and says where a booster starts a week.
+- Only a car's drivers, or an organizer, can change it.
+- Drivers edit only their own rides, and nobody plans a ride in someone else's name or in a car that they don't drive.
+
+### Boosters
+- A ride is ready only if each child who needs a booster has a separate one, which is already in that car or waiting at the pickup.
+- A booster is in one place at a time. It only moves when a ride that finds it takes it, or when the organizer says where it starts a week.
+- A booster that's out on one ride is no use to another until the first has ended.
+- A change flags every ride that it leaves short, in that week or a later one. The flag goes when the ride is ready again.
+- A driver is never told to leave a booster while a child still needs it.
+
+### Rides
+- No child, driver or car is on two rides at once, and a child has at most one ride to school and one ride home each day.
+- Nobody plans a ride for a day that has passed, and the rides and starts of a week that's over never change.
+- A ride only names children, boosters, homes and cars that have been listed.
+
+## Other rules
+- One server is one carpool. Days and times are the school's, and a week runs from Monday to Sunday.
+- A booster that's in the car counts even if the driver didn't choose it, and stays there. One that's waiting at a stop only counts if the driver chose it.
+- A booster that's collected at one stop can seat a child there or at a later stop, but not at an earlier one. A driver may add one stop before the first pickup, just to collect boosters.
+- If two rides want the same booster, the one that leaves first gets it. If they leave together, the one that was planned first does.
+- A booster can be left anywhere. If the route doesn't pass there once its child is out, the driver's list ends with an extra stop.
+- A ride from earlier this week can still be corrected, as when a booster was left somewhere else.
+- Rides can be planned up to 26 weeks ahead.
+- A ride keeps the home that was chosen for each child, even if the child later moves.
+- Whatever is removed from the lists keeps its name in old rides. A child, home or car can't be removed while the plan still depends on it. A booster can, and the rides that needed it are flagged.
+- Two children, homes, cars or boosters on the lists can't have the same name.
+- When someone else's change leaves a ride short, its driver gets an email, unless the ride is over. The email names no child or address.
