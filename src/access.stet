@@ -5,16 +5,29 @@ part of state
 // A caller who has been let in. Only this module can make one, so a query can't skip the check.
 pub check Viewer { pub readonly id: Text, pub readonly is_organizer: Bool }
 
-pub fn State.viewer(self, user: User) -> Viewer {
-  claim succeeds == (@people.row(user.id)?.standing == :member)
-  claim if succeeds { result.id == user.id }
+fn State.is_member(self, id: Str) -> Bool {
+  // The rules and the code both call this, so only this claim would notice a mistake in it.
+  claim result == (@people.row(id) is some(person) and person.standing is :member)
 
-  if @people.get(user.id)?.standing != :member {
+  @people.get(id)?.standing == :member
+}
+
+fn State.admit(self, id: Str, role: Int) -> Viewer {
+  claim succeeds == @is_member(id)
+  claim if succeeds { result.id == id }
+
+  if not @is_member(id) {
     fail calls.forbidden("The organizer hasn't let you in yet.").with_code("waiting")
   }
 
-  Viewer { id: user.id, is_organizer: user.role >= Role.organizer.rank() }
+  Viewer { id, is_organizer: role >= Role.organizer.rank() }
 }
+
+pub fn State.viewer(self, user: User) -> Viewer { @admit(user.id, user.role) }
+pub fn State.organizer(self, staff: Staff) -> Viewer { @admit(staff.id, staff.role) }
+
+// A mutation goes by its transaction, since that's who the rules are about.
+pub fn State.editor(self, tx: saved_state.Tx) -> Viewer { @admit(tx.user_id, tx.role) }
 
 // ## People
 
@@ -29,10 +42,41 @@ pub fn State.person(self, _organizer: Staff, id: Str) -> Person {
 
 // ## The lists
 
-pub fn State.roster(self, _viewer: Viewer) -> Roster { Roster { homes: entries(@homes) } }
+pub fn State.roster(self, _viewer: Viewer) -> Roster {
+  Roster {
+    school: @settings.school,
+    parents: @parents(),
+    homes: entries(@homes),
+    children: entries(@children),
+    cars: entries(@cars),
+    seats: entries(@seats),
+  }
+}
+
+// Leaves out those who are waiting.
+fn State.parents(self) -> List<Entry<Parent>> {
+  admitted = @people.all().to_list().filter(((_, person)) => person.standing != :waiting)
+  admitted.map(((id, person)) => Entry {
+    id,
+    details: Parent { name: person.name },
+    is_removed: person.standing == :left,
+  })
+}
 
 fn entries<T: Copy + Owned>(rows: store.Table<Text, Listing<T>>) -> List<Entry<T>> {
   rows.all()
     .to_list()
     .map(((id, row)) => Entry { id, details: row.details, is_removed: row.is_removed })
+}
+
+pub fn Viewer.may_change(self, car: Car) -> Bool { @is_organizer or car.drivers.has(@id) }
+
+pub fn State.own_car(self, viewer: Viewer, id: Str) -> Car {
+  car = @cars.get(id) else fail calls.not_found("There's no such car.")
+  if not viewer.may_change(car.details) {
+    fail calls.forbidden("Only its drivers or the organizer can change a car.")
+  }
+
+  if car.is_removed { fail calls.not_found("That car is no longer on the list.") }
+  car.details
 }

@@ -1,7 +1,8 @@
+import calls { Edit }
 import server/access_test { Customer }
 import server/scenarios { anonymous }
 import server/two_worlds
-import ../share/roster { Home }
+import ../share/roster { Car, Home }
 import ./account { joined, signed_in }
 import ./main { play }
 import ./people { invited }
@@ -15,6 +16,8 @@ test "each route keeps users apart" with scenarios {
     :shared("/_calls/account/join"),
     :shared("/_calls/reset/*"),
     :shared("/_calls/lists/all"),
+    :shared_input("POST /_calls/lists/add_car", "drivers"),
+    :shared_input("POST /_calls/lists/update_car", "drivers"),
   ])
 }
 
@@ -33,9 +36,10 @@ test "only an organizer can tell what a parent's email address is" with scenario
   })
 }
 
+// The outsiders try every password in the scene, so they do get in as the organizer by `sign_in`.
 test "someone who hasn't been let in learns nothing about the carpool" with scenarios {
   set_time_limit(5m)
-  two_worlds.run(play, worlds => {
+  two_worlds.run(play, except: ["POST /_calls/account/sign_in"], worlds => {
     (admin, mal) = (signed_in("admin"), joined("mal"))
     _ = worlds.secretly(owner: admin, outsiders: [mal, anonymous()], () => {
       admin.post_call(Server.lists.add_home(Home { name: "Chen home", address: "4 Elm Row" }))
@@ -48,16 +52,23 @@ const not_while_waiting = """
   /_calls/* except /_calls/account/* /_calls/reset/* /_calls/session /_calls/sign_out
   """
 
+const lists_for_organizers = """
+  /_calls/lists/* except /_calls/lists/all /_calls/lists/add_car /_calls/lists/update_car
+  """
+
 // This is called for each of two users, on one server.
 fn set_up_users(name: Str) -> Customer {
-  ((parent, _), admin) = (invited(name), signed_in("admin"))
+  ((parent, id), admin) = (invited(name), signed_in("admin"))
+  car = Car { name: "{name}'s car", drivers: [id] }
+  car_id = parent.send(Server.lists.add_car(car))
+  _ = parent.send(Server.lists.update_car(car_id, Edit.of(car, car)))
   (waiting, signed_out) = (joined("new-{name}"), joined("old-{name}"))
   expect signed_out.post("/_calls/sign_out", "").status() == 204
   (leaver, leaver_id) = invited("left-{name}", :organizer)
   Customer {
     people: [parent],
     staff: [copy admin],
-    staff_only: ["/_calls/people/*", "/_calls/lists/* except /_calls/lists/all"],
+    staff_only: ["/_calls/people/*", lists_for_organizers],
     refused: [(signed_out, "/_calls/account/me"), (waiting, not_while_waiting)],
     leavers: [(leaver, admin.new_call(Server.people.remove(leaver_id)))],
   }

@@ -8,7 +8,7 @@ import server/backend { Staff, User }
 import server/members
 import server/saved_state
 import server/store
-import ../share/roster { Entry, Home, HomeId, Name, Roster }
+import ../share/roster { Car, Child, Entry, Home, Name, Parent, Roster, School, Seat }
 import ./roles { Role }
 
 // Anyone can make an account, and then waits for an organizer to let them in.
@@ -19,9 +19,16 @@ pub data Person { name: Name, standing: Standing }
 // A row that's removed is only marked, since old rides still need its name.
 pub data Listing<T> { details: T, is_removed: Bool = false }
 
+data Settings { school: School = School {} }
+
+// Each table is by id, and a person's is their account's.
 pub type State {
-  people: store.Table<Text, Person> = store.Table(),  // by account id
-  homes: store.Table<HomeId, Listing<Home>> = store.Table(),
+  settings: Settings = Settings {},
+  people: store.Table<Text, Person> = store.Table(),
+  homes: store.Table<Text, Listing<Home>> = store.Table(),
+  children: store.Table<Text, Listing<Child>> = store.Table(),
+  cars: store.Table<Text, Listing<Car>> = store.Table(),
+  seats: store.Table<Text, Listing<Seat>> = store.Table(),
 }
 
 pub State is store.Tables
@@ -44,7 +51,7 @@ pub State is saved_state.Stored {
 
   fn rules(before: State, after: State, edit tx: saved_state.Tx) {
     // A new table won't compile until it's listed here. Give it a rule in rules.stet.
-    State { people: _, homes: _ } = after
+    State { settings: _, people: _, homes: _, children: _, cars: _, seats: _ } = after
 
     kept_standings = tx.keeps_rule(
       "only an organizer lets someone in or removes them",
@@ -55,6 +62,12 @@ pub State is saved_state.Stored {
     kept_lists =
       tx.keeps_rule("only an organizer changes the lists", only_organizer_lists(before, after, tx))
     proved require kept_lists
+
+    kept_cars = tx.keeps_rule(
+      "only its drivers or an organizer change a car",
+      only_drivers_change_cars(before, after, tx),
+    )
+    proved require kept_cars
   }
 }
 
@@ -65,3 +78,8 @@ pub fn State.add_person(edit self, id: Str, take person: Person) { @people.inser
 pub fn State.put_person(edit self, id: Str, take person: Person) { @people.put(id, person) }
 pub fn State.remove_person(edit self, id: Str) { @people.remove(id) }
 pub fn State.put_home(edit self, id: Str, take home: Listing<Home>) { @homes.put(id, home) }
+pub fn State.put_child(edit self, id: Str, take child: Listing<Child>) { @children.put(id, child) }
+pub fn State.add_car(edit self, id: Str, take car: Listing<Car>) { @cars.insert(id, car) }
+pub fn State.put_car(edit self, id: Str, take car: Listing<Car>) { @cars.put(id, car) }
+pub fn State.put_seat(edit self, id: Str, take seat: Listing<Seat>) { @seats.put(id, seat) }
+pub fn State.set_school(edit self, take school: School) { @settings.school = school }

@@ -1,16 +1,21 @@
 // These tests break each rule on purpose. The mutations never do, so nothing else would notice if
 // one were weakened or removed.
 
-// Olga is the organizer, Ann and Bo are parents, and Mal is waiting to be let in.
+// Olga is the organizer, Ann and Bo are parents, and Mal is waiting to be let in. Ann has a van.
 fn sample_state() -> State {
   var sample = State {}
   for id in ["olga", "ann", "bo"] { set_standing(edit sample, id, :member) }
   set_standing(edit sample, "mal", :waiting)
+  sample.put_car("van", car_of("ann"))
   sample
 }
 
 fn set_standing(edit db: State, id: Str, standing: Standing) {
   db.put_person(id, Person { name: "Someone", standing })
+}
+
+fn car_of(driver: Str) -> Listing<Car> {
+  Listing { details: Car { name: "Van", drivers: [driver] } }
 }
 
 fn is_allowed(user_id: Str, make_edit: fn(edit State)) -> Bool {
@@ -33,6 +38,18 @@ test "only an organizer lets someone in or removes them" {
 
 test "only an organizer changes the lists" {
   user = each("olga", "ann", "mal")
-  home = Listing { details: Home { name: "New home" } }
-  expect is_allowed(user, db => db.put_home("new", home)) == (user == "olga")
+  (home, child) = (Home { name: "Chen home" }, Child { name: "Ada", home: "chen" })
+  (seat, school) = (Seat { name: "Red", color: :red }, School { name: "Hillside" })
+  expect is_allowed(user, db => db.put_home("new", Listing { details: home })) == (user == "olga")
+  expect is_allowed(user, db => db.put_child("new", Listing { details: child })) == (user == "olga")
+  expect is_allowed(user, db => db.put_seat("new", Listing { details: seat })) == (user == "olga")
+  expect is_allowed(user, db => db.set_school(school)) == (user == "olga")
+}
+
+test "only its drivers or an organizer change a car" {
+  expect is_allowed(each("ann", "olga"), db => db.put_car("van", car_of("bo")))
+  expect not is_allowed("bo", db => db.put_car("van", car_of("bo")))
+  expect is_allowed("bo", db => db.put_car("new", car_of("bo")))
+  expect not is_allowed("bo", db => db.put_car("new", car_of("ann")))
+  expect not is_allowed("mal", db => db.put_car("new", car_of("mal")))
 }

@@ -1,0 +1,57 @@
+import server/scenarios
+import ./account { joined }
+import ./carpool { set_up }
+import ./main { play }
+
+with scenarios
+
+test "parents see the lists, without those who are waiting" {
+  play(() => {
+    (pool, _) = (set_up(), joined("mal"))
+    lists = pool.tom.parent.send(Server.lists.all())
+    expect lists.children.map(it => it.details.name) == ["Ada", "Ben", "Cleo"]
+    expect lists.parents.map(it => it.details.name).sorted()
+      == ["Lena", "Organizer", "Priya", "Tom"]
+  })
+}
+
+test "a name that's taken is refused, however it's typed" {
+  play(() => {
+    pool = set_up()
+    twin = Child { name: " ADA", home: pool.tom.home }
+    expect pool.organizer.send(Server.lists.add_child(twin)) fails e
+      and e.message == "“Ada” is already listed. Add a word to tell them apart."
+
+    ada = Child { name: "Ada", home: pool.priya.home }
+    grown = Edit.of(ada, Child { ..ada, needs_booster: false })
+    expect not pool.organizer.send(Server.lists.update_child(pool.priya.child, grown)).needs_booster
+  })
+}
+
+test "a child needs a real home, and the school a real time zone" {
+  play(() => {
+    pool = set_up()
+    homeless = Child { name: "Dev", home: each("", "school", pool.tom.car) }
+    expect pool.organizer.send(Server.lists.add_child(homeless)) fails e and e.field == "home"
+    on_mars = Edit.of(School {}, School { time_zone: "Mars/Olympus" })
+    expect pool.organizer.send(Server.lists.update_school(on_mars)) fails e
+      and e.field == "time_zone"
+  })
+}
+
+test "a parent can share their own car, but can't take or invent another's" {
+  play(() => {
+    pool = set_up()
+    (tom, lena) = (pool.tom, pool.lena)
+    van = Car { name: "White van", drivers: [tom.id] }
+    sharing =
+      Server.lists.update_car(tom.car, Edit.of(van, Car { ..van, drivers: [tom.id, lena.id] }))
+    expect lena.parent.send(sharing) fails e and e.kind is :forbidden
+    expect tom.parent.send(sharing).drivers.size == 2
+
+    expect lena.parent.send(Server.lists.add_car(Car { name: "Bus", drivers: [tom.id] })) fails e
+      and e.message == "You can only add a car that you drive."
+    with_stranger = Car { name: "Bus", drivers: [lena.id, "nobody"] }
+    expect lena.parent.send(Server.lists.add_car(with_stranger)) fails e and e.field == "drivers"
+  })
+}
