@@ -1,5 +1,6 @@
+import test_tabs { css }
 import server/scenarios
-import ./account { joined }
+import ./account { joined, signed_in }
 import ./carpool { set_up }
 import ./main { play }
 
@@ -53,5 +54,51 @@ test "a parent can share their own car, but can't take or invent another's" {
       and e.message == "You can only add a car that you drive."
     with_stranger = Car { name: "Bus", drivers: [lena.id, "nobody"] }
     expect lena.parent.send(Server.lists.add_car(with_stranger)) fails e and e.field == "drivers"
+  })
+}
+
+// ## Through the page
+
+test "the organizer sets up the school, a home and its children" with test_tabs {
+  play(() => {
+    tab = signed_in("admin").open_tab("/roster")
+    tab.click("Edit school")
+    tab.type("Name", "Hillside")
+    tab.type("Time zone", "America/Chicago")
+    tab.click("Save")
+    expect tab.is_visible("Riding to Hillside, on America/Chicago time")
+
+    tab.click("Add a home")
+    tab.type("Name", "Chen home")
+    tab.click("Save")
+    for name in ["Mei", "Jun"] {
+      tab.click("Add a child to Chen home")
+      tab.type("Name", name)
+      tab.click("Save")
+    }
+
+    tab.click("Edit Jun")
+    tab.click("Needs a booster")
+    tab.click("Save")
+    expect tab.texts(css(".home li")) == ["Mei Needs a booster", "Jun"]
+
+    tab.click("Add a home")
+    tab.type("Name", "chen home")
+    tab.click("Save")
+    expect tab.is_visible("“Chen home” is already listed. Add a word to tell them apart.")
+  })
+}
+
+test "a parent adds a car and shares it, and is offered nothing else to edit" with test_tabs {
+  play(() => {
+    tab = set_up().tom.parent.open_tab("/roster")
+    expect tab.count(css("[aria-label^=Edit]")) == 1 and not tab.is_visible("Add a home")
+    tab.click("Add a car")
+    tab.type("Name", "Old Volvo")
+    tab.click("Save")
+    tab.click("Edit Old Volvo")
+    tab.click("Lena")
+    tab.click("Save")
+    expect tab.texts(css(".car small")) == ["Priya", "Tom", "Lena", "Tom and Lena"]
   })
 }

@@ -30,7 +30,7 @@ test "a newcomer sees the carpool once the organizer lets them in" with scenario
     office = signed_in("admin").open_tab("/people")
     expect office.texts(css(".waiting li small")) == ["bo@example.com"]
     office.click("Let bo in")
-    expect becomes_true(15s, () => newcomer.is_visible("Homes"))
+    expect becomes_true(15s, () => newcomer.is_visible("Add a car"))
   })
 }
 
