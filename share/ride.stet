@@ -1,0 +1,102 @@
+// One ride as its driver planned it, and the route that follows from that.
+import time { Date, TimeOfDay }
+import ./roster { CarId, ChildId, HomeId, ParentId, PlaceId, school_id, SeatId }
+
+// What the school's clock and calendar show. It's kept as the Moment at which UTC shows the same,
+// so the plan never needs a time zone.
+pub type SchoolTime = Moment
+
+pub type Direction = to_school | from_school
+
+// `home` is where the child is picked up on the way to school, or dropped off on the way back.
+pub data Rider { key child: ChildId, home: HomeId }
+
+// A booster that the driver will take. With no `leave_at`, it stays in the car.
+pub data SeatPlan { key seat: SeatId, leave_at: PlaceId? = none }
+
+pub data Plan {
+  date: Date,
+  direction: Direction,
+  leaves: TimeOfDay,
+  arrives: TimeOfDay,
+  car: CarId,
+  first_stop: PlaceId? = none,  // a stop before any pickup, to collect boosters
+  riders: List<Rider> = [],     // in the order that their homes are visited
+  seats: List<SeatPlan> = [],
+}
+
+pub data Ride { key id: Text, driver: ParentId, plan: Plan }
+
+pub fn Plan.start(self) -> SchoolTime { @date.at(@leaves) }
+pub fn Plan.end(self) -> SchoolTime { @date.at(@arrives) }
+
+pub fn Plan.carries(self, child: Str) -> Bool { @riders.any(rider => rider.child == child) }
+pub fn Plan.takes(self, seat: Str) -> Bool { @seats.any(chosen => chosen.seat == seat) }
+
+// It's none for a booster that stays in the car, as one that wasn't chosen does.
+pub fn Plan.destination(self, seat: Str) -> PlaceId? {
+  (try @seats.first_where(chosen => chosen.seat == seat)).leave_at
+}
+
+// ## The route
+// A ride makes all of its pickups, and then all of its drop-offs. A stop is known by its index.
+
+pub fn Plan.pickup_of(self, rider: Rider) -> PlaceId {
+  if @direction is :to_school { rider.home } else { school_id }
+}
+
+pub fn Plan.drop_off_of(self, rider: Rider) -> PlaceId {
+  if @direction is :to_school { school_id } else { rider.home }
+}
+
+fn Plan.pickups(self) -> List<PlaceId> {
+  var places = List<PlaceId>()
+  if @first_stop is some(place) { places.push(place) }
+  for rider in @riders { add_once(edit places, @pickup_of(rider)) }
+  places
+}
+
+fn Plan.drop_offs(self) -> List<PlaceId> {
+  var places = List<PlaceId>()
+  for rider in @riders { add_once(edit places, @drop_off_of(rider)) }
+  places
+}
+
+pub fn add_once(edit places: List<PlaceId>, place: Str) {
+  if not places.has(place) { places.push(place) }
+}
+
+pub fn Plan.route(self) -> List<PlaceId> { @pickups() + @drop_offs() }
+
+pub fn Plan.boards_at(self, rider: Rider) -> Int {
+  @route().find(@pickup_of(rider)) else panic("each rider's pickup is on the route")
+}
+
+pub fn Plan.gets_out_at(self, rider: Rider) -> Int {
+  @route().find_last_where(place => place == @drop_off_of(rider))
+    else panic("each rider's drop-off is on the route")
+}
+
+// ## Rides that can't both happen
+
+pub type Clash = child(ChildId) | driver | car
+
+pub fn clash(a: Ride, b: Ride) -> Clash? {
+  spec at_once =
+    a.plan.date == b.plan.date and a.plan.start() < b.plan.end() and b.plan.start() < a.plan.end()
+  spec same_run = a.plan.date == b.plan.date and a.plan.direction == b.plan.direction
+  spec share_a_child = any x in a.plan.riders {
+    any y in b.plan.riders { x.child == y.child }
+  }
+
+  claim (result is not none)
+    == ((at_once and (a.driver == b.driver or a.plan.car == b.plan.car))
+      or (share_a_child and (at_once or same_run)))
+
+  if a.plan.date != b.plan.date { return none }
+  overlaps = a.plan.start() < b.plan.end() and b.plan.start() < a.plan.end()
+  if overlaps and a.driver == b.driver { return :driver }
+  if overlaps and a.plan.car == b.plan.car { return :car }
+  if not overlaps and a.plan.direction != b.plan.direction { return none }
+  :child((try a.plan.riders.first_where(rider => b.plan.carries(rider.child))).child)
+}
