@@ -1,0 +1,205 @@
+// What happens to the boosters on one ride, given where they are when it starts.
+import ./ride { Plan, Ride, Rider, SchoolTime }
+import ./roster { CarId, ChildId, ParentId, PlaceId, SeatId }
+
+pub type Spot = at(PlaceId) | in_car(CarId) | out_of_use
+
+// Until `since`, the booster is still out on the ride that brings it to `spot`. `left_by` is that
+// ride's driver, and is none if the organizer put it there.
+pub data Position { spot: Spot, since: SchoolTime, left_by: ParentId? = none }
+
+pub type Whereabouts = Map<SeatId, Position>
+
+// A booster that's on a ride. `collected_at` is a stop, or none if it was already in the car.
+pub data Load { key seat: SeatId, collected_at: Int? }
+
+pub data Trip {
+  ride: Ride,
+  before: Whereabouts,
+  loads: List<Load>,
+  seating: Map<ChildId, SeatId>,
+  unseated: List<ChildId>,  // those who need a booster and have none
+}
+
+pub fn Trip.new(ride: Ride, before: Whereabouts, needs_booster: [ChildId]) -> Trip {
+  // A ride is ready just when each child who needs a booster has been given one.
+  claim result.is_ready() == every rider in ride.plan.riders {
+    not needs_booster.has(rider.child) or result.seating.has(rider.child)
+  }
+
+  claim are_separate(result.seating)
+
+  // That booster is really there when the child gets in.
+  claim every child, seat in result.seating {
+    any rider in ride.plan.riders {
+      rider.child == child and is_at_hand(ride.plan, before, seat, rider)
+    }
+  }
+
+  // No child is left without while a booster that they could have used goes empty.
+  claim every rider in ride.plan.riders {
+    every seat, _ in before {
+      if needs_booster.has(rider.child) and is_at_hand(ride.plan, before, seat, rider) {
+        result.seating.has(rider.child) or is_taken(result.seating, seat)
+      }
+    }
+  }
+
+  loads = find_loads(ride.plan, before)
+  in_need = ride.plan.riders.filter(rider => needs_booster.has(rider.child))
+  seating = seat_children(ride.plan, in_need, loads)
+  unseated = in_need.filter(rider => not seating.has(rider.child)).map(rider => rider.child)
+  Trip { ride, before, loads, seating, unseated }
+}
+
+pub fn Trip.is_ready(self) -> Bool { @unseated.is_empty() }
+pub fn Trip.has_aboard(self, seat: Str) -> Bool { @loads.any(load => load.seat == seat) }
+
+// The boosters that the driver chose, but won't find.
+pub fn Trip.missing(self) -> List<SeatId> {
+  @ride.plan.seats.map(chosen => chosen.seat).filter(seat => not @has_aboard(seat))
+}
+
+pub fn Trip.child_in(self, seat: Str) -> ChildId? {
+  @seating.keys().first_where(child => @seating.get(child) == seat)
+}
+
+// ## The rule, as the claims state it
+
+spec fn are_separate(seating: Map<ChildId, SeatId>) -> Bool {
+  every a, a_seat in seating {
+    every b, b_seat in seating { a == b or a_seat != b_seat }
+  }
+}
+
+spec fn is_taken(seating: Map<ChildId, SeatId>, seat: SeatId) -> Bool {
+  any _, taken in seating { taken == seat }
+}
+
+// The booster isn't out on another ride. It's already in this car, or else the driver has chosen
+// it, and it's waiting at the child's pickup or at a stop before that.
+spec fn is_at_hand(plan: Plan, before: Whereabouts, seat: SeatId, rider: Rider) -> Bool {
+  position = before.get(seat) else return false
+  position.since <= plan.start() and match position.spot {
+    :in_car(car) => car == plan.car
+    :at(place) =>
+      plan.takes(seat) and plan.route().find(place) is some(stop) and stop <= plan.boards_at(rider)
+    :out_of_use => false
+  }
+}
+
+// ## Finding the boosters
+
+fn find_loads(plan: Plan, before: Whereabouts) -> List<Load> {
+  before.keys().filter_map(seat => load_of(plan, seat, try before.get(seat)))
+}
+
+fn load_of(plan: Plan, seat: Str, position: Position) -> Load? {
+  if position.since > plan.start() { return none }
+  match position.spot {
+    :in_car(car) if car == plan.car => Load { seat, collected_at: none }
+    :at(place) if plan.takes(seat) => Load { seat, collected_at: try plan.route().find(place) }
+    else => none
+  }
+}
+
+// ## Seating the children
+
+// Whoever gets in first chooses first. Any booster that they could use would also suit those who
+// get in later, so no choice can cost another child their seat.
+fn seat_children(plan: Plan, riders: [Rider], loads: [Load]) -> Map<ChildId, SeatId> {
+  claim every rider in riders { had_their_pick(plan, rider, loads, result) }
+  claim are_separate(result) and uses_only(plan, riders, loads, result)
+
+  var seating = Map<ChildId, SeatId>()
+  in_order = riders.sorted_by(rider => (plan.boards_at(rider), plan.gets_out_at(rider)))
+  for done, rider in in_order {
+    invariant every earlier in in_order[..done] { had_their_pick(plan, earlier, loads, seating) }
+    invariant are_separate(seating) and uses_only(plan, riders, loads, seating)
+
+    if seating.has(rider.child) { continue }
+    taken = seating.values()
+    free = loads.filter(load => is_aboard_for(plan, load, rider) and not taken.has(load.seat))
+    best = free.min_by(load => bother(plan, load, rider)) else continue
+    seating[rider.child] = best.seat
+  }
+
+  seating
+}
+
+spec fn had_their_pick(
+  plan: Plan,
+  rider: Rider,
+  loads: [Load],
+  seating: Map<ChildId, SeatId>,
+) -> Bool {
+  seating.has(rider.child) or every load in loads {
+    not is_aboard_for(plan, load, rider) or is_taken(seating, load.seat)
+  }
+}
+
+spec fn uses_only(
+  plan: Plan,
+  riders: [Rider],
+  loads: [Load],
+  seating: Map<ChildId, SeatId>,
+) -> Bool {
+  every child, seat in seating {
+    any rider in riders {
+      rider.child == child
+        and any load in loads { load.seat == seat and is_aboard_for(plan, load, rider) }
+    }
+  }
+}
+
+fn is_aboard_for(plan: Plan, load: Load, rider: Rider) -> Bool {
+  (load.collected_at else 0) <= plan.boards_at(rider)
+}
+
+// Ranks a child's choices. The worst is a booster whose destination comes before theirs, since the
+// driver would have to go back. The best gets out with them, and then got in with them.
+fn bother(plan: Plan, load: Load, rider: Rider) -> (Bool, Int, Int) {
+  route = plan.route()
+  left_at = route.find_last_where(place => plan.destination(load.seat) == place) else route.size
+  (left_at < plan.gets_out_at(rider), left_at, -(load.collected_at else -1))
+}
+
+// ## Where the boosters end up
+
+pub fn drive(edit whereabouts: Whereabouts, ride: Ride) {
+  // No booster appears or vanishes.
+  claim every seat: SeatId { whereabouts.has(seat) == (old whereabouts).has(seat) }
+
+  // One that the ride finds ends where its driver said, once the ride is over. The rest don't move.
+  claim every seat, position in old whereabouts {
+    whereabouts.get(seat)
+      == if is_found(ride.plan, seat, position) {
+        Position {
+          spot: ending_spot(ride.plan, seat),
+          since: ride.plan.end(),
+          left_by: ride.driver,
+        }
+      } else {
+        position
+      }
+  }
+
+  for seat, edit position in whereabouts {
+    if load_of(ride.plan, seat, position) is none { continue }
+    position = Position {
+      spot: ending_spot(ride.plan, seat),
+      since: ride.plan.end(),
+      left_by: ride.driver,
+    }
+  }
+}
+
+pub fn ending_spot(plan: Plan, seat: Str) -> Spot {
+  if plan.destination(seat) is some(place) { :at(place) } else { :in_car(plan.car) }
+}
+
+spec fn is_found(plan: Plan, seat: SeatId, position: Position) -> Bool {
+  is_on_route = position.spot is :at(place) and plan.route().has(place)
+  position.since <= plan.start()
+    and (position.spot == :in_car(plan.car) or (is_on_route and plan.takes(seat)))
+}
