@@ -1,0 +1,200 @@
+import ./ride { clock, day, leaving_at, Direction, Plan, Rider, sample_ride, SeatPlan }
+import ./trip { take_to }
+
+fn starting_at(place: Str, monday: Int = 1) -> Start {
+  Start { monday: day(monday), seat: "red", spot: :at(place) }
+}
+
+fn schedule_of(starts: [Start], rides: [Ride]) -> Schedule {
+  Schedule { starts, rides, needs_booster: ["ada", "ben"] }
+}
+
+fn short_rides(schedule: Schedule) -> List<Text> {
+  schedule.trips().filter(trip => not trip.is_ready()).map(trip => trip.ride.id)
+}
+
+fn toms_morning() -> Ride {
+  sample_ride("tom", :to_school, ["ada"], [take_to("red", "school")])
+}
+
+fn lenas_afternoon() -> Ride {
+  sample_ride("lena", :from_school, ["ada"], [take_to("red", "ada's")])
+}
+
+test "keeping a booster in the morning's car leaves the afternoon short" {
+  planned = schedule_of([starting_at("ada's")], [lenas_afternoon(), toms_morning()])
+  expect short_rides(planned).is_empty()
+
+  changed = planned.including(sample_ride("tom", :to_school, ["ada"], [SeatPlan { seat: "red" }]))
+  expect left_short(planned.trips(), changed.trips()).map(trip => trip.ride.id)
+    == ["lena from_school"]
+  expect left_short(changed.trips(), changed.trips()).is_empty()
+  expect changed.final_whereabouts().get("red")?.spot == Spot.in_car("tom")
+}
+
+test "a booster that's on its way to school can't be picked up there yet" {
+  early = leaving_at(sample_ride("lena", :from_school, ["ben"], [take_to("red", "ben's")]), "08:15")
+  expect short_rides(schedule_of([starting_at("ada's")], [toms_morning(), early])) == [early.id]
+}
+
+test "of two rides that leave together, the one that was planned first gets the booster" {
+  var first = toms_morning()
+  var second = sample_ride("lena", :to_school, ["ben"], [take_to("red", "school")])
+  (first.id, second.id) = ("1", "2")
+  second.plan.first_stop = "ada's"
+  expect short_rides(schedule_of([starting_at("ada's")], [second, first])) == ["2"]
+}
+
+test "a booster starts next week where it was left, unless the organizer says otherwise" {
+  var next_monday = leaving_at(toms_morning(), each("00:00", "08:00"))
+  (next_monday.id, next_monday.plan.date) = ("next", day(8))
+  rides = [toms_morning(), next_monday]
+  expect short_rides(schedule_of([starting_at("ada's")], rides)) == ["next"]
+  expect short_rides(schedule_of([starting_at("ada's", monday: 8), starting_at("ada's")], rides))
+    .is_empty()
+}
+
+test "a booster stays put until its ride has left" {
+  schedule = schedule_of([starting_at("ada's")], [toms_morning()])
+  expect schedule.whereabouts_at(day(1).start_of_day()).get("red")?.spot == Spot.at("ada's")
+  expect schedule.whereabouts_at(day(1).at(clock("08:00"))).get("red")?.spot == Spot.at("ada's")
+  expect schedule.whereabouts_at(day(1).at(clock("08:01"))).get("red")
+    == Position { spot: :at("school"), since: day(1).at(clock("08:30")), left_by: "tom" }
+}
+
+// ## A plain model
+// Rides are drawn from a small world, so that they often want the same booster.
+
+type Place = school | north | south | east
+type Home = north | south | east
+type Kid = ada | ben | cleo | dev
+type Booster = red | blue | green
+type Van = one | two
+type Slot = Int where 0 <= it <= 5
+type Length = Int where 1 <= it <= 2
+type Where = at(Place) | in_van(Van) | nowhere
+
+pub data Sketch {
+  slot: Slot,
+  length: Length,
+  direction: Direction,
+  van: Van,
+  first_stop: Place?,
+  riders: List<(Kid, Home)>,
+  seats: List<(Booster, Place?)>,
+}
+
+pub data World { starts: (Where, Where, Where), sketches: List<Sketch> }
+
+pub fn World.schedule(self) -> Schedule {
+  var schedule = Schedule { needs_booster: ["ada", "ben", "dev"] }
+  for i, start in [@starts.0, @starts.1, @starts.2] {
+    spot: Spot = match start {
+      :at(place) => :at(place.name)
+      :in_van(van) => :in_car(van.name)
+      :nowhere => :out_of_use
+    }
+
+    schedule.starts.push(Start { monday: day(1), seat: Booster.all[i].name, spot })
+  }
+
+  for i, sketch in @sketches {
+    schedule.rides.push(Ride { id: i.zero_pad(6), driver: "tom", plan: sketch.plan() })
+  }
+
+  schedule
+}
+
+fn Sketch.plan(self) -> Plan {
+  var plan = Plan {
+    date: day(1),
+    direction: @direction,
+    leaves: clock("08:00").plus(10m * @slot),
+    arrives: clock("08:00").plus(10m * (@slot + @length)),
+    car: @van.name,
+    first_stop: @first_stop.map(place => Text(place.name)),
+  }
+
+  for (kid, home) in @riders {
+    if not plan.carries(kid.name) { plan.riders.push(Rider { child: kid.name, home: home.name }) }
+  }
+
+  for (booster, place) in @seats {
+    leave_at = place.map(it => Text(it.name))
+    if not plan.takes(booster.name) { plan.seats.push(SeatPlan { seat: booster.name, leave_at }) }
+  }
+
+  plan
+}
+
+// Drives each ride stop by stop as the clock ticks. A booster that's on the road is in no list.
+// Returns how many children are without a booster on each ride, and where the boosters end up.
+fn drive_by_the_clock(schedule: Schedule) -> (Map<Text, Int>, Map<Text, Spot>) {
+  var spots = Map.of(schedule.starts, start => (copy start.seat, copy start.spot))
+  var on_the_road = List<(Ride, Text)>(), shortfalls = Map<Text, Int>()
+  for tick in 0..=7 {
+    now = clock("08:00").plus(10m * tick)
+    for (ride, seat) in on_the_road {
+      if ride.plan.arrives != now { continue }
+      place = ride.plan.seats.first_where(it => it.seat == seat)?.leave_at
+      spots[seat] = if place is some(id) { :at(id) } else { :in_car(ride.plan.car) }
+    }
+
+    for ride in schedule.rides.filter(ride => ride.plan.leaves == now) {
+      (aboard, choices) = drive_stop_by_stop(ride.plan, edit spots, schedule.needs_booster)
+      for seat in aboard { on_the_road.push((copy ride, copy seat)) }
+      shortfalls[ride.id] = choices.size - most_seated(choices, [])
+    }
+  }
+
+  (shortfalls, spots)
+}
+
+// Returns the boosters that end up aboard, and those that each child in need finds on getting in.
+fn drive_stop_by_stop(
+  plan: Plan,
+  edit spots: Map<Text, Spot>,
+  needs_booster: [Text],
+) -> (List<Text>, List<List<Text>>) {
+  var aboard = spots.keys().filter(seat => spots.get(seat) == Spot.in_car(plan.car))
+  var waiting = plan.riders.filter(rider => needs_booster.has(rider.child))
+  var choices = List<List<Text>>(), stops = List<Text>()
+  homes = plan.riders.map(rider => rider.home)
+  school = plan.riders.map(_ => Text("school"))
+  if plan.first_stop is some(place) { stops.push(place) }
+  stops += if plan.direction is :to_school { homes + school } else { school + homes }
+  for stop in stops {
+    for chosen in plan.seats {
+      is_here = spots.get(chosen.seat) == Spot.at(stop)
+      if is_here and not aboard.has(chosen.seat) { aboard.push(chosen.seat) }
+    }
+
+    for rider in copy waiting {
+      if stop != (if plan.direction is :to_school { rider.home } else { "school" }) { continue }
+      choices.push(aboard)
+      waiting.retain(other => other != rider)
+    }
+  }
+
+  spots.retain((seat, _) => not aboard.has(seat))
+  (aboard, choices)
+}
+
+// Tries every way to give each child a different booster, or none.
+fn most_seated(choices: [List<Text>], taken: List<Text>) -> Int {
+  first = choices.first() else return 0
+  var most = most_seated(choices[1..], taken)
+  for seat in first.filter(seat => not taken.has(seat)) {
+    most = max(most, 1 + most_seated(choices[1..], taken + [copy seat]))
+  }
+
+  most
+}
+
+test "tracing agrees with driving every ride by the clock" (world: World) {
+  schedule = world.schedule()
+  (shortfalls, spots) = drive_by_the_clock(schedule)
+  expect Map.of(schedule.trips(), trip => (copy trip.ride.id, Int(trip.unseated.size)))
+    == shortfalls
+  for seat, position in schedule.final_whereabouts() { expect spots.get(seat) == position.spot }
+}
