@@ -1,0 +1,59 @@
+// A driver's list: what to pick up and leave at each stop.
+import ./roster { ChildId, PlaceId, SeatId }
+import ./trip { Load, Trip }
+
+// An extra stop isn't on the route, and is made only to leave a booster.
+pub data Stop {
+  place: PlaceId,
+  is_extra: Bool = false,
+  collect: List<SeatId> = [],
+  get_in: List<ChildId> = [],
+  get_out: List<ChildId> = [],
+  leave: List<SeatId> = [],
+}
+
+// `keep` has the boosters that are still in the car at the end.
+pub data Itinerary { already_aboard: List<SeatId> = [], stops: List<Stop>, keep: List<SeatId> = [] }
+
+pub fn Itinerary.new(trip: Trip) -> Itinerary {
+  plan = trip.ride.plan
+  var itinerary = Itinerary { stops: plan.route().map(place => Stop { place }) }
+  for rider in plan.riders {
+    itinerary.stops[plan.boards_at(rider)].get_in.push(rider.child)
+    itinerary.stops[plan.gets_out_at(rider)].get_out.push(rider.child)
+  }
+
+  for load in trip.loads {
+    if not goes_nowhere(trip, load) { itinerary.add_booster(trip, load) }
+  }
+
+  itinerary
+}
+
+// There's no point in carrying an empty booster round to where it already is.
+fn goes_nowhere(trip: Trip, load: Load) -> Bool {
+  stop = load.collected_at else return false
+  plan = trip.ride.plan
+  trip.child_in(load.seat) is none and plan.destination(load.seat) == plan.route()[stop]
+}
+
+fn Itinerary.add_booster(edit self, trip: Trip, load: Load) {
+  match load.collected_at {
+    some(stop) => @stops[stop].collect.push(load.seat)
+    none => @already_aboard.push(load.seat)
+  }
+
+  place = trip.ride.plan.destination(load.seat) else return @keep.push(load.seat)
+  for stop in free_from(trip, load)..@stops.size {
+    if @stops[stop].place == place { return @stops[stop].leave.push(load.seat) }
+  }
+
+  @stops.push(Stop { place, is_extra: true, leave: [copy load.seat] })
+}
+
+// The first stop at which the booster is in the car, and no child is going to need it.
+fn free_from(trip: Trip, load: Load) -> Int {
+  plan = trip.ride.plan
+  sitter = plan.riders.first_where(rider => trip.seating.get(rider.child) == load.seat)
+  if sitter is some(rider) { plan.gets_out_at(rider) } else { load.collected_at else 0 }
+}

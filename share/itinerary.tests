@@ -1,0 +1,61 @@
+import ./ride { sample_ride, SeatPlan }
+import ./tracing { World }
+import ./trip { ending_spot, sample_trip, Spot, take_to }
+
+test "a morning's list has each booster's pickup, and where it's left or kept" {
+  seats = [take_to("red", "school"), SeatPlan { seat: "blue" }]
+  ride = sample_ride("tom", :to_school, ["ben", "ada"], seats)
+  itinerary = Itinerary(sample_trip(ride, [("red", :at("ada's")), ("blue", :in_car("tom"))]))
+  expect itinerary.already_aboard == ["blue"] and itinerary.keep == ["blue"]
+  expect itinerary.stops == [
+    Stop { place: "ben's", get_in: ["ben"] },
+    Stop { place: "ada's", collect: ["red"], get_in: ["ada"] },
+    Stop { place: "school", get_out: ["ben", "ada"], leave: ["red"] },
+  ]
+}
+
+test "the driver goes back with a booster that was still in use as they passed" {
+  ride = sample_ride(
+    "tom",
+    :from_school,
+    ["ada", "ben"],
+    [take_to("red", "ada's"), take_to("blue", "ada's")],
+  )
+  stops = Itinerary(sample_trip(ride, [("red", :at("school")), ("blue", :at("school"))])).stops
+  expect stops.map(stop => stop.place) == ["school", "ada's", "ben's", "ada's"]
+  expect stops[1].leave == ["red"]
+  expect stops[3] == Stop { place: "ada's", is_extra: true, leave: ["blue"] }
+}
+
+test "following the list never leaves a child without their booster" (world: World) {
+  for trip in world.schedule().trips() { follow_list(trip) }
+}
+
+// Does as the list says, and checks the car as it pulls away from each stop.
+fn follow_list(trip: Trip) {
+  (itinerary, plan) = (Itinerary(trip), trip.ride.plan)
+  var spots = Map.of(trip.before.keys(), seat => (copy seat, trip.before.get(seat)?.spot))
+  var children = List<Text>()
+  in_this_car = Spot.in_car(plan.car)
+  for stop in itinerary.stops {
+    for seat in stop.collect {
+      expect spots.get(seat) == some(Spot.at(stop.place))
+      spots[seat] = in_this_car
+    }
+
+    for seat in stop.leave {
+      expect spots.get(seat) == some(in_this_car)
+      spots[seat] = Spot.at(stop.place)
+    }
+
+    children = (children + stop.get_in).filter(child => not stop.get_out.has(child))
+    for child in children {
+      if trip.seating.get(child) is some(seat) { expect spots.get(seat) == some(in_this_car) }
+    }
+  }
+
+  expect children.is_empty()
+  for load in trip.loads {
+    expect spots.get(load.seat) == some(ending_spot(plan, load.seat))
+  }
+}
