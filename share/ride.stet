@@ -38,6 +38,35 @@ pub fn Plan.destination(self, seat: Str) -> PlaceId? {
   (try @seats.first_where(chosen => chosen.seat == seat)).leave_at
 }
 
+pub fn Plan.is_well_formed(self) -> Bool {
+  @leaves < @arrives
+    and not @riders.is_empty()
+    and Set.of(@riders.map(rider => rider.child)).size == @riders.size
+    and Set.of(@seats.map(chosen => chosen.seat)).size == @seats.size
+}
+
+// Every home that it names, for a child or for a booster.
+pub fn Plan.homes(self) -> List<HomeId> {
+  var places = @seats.filter_map(chosen => chosen.leave_at)
+  if @first_stop is some(place) { places.push(place) }
+  @riders.map(rider => rider.home) + places.filter(place => place != school_id)
+}
+
+// The id of everything on the lists that it names.
+pub fn Plan.ids(self) -> List<Text> {
+  @riders.map(rider => rider.child) + @seats.map(chosen => chosen.seat) + @homes() + [copy @car]
+}
+
+// ## Weeks
+
+pub fn this_monday(now: SchoolTime) -> Date { time.date(now).monday() }
+
+// These stop at the ends of the calendar.
+pub fn week_after(day: Date) -> Date { day.plus_days(7) else day }
+pub fn week_before(day: Date) -> Date { day.plus_days(-7) else day }
+
+pub fn last_day_to_plan(now: SchoolTime) -> Date { time.date(now + 24h * 7 * 26) }
+
 // ## The route
 // A ride makes all of its pickups, and then all of its drop-offs. A stop is known by its index.
 

@@ -80,3 +80,34 @@ pub fn State.own_car(self, viewer: Viewer, id: Str) -> Car {
   if car.is_removed { fail calls.not_found("That car is no longer on the list.") }
   car.details
 }
+
+pub fn State.drives(self, parent: Str, car: Str) -> Bool {
+  claim result == (@cars.row(car) is some(row) and row.details.drivers.has(parent))
+
+  @cars.get(car)?.details.drivers.has(parent) else false
+}
+
+// ## Rides
+// Every parent may read every ride, but only its driver may change it.
+
+pub fn State.schedule(self, _viewer: Viewer, monday: Date, until: Date? = none) -> Schedule {
+  @schedule_from(monday, until)
+}
+
+pub fn State.clashing_ride(self, _viewer: Viewer, ride: Ride) -> Ride? { @first_clash(ride) }
+
+pub fn State.ride(self, _viewer: Viewer, id: Str) -> Ride {
+  saved = @rides.get(id) else fail calls.not_found("That ride has been canceled.")
+  saved.with_id(id)
+}
+
+// Anyone can call an export with any id, whatever the page shows them.
+pub fn State.own_ride(self, viewer: Viewer, now: SchoolTime, id: Str) -> Ride {
+  ride = @ride(viewer, id)
+  if ride.driver != viewer.id { fail calls.forbidden("Only its driver can change a ride.") }
+  if ride.plan.date < this_monday(now) {
+    fail calls.forbidden("That week is over, so its rides can't be changed.")
+  }
+
+  ride
+}

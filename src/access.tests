@@ -1,12 +1,14 @@
-import calls { Edit }
+import calls { Edit, Seen }
 import server/access_test { Customer }
-import server/scenarios { anonymous }
+import server/scenarios { TestClient, anonymous }
 import server/two_worlds
-import ../share/roster { Car, Home }
+import ../share/roster { Car, Child, Home }
 import ./account { joined, signed_in }
+import ./carpool { Family }
 import ./main { play }
 import ./people { invited }
 import ./lists
+import ./rides
 
 // This fails if a user can see or change what's another's, or use what's only for organizers. It
 // finds each export by itself. What the whole carpool is meant to share is listed here.
@@ -16,8 +18,15 @@ test "each route keeps users apart" with scenarios {
     :shared("/_calls/account/join"),
     :shared("/_calls/reset/*"),
     :shared("/_calls/lists/all"),
+    :shared("/_calls/plans/*"),
     :shared_input("POST /_calls/lists/add_car", "drivers"),
     :shared_input("POST /_calls/lists/update_car", "drivers"),
+
+    // A ride may take anyone's child, and a refusal may say whom that child is already riding with.
+    :shared_input("/_calls/rides/*", "child"),
+    :shared_input("/_calls/rides/*", "home"),
+    :shared_input("/_calls/rides/*", "first_stop"),
+    :shared_reply("/_calls/rides/*"),
   ])
 }
 
@@ -52,6 +61,11 @@ const not_while_waiting = """
   /_calls/* except /_calls/account/* /_calls/reset/* /_calls/session /_calls/sign_out
   """
 
+const not_signed_out = """
+  /_calls/* except /_calls/account/join /_calls/account/sign_in /_calls/reset/* /_calls/session
+  /_calls/sign_out
+  """
+
 const lists_for_organizers = """
   /_calls/lists/* except /_calls/lists/all /_calls/lists/add_car /_calls/lists/update_car
   """
@@ -65,11 +79,22 @@ fn set_up_users(name: Str) -> Customer {
   (waiting, signed_out) = (joined("new-{name}"), joined("old-{name}"))
   expect signed_out.post("/_calls/sign_out", "").status() == 204
   (leaver, leaver_id) = invited("left-{name}", :organizer)
+  admin.send(Server.people.remove(leaver_id))
+  plan_rides(admin, Family { parent, id, car: car_id, home: "", child: "" }, name)
   Customer {
     people: [parent],
     staff: [copy admin],
     staff_only: ["/_calls/people/*", lists_for_organizers],
-    refused: [(signed_out, "/_calls/account/me"), (waiting, not_while_waiting)],
-    leavers: [(leaver, admin.new_call(Server.people.remove(leaver_id)))],
+    refused: [(signed_out, not_signed_out), (leaver, not_signed_out), (waiting, not_while_waiting)],
   }
+}
+
+fn plan_rides(admin: TestClient, take family: Family, name: Str) {
+  family.home = admin.send(Server.lists.add_home(Home { name: "{name}'s home" }))
+  family.child =
+    admin.send(Server.lists.add_child(Child { name: "{name}'s child", home: family.home }))
+  kept = family.drives(2, :to_school, [copy family])
+  _ = family.parent.send(Server.rides.update(kept.id, Edit.of(kept.plan, kept.plan)))
+  canceled = family.drives(3, :from_school, [copy family])
+  family.parent.send(Server.rides.cancel(Seen.of(canceled)))
 }

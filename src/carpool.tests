@@ -1,9 +1,12 @@
-// The carpool that most scenes start from.
+// The carpool that most scenes start from. A scene begins on Monday, March 1, at 9:00.
 import server/scenarios { TestClient }
+import ../share/ride { clock, day, Direction, Plan, Ride, Rider, SeatPlan }
 import ../share/roster { Car, Child, Home, Seat }
 import ./account { signed_in }
 import ./lists
 import ./people { invited }
+import ./rides
+import ./plans
 
 // One parent, with their car, their home and their child.
 pub data Family { parent: TestClient, id: Text, car: Text, home: Text, child: Text }
@@ -41,4 +44,40 @@ fn add_family(
   child = organizer.send(Server.lists.add_child(Child { name: child_name, home, needs_booster }))
   car = parent.send(Server.lists.add_car(Car { name: car_name, drivers: [id] }))
   Family { parent, id, car, home, child }
+}
+
+// A ride in this family's car, from 8:00 to 8:30 or from 15:00 to 15:30, on a day in March.
+pub fn Family.plan(
+  self,
+  date: Int,
+  direction: Direction,
+  riders: [Family],
+  seats: [SeatPlan] = [],
+) -> Plan {
+  leaves = clock(if direction is :to_school { "08:00" } else { "15:00" })
+  Plan {
+    date: day(date),
+    direction,
+    leaves,
+    arrives: leaves.plus(30m),
+    car: @car,
+    riders: riders.map(family => Rider { child: family.child, home: family.home }),
+    seats,
+  }
+}
+
+// Saves such a ride, and returns it.
+pub fn Family.drives(
+  self,
+  date: Int,
+  direction: Direction,
+  riders: [Family],
+  seats: [SeatPlan] = [],
+) -> Ride {
+  plan = @plan(date, direction, riders, seats)
+  Ride { id: @parent.send(Server.rides.add(plan)), driver: @id, plan }
+}
+
+pub fn Carpool.rides(self) -> List<Ride> {
+  @organizer.send(Server.plans.outlook(none)).schedule.rides
 }

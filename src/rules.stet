@@ -16,7 +16,8 @@ fn only_organizer_lists(before: State, after: State, tx: saved_state.Tx) -> Bool
     or (after.settings == before.settings
       and after.homes.all_changes(before.homes, (_, _, _) => false)
       and after.children.all_changes(before.children, (_, _, _) => false)
-      and after.seats.all_changes(before.seats, (_, _, _) => false))
+      and after.seats.all_changes(before.seats, (_, _, _) => false)
+      and after.starts.all_changes(before.starts, (_, _, _) => false))
 }
 
 // A new car is judged by the drivers that it's given, and any other by those that it had.
@@ -25,4 +26,59 @@ fn only_drivers_change_cars(before: State, after: State, tx: saved_state.Tx) -> 
     drivers = old_car?.details.drivers else new_car?.details.drivers else []
     before.is_member(tx.user_id) and drivers.has(tx.user_id)
   })
+}
+
+fn only_own_rides(before: State, after: State, tx: saved_state.Tx) -> Bool {
+  after.rides.all_changes(before.rides, (_, old_ride, new_ride) => {
+    was_own = old_ride is none or old_ride?.driver == tx.user_id
+    is_own = new_ride is none or new_ride?.driver == tx.user_id
+    was_own and is_own and before.is_member(tx.user_id)
+  })
+}
+
+fn only_own_cars(before: State, after: State) -> Bool {
+  after.rides.all_new_values(
+    before.rides,
+    ride => (ride.driver, ride.plan.car),
+    ((driver, car)) => after.drives(driver, car),
+  )
+}
+
+fn past_is_kept(before: State, after: State, tx: saved_state.Tx) -> Bool {
+  now = before.school_time(tx.now)
+  after.rides.all_new_values(before.rides, ride => ride.plan.date, date => date >= time.date(now))
+    and after.rides.all_old_rows(before.rides, ride => ride.plan.date >= this_monday(now))
+    and after.starts.all_changes(before.starts, (key, _, _) => key.0 >= this_monday(now))
+}
+
+fn no_rides_clash(before: State, after: State) -> Bool {
+  after.rides.all_changes(before.rides, (id, _, new_ride) => {
+    after.first_clash((new_ride else return true).with_id(id)) is none
+  })
+}
+
+fn rides_name_real_things(before: State, after: State) -> Bool {
+  are_real = after.rides.all_new_values(
+    before.rides,
+    ride => ride.plan,
+    plan => {
+      after.cars.has(plan.car)
+        and plan.riders.all(rider => after.children.has(rider.child))
+        and plan.seats.all(chosen => after.seats.has(chosen.seat))
+        and plan.homes().all(home => after.homes.has(home))
+    },
+  )
+
+  are_real
+    and keeps_its_rows(before.cars, after.cars)
+    and keeps_its_rows(before.children, after.children)
+    and keeps_its_rows(before.seats, after.seats)
+    and keeps_its_rows(before.homes, after.homes)
+}
+
+fn keeps_its_rows<T: Copy + Owned + Equal>(
+  before: store.Table<Text, T>,
+  after: store.Table<Text, T>,
+) -> Bool {
+  after.all_changes(before, (_, _, row) => row is not none)
 }

@@ -1,13 +1,19 @@
 // What the server saves. The tables are private to this module, so a query can only read them
 // through access.stet, and every change has to pass rules.stet.
 part access
+part reading
 part rules
 
 import calls
+import time { Date }
+import tzdata
 import server/backend { Staff, User }
 import server/members
 import server/saved_state
 import server/store
+import ../share/ride { clash, Plan, Ride, SchoolTime, this_monday }
+import ../share/tracing { Schedule, Start }
+import ../share/trip { Spot }
 import ../share/roster { Car, Child, Entry, Home, Name, Parent, Roster, School, Seat }
 import ./roles { Role }
 
@@ -19,6 +25,15 @@ pub data Person { name: Name, standing: Standing }
 // A row that's removed is only marked, since old rides still need its name.
 pub data Listing<T> { details: T, is_removed: Bool = false }
 
+data SavedRide { driver: Text, plan: Plan } where plan.is_well_formed()
+data SavedStart { spot: Spot }
+
+data RideIndexes { date: store.Index<Date> }
+
+RideIndexes is store.Indexes<Text, SavedRide> {
+  fn add_keys(edit self, _id: Text, ride: SavedRide) { @date.add(ride.plan.date) }
+}
+
 data Settings { school: School = School {} }
 
 // Each table is by id, and a person's is their account's.
@@ -29,6 +44,8 @@ pub type State {
   children: store.Table<Text, Listing<Child>> = store.Table(),
   cars: store.Table<Text, Listing<Car>> = store.Table(),
   seats: store.Table<Text, Listing<Seat>> = store.Table(),
+  starts: store.Table<(Date, Text), SavedStart> = store.Table(),  // by Monday and booster
+  rides: store.Table<Text, SavedRide, store.InMemory, RideIndexes> = store.Table(),
 }
 
 pub State is store.Tables
@@ -51,7 +68,16 @@ pub State is saved_state.Stored {
 
   fn rules(before: State, after: State, edit tx: saved_state.Tx) {
     // A new table won't compile until it's listed here. Give it a rule in rules.stet.
-    State { settings: _, people: _, homes: _, children: _, cars: _, seats: _ } = after
+    State {
+      settings: _,
+      people: _,
+      homes: _,
+      children: _,
+      cars: _,
+      seats: _,
+      starts: _,
+      rides: _,
+    } = after
 
     kept_standings = tx.keeps_rule(
       "only an organizer lets someone in or removes them",
@@ -68,7 +94,36 @@ pub State is saved_state.Stored {
       only_drivers_change_cars(before, after, tx),
     )
     proved require kept_cars
+
+    kept_own_rides =
+      tx.keeps_rule("drivers edit only their own rides", only_own_rides(before, after, tx))
+    proved require kept_own_rides
+
+    kept_own_cars = tx.keeps_rule(
+      "a ride is planned in a car that its driver drives",
+      only_own_cars(before, after),
+    )
+    proved require kept_own_cars
+
+    kept_past =
+      tx.keeps_rule("the past isn't planned or rewritten", past_is_kept(before, after, tx))
+    proved require kept_past
   }
+
+  // A release also tests these on the rows that it starts with.
+  fn invariants(before: State, after: State, edit checks: saved_state.Checks) {
+    checks.guard_rule("nobody and no car is on two rides at once", no_rides_clash(before, after))
+    checks.guard_rule(
+      "a ride only names what has been listed",
+      rides_name_real_things(before, after),
+    )
+  }
+}
+
+pub fn State.school_time(self, moment: Moment) -> SchoolTime {
+  zone = tzdata.load(@settings.school.time_zone) else panic("it was checked when it was saved")
+  local = zone.to_local(moment)
+  local.date.at(local.time)
 }
 
 // ## Writing rows
@@ -83,3 +138,17 @@ pub fn State.add_car(edit self, id: Str, take car: Listing<Car>) { @cars.insert(
 pub fn State.put_car(edit self, id: Str, take car: Listing<Car>) { @cars.put(id, car) }
 pub fn State.put_seat(edit self, id: Str, take seat: Listing<Seat>) { @seats.put(id, seat) }
 pub fn State.set_school(edit self, take school: School) { @settings.school = school }
+
+pub fn State.add_ride(edit self, ride: Ride) {
+  @rides.insert(ride.id, SavedRide { driver: ride.driver, plan: ride.plan })
+}
+
+pub fn State.put_ride(edit self, ride: Ride) {
+  @rides.put(ride.id, SavedRide { driver: ride.driver, plan: ride.plan })
+}
+
+pub fn State.remove_ride(edit self, id: Str) { @rides.remove(id) }
+
+pub fn State.put_start(edit self, start: Start) {
+  @starts.put((start.monday, copy start.seat), SavedStart { spot: start.spot })
+}

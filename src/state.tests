@@ -1,12 +1,18 @@
 // These tests break each rule on purpose. The mutations never do, so nothing else would notice if
 // one were weakened or removed.
+import ../share/ride { day, sample_ride, SeatPlan }
 
-// Olga is the organizer, Ann and Bo are parents, and Mal is waiting to be let in. Ann has a van.
+// Olga is the organizer, Ann and Bo are parents, and Mal is waiting to be let in.
+// It's Wednesday, March 10, and Ann drives Ada in her van on the 5th, the 8th and the 11th.
 fn sample_state() -> State {
   var sample = State {}
   for id in ["olga", "ann", "bo"] { set_standing(edit sample, id, :member) }
   set_standing(edit sample, "mal", :waiting)
   sample.put_car("van", car_of("ann"))
+  sample.put_car("golf", car_of("bo"))
+  sample.put_home("ada's", Listing { details: Home { name: "Ada's home" } })
+  sample.put_child("ada", Listing { details: Child { name: "Ada", home: "ada's" } })
+  for date in [5, 8, 11] { sample.add_ride(ride_of("ann", "van", date)) }
   sample
 }
 
@@ -18,10 +24,16 @@ fn car_of(driver: Str) -> Listing<Car> {
   Listing { details: Car { name: "Van", drivers: [driver] } }
 }
 
+// Its id is its day.
+fn ride_of(driver: Str, car: Str, date: Int) -> Ride {
+  plan = sample_ride(driver, :to_school, ["ada"]).plan
+  Ride { id: "{date}", driver, plan: Plan { ..plan, car, date: day(date) } }
+}
+
 fn is_allowed(user_id: Str, make_edit: fn(edit State)) -> Bool {
   role: Role = if user_id == "olga" { :organizer } else { :parent }
   before = sample_state()
-  var after = copy before, tx = saved_state.fake_tx(user_id, Moment.epoch(), role.rank())
+  var after = copy before, tx = saved_state.fake_tx(user_id, day(10).start_of_day(), role.rank())
   make_edit(edit after)
   saved_state.run_rules(before, after, edit tx)
   tx.broken_rule is none
@@ -52,4 +64,45 @@ test "only its drivers or an organizer change a car" {
   expect is_allowed("bo", db => db.put_car("new", car_of("bo")))
   expect not is_allowed("bo", db => db.put_car("new", car_of("ann")))
   expect not is_allowed("mal", db => db.put_car("new", car_of("mal")))
+}
+
+test "drivers edit only their own rides" {
+  expect is_allowed("ann", db => db.remove_ride("11"))
+  expect not is_allowed(each("bo", "olga"), db => db.remove_ride("11"))
+  expect not is_allowed("bo", db => db.put_ride(ride_of("bo", "golf", 11)))
+  expect is_allowed("bo", db => db.add_ride(ride_of("bo", "golf", 12)))
+  expect not is_allowed(each("ann", "olga"), db => db.add_ride(ride_of("bo", "golf", 12)))
+}
+
+test "a ride is planned in a car that its driver drives" {
+  expect not is_allowed("bo", db => db.add_ride(ride_of("bo", "van", 12)))
+  expect not is_allowed("ann", db => db.put_ride(ride_of("ann", "golf", 11)))
+}
+
+test "the past isn't planned or rewritten" {
+  expect is_allowed("bo", db => db.add_ride(ride_of("bo", "golf", 10)))
+  expect not is_allowed("bo", db => db.add_ride(ride_of("bo", "golf", 9)))
+  expect is_allowed("ann", db => db.remove_ride("8"))
+  expect not is_allowed("ann", db => db.remove_ride("5"))
+
+  (user, monday) = (each("olga", "ann"), each(1, 8))
+  start = Start { monday: day(monday), seat: "red", spot: :out_of_use }
+  expect is_allowed(user, db => db.put_start(start)) == (user == "olga" and monday == 8)
+}
+
+test "nobody and no car is on two rides at once" {
+  expect not is_allowed("bo", db => db.add_ride(Ride { ..ride_of("bo", "golf", 11), id: "new" }))
+}
+
+test "a ride only names what has been listed" {
+  var ride = ride_of("bo", "golf", 12)
+  match each(0..4) {
+    0 => ride.plan.riders[0].child = "nobody"
+    1 => ride.plan.riders[0].home = "nowhere"
+    2 => ride.plan.first_stop = "nowhere"
+    else => ride.plan.seats = [SeatPlan { seat: "nothing" }]
+  }
+
+  expect not is_allowed("bo", db => db.add_ride(ride))
+  expect not is_allowed("olga", db => db.children.remove("ada"))
 }

@@ -1,4 +1,5 @@
-// The forms behind the Families screen. Each adds a line if its `id` is "", and otherwise edits one.
+// The forms behind the Families screen. Each adds a line if its `id` is "", and otherwise edits
+// one.
 import editing { Draft }
 import locale
 import widgets/dialog { Dialog }

@@ -46,8 +46,12 @@ view RosterScreen() at "/roster" in Shell {
   match @editing {
     some(:school) => <SchoolDialog school={@lists.school} on.close={@editing = none}/>
     some(:home(id)) => <HomeDialog lists={@lists} id={id} on.close={@editing = none}/>
-    some(:child(id, home)) =>
-      <ChildDialog lists={@lists} id={id} home={home} on.close={@editing = none}/>
+    some(:child(id, home)) => <ChildDialog
+      lists={@lists}
+      id={id}
+      home={home}
+      on.close={@editing = none}
+    />
     some(:car(id)) => <CarDialog lists={@lists} id={id} me={@me.id} on.close={@editing = none}/>
     none => {}
   }
@@ -60,7 +64,9 @@ view HomeCard(lists: Roster, home: Entry<Home>, may_edit: Bool, on.open: Editing
     <header>
       <Icon name={icons.house}/>
       <div><h2>{@name}</h2><small>{home.details.address}</small></div>
-      if may_edit { <EditButton name={@name} on.click={on.open(:home(home.id))}/> }
+      if may_edit {
+        <EditButton name={@name} on.click={on.open(:home(home.id))}/>
+      }
     </header>
     <ul class="list">
       for child in listed(lists.children) if child.details.home == home.id {
@@ -76,7 +82,11 @@ view HomeCard(lists: Roster, home: Entry<Home>, may_edit: Bool, on.open: Editing
       }
     </ul>
     if may_edit {
-      <button class="ghost small" aria-label="Add a child to {@name}" on.click={on.open(:child("", home.id))}>
+      <button
+        class="ghost small"
+        aria-label="Add a child to {@name}"
+        on.click={on.open(:child("", home.id))}
+      >
         <Icon name={icons.plus}/>
         "Add a child"
       </button>
@@ -87,7 +97,9 @@ view HomeCard(lists: Roster, home: Entry<Home>, may_edit: Bool, on.open: Editing
 view Cars(lists: Roster, me: Me, on.open: Editing) {
   <section>
     <header>
-      <hgroup><h2>"Cars"</h2><p>"A booster that stays in a car is there for whoever drives it next."</p></hgroup>
+      <hgroup>
+        <h2>"Cars"</h2><p>"A booster that stays in a car is there for whoever drives it next."</p>
+      </hgroup>
       <button on.click={on.open(:car(""))}><Icon name={icons.plus}/>"Add a car"</button>
     </header>
     if listed(lists.cars).is_empty() {

@@ -1,0 +1,70 @@
+// Why a ride can't be saved, in words for its driver. A ride that's short of a booster can be.
+import calls
+import time
+import zone
+import ../share/ride { clash, last_day_to_plan, Plan, Ride, SchoolTime }
+import ../share/roster { Entry, is_listed, Roster, school_id }
+import ./state { State, Viewer }
+
+// `previous` is the plan as it's saved, if this is an edit.
+pub fn check_plan(db: State, viewer: Viewer, now: SchoolTime, ride: Ride, previous: Plan?) {
+  plan = ride.plan
+  lists = db.roster(viewer)
+  check_shape(plan)
+  if previous?.date != plan.date { check_date(plan.date, now) }
+  if previous?.car != plan.car and not db.drives(viewer.id, plan.car) {
+    fail calls.invalid("Choose a car that you drive.", field: "car")
+  }
+
+  check_listed(lists, plan, previous)
+  if db.clashing_ride(viewer, ride) is some(other) {
+    fail calls.invalid(describe_clash(lists, ride, other))
+  }
+}
+
+fn check_shape(plan: Plan) {
+  claim succeeds == plan.is_well_formed()
+
+  if plan.arrives <= plan.leaves {
+    fail calls.invalid("A ride has to end after it leaves.", field: "arrives")
+  }
+
+  if plan.riders.is_empty() { fail calls.invalid("Choose at least one child.") }
+  if not plan.is_well_formed() {
+    fail calls.invalid("Choose each child and booster only once.")
+  }
+}
+
+fn check_date(date: time.Date, now: SchoolTime) {
+  if date < time.date(now) { fail calls.invalid("That day has passed.", field: "date") }
+  if date > last_day_to_plan(now) {
+    fail calls.invalid("Rides can be planned up to 26 weeks ahead.", field: "date")
+  }
+}
+
+// A ride that's being corrected may keep what has been removed since it was planned.
+fn check_listed(lists: Roster, plan: Plan, previous: Plan?) {
+  kept = if previous is some(earlier) and earlier.date == plan.date { earlier.ids() } else { [] }
+  check_all_listed(lists.cars, [copy plan.car], kept, "That car")
+  check_all_listed(lists.children, plan.riders.map(it => it.child), kept, "One of those children")
+  check_all_listed(lists.homes, plan.homes(), kept, "One of those homes")
+  check_all_listed(lists.seats, plan.seats.map(it => it.seat), kept, "One of those boosters")
+}
+
+fn check_all_listed<T>(entries: [Entry<T>], ids: [Text], kept: [Text], what: Str) {
+  for id in ids {
+    if not entries.any(entry => entry.id == id and (not entry.is_removed or kept.has(id))) {
+      fail calls.invalid("{what} is no longer on the list.")
+    }
+  }
+}
+
+fn describe_clash(lists: Roster, ride: Ride, other: Ride) -> Text {
+  when = zone.format("%-I:%M %p on %A", other.plan.start())
+  driver = lists.parent_name(other.driver)
+  match clash(ride, other) {
+    some(:child(child)) => "{lists.child_name(child)} is already riding with {driver} at {when}."
+    some(:car) => "{driver} is driving {lists.car_name(other.plan.car)} at {when}."
+    else => "You're already driving at {when}."
+  }
+}

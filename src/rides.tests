@@ -1,0 +1,149 @@
+import tasks
+import server/scenarios { kill, start, wait }
+import ../share/ride { clock, day, SeatPlan }
+import ../share/roster { Car, School }
+import ./carpool { Carpool, Family, set_up }
+import ./main { play }
+import ./lists
+import ./plans
+
+with scenarios
+
+test "a driver plans, changes and cancels a ride, and nobody else can" {
+  play(() => {
+    pool = set_up()
+    ride = pool.tom.drives(2, :to_school, [pool.tom])
+    later = Plan { ..ride.plan, leaves: clock("08:10") }
+    changing = Server.rides.update(ride.id, Edit.of(ride.plan, later))
+    for other in [pool.lena.parent, pool.organizer] {
+      expect other.send(changing) fails e and e.message == "Only its driver can change a ride."
+      expect other.send(Server.rides.cancel(Seen.of(ride))) fails e and e.kind is :forbidden
+    }
+
+    _ = pool.tom.parent.send(changing)
+    expect pool.rides() == [Ride { ..ride, plan: later }]
+    pool.tom.parent.send(Server.rides.cancel(Seen.of(pool.rides()[0])))
+    expect pool.rides().is_empty()
+    expect pool.tom.parent.send(changing) fails e and e.message == "That ride has been canceled."
+  })
+}
+
+test "a screen that's out of date can't overwrite or cancel a ride" {
+  play(() => {
+    (pool, tom) = with_tom()
+    ride = tom.drives(2, :to_school, [tom])
+    changing =
+      Server.rides.update(ride.id, Edit.of(ride.plan, tom.plan(2, :to_school, [pool.lena])))
+    _ = tom.parent.send(changing)
+    expect tom.parent.send(changing) fails e and e.code == "changed_elsewhere"
+    expect tom.parent.send(Server.rides.cancel(Seen.of(ride))) fails e
+      and e.code == "changed_elsewhere"
+  })
+}
+
+test "each mistake in a plan is explained" {
+  play(() => {
+    (pool, tom) = with_tom()
+    fine = tom.plan(2, :to_school, [tom])
+    red = SeatPlan { seat: pool.red }
+    mistakes: List<(Plan, Text)> = [
+      (Plan { ..fine, arrives: fine.leaves }, "A ride has to end after it leaves."),
+      (Plan { ..fine, riders: [] }, "Choose at least one child."),
+      (
+        Plan { ..fine, riders: fine.riders + fine.riders },
+        "Choose each child and booster only once.",
+      ),
+      (Plan { ..fine, seats: [red, red] }, "Choose each child and booster only once."),
+      (Plan { ..fine, car: pool.lena.car }, "Choose a car that you drive."),
+      (Plan { ..fine, first_stop: tom.car }, "One of those homes is no longer on the list."),
+      (
+        Plan { ..fine, seats: [SeatPlan { seat: "x" }] },
+        "One of those boosters is no longer on the list.",
+      ),
+      (Plan { ..fine, date: day(1).plus_days(-1) else never }, "That day has passed."),
+      (
+        Plan { ..fine, date: day(1).plus_days(183) else never },
+        "Rides can be planned up to 26 weeks ahead.",
+      ),
+    ]
+
+    for (plan, message) in mistakes {
+      expect tom.parent.send(Server.rides.add(plan)) fails e and e.message == message
+    }
+
+    expect pool.rides().is_empty()
+  })
+}
+
+test "a clash says who already has the child or the car" {
+  play(() => {
+    (pool, tom) = with_tom()
+    lena = pool.lena
+    van = Car { name: "White van", drivers: [tom.id] }
+    shared = Edit.of(van, Car { ..van, drivers: [tom.id, lena.id] })
+    _ = tom.parent.send(Server.lists.update_car(tom.car, shared))
+    _ = tom.drives(2, :to_school, [tom])
+
+    expect lena.drives(2, :to_school, [lena, tom]) fails e
+      and e.message == "Ben is already riding with Tom at 8:00 AM on Tuesday."
+    expect lena.parent.send(Server.rides.add(tom.plan(2, :to_school, [lena]))) fails e
+      and e.message == "Tom is driving White van at 8:00 AM on Tuesday."
+    expect tom.drives(2, :to_school, [lena]) fails e
+      and e.message == "You're already driving at 8:00 AM on Tuesday."
+  })
+}
+
+test "three parents offer a child the same ride at once, and just one gets them" {
+  play(() => {
+    simulate(only: [], () => {
+      pool = set_up()
+      families = [pool.priya, pool.tom, pool.lena]
+      replies = tasks.map_index(3, i => {
+        families[i].parent.post_call(Server.rides.add(families[i].plan(2, :to_school, [pool.tom])))
+      })
+
+      expect replies.count(reply => reply.status() == 200) == 1 and pool.rides().size == 1
+    })
+  })
+}
+
+test "a ride can be corrected until its week is over" {
+  play(() => {
+    (pool, tom) = with_tom()
+    ride = tom.drives(2, :to_school, [tom])
+    wait(24h * 6)
+    corrected = tom.plan(2, :to_school, [tom, pool.lena])
+    _ = tom.parent.send(Server.rides.update(ride.id, Edit.of(ride.plan, corrected)))
+    wait(24h)
+    expect tom.parent.send(Server.rides.update(ride.id, Edit.of(corrected, ride.plan))) fails e
+      and e.message == "That week is over, so its rides can't be changed."
+  })
+}
+
+test "today is the school's today" {
+  play(() => {
+    (pool, tom) = with_tom()
+    in_hawaii = Edit.of(School {}, School { time_zone: "Pacific/Honolulu" })
+    _ = pool.organizer.send(Server.lists.update_school(in_hawaii))
+    expect tom.parent.send(Server.plans.outlook(none)).monday.day == 22
+    sunday = day(1).plus_days(-1) else never
+    _ = tom.parent.send(Server.rides.add(Plan { ..tom.plan(1, :to_school, [tom]), date: sunday }))
+  })
+}
+
+test "a ride is planned once, even if it's sent again after the server is killed" {
+  play(() => {
+    (pool, tom) = with_tom()
+    same_call = tom.parent.with_header("idempotency-key", "k1")
+    id = same_call.send(Server.rides.add(tom.plan(2, :to_school, [tom])))
+    kill()
+    start([])
+    expect same_call.send(Server.rides.add(tom.plan(2, :to_school, [tom]))) == id
+    expect pool.rides().size == 1
+  })
+}
+
+fn with_tom() -> (Carpool, Family) {
+  pool = set_up()
+  (copy pool, pool.tom)
+}
