@@ -68,6 +68,11 @@ pub fn Schedule.final_whereabouts(self) -> Whereabouts {
   whereabouts
 }
 
+// The organizer's word for that week, if they've given one.
+pub fn Schedule.start_of(self, seat: Str, monday: Date) -> Spot? {
+  @starts.first_where(start => start.seat == seat and start.monday == monday)?.spot
+}
+
 // ## Trying a change
 
 pub fn Schedule.without(self, ride_id: Str) -> Schedule {

@@ -66,8 +66,9 @@ const not_signed_out = """
   /_calls/sign_out
   """
 
-const lists_for_organizers = """
-  /_calls/lists/* except /_calls/lists/all /_calls/lists/add_car /_calls/lists/update_car
+const for_organizers: Text = """
+  /_calls/people/* /_calls/seats/* /_calls/lists/* /_calls/removals/*
+  except /_calls/lists/all /_calls/lists/add_car /_calls/lists/update_car /_calls/removals/car
   """
 
 // This is called for each of two users, on one server.
@@ -84,7 +85,7 @@ fn set_up_users(name: Str) -> Customer {
   Customer {
     people: [parent],
     staff: [copy admin],
-    staff_only: ["/_calls/people/*", lists_for_organizers],
+    staff_only: [copy for_organizers],
     refused: [(signed_out, not_signed_out), (leaver, not_signed_out), (waiting, not_while_waiting)],
   }
 }

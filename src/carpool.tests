@@ -1,9 +1,10 @@
 // The carpool that most scenes start from. A scene begins on Monday, March 1, at 9:00.
 import server/scenarios { TestClient }
 import ../share/ride { clock, day, Direction, Plan, Ride, Rider, SeatPlan }
-import ../share/roster { Car, Child, Home, Seat }
+import ../share/roster { Car, Child, Home, Roster, Seat }
 import ./account { signed_in }
 import ./lists
+import ./seats
 import ./people { invited }
 import ./rides
 import ./plans
@@ -11,7 +12,8 @@ import ./plans
 // One parent, with their car, their home and their child.
 pub data Family { parent: TestClient, id: Text, car: Text, home: Text, child: Text }
 
-// Priya's Ada and Tom's Ben need boosters, and Lena's Cleo doesn't.
+// Priya's Ada and Tom's Ben need boosters, and Lena's Cleo doesn't. The red booster starts at
+// Priya's home, and the blue one in Tom's van.
 pub data Carpool {
   organizer: TestClient,
   priya: Family,
@@ -26,8 +28,10 @@ pub fn set_up() -> Carpool {
   priya = add_family(organizer, "Priya", "Shah home", "Green Subaru", "Ada", needs_booster: true)
   tom = add_family(organizer, "Tom", "Okafor home", "White van", "Ben", needs_booster: true)
   lena = add_family(organizer, "Lena", "Berg home", "Gray Golf", "Cleo", needs_booster: false)
-  red = organizer.send(Server.lists.add_seat(Seat { name: "Red Graco", color: :red }))
-  blue = organizer.send(Server.lists.add_seat(Seat { name: "Blue Britax", color: :blue }))
+  (graco, britax) =
+    (Seat { name: "Red Graco", color: :red }, Seat { name: "Blue Britax", color: :blue })
+  red = organizer.send(Server.seats.add(graco, day(1), :at(priya.home)))
+  blue = organizer.send(Server.seats.add(britax, day(1), :in_car(tom.car)))
   Carpool { organizer, priya, tom, lena, red, blue }
 }
 
@@ -81,3 +85,10 @@ pub fn Family.drives(
 pub fn Carpool.rides(self) -> List<Ride> {
   @organizer.send(Server.plans.outlook(none)).schedule.rides
 }
+
+// Whether each ride is ready, in the order that they leave.
+pub fn Carpool.readiness(self) -> List<Bool> {
+  @organizer.send(Server.plans.outlook(none)).schedule.trips().map(trip => trip.is_ready())
+}
+
+pub fn Carpool.lists(self) -> Roster { @organizer.send(Server.lists.all()) }

@@ -1,10 +1,10 @@
-// The lists of homes, children, cars and boosters. Parents look after their own cars, and the
+// The lists of homes, children and cars. Parents look after their own cars, and the
 // organizer looks after the rest.
-import calls { Edit }
+import calls { Edit, Seen }
 import tzdata
 import unicode
 import server/backend { Staff, Tx, User }
-import ../share/roster { Car, Child, Entry, Home, is_listed, listed, Roster, School, Seat }
+import ../share/roster { Car, Child, Entry, Home, is_listed, listed, Roster, School }
 import ./state { Listing, State }
 
 export query all(user: User, db: State) -> Roster { db.roster(db.viewer(user)) }
@@ -100,34 +100,21 @@ fn check_car(lists: Roster, id: Str, car: Car) {
   }
 }
 
-// ## Boosters
-
-export mutation add_seat(staff: Staff, edit db: State, edit tx: Tx, seat: Seat) -> Text {
-  id = tx.new_id()
-  save_seat(edit db, db.roster(db.organizer(staff)), id, seat)
-  id
-}
-
-export mutation update_seat(staff: Staff, edit db: State, id: Text, change: Edit<Seat>) -> Seat {
-  lists = db.roster(db.organizer(staff))
-  seat = change.over(still_listed(lists.seats, id))
-  save_seat(edit db, lists, id, seat)
-  seat
-}
-
-fn save_seat(edit db: State, lists: Roster, id: Str, seat: Seat) {
-  check_name_is_free(lists.seats, id, seat.name, other => other.name)
-  db.put_seat(id, Listing { details: seat })
-}
-
 // ## What the lists share
 
 pub fn still_listed<T: Copy + Owned>(entries: [Entry<T>], id: Str) -> T {
   roster.find(listed(entries), id) else fail calls.not_found("That's no longer on the list.")
 }
 
+// Returns the line that someone decided on, if it's still as they saw it.
+pub fn unchanged<T: Copy + Owned + Equal>(entries: [Entry<T>], seen: Seen<Entry<T>>) -> T {
+  details = still_listed(entries, seen.value.id)
+  seen.check_unchanged(Entry { id: seen.value.id, details })
+  details
+}
+
 // A driver's list goes by names, so two that look alike could send them off with the wrong one.
-fn check_name_is_free<T: Copy + Owned>(
+pub fn check_name_is_free<T: Copy + Owned>(
   entries: [Entry<T>],
   id: Str,
   name: Str,

@@ -1,6 +1,7 @@
 import test_tabs { css, open_tab }
 import server/scenarios { TestClient, anonymous, becomes_true, checkpoint }
 import ./account { join_by_form, joined, mailed_code, signed_in }
+import ./carpool { set_up }
 import ./lists
 import ./main { play }
 import ./people
@@ -87,5 +88,16 @@ test "an organizer can remove another, even the first, but not themselves" with 
     ann.send(Server.people.remove(id_of(ann, "admin")))
     expect first.send(Server.people.list()) fails e and e.kind is :signed_out
     expect ann.send(Server.people.remove(ann_id)) fails e and e.kind is :forbidden
+  })
+}
+
+test "removing a parent cancels only the rides that they haven't begun" with scenarios {
+  play(() => {
+    pool = set_up()
+    (tom, lena) = (pool.tom, pool.lena)
+    (driven, _) = (tom.drives(1, :to_school, [tom]), tom.drives(1, :from_school, [tom]))
+    lenas = lena.drives(2, :to_school, [tom])
+    pool.organizer.send(Server.people.remove(tom.id))
+    expect pool.rides() == [driven, lenas]
   })
 }

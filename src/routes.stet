@@ -6,7 +6,9 @@ import ./account_mail
 import ./lists
 import ./people
 import ./plans
+import ./removals
 import ./reset
+import ./seats
 import ./rides
 import ./state { database }
 
@@ -23,8 +25,10 @@ pub fn add(edit router: backend.Router) {
   lists.add_routes(edit router)
   people.add_routes(edit router)
   plans.add_routes(edit router)
+  removals.add_routes(edit router)
   reset.add_routes(edit router)
   rides.add_routes(edit router)
+  seats.add_routes(edit router)
   backend.add_sign_out(edit router, database)
   router.background(() => account_mail.send_codes(database))
   router.background(() => account_mail.send_links(database))

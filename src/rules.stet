@@ -28,11 +28,14 @@ fn only_drivers_change_cars(before: State, after: State, tx: saved_state.Tx) -> 
   })
 }
 
+// The one exception is that an organizer cancels the rides of someone who has left.
 fn only_own_rides(before: State, after: State, tx: saved_state.Tx) -> Bool {
   after.rides.all_changes(before.rides, (_, old_ride, new_ride) => {
     was_own = old_ride is none or old_ride?.driver == tx.user_id
     is_own = new_ride is none or new_ride?.driver == tx.user_id
-    was_own and is_own and before.is_member(tx.user_id)
+    has_left = old_ride is some(ride) and after.people.get(ride.driver)?.standing == :left
+    (was_own and is_own and before.is_member(tx.user_id))
+      or (new_ride is none and has_left and is_by_organizer(tx))
   })
 }
 

@@ -152,3 +152,7 @@ pub fn State.remove_ride(edit self, id: Str) { @rides.remove(id) }
 pub fn State.put_start(edit self, start: Start) {
   @starts.put((start.monday, copy start.seat), SavedStart { spot: start.spot })
 }
+
+pub fn State.remove_start(edit self, monday: Date, seat: Str) {
+  @starts.remove((monday, Text(seat)))
+}

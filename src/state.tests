@@ -74,6 +74,16 @@ test "drivers edit only their own rides" {
   expect not is_allowed(each("ann", "olga"), db => db.add_ride(ride_of("bo", "golf", 12)))
 }
 
+test "an organizer can cancel the rides of someone who has left, but can't edit them" {
+  cancels = each(true, false)
+  expect cancels == is_allowed("olga", db => {
+    set_standing(edit db, "ann", :left)
+    var ride = ride_of("ann", "van", 11)
+    ride.plan.direction = :from_school
+    if cancels { db.remove_ride("11") } else { db.put_ride(ride) }
+  })
+}
+
 test "a ride is planned in a car that its driver drives" {
   expect not is_allowed("bo", db => db.add_ride(ride_of("bo", "van", 12)))
   expect not is_allowed("ann", db => db.put_ride(ride_of("ann", "golf", 11)))

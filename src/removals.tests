@@ -1,0 +1,59 @@
+import calls { Edit }
+import server/scenarios { wait }
+import ../share/ride { clock, day, Plan }
+import ./carpool { set_up }
+import ./main { play }
+import ./rides
+import ./seats
+
+with scenarios
+
+test "a child can be removed once their rides are over, and those can still be corrected" {
+  play(() => {
+    pool = set_up()
+    (tom, ben) = (pool.tom, Seen.of(pool.lists().children[1]))
+    ride = tom.drives(2, :to_school, [tom])
+    expect pool.organizer.send(Server.removals.child(ben)) fails e
+      and e.message == "Ben is still part of Tom's ride on Tuesday, March 2."
+
+    wait(24h)
+    pool.organizer.send(Server.removals.child(ben))
+    expect tom.drives(3, :to_school, [tom]) fails e
+      and e.message == "One of those children is no longer on the list."
+    corrected = Plan { ..ride.plan, arrives: clock("08:45") }
+    _ = tom.parent.send(Server.rides.update(ride.id, Edit.of(ride.plan, corrected)))
+  })
+}
+
+test "a home can't be removed while it has a child or a booster" {
+  play(() => {
+    pool = set_up()
+    (office, lists) = (pool.organizer, pool.lists())
+    removing = Server.removals.home(Seen.of(lists.homes[0]))
+    expect office.send(removing) fails e and e.message == "Ada still lives at Shah home."
+    office.send(Server.removals.child(Seen.of(lists.children[0])))
+    expect office.send(removing) fails e and e.message == "Red Graco is still there."
+    office.send(Server.seats.remove(Seen.of(lists.seats[0])))
+    office.send(removing)
+    expect listed(pool.lists().homes).size == 2
+  })
+}
+
+test "a driver can remove their own car, unless a booster is or will be in it" {
+  play(() => {
+    pool = set_up()
+    cars = pool.lists().cars.map(car => Server.removals.car(Seen.of(car)))
+    expect pool.tom.parent.send(cars[2]) fails e and e.kind is :forbidden
+    expect pool.tom.parent.send(cars[1]) fails e and e.message == "Blue Britax is still there."
+
+    pool.organizer.send(
+      Server.seats.set_start(day(8), pool.red, Seen.of(none), :in_car(pool.priya.car))
+    )
+    expect pool.priya.parent.send(cars[0]) fails e
+      and e.message == "Red Graco starts a later week there."
+
+    pool.lena.parent.send(cars[2])
+    expect pool.lena.drives(2, :to_school, [pool.lena]) fails e
+      and e.message == "That car is no longer on the list."
+  })
+}
