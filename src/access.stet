@@ -94,6 +94,11 @@ pub fn State.schedule(self, _viewer: Viewer, monday: Date, until: Date? = none) 
   @schedule_from(monday, until)
 }
 
+pub fn State.flag(self, _viewer: Viewer, ride: Str) -> Flag? {
+  saved = try @flags.get(ride)
+  Flag { ride, by: saved.by, at: saved.at, cause: saved.cause }
+}
+
 pub fn State.clashing_ride(self, _viewer: Viewer, ride: Ride) -> Ride? { @first_clash(ride) }
 
 pub fn State.ride(self, _viewer: Viewer, id: Str) -> Ride {

@@ -1,4 +1,7 @@
 // The carpool that most scenes start from. A scene begins on Monday, March 1, at 9:00.
+import calls { Edit }
+import ../share/outlook { Flag }
+import ../share/trip { take_to }
 import server/scenarios { TestClient }
 import ../share/ride { clock, day, Direction, Plan, Ride, Rider, SeatPlan }
 import ../share/roster { Car, Child, Home, Roster, Seat }
@@ -92,3 +95,21 @@ pub fn Carpool.readiness(self) -> List<Bool> {
 }
 
 pub fn Carpool.lists(self) -> Roster { @organizer.send(Server.lists.all()) }
+
+pub fn Family.changes(self, ride: Ride, seats: [SeatPlan]) -> Ride {
+  plan = @parent.send(Server.rides.update(ride.id, Edit.of(ride.plan, Plan { ..ride.plan, seats })))
+  Ride { ..ride, plan }
+}
+
+pub fn Carpool.flags(self) -> List<Flag> { @organizer.send(Server.plans.outlook(none)).flags }
+
+// Ada rides with the red booster, which Priya takes to school on Tuesday morning, Lena brings home
+// that afternoon, and Priya takes again on Wednesday. Returns those three rides.
+pub fn Carpool.pass_red_along(self) -> List<Ride> {
+  (to_school, to_home) = ([take_to(@red, "school")], [take_to(@red, @priya.home)])
+  [
+    @priya.drives(2, :to_school, [@priya], to_school),
+    @lena.drives(2, :from_school, [@priya, @lena], to_home),
+    @priya.drives(3, :to_school, [@priya], to_school),
+  ]
+}

@@ -21,12 +21,15 @@ fn outlook_from(db: State, viewer: Viewer, moment: Moment, day: Date?) -> Outloo
 
   // Nothing in a week that's over can be changed, so there's no call for the weeks that follow it.
   until: Date? = if monday < time.date(now).monday() { week_after(monday) } else { none }
+  schedule = db.schedule(viewer, monday, until)
+  flags = schedule.rides.filter_map(ride => db.flag(viewer, ride.id))
   Outlook {
     me: viewer.id,
     is_organizer: viewer.is_organizer,
     now,
     monday,
     lists: db.roster(viewer),
-    schedule: db.schedule(viewer, monday, until),
+    schedule,
+    flags,
   }
 }

@@ -14,10 +14,10 @@ fn only_organizer_admits(before: State, after: State, tx: saved_state.Tx) -> Boo
 fn only_organizer_lists(before: State, after: State, tx: saved_state.Tx) -> Bool {
   is_by_organizer(tx)
     or (after.settings == before.settings
-      and after.homes.all_changes(before.homes, (_, _, _) => false)
-      and after.children.all_changes(before.children, (_, _, _) => false)
-      and after.seats.all_changes(before.seats, (_, _, _) => false)
-      and after.starts.all_changes(before.starts, (_, _, _) => false))
+      and is_unchanged(before.homes, after.homes)
+      and is_unchanged(before.children, after.children)
+      and is_unchanged(before.seats, after.seats)
+      and is_unchanged(before.starts, after.starts))
 }
 
 // A new car is judged by the drivers that it's given, and any other by those that it had.
@@ -84,4 +84,11 @@ fn keeps_its_rows<T: Copy + Owned + Equal>(
   after: store.Table<Text, T>,
 ) -> Bool {
   after.all_changes(before, (_, _, row) => row is not none)
+}
+
+fn is_unchanged<K: store.SavedKey, V: Copy + Owned + Equal>(
+  before: store.Table<K, V>,
+  after: store.Table<K, V>,
+) -> Bool {
+  after.all_changes(before, (_, _, _) => false)
 }

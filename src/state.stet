@@ -1,6 +1,7 @@
 // What the server saves. The tables are private to this module, so a query can only read them
 // through access.stet, and every change has to pass rules.stet.
 part access
+part flags
 part reading
 part rules
 
@@ -11,6 +12,7 @@ import server/backend { Staff, User }
 import server/members
 import server/saved_state
 import server/store
+import ../share/outlook { Cause, Flag, RideChange, Verb }
 import ../share/ride { clash, Plan, Ride, SchoolTime, this_monday }
 import ../share/tracing { Schedule, Start }
 import ../share/trip { Spot }
@@ -27,6 +29,9 @@ pub data Listing<T> { details: T, is_removed: Bool = false }
 
 data SavedRide { driver: Text, plan: Plan } where plan.is_well_formed()
 data SavedStart { spot: Spot }
+
+// `short_by` is how many children are without a booster.
+data SavedFlag { short_by: Int, by: Text, at: SchoolTime, cause: Cause }
 
 data RideIndexes { date: store.Index<Date> }
 
@@ -46,6 +51,7 @@ pub type State {
   seats: store.Table<Text, Listing<Seat>> = store.Table(),
   starts: store.Table<(Date, Text), SavedStart> = store.Table(),  // by Monday and booster
   rides: store.Table<Text, SavedRide, store.InMemory, RideIndexes> = store.Table(),
+  flags: store.Table<Text, SavedFlag> = store.Table(),  // by ride
 }
 
 pub State is store.Tables
@@ -66,6 +72,10 @@ pub State is saved_state.Stored {
   keeps_jobs = true
   staff_role = Role.organizer.rank()
 
+  fn add_to_change(before: State, edit after: State, edit tx: saved_state.Tx) {
+    update_flags(before, edit after, edit tx)
+  }
+
   fn rules(before: State, after: State, edit tx: saved_state.Tx) {
     // A new table won't compile until it's listed here. Give it a rule in rules.stet.
     State {
@@ -77,6 +87,7 @@ pub State is saved_state.Stored {
       seats: _,
       starts: _,
       rides: _,
+      flags: _,
     } = after
 
     kept_standings = tx.keeps_rule(

@@ -1,0 +1,118 @@
+import calls { Edit, Seen }
+import tasks
+import server/scenarios { kill, start }
+import ../share/ride { day, Direction, SeatPlan }
+import ../share/trip { take_to }
+import ./carpool { Carpool, Family, set_up }
+import ./lists
+import ./main { play }
+import ./plans
+import ./rides
+import ./seats
+
+test "a change flags every later ride that it leaves short, until it's undone" with scenarios {
+  play(() => {
+    pool = set_up()
+    planned = pool.pass_red_along()
+    next_week = pool.lena.drives(8, :from_school, [pool.priya], [SeatPlan { seat: pool.red }])
+    _ = pool.tom.drives(3, :from_school, [pool.tom])
+    expect pool.flags().is_empty()
+
+    // The booster goes to Tom's home, where no later ride looks for it.
+    changed = pool.priya.changes(planned[0], [take_to(pool.red, pool.tom.home)])
+    kill()
+    start([])
+    flags = pool.flags()
+    expect flags.map(flag => flag.ride) == [planned[1].id, planned[2].id, next_week.id]
+    change = RideChange { verb: :changed, id: changed.id, date: day(2), direction: :to_school }
+    expect flags.all(flag => flag.by == pool.priya.id and flag.cause == :ride(change))
+
+    _ = pool.priya.changes(changed, planned[0].plan.seats)
+    expect pool.flags().is_empty()
+  })
+}
+
+test "a flag keeps its cause while other things change, and goes with its ride" with scenarios {
+  play(() => {
+    pool = set_up()
+    planned = pool.pass_red_along()
+    pool.lena.parent.send(Server.rides.cancel(Seen.of(planned[1])))
+    _ = pool.tom.drives(2, :to_school, [pool.tom])
+    [flag] = pool.flags() else panic("just Wednesday's ride is short")
+    expect flag.by == pool.lena.id and flag.cause is :ride(RideChange { verb: :canceled, .. })
+
+    pool.priya.parent.send(Server.rides.cancel(Seen.of(planned[2])))
+    expect pool.flags().is_empty()
+  })
+}
+
+test "the organizer's changes flag rides too" with scenarios {
+  play(() => {
+    pool = set_up()
+    _ = pool.pass_red_along()
+    cleo = Child { name: "Cleo", home: pool.lena.home, needs_booster: false }
+    change = Edit.of(cleo, Child { ..cleo, needs_booster: true })
+    _ = pool.organizer.send(Server.lists.update_child(pool.lena.child, change))
+    expect pool.flags().map(flag => flag.cause) == [:children]
+
+    // Lena's ride was short by one, and is now short by two, so it's flagged afresh.
+    pool.organizer.send(Server.seats.remove(Seen.of(pool.lists().seats[0])))
+    expect pool.flags().map(flag => flag.cause) == [:boosters, :boosters, :boosters]
+  })
+}
+
+test "when two drivers claim one booster at once, one of their rides is flagged" with scenarios {
+  play(() => {
+    simulate(only: [], () => {
+      pool = set_up()
+      red = [take_to(pool.red, "school")]
+      var lenas = pool.lena.plan(2, :to_school, [pool.tom], red)
+      lenas.first_stop = pool.priya.home
+      offers = [(pool.lena, lenas), (pool.priya, pool.priya.plan(2, :to_school, [pool.priya], red))]
+      ids = tasks.map_index(2, i => offers[i].0.parent.send(Server.rides.add(offers[i].1)))
+      expect pool.flags().map(flag => flag.ride) == [ids.max() else never]
+    })
+  })
+}
+
+type Who = Int where 0 <= it <= 2
+type Day = Int where 5 <= it <= 8
+
+type Step =
+  | plan(driver: Who, date: Day, direction: Direction, child: Who, leaves_red_at_school: Bool)
+  | cancel(Who)
+  | start_next_week_at(Who)
+
+test "after any changes, just the rides that are short have flags" (steps: [Step; 8])
+    with scenarios {
+  set_time_limit(5m)
+  play(() => {
+    pool = set_up()
+    families = [pool.priya, pool.tom, pool.lena]
+    for step in steps {
+      take_step(pool, families, step) catch refusal { expect refusal.kind is :invalid }
+      outlook = pool.organizer.send(Server.plans.outlook(none))
+      short = outlook.schedule.trips().filter(trip => not trip.is_ready()).map(trip => trip.ride.id)
+      expect Set.of(outlook.flags.map(flag => flag.ride)) == Set.of(short)
+    }
+  })
+}
+
+fn take_step(pool: Carpool, families: [Family], step: Step) {
+  match step {
+    :plan(driver, date, direction, child, at_school) => {
+      red = take_to(pool.red, if at_school { "school" } else { families[child].home })
+      _ = families[driver].drives(date, direction, [copy families[child]], [red])
+    }
+    :cancel(who) => {
+      ride = pool.rides().first_where(ride => ride.driver == families[who].id) else return
+      families[who].parent.send(Server.rides.cancel(Seen.of(ride)))
+    }
+    :start_next_week_at(who) => {
+      seen = pool.organizer.send(Server.plans.outlook(none)).schedule.start_of(pool.red, day(8))
+      pool.organizer.send(
+        Server.seats.set_start(day(8), pool.red, Seen.of(seen), :at(families[who].home))
+      )
+    }
+  }
+}
