@@ -1,8 +1,9 @@
 // All that a screen needs to know about one week.
 import time { Date }
-import ./ride { Direction, SchoolTime }
+import ./ride { Direction, last_day_to_plan, Ride, SchoolTime, this_monday }
 import ./roster { ParentId, Roster }
 import ./tracing { Schedule }
+import ./trip { Trip }
 
 pub type Verb = planned | changed | canceled
 pub data RideChange { verb: Verb, id: Text, date: Date, direction: Direction }
@@ -22,4 +23,24 @@ pub data Outlook {
   lists: Roster,
   schedule: Schedule,
   flags: List<Flag>,
+}
+
+pub fn Outlook.today(self) -> Date { time.date(@now) }
+pub fn Outlook.is_over(self) -> Bool { @monday < this_monday(@now) }
+pub fn Outlook.has_day(self, day: Date) -> Bool { day.monday() == @monday }
+pub fn Outlook.has_ended(self, ride: Ride) -> Bool { ride.plan.end() <= @now }
+pub fn Outlook.may_edit(self, ride: Ride) -> Bool { ride.driver == @me and not @is_over() }
+pub fn Outlook.may_plan_on(self, day: Date) -> Bool { @today() <= day <= last_day_to_plan(@now) }
+pub fn Outlook.flag_on(self, ride: Str) -> Flag? { @flags.first_where(flag => flag.ride == ride) }
+
+// Leaves out the later weeks.
+pub fn Outlook.trips(self) -> List<Trip> {
+  rides = @schedule.rides.filter(ride => @has_day(ride.plan.date))
+  Schedule { ..@schedule, rides }.trips()
+}
+
+// Monday to Friday, and any day of the weekend that has a ride.
+pub fn Outlook.days(self) -> List<Date> {
+  week = @monday.through(@monday.plus_days(6) else @monday)
+  week.filter(day => day.weekday() <= 5 or @schedule.rides.any(ride => ride.plan.date == day))
 }

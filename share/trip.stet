@@ -1,5 +1,5 @@
 // What happens to the boosters on one ride, given where they are when it starts.
-import ./ride { Plan, Ride, Rider, SchoolTime }
+import ./ride { Plan, Ride, Rider, SchoolTime, SeatPlan }
 import ./roster { CarId, ChildId, ParentId, PlaceId, SeatId }
 
 pub type Spot = at(PlaceId) | in_car(CarId) | out_of_use
@@ -58,6 +58,17 @@ pub fn Trip.has_aboard(self, seat: Str) -> Bool { @loads.any(load => load.seat =
 // The boosters that the driver chose, but won't find.
 pub fn Trip.missing(self) -> List<SeatId> {
   @ride.plan.seats.map(chosen => chosen.seat).filter(seat => not @has_aboard(seat))
+}
+
+// The boosters that the driver didn't choose, but which a child who has none would find waiting.
+pub fn Trip.seats_that_would_help(self) -> List<SeatId> {
+  riders = @ride.plan.riders.filter(rider => @unseated.has(rider.child))
+  @before.keys().filter(seat => {
+    var plan = copy @ride.plan
+    plan.seats.push(SeatPlan { seat })
+    load = load_of(plan, seat, @before.get(seat) else return false) else return false
+    not @has_aboard(seat) and riders.any(rider => is_aboard_for(plan, load, rider))
+  })
 }
 
 pub fn Trip.child_in(self, seat: Str) -> ChildId? {

@@ -1,4 +1,4 @@
-import ./ride { clock, day, sample_ride, SeatPlan }
+import ./ride { clock, day, sample_ride }
 
 // Ada and Ben need boosters, and Cleo doesn't.
 pub fn sample_trip(ride: Ride, spots: [(Str, Spot)]) -> Trip {
@@ -41,6 +41,12 @@ test "a booster at a later stop is too late" {
     == ["ada"]
   expect sample_trip(sample_ride("tom", :to_school, ["ben", "ada"], both), spots).is_ready()
   expect sample_trip(sample_ride("tom", :from_school, ["ben"], both), spots).unseated == ["ben"]
+}
+
+test "a booster would help if it's waiting at the pickup and wasn't chosen" {
+  spots: [(Str, Spot)] = [("red", :at("school")), ("blue", :at("ada's")), ("gray", :in_car("tom"))]
+  trip = sample_trip(sample_ride("tom", :from_school, ["ada", "ben"]), spots)
+  expect trip.seats_that_would_help() == ["red"]
 }
 
 test "a first stop brings a booster in time" {

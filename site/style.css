@@ -1,10 +1,13 @@
 @import "stet/look";
+@import "./styles/families.css";
+@import "./styles/week.css";
 
 /* The build works out the page's colors from this one. `stet doc PAGE-PARTS.look` has the other settings, and the classes. */
 @palette { color: #1f5fae; gray: warm }
 
 :root {
-  --radius: 12px;
+  --radius: 10px;
+  --font-size: 15px;
   --font-heading: ui-rounded, "SF Pro Rounded", "Nunito", "Varela Round", var(--font-sans);
   --bus-yellow: #ffc933;
 }
@@ -42,12 +45,27 @@
 .sign-in-again::backdrop { background: var(--background) }
 fieldset[name=code] { display: contents }
 
-/* Families */
-.card-grid { display: grid; grid-template-columns: repeat(auto-fill, minmax(min(19rem, 100%), 1fr)); gap: 1rem }
-.home, .car { display: flex; flex-direction: column; gap: 0.5rem }
-:is(.home, .car) > header { display: flex; align-items: center; gap: 0.75rem }
-:is(.home, .car) > header > svg { flex: none; width: 1.4rem; height: 1.4rem; color: var(--primary-text) }
-:is(.home, .car) > header > div { flex: 1; min-width: 0; overflow-wrap: anywhere }
-:is(.home, .car) :is(h2, h3) { margin: 0; font-size: 1.05rem }
-:is(.home, .car) small { color: var(--muted-foreground) }
-.home > button { align-self: start; margin-top: auto }
+/* Boosters. These colors are the same in the dark, like the boosters themselves. */
+.seat-red { --seat: #dc3b33 }
+.seat-orange { --seat: #e36f10 }
+.seat-yellow { --seat: #c29200 }
+.seat-green { --seat: #35963f }
+.seat-teal { --seat: #0f9598 }
+.seat-blue { --seat: #2f7be0 }
+.seat-purple { --seat: #8a55d6 }
+.seat-pink { --seat: #dd4d9b }
+.seat-gray { --seat: #737a84 }
+.seat-icon {
+  display: inline-grid;
+  flex: none;
+  place-items: center;
+  width: 1.35rem;
+  height: 1.35rem;
+  border-radius: 0.4rem;
+  background: var(--seat);
+  color: white;
+  print-color-adjust: exact;
+}
+.seat-icon svg { width: 0.9rem; height: 0.9rem }
+.seat-icon.absent { border: 2px dashed var(--destructive); background: none }
+.seat-tag { display: inline-flex; align-items: center; gap: 0.4rem; font-weight: 600 }

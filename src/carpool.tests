@@ -1,8 +1,8 @@
 // The carpool that most scenes start from. A scene begins on Monday, March 1, at 9:00.
 import calls { Edit }
+import server/scenarios { TestClient }
 import ../share/outlook { Flag }
 import ../share/trip { take_to }
-import server/scenarios { TestClient }
 import ../share/ride { clock, day, Direction, Plan, Ride, Rider, SeatPlan }
 import ../share/roster { Car, Child, Home, Roster, Seat }
 import ./account { signed_in }
@@ -112,4 +112,27 @@ pub fn Carpool.pass_red_along(self) -> List<Ride> {
     @lena.drives(2, :from_school, [@priya, @lena], to_home),
     @priya.drives(3, :to_school, [@priya], to_school),
   ]
+}
+
+// A whole week, for tests of layout and for pictures. On Wednesday afternoon Tom keeps the red
+// booster in his van, which leaves Thursday's two rides short.
+pub fn busy_week() -> Carpool {
+  pool = set_up()
+  (priya, tom, lena) = (pool.priya, pool.tom, pool.lena)
+  (keep_red, keep_blue) = (SeatPlan { seat: pool.red }, SeatPlan { seat: pool.blue })
+  to_school = [take_to(pool.red, "school"), take_to(pool.blue, "school")]
+  to_homes = [take_to(pool.red, priya.home), take_to(pool.blue, tom.home)]
+  _ = tom.drives(1, :to_school, [tom, priya, lena], to_school)
+  _ = lena.drives(1, :from_school, [priya, tom, lena], to_homes)
+  _ = priya.drives(2, :to_school, [priya, lena], [keep_red])
+  _ = tom.drives(2, :to_school, [tom], [take_to(pool.blue, "school")])
+  _ = priya.drives(2, :from_school, [tom, lena, priya], to_homes)
+  _ = lena.drives(3, :to_school, [lena, priya, tom], to_school)
+  wednesday = tom.drives(3, :from_school, [priya, lena, tom], [to_homes[0], keep_blue])
+  _ = lena.drives(4, :to_school, [lena, priya], [to_school[0]])
+  _ = priya.drives(4, :from_school, [lena, priya], [to_homes[0]])
+  _ = tom.drives(5, :to_school, [tom, priya], to_school)
+  _ = lena.drives(5, :from_school, [tom, priya, lena], to_homes)
+  _ = tom.changes(wednesday, [keep_red, keep_blue])
+  pool
 }

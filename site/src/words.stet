@@ -1,0 +1,79 @@
+// How the screens put days, places and changes into words.
+import locale
+import time { Date }
+import ../../share/outlook { Flag, Outlook }
+import ../../share/ride { Direction, Plan, SchoolTime }
+import ../../share/roster { ChildId, Roster }
+import ../../share/trip { Position, Spot }
+
+pub fn weekday(day: Date, short: Bool = false) -> Text { locale.weekday_name(day.weekday(), short) }
+pub fn month_and_day(day: Date) -> Text { locale.date(day, :month_and_day) }
+
+// As in "Tuesday, Mar 2".
+pub fn full_day(day: Date) -> Text { "{weekday(day)}, {month_and_day(day)}" }
+
+// As in "Tue, Mar 2 at 8:00 AM".
+pub fn day_and_time(moment: SchoolTime) -> Text {
+  day = time.date(moment)
+  "{weekday(day, short: true)}, {month_and_day(day)} at {locale.time(time.time_of_day(moment))}"
+}
+
+pub fn hours(plan: Plan) -> Text { "{locale.time(plan.leaves)} – {locale.time(plan.arrives)}" }
+
+pub table heading(direction: Direction) -> Str {
+  :to_school   => "To school"
+  :from_school => "From school"
+}
+
+pub fn ride_title(plan: Plan) -> Text {
+  "{full_day(plan.date)}, {heading(plan.direction).lower_ascii()}"
+}
+
+pub fn week_title(outlook: Outlook) -> Text {
+  match time.days_between(outlook.today().monday(), outlook.monday) {
+    -7 => "Last week"
+    0 => "This week"
+    7 => "Next week"
+    else => "Week of {month_and_day(outlook.monday)}"
+  }
+}
+
+pub fn children(lists: Roster, ids: [ChildId]) -> Text {
+  locale.list(ids.map(id => lists.child_name(id)))
+}
+
+pub fn without_booster(lists: Roster, unseated: [ChildId]) -> Text {
+  "{children(lists, unseated)} {if unseated.size == 1 { "has" } else { "have" }} no booster"
+}
+
+pub fn spot(lists: Roster, place: Spot) -> Text {
+  match place {
+    :at(id) => "at {lists.place_name(id)}"
+    :in_car(id) => "in {lists.car_name(id)}"
+    :out_of_use => "out of use"
+  }
+}
+
+// Where a booster is at `moment`. It has no position before its first week.
+pub fn whereabouts(lists: Roster, position: Position?, moment: SchoolTime) -> Text {
+  known = position else return spot(lists, :out_of_use)
+  driver = lists.parent_name(known.left_by else return spot(lists, known.spot))
+  if known.since > moment {
+    "on the road with {driver} until {locale.time(time.time_of_day(known.since))}"
+  } else {
+    "{spot(lists, known.spot)}, after {driver}'s ride on {full_day(time.date(known.since))}"
+  }
+}
+
+// As in "Flagged when Priya changed a ride to school on Tuesday, Mar 2."
+pub fn cause(outlook: Outlook, flag: Flag) -> Text {
+  who = if flag.by == outlook.me { "you" } else { outlook.lists.parent_name(flag.by) }
+  deed: Text = match flag.cause {
+    :ride(change) if change.id == flag.ride => "{change.verb.name} this ride"
+    :ride(change) => "{change.verb.name} a ride {heading(change.direction).lower_ascii()} on {full_day(change.date)}"
+    :boosters => "changed where a booster starts the week"
+    :children => "changed who needs a booster"
+  }
+
+  "Flagged when {who} {deed}."
+}
