@@ -1,5 +1,6 @@
 @import "stet/look";
 @import "./styles/families.css";
+@import "./styles/rides.css";
 @import "./styles/week.css";
 
 /* The build works out the page's colors from this one. `stet doc PAGE-PARTS.look` has the other settings, and the classes. */

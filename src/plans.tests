@@ -2,7 +2,7 @@ import test_tabs { css }
 import server/scenarios { becomes_true, wait }
 import ../share/ride { SeatPlan }
 import ../share/trip { take_to }
-import ./carpool { set_up }
+import ./carpool { busy_week, set_up }
 import ./main { play }
 
 with scenarios, test_tabs
@@ -71,5 +71,68 @@ test "the first and last weeks of the calendar can be looked at" {
   play(() => {
     tab = set_up().tom.parent.open_tab("/?week={each("0000-01-01", "9999-12-31")}")
     expect tab.count(css(".day")) > 0
+  })
+}
+
+// ## A driver's lists
+
+test "a driver gets their own rides, with what to pick up and leave at each stop" {
+  play(() => {
+    tab = busy_week().tom.parent.open_tab("/driving")
+    expect tab.texts(css(".sheet h2")) == [
+      "Tuesday, Mar 2, to school",
+      "Wednesday, Mar 3, from school",
+      "Friday, Mar 5, to school",
+      "Monday, Mar 1, to school",
+    ]
+    expect tab.texts(css(".driven .stops > li")) == [
+      "Before you leave Check for Blue Britax in the car",
+      "Okafor home Ben gets in, and sits in Blue Britax",
+      "Shah home Pick up Red Graco Ada gets in, and sits in Red Graco",
+      "Berg home Cleo gets in",
+      "School Ben gets out Ada gets out Cleo gets out Leave Red Graco Leave Blue Britax",
+    ]
+    expect tab.texts(css(".sheet:nth-child(2) .stops > li:last-child"))
+      == ["Afterward Keep Red Graco in the car Keep Blue Britax in the car"]
+  })
+}
+
+test "anyone can see why a ride is short, but only its driver is offered buttons" {
+  play(() => {
+    pool = set_up()
+    ride =
+      pool.lena.drives(2, :to_school, [pool.tom, pool.priya], [take_to(pool.red, pool.lena.home)])
+    _ = pool.lena.drives(2, :from_school, [pool.lena])
+    tab = pool.organizer.open_tab("/rides/{ride.id}")
+    expect tab.texts(css(".stops > li")) == [
+      "Okafor home Ben has no booster",
+      "Shah home Pick up Red Graco Ada gets in, and sits in Red Graco",
+      "School Ben gets out Ada gets out",
+      "Berg home Extra stop Leave Red Graco",
+    ]
+    expect tab.texts(css(".reasons li")) == [
+      "No other booster is in the car or waiting at the pickup.",
+      "Flagged when Lena planned this ride.",
+    ]
+    expect tab.count(css(".sheet footer")) == 0
+  })
+}
+
+test "canceling warns of the rides that it leaves short" {
+  play(() => {
+    pool = set_up()
+    planned = pool.pass_red_along()
+    tab = pool.lena.parent.open_tab("/rides/{planned[1].id}")
+    tab.click("Cancel Tuesday, Mar 2, from school")
+    expect tab.is_visible(
+      "That leaves 1 ride short of a booster, starting with Priya's on Wednesday, Mar 3."
+    )
+    tab.click("Keep it")
+    expect pool.rides().size == 3
+
+    tab.click("Cancel Tuesday, Mar 2, from school")
+    tab.click(css("dialog button", text: "Cancel ride"))
+    expect pool.readiness() == [true, false]
+    expect tab.address() == "/driving?week=2027-03-01" and tab.count(css(".empty")) == 1
   })
 }

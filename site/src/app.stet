@@ -3,7 +3,9 @@ import calls { CallError }
 import site
 import ./layout { Layout }
 import ./account_screen
+import ./driving_screen
 import ./people_screen
+import ./ride_screen
 import ./reset_screens
 import ./roster_screen
 import ./week_screen

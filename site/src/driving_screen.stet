@@ -1,0 +1,34 @@
+// A driver's own lists for a week, to follow on a phone or to print.
+import icons { Icon }
+import time { Date }
+import ../../src/plans
+import ./layout { Shell }
+import ./parts { WeekHeader }
+import ./ride_screen { RideSheet }
+
+view DrivingScreen(week: Date? = none) at "/driving" in Shell {
+  live outlook = await Server.plans.outlook(week)
+  live mine = @outlook.trips().filter(trip => trip.ride.driver == @outlook.me)
+  live to_come = @mine.filter(trip => not @outlook.has_ended(trip.ride))
+  live driven = @mine.filter(trip => @outlook.has_ended(trip.ride))
+
+  <main class="flow">
+    <WeekHeader title="My rides" outlook={@outlook}>
+      <button class="wide-only" on.click={Window.print()}><Icon name={icons.printer}/>"Print"</button>
+    </WeekHeader>
+    if @mine.is_empty() {
+      <p class="empty">"You aren't driving this week. Each ride that you plan gets a list here."</p>
+    }
+    <div class="sheets">
+      for trip in @to_come key trip.ride.id { <RideSheet outlook={@outlook} trip={trip}/> }
+    </div>
+    if not @driven.is_empty() {
+      <section class="driven">
+        <h2>"Already driven"</h2>
+        <div class="sheets">
+          for trip in @driven key trip.ride.id { <RideSheet outlook={@outlook} trip={trip}/> }
+        </div>
+      </section>
+    }
+  </main>
+}

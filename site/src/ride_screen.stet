@@ -1,0 +1,84 @@
+// One ride, which every parent can look at and its driver can cancel.
+import calls
+import icons { Icon }
+import router
+import widgets/dialog
+import widgets/toasts
+import ../../share/outlook { Outlook }
+import ../../share/ride { Ride }
+import ../../share/tracing { left_short }
+import ../../share/trip { Trip }
+import ../../src/plans
+import ../../src/rides
+import ./driver_list { DriverList }
+import ./layout { Shell }
+import ./parts { Readiness }
+import ./trouble { Trouble }
+import ./words
+
+view RideScreen(id: Text) at "/rides/{id}" in Shell {
+  live outlook = await Server.plans.around_ride(id)
+
+  <main class="flow narrow">
+    <a class="back" href="/?week={@outlook.monday}">
+      <Icon name={icons.arrow_left}/>
+      {words.week_title(@outlook)}
+    </a>
+    for trip in @outlook.trips() if trip.ride.id == id key trip.ride.id {
+      <title>{words.ride_title(trip.ride.plan)}</title>
+      <h1>"{@outlook.lists.parent_name(trip.ride.driver)}'s ride"</h1>
+      <RideSheet outlook={@outlook} trip={trip}/>
+    }
+  </main>
+}
+
+pub view RideSheet(outlook: Outlook, trip: Trip) {
+  live plan = trip.ride.plan
+
+  <article class="card sheet">
+    <header>
+      <div>
+        <h2>{words.ride_title(@plan)}</h2>
+        <p class="muted">"{words.hours(@plan)} · {outlook.lists.car_name(@plan.car)}"</p>
+      </div>
+      <Readiness trip={trip} has_ended={outlook.has_ended(trip.ride)}/>
+    </header>
+    if not trip.is_ready() or not trip.missing().is_empty() {
+      <div class="notice" class.short={not trip.is_ready()}>
+        <Trouble outlook={outlook} trip={trip}/>
+      </div>
+    }
+    <DriverList lists={outlook.lists} trip={trip}/>
+    if outlook.may_edit(trip.ride) { <DriverButtons outlook={outlook} ride={trip.ride}/> }
+  </article>
+}
+
+view DriverButtons(outlook: Outlook, ride: Ride) {
+  live decision = calls.deciding_on(ride)
+  live title = words.ride_title(ride.plan)
+
+  <footer class="row">
+    <button
+      class="ghost end"
+      aria-label="Cancel {@title}"
+      on.click={
+        detail = cost_of_canceling(outlook, ride)
+        if await dialog.confirm("Cancel this ride?", detail, accept: "Cancel ride", decline: "Keep it", is_destructive: true) {
+          week = outlook.monday
+          await Server.rides.cancel(@decision.seen)
+          toasts.show("The ride has been canceled.")
+          router.replace("/driving?week={week}")
+        }
+      }
+    >
+      "Cancel ride"
+    </button>
+  </footer>
+}
+
+fn cost_of_canceling(outlook: Outlook, ride: Ride) -> Text {
+  schedule = outlook.schedule
+  harmed = left_short(schedule.trips(), schedule.without(ride.id).trips())
+  first = harmed.first() else return "No other ride depends on it for a booster."
+  "That leaves {harmed.size.with_noun("ride", "rides")} short of a booster, starting with {outlook.lists.parent_name(first.ride.driver)}'s on {words.full_day(first.ride.plan.date)}."
+}
