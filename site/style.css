@@ -1,4 +1,5 @@
 @import "stet/look";
+@import "./styles/editor.css";
 @import "./styles/families.css";
 @import "./styles/rides.css";
 @import "./styles/week.css";

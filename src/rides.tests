@@ -1,7 +1,9 @@
 import tasks
+import test_tabs { css }
 import server/scenarios { kill, start, wait }
 import ../share/ride { clock, day, SeatPlan }
 import ../share/roster { Car, School }
+import ../share/trip { take_to }
 import ./carpool { Carpool, Family, set_up }
 import ./main { play }
 import ./lists
@@ -140,6 +142,120 @@ test "a ride is planned once, even if it's sent again after the server is killed
     start([])
     expect same_call.send(Server.rides.add(tom.plan(2, :to_school, [tom]))) == id
     expect pool.rides().size == 1
+  })
+}
+
+// ## Through the editor
+
+test "a driver plans a ride, and sees it go from short to ready" with test_tabs {
+  play(() => {
+    pool = set_up()
+    tab = pool.lena.parent.open_tab("/")
+    tab.click("Drive to school on Tuesday")
+    tab.click("Cleo")
+    tab.click("Ada")
+    expect tab.texts(css("aside .badge")) == ["Short"]
+    expect tab.is_visible("Red Graco is waiting at Shah home, and could be taken along.")
+
+    tab.click("Take Red Graco")
+    expect tab.texts(css("aside .badge")) == ["Ready"]
+    tab.click("Save")
+    [ride] = pool.rides() else panic("one ride was planned")
+    expect ride.plan
+      == pool.lena.plan(2, :to_school, [pool.lena, pool.priya], [take_to(pool.red, "school")])
+    expect tab.address() == "/rides/{ride.id}"
+  })
+}
+
+test "the editor warns of the rides that a change would leave short, or make ready" with test_tabs {
+  play(() => {
+    pool = set_up()
+    planned = pool.pass_red_along()
+    tab = pool.priya.parent.open_tab("/rides/{planned[0].id}")
+    tab.click("Change Tuesday, Mar 2, to school")
+    expect tab.count(css(".harmed, .mended")) == 0
+    tab.type("What becomes of Red Graco", "Leave at Okafor home")
+    expect tab.texts(css(".harmed li"))
+      == ["Tuesday, Mar 2, from school, with Lena", "Wednesday, Mar 3, to school, with Priya"]
+    tab.click("Save")
+    expect pool.readiness() == [true, false, false]
+
+    lena = pool.lena.parent.open_tab("/rides/{planned[1].id}/edit")
+    lena.click("Stop there first")
+    expect lena.texts(css(".mended li")) == ["Wednesday, Mar 3, to school, with Priya"]
+    lena.click("Save")
+    expect pool.flags().is_empty()
+  })
+}
+
+test "the order of the stops decides whether a booster comes in time" with test_tabs {
+  play(() => {
+    pool = set_up()
+    ride = pool.lena.drives(2, :to_school, [pool.tom, pool.lena], [take_to(pool.red, "school")])
+    tab = pool.lena.parent.open_tab("/rides/{ride.id}/edit")
+    tab.type(css(".riders li:nth-child(2) select"), "Shah home")
+    expect tab.texts(css("aside .reasons li")) == ["Red Graco is collected too late, at Shah home."]
+
+    tab.press_in(css(".riders li:nth-child(2) button"), "space")
+    tab.press("up")
+    tab.press("space")
+    tab.click("Save")
+    expect pool.readiness() == [true]
+    expect pool.rides()[0].plan.route() == [pool.priya.home, pool.tom.home, "school"]
+  })
+}
+
+test "a booster that's already in the car needs no choosing, and can be left" with test_tabs {
+  play(() => {
+    pool = set_up()
+    _ = pool.lena.drives(1, :from_school, [pool.lena])
+    tab = pool.tom.parent.open_tab("/plan")
+    expect tab.value("Day") == "2027-03-02"
+    tab.type("Day", "2027-03-01")
+    tab.click("From school")
+    expect tab.is_disabled("Cleo") and tab.is_visible("with Lena")
+    tab.click("Ben")
+    expect tab.is_checked("Take Blue Britax") and tab.is_disabled("Take Blue Britax")
+    tab.type("What becomes of Blue Britax", "Leave at Okafor home")
+    tab.click("Save")
+    expect pool.rides()[1].plan
+      == pool.tom.plan(1, :from_school, [pool.tom], [take_to(pool.blue, pool.tom.home)])
+  })
+}
+
+test "a ride is planned once, whatever the network does" with test_tabs {
+  play(() => {
+    pool = set_up()
+    tab = pool.tom.parent.open_tab("/plan")
+    tab.click("Ben")
+    tab.set_network(each(:lost_request(1), :lost_reply(1), :repeat(5s)))
+    tab.click("Save")
+    wait(45s)
+    expect pool.rides().size == 1 and tab.is_visible("Tom's ride")
+  })
+}
+
+test "a driver who is beaten to a child is told, and keeps what they chose" with test_tabs {
+  play(() => {
+    pool = set_up()
+    tab = pool.tom.parent.open_tab("/plan")
+    tab.click("Ben")
+    tab.click("Cleo")
+    _ = pool.lena.drives(2, :to_school, [pool.lena])
+    tab.click("Save")
+    expect tab.has_text(css("form"), "Cleo is already riding with Lena at 8:00 AM on Tuesday.")
+    tab.click("Cleo")
+    tab.click("Save")
+    expect pool.rides()[1].plan.riders.size == 1
+  })
+}
+
+test "the editor isn't offered for someone else's ride, or to a parent with no car" with test_tabs {
+  play(() => {
+    pool = set_up()
+    ride = pool.tom.drives(2, :to_school, [pool.tom])
+    tab = pool.organizer.open_tab(each("/rides/{ride.id}/edit", "/plan"))
+    expect tab.count(css("form")) == 0 and tab.count(css(".empty")) == 1
   })
 }
 

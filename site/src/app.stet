@@ -4,6 +4,7 @@ import site
 import ./layout { Layout }
 import ./account_screen
 import ./driving_screen
+import ./editor_screens
 import ./people_screen
 import ./ride_screen
 import ./reset_screens

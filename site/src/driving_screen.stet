@@ -3,7 +3,7 @@ import icons { Icon }
 import time { Date }
 import ../../src/plans
 import ./layout { Shell }
-import ./parts { WeekHeader }
+import ./parts { PlanButton, WeekHeader }
 import ./ride_screen { RideSheet }
 
 view DrivingScreen(week: Date? = none) at "/driving" in Shell {
@@ -15,6 +15,7 @@ view DrivingScreen(week: Date? = none) at "/driving" in Shell {
   <main class="flow">
     <WeekHeader title="My rides" outlook={@outlook}>
       <button class="wide-only" on.click={Window.print()}><Icon name={icons.printer}/>"Print"</button>
+      <PlanButton outlook={@outlook}/>
     </WeekHeader>
     if @mine.is_empty() {
       <p class="empty">"You aren't driving this week. Each ride that you plan gets a list here."</p>

@@ -68,3 +68,9 @@ pub view WeekHeader(title: Str, outlook: Outlook, children: view()) {
     children()
   </header>
 }
+
+pub view PlanButton(outlook: Outlook) {
+  live address: Href = if outlook.monday > outlook.today() { "/plan?date={outlook.monday}" } else { "/plan" }
+
+  <a class="button primary" href={@address}><Icon name={icons.plus}/>"Plan a ride"</a>
+}

@@ -1,4 +1,4 @@
-// One ride, which every parent can look at and its driver can cancel.
+// One ride, which every parent can look at and its driver can change or cancel.
 import calls
 import icons { Icon }
 import router
@@ -58,6 +58,10 @@ view DriverButtons(outlook: Outlook, ride: Ride) {
   live title = words.ride_title(ride.plan)
 
   <footer class="row">
+    <a class="button" href="/rides/{ride.id}/edit" aria-label="Change {@title}">
+      <Icon name={icons.pencil}/>
+      "Change"
+    </a>
     <button
       class="ghost end"
       aria-label="Cancel {@title}"

@@ -8,7 +8,7 @@ import ../../share/roster { listed }
 import ../../share/trip { Trip }
 import ../../src/plans
 import ./layout { Shell }
-import ./parts { color_of, Readiness, SeatIcon, WeekHeader }
+import ./parts { color_of, PlanButton, Readiness, SeatIcon, WeekHeader }
 import ./trouble { Trouble }
 import ./words
 
@@ -17,7 +17,7 @@ view WeekScreen(week: Date? = none) at "/" in Shell {
   live trips = @outlook.trips()
 
   <main class="flow">
-    <WeekHeader title={words.week_title(@outlook)} outlook={@outlook}></WeekHeader>
+    <WeekHeader title={words.week_title(@outlook)} outlook={@outlook}><PlanButton outlook={@outlook}/></WeekHeader>
     <Summary outlook={@outlook} trips={@trips}/>
     <div class="board">
       for day in @outlook.days() key day {
@@ -104,6 +104,16 @@ view Run(outlook: Outlook, day: Date, direction: Direction, trips: List<Trip>) {
     for trip in trips key trip.ride.id { <RideCard outlook={outlook} trip={trip}/> }
     if outlook.may_plan_on(day) and not trips.is_empty() and not @without_ride.is_empty() {
       <p class="no-ride">"No ride: {words.children(outlook.lists, @without_ride)}"</p>
+    }
+    if outlook.may_plan_on(day) and not @without_ride.is_empty() {
+      <a
+        class="offer"
+        href="/plan?date={day}&direction={direction.name}"
+        aria-label="Drive {words.heading(direction).lower_ascii()} on {words.weekday(day)}"
+      >
+        <Icon name={icons.plus}/>
+        "I'll drive"
+      </a>
     }
   </div>
 }

@@ -63,3 +63,17 @@
 .ride-card li { display: flex; align-items: center; gap: 0.35rem; min-width: 0; margin: 0 }
 .ride-card li small { flex: 1; overflow: hidden; text-align: end; text-overflow: ellipsis; white-space: nowrap }
 .ride-card li small:not(.danger) { color: var(--muted-foreground) }
+
+.offer {
+  display: flex;
+  align-items: center;
+  justify-content: center;
+  gap: 0.3rem;
+  min-height: 2.25rem;
+  border: 1px dashed color-mix(in oklab, var(--muted-foreground) 50%, transparent);
+  border-radius: var(--radius);
+  font-size: 0.9rem;
+  color: var(--muted-foreground);
+  text-decoration: none;
+}
+.offer:hover { border-color: var(--primary); color: var(--primary-text) }

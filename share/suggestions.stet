@@ -1,0 +1,43 @@
+// What the editor fills in for a driver. They can change any of it.
+import time { Date, TimeOfDay }
+import ./outlook { Outlook }
+import ./ride { Direction, Plan, SeatPlan }
+import ./roster { Car, ChildId, Entry, listed }
+import ./trip { Trip }
+
+pub fn cars_of(outlook: Outlook) -> List<Entry<Car>> {
+  listed(outlook.lists.cars).filter(car => car.details.drivers.has(outlook.me))
+}
+
+pub fn first_plan(outlook: Outlook, date: Date?, direction: Direction) -> Plan {
+  (leaves, arrives) = usual_hours(outlook, direction)
+  car = cars_of(outlook).first()?.id else ""
+  Plan { date: date else next_school_day(outlook, leaves), direction, leaves, arrives, car }
+}
+
+// Goes by the driver's newest ride in that direction, or else by anyone's.
+pub fn usual_hours(outlook: Outlook, direction: Direction) -> (TimeOfDay, TimeOfDay) {
+  similar = outlook.schedule.rides.filter(ride => ride.plan.direction == direction)
+  if similar.max_by(ride => (ride.driver == outlook.me, ride.id[..])) is some(ride) {
+    return (ride.plan.leaves, ride.plan.arrives)
+  }
+
+  hour = if direction is :to_school { 8 } else { 15 }
+  leaves = TimeOfDay { hour, minute: 0, second: 0, ms: 0 }
+  (leaves, leaves.plus(30m))
+}
+
+fn next_school_day(outlook: Outlook, leaves: TimeOfDay) -> Date {
+  today = outlook.today()
+  soon = today.through(today.plus_days(3) else today)
+  soon.first_where(day => day.weekday() <= 5 and day.at(leaves) > outlook.now) else today
+}
+
+// A booster usually gets out with the child who sits in it, and otherwise stays in the car.
+pub fn taking(trip: Trip, seat: Str, needs_booster: [ChildId]) -> SeatPlan {
+  var ride = copy trip.ride
+  ride.plan.seats.push(SeatPlan { seat })
+  sitter = Trip(ride, trip.before, needs_booster).child_in(seat)
+  rider = ride.plan.riders.first_where(rider => sitter == rider.child)
+  SeatPlan { seat, leave_at: rider.map(it => ride.plan.drop_off_of(it)) }
+}

@@ -1,0 +1,55 @@
+// What saving a ride would do, to that ride and to everyone else's.
+import ../../share/outlook { Outlook }
+import ../../share/tracing { left_short }
+import ../../share/trip { Trip }
+import ./driver_list { DriverList }
+import ./parts { Readiness }
+import ./trouble { reasons }
+import ./words
+
+// `trips` is the whole schedule as it would be, and `trip` is this ride's.
+pub view Preview(outlook: Outlook, trip: Trip, trips: List<Trip>) {
+  live saved = outlook.schedule.trips()
+  live others = trips.filter(other => other.ride.id != trip.ride.id)
+  live harmed = left_short(@saved, @others)
+  live mended = @others.filter(other => {
+    other.is_ready() and @saved.any(was => was.ride.id == other.ride.id and not was.is_ready())
+  })
+  live problems = reasons(outlook.lists, trip)
+
+  <header>
+    <h2>"Your list"</h2>
+    <span role="status"><Readiness trip={trip} has_ended={false}/></span>
+  </header>
+  if not @problems.is_empty() {
+    <div class="notice" class.short={not trip.is_ready()}>
+      <ul class="reasons">
+        for reason in @problems { <li>{reason}</li> }
+      </ul>
+    </div>
+  }
+  <DriverList lists={outlook.lists} trip={trip}/>
+  if not @harmed.is_empty() {
+    <div class="notice short harmed" role="status">
+      <strong>"This would leave {@harmed.size.with_noun("other ride", "other rides")} short"</strong>
+      <RideLines outlook={outlook} trips={@harmed}/>
+    </div>
+  }
+  if not @mended.is_empty() {
+    <div class="notice ready mended" role="status">
+      <strong>"This would make {@mended.size.with_noun("other ride", "other rides")} ready"</strong>
+      <RideLines outlook={outlook} trips={@mended}/>
+    </div>
+  }
+}
+
+const most_lines = 4
+
+view RideLines(outlook: Outlook, trips: List<Trip>) {
+  <ul class="reasons">
+    for i, trip in trips if i < most_lines key trip.ride.id {
+      <li>"{words.ride_title(trip.ride.plan)}, with {outlook.lists.parent_name(trip.ride.driver)}"</li>
+    }
+    if trips.size > most_lines { <li>"and {trips.size - most_lines} more"</li> }
+  </ul>
+}
