@@ -79,18 +79,21 @@ test "the first and last weeks of the calendar can be looked at" {
 test "a driver gets their own rides, with what to pick up and leave at each stop" {
   play(() => {
     tab = busy_week().tom.parent.open_tab("/driving")
-    expect tab.texts(css(".sheet h2")) == [
-      "Tuesday, Mar 2, to school",
-      "Wednesday, Mar 3, from school",
-      "Friday, Mar 5, to school",
-      "Monday, Mar 1, to school",
+    expect tab.texts(css(".sheet > header")) == [
+      "Tuesday, Mar 2 To school, in White van 8:00 AM – 8:30 AM Ready",
+      "Wednesday, Mar 3 From school, in White van 3:00 PM – 3:30 PM Ready",
+      "Friday, Mar 5 To school, in White van 8:00 AM – 8:30 AM Ready",
+      "Monday, Mar 1 To school, in White van 8:00 AM – 8:30 AM Done",
     ]
+    expect tab.texts(css(".sheet:nth-child(2) .knock-on li"))
+      == ["Thursday, Mar 4, to school, with Lena", "Thursday, Mar 4, from school, with Priya"]
+    expect tab.count(css(".knock-on")) == 1
     expect tab.texts(css(".driven .stops > li")) == [
       "Before you leave Check for Blue Britax in the car",
       "Okafor home Ben gets in, and sits in Blue Britax",
       "Shah home Pick up Red Graco Ada gets in, and sits in Red Graco",
       "Berg home Cleo gets in",
-      "School Ben gets out Ada gets out Cleo gets out Leave Red Graco Leave Blue Britax",
+      "School Ben, Ada, and Cleo get out Leave Red Graco Leave Blue Britax",
     ]
     expect tab.texts(css(".sheet:nth-child(2) .stops > li:last-child"))
       == ["Afterward Keep Red Graco in the car Keep Blue Britax in the car"]
@@ -107,11 +110,12 @@ test "anyone can see why a ride is short, but only its driver is offered buttons
     expect tab.texts(css(".stops > li")) == [
       "Okafor home Ben has no booster",
       "Shah home Pick up Red Graco Ada gets in, and sits in Red Graco",
-      "School Ben gets out Ada gets out",
+      "School Ben and Ada get out",
       "Berg home Extra stop Leave Red Graco",
     ]
     expect tab.texts(css(".reasons li")) == [
       "No other booster is in the car or waiting at the pickup.",
+      "Blue Britax is in White van.",
       "Flagged when Lena planned this ride.",
     ]
     expect tab.count(css(".sheet footer")) == 0

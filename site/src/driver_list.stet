@@ -4,6 +4,7 @@ import ../../share/itinerary { Itinerary, Stop }
 import ../../share/roster { find, Roster, school_id }
 import ../../share/trip { Trip }
 import ./parts { SeatTag }
+import ./words
 
 pub view DriverList(lists: Roster, trip: Trip) {
   live itinerary = Itinerary(trip)
@@ -41,7 +42,9 @@ view StopRow(lists: Roster, trip: Trip, stop: Stop) {
       if stop.is_extra { <span class="badge warning">"Extra stop"</span> }
       if not @address.is_empty() { <small>{@address}</small> }
     </h3>
-    for child in stop.get_out { <p>"{lists.child_name(child)} gets out"</p> }
+    if not stop.get_out.is_empty() {
+      <p>"{words.children(lists, stop.get_out)} {if stop.get_out.size == 1 { "gets" } else { "get" }} out"</p>
+    }
     for seat in stop.leave { <p class="task">"Leave " <SeatTag lists={lists} seat={seat}/></p> }
     for seat in stop.collect { <p class="task">"Pick up " <SeatTag lists={lists} seat={seat}/></p> }
     for child in stop.get_in {

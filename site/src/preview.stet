@@ -4,8 +4,7 @@ import ../../share/tracing { left_short }
 import ../../share/trip { Trip }
 import ./driver_list { DriverList }
 import ./parts { Readiness }
-import ./trouble { reasons }
-import ./words
+import ./trouble { reasons, RideLines }
 
 // `trips` is the whole schedule as it would be, and `trip` is this ride's.
 pub view Preview(outlook: Outlook, trip: Trip, trips: List<Trip>) {
@@ -32,24 +31,13 @@ pub view Preview(outlook: Outlook, trip: Trip, trips: List<Trip>) {
   if not @harmed.is_empty() {
     <div class="notice short harmed" role="status">
       <strong>"This would leave {@harmed.size.with_noun("other ride", "other rides")} short"</strong>
-      <RideLines outlook={outlook} trips={@harmed}/>
+      <RideLines outlook={outlook} rides={@harmed.map(other => other.ride)}/>
     </div>
   }
   if not @mended.is_empty() {
     <div class="notice ready mended" role="status">
       <strong>"This would make {@mended.size.with_noun("other ride", "other rides")} ready"</strong>
-      <RideLines outlook={outlook} trips={@mended}/>
+      <RideLines outlook={outlook} rides={@mended.map(other => other.ride)}/>
     </div>
   }
-}
-
-const most_lines = 4
-
-view RideLines(outlook: Outlook, trips: List<Trip>) {
-  <ul class="reasons">
-    for i, trip in trips if i < most_lines key trip.ride.id {
-      <li>"{words.ride_title(trip.ride.plan)}, with {outlook.lists.parent_name(trip.ride.driver)}"</li>
-    }
-    if trips.size > most_lines { <li>"and {trips.size - most_lines} more"</li> }
-  </ul>
 }

@@ -13,7 +13,7 @@ import ../../src/rides
 import ./driver_list { DriverList }
 import ./layout { Shell }
 import ./parts { Readiness }
-import ./trouble { Trouble }
+import ./trouble { RideLines, Trouble }
 import ./words
 
 view RideScreen(id: Text) at "/rides/{id}" in Shell {
@@ -38,8 +38,9 @@ pub view RideSheet(outlook: Outlook, trip: Trip) {
   <article class="card sheet">
     <header>
       <div>
-        <h2>{words.ride_title(@plan)}</h2>
-        <p class="muted">"{words.hours(@plan)} · {outlook.lists.car_name(@plan.car)}"</p>
+        <h2>{words.full_day(@plan.date)}</h2>
+        <p>"{words.heading(@plan.direction)}, in {outlook.lists.car_name(@plan.car)}"</p>
+        <p class="muted">{words.hours(@plan)}</p>
       </div>
       <Readiness trip={trip} has_ended={outlook.has_ended(trip.ride)}/>
     </header>
@@ -49,8 +50,24 @@ pub view RideSheet(outlook: Outlook, trip: Trip) {
       </div>
     }
     <DriverList lists={outlook.lists} trip={trip}/>
+    <KnockOn outlook={outlook} id={trip.ride.id}/>
     if outlook.may_edit(trip.ride) { <DriverButtons outlook={outlook} ride={trip.ride}/> }
   </article>
+}
+
+// The other rides that are flagged because of a change to this one.
+view KnockOn(outlook: Outlook, id: Str) {
+  live flagged = outlook.schedule.rides.filter(ride => {
+    is_caused = outlook.flag_on(ride.id)?.cause is some(:ride(change)) and change.id == id
+    is_caused and ride.id != id and not outlook.has_ended(ride)
+  })
+
+  if not @flagged.is_empty() {
+    <div class="notice short knock-on">
+      <strong>"This ride leaves {@flagged.size.with_noun("other", "others")} short"</strong>
+      <RideLines outlook={outlook} rides={@flagged.sorted_by(ride => ride.plan.start())}/>
+    </div>
+  }
 }
 
 view DriverButtons(outlook: Outlook, ride: Ride) {

@@ -1,5 +1,6 @@
 // Says why a ride is short, and what might mend it.
 import ../../share/outlook { Outlook }
+import ../../share/ride { Ride }
 import ../../share/roster { Roster, SeatId }
 import ../../share/trip { Trip }
 import ./words
@@ -10,6 +11,17 @@ pub view Trouble(outlook: Outlook, trip: Trip) {
     if outlook.flag_on(trip.ride.id) is some(flag) {
       <li class="muted">{words.cause(outlook, flag)}</li>
     }
+  </ul>
+}
+
+const most_lines = 4
+
+pub view RideLines(outlook: Outlook, rides: List<Ride>) {
+  <ul class="reasons">
+    for i, ride in rides if i < most_lines {
+      <li>"{words.ride_title(ride.plan)}, with {outlook.lists.parent_name(ride.driver)}"</li>
+    }
+    if rides.size > most_lines { <li>"and {rides.size - most_lines} more"</li> }
   </ul>
 }
 
@@ -30,11 +42,18 @@ pub fn reasons(lists: Roster, trip: Trip) -> List<Text> {
     found.push("{lists.seat_name(seat)} is waiting {place}, and could be taken along.")
   }
 
-  if found.is_empty() {
-    found.push("No other booster is in the car or waiting at the pickup.")
+  if found.is_empty() { none_at_hand(lists, trip) } else { found }
+}
+
+fn none_at_hand(lists: Roster, trip: Trip) -> List<Text> {
+  other = if trip.loads.is_empty() { "" } else { " other" }
+  var lines: List<Text> = ["No{other} booster is in the car or waiting at the pickup."]
+  for seat, position in trip.before {
+    if trip.has_aboard(seat) or position.spot is :out_of_use { continue }
+    lines.push("{lists.seat_name(seat)} is {words.whereabouts(lists, position, trip.ride.plan.start())}.")
   }
 
-  found
+  lines
 }
 
 fn missing_seat(lists: Roster, trip: Trip, seat: SeatId) -> Text {
