@@ -3,7 +3,7 @@ import time { Date }
 import ./ride { Direction, last_day_to_plan, Ride, SchoolTime, this_monday }
 import ./roster { ParentId, Roster }
 import ./tracing { Schedule }
-import ./trip { Trip }
+import ./trip { Trip, Whereabouts }
 
 pub type Verb = planned | changed | canceled
 pub data RideChange { verb: Verb, id: Text, date: Date, direction: Direction }
@@ -32,6 +32,9 @@ pub fn Outlook.has_ended(self, ride: Ride) -> Bool { ride.plan.end() <= @now }
 pub fn Outlook.may_edit(self, ride: Ride) -> Bool { ride.driver == @me and not @is_over() }
 pub fn Outlook.may_plan_on(self, day: Date) -> Bool { @today() <= day <= last_day_to_plan(@now) }
 pub fn Outlook.flag_on(self, ride: Str) -> Flag? { @flags.first_where(flag => flag.ride == ride) }
+
+// Where the boosters start the week.
+pub fn Outlook.opening(self) -> Whereabouts { @schedule.whereabouts_at(@monday.start_of_day()) }
 
 // Leaves out the later weeks.
 pub fn Outlook.trips(self) -> List<Trip> {

@@ -1,4 +1,5 @@
 @import "stet/look";
+@import "./styles/boosters.css";
 @import "./styles/editor.css";
 @import "./styles/families.css";
 @import "./styles/rides.css";

@@ -1,5 +1,6 @@
-import server/scenarios
-import ../share/ride { day }
+import test_tabs { css }
+import server/scenarios { wait }
+import ../share/ride { day, SeatPlan }
 import ../share/trip { take_to }
 import ./carpool { set_up }
 import ./main { play }
@@ -57,5 +58,54 @@ test "a booster that's removed is gone for good, even from a later week's start"
     expect pool.readiness() == [true, true]
     pool.organizer.send(Server.seats.remove(Seen.of(pool.lists().seats[1])))
     expect pool.readiness() == [false, false]
+  })
+}
+
+// ## Through the page
+
+test "the map and the journeys follow each booster through the week" with test_tabs {
+  play(() => {
+    pool = set_up()
+    _ = pool.priya.drives(2, :to_school, [pool.priya], [take_to(pool.red, "school")])
+    _ = pool.tom.drives(2, :from_school, [pool.priya, pool.tom], [SeatPlan { seat: pool.red }])
+    _ = pool.priya.drives(3, :to_school, [pool.priya], [take_to(pool.red, "school")])
+    tab = pool.lena.parent.open_tab("/boosters")
+    expect tab.texts(css(".lane-name")) == ["Shah home", "Green Subaru", "White van", "School"]
+    expect tab.texts(css(".ride-column")) == ["Tue Priya", "Tom", "Wed Priya"]
+    expect tab.attribute(css(".ride-stop.short"), "aria-label")
+      == "Wednesday, Mar 3, to school, with Priya, short"
+
+    // The red line runs 41 down each lane of 100: from the home, by the Subaru, to school, and then
+    // into the van. The blue one never leaves the van.
+    expect tab.attribute(css("path.seat-red"), "d")
+      == "M0 41 H4 C24 41 16 141 36 141 H64 C84 141 76 341 96 341 H104 C124 341 116 241 136 241 H300"
+    expect tab.attribute(css("path.seat-blue"), "d") == "M0 259 H300"
+    tab.click("Blue Britax")
+    expect tab.count(css("path.faded")) == 1 and tab.count(css("path.seat-red.faded")) == 1
+
+    expect tab.texts(css(".journey:first-child li")) == [
+      "Starts the week at Shah home Set by the organizer",
+      "Tue Priya leaves it at School",
+      "Tue Tom keeps it in White van",
+      "Wed Priya wants it, but won't find it",
+    ]
+
+    tab.click("Next week")
+    expect tab.texts(css(".journey:first-child li"))
+      == ["Starts the week in White van Carried over from the week before"]
+  })
+}
+
+test "a booster's card says where it is right now" with test_tabs {
+  play(() => {
+    pool = set_up()
+    _ = pool.priya.drives(2, :to_school, [pool.priya], [take_to(pool.red, "school")])
+    (later, expected) = each(
+      (22h, "Now at Shah home"),
+      (23h + 10m, "Now on the road with Priya until 8:30 AM"),
+      (24h, "Now at School, after Priya's ride on Tuesday, Mar 2"),
+    )
+    wait(later)
+    expect pool.tom.parent.open_tab("/boosters").is_visible(expected)
   })
 }

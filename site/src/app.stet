@@ -9,6 +9,7 @@ import ./people_screen
 import ./ride_screen
 import ./reset_screens
 import ./roster_screen
+import ./seats_screen
 import ./week_screen
 import ./welcome { Waiting, Welcome }
 

@@ -38,6 +38,7 @@ pub view Shell(children: view()) in Layout {
       <nav aria-label="Main">
         <a href="/" aria-current={current_if("")}><Icon name={icons.calendar_days}/>"Week"</a>
         <a href="/driving" aria-current={current_if("driving")}><Icon name={icons.car}/>"My rides"</a>
+        <a href="/boosters" aria-current={current_if("boosters")}><Icon name={icons.armchair}/>"Boosters"</a>
         <a href="/roster" aria-current={current_if("roster")}>
           <Icon name={icons.house}/>
           "Families"

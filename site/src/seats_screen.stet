@@ -1,0 +1,101 @@
+// Where each booster is, and where it goes during a week.
+import icons { Icon }
+import time { Date }
+import ../../share/outlook { Outlook }
+import ../../share/roster { Entry, Seat }
+import ../../share/trip { ending_spot, Trip }
+import ../../src/plans
+import ./layout { Shell }
+import ./parts { SeatIcon, SeatTag, WeekHeader }
+import ./seat_map { SeatMap }
+import ./words
+
+view SeatsScreen(week: Date? = none) at "/boosters" in Shell {
+  live outlook = await Server.plans.outlook(week)
+  live trips = @outlook.trips()
+
+  // One that has been removed still shows in the weeks when it was used.
+  live seats = @outlook.lists.seats.filter(seat => {
+    not seat.is_removed or @trips.any(trip => trip.has_aboard(seat.id))
+  })
+  var chosen: Text? = none
+
+  <main class="flow">
+    <WeekHeader title="Boosters" outlook={@outlook}></WeekHeader>
+    if @seats.is_empty() {
+      <p class="empty">"The organizer lists each booster here, and says where it starts the week."</p>
+    } else if not @trips.is_empty() {
+      <div class="card stack">
+        <div class="row legend">
+          for seat in @seats {
+            <button
+              class="ghost small"
+              aria-pressed={@chosen == seat.id}
+              on.click={@chosen = if @chosen == seat.id { none } else { seat.id }}
+            >
+              <SeatTag lists={@outlook.lists} seat={seat.id}/>
+            </button>
+          }
+          <small class="end muted">"Each oval is a ride, and a red one is short."</small>
+        </div>
+        <SeatMap outlook={@outlook} trips={@trips} chosen={@chosen}/>
+      </div>
+    }
+    <div class="sheets">
+      for seat in @seats { <Journey outlook={@outlook} trips={@trips} seat={seat}/> }
+    </div>
+  </main>
+}
+
+// The same as the booster's line on the map, in words.
+view Journey(outlook: Outlook, trips: List<Trip>, seat: Entry<Seat>) {
+  live lists = outlook.lists
+  live start = outlook.opening().get(seat.id)?.spot else :out_of_use
+  live is_set = outlook.schedule.start_of(seat.id, outlook.monday) is not none
+
+  <article class="card journey">
+    <header>
+      <SeatIcon color={seat.details.color}/>
+      <div>
+        <h2>{seat.details.name}</h2>
+        if outlook.has_day(outlook.today()) {
+          position = outlook.schedule.whereabouts_at(outlook.now).get(seat.id)
+          <small>"Now {words.whereabouts(@lists, position, outlook.now)}"</small>
+        }
+      </div>
+    </header>
+    <ul class="list">
+      <li class="start">
+        <div>
+          "Starts the week {words.spot(@lists, @start)}"
+          if @is_set {
+            <small>"Set by the organizer"</small>
+          } else if outlook.schedule.opening.has(seat.id) {
+            <small>"Carried over from the week before"</small>
+          }
+        </div>
+      </li>
+      for trip in trips if trip.has_aboard(seat.id) or trip.ride.plan.takes(seat.id) key trip.ride.id {
+        <Leg outlook={outlook} trip={trip} seat={seat.id}/>
+      }
+    </ul>
+  </article>
+}
+
+view Leg(outlook: Outlook, trip: Trip, seat: Str) {
+  live plan = trip.ride.plan
+  live driver = outlook.lists.parent_name(trip.ride.driver)
+  live ending = ending_spot(@plan, seat)
+
+  <li>
+    <a href="/rides/{trip.ride.id}" aria-label={words.ride_title(@plan)}>
+      <Icon name={if @plan.direction is :to_school { icons.sunrise } else { icons.sunset }}/>
+      {words.weekday(@plan.date, short: true)}
+    </a>
+    if trip.has_aboard(seat) {
+      <div>"{@driver} {if @ending is :in_car(_) { "keeps" } else { "leaves" }} it {words.spot(outlook.lists, @ending)}"</div>
+    } else {
+      <div class="danger">"{@driver} wants it, but won't find it"</div>
+    }
+  </li>
+}
