@@ -31,6 +31,11 @@ pub fn Outlook.has_day(self, day: Date) -> Bool { day.monday() == @monday }
 pub fn Outlook.has_ended(self, ride: Ride) -> Bool { ride.plan.end() <= @now }
 pub fn Outlook.may_edit(self, ride: Ride) -> Bool { ride.driver == @me and not @is_over() }
 pub fn Outlook.may_plan_on(self, day: Date) -> Bool { @today() <= day <= last_day_to_plan(@now) }
+
+pub fn Outlook.may_set_starts(self) -> Bool {
+  @is_organizer and not @is_over() and @monday <= last_day_to_plan(@now)
+}
+
 pub fn Outlook.flag_on(self, ride: Str) -> Flag? { @flags.first_where(flag => flag.ride == ride) }
 
 // Where the boosters start the week.

@@ -86,6 +86,13 @@ pub fn Schedule.including(self, ride: Ride) -> Schedule {
   changed
 }
 
+// With no `spot`, the booster starts that week where the one before left it.
+pub fn Schedule.starting(self, seat: Str, monday: Date, spot: Spot?) -> Schedule {
+  var starts = @starts.filter(start => start.seat != seat or start.monday != monday)
+  if spot is some(chosen) { starts.push(Start { monday, seat, spot: chosen }) }
+  Schedule { ..self, starts }
+}
+
 // The trips in `after` on which more children are without a booster than in `before`.
 pub fn left_short(before: [Trip], after: [Trip]) -> List<Trip> {
   shortfalls = Map.of(before, trip => (copy trip.ride.id, trip.unseated.size))

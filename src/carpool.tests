@@ -33,8 +33,8 @@ pub fn set_up() -> Carpool {
   lena = add_family(organizer, "Lena", "Berg home", "Gray Golf", "Cleo", needs_booster: false)
   (graco, britax) =
     (Seat { name: "Red Graco", color: :red }, Seat { name: "Blue Britax", color: :blue })
-  red = organizer.send(Server.seats.add(graco, day(1), :at(priya.home)))
-  blue = organizer.send(Server.seats.add(britax, day(1), :in_car(tom.car)))
+  red = organizer.send(Server.seats.add(day(1), :at(priya.home), graco))
+  blue = organizer.send(Server.seats.add(day(1), :in_car(tom.car), britax))
   Carpool { organizer, priya, tom, lena, red, blue }
 }
 

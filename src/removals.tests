@@ -1,4 +1,5 @@
 import calls { Edit }
+import test_tabs { css }
 import server/scenarios { wait }
 import ../share/ride { clock, day, Plan }
 import ./carpool { set_up }
@@ -55,5 +56,21 @@ test "a driver can remove their own car, unless a booster is or will be in it" {
     pool.lena.parent.send(cars[2])
     expect pool.lena.drives(2, :to_school, [pool.lena]) fails e
       and e.message == "That car is no longer on the list."
+  })
+}
+
+test "the page says why a home can't be removed, and removes a child" with test_tabs {
+  play(() => {
+    tab = set_up().organizer.open_tab("/roster")
+    tab.click("Edit Berg home")
+    tab.click("Remove Berg home")
+    tab.click(css("dialog.confirm button", text: "Remove"))
+    expect tab.has_text(css("body"), "Cleo still lives at Berg home.")
+    tab.click("Cancel")
+
+    tab.click("Edit Cleo")
+    tab.click("Remove Cleo")
+    tab.click(css("dialog.confirm button", text: "Remove"))
+    expect tab.count(css(".home li")) == 2 and tab.count(css("dialog")) == 0
   })
 }

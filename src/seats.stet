@@ -13,9 +13,9 @@ export mutation add(
   staff: Staff,
   edit db: State,
   edit tx: Tx,
-  seat: Seat,
   monday: Date,
   spot: Spot,
+  seat: Seat,
 ) -> Text {
   (id, roster) = (tx.new_id(), db.roster(db.organizer(staff)))
   check_week(monday, db.school_time(tx.now))

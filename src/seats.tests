@@ -109,3 +109,37 @@ test "a booster's card says where it is right now" with test_tabs {
     expect pool.tom.parent.open_tab("/boosters").is_visible(expected)
   })
 }
+
+test "the organizer adds a booster, moves its start and removes it" with test_tabs {
+  play(() => {
+    pool = set_up()
+    _ = pool.lena.drives(2, :to_school, [pool.tom])
+    tab = pool.organizer.open_tab("/boosters")
+    tab.click("Add a booster")
+    tab.type("Name", "Spare")
+    tab.type("Where it starts the week of Mar 1", "In Gray Golf")
+    tab.click("Save")
+    expect pool.lists().seats[2].details == Seat { name: "Spare", color: :orange }
+    expect pool.readiness() == [true]
+
+    tab.click("Change where Spare starts")
+    tab.type("Where it starts the week of Mar 1", "At Berg home")
+    expect tab.texts(css("dialog .notice li")) == ["Tuesday, Mar 2, to school, with Lena"]
+    tab.click("Save")
+    expect pool.readiness() == [false] and tab.has_text(css("main"), "Starts the week at Berg home")
+
+    tab.click("Edit Spare")
+    tab.click("Remove Spare")
+    tab.click(css("dialog.confirm button", text: "Remove"))
+    expect tab.count(css(".journey")) == 2 and tab.count(css("dialog")) == 0
+  })
+}
+
+test "neither a parent nor a week that's over gets buttons for starts" with test_tabs {
+  play(() => {
+    pool = set_up()
+    expect pool.tom.parent.open_tab("/boosters").count(css("main button")) == 0
+    last_week = pool.organizer.open_tab("/boosters?week=2027-02-22")
+    expect last_week.count(css(".start button")) == 0 and not last_week.is_visible("Add a booster")
+  })
+}

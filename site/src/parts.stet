@@ -1,5 +1,6 @@
 // Small pieces that several screens draw.
 import icons { Icon }
+import widgets/dialog
 import ../../share/outlook { Outlook }
 import ../../share/ride { week_after, week_before }
 import ../../share/roster { find, Roster, SeatColor }
@@ -9,6 +10,23 @@ import ./words
 pub view EditButton(name: Str, on.click) {
   <button class="ghost icon small" aria-label="Edit {name}" on.click={on.click()}>
     <Icon name={icons.pencil}/>
+  </button>
+}
+
+// Asks first, and says `detail`.
+pub view RemoveButton(name: Str, detail: Str, on.remove) {
+  <button
+    type="button"
+    class="ghost"
+    aria-label="Remove {name}"
+    on.click={
+      if await dialog.confirm("Remove {name}?", detail, accept: "Remove", is_destructive: true) {
+        await on.remove()
+      }
+    }
+  >
+    <Icon name={icons.trash_2}/>
+    "Remove"
   </button>
 }
 

@@ -1,12 +1,14 @@
 // The forms behind the Families screen. Each adds a line if its `id` is "", and otherwise edits
 // one.
+import calls { Seen }
 import editing { Draft }
 import locale
 import widgets/dialog { Dialog }
-import ../../share/roster { Car, Child, find, Home, listed, Roster, School }
+import ../../share/roster { Car, Child, Entry, find, Home, listed, Roster, School }
 import ../../src/lists
+import ../../src/removals
 import ./layout { Field }
-import ./parts { SaveOrCancel }
+import ./parts { RemoveButton, SaveOrCancel }
 
 pub view SchoolDialog(school: School, on.close) {
   live zones = Server.lists.time_zones()
@@ -62,7 +64,14 @@ pub view HomeDialog(lists: Roster, id: Str, on.close) {
       <h2>{@title}</h2>
       <Field label="Name" value={edit @draft.name} placeholder="Chen home" required/>
       <Field label="Address" value={edit @draft.address} placeholder="Shown on drivers' lists"/>
-      <SaveOrCancel on.cancel={on.close()}/>
+      <SaveOrCancel on.cancel={on.close()}>
+        for entry in lists.homes if entry.id == id {
+          <RemoveLine entry={entry} name={entry.details.name} on.remove={
+            await Server.removals.home(value)
+            on.close()
+          }/>
+        }
+      </SaveOrCancel>
     </form>
   </Dialog>
 }
@@ -105,7 +114,14 @@ pub view ChildDialog(lists: Roster, id: Str, home: Str, on.close) {
         <input type="checkbox" role="switch" checked={edit @draft.needs_booster}/>
         "Needs a booster"
       </label>
-      <SaveOrCancel on.cancel={on.close()}/>
+      <SaveOrCancel on.cancel={on.close()}>
+        for entry in lists.children if entry.id == id {
+          <RemoveLine entry={entry} name={entry.details.name} on.remove={
+            await Server.removals.child(value)
+            on.close()
+          }/>
+        }
+      </SaveOrCancel>
     </form>
   </Dialog>
 }
@@ -115,6 +131,10 @@ pub view CarDialog(lists: Roster, id: Str, me: Str, on.close) {
     if id.is_empty() { new.drivers.set([me]) }
   })
 
+  // A driver who has left is still offered, so that they can be taken off.
+  live parents = lists.parents.filter(parent => {
+    not parent.is_removed or find(lists.cars, id)?.drivers.has(parent.id) == true
+  })
   live title = if id.is_empty() { "Add a car" } else { "Edit car" }
 
   <Dialog aria-label={@title} on.close={on.close()}>
@@ -135,14 +155,27 @@ pub view CarDialog(lists: Roster, id: Str, me: Str, on.close) {
       <Field label="Name" value={edit @draft.name} placeholder="Green Subaru" required/>
       <fieldset>
         <legend>"Who drives it"</legend>
-        for parent in listed(lists.parents) {
+        for parent in @parents {
           <label>
             <input type="checkbox" value={parent.id} checked={edit @draft.drivers}/>
             {parent.details.name}
           </label>
         }
       </fieldset>
-      <SaveOrCancel on.cancel={on.close()}/>
+      <SaveOrCancel on.cancel={on.close()}>
+        for entry in lists.cars if entry.id == id {
+          <RemoveLine entry={entry} name={entry.details.name} on.remove={
+            await Server.removals.car(value)
+            on.close()
+          }/>
+        }
+      </SaveOrCancel>
     </form>
   </Dialog>
+}
+
+view RemoveLine<T: Copy + Owned + Equal>(entry: Entry<T>, name: Str, on.remove: Seen<Entry<T>>) {
+  live decision = calls.deciding_on(entry)
+
+  <RemoveButton name={name} detail="The name stays in the rides that are over." on.remove={await on.remove(@decision.seen)}/>
 }

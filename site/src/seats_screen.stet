@@ -6,9 +6,13 @@ import ../../share/roster { Entry, Seat }
 import ../../share/trip { ending_spot, Trip }
 import ../../src/plans
 import ./layout { Shell }
-import ./parts { SeatIcon, SeatTag, WeekHeader }
+import ./parts { EditButton, SeatIcon, SeatTag, WeekHeader }
+import ./seat_dialogs { AddSeatDialog, EditSeatDialog, StartDialog }
 import ./seat_map { SeatMap }
 import ./words
+
+// Which of the organizer's dialogs is open.
+type Editing = new_seat | seat(id: Text) | start(id: Text)
 
 view SeatsScreen(week: Date? = none) at "/boosters" in Shell {
   live outlook = await Server.plans.outlook(week)
@@ -19,9 +23,14 @@ view SeatsScreen(week: Date? = none) at "/boosters" in Shell {
     not seat.is_removed or @trips.any(trip => trip.has_aboard(seat.id))
   })
   var chosen: Text? = none
+  var editing: Editing? = none
 
   <main class="flow">
-    <WeekHeader title="Boosters" outlook={@outlook}></WeekHeader>
+    <WeekHeader title="Boosters" outlook={@outlook}>
+      if @outlook.may_set_starts() {
+        <button class="primary" on.click={@editing = :new_seat}><Icon name={icons.plus}/>"Add a booster"</button>
+      }
+    </WeekHeader>
     if @seats.is_empty() {
       <p class="empty">"The organizer lists each booster here, and says where it starts the week."</p>
     } else if not @trips.is_empty() {
@@ -42,13 +51,21 @@ view SeatsScreen(week: Date? = none) at "/boosters" in Shell {
       </div>
     }
     <div class="sheets">
-      for seat in @seats { <Journey outlook={@outlook} trips={@trips} seat={seat}/> }
+      for seat in @seats { <Journey outlook={@outlook} trips={@trips} seat={seat} on.open={@editing = value}/> }
     </div>
   </main>
+
+  if @editing is :new_seat { <AddSeatDialog outlook={@outlook} on.close={@editing = none}/> }
+  for seat in @outlook.lists.seats {
+    if @editing == Editing.seat(seat.id) { <EditSeatDialog seat={seat} on.close={@editing = none}/> }
+    if @editing == Editing.start(seat.id) {
+      <StartDialog outlook={@outlook} seat={seat} on.close={@editing = none}/>
+    }
+  }
 }
 
 // The same as the booster's line on the map, in words.
-view Journey(outlook: Outlook, trips: List<Trip>, seat: Entry<Seat>) {
+view Journey(outlook: Outlook, trips: List<Trip>, seat: Entry<Seat>, on.open: Editing) {
   live lists = outlook.lists
   live start = outlook.opening().get(seat.id)?.spot else :out_of_use
   live is_set = outlook.schedule.start_of(seat.id, outlook.monday) is not none
@@ -63,6 +80,9 @@ view Journey(outlook: Outlook, trips: List<Trip>, seat: Entry<Seat>) {
           <small>"Now {words.whereabouts(@lists, position, outlook.now)}"</small>
         }
       </div>
+      if outlook.is_organizer and not seat.is_removed {
+        <EditButton name={seat.details.name} on.click={on.open(:seat(seat.id))}/>
+      }
     </header>
     <ul class="list">
       <li class="start">
@@ -74,6 +94,11 @@ view Journey(outlook: Outlook, trips: List<Trip>, seat: Entry<Seat>) {
             <small>"Carried over from the week before"</small>
           }
         </div>
+        if outlook.may_set_starts() and not seat.is_removed {
+          <button class="small" aria-label="Change where {seat.details.name} starts" on.click={on.open(:start(seat.id))}>
+            "Change"
+          </button>
+        }
       </li>
       for trip in trips if trip.has_aboard(seat.id) or trip.ride.plan.takes(seat.id) key trip.ride.id {
         <Leg outlook={outlook} trip={trip} seat={seat.id}/>

@@ -38,6 +38,9 @@ pub fn week_title(outlook: Outlook) -> Text {
   }
 }
 
+// For text that begins with an English word.
+pub fn capitalized(text: Str) -> Text { "{text[..1].upper_ascii()}{text[1..]}" }
+
 pub fn children(lists: Roster, ids: [ChildId]) -> Text {
   locale.list(ids.map(id => lists.child_name(id)))
 }

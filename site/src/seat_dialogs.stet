@@ -1,0 +1,146 @@
+// The organizer's forms on the Boosters screen.
+import calls
+import editing { Draft }
+import widgets/dialog { Dialog }
+import ../../share/outlook { Outlook }
+import ../../share/roster { Entry, listed, Roster, school_id, Seat, SeatColor }
+import ../../share/tracing { left_short }
+import ../../share/trip { Spot }
+import ../../src/seats
+import ./layout { Field }
+import ./parts { RemoveButton, SaveOrCancel, SeatIcon }
+import ./trouble { RideLines }
+import ./words
+
+pub view AddSeatDialog(outlook: Outlook, on.close) {
+  var draft = Draft<Seat>.blank().preset((edit new) => new.color.set(unused_color(outlook.lists)))
+  var start: Text = school_id
+
+  <Dialog aria-label="Add a booster" on.close={on.close()}>
+    <form
+      edits={edit @draft}
+      key={1}
+      on.submit={
+        spot = spot_with_key(outlook.lists, @start) else :out_of_use
+        _ = await Server.seats.add(outlook.monday, spot, form)
+        on.close()
+      }
+    >
+      <h2>"Add a booster"</h2>
+      <SeatFields draft={edit @draft}/>
+      <label>
+        "Where it starts the week of {words.month_and_day(outlook.monday)}"
+        <select value={edit @start}><SpotOptions lists={outlook.lists}/></select>
+      </label>
+      <SaveOrCancel on.cancel={on.close()}/>
+    </form>
+  </Dialog>
+}
+
+pub view EditSeatDialog(seat: Entry<Seat>, on.close) {
+  var draft = Draft.of(seat.details)
+  live decision = calls.deciding_on(seat)
+
+  <Dialog aria-label="Edit booster" on.close={on.close()}>
+    <form
+      edits={edit @draft}
+      key={seat.id}
+      on.submit={
+        await Server.seats.update(seat.id, form)
+        on.close()
+      }
+    >
+      <h2>"Edit booster"</h2>
+      <SeatFields draft={edit @draft}/>
+      <SaveOrCancel on.cancel={on.close()}>
+        <RemoveButton
+          name={seat.details.name}
+          detail="It's out of use from the start of this week, and any ride that needs it is flagged."
+          on.remove={
+            await Server.seats.remove(@decision.seen)
+            on.close()
+          }
+        />
+      </SaveOrCancel>
+    </form>
+  </Dialog>
+}
+
+view SeatFields(edit draft: Draft<Seat>) {
+  <Field label="Name" value={edit @draft.name} placeholder="Red Graco" required/>
+  <fieldset class="swatches">
+    <legend>"Color"</legend>
+    for color in SeatColor.all {
+      <label>
+        <input type="radio" class="sr-only" aria-label={color.name} value={color.name} checked={edit @draft.color}/>
+        <SeatIcon color={color}/>
+      </label>
+    }
+  </fieldset>
+}
+
+fn unused_color(lists: Roster) -> SeatColor {
+  in_use = listed(lists.seats).map(seat => seat.details.color)
+  SeatColor.all.first_where(color => not in_use.has(color)) else :gray
+}
+
+pub view StartDialog(outlook: Outlook, seat: Entry<Seat>, on.close) {
+  live schedule = outlook.schedule
+  live saved = @schedule.start_of(seat.id, outlook.monday)
+  live decision = calls.deciding_on(@saved)
+  var choice = @saved.map(key_of) else ""
+  live spot = spot_with_key(outlook.lists, @choice)
+  live harmed = left_short(@schedule.trips(), @schedule.starting(seat.id, outlook.monday, @spot).trips())
+
+  <Dialog aria-label="Where it starts" on.close={on.close()}>
+    <form
+      on.submit={
+        await Server.seats.set_start(outlook.monday, seat.id, @decision.seen, @spot)
+        on.close()
+      }
+    >
+      <h2>{seat.details.name}</h2>
+      <label>
+        "Where it starts the week of {words.month_and_day(outlook.monday)}"
+        <select value={edit @choice}>
+          if @schedule.opening.get(seat.id) is some(left) {
+            <option value="">"As the week before ends ({words.spot(outlook.lists, left.spot)})"</option>
+          } else if @saved is none {
+            <option value="">"Choose a place"</option>
+          }
+          <SpotOptions lists={outlook.lists}/>
+        </select>
+      </label>
+      if not @harmed.is_empty() {
+        <div class="notice short" role="status">
+          <strong>"This would leave {@harmed.size.with_noun("ride", "rides")} short"</strong>
+          <RideLines outlook={outlook} rides={@harmed.map(trip => trip.ride)}/>
+        </div>
+      }
+      <SaveOrCancel on.cancel={on.close()}/>
+    </form>
+  </Dialog>
+}
+
+// ## Spots as a select's options
+
+view SpotOptions(lists: Roster) {
+  for spot in spots(lists) key key_of(spot) {
+    <option value={key_of(spot)}>{words.capitalized(words.spot(lists, spot))}</option>
+  }
+}
+
+fn spots(lists: Roster) -> List<Spot> {
+  homes = listed(lists.homes).map(home => Spot.at(home.id))
+  cars = listed(lists.cars).map(car => Spot.in_car(car.id))
+  [Spot.at(school_id)] + homes + cars + [Spot.out_of_use]
+}
+
+fn key_of(spot: Spot) -> Text {
+  match spot {
+    :at(id) | :in_car(id) => id
+    :out_of_use => "out of use"
+  }
+}
+
+fn spot_with_key(lists: Roster, key: Str) -> Spot? { spots(lists).first_where(spot => key_of(spot) == key) }
