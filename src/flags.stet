@@ -9,6 +9,7 @@ fn update_flags(before: State, edit after: State, edit tx: saved_state.Tx) {
     if not after.rides.has(id) { after.flags.remove(id) }
   }
 
+  var to_tell = List<Ride>()
   for trip in after.schedule_from(this_monday(now), none).trips() {
     (id, short_by) = (trip.ride.id, trip.unseated.size)
     if short_by == 0 {
@@ -17,8 +18,11 @@ fn update_flags(before: State, edit after: State, edit tx: saved_state.Tx) {
       if short_by < flag.short_by { after.flags.put(id, SavedFlag { ..flag, short_by }) }
     } else {
       after.flags.put(id, SavedFlag { short_by, by: tx.user_id, at: now, cause })
+      if trip.ride.driver != tx.user_id and trip.ride.plan.end() > now { to_tell.push(trip.ride) }
     }
   }
+
+  alerts.add(edit tx, after.people.get(tx.user_id)?.name else "someone", to_tell)
 }
 
 // It's none for a change that can't affect any booster, such as a sign-in.

@@ -17,6 +17,7 @@ import ../share/ride { clash, Plan, Ride, SchoolTime, this_monday }
 import ../share/tracing { Schedule, Start }
 import ../share/trip { Spot }
 import ../share/roster { Car, Child, Entry, Home, Name, Parent, Roster, School, Seat }
+import ./alerts
 import ./roles { Role }
 
 // Anyone can make an account, and then waits for an organizer to let them in.
