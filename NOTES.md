@@ -5,7 +5,7 @@ The brief leaves these open. Each says what the app does today.
 
 - **Where does a booster start next week?** Where the rides left it, unless the organizer gives it a start for that week. Sending it back to a usual place by itself would call Monday's ride ready while the booster is still at school.
 - **Does a ride that's short still move its boosters?** Yes. It's expected to be mended and driven, so the boosters that it does find go where its driver said. One that it doesn't find stays where it is.
-- **May a change leave someone else's ride short?** Yes. The driver is warned first, and the other ride is flagged. Refusing would stop people from saying what's really going to happen.
+- **May a change leave someone else's ride short?** Yes. The editor warns the driver first, and the other ride is flagged. Refusing would stop people from saying what's really going to happen.
 - **May the organizer edit someone's ride?** No. The one exception is that removing a parent from the carpool cancels the rides that they haven't begun, since nobody else could.
 
 ## Rules that always hold
@@ -37,8 +37,9 @@ The brief leaves these open. Each says what the app does today.
 - If two rides want the same booster, the one that leaves first gets it. If they leave together, the one that was planned first does.
 - A booster can be left anywhere. If the route doesn't pass there once its child is out, the driver's list ends with an extra stop.
 - A ride from earlier this week can still be corrected, as when a booster was left somewhere else.
+- Copying last week's rides leaves out any that couldn't be planned by hand, and says why.
 - Rides can be planned up to 26 weeks ahead.
 - A ride keeps the home that was chosen for each child, even if the child later moves.
-- Whatever is removed from the lists keeps its name in old rides. A child, home or car can't be removed while the plan still depends on it. A booster can, and the rides that needed it are flagged.
+- Whatever is removed from the lists keeps its name in old rides. A child, home or car can't be removed while the plan still depends on it. A booster can. It's then out of use from that week's Monday, and the rides that needed it are flagged.
 - Two children, homes, cars or boosters on the lists can't have the same name.
 - When someone else's change leaves a ride short, its driver gets an email, unless the ride is over. The email names no child or address.

@@ -145,6 +145,26 @@ test "a ride is planned once, even if it's sent again after the server is killed
   })
 }
 
+test "copying last week takes only one's own rides, and says which didn't fit" with test_tabs {
+  play(() => {
+    pool = set_up()
+    planned = pool.pass_red_along()
+    _ = pool.tom.drives(10, :to_school, [pool.priya])
+    tab = pool.priya.parent.open_tab("/driving?week=2027-03-08")
+    tab.click("Copy my rides from the week before")
+    expect tab.texts(css(".copy-week :is(strong, li)")) == [
+      "Copied 1 ride, and left out 1.",
+      "Wednesday at 8:00 AM: Ada is already riding with Tom at 8:00 AM on Wednesday.",
+    ]
+    expect pool.rides()[4..].map(ride => ride.plan) == [Plan { ..planned[0].plan, date: day(9) }]
+
+    // The red booster ended the first week at school, so the copy is flagged.
+    expect pool.flags().any(flag => flag.ride == pool.rides()[4].id)
+    tab.click("Copy my rides from the week before")
+    expect tab.is_visible("Copied 0 rides, and left out 2.")
+  })
+}
+
 // ## Through the editor
 
 test "a driver plans a ride, and sees it go from short to ready" with test_tabs {

@@ -2,6 +2,7 @@
 import icons { Icon }
 import time { Date }
 import ../../src/plans
+import ../../src/rides { Copied }
 import ./layout { Shell }
 import ./parts { PlanButton, WeekHeader }
 import ./ride_screen { RideSheet }
@@ -17,6 +18,9 @@ view DrivingScreen(week: Date? = none) at "/driving" in Shell {
       <button class="wide-only" on.click={Window.print()}><Icon name={icons.printer}/>"Print"</button>
       <PlanButton outlook={@outlook}/>
     </WeekHeader>
+    if @outlook.may_plan_on(@outlook.days().last() else @outlook.monday) {
+      <CopyLastWeek monday={@outlook.monday} key={@outlook.monday}/>
+    }
     if @mine.is_empty() {
       <p class="empty">"You aren't driving this week. Each ride that you plan gets a list here."</p>
     }
@@ -32,4 +36,30 @@ view DrivingScreen(week: Date? = none) at "/driving" in Shell {
       </section>
     }
   </main>
+}
+
+view CopyLastWeek(monday: Date) {
+  var copied: Copied? = none
+
+  <div class="copy-week">
+    <button class="link" on.click={@copied = await Server.rides.copy_last_week(monday)}>
+      "Copy my rides from the week before"
+    </button>
+    <div role="status">
+      if @copied is some(result) {
+        <div class="notice" class.ready={result.count > 0 and result.skipped.is_empty()}>
+          <strong>{outcome(result)}</strong>
+          <ul class="reasons">
+            for i, reason in result.skipped key i { <li>{reason}</li> }
+          </ul>
+        </div>
+      }
+    </div>
+  </div>
+}
+
+fn outcome(copied: Copied) -> Text {
+  rides = copied.count.with_noun("ride", "rides")
+  if not copied.skipped.is_empty() { return "Copied {rides}, and left out {copied.skipped.size}." }
+  if copied.count == 0 { "You had no rides in the week before." } else { "Copied {rides}." }
 }

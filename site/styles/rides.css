@@ -1,5 +1,7 @@
 .back { display: inline-flex; align-items: center; gap: 0.35rem; justify-self: start; text-decoration: none }
 
+.copy-week .notice { margin-top: 0.75rem }
+
 .sheets { display: grid; grid-template-columns: repeat(auto-fill, minmax(min(21rem, 100%), 1fr)); gap: 1rem }
 .sheet { display: flex; flex-direction: column; gap: 1rem; break-inside: avoid }
 .sheet > * { margin: 0 }
@@ -42,6 +44,6 @@
 .stops .task { display: flex; flex-wrap: wrap; align-items: center; gap: 0 0.4rem }
 
 @media print {
-  .sheet > footer, .week-header > :not(hgroup), .driven, .back { display: none }
+  .sheet > footer, .week-header > :not(hgroup), .driven, .back, .copy-week { display: none }
   .sheets { grid-template-columns: 1fr 1fr }
 }
