@@ -36,6 +36,12 @@ pub fn State.own_person(self, user: User) -> Person {
   @people.get(user.id) else fail calls.not_found()
 }
 
+// It's 0 for all but an organizer.
+pub fn State.count_newcomers(self, user: User) -> Int {
+  if user.role < Role.organizer.rank() { return 0 }
+  @people.all().values().count(person => person.standing is :waiting)
+}
+
 pub fn State.person(self, _organizer: Staff, id: Str) -> Person {
   @people.get(id) else fail calls.not_found("That person is no longer here.")
 }

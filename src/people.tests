@@ -30,7 +30,9 @@ test "a newcomer sees the carpool once the organizer lets them in" with scenario
     expect newcomer.is_visible("You're on the list")
     office = signed_in("admin").open_tab("/people")
     expect office.texts(css(".waiting li small")) == ["bo@example.com"]
+    expect office.texts(css(".newcomers")) == ["1 waiting"]
     office.click("Let bo in")
+    expect office.count(css(".newcomers")) == 0
     expect becomes_true(15s, () => newcomer.is_visible("Add a car"))
   })
 }

@@ -2,6 +2,8 @@ import test_tabs { css }
 import server/scenarios { becomes_true, wait }
 import ../share/ride { SeatPlan }
 import ../share/trip { take_to }
+import ./account { signed_in }
+import ./people { invited }
 import ./carpool { busy_week, set_up }
 import ./main { play }
 
@@ -64,6 +66,29 @@ test "a ride that's over no longer raises the alarm, and a weekend ride gets its
     wait(24h * 7)
     last_week = pool.tom.parent.open_tab("/?week=2027-03-03")
     expect last_week.is_visible("Was short") and last_week.count(css(".shortfalls")) == 0
+  })
+}
+
+test "an empty carpool tells each person what to do first" {
+  play(() => {
+    office = signed_in("admin").open_tab("/")
+    expect office.count(css(".first-steps a")) == 4 and office.count(css(".offer")) == 0
+    (ann, _) = invited("ann")
+    expect becomes_true(15s, () => office.count(css(".first-steps a")) == 3)
+    expect ann.open_tab("/").texts(css(".first-steps a")) == ["Add the car that you drive"]
+  })
+}
+
+test "no screen is wider than a phone" {
+  set_time_limit(2m)
+  play(() => {
+    pool = busy_week()
+    tab = pool.tom.parent.open_tab("/")
+    tab.resize(360, 740)
+    for address in ["/", "/driving", "/boosters", "/roster", "/rides/{pool.rides()[0].id}/edit"] {
+      tab.visit(address)
+      expect not tab.overflows_horizontally(css("html"))
+    }
   })
 }
 

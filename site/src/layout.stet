@@ -47,6 +47,9 @@ pub view Shell(children: view()) in Layout {
           <a href="/people" aria-current={current_if("people")}>
             <Icon name={icons.users}/>
             "People"
+            if @me.newcomers > 0 {
+              <span class="badge warning newcomers">"{@me.newcomers}" <span class="sr-only">" waiting"</span></span>
+            }
           </a>
         }
       </nav>

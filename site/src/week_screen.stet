@@ -7,6 +7,7 @@ import ../../share/ride { Direction }
 import ../../share/roster { listed }
 import ../../share/trip { Trip }
 import ../../src/plans
+import ./first_steps { FirstSteps }
 import ./layout { Shell }
 import ./parts { color_of, PlanButton, Readiness, SeatIcon, WeekHeader }
 import ./trouble { Trouble }
@@ -18,6 +19,7 @@ view WeekScreen(week: Date? = none) at "/" in Shell {
 
   <main class="flow">
     <WeekHeader title={words.week_title(@outlook)} outlook={@outlook}><PlanButton outlook={@outlook}/></WeekHeader>
+    <FirstSteps outlook={@outlook}/>
     <Summary outlook={@outlook} trips={@trips}/>
     <div class="board">
       for day in @outlook.days() key day {

@@ -77,3 +77,8 @@
   text-decoration: none;
 }
 .offer:hover { border-color: var(--primary); color: var(--primary-text) }
+
+.first-steps h2 { margin: 0 }
+.first-steps ol { display: grid; gap: 0.5rem; margin: 0; padding: 0; list-style: none }
+.first-steps li { display: flex; align-items: center; gap: 0.6rem; margin: 0; color: var(--muted-foreground) }
+.first-steps .done svg { color: var(--success) }
