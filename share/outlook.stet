@@ -11,7 +11,7 @@ pub data RideChange { verb: Verb, id: Text, date: Date, direction: Direction }
 // The kind of change that left a ride short. The last two are the organizer's.
 pub type Cause = ride(RideChange) | boosters | children
 
-pub data Flag { ride: Text, by: ParentId, at: SchoolTime, cause: Cause }
+pub data Flag { ride: Text, by: ParentId, cause: Cause }
 
 // Unless the week is over, the schedule goes on through every later week, since a change can leave
 // a ride in any of them short.

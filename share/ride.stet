@@ -91,7 +91,7 @@ fn Plan.drop_offs(self) -> List<PlaceId> {
   places
 }
 
-pub fn add_once(edit places: List<PlaceId>, place: Str) {
+fn add_once(edit places: List<PlaceId>, place: Str) {
   if not places.has(place) { places.push(place) }
 }
 

@@ -73,8 +73,4 @@ fieldset[name=code] { display: contents }
 .seat-icon.absent { border: 2px dashed var(--destructive); background: none }
 .seat-tag { display: inline-flex; align-items: center; gap: 0.4rem; font-weight: 600 }
 
-/* On a phone the nav is a row of icons, so the count sits on the corner of one. */
-.shell nav a:has(.newcomers) { position: relative }
-@media (max-width: 48rem) {
-  .newcomers { position: absolute; top: 0.1rem; left: 55% }
-}
+.shell nav .newcomers { background: var(--bus-yellow); color: #2b2200 }

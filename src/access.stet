@@ -102,7 +102,7 @@ pub fn State.schedule(self, _viewer: Viewer, monday: Date, until: Date? = none) 
 
 pub fn State.flag(self, _viewer: Viewer, ride: Str) -> Flag? {
   saved = try @flags.get(ride)
-  Flag { ride, by: saved.by, at: saved.at, cause: saved.cause }
+  Flag { ride, by: saved.by, cause: saved.cause }
 }
 
 pub fn State.clashing_ride(self, _viewer: Viewer, ride: Ride) -> Ride? { @first_clash(ride) }

@@ -17,7 +17,7 @@ fn update_flags(before: State, edit after: State, edit tx: saved_state.Tx) {
     } else if after.flags.get(id) is some(flag) and short_by <= flag.short_by {
       if short_by < flag.short_by { after.flags.put(id, SavedFlag { ..flag, short_by }) }
     } else {
-      after.flags.put(id, SavedFlag { short_by, by: tx.user_id, at: now, cause })
+      after.flags.put(id, SavedFlag { short_by, by: tx.user_id, cause })
       if trip.ride.driver != tx.user_id and trip.ride.plan.end() > now { to_tell.push(trip.ride) }
     }
   }

@@ -32,7 +32,7 @@ data SavedRide { driver: Text, plan: Plan } where plan.is_well_formed()
 data SavedStart { spot: Spot }
 
 // `short_by` is how many children are without a booster.
-data SavedFlag { short_by: Int, by: Text, at: SchoolTime, cause: Cause }
+data SavedFlag { short_by: Int, by: Text, cause: Cause }
 
 data RideIndexes { date: store.Index<Date> }
 

@@ -11,7 +11,7 @@ pub view FirstSteps(outlook: Outlook) {
 
   if @steps.any(step => not step.is_done) {
     <div class="card stack first-steps">
-      <h2>"Before the first ride"</h2>
+      <h2>"Getting started"</h2>
       <ol>
         for step in @steps {
           <li class.done={step.is_done}>

@@ -48,7 +48,7 @@ pub view Shell(children: view()) in Layout {
             <Icon name={icons.users}/>
             "People"
             if @me.newcomers > 0 {
-              <span class="badge warning newcomers">"{@me.newcomers}" <span class="sr-only">" waiting"</span></span>
+              <span class="badge newcomers">"{@me.newcomers}" <span class="sr-only">" waiting"</span></span>
             }
           </a>
         }

@@ -79,7 +79,7 @@ view Shortfall(outlook: Outlook, trip: Trip) {
 }
 
 view Day(outlook: Outlook, day: Date, trips: List<Trip>) {
-  <div class="day" class.today={day == outlook.today()} class.past={day < outlook.today()}>
+  <div class="day" class.today={day == outlook.today()}>
     <h2>{words.weekday(day)} <small>{words.month_and_day(day)}</small></h2>
     for direction in Direction.all {
       <Run

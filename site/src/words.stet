@@ -12,12 +12,6 @@ pub fn month_and_day(day: Date) -> Text { locale.date(day, :month_and_day) }
 // As in "Tuesday, Mar 2".
 pub fn full_day(day: Date) -> Text { "{weekday(day)}, {month_and_day(day)}" }
 
-// As in "Tue, Mar 2 at 8:00 AM".
-pub fn day_and_time(moment: SchoolTime) -> Text {
-  day = time.date(moment)
-  "{weekday(day, short: true)}, {month_and_day(day)} at {locale.time(time.time_of_day(moment))}"
-}
-
 pub fn hours(plan: Plan) -> Text { "{locale.time(plan.leaves)} – {locale.time(plan.arrives)}" }
 
 pub table heading(direction: Direction) -> Str {

@@ -55,7 +55,7 @@
 .journey li { flex-wrap: nowrap; min-height: 0; padding-block: 0.4rem }
 .journey li > a { display: flex; flex: 0 0 3.75rem; align-items: center; gap: 0.35rem; font-weight: 600; text-decoration: none }
 
-.swatches { display: flex; flex-flow: row wrap; gap: 0.4rem }
+.swatches { display: flex; flex-flow: row wrap; gap: 0.1rem }
 .swatches label { position: relative; display: flex; margin: 0; padding: 2px; border: 2px solid transparent; border-radius: 0.8rem; cursor: pointer }
 .swatches label:has(:checked) { border-color: var(--foreground) }
 .swatches label:has(:focus-visible) { outline: 2px solid var(--ring); outline-offset: 1px }

@@ -1,4 +1,5 @@
 .back { display: inline-flex; align-items: center; gap: 0.35rem; justify-self: start; text-decoration: none }
+.back + * + h1, .back + h1 { margin-top: 0.75rem }
 
 .copy-week .notice { margin-top: 0.75rem }
 
