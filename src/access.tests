@@ -2,13 +2,14 @@ import calls { Edit, Seen }
 import server/access_test { Customer }
 import server/scenarios { TestClient, anonymous }
 import server/two_worlds
-import ../share/roster { Car, Child, Home }
+import ../share/roster { Car, Child, Entry, Home }
 import ./account { joined, signed_in }
 import ./carpool { Family }
 import ./main { play }
 import ./people { invited }
 import ./lists
 import ./rides
+import ./removals
 
 // This fails if a user can see or change what's another's, or use what's only for organizers. It
 // finds each export by itself. What the whole carpool is meant to share is listed here.
@@ -98,4 +99,8 @@ fn plan_rides(admin: TestClient, take family: Family, name: Str) {
   _ = family.parent.send(Server.rides.update(kept.id, Edit.of(kept.plan, kept.plan)))
   canceled = family.drives(3, :from_school, [copy family])
   family.parent.send(Server.rides.cancel(Seen.of(canceled)))
+
+  details = Car { name: "{name}'s old car", drivers: [family.id] }
+  old_car = Entry { id: family.parent.send(Server.lists.add_car(details)), details }
+  family.parent.send(Server.removals.car(Seen.of(old_car)))
 }

@@ -11,7 +11,12 @@ import ./state { database, Person, State }
 pub data Me { id: Text, name: Name, role: Role, newcomers: Int }
 
 export query me(user: User, db: State) -> Me {
-  Me { id: user.id, name: db.own_person(user).name, role: roles.with_rank(user.role), newcomers: db.count_newcomers(user) }
+  Me {
+    id: user.id,
+    name: db.own_person(user).name,
+    role: roles.with_rank(user.role),
+    newcomers: db.count_newcomers(user),
+  }
 }
 
 export mutation rename(user: User, edit db: State, edit tx: Tx, name: Edit<Name>) -> Name {

@@ -8,7 +8,6 @@ import fields
 import server/backend { After, Staff, Tx }
 import server/members
 import server/password_reset
-import ../share/ride { this_monday }
 import ../share/roster { Name }
 import ./account_mail
 import ./roles { Role }
@@ -93,13 +92,10 @@ export mutation turn_away(staff: Staff, edit db: State, edit tx: Tx, id: Text) {
 // They're signed out and can't sign in. Nobody else may edit their rides, so those that they
 // haven't begun are canceled, which frees the children for other drivers.
 export mutation remove(staff: Staff, edit db: State, edit tx: Tx, id: Text) {
-  (person, now) = (member_named(db, staff, id), db.school_time(tx.now))
-  for ride in db.schedule(db.organizer(staff), this_monday(now)).rides {
-    if ride.driver == id and ride.plan.start() > now { db.remove_ride(ride.id) }
-  }
-
+  person = member_named(db, staff, id)
   members.disable(edit tx, id, members.as_staff(staff), database)
   db.put_person(id, Person { ..person, standing: :left })
+  db.remove_rides_to_come(id, db.school_time(tx.now))
 }
 
 export mutation set_role(staff: Staff, edit db: State, edit tx: Tx, id: Text, role: Role) {

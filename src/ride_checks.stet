@@ -8,6 +8,15 @@ import ./state { State, Viewer }
 
 // `previous` is the plan as it's saved, if this is an edit.
 pub fn check_plan(db: State, viewer: Viewer, now: SchoolTime, ride: Ride, previous: Plan?) {
+  // `State.rules` needs these two.
+  claim if succeeds {
+    previous?.date == ride.plan.date or ride.plan.date >= time.date(now)
+  }
+
+  claim if succeeds {
+    previous?.car == ride.plan.car or db.drives(viewer.id, ride.plan.car)
+  }
+
   plan = ride.plan
   lists = db.roster(viewer)
   check_shape(plan)

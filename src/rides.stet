@@ -31,26 +31,33 @@ export mutation cancel(edit db: State, edit tx: Tx, seen: Seen<Ride>) {
 }
 
 // `skipped` says why each ride that wasn't copied couldn't be.
-pub data Copied { count: Int = 0, skipped: List<Text> = [] }
+pub data Copied { count: Int, skipped: List<Text> }
 
 // Copies the caller's rides into the week that `day` is in, from the one before it.
 export mutation copy_last_week(edit db: State, edit tx: Tx, day: Date) -> Copied {
   (viewer, now, monday) = (db.editor(tx), db.school_time(tx.now), day.monday())
   last_week = db.schedule(viewer, week_before(monday), until: monday).rides
-  var copied = Copied {}
+  var copies = List<Ride>(), skipped = List<Text>()
   for original in last_week
       .filter(ride => ride.driver == viewer.id)
       .sorted_by(ride => ride.plan.start()) {
+    invariant every ride in copies {
+      ride.driver == viewer.id
+        and db.drives(ride.driver, ride.plan.car)
+        and ride.plan.date >= time.date(now)
+    }
+
     plan = Plan { ..original.plan, date: week_after(original.plan.date) }
     ride = Ride { id: tx.new_id(), driver: viewer.id, plan }
     check_plan(db, viewer, now, ride, previous: none) catch refusal {
-      copied.skipped.push("{zone.format("%A at %-I:%M %p", plan.start())}: {refusal.message}")
+      skipped.push("{zone.format("%A at %-I:%M %p", plan.start())}: {refusal.message}")
       continue
     }
 
-    db.add_ride(ride)
-    copied.count += 1
+    copies.push(ride)
   }
 
-  copied
+  // The copies can't clash with each other, since the originals didn't.
+  db.add_rides(copies)
+  Copied { count: copies.size, skipped }
 }

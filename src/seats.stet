@@ -68,10 +68,7 @@ export mutation remove(staff: Staff, edit db: State, edit tx: Tx, seen: Seen<Ent
   (viewer, id) = (db.organizer(staff), seen.value.id)
   details = lists.unchanged(db.roster(viewer).seats, seen)
   monday = this_monday(db.school_time(tx.now))
-  for start in db.schedule(viewer, monday).starts {
-    if start.seat == id and start.monday > monday { db.remove_start(start.monday, id) }
-  }
-
+  db.remove_later_starts(monday, id)
   db.put_start(Start { monday, seat: id, spot: :out_of_use })
   db.put_seat(id, Listing { details, is_removed: true })
 }

@@ -4,6 +4,7 @@ part access
 part flags
 part reading
 part rules
+part writing
 
 import calls
 import time { Date }
@@ -136,35 +137,4 @@ pub fn State.school_time(self, moment: Moment) -> SchoolTime {
   zone = tzdata.load(@settings.school.time_zone) else panic("it was checked when it was saved")
   local = zone.to_local(moment)
   local.date.at(local.time)
-}
-
-// ## Writing rows
-// These check nothing themselves, since the rules cover every change.
-
-pub fn State.add_person(edit self, id: Str, take person: Person) { @people.insert(id, person) }
-pub fn State.put_person(edit self, id: Str, take person: Person) { @people.put(id, person) }
-pub fn State.remove_person(edit self, id: Str) { @people.remove(id) }
-pub fn State.put_home(edit self, id: Str, take home: Listing<Home>) { @homes.put(id, home) }
-pub fn State.put_child(edit self, id: Str, take child: Listing<Child>) { @children.put(id, child) }
-pub fn State.add_car(edit self, id: Str, take car: Listing<Car>) { @cars.insert(id, car) }
-pub fn State.put_car(edit self, id: Str, take car: Listing<Car>) { @cars.put(id, car) }
-pub fn State.put_seat(edit self, id: Str, take seat: Listing<Seat>) { @seats.put(id, seat) }
-pub fn State.set_school(edit self, take school: School) { @settings.school = school }
-
-pub fn State.add_ride(edit self, ride: Ride) {
-  @rides.insert(ride.id, SavedRide { driver: ride.driver, plan: ride.plan })
-}
-
-pub fn State.put_ride(edit self, ride: Ride) {
-  @rides.put(ride.id, SavedRide { driver: ride.driver, plan: ride.plan })
-}
-
-pub fn State.remove_ride(edit self, id: Str) { @rides.remove(id) }
-
-pub fn State.put_start(edit self, start: Start) {
-  @starts.put((start.monday, copy start.seat), SavedStart { spot: start.spot })
-}
-
-pub fn State.remove_start(edit self, monday: Date, seat: Str) {
-  @starts.remove((monday, Text(seat)))
 }

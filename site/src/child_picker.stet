@@ -12,12 +12,19 @@ pub view ChildPicker(outlook: Outlook, ride: Ride, on.change: List<Rider>) {
 
   fn set_riding(child: Entry<Child>, is_riding: Bool) {
     var changed = @riders.filter(rider => rider.child != child.id)
-    if is_riding { changed.push(Rider { child: child.id, home: child.details.home }) }
+    if is_riding {
+      changed.push(Rider { child: child.id, home: child.details.home })
+    }
+
     on.change(changed)
   }
 
   fn set_home(child: Text, home: Text) {
-    on.change(@riders.map(rider => if rider.child == child { Rider { child, home } } else { rider }))
+    on.change(@riders.map(rider => if rider.child == child {
+      Rider { child, home }
+    } else {
+      rider
+    }))
   }
 
   fn reorder(move: sortable.Move<Text>) {
@@ -31,7 +38,12 @@ pub view ChildPicker(outlook: Outlook, ride: Ride, on.change: List<Rider>) {
     if @lists.children.is_empty() { <p class="muted">"The organizer hasn't listed any yet."</p> }
     <fieldset class="chips" aria-label="Children">
       for child in @lists.children if not child.is_removed or ride.plan.carries(child.id) {
-        <ChildChip outlook={outlook} ride={ride} child={child} on.change={set_riding(child, value)}/>
+        <ChildChip
+          outlook={outlook}
+          ride={ride}
+          child={child}
+          on.change={set_riding(child, value)}
+        />
       }
     </fieldset>
     if not @riders.is_empty() {
@@ -56,7 +68,9 @@ pub view ChildPicker(outlook: Outlook, ride: Ride, on.change: List<Rider>) {
         }
       </Sortable>
     }
-    if @riders.size > 1 { <small class="muted">"Drag them into the order that you'll stop in."</small> }
+    if @riders.size > 1 {
+      <small class="muted">"Drag them into the order that you'll stop in."</small>
+    }
   </div>
 }
 

@@ -11,7 +11,12 @@ pub view DriverList(lists: Roster, trip: Trip) {
 
   <ol class="stops">
     if not @itinerary.already_aboard.is_empty() {
-      <InTheCar title="Before you leave" lists={lists} seats={@itinerary.already_aboard} verb="Check for"/>
+      <InTheCar
+        title="Before you leave"
+        lists={lists}
+        seats={@itinerary.already_aboard}
+        verb="Check for"
+      />
     }
     for i, stop in @itinerary.stops key i { <StopRow lists={lists} trip={trip} stop={stop}/> }
     if not @itinerary.keep.is_empty() {
@@ -33,20 +38,32 @@ view InTheCar(title: Str, lists: Roster, seats: List<Text>, verb: Str) {
 // The lines are in the order that the driver does them.
 view StopRow(lists: Roster, trip: Trip, stop: Stop) {
   live is_school = stop.place == school_id
-  live address = if @is_school { lists.school.address } else { find(lists.homes, stop.place)?.address else "" }
+  live address = if @is_school {
+    lists.school.address
+  } else {
+    find(lists.homes, stop.place)?.address else ""
+  }
 
   <li>
-    <span class="marker"><Icon name={if @is_school { icons.school } else { icons.house }}/></span>
+    <span class="marker">
+      <Icon name={if @is_school { icons.school } else { icons.house }}/>
+    </span>
     <h3>
       {lists.place_name(stop.place)}
       if stop.is_extra { <span class="badge warning">"Extra stop"</span> }
       if not @address.is_empty() { <small>{@address}</small> }
     </h3>
     if not stop.get_out.is_empty() {
-      <p>"{words.children(lists, stop.get_out)} {if stop.get_out.size == 1 { "gets" } else { "get" }} out"</p>
+      <p>
+        "{words.children(lists, stop.get_out)} {if stop.get_out.size == 1 { "gets" } else { "get" }} out"
+      </p>
     }
-    for seat in stop.leave { <p class="task">"Leave " <SeatTag lists={lists} seat={seat}/></p> }
-    for seat in stop.collect { <p class="task">"Pick up " <SeatTag lists={lists} seat={seat}/></p> }
+    for seat in stop.leave {
+      <p class="task">"Leave " <SeatTag lists={lists} seat={seat}/></p>
+    }
+    for seat in stop.collect {
+      <p class="task">"Pick up " <SeatTag lists={lists} seat={seat}/></p>
+    }
     for child in stop.get_in {
       if trip.seating.get(child) is some(seat) {
         <p>"{lists.child_name(child)} gets in, and sits in {lists.seat_name(seat)}"</p>

@@ -15,7 +15,9 @@ view DrivingScreen(week: Date? = none) at "/driving" in Shell {
 
   <main class="flow">
     <WeekHeader title="My rides" outlook={@outlook}>
-      <button class="wide-only" on.click={Window.print()}><Icon name={icons.printer}/>"Print"</button>
+      <button class="wide-only" on.click={Window.print()}>
+        <Icon name={icons.printer}/>"Print"
+      </button>
       <PlanButton outlook={@outlook}/>
     </WeekHeader>
     if @outlook.may_plan_on(@outlook.days().last() else @outlook.monday) {

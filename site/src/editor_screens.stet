@@ -31,7 +31,8 @@ view PlanScreen(date: Date? = none, direction: Direction = :to_school) at "/plan
 const new_ride_id = "~new"
 
 view NewRideForm(outlook: Outlook, date: Date?, direction: Direction) {
-  var draft = Draft<Plan>.blank().preset((edit new) => new.set(first_plan(outlook, date, direction)))
+  var draft =
+    Draft<Plan>.blank().preset((edit new) => new.set(first_plan(outlook, date, direction)))
 
   <form
     class="editor"
@@ -42,7 +43,12 @@ view NewRideForm(outlook: Outlook, date: Date?, direction: Direction) {
       router.replace("/rides/{id}")
     }
   >
-    <RideFields outlook={outlook} id={new_ride_id} draft={edit @draft} on.cancel={router.push("/?week={date else outlook.today()}")}/>
+    <RideFields
+      outlook={outlook}
+      id={new_ride_id}
+      draft={edit @draft}
+      on.cancel={router.push("/?week={date else outlook.today()}")}
+    />
   </form>
 }
 
@@ -73,6 +79,11 @@ view EditForm(outlook: Outlook, ride: Ride) {
       router.return_to("/rides/{ride.id}")
     }
   >
-    <RideFields outlook={outlook} id={ride.id} draft={edit @draft} on.cancel={router.return_to("/rides/{ride.id}")}/>
+    <RideFields
+      outlook={outlook}
+      id={ride.id}
+      draft={edit @draft}
+      on.cancel={router.return_to("/rides/{ride.id}")}
+    />
   </form>
 }

@@ -32,13 +32,35 @@ pub view FirstSteps(outlook: Outlook) {
 fn steps_for(outlook: Outlook) -> List<Step> {
   lists = outlook.lists
   if not outlook.is_organizer {
-    return [Step { text: "Add the car that you drive", address: "/roster", is_done: not cars_of(outlook).is_empty() }]
+    return [
+      Step {
+        text: "Add the car that you drive",
+        address: "/roster",
+        is_done: not cars_of(outlook).is_empty(),
+      },
+    ]
   }
 
   [
-    Step { text: "Name the school and set its time zone", address: "/roster", is_done: lists.school != School {} },
-    Step { text: "List the homes and the children", address: "/roster", is_done: not lists.children.is_empty() },
-    Step { text: "List the boosters, and where they start", address: "/boosters", is_done: not lists.seats.is_empty() },
-    Step { text: "Invite the other parents", address: "/people", is_done: listed(lists.parents).size > 1 },
+    Step {
+      text: "Name the school and set its time zone",
+      address: "/roster",
+      is_done: lists.school != School {},
+    },
+    Step {
+      text: "List the homes and the children",
+      address: "/roster",
+      is_done: not lists.children.is_empty(),
+    },
+    Step {
+      text: "List the boosters, and where they start",
+      address: "/boosters",
+      is_done: not lists.seats.is_empty(),
+    },
+    Step {
+      text: "Invite the other parents",
+      address: "/people",
+      is_done: listed(lists.parents).size > 1,
+    },
   ]
 }

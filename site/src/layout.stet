@@ -37,8 +37,12 @@ pub view Shell(children: view()) in Layout {
       <a class="brand" href="/"><Logo/>"Booster Seat"</a>
       <nav aria-label="Main">
         <a href="/" aria-current={current_if("")}><Icon name={icons.calendar_days}/>"Week"</a>
-        <a href="/driving" aria-current={current_if("driving")}><Icon name={icons.car}/>"My rides"</a>
-        <a href="/boosters" aria-current={current_if("boosters")}><Icon name={icons.armchair}/>"Boosters"</a>
+        <a href="/driving" aria-current={current_if("driving")}>
+          <Icon name={icons.car}/>"My rides"
+        </a>
+        <a href="/boosters" aria-current={current_if("boosters")}>
+          <Icon name={icons.armchair}/>"Boosters"
+        </a>
         <a href="/roster" aria-current={current_if("roster")}>
           <Icon name={icons.house}/>
           "Families"
@@ -48,7 +52,9 @@ pub view Shell(children: view()) in Layout {
             <Icon name={icons.users}/>
             "People"
             if @me.newcomers > 0 {
-              <span class="badge newcomers">"{@me.newcomers}" <span class="sr-only">" waiting"</span></span>
+              <span class="badge newcomers">
+                "{@me.newcomers}" <span class="sr-only">" waiting"</span>
+              </span>
             }
           </a>
         }

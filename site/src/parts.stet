@@ -88,7 +88,11 @@ pub view WeekHeader(title: Str, outlook: Outlook, children: view()) {
 }
 
 pub view PlanButton(outlook: Outlook) {
-  live address: Href = if outlook.monday > outlook.today() { "/plan?date={outlook.monday}" } else { "/plan" }
+  live address: Href = if outlook.monday > outlook.today() {
+    "/plan?date={outlook.monday}"
+  } else {
+    "/plan"
+  }
 
   <a class="button primary" href={@address}><Icon name={icons.plus}/>"Plan a ride"</a>
 }

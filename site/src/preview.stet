@@ -14,6 +14,7 @@ pub view Preview(outlook: Outlook, trip: Trip, trips: List<Trip>) {
   live mended = @others.filter(other => {
     other.is_ready() and @saved.any(was => was.ride.id == other.ride.id and not was.is_ready())
   })
+
   live problems = reasons(outlook.lists, trip)
 
   <header>
@@ -30,7 +31,9 @@ pub view Preview(outlook: Outlook, trip: Trip, trips: List<Trip>) {
   <DriverList lists={outlook.lists} trip={trip}/>
   if not @harmed.is_empty() {
     <div class="notice short harmed" role="status">
-      <strong>"This would leave {@harmed.size.with_noun("other ride", "other rides")} short"</strong>
+      <strong>
+        "This would leave {@harmed.size.with_noun("other ride", "other rides")} short"
+      </strong>
       <RideLines outlook={outlook} rides={@harmed.map(other => other.ride)}/>
     </div>
   }

@@ -1,5 +1,5 @@
-// The inside of the ride editor's form. The draft is traced as it's typed, by the same code that the
-// server flags rides with.
+// The inside of the ride editor's form. The draft is traced as it's typed, by the same code that
+// the server flags rides with.
 import editing { Draft }
 import ../../share/outlook { Outlook }
 import ../../share/ride { Direction, Plan, Ride }
@@ -25,7 +25,12 @@ pub view RideFields(outlook: Outlook, id: Str, edit draft: Draft<Plan>, on.cance
       <ChildPicker outlook={outlook} ride={trip.ride} on.change={@draft.riders.set(value)}/>
       <div class="card stack">
         <h2>"Boosters"</h2>
-        <SeatPicker outlook={outlook} trip={trip} on.change={@draft.seats.set(value)} on.stop_first={@draft.first_stop.set(value)}/>
+        <SeatPicker
+          outlook={outlook}
+          trip={trip}
+          on.change={@draft.seats.set(value)}
+          on.stop_first={@draft.first_stop.set(value)}
+        />
         <label>
           "Stop somewhere first to collect one"
           <select value={edit @draft.first_stop}>
@@ -40,14 +45,17 @@ pub view RideFields(outlook: Outlook, id: Str, edit draft: Draft<Plan>, on.cance
     if @this_trip is some(trip) and not trip.ride.plan.riders.is_empty() {
       <Preview outlook={outlook} trip={trip} trips={@trips}/>
     } else {
-      <p class="muted">"Choose a day, the times and the children, and your list will appear here."</p>
+      <p class="muted">
+        "Choose a day, the times and the children, and your list will appear here."
+      </p>
     }
     <SaveOrCancel on.cancel={on.cancel()}/>
   </aside>
 }
 
 view When(outlook: Outlook, edit draft: Draft<Plan>) {
-  live cars = outlook.lists.cars.filter(car => cars_of(outlook).has(car) or car.id == @draft.car.text())
+  live cars =
+    outlook.lists.cars.filter(car => cars_of(outlook).has(car) or car.id == @draft.car.text())
 
   fn use_usual_hours(direction: Direction) {
     (leaves, arrives) = usual_hours(outlook, direction)
@@ -59,7 +67,12 @@ view When(outlook: Outlook, edit draft: Draft<Plan>) {
     <fieldset class="chips" aria-label="Direction">
       for direction in Direction.all {
         <label>
-          <input type="radio" value={direction.name} checked={edit @draft.direction} on.change={use_usual_hours(direction)}/>
+          <input
+            type="radio"
+            value={direction.name}
+            checked={edit @draft.direction}
+            on.change={use_usual_hours(direction)}
+          />
           {words.heading(direction)}
         </label>
       }

@@ -84,7 +84,13 @@ view DriverButtons(outlook: Outlook, ride: Ride) {
       aria-label="Cancel {@title}"
       on.click={
         detail = cost_of_canceling(outlook, ride)
-        if await dialog.confirm("Cancel this ride?", detail, accept: "Cancel ride", decline: "Keep it", is_destructive: true) {
+        if await dialog.confirm(
+          "Cancel this ride?",
+          detail,
+          accept: "Cancel ride",
+          decline: "Keep it",
+          is_destructive: true,
+        ) {
           week = outlook.monday
           await Server.rides.cancel(@decision.seen)
           toasts.show("The ride has been canceled.")

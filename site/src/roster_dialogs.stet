@@ -66,10 +66,14 @@ pub view HomeDialog(lists: Roster, id: Str, on.close) {
       <Field label="Address" value={edit @draft.address} placeholder="Shown on drivers' lists"/>
       <SaveOrCancel on.cancel={on.close()}>
         for entry in lists.homes if entry.id == id {
-          <RemoveLine entry={entry} name={entry.details.name} on.remove={
-            await Server.removals.home(value)
-            on.close()
-          }/>
+          <RemoveLine
+            entry={entry}
+            name={entry.details.name}
+            on.remove={
+              await Server.removals.home(value)
+              on.close()
+            }
+          />
         }
       </SaveOrCancel>
     </form>
@@ -116,10 +120,14 @@ pub view ChildDialog(lists: Roster, id: Str, home: Str, on.close) {
       </label>
       <SaveOrCancel on.cancel={on.close()}>
         for entry in lists.children if entry.id == id {
-          <RemoveLine entry={entry} name={entry.details.name} on.remove={
-            await Server.removals.child(value)
-            on.close()
-          }/>
+          <RemoveLine
+            entry={entry}
+            name={entry.details.name}
+            on.remove={
+              await Server.removals.child(value)
+              on.close()
+            }
+          />
         }
       </SaveOrCancel>
     </form>
@@ -135,6 +143,7 @@ pub view CarDialog(lists: Roster, id: Str, me: Str, on.close) {
   live parents = lists.parents.filter(parent => {
     not parent.is_removed or find(lists.cars, id)?.drivers.has(parent.id) == true
   })
+
   live title = if id.is_empty() { "Add a car" } else { "Edit car" }
 
   <Dialog aria-label={@title} on.close={on.close()}>
@@ -164,10 +173,14 @@ pub view CarDialog(lists: Roster, id: Str, me: Str, on.close) {
       </fieldset>
       <SaveOrCancel on.cancel={on.close()}>
         for entry in lists.cars if entry.id == id {
-          <RemoveLine entry={entry} name={entry.details.name} on.remove={
-            await Server.removals.car(value)
-            on.close()
-          }/>
+          <RemoveLine
+            entry={entry}
+            name={entry.details.name}
+            on.remove={
+              await Server.removals.car(value)
+              on.close()
+            }
+          />
         }
       </SaveOrCancel>
     </form>
@@ -177,5 +190,9 @@ pub view CarDialog(lists: Roster, id: Str, me: Str, on.close) {
 view RemoveLine<T: Copy + Owned + Equal>(entry: Entry<T>, name: Str, on.remove: Seen<Entry<T>>) {
   live decision = calls.deciding_on(entry)
 
-  <RemoveButton name={name} detail="The name stays in the rides that are over." on.remove={await on.remove(@decision.seen)}/>
+  <RemoveButton
+    name={name}
+    detail="The name stays in the rides that are over."
+    on.remove={await on.remove(@decision.seen)}
+  />
 }

@@ -72,7 +72,13 @@ view SeatFields(edit draft: Draft<Seat>) {
     <legend>"Color"</legend>
     for color in SeatColor.all {
       <label>
-        <input type="radio" class="sr-only" aria-label={color.name} value={color.name} checked={edit @draft.color}/>
+        <input
+          type="radio"
+          class="sr-only"
+          aria-label={color.name}
+          value={color.name}
+          checked={edit @draft.color}
+        />
         <SeatIcon color={color}/>
       </label>
     }
@@ -90,7 +96,8 @@ pub view StartDialog(outlook: Outlook, seat: Entry<Seat>, on.close) {
   live decision = calls.deciding_on(@saved)
   var choice = @saved.map(key_of) else ""
   live spot = spot_with_key(outlook.lists, @choice)
-  live harmed = left_short(@schedule.trips(), @schedule.starting(seat.id, outlook.monday, @spot).trips())
+  live harmed =
+    left_short(@schedule.trips(), @schedule.starting(seat.id, outlook.monday, @spot).trips())
 
   <Dialog aria-label="Where it starts" on.close={on.close()}>
     <form
@@ -104,7 +111,9 @@ pub view StartDialog(outlook: Outlook, seat: Entry<Seat>, on.close) {
         "Where it starts the week of {words.month_and_day(outlook.monday)}"
         <select value={edit @choice}>
           if @schedule.opening.get(seat.id) is some(left) {
-            <option value="">"As the week before ends ({words.spot(outlook.lists, left.spot)})"</option>
+            <option value="">
+              "As the week before ends ({words.spot(outlook.lists, left.spot)})"
+            </option>
           } else if @saved is none {
             <option value="">"Choose a place"</option>
           }
@@ -143,4 +152,6 @@ fn key_of(spot: Spot) -> Text {
   }
 }
 
-fn spot_with_key(lists: Roster, key: Str) -> Spot? { spots(lists).first_where(spot => key_of(spot) == key) }
+fn spot_with_key(lists: Roster, key: Str) -> Spot? {
+  spots(lists).first_where(spot => key_of(spot) == key)
+}

@@ -18,6 +18,7 @@ pub view SeatMap(outlook: Outlook, trips: List<Trip>, chosen: SeatId?) {
   live seats = @lists.seats.map(seat => seat.id).filter(id => {
     @opening.get(id) is some(position) and position.spot is not :out_of_use
   })
+
   live lanes = lanes_for(@lists, @opening, trips)
 
   <div class="seat-map" tabindex="0" role="group" aria-label="Where each booster goes this week">
@@ -35,7 +36,12 @@ pub view SeatMap(outlook: Outlook, trips: List<Trip>, chosen: SeatId?) {
           starts_day={column == 0 or trips[column - 1].ride.plan.date != trip.ride.plan.date}
         />
       }
-      <svg class="lines" viewBox="0 0 {trips.size * column_width} {@lanes.size * lane_height}" preserveAspectRatio="none" aria-hidden="true">
+      <svg
+        class="lines"
+        viewBox="0 0 {trips.size * column_width} {@lanes.size * lane_height}"
+        preserveAspectRatio="none"
+        aria-hidden="true"
+      >
         for index, seat in @seats key seat {
           <path
             class="seat-{color_of(@lists, seat).name}"
@@ -67,7 +73,9 @@ view RideColumn(lists: Roster, trip: Trip, column: Int, row: Int, starts_day: Bo
   live driver = lists.parent_name(trip.ride.driver)
 
   <div class="ride-column" class.starts-day={starts_day} style.grid-column={column}>
-    <strong>if starts_day { {words.weekday(@plan.date, short: true)} }</strong>
+    <strong>
+      if starts_day { {words.weekday(@plan.date, short: true)} }
+    </strong>
     <small>{@driver}</small>
   </div>
   <a
@@ -82,7 +90,8 @@ view RideColumn(lists: Roster, trip: Trip, column: Int, row: Int, starts_day: Bo
   </a>
 }
 
-// The homes come first and the school last, so that a ride's line passes through its car on the way.
+// The homes come first and the school last, so that a ride's line passes through its car on the
+// way.
 fn lanes_for(lists: Roster, opening: Whereabouts, trips: [Trip]) -> List<Spot> {
   var used = opening.values().map(position => position.spot)
   for trip in trips {

@@ -7,7 +7,12 @@ import ../../share/trip { Trip }
 import ./parts { SeatTag }
 import ./words
 
-pub view SeatPicker(outlook: Outlook, trip: Trip, on.change: List<SeatPlan>, on.stop_first: PlaceId?) {
+pub view SeatPicker(
+  outlook: Outlook,
+  trip: Trip,
+  on.change: List<SeatPlan>,
+  on.stop_first: PlaceId?,
+) {
   live plan = trip.ride.plan
   live seats = outlook.lists.seats.filter(seat => not seat.is_removed or @plan.takes(seat.id))
 
@@ -31,7 +36,13 @@ pub view SeatPicker(outlook: Outlook, trip: Trip, on.change: List<SeatPlan>, on.
   </ul>
 }
 
-view SeatChoice(outlook: Outlook, trip: Trip, seat: Str, on.change: SeatPlan?, on.stop_first: PlaceId?) {
+view SeatChoice(
+  outlook: Outlook,
+  trip: Trip,
+  seat: Str,
+  on.change: SeatPlan?,
+  on.stop_first: PlaceId?,
+) {
   live plan = trip.ride.plan
   live name = outlook.lists.seat_name(seat)
   live position = trip.before.get(seat)
@@ -45,7 +56,9 @@ view SeatChoice(outlook: Outlook, trip: Trip, seat: Str, on.change: SeatPlan?, o
         aria-label="Take {@name}"
         checked={@is_in_car or @plan.takes(seat)}
         disabled={@is_in_car}
-        on.change={on.change(if checked { taking(trip, seat, outlook.schedule.needs_booster) } else { none })}
+        on.change={on.change(
+          if checked { taking(trip, seat, outlook.schedule.needs_booster) } else { none }
+        )}
       />
       <SeatTag lists={outlook.lists} seat={seat}/>
     </label>
@@ -53,7 +66,10 @@ view SeatChoice(outlook: Outlook, trip: Trip, seat: Str, on.change: SeatPlan?, o
       <select
         aria-label="What becomes of {@name}"
         value={@plan.destination(seat) else ""}
-        on.change={on.change(SeatPlan { seat, leave_at: if value.is_empty() { none } else { value } })}
+        on.change={on.change(SeatPlan {
+          seat,
+          leave_at: if value.is_empty() { none } else { value },
+        })}
       >
         <option value="">"Stays in the car"</option>
         <PlaceOptions lists={outlook.lists} chosen={@plan.destination(seat)} prefix="Leave at "/>
@@ -67,7 +83,9 @@ view SeatChoice(outlook: Outlook, trip: Trip, seat: Str, on.change: SeatPlan?, o
       }
       if @is_missing and @plan.first_stop is none and @position is some(known) {
         if known.spot is :at(place) and known.since <= @plan.start() {
-          <button type="button" class="link" on.click={on.stop_first(place)}>"Stop there first"</button>
+          <button type="button" class="link" on.click={on.stop_first(place)}>
+            "Stop there first"
+          </button>
         }
       }
     </small>

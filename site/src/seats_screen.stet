@@ -22,17 +22,22 @@ view SeatsScreen(week: Date? = none) at "/boosters" in Shell {
   live seats = @outlook.lists.seats.filter(seat => {
     not seat.is_removed or @trips.any(trip => trip.has_aboard(seat.id))
   })
+
   var chosen: Text? = none
   var editing: Editing? = none
 
   <main class="flow">
     <WeekHeader title="Boosters" outlook={@outlook}>
       if @outlook.may_set_starts() {
-        <button class="primary" on.click={@editing = :new_seat}><Icon name={icons.plus}/>"Add a booster"</button>
+        <button class="primary" on.click={@editing = :new_seat}>
+          <Icon name={icons.plus}/>"Add a booster"
+        </button>
       }
     </WeekHeader>
     if @seats.is_empty() {
-      <p class="empty">"The organizer lists each booster here, and says where it starts the week."</p>
+      <p class="empty">
+        "The organizer lists each booster here, and says where it starts the week."
+      </p>
     } else if not @trips.is_empty() {
       <div class="card stack">
         <div class="row legend">
@@ -51,13 +56,19 @@ view SeatsScreen(week: Date? = none) at "/boosters" in Shell {
       </div>
     }
     <div class="sheets">
-      for seat in @seats { <Journey outlook={@outlook} trips={@trips} seat={seat} on.open={@editing = value}/> }
+      for seat in @seats {
+        <Journey outlook={@outlook} trips={@trips} seat={seat} on.open={@editing = value}/>
+      }
     </div>
   </main>
 
-  if @editing is :new_seat { <AddSeatDialog outlook={@outlook} on.close={@editing = none}/> }
+  if @editing is :new_seat {
+    <AddSeatDialog outlook={@outlook} on.close={@editing = none}/>
+  }
   for seat in @outlook.lists.seats {
-    if @editing == Editing.seat(seat.id) { <EditSeatDialog seat={seat} on.close={@editing = none}/> }
+    if @editing == Editing.seat(seat.id) {
+      <EditSeatDialog seat={seat} on.close={@editing = none}/>
+    }
     if @editing == Editing.start(seat.id) {
       <StartDialog outlook={@outlook} seat={seat} on.close={@editing = none}/>
     }
@@ -95,12 +106,18 @@ view Journey(outlook: Outlook, trips: List<Trip>, seat: Entry<Seat>, on.open: Ed
           }
         </div>
         if outlook.may_set_starts() and not seat.is_removed {
-          <button class="small" aria-label="Change where {seat.details.name} starts" on.click={on.open(:start(seat.id))}>
+          <button
+            class="small"
+            aria-label="Change where {seat.details.name} starts"
+            on.click={on.open(:start(seat.id))}
+          >
             "Change"
           </button>
         }
       </li>
-      for trip in trips if trip.has_aboard(seat.id) or trip.ride.plan.takes(seat.id) key trip.ride.id {
+      for trip in trips
+          if trip.has_aboard(seat.id) or trip.ride.plan.takes(seat.id)
+          key trip.ride.id {
         <Leg outlook={outlook} trip={trip} seat={seat.id}/>
       }
     </ul>
@@ -118,7 +135,9 @@ view Leg(outlook: Outlook, trip: Trip, seat: Str) {
       {words.weekday(@plan.date, short: true)}
     </a>
     if trip.has_aboard(seat) {
-      <div>"{@driver} {if @ending is :in_car(_) { "keeps" } else { "leaves" }} it {words.spot(outlook.lists, @ending)}"</div>
+      <div>
+        "{@driver} {if @ending is :in_car(_) { "keeps" } else { "leaves" }} it {words.spot(outlook.lists, @ending)}"
+      </div>
     } else {
       <div class="danger">"{@driver} wants it, but won't find it"</div>
     }

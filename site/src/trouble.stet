@@ -50,7 +50,9 @@ fn none_at_hand(lists: Roster, trip: Trip) -> List<Text> {
   var lines: List<Text> = ["No{other} booster is in the car or waiting at the pickup."]
   for seat, position in trip.before {
     if trip.has_aboard(seat) or position.spot is :out_of_use { continue }
-    lines.push("{lists.seat_name(seat)} is {words.whereabouts(lists, position, trip.ride.plan.start())}.")
+    lines.push(
+      "{lists.seat_name(seat)} is {words.whereabouts(lists, position, trip.ride.plan.start())}."
+    )
   }
 
   lines

@@ -18,7 +18,9 @@ view WeekScreen(week: Date? = none) at "/" in Shell {
   live trips = @outlook.trips()
 
   <main class="flow">
-    <WeekHeader title={words.week_title(@outlook)} outlook={@outlook}><PlanButton outlook={@outlook}/></WeekHeader>
+    <WeekHeader title={words.week_title(@outlook)} outlook={@outlook}>
+      <PlanButton outlook={@outlook}/>
+    </WeekHeader>
     <FirstSteps outlook={@outlook}/>
     <Summary outlook={@outlook} trips={@trips}/>
     <div class="board">

@@ -1,0 +1,95 @@
+// Writes rows. These check nothing themselves, since the rules cover every change. Each loop says
+// which rows it touches, for the rules' proofs.
+part of state
+
+pub fn State.add_person(edit self, id: Str, take person: Person) { @people.insert(id, person) }
+pub fn State.put_person(edit self, id: Str, take person: Person) { @people.put(id, person) }
+pub fn State.remove_person(edit self, id: Str) { @people.remove(id) }
+pub fn State.put_home(edit self, id: Str, take home: Listing<Home>) { @homes.put(id, home) }
+pub fn State.put_child(edit self, id: Str, take child: Listing<Child>) { @children.put(id, child) }
+pub fn State.add_car(edit self, id: Str, take car: Listing<Car>) { @cars.insert(id, car) }
+pub fn State.put_car(edit self, id: Str, take car: Listing<Car>) { @cars.put(id, car) }
+pub fn State.put_seat(edit self, id: Str, take seat: Listing<Seat>) { @seats.put(id, seat) }
+pub fn State.set_school(edit self, take school: School) { @settings.school = school }
+
+pub fn State.add_ride(edit self, ride: Ride) {
+  @rides.insert(ride.id, SavedRide { driver: ride.driver, plan: ride.plan })
+}
+
+pub fn State.put_ride(edit self, ride: Ride) {
+  @rides.put(ride.id, SavedRide { driver: ride.driver, plan: ride.plan })
+}
+
+pub fn State.remove_ride(edit self, id: Str) { @rides.remove(id) }
+
+pub fn State.add_rides(edit self, rides: [Ride]) {
+  claim identical(self, State { ..old self, rides: @rides })
+  claim only_adds((old self), self, rides)
+
+  for ride in rides {
+    invariant only_adds((old self), self, rides)
+
+    @add_ride(ride)
+  }
+}
+
+spec fn only_adds(before: State, after: State, rides: [Ride]) -> Bool {
+  every id: Text {
+    identical(after.rides.row(id), before.rides.row(id))
+      or (before.rides.row(id) is none
+        and after.rides.row(id) is some(saved)
+        and any ride in rides {
+          saved.driver == ride.driver
+            and saved.plan.car == ride.plan.car
+            and saved.plan.date == ride.plan.date
+        })
+  }
+}
+
+pub fn State.remove_rides_to_come(edit self, driver: Str, now: SchoolTime) {
+  claim identical(self, State { ..old self, rides: @rides })
+  claim only_cancels((old self), self, driver, this_monday(now))
+
+  for id in @rides.all().keys() {
+    invariant only_cancels((old self), self, driver, this_monday(now))
+
+    ride = @rides.get(id) else continue
+    is_open = ride.plan.date >= this_monday(now)
+    if ride.driver == driver and is_open and ride.plan.start() > now { @rides.remove(id) }
+  }
+}
+
+spec fn only_cancels(before: State, after: State, driver: Str, monday: Date) -> Bool {
+  every id: Text {
+    identical(after.rides.row(id), before.rides.row(id))
+      or (after.rides.row(id) is none
+        and before.rides.row(id) is some(ride)
+        and ride.driver == driver
+        and ride.plan.date >= monday)
+  }
+}
+
+pub fn State.put_start(edit self, start: Start) {
+  @starts.put((start.monday, copy start.seat), SavedStart { spot: start.spot })
+}
+
+pub fn State.remove_start(edit self, monday: Date, seat: Str) {
+  @starts.remove((monday, Text(seat)))
+}
+
+pub fn State.remove_later_starts(edit self, monday: Date, seat: Str) {
+  claim identical(self, State { ..old self, starts: @starts })
+  claim keeps_starts_through((old self), self, monday)
+
+  for key in @starts.all().keys() {
+    invariant keeps_starts_through((old self), self, monday)
+
+    if key.0 > monday and key.1 == seat { @starts.remove(key) }
+  }
+}
+
+spec fn keeps_starts_through(before: State, after: State, monday: Date) -> Bool {
+  every key: (Date, Text) {
+    key.0 > monday or identical(after.starts.row(key), before.starts.row(key))
+  }
+}
