@@ -17,7 +17,7 @@ pub data Itinerary { already_aboard: List<SeatId> = [], stops: List<Stop>, keep:
 
 pub fn Itinerary.new(trip: Trip) -> Itinerary {
   plan = trip.ride.plan
-  var itinerary = Itinerary { stops: plan.route().map(place => Stop { place }) }
+  var itinerary = Itinerary { stops: trip.route.map(place => Stop { place }) }
   for rider in plan.riders {
     itinerary.stops[plan.boards_at(rider)].get_in.push(rider.child)
     itinerary.stops[plan.gets_out_at(rider)].get_out.push(rider.child)
@@ -33,8 +33,7 @@ pub fn Itinerary.new(trip: Trip) -> Itinerary {
 // There's no point in carrying an empty booster round to where it already is.
 fn goes_nowhere(trip: Trip, load: Load) -> Bool {
   stop = load.collected_at else return false
-  plan = trip.ride.plan
-  trip.child_in(load.seat) is none and plan.destination(load.seat) == plan.route()[stop]
+  trip.child_in(load.seat) is none and trip.ride.plan.destination(load.seat) == trip.route[stop]
 }
 
 fn Itinerary.add_booster(edit self, trip: Trip, load: Load) {

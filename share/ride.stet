@@ -78,7 +78,16 @@ pub fn Plan.drop_off_of(self, rider: Rider) -> PlaceId {
   if @direction is :to_school { school_id } else { rider.home }
 }
 
+pub spec fn Plan.picks_up_at(self, place: PlaceId) -> Bool {
+  @first_stop == place or any rider in @riders {
+    place == if @direction is :to_school { rider.home } else { school_id }
+  }
+}
+
 fn Plan.pickups(self) -> List<PlaceId> {
+  claim every place in result { @picks_up_at(place) }
+  claim every rider in @riders { result.has(@pickup_of(rider)) }
+
   var places = List<PlaceId>()
   if @first_stop is some(place) { places.push(place) }
   for rider in @riders { add_once(edit places, @pickup_of(rider)) }
@@ -95,7 +104,15 @@ fn add_once(edit places: List<PlaceId>, place: Str) {
   if not places.has(place) { places.push(place) }
 }
 
-pub fn Plan.route(self) -> List<PlaceId> { @pickups() + @drop_offs() }
+pub fn Plan.route(self) -> List<PlaceId> {
+  // Every child is picked up, and before any drop-off.
+  claim every rider in @riders {
+    result.find(@pickup_of(rider)) is some(pickup)
+      and every stop in 0..=pickup { @picks_up_at(result[stop]) }
+  }
+
+  @pickups() + @drop_offs()
+}
 
 pub fn Plan.boards_at(self, rider: Rider) -> Int {
   @route().find(@pickup_of(rider)) else panic("each rider's pickup is on the route")

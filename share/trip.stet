@@ -15,6 +15,7 @@ pub data Load { key seat: SeatId, collected_at: Int? }
 
 pub data Trip {
   ride: Ride,
+  route: List<PlaceId>,
   before: Whereabouts,
   loads: List<Load>,
   seating: Map<ChildId, SeatId>,
@@ -36,6 +37,16 @@ pub fn Trip.new(ride: Ride, before: Whereabouts, needs_booster: [ChildId]) -> Tr
     }
   }
 
+  // Whatever the route, no child relies on a booster that's in another car, is out of use, or is
+  // somewhere that the car only reaches once everyone has got in.
+  claim every _, seat in result.seating {
+    before.get(seat) is some(position) and match position.spot {
+      :in_car(car) => car == ride.plan.car
+      :at(place) => ride.plan.picks_up_at(place)
+      :out_of_use => false
+    }
+  }
+
   // No child is left without while a booster that they could have used goes empty.
   claim every rider in ride.plan.riders {
     every seat, _ in before {
@@ -49,7 +60,7 @@ pub fn Trip.new(ride: Ride, before: Whereabouts, needs_booster: [ChildId]) -> Tr
   in_need = ride.plan.riders.filter(rider => needs_booster.has(rider.child))
   seating = seat_children(ride.plan, in_need, loads)
   unseated = in_need.filter(rider => not seating.has(rider.child)).map(rider => rider.child)
-  Trip { ride, before, loads, seating, unseated }
+  Trip { ride, route: ride.plan.route(), before, loads, seating, unseated }
 }
 
 pub fn Trip.is_ready(self) -> Bool { @unseated.is_empty() }
@@ -93,8 +104,10 @@ spec fn is_at_hand(plan: Plan, before: Whereabouts, seat: SeatId, rider: Rider) 
   position = before.get(seat) else return false
   position.since <= plan.start() and match position.spot {
     :in_car(car) => car == plan.car
-    :at(place) =>
-      plan.takes(seat) and plan.route().find(place) is some(stop) and stop <= plan.boards_at(rider)
+    :at(place) => plan.takes(seat)
+      and plan.route().find(place) is some(stop)
+      and plan.route().find(plan.pickup_of(rider)) is some(pickup)
+      and stop <= pickup
     :out_of_use => false
   }
 }
@@ -102,7 +115,25 @@ spec fn is_at_hand(plan: Plan, before: Whereabouts, seat: SeatId, rider: Rider) 
 // ## Finding the boosters
 
 fn find_loads(plan: Plan, before: Whereabouts) -> List<Load> {
+  claim every load in result {
+    before.get(load.seat) is some(position)
+      and is_found(plan, load.seat, position)
+      and load.collected_at == stop_for(plan, position)
+  }
+
+  claim every seat, position in before {
+    if is_found(plan, seat, position) {
+      any load in result {
+        load.seat == seat and load.collected_at == stop_for(plan, position)
+      }
+    }
+  }
+
   before.keys().filter_map(seat => load_of(plan, seat, try before.get(seat)))
+}
+
+spec fn stop_for(plan: Plan, position: Position) -> Int? {
+  if position.spot is :at(place) { plan.route().find(place) } else { none }
 }
 
 fn load_of(plan: Plan, seat: Str, position: Position) -> Load? {
@@ -145,7 +176,7 @@ spec fn had_their_pick(
   seating: Map<ChildId, SeatId>,
 ) -> Bool {
   seating.has(rider.child) or every load in loads {
-    not is_aboard_for(plan, load, rider) or is_taken(seating, load.seat)
+    not comes_in_time(plan, load, rider) or is_taken(seating, load.seat)
   }
 }
 
@@ -158,9 +189,13 @@ spec fn uses_only(
   every child, seat in seating {
     any rider in riders {
       rider.child == child
-        and any load in loads { load.seat == seat and is_aboard_for(plan, load, rider) }
+        and any load in loads { load.seat == seat and comes_in_time(plan, load, rider) }
     }
   }
+}
+
+spec fn comes_in_time(plan: Plan, load: Load, rider: Rider) -> Bool {
+  plan.route().find(plan.pickup_of(rider)) is some(pickup) and (load.collected_at else 0) <= pickup
 }
 
 fn is_aboard_for(plan: Plan, load: Load, rider: Rider) -> Bool {

@@ -33,7 +33,7 @@ pub fn reasons(lists: Roster, trip: Trip) -> List<Text> {
   for load in trip.loads {
     stop = load.collected_at else continue
     if trip.child_in(load.seat) is not none { continue }
-    place = lists.place_name(trip.ride.plan.route()[stop])
+    place = lists.place_name(trip.route[stop])
     found.push("{lists.seat_name(load.seat)} is collected too late, at {place}.")
   }
 
