@@ -1,0 +1,83 @@
+#!/usr/bin/env python3
+# Plans every school day for as far ahead as the built server allows. Taking one booster out of use
+# must then flag just the rides that needed it, and not take long.
+import datetime, http.cookiejar, json, os, subprocess, time, urllib.request
+
+URL = os.environ["URL"]
+CHILDREN = 12
+opener = urllib.request.build_opener(urllib.request.HTTPCookieProcessor(http.cookiejar.CookieJar()))
+
+
+def call(name, **arguments):
+    headers = {"content-type": "application/json", "origin": URL}
+    request = urllib.request.Request(f"{URL}/_calls/{name}", json.dumps(arguments).encode(), headers)
+    with opener.open(request, timeout=30) as reply:
+        return json.loads(reply.read() or "null")
+
+
+def wait_for_server():
+    for _ in range(200):
+        try:
+            return opener.open(f"{URL}/healthz").close()
+        except OSError:
+            time.sleep(0.1)
+    raise SystemExit("the server didn't start")
+
+
+def plan_term():
+    me = call("account/me")["id"]
+    today = datetime.date.fromisoformat(call("plans/outlook")["now"][:10])
+    monday = today - datetime.timedelta(today.weekday())
+    car = call("lists/add_car", car={"name": "Van", "drivers": [me]})
+    runs = []
+    for number in range(CHILDREN):
+        home = call("lists/add_home", home={"name": f"Home {number}"})
+        child = call("lists/add_child", child={"name": f"Child {number}", "home": home})
+        booster = {"name": f"Booster {number}", "color": "red"}
+        seat = call("seats/add", monday=str(monday), spot={"at": home}, seat=booster)
+        runs.append((child, home, seat))
+
+    # Each day has three rides to school and three back, of four children each.
+    days = [today + datetime.timedelta(ahead) for ahead in range(2, 182)]
+    for day in [day for day in days if day.weekday() < 5]:
+        for direction, first_hour in [("to_school", 6), ("from_school", 14)]:
+            for turn in range(3):
+                group = runs[turn * 4 : turn * 4 + 4]
+                call("rides/add", plan={
+                    "date": str(day), "direction": direction, "car": car,
+                    "leaves": f"{first_hour + turn:02}:00", "arrives": f"{first_hour + turn:02}:30",
+                    "riders": [{"child": child, "home": home} for child, home, _ in group],
+                    "seats": [
+                        {"seat": seat, "leave_at": "school" if direction == "to_school" else home}
+                        for _, home, seat in group
+                    ],
+                })
+    return str(monday), runs[0]
+
+
+def main():
+    call("account/sign_in", email="admin@example.com", password="a-long-password")
+    monday, (child, home, seat) = plan_term()
+    assert call("plans/outlook")["flags"] == []
+
+    began = time.monotonic()
+    call("seats/set_start", monday=monday, seat=seat, seen={"at": home}, spot="out_of_use")
+    outlook = call("plans/outlook")
+    seconds = time.monotonic() - began
+
+    rides = outlook["schedule"]["rides"]
+    needing_it = [ride["id"] for ride in rides if ride["plan"]["riders"][0]["child"] == child]
+    assert len(needing_it) * 3 == len(rides) > 750
+    assert [flag["ride"] for flag in outlook["flags"]] == needing_it
+    assert seconds < 5, seconds
+    print(f"flagged {len(needing_it)} of {len(rides)} rides in {seconds:.2f} s")
+
+
+settings = {"ADMIN_EMAIL": "admin@example.com", "ADMIN_PASSWORD": "a-long-password"}
+server = subprocess.Popen([os.environ["PROGRAM"]], env=os.environ | settings, stderr=subprocess.DEVNULL)
+try:
+    wait_for_server()
+    main()
+finally:
+    server.terminate()
+    server.wait()
