@@ -92,6 +92,15 @@ test "no screen is wider than a phone" {
   })
 }
 
+test "pressing things at random breaks no screen" {
+  set_time_limit(3m)
+  play(() => {
+    pool = busy_week()
+    pool.organizer.send(Server.people.set_role(pool.tom.id, :organizer))
+    pool.tom.parent.open_tab(each("/", "/plan", "/boosters", "/roster")).run_random_steps(40)
+  })
+}
+
 test "the first and last weeks of the calendar can be looked at" {
   play(() => {
     tab = set_up().tom.parent.open_tab("/?week={each("0000-01-01", "9999-12-31")}")
