@@ -33,11 +33,11 @@ fn next_school_day(outlook: Outlook, leaves: TimeOfDay) -> Date {
   soon.first_where(day => day.weekday() <= 5 and day.at(leaves) > outlook.now) else today
 }
 
-// A booster usually gets out with the child who sits in it, and otherwise stays in the car.
+// A booster usually gets out with the child that it's taken for, and otherwise stays in the car.
 pub fn taking(trip: Trip, seat: Str, needs_booster: [ChildId]) -> SeatPlan {
   var ride = copy trip.ride
   ride.plan.seats.push(SeatPlan { seat })
-  sitter = Trip(ride, trip.before, needs_booster).child_in(seat)
-  rider = ride.plan.riders.first_where(rider => sitter == rider.child)
-  SeatPlan { seat, leave_at: rider.map(it => ride.plan.drop_off_of(it)) }
+  seating = Trip(ride, trip.before, needs_booster).seating
+  helped = ride.plan.riders.first_where(it => trip.unseated.has(it.child) and seating.has(it.child))
+  SeatPlan { seat, leave_at: helped.map(rider => ride.plan.drop_off_of(rider)) }
 }

@@ -162,7 +162,7 @@ fn seat_children(plan: Plan, riders: [Rider], loads: [Load]) -> Map<ChildId, Sea
     if seating.has(rider.child) { continue }
     taken = seating.values()
     free = loads.filter(load => is_aboard_for(plan, load, rider) and not taken.has(load.seat))
-    best = free.min_by(load => bother(plan, load, rider)) else continue
+    best = free.min_by(load => bother(plan, load, rider, riders)) else continue
     seating[rider.child] = best.seat
   }
 
@@ -203,11 +203,13 @@ fn is_aboard_for(plan: Plan, load: Load, rider: Rider) -> Bool {
 }
 
 // Ranks a child's choices. The worst is a booster whose destination comes before theirs, since the
-// driver would have to go back. The best gets out with them, and then got in with them.
-fn bother(plan: Plan, load: Load, rider: Rider) -> (Bool, Int, Int) {
-  route = plan.route()
+// driver would have to go back, and the next worst is one that's going home with another of
+// `riders`. The best gets out with the child, and then got in with them.
+fn bother(plan: Plan, load: Load, rider: Rider, riders: [Rider]) -> (Bool, Bool, Int, Int) {
+  (route, gets_out) = (plan.route(), plan.gets_out_at(rider))
   left_at = route.find_last_where(place => plan.destination(load.seat) == place) else route.size
-  (left_at < plan.gets_out_at(rider), left_at, -(load.collected_at else -1))
+  is_for_another = left_at != gets_out and riders.any(other => plan.gets_out_at(other) == left_at)
+  (left_at < gets_out, is_for_another, left_at, -(load.collected_at else -1))
 }
 
 // ## Where the boosters end up

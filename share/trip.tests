@@ -69,3 +69,9 @@ test "each child sits in the booster that's going home with them" {
   trip = sample_trip(ride, [("red", :at("school")), ("blue", :at("school"))])
   expect trip.child_in("red") == "ben" and trip.child_in("blue") == "ada"
 }
+
+test "a child leaves alone the booster that's going home with another" {
+  ride = sample_ride("tom", :from_school, ["ben", "ada"], [take_to("red", "ada's")])
+  trip = sample_trip(ride, [("red", :at("school")), ("blue", :in_car("tom"))])
+  expect trip.child_in("red") == "ada" and trip.child_in("blue") == "ben"
+}

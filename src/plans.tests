@@ -1,11 +1,14 @@
+import calls { Edit }
 import test_tabs { css }
 import server/scenarios { becomes_true, wait }
+import ../share/roster { Home }
 import ../share/ride { SeatPlan }
 import ../share/trip { take_to }
 import ./account { signed_in }
 import ./people { invited }
 import ./carpool { busy_week, set_up }
 import ./main { play }
+import ./lists
 
 with scenarios, test_tabs
 
@@ -153,6 +156,26 @@ test "anyone can see why a ride is short, but only its driver is offered buttons
       "Flagged when Lena planned this ride.",
     ]
     expect tab.count(css(".sheet footer")) == 0
+  })
+}
+
+test "a ride that's under way is still to be driven, and its list has the addresses" {
+  play(() => {
+    (pool, plain) = (set_up(), Home { name: "Okafor home" })
+    with_address = Edit.of(plain, Home { ..plain, address: "4 Elm Row" })
+    _ = pool.organizer.send(Server.lists.update_home(pool.tom.home, with_address))
+    _ = pool.tom.drives(1, :from_school, [pool.tom])
+    wait(6h + 10m)
+    tab = pool.tom.parent.open_tab("/driving")
+    expect tab.texts(css(".sheet .badge")) == ["Ready"] and tab.count(css(".driven")) == 0
+    expect tab.texts(css(".stops h3"))
+      == ["Before you leave", "School", "Okafor home 4 Elm Row", "Afterward"]
+    tab.close()
+
+    wait(24h * 7)
+    last_week = pool.tom.parent.open_tab("/driving?week=2027-03-01")
+    expect last_week.count(css(".driven .sheet")) == 1
+      and last_week.count(css(".sheet footer")) == 0
   })
 }
 

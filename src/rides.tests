@@ -243,6 +243,21 @@ test "a booster that's already in the car needs no choosing, and can be left" wi
   })
 }
 
+test "the editor suggests the driver's own hours, and sends a booster home with its child"
+    with test_tabs {
+  play(() => {
+    (pool, tom) = with_tom()
+    early = Plan { ..tom.plan(2, :from_school, [tom]), leaves: clock("14:40") }
+    _ = tom.parent.send(Server.rides.add(early))
+    _ = pool.lena.drives(2, :from_school, [pool.lena])
+    _ = pool.priya.drives(3, :to_school, [pool.priya], [take_to(pool.red, "school")])
+    tab = tom.parent.open_tab("/plan?date=2027-03-03&direction=from_school")
+    expect tab.value("Starts") == "14:40"
+    for choice in ["Ben", "Ada", "Take Red Graco"] { tab.click(choice) }
+    expect tab.value("What becomes of Red Graco") == pool.priya.home
+  })
+}
+
 test "a ride is planned once, whatever the network does" with test_tabs {
   play(() => {
     pool = set_up()
