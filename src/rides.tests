@@ -4,6 +4,7 @@ import server/scenarios { kill, start, wait }
 import ../share/ride { clock, day, SeatPlan }
 import ../share/roster { Car, School }
 import ../share/trip { take_to }
+import ./account { joined }
 import ./carpool { Carpool, Family, set_up }
 import ./main { play }
 import ./lists
@@ -27,6 +28,21 @@ test "a driver plans, changes and cancels a ride, and nobody else can" {
     pool.tom.parent.send(Server.rides.cancel(Seen.of(pool.rides()[0])))
     expect pool.rides().is_empty()
     expect pool.tom.parent.send(changing) fails e and e.message == "That ride has been canceled."
+  })
+}
+
+// access.tests can't make up all of these calls by itself.
+test "someone who is waiting gets the same refusal, whether or not a ride is real" {
+  play(() => {
+    ((pool, tom), mal) = (with_tom(), joined("mal"))
+    real = tom.drives(2, :to_school, [tom])
+    ride = Ride { ..real, id: each(copy real.id, "made up") }
+    changing = Server.rides.update(ride.id, Edit.of(ride.plan, ride.plan))
+    expect mal.send(Server.rides.add(ride.plan)) fails e and e.code == "waiting"
+    expect mal.send(changing) fails e and e.code == "waiting"
+    expect mal.send(Server.rides.cancel(Seen.of(ride))) fails e and e.code == "waiting"
+    expect mal.send(Server.plans.around_ride(ride.id)) fails e and e.code == "waiting"
+    expect pool.rides() == [real]
   })
 }
 
