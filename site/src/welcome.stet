@@ -15,16 +15,12 @@ pub view Welcome() {
   </main>
 }
 
+// This is drawn inside the shell, which follows changes, so it goes as soon as they're let in.
 pub view Waiting() {
-  // This brings the carpool's screen as soon as they're let in.
-  task live { await Server.follow_changes() }
-
   <main class="flow narrow">
-    <Logo/>
     <h1>"You're on the list"</h1>
     <p>
       "The plan says where children live and when they're picked up, so the organizer lets each parent in. Tell them that you've joined, and this page will open by itself."
     </p>
-    <div><button on.click={Server.sign_out("/")}>"Sign out"</button></div>
   </main>
 }
