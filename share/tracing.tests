@@ -32,6 +32,14 @@ test "keeping a booster in the morning's car leaves the afternoon short" {
   expect changed.final_whereabouts().get("red")?.spot == Spot.in_car("tom")
 }
 
+test "a ride that's short already is left short again if it loses another booster" {
+  two_riders = sample_ride("lena", :from_school, ["ada", "ben"], [take_to("red", "ada's")])
+  one_short = schedule_of([starting_at("ada's")], [toms_morning(), two_riders])
+  two_short = one_short.without(toms_morning().id)
+  expect left_short(one_short.trips(), two_short.trips()).map(trip => trip.unseated.size) == [2]
+  expect left_short(two_short.trips(), one_short.trips()).is_empty()
+}
+
 test "a booster that's on its way to school can't be picked up there yet" {
   early = leaving_at(sample_ride("lena", :from_school, ["ben"], [take_to("red", "ben's")]), "08:15")
   expect short_rides(schedule_of([starting_at("ada's")], [toms_morning(), early])) == [early.id]

@@ -1,7 +1,10 @@
+import calls { Seen }
 import server/scenarios { checkpoint, last_as_reply, wait }
+import ../share/ride { SeatPlan }
 import ../share/trip { take_to }
 import ./carpool { set_up }
 import ./main { play }
+import ./rides
 
 with scenarios
 
@@ -40,5 +43,39 @@ test "nobody is emailed about a ride that's over" {
     _ = pool.priya.changes(planned[0], [take_to(pool.red, pool.tom.home)])
     wait(1m)
     expect pool.flags().size == 2 and since.outgoing_calls("MAIL lena@example.com").is_empty()
+  })
+}
+
+test "whether a ride is over goes by the school's clock" {
+  play(() => {
+    // Lena's ride ends at 15:30 on Tuesday. It's about to in the west, and just has in the east.
+    (time_zone, later, emails) =
+      each(("Pacific/Honolulu", 40h + 25m, 1), ("Asia/Tokyo", 21h + 35m, 0))
+    pool = set_up()
+    pool.move_school_to(time_zone)
+    planned = pool.pass_red_along()
+    wait(later)
+    since = checkpoint()
+    _ = pool.priya.changes(planned[0], [take_to(pool.red, pool.tom.home)])
+    wait(1m)
+    expect since.outgoing_calls("MAIL lena@example.com").size == emails
+  })
+}
+
+test "a ride that goes from two short to one and back is flagged afresh" {
+  play(() => {
+    pool = set_up()
+    (priya, tom, lena) = (pool.priya, pool.tom, pool.lena)
+    _ = lena.drives(2, :from_school, [priya, tom], [SeatPlan { seat: pool.red }])
+    since = checkpoint()
+    bringing_red = priya.drives(2, :to_school, [priya], [take_to(pool.red, "school")])
+    wait(1m)
+    expect pool.flags().map(flag => flag.by) == [lena.id]
+    expect since.outgoing_calls("MAIL lena@example.com").is_empty()
+
+    priya.parent.send(Server.rides.cancel(Seen.of(bringing_red)))
+    wait(1m)
+    expect pool.flags().map(flag => flag.by) == [priya.id]
+    expect since.outgoing_calls("MAIL lena@example.com").size == 1
   })
 }

@@ -4,7 +4,7 @@ import server/scenarios { TestClient }
 import ../share/outlook { Flag }
 import ../share/trip { take_to }
 import ../share/ride { clock, day, Direction, Plan, Ride, Rider, SeatPlan }
-import ../share/roster { Car, Child, Home, Roster, Seat }
+import ../share/roster { Car, Child, Home, Roster, School, Seat }
 import ./account { signed_in }
 import ./lists
 import ./seats
@@ -95,6 +95,11 @@ pub fn Carpool.readiness(self) -> List<Bool> {
 }
 
 pub fn Carpool.lists(self) -> Roster { @organizer.send(Server.lists.all()) }
+
+pub fn Carpool.move_school_to(self, time_zone: Str) {
+  school = @lists().school
+  _ = @organizer.send(Server.lists.update_school(Edit.of(school, School { ..school, time_zone })))
+}
 
 pub fn Family.changes(self, ride: Ride, seats: [SeatPlan]) -> Ride {
   plan = @parent.send(Server.rides.update(ride.id, Edit.of(ride.plan, Plan { ..ride.plan, seats })))

@@ -1,6 +1,6 @@
 import calls { Edit, Seen }
 import tasks
-import server/scenarios { kill, start }
+import server/scenarios { kill, start, wait }
 import ../share/ride { day, Direction, SeatPlan }
 import ../share/trip { take_to }
 import ./carpool { Carpool, Family, set_up }
@@ -58,6 +58,18 @@ test "the organizer's changes flag rides too" with scenarios {
     // Lena's ride was short by one, and is now short by two, so it's flagged afresh.
     pool.organizer.send(Server.seats.remove(Seen.of(pool.lists().seats[0])))
     expect pool.flags().map(flag => flag.cause) == [:boosters, :boosters, :boosters]
+  })
+}
+
+test "Sunday's rides are flagged until the school's week is over" with scenarios {
+  play(() => {
+    pool = set_up()
+    pool.move_school_to("Pacific/Honolulu")
+
+    // That's 14:00 on Sunday at the school, and already Monday in UTC.
+    wait(24h * 6 + 15h)
+    short = pool.lena.drives(7, :from_school, [pool.priya])
+    expect pool.flags().map(flag => flag.ride) == [short.id]
   })
 }
 

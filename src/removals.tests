@@ -2,6 +2,7 @@ import calls { Edit }
 import test_tabs { css }
 import server/scenarios { wait }
 import ../share/ride { clock, day, Plan }
+import ../share/trip { take_to }
 import ./carpool { set_up }
 import ./main { play }
 import ./rides
@@ -23,6 +24,33 @@ test "a child can be removed once their rides are over, and those can still be c
       and e.message == "One of those children is no longer on the list."
     corrected = Plan { ..ride.plan, arrives: clock("08:45") }
     _ = tom.parent.send(Server.rides.update(ride.id, Edit.of(ride.plan, corrected)))
+  })
+}
+
+test "a ride can't take what has been removed to another day" {
+  play(() => {
+    pool = set_up()
+    (office, lena, lists) = (pool.organizer, pool.lena, pool.lists())
+    var plan = lena.plan(2, :to_school, [pool.priya], [take_to(pool.red, "school")])
+    plan.first_stop = pool.tom.home
+    id = lena.parent.send(Server.rides.add(plan))
+    wait(24h)
+    what = each("That car", "One of those children", "One of those homes", "One of those boosters")
+    match what {
+      "That car" => office.send(Server.removals.car(Seen.of(lists.cars[2])))
+      "One of those children" => office.send(Server.removals.child(Seen.of(lists.children[0])))
+      "One of those homes" => {
+        office.send(Server.removals.child(Seen.of(lists.children[1])))
+        office.send(Server.removals.home(Seen.of(lists.homes[1])))
+      }
+      else => office.send(Server.seats.remove(Seen.of(lists.seats[0])))
+    }
+
+    moving = Edit.of(plan, Plan { ..plan, date: day(3) })
+    expect lena.parent.send(Server.rides.update(id, moving)) fails e
+      and e.message == "{what} is no longer on the list."
+    correcting = Edit.of(plan, Plan { ..plan, arrives: clock("08:45") })
+    _ = lena.parent.send(Server.rides.update(id, correcting))
   })
 }
 

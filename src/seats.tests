@@ -29,6 +29,22 @@ test "a week starts where the last one ended, until the organizer says otherwise
   })
 }
 
+test "a booster that moved at the weekend starts Monday where it was left" {
+  play(() => {
+    pool = set_up()
+    (priya, to_school) = (pool.priya, [take_to(pool.red, "school")])
+    _ = priya.drives(each(6, 7), :to_school, [priya], to_school)
+    monday = priya.drives(8, :to_school, [priya], to_school)
+    wait(24h * 7)
+    expect priya.parent.send(Server.plans.outlook(none)).opening().get(pool.red)?.spot
+      == Spot.at("school")
+
+    // Any change now works the flags out from this week's opening.
+    _ = pool.lena.drives(9, :to_school, [pool.lena])
+    expect pool.flags().map(flag => flag.ride) == [monday.id]
+  })
+}
+
 test "each mistake in a start is explained" {
   play(() => {
     pool = set_up()
