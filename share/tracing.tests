@@ -1,3 +1,4 @@
+import time { TimeOfDay }
 import ./ride { clock, day, leaving_at, Direction, Plan, Rider, sample_ride, SeatPlan }
 import ./trip { take_to }
 
@@ -97,28 +98,63 @@ pub data World { starts: (Where, Where, Where), sketches: List<Sketch> }
 pub fn World.schedule(self) -> Schedule {
   var schedule = Schedule { needs_booster: ["ada", "ben", "dev"] }
   for i, start in [@starts.0, @starts.1, @starts.2] {
-    spot: Spot = match start {
-      :at(place) => :at(place.name)
-      :in_van(van) => :in_car(van.name)
-      :nowhere => :out_of_use
-    }
-
-    schedule.starts.push(Start { monday: day(1), seat: Booster.all[i].name, spot })
+    schedule.starts.push(Start { monday: day(1), seat: Booster.all[i].name, spot: start.spot() })
   }
 
   for i, sketch in @sketches {
-    schedule.rides.push(Ride { id: i.zero_pad(6), driver: "tom", plan: sketch.plan() })
+    plan = sketch.plan(day(1), clock("08:00"))
+    schedule.rides.push(Ride { id: i.zero_pad(6), driver: "tom", plan })
   }
 
   schedule
 }
 
-fn Sketch.plan(self) -> Plan {
+// Three weeks, with a ride's day chosen from those around the two weekends.
+type Week = Int where 0 <= it <= 2
+type DayChoice = Int where 0 <= it <= 6
+const days_to_choose = [5, 6, 7, 8, 9, 14, 15]
+
+pub data Term {
+  first_day: World,
+  starts: List<(Week, Booster, Where)>,
+  sketches: [(DayChoice, Sketch); 12],
+}
+
+// Monday's rides begin at midnight, along with the week, and Sunday's run until just before it.
+pub fn Term.schedule(self) -> Schedule {
+  var schedule = @first_day.schedule()
+
+  // The green booster is only listed once it's given a start here.
+  schedule.starts.retain(start => start.seat != "green")
+  for (week, booster, start) in @starts {
+    (monday, seat) = (day(1 + 7 * week), booster.name)
+    schedule.starts.retain(other => other.monday != monday or other.seat != seat)
+    schedule.starts.push(Start { monday, seat, spot: start.spot() })
+  }
+
+  for (choice, sketch) in @sketches {
+    date = day(days_to_choose[choice])
+    plan = sketch.plan(date, clock(if date.weekday() == 7 { "22:49" } else { "00:00" }))
+    schedule.rides.push(Ride { id: schedule.rides.size.zero_pad(6), driver: "tom", plan })
+  }
+
+  schedule
+}
+
+fn Where.spot(self) -> Spot {
+  match self {
+    :at(place) => :at(place.name)
+    :in_van(van) => :in_car(van.name)
+    :nowhere => :out_of_use
+  }
+}
+
+fn Sketch.plan(self, date: Date, first_slot: TimeOfDay) -> Plan {
   var plan = Plan {
-    date: day(1),
+    date,
     direction: @direction,
-    leaves: clock("08:00").plus(10m * @slot),
-    arrives: clock("08:00").plus(10m * (@slot + @length)),
+    leaves: first_slot.plus(10m * @slot),
+    arrives: first_slot.plus(10m * (@slot + @length)),
     car: @van.name,
     first_stop: @first_stop.map(place => Text(place.name)),
   }
@@ -135,27 +171,47 @@ fn Sketch.plan(self) -> Plan {
   plan
 }
 
-// Drives each ride stop by stop as the clock ticks. A booster that's on the road is in no list.
-// Returns how many children are without a booster on each ride, and where the boosters end up.
-fn drive_by_the_clock(schedule: Schedule) -> (Map<Text, Int>, Map<Text, Spot>) {
-  var spots = Map.of(schedule.starts, start => (copy start.seat, copy start.spot))
-  var on_the_road = List<(Ride, Text)>(), shortfalls = Map<Text, Int>()
-  for tick in 0..=7 {
-    now = clock("08:00").plus(10m * tick)
-    for (ride, seat) in on_the_road {
-      if ride.plan.arrives != now { continue }
-      place = ride.plan.seats.first_where(it => it.seat == seat)?.leave_at
-      spots[seat] = if place is some(id) { :at(id) } else { :in_car(ride.plan.car) }
+// `shortfalls` has how many children are without a booster on each ride, and `spots` where the
+// boosters end up.
+pub data Driven { shortfalls: Map<Text, Int> = Map(), spots: Map<Text, Spot> = Map() }
+
+// Drives the days before `until` one by one, from March 1. The rides have to be in the order that
+// they were planned.
+pub fn drive_by_the_clock(schedule: Schedule, until: Date = day(31)) -> Driven {
+  var driven = Driven {}
+  for date in day(1).through(until).filter(date => date < until) {
+    for start in schedule.starts {
+      if start.monday == date { driven.spots[start.seat] = start.spot }
     }
 
-    for ride in schedule.rides.filter(ride => ride.plan.leaves == now) {
-      (aboard, choices) = drive_stop_by_stop(ride.plan, edit spots, schedule.needs_booster)
-      for seat in aboard { on_the_road.push((copy ride, copy seat)) }
-      shortfalls[ride.id] = choices.size - most_seated(choices, [])
+    driven.add_day(schedule.rides.filter(ride => ride.plan.date == date), schedule.needs_booster)
+  }
+
+  driven
+}
+
+// Drives each ride stop by stop as the clock ticks. A booster that's on the road is in no list.
+fn Driven.add_day(edit self, rides: [Ride], needs_booster: [Text]) {
+  var on_the_road = List<(Ride, Text)>(), ticks = List<TimeOfDay>()
+  for ride in rides {
+    for tick in [ride.plan.leaves, ride.plan.arrives] {
+      if not ticks.has(tick) { ticks.push(tick) }
     }
   }
 
-  (shortfalls, spots)
+  for now in ticks.sorted() {
+    for (ride, seat) in on_the_road {
+      if ride.plan.arrives != now { continue }
+      place = ride.plan.seats.first_where(it => it.seat == seat)?.leave_at
+      @spots[seat] = if place is some(id) { :at(id) } else { :in_car(ride.plan.car) }
+    }
+
+    for ride in rides.filter(ride => ride.plan.leaves == now) {
+      (aboard, choices) = drive_stop_by_stop(ride.plan, edit @spots, needs_booster)
+      for seat in aboard { on_the_road.push((copy ride, copy seat)) }
+      @shortfalls[ride.id] = choices.size - most_seated(choices, [])
+    }
+  }
 }
 
 // Returns the boosters that end up aboard, and those that each child in need finds on getting in.
@@ -199,10 +255,42 @@ fn most_seated(choices: [List<Text>], taken: List<Text>) -> Int {
   most
 }
 
+pub fn shortfalls_of(trips: [Trip]) -> Map<Text, Int> {
+  Map.of(trips, trip => (copy trip.ride.id, Int(trip.unseated.size)))
+}
+
+pub fn spots_of(whereabouts: Whereabouts) -> Map<Text, Spot> {
+  Map.of(whereabouts.keys(), seat => (copy seat, copy whereabouts[seat].spot))
+}
+
 test "tracing agrees with driving every ride by the clock" (world: World) {
   schedule = world.schedule()
-  (shortfalls, spots) = drive_by_the_clock(schedule)
-  expect Map.of(schedule.trips(), trip => (copy trip.ride.id, Int(trip.unseated.size)))
-    == shortfalls
-  for seat, position in schedule.final_whereabouts() { expect spots.get(seat) == position.spot }
+  driven = drive_by_the_clock(schedule)
+  expect shortfalls_of(schedule.trips()) == driven.shortfalls
+  expect spots_of(schedule.final_whereabouts()) == driven.spots
+}
+
+test "tracing agrees with the clock over three weeks, whatever order the lists are in" (
+  term: Term,
+) {
+  schedule = term.schedule()
+  driven = drive_by_the_clock(schedule)
+  backward = Schedule {
+    ..schedule,
+    starts: schedule.starts.reversed(),
+    rides: schedule.rides.reversed(),
+  }
+
+  for traced in [copy schedule, backward] {
+    expect shortfalls_of(traced.trips()) == driven.shortfalls
+    expect spots_of(traced.final_whereabouts()) == driven.spots
+  }
+
+  // At midnight on Monday, the week's starts have been made, but none of its rides.
+  for monday in [day(8), day(15)] {
+    earlier = Schedule { ..schedule, rides: schedule.rides.filter(ride => ride.plan.date < monday) }
+    tuesday = monday.plus_days(1) else never
+    expect spots_of(schedule.whereabouts_at(monday.start_of_day()))
+      == drive_by_the_clock(earlier, until: tuesday).spots
+  }
 }
