@@ -29,6 +29,10 @@ fn update_flags(before: State, edit after: State, edit tx: saved_state.Tx) {
 fn cause_of_change(before: State, after: State) -> Cause? {
   var cause: Cause? = none
   if not is_unchanged(before.children, after.children) { cause = :children }
+
+  // A new time zone can bring back a week that had just ended. Its rides and starts can't have
+  // changed meanwhile, so only a change to the children can have left one short.
+  if before.settings.school.time_zone != after.settings.school.time_zone { cause = :children }
   if not is_unchanged(before.starts, after.starts) { cause = :boosters }
 
   // If several rides changed at once, the earliest is named.

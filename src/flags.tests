@@ -73,6 +73,22 @@ test "Sunday's rides are flagged until the school's week is over" with scenarios
   })
 }
 
+test "a change of time zone that brings Sunday back brings its flags up to date" with scenarios {
+  play(() => {
+    pool = set_up()
+    sunday = pool.lena.drives(7, :from_school, [pool.lena])
+    wait(24h * 6 + 15h)
+    cleo = Child { name: "Cleo", home: pool.lena.home, needs_booster: false }
+    change = Edit.of(cleo, Child { ..cleo, needs_booster: true })
+    _ = pool.organizer.send(Server.lists.update_child(pool.lena.child, change))
+
+    // It was Monday, and is now an hour before Lena's ride.
+    pool.move_school_to("Pacific/Honolulu")
+    expect pool.readiness() == [false]
+    expect pool.flags().map(flag => (flag.ride, flag.cause)) == [(sunday.id, :children)]
+  })
+}
+
 test "when two drivers claim one booster at once, one of their rides is flagged" with scenarios {
   play(() => {
     simulate(only: [], () => {

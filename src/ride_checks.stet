@@ -14,14 +14,16 @@ pub fn check_plan(db: State, viewer: Viewer, now: SchoolTime, ride: Ride, previo
   }
 
   claim if succeeds {
-    previous?.car == ride.plan.car or db.drives(viewer.id, ride.plan.car)
+    (previous?.car == ride.plan.car and previous?.date == ride.plan.date)
+      or db.drives(viewer.id, ride.plan.car)
   }
 
   plan = ride.plan
   lists = db.roster(viewer)
   check_shape(plan)
   if previous?.date != plan.date { check_date(plan.date, now) }
-  if previous?.car != plan.car and not db.drives(viewer.id, plan.car) {
+  has_car_already = previous?.car == plan.car and previous?.date == plan.date
+  if not has_car_already and not db.drives(viewer.id, plan.car) {
     fail calls.invalid("Choose a car that you drive.", field: "car")
   }
 

@@ -111,6 +111,22 @@ test "a clash says who already has the child or the car" {
   })
 }
 
+test "someone who no longer drives a car can correct their ride in it, but not move it" {
+  play(() => {
+    (pool, tom) = with_tom()
+    ride = tom.drives(2, :to_school, [tom])
+    van = Car { name: "White van", drivers: [tom.id] }
+    given_away = Edit.of(van, Car { ..van, drivers: [pool.lena.id] })
+    _ = tom.parent.send(Server.lists.update_car(tom.car, given_away))
+
+    moving = Edit.of(ride.plan, Plan { ..ride.plan, date: day(9) })
+    expect tom.parent.send(Server.rides.update(ride.id, moving)) fails e
+      and e.message == "Choose a car that you drive."
+    correcting = Edit.of(ride.plan, Plan { ..ride.plan, arrives: clock("08:45") })
+    _ = tom.parent.send(Server.rides.update(ride.id, correcting))
+  })
+}
+
 test "three parents offer a child the same ride at once, and just one gets them" {
   play(() => {
     simulate(only: [], () => {

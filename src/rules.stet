@@ -39,11 +39,12 @@ fn only_own_rides(before: State, after: State, tx: saved_state.Tx) -> Bool {
   })
 }
 
+// Moving a ride to another day counts as planning it.
 fn only_own_cars(before: State, after: State) -> Bool {
   after.rides.all_new_values(
     before.rides,
-    ride => (ride.driver, ride.plan.car),
-    ((driver, car)) => after.drives(driver, car),
+    ride => (ride.driver, ride.plan.car, ride.plan.date),
+    ((driver, car, _)) => after.drives(driver, car),
   )
 }
 

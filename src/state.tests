@@ -87,6 +87,14 @@ test "an organizer can cancel the rides of someone who has left, but can't edit 
 test "a ride is planned in a car that its driver drives" {
   expect not is_allowed("bo", db => db.add_ride(ride_of("bo", "van", 12)))
   expect not is_allowed("ann", db => db.put_ride(ride_of("ann", "golf", 11)))
+
+  date = each(11, 12)
+  expect (date == 11) == is_allowed("ann", db => {
+    db.put_car("van", car_of("bo"))
+    var ride = Ride { ..ride_of("ann", "van", date), id: "11" }
+    ride.plan.direction = :from_school
+    db.put_ride(ride)
+  })
 }
 
 test "the past isn't planned or rewritten" {
