@@ -1,9 +1,12 @@
 // Follows the boosters through a series of rides. The server does this to flag rides, and the page
 // to draw the week and to try out a change before it's saved.
+part history
+part proofs/tracing
+
 import time { Date }
 import ./ride { Ride, SchoolTime }
 import ./roster { ChildId, SeatId }
-import ./trip { drive, Position, Spot, Trip, Whereabouts }
+import ./trip { drive, ending_spot, is_found, Position, Spot, Trip, Whereabouts }
 
 // The organizer's word on where a booster starts a week, whatever the earlier rides did with it.
 pub data Start { monday: Date, seat: SeatId, spot: Spot }
@@ -27,13 +30,28 @@ fn Event.time(self) -> SchoolTime {
 
 // A week's starts come before its rides. Ids go up over time, so of two rides that leave together,
 // the one that was planned first comes first.
+fn Event.turn(self) -> (SchoolTime, Bool, Str) {
+  match self {
+    :start(start) => (@time(), false, start.seat)
+    :ride(ride) => (@time(), true, ride.id)
+  }
+}
+
 fn Schedule.events(self) -> List<Event> {
-  starts = @starts.map(start => Event.start(start))
-  rides = @rides.sorted_by(ride => ride.id[..]).map(ride => Event.ride(ride))
-  (starts + rides).sorted_by(event => event.time())
+  claim is_permutation(result, @all_events())
+  claim if @has_no_repeats() { result.strictly_sorted(comes_before) }
+
+  var events = @starts.map(start => Event.start(start)) + @rides.map(ride => Event.ride(ride))
+  events.sort_by(event => event.turn())
+  proof if @has_no_repeats() { sorts_without_ties(self, events) }
+  events
 }
 
 fn apply(edit whereabouts: Whereabouts, event: Event) {
+  claim every seat: SeatId {
+    whereabouts.get(seat) == moved((old whereabouts).get(seat), seat, event)
+  }
+
   match event {
     :start(start) => whereabouts[start.seat] = Position { spot: start.spot, since: event.time() }
     :ride(ride) => drive(edit whereabouts, ride)
@@ -42,9 +60,58 @@ fn apply(edit whereabouts: Whereabouts, event: Event) {
 
 // Gives a trip for each ride, in the order that they leave.
 pub fn Schedule.trips(self) -> List<Trip> {
+  claim every ride in @rides {
+    any trip in result { trip.ride == ride }
+  }
+
+  claim every trip in result { @rides.has(trip.ride) }
+  claim if @has_no_repeats() { result.all_distinct(trip => trip.ride.id) }
+
+  // Each is judged by where all that came before it has left the boosters.
+  claim every trip in result {
+    identical(trip, Trip(trip.ride, trip.before, @needs_booster))
+  }
+
+  claim if @has_no_repeats() {
+    every trip in result { @leads_to(trip.ride, trip.before) }
+  }
+
+  // A booster that's out on one ride is no use to another until the first has ended.
+  claim if @has_no_repeats() and @rides_take_time() { never_share_a_booster(result) }
+
   var whereabouts = copy @opening, trips = List<Trip>()
-  for event in @events() {
-    if event is :ride(ride) { trips.push(Trip(ride, whereabouts, @needs_booster)) }
+  events = @events()
+  for done, event in events {
+    invariant are_followed(@opening, events[..done], whereabouts)
+    invariant every ride in @rides {
+      if events[..done].has(:ride(ride)) {
+        any trip in trips { trip.ride == ride }
+      }
+    }
+
+    invariant every trip in trips {
+      @rides.has(trip.ride) and events[..done].has(:ride(trip.ride))
+    }
+
+    invariant if @has_no_repeats() { trips.all_distinct(trip => trip.ride.id) }
+    invariant every trip in trips {
+      identical(trip, Trip(trip.ride, trip.before, @needs_booster))
+    }
+
+    invariant if @has_no_repeats() {
+      every trip in trips { @leads_to(trip.ride, trip.before) }
+    }
+
+    invariant if @has_no_repeats() and @rides_take_time() {
+      never_share_a_booster(trips) and are_held(trips, whereabouts)
+    }
+
+    proof if @has_no_repeats() { follows_the_trips(self, events, done, trips) }
+    if event is :ride(ride) {
+      proof if @has_no_repeats() { earlier_events(self, events, done) }
+      trips.push(Trip(ride, whereabouts, @needs_booster))
+    }
+
     apply(edit whereabouts, event)
   }
 
@@ -63,8 +130,17 @@ pub fn Schedule.whereabouts_at(self, moment: SchoolTime) -> Whereabouts {
 }
 
 pub fn Schedule.final_whereabouts(self) -> Whereabouts {
+  claim if @has_no_repeats() { are_followed(@opening, in_order(@all_events()), result) }
+
   var whereabouts = copy @opening
-  for event in @events() { apply(edit whereabouts, event) }
+  events = @events()
+  proof if @has_no_repeats() { only_one_order(events, @all_events()) }
+  for done, event in events {
+    invariant are_followed(@opening, events[..done], whereabouts)
+
+    apply(edit whereabouts, event)
+  }
+
   whereabouts
 }
 
@@ -95,6 +171,17 @@ pub fn Schedule.starting(self, seat: Str, monday: Date, spot: Spot?) -> Schedule
 
 // The trips in `after` on which more children are without a booster than in `before`.
 pub fn left_short(before: [Trip], after: [Trip]) -> List<Trip> {
+  // The editor warns of every ride that gets shorter, and of no other.
+  claim every trip in result { after.has(trip) }
+  claim if before.all_distinct(trip => trip.ride.id) {
+    every trip in after {
+      result.has(trip)
+        == (not trip.is_ready() and every was in before {
+          was.ride.id != trip.ride.id or was.unseated.size < trip.unseated.size
+        })
+    }
+  }
+
   shortfalls = Map.of(before, trip => (copy trip.ride.id, trip.unseated.size))
   after.filter(trip => trip.unseated.size > (shortfalls.get(trip.ride.id) else 0))
 }

@@ -56,6 +56,14 @@ pub fn Trip.new(ride: Ride, before: Whereabouts, needs_booster: [ChildId]) -> Tr
     }
   }
 
+  // The boosters aboard are those that `drive` moves, and every child's is one of them.
+  claim identical((result.ride, result.before), (ride, before))
+  claim every seat: SeatId {
+    result.has_aboard(seat) == (before.get(seat) is some(it) and is_found(ride.plan, seat, it))
+  }
+
+  claim every _, seat in result.seating { result.has_aboard(seat) }
+
   loads = find_loads(ride.plan, before)
   in_need = ride.plan.riders.filter(rider => needs_booster.has(rider.child))
   seating = seat_children(ride.plan, in_need, loads)
@@ -246,7 +254,7 @@ pub fn ending_spot(plan: Plan, seat: Str) -> Spot {
   if plan.destination(seat) is some(place) { :at(place) } else { :in_car(plan.car) }
 }
 
-spec fn is_found(plan: Plan, seat: SeatId, position: Position) -> Bool {
+pub spec fn is_found(plan: Plan, seat: SeatId, position: Position) -> Bool {
   is_on_route = position.spot is :at(place) and plan.route().has(place)
   position.since <= plan.start()
     and (position.spot == :in_car(plan.car) or (is_on_route and plan.takes(seat)))

@@ -1,0 +1,83 @@
+// Where a booster is as a ride starts, as the claims state it. None of this runs.
+part of tracing
+
+// That's true of a schedule from the server's tables.
+pub spec fn Schedule.has_no_repeats(self) -> Bool {
+  @rides.all_distinct(ride => ride.id) and @starts.all_distinct(start => (start.monday, start.seat))
+}
+
+// Whether `found` is where the starts and rides that come before this ride leave the boosters.
+pub spec fn Schedule.leads_to(self, ride: Ride, found: Whereabouts) -> Bool {
+  are_followed(@opening, in_order(@events_before(:ride(ride))), found)
+}
+
+// The editor also traces drafts, which may end before they leave.
+pub spec fn Schedule.rides_take_time(self) -> Bool {
+  every ride in @rides { ride.plan.start() < ride.plan.end() }
+}
+
+pub spec fn never_share_a_booster(trips: [Trip]) -> Bool {
+  every later in 0..trips.size {
+    every earlier in 0..later {
+      every load in trips[earlier].loads {
+        not trips[later].has_aboard(load.seat)
+          or trips[earlier].ride.plan.end() <= trips[later].ride.plan.start()
+      }
+    }
+  }
+}
+
+spec fn Schedule.all_events(self) -> [Event] {
+  @starts.map(start => Event.start(start)) + @rides.map(ride => Event.ride(ride))
+}
+
+spec fn Schedule.events_before(self, event: Event) -> [Event] {
+  @all_events().filter(other => comes_before(other, event))
+}
+
+// ## The order
+
+spec fn comes_before(a: Event, b: Event) -> Bool {
+  match (a, b) {
+    (:start(x), :start(y)) => (x.monday.start_of_day(), x.seat) < (y.monday.start_of_day(), y.seat)
+    (:start(x), :ride(y)) => x.monday.start_of_day() <= y.plan.start()
+    (:ride(x), :start(y)) => x.plan.start() < y.monday.start_of_day()
+    (:ride(x), :ride(y)) => (x.plan.start(), x.id) < (y.plan.start(), y.id)
+  }
+}
+
+spec fn in_order(events: [Event]) -> [Event] {
+  claim every event in result { events.has(event) }
+  claim result.strictly_sorted(comes_before)
+
+  last = events.last() else return []
+  rest = in_order(events[..events.size - 1])
+  rest.filter(it => comes_before(it, last)) + [last] + rest.filter(it => comes_before(last, it))
+}
+
+// ## One booster at a time
+
+spec fn are_followed(opening: Whereabouts, events: [Event], found: Whereabouts) -> Bool {
+  every seat: SeatId { found.get(seat) == followed(opening.get(seat), seat, events) }
+}
+
+spec fn followed(opening: Position?, seat: SeatId, events: [Event]) -> Position? {
+  last = events.last() else return opening
+  moved(followed(opening, seat, events[..events.size - 1]), seat, last)
+}
+
+// A booster only moves when the organizer gives it a start, or a ride finds it.
+spec fn moved(position: Position?, seat: SeatId, event: Event) -> Position? {
+  match event {
+    :start(start) if start.seat == seat => Position {
+      spot: start.spot,
+      since: start.monday.start_of_day(),
+    }
+    :ride(ride) if position is some(it) and is_found(ride.plan, seat, it) => Position {
+      spot: ending_spot(ride.plan, seat),
+      since: ride.plan.end(),
+      left_by: ride.driver,
+    }
+    else => position
+  }
+}
