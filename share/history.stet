@@ -27,6 +27,10 @@ pub spec fn never_share_a_booster(trips: [Trip]) -> Bool {
   }
 }
 
+pub spec fn is_between(date: Date, monday: Date, until: Date?) -> Bool {
+  monday <= date and if until is some(end) { date < end }
+}
+
 spec fn Schedule.all_events(self) -> [Event] {
   @starts.map(start => Event.start(start)) + @rides.map(ride => Event.ride(ride))
 }

@@ -144,6 +144,44 @@ pub fn Schedule.final_whereabouts(self) -> Whereabouts {
   whereabouts
 }
 
+// The plan from one Monday until another, or else to its end. The earlier weeks are folded into
+// its opening.
+pub fn Schedule.between(take self, monday: Date, until: Date?) -> Schedule {
+  claim result.rides == (old @rides).filter(ride => is_between(ride.plan.date, monday, until))
+  claim result.starts == (old @starts).filter(start => is_between(start.monday, monday, until))
+  claim result.needs_booster == old @needs_booster
+  claim if (old self).has_no_repeats() { result.has_no_repeats() }
+
+  // Each ride finds the boosters just where it would if all the weeks were traced.
+  claim if (old self).has_no_repeats() {
+    every ride in result.rides {
+      every found: Whereabouts {
+        result.leads_to(ride, found) == (old self).leads_to(ride, found)
+      }
+    }
+  }
+
+  spec whole = self
+  var wanted = Schedule {
+    starts: @starts.filter(start => start.monday >= monday and is_before(start.monday, until)),
+    rides: @rides.filter(ride => ride.plan.date >= monday and is_before(ride.plan.date, until)),
+    needs_booster: @needs_booster,
+  }
+
+  var earlier = self
+  earlier.starts.retain(start => start.monday < monday)
+  earlier.rides.retain(ride => ride.plan.date < monday)
+  wanted.opening = earlier.final_whereabouts()
+  proof if whole.has_no_repeats() {
+    parts_have_no_repeats(whole, earlier, wanted, monday, until)
+    folding_changes_nothing(whole, earlier, wanted, monday, until)
+  }
+
+  wanted
+}
+
+fn is_before(date: Date, end: Date?) -> Bool { end.map(it => date < it) else true }
+
 // The organizer's word for that week, if they've given one.
 pub fn Schedule.start_of(self, seat: Str, monday: Date) -> Spot? {
   @starts.first_where(start => start.seat == seat and start.monday == monday)?.spot

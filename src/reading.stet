@@ -1,6 +1,10 @@
 // Reads the plan out of the tables, for the rules and for access.stet.
 part of state
 
+type Starts = store.Table<(Date, Text), SavedStart>
+type Rides = store.Table<Text, SavedRide, store.InMemory, RideIndexes>
+type Children = store.Table<Text, Listing<Child>>
+
 fn SavedRide.with_id(self, id: Str) -> Ride { Ride { id, driver: @driver, plan: @plan } }
 
 fn State.rides_on(self, date: Date) -> List<Ride> {
@@ -14,30 +18,40 @@ fn State.first_clash(self, ride: Ride) -> Ride? {
 
 // The plan from one Monday until another, or else to its end.
 fn State.schedule_from(self, monday: Date, until: Date?) -> Schedule {
-  var earlier = Schedule {}, wanted = Schedule {}
-  for row in @starts.all() {
-    (week, seat) = row.key()
-    start = Start { monday: week, seat, spot: row.value().spot }
-    if week < monday {
-      earlier.starts.push(start)
-    } else if is_before(week, until) {
-      wanted.starts.push(start)
-    }
+  spec whole = whole_schedule(@starts, @rides, @children)
+  claim result.has_no_repeats() and result.needs_booster == whole.needs_booster
+  claim result.rides == whole.rides.filter(ride => is_between(ride.plan.date, monday, until))
+  claim every ride in result.rides {
+    every found: Whereabouts { result.leads_to(ride, found) == whole.leads_to(ride, found) }
   }
 
-  for row in @rides.all() {
-    ride = row.value().with_id(row.key())
-    date = ride.plan.date
-    if date < monday {
-      earlier.rides.push(ride)
-    } else if is_before(date, until) {
-      wanted.rides.push(ride)
-    }
-  }
-
-  wanted.opening = earlier.final_whereabouts()
-  wanted.needs_booster = entries(@children).filter(it => it.details.needs_booster).map(it => it.id)
-  wanted
+  whole_schedule(@starts, @rides, @children).between(monday, until)
 }
 
-fn is_before(date: Date, end: Date?) -> Bool { end.map(it => date < it) else true }
+// This takes just the tables that it reads, so a proof knows that no other can affect it.
+fn whole_schedule(starts: Starts, rides: Rides, children: Children) -> Schedule {
+  claim result.opening.is_empty() and result.has_no_repeats()
+  claim every start: Start {
+    result.starts.has(start) == (starts.row((start.monday, start.seat))?.spot == start.spot)
+  }
+
+  claim every ride: Ride {
+    result.rides.has(ride)
+      == (rides.row(ride.id) is some(saved)
+        and saved.driver == ride.driver
+        and saved.plan == ride.plan)
+  }
+
+  claim every id: Text {
+    result.needs_booster.has(id)
+      == (children.row(id) is some(child) and child.details.needs_booster)
+  }
+
+  Schedule {
+    starts: starts.all()
+      .to_list()
+      .map((((monday, seat), saved)) => Start { monday, seat, spot: saved.spot }),
+    rides: rides.all().to_list().map(((id, saved)) => saved.with_id(id)),
+    needs_booster: entries(children).filter(it => it.details.needs_booster).map(it => it.id),
+  }
+}

@@ -15,8 +15,8 @@ import server/saved_state
 import server/store
 import ../share/outlook { Cause, Flag, RideChange, Verb }
 import ../share/ride { clash, Plan, Ride, SchoolTime, this_monday }
-import ../share/tracing { Schedule, Start }
-import ../share/trip { Spot }
+import ../share/tracing { is_between, Schedule, Start }
+import ../share/trip { Spot, Whereabouts }
 import ../share/roster { Car, Child, Entry, Home, Name, Parent, Roster, School, Seat }
 import ./alerts
 import ./roles { Role }

@@ -78,3 +78,155 @@ proof fn follows_the_trips(schedule: Schedule, sorted: [Event], at: Int, trips: 
     }
   }
 }
+
+// ## Folding the earlier weeks
+
+proof fn follows_in_two_parts(opening: Position?, seat: SeatId, first: [Event], second: [Event]) {
+  claim followed(opening, seat, first + second)
+    == followed(followed(opening, seat, first), seat, second)
+
+  if second.size > 0 {
+    follows_in_two_parts(opening, seat, first, second[..second.size - 1])
+  }
+}
+
+spec fn Event.date(self) -> Date {
+  match self {
+    :start(start) => start.monday
+    :ride(ride) => ride.plan.date
+  }
+}
+
+proof fn days_come_in_order(a: Event, b: Event) {
+  about comes_before(a, b)
+  claim if a.date() < b.date() { comes_before(a, b) and not comes_before(b, a) }
+
+  time.epoch_day_is_monotonic(a.date(), b.date())
+}
+
+spec fn are_parts(
+  whole: Schedule,
+  earlier: Schedule,
+  wanted: Schedule,
+  monday: Date,
+  until: Date?,
+) -> Bool {
+  earlier.starts == whole.starts.filter(start => start.monday < monday)
+    and earlier.rides == whole.rides.filter(ride => ride.plan.date < monday)
+    and wanted.starts == whole.starts.filter(start => is_between(start.monday, monday, until))
+    and wanted.rides == whole.rides.filter(ride => is_between(ride.plan.date, monday, until))
+}
+
+proof fn parts_have_no_repeats(
+  whole: Schedule,
+  earlier: Schedule,
+  wanted: Schedule,
+  monday: Date,
+  until: Date?,
+) {
+  require whole.has_no_repeats() and are_parts(whole, earlier, wanted, monday, until)
+  claim earlier.has_no_repeats() and wanted.has_no_repeats()
+
+  prove whole.starts
+    .filter(start => start.monday < monday)
+    .all_distinct(start => (start.monday, start.seat))
+  prove whole.rides.filter(ride => ride.plan.date < monday).all_distinct(ride => ride.id)
+  prove whole.starts
+    .filter(start => is_between(start.monday, monday, until))
+    .all_distinct(start => (start.monday, start.seat))
+  prove whole.rides
+    .filter(ride => is_between(ride.plan.date, monday, until))
+    .all_distinct(ride => ride.id)
+}
+
+proof fn parts_share_the_events(
+  whole: Schedule,
+  earlier: Schedule,
+  wanted: Schedule,
+  monday: Date,
+  until: Date?,
+) {
+  require are_parts(whole, earlier, wanted, monday, until)
+  claim every event in earlier.all_events() {
+    whole.all_events().has(event) and event.date() < monday
+  }
+
+  claim every event in wanted.all_events() {
+    whole.all_events().has(event) and event.date() >= monday
+  }
+
+  claim every event in whole.all_events() {
+    if event.date() < monday { earlier.all_events().has(event) }
+  }
+
+  claim every event in whole.all_events() {
+    if is_between(event.date(), monday, until) { wanted.all_events().has(event) }
+  }
+}
+
+proof fn orders_join(all: [Event], first: [Event], second: [Event]) {
+  require every a in all {
+    every b in all { a == b or comes_before(a, b) or comes_before(b, a) }
+  }
+
+  require every event in all { first.has(event) or second.has(event) }
+  require every event in first { all.has(event) }
+  require every event in second { all.has(event) }
+  require every a in first {
+    every b in second { comes_before(a, b) }
+  }
+
+  claim identical(in_order(all), in_order(first) + in_order(second))
+
+  loses_none(first)
+  loses_none(second)
+  only_one_order(in_order(first) + in_order(second), all)
+}
+
+proof fn splits_in_order(
+  whole: Schedule,
+  earlier: Schedule,
+  wanted: Schedule,
+  monday: Date,
+  until: Date?,
+  ride: Ride,
+) {
+  require whole.has_no_repeats() and are_parts(whole, earlier, wanted, monday, until)
+  require is_between(ride.plan.date, monday, until)
+  claim identical(
+    in_order(whole.events_before(:ride(ride))),
+    in_order(earlier.all_events()) + in_order(wanted.events_before(:ride(ride))),
+  )
+
+  parts_share_the_events(whole, earlier, wanted, monday, until)
+  has_no_ties(whole)
+  prove every event in whole.events_before(:ride(ride)) { event.date() <= ride.plan.date }
+  orders_join(
+    whole.events_before(:ride(ride)),
+    earlier.all_events(),
+    wanted.events_before(:ride(ride)),
+  )
+}
+
+proof fn folding_changes_nothing(
+  whole: Schedule,
+  earlier: Schedule,
+  wanted: Schedule,
+  monday: Date,
+  until: Date?,
+) {
+  require whole.has_no_repeats() and are_parts(whole, earlier, wanted, monday, until)
+  require are_followed(whole.opening, in_order(earlier.all_events()), wanted.opening)
+  claim every ride in wanted.rides {
+    every found: Whereabouts { wanted.leads_to(ride, found) == whole.leads_to(ride, found) }
+  } by {
+    splits_in_order(whole, earlier, wanted, monday, until, ride)
+    (first, second) = (in_order(earlier.all_events()), in_order(wanted.events_before(:ride(ride))))
+    prove every seat: SeatId {
+      followed(wanted.opening.get(seat), seat, second)
+        == followed(whole.opening.get(seat), seat, first + second)
+    } by {
+      follows_in_two_parts(whole.opening.get(seat), seat, first, second)
+    }
+  }
+}
