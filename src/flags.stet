@@ -2,41 +2,109 @@
 // `update_flags` at the end of every change, so no mutation can forget to.
 part of state
 
+type Flags = store.Table<Text, SavedFlag>
+
 fn update_flags(before: State, edit after: State, edit tx: saved_state.Tx) {
-  cause = cause_of_change(before, after) else return
-  now = after.school_time(tx.now)
-  for id in after.flags.all().keys() {
-    if not after.rides.has(id) { after.flags.remove(id) }
+  claim identical(after, State { ..old after, flags: after.flags })
+  claim if leaves_flags_alone(before, old after) { flags_follow(before, after, tx) }
+  claim if leaves_flags_alone(before, old after) {
+    has_same_plan(before, after) or alerts.add called
   }
 
-  var to_tell = List<Ride>()
-  for trip in after.schedule_from(this_monday(now), none).trips() {
-    (id, short_by) = (trip.ride.id, trip.unseated.size)
-    if short_by == 0 {
-      after.flags.remove(id)
-    } else if after.flags.get(id) is some(flag) and short_by <= flag.short_by {
-      if short_by < flag.short_by { after.flags.put(id, SavedFlag { ..flag, short_by }) }
-    } else {
-      after.flags.put(id, SavedFlag { short_by, by: tx.user_id, cause })
-      if trip.ride.driver != tx.user_id and trip.ride.plan.end() > now { to_tell.push(trip.ride) }
+  claim before alerts.add(_, _, rides) {
+    every ride: Ride {
+      rides.has(ride) == is_owed_mail(old after, ride, old tx.user_id, old tx.now)
     }
   }
 
+  cause = cause_of_change(before, after) else return
+  now = after.school_time(tx.now)
+  trips = open_trips(after.starts, after.rides, after.children, now)
+  drop_canceled(edit after.flags, after.rides)
+  left_short = flag_trips(edit after.flags, trips, tx.user_id, cause)
+  to_tell = left_short.filter(ride => ride.driver != tx.user_id and ride.plan.end() > now)
   alerts.add(edit tx, after.people.get(tx.user_id)?.name else "someone", to_tell)
+}
+
+fn open_trips(starts: Starts, rides: Rides, children: Children, now: SchoolTime) -> List<Trip> {
+  spec whole = whole_schedule(starts, rides, children)
+  claim result.all_distinct(trip => trip.ride.id)
+  claim every ride in whole.rides {
+    (ride.plan.date >= time.date(now).monday()) == any trip in result { trip.ride == ride }
+  }
+
+  claim every trip in result {
+    rides.row(trip.ride.id) is not none
+      and whole.rides.has(trip.ride)
+      and whole.leads_to(trip.ride, trip.before)
+      and identical(trip, Trip(trip.ride, trip.before, whole.needs_booster))
+  }
+
+  whole_schedule(starts, rides, children).between(this_monday(now), none).trips()
+}
+
+fn drop_canceled(edit flags: Flags, rides: Rides) {
+  claim every id: Text {
+    identical(flags.row(id), if rides.row(id) is none { none } else { (old flags).row(id) })
+  }
+
+  for id in flags.all().keys() {
+    if not rides.has(id) { flags.remove(id) }
+  }
+}
+
+// Returns the rides that it has flagged afresh.
+fn flag_trips(edit flags: Flags, trips: [Trip], by: Str, cause: Cause) -> List<Ride> {
+  proved require trips.all_distinct(trip => trip.ride.id)
+  claim every trip in trips { is_flagged_rightly(old flags, flags, trip, by) }
+  claim every id: Text {
+    identical(flags.row(id), (old flags).row(id)) or any trip in trips { trip.ride.id == id }
+  }
+
+  claim result == trips.filter(trip => has_got_shorter(old flags, trip)).map(trip => trip.ride)
+
+  var left_short = List<Ride>()
+  for done, trip in trips {
+    invariant every earlier in trips[..done] { is_flagged_rightly(old flags, flags, earlier, by) }
+    invariant every id: Text {
+      identical(flags.row(id), (old flags).row(id))
+        or any earlier in trips[..done] { earlier.ride.id == id }
+    }
+
+    invariant left_short
+      == trips[..done].filter(it => has_got_shorter(old flags, it)).map(it => it.ride)
+
+    (id, short_by) = (trip.ride.id, trip.unseated.size)
+    if short_by == 0 {
+      flags.remove(id)
+    } else if flags.get(id) is some(flag) and short_by <= flag.short_by {
+      if short_by < flag.short_by { flags.put(id, SavedFlag { ..flag, short_by }) }
+    } else {
+      flags.put(id, SavedFlag { short_by, by, cause })
+      left_short.push(trip.ride)
+    }
+  }
+
+  left_short
 }
 
 // It's none for a change that can't affect any booster, such as a sign-in.
 fn cause_of_change(before: State, after: State) -> Cause? {
-  var cause: Cause? = none
-  if not is_unchanged(before.children, after.children) { cause = :children }
+  claim if result is none and leaves_flags_alone(before, after) { has_same_plan(before, after) }
+
+  if not is_unchanged(before.rides, after.rides) { return :ride(earliest_change(before, after)) }
+  if not is_unchanged(before.starts, after.starts) { return :boosters }
+  if not is_unchanged(before.children, after.children) { return :children }
 
   // A new time zone can bring back a week that had just ended. Its rides and starts can't have
   // changed meanwhile, so only a change to the children can have left one short.
-  if before.settings.school.time_zone != after.settings.school.time_zone { cause = :children }
-  if not is_unchanged(before.starts, after.starts) { cause = :boosters }
+  if before.settings.school.time_zone != after.settings.school.time_zone { return :children }
+  none
+}
 
-  // If several rides changed at once, the earliest is named.
-  var causes = List<(SchoolTime, Cause)>()
+// If several rides changed at once, the earliest is named.
+fn earliest_change(before: State, after: State) -> RideChange {
+  var changes = List<(SchoolTime, RideChange)>()
   _ = after.rides.all_changes(before.rides, (id, old_ride, new_ride) => {
     plan = old_ride?.plan else new_ride?.plan else return true
     verb: Verb = if old_ride is none {
@@ -47,11 +115,71 @@ fn cause_of_change(before: State, after: State) -> Cause? {
       :changed
     }
 
-    causes.push(
-      (plan.start(), :ride(RideChange { verb, id, date: plan.date, direction: plan.direction }))
+    changes.push(
+      (plan.start(), RideChange { verb, id, date: plan.date, direction: plan.direction })
     )
     true
   })
 
-  causes.min_by(it => it.0)?.1 else cause
+  changes.min_by(it => it.0)?.1 else panic("a ride has changed")
+}
+
+// ## The rule, as the claims state it
+
+// This is asked of every mutation. The origins say that both are states of the same change.
+spec fn leaves_flags_alone(before: State, after: State) -> Bool {
+  identical(after.flags, before.flags)
+    and after.rides.has_same_origin(before.rides)
+    and after.starts.has_same_origin(before.starts)
+    and after.children.has_same_origin(before.children)
+}
+
+// A change either brings the flags up to date, or alters neither them nor what they depend on.
+spec fn flags_follow(before: State, after: State, tx: saved_state.Tx) -> Bool {
+  opaque
+  (has_same_plan(before, after) and identical(after.flags, before.flags))
+    or are_up_to_date(before.flags, after, tx.user_id, after.school_time(tx.now))
+}
+
+spec fn has_same_plan(before: State, after: State) -> Bool {
+  before.settings.school.time_zone == after.settings.school.time_zone
+    and (every id: Text { identical(before.rides.row(id), after.rides.row(id)) })
+    and (every id: Text { identical(before.children.row(id), after.children.row(id)) })
+    and every key: (Date, Text) { identical(before.starts.row(key), after.starts.row(key)) }
+}
+
+spec fn are_up_to_date(was: Flags, db: State, by: Str, now: SchoolTime) -> Bool {
+  trips = open_trips(db.starts, db.rides, db.children, now)
+  (every trip in trips { is_flagged_rightly(was, db.flags, trip, by) }) and every id: Text {
+    match db.rides.row(id) {
+      none => db.flags.row(id) is none
+      some(ride) => ride.plan.date >= this_monday(now) or identical(db.flags.row(id), was.row(id))
+    }
+  }
+}
+
+spec fn is_flagged_rightly(was: Flags, flags: Flags, trip: Trip, by: Str) -> Bool {
+  flag = flags.row(trip.ride.id) else return trip.is_ready()
+  not trip.is_ready()
+    and flag.short_by == trip.unseated.size
+    and if has_got_shorter(was, trip) {
+      flag.by == by
+    } else {
+      was.row(trip.ride.id) is some(earlier)
+        and flag.by == earlier.by
+        and flag.cause == earlier.cause
+    }
+}
+
+spec fn has_got_shorter(was: Flags, trip: Trip) -> Bool {
+  not trip.is_ready() and trip.unseated.size > (was.row(trip.ride.id)?.short_by else 0)
+}
+
+// Someone else has left the ride shorter, and it isn't over. `db` has the flags as they were.
+spec fn is_owed_mail(db: State, ride: Ride, by: Str, moment: Moment) -> Bool {
+  now = db.school_time(moment)
+  trips = open_trips(db.starts, db.rides, db.children, now)
+  ride.driver != by
+    and ride.plan.end() > now
+    and any trip in trips { trip.ride == ride and has_got_shorter(db.flags, trip) }
 }

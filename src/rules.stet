@@ -87,9 +87,9 @@ fn keeps_its_rows<T: Copy + Owned + Equal>(
   after.all_changes(before, (_, _, row) => row is not none)
 }
 
-fn is_unchanged<K: store.SavedKey, V: Copy + Owned + Equal>(
-  before: store.Table<K, V>,
-  after: store.Table<K, V>,
+fn is_unchanged<K: store.SavedKey, V: Copy + Owned + Equal, By: store.Indexes<K, V>>(
+  before: store.Table<K, V, store.InMemory, By>,
+  after: store.Table<K, V, store.InMemory, By>,
 ) -> Bool {
   after.all_changes(before, (_, _, _) => false)
 }

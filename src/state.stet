@@ -16,7 +16,7 @@ import server/store
 import ../share/outlook { Cause, Flag, RideChange, Verb }
 import ../share/ride { clash, Plan, Ride, SchoolTime, this_monday }
 import ../share/tracing { is_between, Schedule, Start }
-import ../share/trip { Spot, Whereabouts }
+import ../share/trip { Spot, Trip, Whereabouts }
 import ../share/roster { Car, Child, Entry, Home, Name, Parent, Roster, School, Seat }
 import ./alerts
 import ./roles { Role }
@@ -75,6 +75,10 @@ pub State is saved_state.Stored {
   staff_role = Role.organizer.rank()
 
   fn add_to_change(before: State, edit after: State, edit tx: saved_state.Tx) {
+    proved require leaves_flags_alone(before, after)
+
+    claim if leaves_flags_alone(before, old after) { flags_follow(before, after, tx) }
+
     update_flags(before, edit after, edit tx)
   }
 

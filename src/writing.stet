@@ -34,7 +34,7 @@ pub fn State.add_rides(edit self, rides: [Ride]) {
 }
 
 spec fn only_adds(before: State, after: State, rides: [Ride]) -> Bool {
-  every id: Text {
+  after.rides.has_same_origin(before.rides) and every id: Text {
     identical(after.rides.row(id), before.rides.row(id))
       or (before.rides.row(id) is none
         and after.rides.row(id) is some(saved)
@@ -60,7 +60,7 @@ pub fn State.remove_rides_to_come(edit self, driver: Str, now: SchoolTime) {
 }
 
 spec fn only_cancels(before: State, after: State, driver: Str, monday: Date) -> Bool {
-  every id: Text {
+  after.rides.has_same_origin(before.rides) and every id: Text {
     identical(after.rides.row(id), before.rides.row(id))
       or (after.rides.row(id) is none
         and before.rides.row(id) is some(ride)
@@ -89,7 +89,7 @@ pub fn State.remove_later_starts(edit self, monday: Date, seat: Str) {
 }
 
 spec fn keeps_starts_through(before: State, after: State, monday: Date) -> Bool {
-  every key: (Date, Text) {
+  after.starts.has_same_origin(before.starts) and every key: (Date, Text) {
     key.0 > monday or identical(after.starts.row(key), before.starts.row(key))
   }
 }
