@@ -127,17 +127,19 @@ pub fn Plan.gets_out_at(self, rider: Rider) -> Int {
 
 pub type Clash = child(ChildId) | driver | car
 
-pub fn clash(a: Ride, b: Ride) -> Clash? {
-  spec at_once =
-    a.plan.date == b.plan.date and a.plan.start() < b.plan.end() and b.plan.start() < a.plan.end()
-  spec same_run = a.plan.date == b.plan.date and a.plan.direction == b.plan.direction
-  spec share_a_child = any x in a.plan.riders {
-    any y in b.plan.riders { x.child == y.child }
+pub spec fn can_both_happen(a_driver: ParentId, a: Plan, b_driver: ParentId, b: Plan) -> Bool {
+  at_once = a.date == b.date and a.start() < b.end() and b.start() < a.end()
+  same_run = a.date == b.date and a.direction == b.direction
+  share_a_child = any x in a.riders {
+    any y in b.riders { x.child == y.child }
   }
 
-  claim (result is not none)
-    == ((at_once and (a.driver == b.driver or a.plan.car == b.plan.car))
-      or (share_a_child and (at_once or same_run)))
+  not (at_once and (a_driver == b_driver or a.car == b.car))
+    and not (share_a_child and (at_once or same_run))
+}
+
+pub fn clash(a: Ride, b: Ride) -> Clash? {
+  claim (result is none) == can_both_happen(a.driver, a.plan, b.driver, b.plan)
 
   if a.plan.date != b.plan.date { return none }
   overlaps = a.plan.start() < b.plan.end() and b.plan.start() < a.plan.end()

@@ -11,7 +11,17 @@ fn State.rides_on(self, date: Date) -> List<Ride> {
   @rides.all_with_key(it => it.date, date).to_list().map(((id, saved)) => saved.with_id(id))
 }
 
+pub spec fn State.has_room_for(self, id: Text, driver: Text, plan: Plan) -> Bool {
+  every other_id: Text {
+    if other_id != id and @rides.row(other_id) is some(other) {
+      can_both_happen(driver, plan, other.driver, other.plan)
+    }
+  }
+}
+
 fn State.first_clash(self, ride: Ride) -> Ride? {
+  claim (result is none) == @has_room_for(ride.id, ride.driver, ride.plan)
+
   @rides_on(ride.plan.date)
     .first_where(other => other.id != ride.id and clash(ride, other) is not none)
 }

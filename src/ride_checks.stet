@@ -8,7 +8,7 @@ import ./state { State, Viewer }
 
 // `previous` is the plan as it's saved, if this is an edit.
 pub fn check_plan(db: State, viewer: Viewer, now: SchoolTime, ride: Ride, previous: Plan?) {
-  // `State.rules` needs these two.
+  // `State.rules` needs these.
   claim if succeeds {
     previous?.date == ride.plan.date or ride.plan.date >= time.date(now)
   }
@@ -17,6 +17,8 @@ pub fn check_plan(db: State, viewer: Viewer, now: SchoolTime, ride: Ride, previo
     (previous?.car == ride.plan.car and previous?.date == ride.plan.date)
       or db.drives(viewer.id, ride.plan.car)
   }
+
+  claim if succeeds { db.has_room_for(ride.id, ride.driver, ride.plan) }
 
   plan = ride.plan
   lists = db.roster(viewer)

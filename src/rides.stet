@@ -37,15 +37,11 @@ pub data Copied { count: Int, skipped: List<Text> }
 export mutation copy_last_week(edit db: State, edit tx: Tx, day: Date) -> Copied {
   (viewer, now, monday) = (db.editor(tx), db.school_time(tx.now), day.monday())
   last_week = db.schedule(viewer, week_before(monday), until: monday).rides
-  var copies = List<Ride>(), skipped = List<Text>()
+  var count = 0, skipped = List<Text>()
   for original in last_week
       .filter(ride => ride.driver == viewer.id)
       .sorted_by(ride => ride.plan.start()) {
-    invariant every ride in copies {
-      ride.driver == viewer.id
-        and db.drives(ride.driver, ride.plan.car)
-        and ride.plan.date >= time.date(now)
-    }
+    invariant db.only_adds_rides_to(old db, viewer.id, time.date(now))
 
     plan = Plan { ..original.plan, date: week_after(original.plan.date) }
     ride = Ride { id: tx.new_id(), driver: viewer.id, plan }
@@ -54,10 +50,9 @@ export mutation copy_last_week(edit db: State, edit tx: Tx, day: Date) -> Copied
       continue
     }
 
-    copies.push(ride)
+    db.add_ride(ride)
+    count += 1
   }
 
-  // The copies can't clash with each other, since the originals didn't.
-  db.add_rides(copies)
-  Copied { count: copies.size, skipped }
+  Copied { count, skipped }
 }

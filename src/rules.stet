@@ -61,6 +61,14 @@ fn no_rides_clash(before: State, after: State) -> Bool {
   })
 }
 
+spec fn State.has_no_clashes(self) -> Bool {
+  every id: Text {
+    if @rides.row(id) is some(ride) { @has_room_for(id, ride.driver, ride.plan) }
+  }
+}
+
+pub proof fn new_state_has_no_clashes() { claim State {}.has_no_clashes() }
+
 fn rides_name_real_things(before: State, after: State) -> Bool {
   are_real = after.rides.all_new_values(
     before.rides,

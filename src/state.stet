@@ -14,7 +14,7 @@ import server/members
 import server/saved_state
 import server/store
 import ../share/outlook { Cause, Flag, RideChange, Verb }
-import ../share/ride { clash, Plan, Ride, SchoolTime, this_monday }
+import ../share/ride { can_both_happen, clash, Plan, Ride, SchoolTime, this_monday }
 import ../share/tracing { is_between, Schedule, Start }
 import ../share/trip { Spot, Trip, Whereabouts }
 import ../share/roster { Car, Child, Entry, Home, Name, Parent, Roster, School, Seat }
@@ -125,11 +125,19 @@ pub State is saved_state.Stored {
     kept_past =
       tx.keeps_rule("the past isn't planned or rewritten", past_is_kept(before, after, tx))
     proved require kept_past
+
+    // The guard in `invariants` looks at the rides that changed, and this is about every pair.
+    if not tx.skips_proof {
+      proved require if before.has_no_clashes() { after.has_no_clashes() }
+    }
   }
 
   // A release also tests these on the rows that it starts with.
   fn invariants(before: State, after: State, edit checks: saved_state.Checks) {
-    checks.guard_rule("nobody and no car is on two rides at once", no_rides_clash(before, after))
+    kept_apart =
+      checks.keeps_rule("nobody and no car is on two rides at once", no_rides_clash(before, after))
+    proved require kept_apart
+
     checks.guard_rule(
       "a ride only names what has been listed",
       rides_name_real_things(before, after),

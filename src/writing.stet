@@ -22,28 +22,19 @@ pub fn State.put_ride(edit self, ride: Ride) {
 
 pub fn State.remove_ride(edit self, id: Str) { @rides.remove(id) }
 
-pub fn State.add_rides(edit self, rides: [Ride]) {
-  claim identical(self, State { ..old self, rides: @rides })
-  claim only_adds((old self), self, rides)
-
-  for ride in rides {
-    invariant only_adds((old self), self, rides)
-
-    @add_ride(ride)
-  }
-}
-
-spec fn only_adds(before: State, after: State, rides: [Ride]) -> Bool {
-  after.rides.has_same_origin(before.rides) and every id: Text {
-    identical(after.rides.row(id), before.rides.row(id))
-      or (before.rides.row(id) is none
-        and after.rides.row(id) is some(saved)
-        and any ride in rides {
-          saved.driver == ride.driver
-            and saved.plan.car == ride.plan.car
-            and saved.plan.date == ride.plan.date
-        })
-  }
+// Each new ride is one that `driver` may plan.
+pub spec fn State.only_adds_rides_to(self, before: State, driver: Text, today: Date) -> Bool {
+  identical(self, State { ..before, rides: @rides })
+    and @rides.has_same_origin(before.rides)
+    and every id: Text {
+      identical(@rides.row(id), before.rides.row(id))
+        or (before.rides.row(id) is none
+          and @rides.row(id) is some(saved)
+          and saved.driver == driver
+          and saved.plan.date >= today
+          and @drives(driver, saved.plan.car)
+          and @has_room_for(id, driver, saved.plan))
+    }
 }
 
 pub fn State.remove_rides_to_come(edit self, driver: Str, now: SchoolTime) {
