@@ -47,9 +47,16 @@ pub fn Plan.is_well_formed(self) -> Bool {
 
 // Every home that it names, for a child or for a booster.
 pub fn Plan.homes(self) -> List<HomeId> {
+  claim every id: HomeId { result.has(id) == @names_home(id) }
+
   var places = @seats.filter_map(chosen => chosen.leave_at)
   if @first_stop is some(place) { places.push(place) }
   @riders.map(rider => rider.home) + places.filter(place => place != school_id)
+}
+
+pub spec fn Plan.names_home(self, id: HomeId) -> Bool {
+  @riders.any(rider => rider.home == id)
+    or (id != school_id and (@first_stop == id or @seats.any(chosen => chosen.leave_at == id)))
 }
 
 // The id of everything on the lists that it names.

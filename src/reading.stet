@@ -19,6 +19,15 @@ pub spec fn State.has_room_for(self, id: Text, driver: Text, plan: Plan) -> Bool
   }
 }
 
+pub spec fn State.has_rows_for(self, plan: Plan) -> Bool {
+  @cars.row(plan.car) is not none
+    and plan.riders.all(rider => @children.row(rider.child) is not none)
+    and plan.seats.all(chosen => @seats.row(chosen.seat) is not none)
+    and every id: Text {
+      if plan.names_home(id) { @homes.row(id) is not none }
+    }
+}
+
 fn State.first_clash(self, ride: Ride) -> Ride? {
   claim (result is none) == @has_room_for(ride.id, ride.driver, ride.plan)
 

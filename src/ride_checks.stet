@@ -3,7 +3,7 @@ import calls
 import time
 import zone
 import ../share/ride { clash, last_day_to_plan, Plan, Ride, SchoolTime }
-import ../share/roster { Entry, is_listed, Roster, school_id }
+import ../share/roster { Car, Child, Entry, Home, listed, Roster, Seat }
 import ./state { State, Viewer }
 
 // `previous` is the plan as it's saved, if this is an edit.
@@ -18,7 +18,9 @@ pub fn check_plan(db: State, viewer: Viewer, now: SchoolTime, ride: Ride, previo
       or db.drives(viewer.id, ride.plan.car)
   }
 
-  claim if succeeds { db.has_room_for(ride.id, ride.driver, ride.plan) }
+  claim if succeeds {
+    db.has_room_for(ride.id, ride.driver, ride.plan) and db.has_rows_for(ride.plan)
+  }
 
   plan = ride.plan
   lists = db.roster(viewer)
@@ -57,6 +59,21 @@ fn check_date(date: time.Date, now: SchoolTime) {
 
 // A ride that's being corrected may keep what has been removed since it was planned.
 fn check_listed(lists: Roster, plan: Plan, previous: Plan?) {
+  claim if succeeds {
+    names_only(plan, lists.cars, lists.children, lists.homes, lists.seats)
+  }
+
+  // A ride that's new, or is moved to another day, names nothing that has been removed.
+  claim if previous?.date != plan.date {
+    succeeds == names_only(
+      plan,
+      listed(lists.cars),
+      listed(lists.children),
+      listed(lists.homes),
+      listed(lists.seats),
+    )
+  }
+
   kept = if previous is some(earlier) and earlier.date == plan.date { earlier.ids() } else { [] }
   check_all_listed(lists.cars, [copy plan.car], kept, "That car")
   check_all_listed(lists.children, plan.riders.map(it => it.child), kept, "One of those children")
@@ -64,7 +81,26 @@ fn check_listed(lists: Roster, plan: Plan, previous: Plan?) {
   check_all_listed(lists.seats, plan.seats.map(it => it.seat), kept, "One of those boosters")
 }
 
+spec fn names_only(
+  plan: Plan,
+  cars: [Entry<Car>],
+  children: [Entry<Child>],
+  homes: [Entry<Home>],
+  seats: [Entry<Seat>],
+) -> Bool {
+  cars.any(car => car.id == plan.car)
+    and plan.riders.all(rider => children.any(child => child.id == rider.child))
+    and (every id: Text {
+      if plan.names_home(id) { homes.any(home => home.id == id) }
+    })
+    and plan.seats.all(chosen => seats.any(seat => seat.id == chosen.seat))
+}
+
 fn check_all_listed<T>(entries: [Entry<T>], ids: [Text], kept: [Text], what: Str) {
+  claim succeeds == every id in ids {
+    any entry in entries { entry.id == id and (not entry.is_removed or kept.has(id)) }
+  }
+
   for id in ids {
     if not entries.any(entry => entry.id == id and (not entry.is_removed or kept.has(id))) {
       fail calls.invalid("{what} is no longer on the list.")

@@ -138,10 +138,11 @@ pub State is saved_state.Stored {
       checks.keeps_rule("nobody and no car is on two rides at once", no_rides_clash(before, after))
     proved require kept_apart
 
-    checks.guard_rule(
+    kept_real = checks.keeps_rule(
       "a ride only names what has been listed",
       rides_name_real_things(before, after),
     )
+    proved require kept_real
   }
 }
 

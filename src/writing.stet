@@ -33,6 +33,7 @@ pub spec fn State.only_adds_rides_to(self, before: State, driver: Text, today: D
           and saved.driver == driver
           and saved.plan.date >= today
           and @drives(driver, saved.plan.car)
+          and @has_rows_for(saved.plan)
           and @has_room_for(id, driver, saved.plan))
     }
 }
