@@ -5,21 +5,22 @@ part of state
 // A caller who has been let in. Only this module can make one, so a query can't skip the check.
 pub check Viewer { pub readonly id: Text, pub readonly is_organizer: Bool }
 
-fn State.is_member(self, id: Str) -> Bool {
+pub fn State.is_member(self, id: Str) -> Bool {
   // The rules and the code both call this, so only this claim would notice a mistake in it.
   claim result == (@people.row(id) is some(person) and person.standing is :member)
 
   @people.get(id)?.standing == :member
 }
 
+pub fn not_let_in() -> calls.CallError {
+  calls.forbidden("The organizer hasn't let you in yet.").with_code("waiting")
+}
+
 fn State.admit(self, id: Str, role: Int) -> Viewer {
   claim succeeds == @is_member(id)
   claim if succeeds { result.id == id }
 
-  if not @is_member(id) {
-    fail calls.forbidden("The organizer hasn't let you in yet.").with_code("waiting")
-  }
-
+  if not @is_member(id) { fail not_let_in() }
   Viewer { id, is_organizer: role >= Role.organizer.rank() }
 }
 

@@ -2,6 +2,7 @@ import calls { Edit, Seen }
 import server/access_test { Customer }
 import server/scenarios { TestClient, anonymous }
 import server/two_worlds
+import ../share/ride { Plan, sample_ride }
 import ../share/roster { Car, Child, Entry, Home }
 import ./account { joined, signed_in }
 import ./carpool { Family }
@@ -36,13 +37,20 @@ test "each route keeps users apart" with scenarios {
 test "only an organizer can tell what a parent's email address is" with scenarios {
   set_time_limit(5m)
   two_worlds.run(play, worlds => {
-    (admin, (bo, _)) = (signed_in("admin"), invited("bo"))
+    (admin, (bo, id)) = (signed_in("admin"), invited("bo"))
     _ = worlds.secretly_either(
       owner: admin,
       outsiders: [bo, anonymous()],
       () => admin.post_call(Server.people.invite("Ann", "ann@example.com")),
       () => admin.post_call(Server.people.invite("Ann", "amy@example.com")),
     )
+
+    // A refusal about a ride or a car may name a parent, and these can't be made up for Bo.
+    ann = (admin.send(Server.lists.all()).parents.last() else never).id
+    car = Car { name: "Van", drivers: [id] }
+    van = bo.send(Server.lists.add_car(car))
+    _ = bo.send(Server.lists.update_car(van, Edit.of(car, Car { ..car, drivers: [id, ann] })))
+    plan_rides(admin, Family { parent: bo, id, car: van, home: "", child: "" }, "bo")
   })
 }
 
@@ -54,6 +62,14 @@ test "someone who hasn't been let in learns nothing about the carpool" with scen
     _ = worlds.secretly(owner: admin, outsiders: [mal, anonymous()], () => {
       admin.post_call(Server.lists.add_home(Home { name: "Chen home", address: "4 Elm Row" }))
     })
+
+    // These can't be made up for Mal, so she sends them here.
+    ride = sample_ride("mal", :to_school, ["ada"])
+    car = Car { name: "Van", drivers: ["mal"] }
+    _ = mal.post_call(Server.rides.add(ride.plan))
+    _ = mal.post_call(Server.rides.update(ride.id, Edit.of(ride.plan, ride.plan)))
+    _ = mal.post_call(Server.rides.cancel(Seen.of(ride)))
+    _ = mal.post_call(Server.lists.update_car("van", Edit.of(car, car)))
   })
 }
 
@@ -75,7 +91,7 @@ const for_organizers: Text = """
 // This is called for each of two users, on one server.
 fn set_up_users(name: Str) -> Customer {
   ((parent, id), admin) = (invited(name), signed_in("admin"))
-  car = Car { name: "{name}'s car", drivers: [id] }
+  car = Car { name: "{name}'s car", drivers: [id, admin.send(Server.account.me()).id] }
   car_id = parent.send(Server.lists.add_car(car))
   _ = parent.send(Server.lists.update_car(car_id, Edit.of(car, car)))
   (waiting, signed_out) = (joined("new-{name}"), joined("old-{name}"))
@@ -95,8 +111,11 @@ fn plan_rides(admin: TestClient, take family: Family, name: Str) {
   family.home = admin.send(Server.lists.add_home(Home { name: "{name}'s home" }))
   family.child =
     admin.send(Server.lists.add_child(Child { name: "{name}'s child", home: family.home }))
-  kept = family.drives(2, :to_school, [copy family])
-  _ = family.parent.send(Server.rides.update(kept.id, Edit.of(kept.plan, kept.plan)))
+  plan = Plan { ..family.plan(2, :to_school, [copy family]), first_stop: family.home }
+  kept = family.parent.send(Server.rides.add(plan))
+  back = Plan { ..plan, direction: :from_school }
+  _ = family.parent.send(Server.rides.update(kept, Edit.of(plan, plan)))
+  _ = family.parent.send(Server.rides.update(kept, Edit.of(plan, back)))
   canceled = family.drives(3, :from_school, [copy family])
   family.parent.send(Server.rides.cancel(Seen.of(canceled)))
 
