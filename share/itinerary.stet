@@ -1,6 +1,7 @@
 // A driver's list: what to pick up and leave at each stop.
+import ./ride { Plan, Rider }
 import ./roster { ChildId, PlaceId, SeatId }
-import ./trip { Load, Trip }
+import ./trip { are_separate, Load, Trip }
 
 // An extra stop isn't on the route, and is made only to leave a booster.
 pub data Stop {
@@ -16,14 +17,29 @@ pub data Stop {
 pub data Itinerary { already_aboard: List<SeatId> = [], stops: List<Stop>, keep: List<SeatId> = [] }
 
 pub fn Itinerary.new(trip: Trip) -> Itinerary {
+  claim result.lets_each_child_out(trip.ride.plan)
+
+  // The first condition is true of any Trip, and the second of any ride that can be saved.
+  claim if are_separate(trip.seating) and trip.ride.plan.riders.all_distinct(it => it.child) {
+    result.never_unseats_a_child(trip)
+  }
+
   plan = trip.ride.plan
   var itinerary = Itinerary { stops: trip.route.map(place => Stop { place }) }
-  for rider in plan.riders {
+  for done, rider in plan.riders {
+    invariant every stop in itinerary.stops { stop.leave.is_empty() }
+    invariant every earlier in plan.riders[..done] { itinerary.lets_out(plan, earlier) }
+
     itinerary.stops[plan.boards_at(rider)].get_in.push(rider.child)
     itinerary.stops[plan.gets_out_at(rider)].get_out.push(rider.child)
   }
 
   for load in trip.loads {
+    invariant itinerary.lets_each_child_out(plan)
+    invariant if are_separate(trip.seating) and plan.riders.all_distinct(it => it.child) {
+      itinerary.never_unseats_a_child(trip)
+    }
+
     if not goes_nowhere(trip, load) { itinerary.add_booster(trip, load) }
   }
 
@@ -55,4 +71,25 @@ fn free_from(trip: Trip, load: Load) -> Int {
   plan = trip.ride.plan
   sitter = plan.riders.first_where(rider => trip.seating.get(rider.child) == load.seat)
   if sitter is some(rider) { plan.gets_out_at(rider) } else { load.collected_at else 0 }
+}
+
+// ## The rule, as the claims state it
+
+spec fn Itinerary.lets_out(self, plan: Plan, rider: Rider) -> Bool {
+  @stops.get(plan.gets_out_at(rider)) is some(stop) and stop.get_out.has(rider.child)
+}
+
+spec fn Itinerary.lets_each_child_out(self, plan: Plan) -> Bool {
+  every rider in plan.riders { @lets_out(plan, rider) }
+}
+
+// No booster is left before the stop where the child who sits in it gets out.
+spec fn Itinerary.never_unseats_a_child(self, trip: Trip) -> Bool {
+  every at, stop in @stops {
+    every rider in trip.ride.plan.riders {
+      if trip.seating.get(rider.child) is some(seat) and stop.leave.has(seat) {
+        trip.ride.plan.gets_out_at(rider) <= at
+      }
+    }
+  }
 }

@@ -126,6 +126,11 @@ pub fn Plan.boards_at(self, rider: Rider) -> Int {
 }
 
 pub fn Plan.gets_out_at(self, rider: Rider) -> Int {
+  // The driver's list and its claim both call this, so only this claim would notice a mistake in
+  // it.
+  spec destination = if @direction is :to_school { school_id } else { rider.home }
+  claim @route().get(result) == destination and not @route()[result + 1..].has(destination)
+
   @route().find_last_where(place => place == @drop_off_of(rider))
     else panic("each rider's drop-off is on the route")
 }

@@ -96,7 +96,7 @@ pub fn Trip.child_in(self, seat: Str) -> ChildId? {
 
 // ## The rule, as the claims state it
 
-spec fn are_separate(seating: Map<ChildId, SeatId>) -> Bool {
+pub spec fn are_separate(seating: Map<ChildId, SeatId>) -> Bool {
   every a, a_seat in seating {
     every b, b_seat in seating { a == b or a_seat != b_seat }
   }
