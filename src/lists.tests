@@ -52,6 +52,11 @@ test "a parent can share their own car, but can't take or invent another's" {
 
     expect lena.parent.send(Server.lists.add_car(Car { name: "Bus", drivers: [tom.id] })) fails e
       and e.message == "You can only add a car that you drive."
+    expect lena.parent.send(Server.lists.add_car(Car {
+      name: "white van",
+      drivers: [lena.id],
+    })) fails e and e.field == "name"
+
     with_stranger = Car { name: "Bus", drivers: [lena.id, "nobody"] }
     expect lena.parent.send(Server.lists.add_car(with_stranger)) fails e and e.field == "drivers"
   })

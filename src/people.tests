@@ -1,11 +1,14 @@
+import calls { Seen }
 import test_tabs { css, open_tab }
-import server/scenarios { TestClient, anonymous, becomes_true, checkpoint }
+import server/scenarios { TestClient, anonymous, becomes_true, checkpoint, wait }
+import ../share/trip { take_to }
 import ./account { join_by_form, joined, mailed_code, signed_in }
 import ./carpool { set_up }
 import ./lists
 import ./main { play }
 import ./people
 import ./reset
+import ./seats
 
 // Returns someone whom the first organizer has invited, and their account's id.
 pub fn invited(name: Str, role: Role = :parent) -> (TestClient, Text) {
@@ -101,5 +104,30 @@ test "removing a parent cancels only the rides that they haven't begun" with sce
     lenas = lena.drives(2, :to_school, [tom])
     pool.organizer.send(Server.people.remove(tom.id))
     expect pool.rides() == [driven, lenas]
+  })
+}
+
+test "removing a parent keeps the ride that they're on, and flags those that relied on the rest"
+    with scenarios {
+  play(() => {
+    pool = set_up()
+    (tom, blue) = (pool.tom, [take_to(pool.blue, "school")])
+    under_way = tom.drives(1, :from_school, [tom])
+    _ = tom.drives(3, :to_school, [tom])
+    bringing_blue = tom.drives(2, :to_school, [tom], blue)
+    lenas = pool.lena.drives(2, :from_school, [tom], blue)
+    wait(6h + 10m)
+    pool.organizer.send(Server.people.remove(tom.id))
+    expect pool.rides() == [under_way, lenas]
+
+    // Of the two rides that were canceled, the flag names the earlier.
+    [flag] = pool.flags() else panic("just Lena's ride is short")
+    expect flag.ride == lenas.id and flag.cause is :ride(change) and change.id == bringing_blue.id
+
+    // Tom's last ride is left short too, but he's sent no more email.
+    since = checkpoint()
+    pool.organizer.send(Server.seats.remove(Seen.of(pool.lists().seats[1])))
+    wait(1m)
+    expect pool.flags().size == 2 and since.outgoing_calls("MAIL tom@example.com").is_empty()
   })
 }

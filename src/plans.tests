@@ -61,7 +61,7 @@ test "another driver's change shows up by itself, with where the booster is inst
 test "a ride that's over no longer raises the alarm, and a weekend ride gets its day" {
   play(() => {
     pool = set_up()
-    _ = pool.priya.drives(6, :to_school, [pool.priya])
+    _ = pool.priya.drives(each(6, 7), :to_school, [pool.priya])
     tab = pool.tom.parent.open_tab("/")
     expect tab.count(css(".day")) == 6
     expect tab.is_visible("Red Graco is waiting at Shah home, and could be taken along.")

@@ -1,7 +1,7 @@
 import calls { Edit }
 import test_tabs { css }
 import server/scenarios { wait }
-import ../share/ride { clock, day, Plan }
+import ../share/ride { clock, day, Plan, SeatPlan }
 import ../share/trip { take_to }
 import ./carpool { set_up }
 import ./main { play }
@@ -24,6 +24,54 @@ test "a child can be removed once their rides are over, and those can still be c
       and e.message == "One of those children is no longer on the list."
     corrected = Plan { ..ride.plan, arrives: clock("08:45") }
     _ = tom.parent.send(Server.rides.update(ride.id, Edit.of(ride.plan, corrected)))
+  })
+}
+
+test "a child stays on the list until their ride has ended, by the school's clock" {
+  play(() => {
+    pool = set_up()
+    pool.move_school_to("Pacific/Honolulu")
+    _ = pool.tom.drives(1, :to_school, [pool.tom])
+    removing = Server.removals.child(Seen.of(pool.lists().children[1]))
+
+    // That's 8:25 at the school, with five minutes to go.
+    wait(9h + 25m)
+    expect pool.organizer.send(removing) fails e
+      and e.message == "Ben is still part of Tom's ride on Monday, March 1."
+    wait(5m)
+    pool.organizer.send(removing)
+  })
+}
+
+test "a home or a car can't be removed while a ride in a later week needs it" {
+  play(() => {
+    pool = set_up()
+    (office, lena, lists) = (pool.organizer, pool.lena, pool.lists())
+    var plan = lena.plan(16, :to_school, [pool.priya])
+    match each(0..3) {
+      0 => plan.riders[0].home = lena.home
+      1 => plan.first_stop = lena.home
+      else => plan.seats = [take_to(pool.red, lena.home)]
+    }
+
+    _ = lena.parent.send(Server.rides.add(plan))
+    office.send(Server.removals.child(Seen.of(lists.children[2])))
+    expect office.send(Server.removals.home(Seen.of(lists.homes[2]))) fails e
+      and e.message == "Berg home is still part of Lena's ride on Tuesday, March 16."
+    expect office.send(Server.removals.car(Seen.of(lists.cars[2]))) fails e
+      and e.message == "Gray Golf is still part of Lena's ride on Tuesday, March 16."
+  })
+}
+
+test "whether a car has a booster goes by the rides that have been driven" {
+  play(() => {
+    pool = set_up()
+    _ = pool.tom.drives(2, :to_school, [pool.tom], [take_to(pool.blue, "school")])
+    _ = pool.lena.drives(2, :from_school, [pool.tom], [SeatPlan { seat: pool.blue }])
+    wait(48h)
+    cars = pool.lists().cars.map(car => Server.removals.car(Seen.of(car)))
+    expect pool.organizer.send(cars[2]) fails e and e.message == "Blue Britax is still there."
+    pool.organizer.send(cars[1])
   })
 }
 

@@ -93,6 +93,25 @@ test "each mistake in a plan is explained" {
   })
 }
 
+test "a ride can be moved as far as 26 weeks ahead, but no further and not into the past" {
+  play(() => {
+    (_, tom) = with_tom()
+    ride = tom.drives(2, :to_school, [tom])
+    (days, refusal) = each(
+      (-1, "That day has passed."),
+      (182, ""),
+      (183, "Rides can be planned up to 26 weeks ahead."),
+    )
+    moved = Plan { ..ride.plan, date: day(1).plus_days(days) else never }
+    moving = Server.rides.update(ride.id, Edit.of(ride.plan, moved))
+    if refusal.is_empty() {
+      expect tom.parent.send(moving) == moved
+    } else {
+      expect tom.parent.send(moving) fails e and e.message == refusal
+    }
+  })
+}
+
 test "a clash says who already has the child or the car" {
   play(() => {
     (pool, tom) = with_tom()
@@ -237,6 +256,19 @@ test "the editor warns of the rides that a change would leave short, or make rea
     expect lena.texts(css(".mended li")) == ["Wednesday, Mar 3, to school, with Priya"]
     lena.click("Save")
     expect pool.flags().is_empty()
+  })
+}
+
+test "the editor knows that a new ride loses a booster to one that leaves with it" with test_tabs {
+  play(() => {
+    pool = set_up()
+    var first = pool.lena.plan(2, :to_school, [pool.tom], [take_to(pool.red, "school")])
+    first.first_stop = pool.priya.home
+    _ = pool.lena.parent.send(Server.rides.add(first))
+    tab = pool.priya.parent.open_tab("/plan?date=2027-03-02")
+    tab.click("Ada")
+    expect tab.texts(css("aside .reasons li"))[1]
+      == "Red Graco is on the road with Lena until 8:30 AM."
   })
 }
 

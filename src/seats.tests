@@ -51,6 +51,7 @@ test "each mistake in a start is explained" {
     at_home = some(Spot.at(pool.priya.home))
     mistakes: List<(Date, Spot?, Spot?, Text)> = [
       (day(1).plus_days(-7) else never, none, at_home, "That week is over."),
+      (day(1).plus_days(7 * 27) else never, none, at_home, "You can plan up to 26 weeks ahead."),
       (day(9), none, at_home, "A week starts on a Monday."),
       (day(8), none, :in_car(pool.priya.home), "That home or car is no longer on the list."),
       (day(1), at_home, none, "This is its first week, so it has to start somewhere."),
@@ -74,6 +75,28 @@ test "a booster that's removed is gone for good, even from a later week's start"
     expect pool.readiness() == [true, true]
     pool.organizer.send(Server.seats.remove(Seen.of(pool.lists().seats[1])))
     expect pool.readiness() == [false, false]
+  })
+}
+
+test "removing a booster leaves the others' starts alone, and it can't be given another" {
+  play(() => {
+    pool = set_up()
+    (office, at_school) = (pool.organizer, some(Spot.at("school")))
+    office.send(Server.seats.set_start(day(8), pool.red, Seen.of(none), at_school))
+    office.send(Server.seats.remove(Seen.of(pool.lists().seats[1])))
+    expect office.send(Server.plans.outlook(none)).schedule.start_of(pool.red, day(8)) == at_school
+    expect office.send(Server.seats.set_start(day(8), pool.blue, Seen.of(none), at_school)) fails e
+      and e.message == "That's no longer on the list."
+  })
+}
+
+test "a booster's name is its own, until it's removed" {
+  play(() => {
+    pool = set_up()
+    adding = Server.seats.add(day(1), :at("school"), Seat { name: "red graco", color: :pink })
+    expect pool.organizer.send(adding) fails e and e.field == "name"
+    pool.organizer.send(Server.seats.remove(Seen.of(pool.lists().seats[0])))
+    _ = pool.organizer.send(adding)
   })
 }
 
