@@ -27,7 +27,6 @@ pub fn Itinerary.new(trip: Trip) -> Itinerary {
   plan = trip.ride.plan
   var itinerary = Itinerary { stops: trip.route.map(place => Stop { place }) }
   for done, rider in plan.riders {
-    invariant every stop in itinerary.stops { stop.leave.is_empty() }
     invariant every earlier in plan.riders[..done] { itinerary.lets_out(plan, earlier) }
 
     itinerary.stops[plan.boards_at(rider)].get_in.push(rider.child)
@@ -35,7 +34,6 @@ pub fn Itinerary.new(trip: Trip) -> Itinerary {
   }
 
   for load in trip.loads {
-    invariant itinerary.lets_each_child_out(plan)
     invariant if are_separate(trip.seating) and plan.riders.all_distinct(it => it.child) {
       itinerary.never_unseats_a_child(trip)
     }

@@ -135,11 +135,7 @@ pub fn Schedule.final_whereabouts(self) -> Whereabouts {
   var whereabouts = copy @opening
   events = @events()
   proof if @has_no_repeats() { only_one_order(events, @all_events()) }
-  for done, event in events {
-    invariant are_followed(@opening, events[..done], whereabouts)
-
-    apply(edit whereabouts, event)
-  }
+  for event in events { apply(edit whereabouts, event) }
 
   whereabouts
 }

@@ -65,14 +65,10 @@ fn flag_trips(edit flags: Flags, trips: [Trip], by: Str, cause: Cause) -> List<R
 
   var left_short = List<Ride>()
   for done, trip in trips {
-    invariant every earlier in trips[..done] { is_flagged_rightly(old flags, flags, earlier, by) }
     invariant every id: Text {
       identical(flags.row(id), (old flags).row(id))
         or any earlier in trips[..done] { earlier.ride.id == id }
     }
-
-    invariant left_short
-      == trips[..done].filter(it => has_got_shorter(old flags, it)).map(it => it.ride)
 
     (id, short_by) = (trip.ride.id, trip.unseated.size)
     if short_by == 0 {

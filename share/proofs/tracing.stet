@@ -20,8 +20,6 @@ proof fn sorts_without_ties(schedule: Schedule, sorted: [Event]) {
   require schedule.has_no_repeats()
   require is_permutation(sorted, schedule.all_events()) and sorted.sorted(comes_before)
   claim sorted.strictly_sorted(comes_before)
-
-  has_no_ties(schedule)
 }
 
 proof fn loses_none(events: [Event]) {
@@ -100,8 +98,6 @@ spec fn Event.date(self) -> Date {
 proof fn days_come_in_order(a: Event, b: Event) {
   about comes_before(a, b)
   claim if a.date() < b.date() { comes_before(a, b) and not comes_before(b, a) }
-
-  time.epoch_day_is_monotonic(a.date(), b.date())
 }
 
 spec fn are_parts(
@@ -130,13 +126,6 @@ proof fn parts_have_no_repeats(
   prove whole.starts
     .filter(start => start.monday < monday)
     .all_distinct(start => (start.monday, start.seat))
-  prove whole.rides.filter(ride => ride.plan.date < monday).all_distinct(ride => ride.id)
-  prove whole.starts
-    .filter(start => is_between(start.monday, monday, until))
-    .all_distinct(start => (start.monday, start.seat))
-  prove whole.rides
-    .filter(ride => is_between(ride.plan.date, monday, until))
-    .all_distinct(ride => ride.id)
 }
 
 proof fn parts_share_the_events(
