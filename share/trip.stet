@@ -28,6 +28,10 @@ pub fn Trip.new(ride: Ride, before: Whereabouts, needs_booster: [ChildId]) -> Tr
     not needs_booster.has(rider.child) or result.seating.has(rider.child)
   }
 
+  claim result.unseated.size == ride.plan.riders.count(
+    rider => needs_booster.has(rider.child) and not result.seating.has(rider.child)
+  )
+
   claim are_separate(result.seating)
 
   // That booster is really there when the child gets in.
