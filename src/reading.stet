@@ -70,7 +70,7 @@ fn whole_schedule(starts: Starts, rides: Rides, children: Children) -> Schedule 
     starts: starts.all()
       .to_list()
       .map((((monday, seat), saved)) => Start { monday, seat, spot: saved.spot }),
-    rides: rides.all().to_list().map(((id, saved)) => saved.with_id(id)),
+    rides: rides.all().map(row => row.value().with_id(row.key())),
     needs_booster: entries(children).filter(it => it.details.needs_booster).map(it => it.id),
   }
 }
