@@ -38,6 +38,7 @@ The brief leaves these open. Each says what the app does today.
 - A booster can be left anywhere. If the route doesn't pass there once its child is out, the driver's list ends with an extra stop.
 - A ride from earlier this week can still be corrected, as when a booster was left somewhere else.
 - A ride that's corrected may keep a car that its driver no longer drives, and anything that has been removed from the lists. One that's moved to another day may not.
+- A week that's over keeps the flags that it had. Its rides are drawn by who needs a booster today, so changing that can make an old ride look short or ready, whatever its flag says.
 - Which week is over goes by the school's time zone as it's set now. So moving the zone west early on a Monday brings Sunday back for a few hours, and that week is flagged afresh.
 - Copying last week's rides leaves out any that couldn't be planned by hand, and says why.
 - Rides can be planned up to 26 weeks ahead.

@@ -11,30 +11,52 @@ Open http://127.0.0.1:8081 and sign in with those, as the organizer. The first s
 NOTES.md has the rules, and the questions that the brief left open.
 
 ## What's proved, and what's tested
-`stet prove --thorough` proves these for every mutation:
+`stet prove --thorough` proves what follows. It takes the store's word for its tables, and for running the rules on every change. It says nothing of a call that panics, which saves nothing.
+
+**For every mutation,** including any that's added later:
 - Only an organizer lets someone in or removes them, or changes the school, the homes, the children, the boosters or their starts.
 - Only its drivers or an organizer change a car.
-- Drivers edit only their own rides, except that an organizer cancels those of someone who has left. A ride is only ever given a car that its driver drives.
-- No ride is planned for a day that has passed, and no ride or start in a week that's over changes. Working out the school's date is only tested.
+- Drivers edit only their own rides, except that an organizer cancels those of someone who has left. A ride is only planned, moved to another day or given another car if its driver drives that car.
+- No ride is planned for a day that has passed, and no ride or start in a week that's over changes.
+- No child, driver or car is put on two rides at once, and no child on two rides the same way in a day.
+- A ride only names what has been listed, and what's removed from the lists is only marked, and never deleted.
 
-It proves these of one ride, given where the boosters are as it starts:
+Those are checked on every save too. The last two are also checked of the rows that a new release starts with, which no proof covers.
+
+**Flags,** also for every mutation:
+- After a change to the rides, the starts, the children or the time zone, each ride in this week or a later one has a flag just if it's short. A canceled ride has none.
+- If a ride has become short, or shorter than its flag said, the flag names whoever made the change. Otherwise it keeps its author and cause.
+- No mutation sets or clears a flag by itself, and a week that's over keeps its flags.
+- The rides that are passed on for email are just those that someone else has left shorter, and that aren't over.
+
+**From ride to ride:**
+- Each ride starts with the boosters where the earlier starts and rides have left them. Those count in order of time, with a week's starts first, and rides that leave together in order of id.
+- That holds of the rows in the server's tables. Folding the earlier weeks into a week's opening makes no difference to where a ride finds a booster.
+- A booster is never aboard two rides at once, provided that each ends after it leaves, which is checked on every save.
+- Given the rides before and after a change, the editor's warning has just those that get shorter.
+
+**Of one ride,** given where the boosters are as it starts:
 - It's ready just when each child who needs a booster has been given a separate one. That booster isn't out on another ride, and is already in the car, or was chosen and is waiting at that child's pickup or at an earlier one.
 - No child is left without while a booster that they could have used goes empty.
 - A booster that the ride finds ends where its driver said. No other moves, and none appears or vanishes.
+- The driver's list never has a booster left before the stop where its child gets out.
 
-These are checked on every save: that no child, driver or car is on two rides at once, that no child has two rides the same way in a day, and that a ride only names what has been listed.
+**Someone who hasn't been let in** gets the same refusal, whatever the plan holds, from the ten calls about the plan that a parent may use. src/privacy.stet lists them by hand, so a new call is only covered by the access test until it's added there.
 
-The rest is only tested:
-- The order of a ride's pickups, reading a driver's choices from their plan, tracing from one ride and week to the next, and seating as many children as possible. Generated days of rides are compared with a model that drives each one by the clock and tries every seating.
-- That a driver's list never takes a booster from under a child.
-- That just the rides that are short have flags, and who is emailed.
-- That someone who hasn't been let in sees nothing. The tables are private, and reading the plan takes a `Viewer`, which is proved to be given only to someone who has been let in.
-- Everything on the page.
+**The rest is only tested:**
+- Working out the school's date and time, which the rules about the past, the flags and the email all go by.
+- The order of a ride's pickups, reading a driver's choices from their plan, and seating as many children as possible. Generated weeks of rides are compared with a model that drives each one by the clock and tries every seating.
+- That a valid plan is accepted, and that each driver's email is sent and lists the right rides. src/weeks.tests plays several weeks on the server and on that model, with edits, in three time zones.
+- Which change a flag names as its cause, and that a driver's list has each booster picked up in time and left in the right place.
+- Which weeks a screen is sent, and where it shows a booster at a given moment.
+- When a child, a home or a car may be removed, that names differ, and the limit of 26 weeks.
+- That a visitor is refused, that a parent is refused the organizer's queries, and that only an organizer sees an email address.
+- Everything on the page, including which rides it gives to the editor's warning.
 
 `stet test --thorough --scripts` runs the tests, and sends 26 weeks of rides through the built server.
 
 ## Finding your way
-- share/ has the rules about boosters, which the server and the page both run. Start with trip.stet, and then tracing.stet.
+- share/ has the rules about boosters, which the server and the page both run. Start with trip.stet, and then tracing.stet. history.stet says what tracing is proved to do, and share/proofs/ has the lemmas.
 - src/ is the server. state.stet has the data, rules.stet what every change has to pass, and access.stet who may see what.
 - site/ is the page, which starts in site/src/app.stet.
 
