@@ -55,6 +55,15 @@ test "a first stop brings a booster in time" {
   expect sample_trip(ride, [("red", :at("ben's"))]).seating.get("ada") == "red"
 }
 
+test "a booster from a first stop at the last child's home can seat the first child" {
+  var ride = sample_ride("tom", :to_school, ["ada", "cleo", "ben"], both)
+  ride.plan.first_stop = "ben's"
+  trip = sample_trip(ride, [("red", :at("ben's")), ("blue", :at("cleo's"))])
+  expect trip.is_ready()
+  expect trip.child_in("red") == "ada" and trip.child_in("blue") == "ben"
+  expect trip.route == ["ben's", "ada's", "cleo's", "ben's", "school"]
+}
+
 test "a booster is free from the moment that its last ride ends" {
   ride = sample_ride("tom", :from_school, ["ada"], both)
   ends = each("15:00", "15:01")
