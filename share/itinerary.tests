@@ -31,6 +31,24 @@ test "following the list never leaves a child without their booster" (world: Wor
   for trip in world.schedule().trips() { follow_list(trip) }
 }
 
+test "the list has the children get in and out in the order that the driver chose" (world: World) {
+  for trip in world.schedule().trips() {
+    (riders, stops) = (trip.ride.plan.riders, Itinerary(trip).stops)
+    children = riders.map(rider => rider.child)
+
+    // Children who share a home go with the first of them.
+    home_by_home = riders
+      .sorted_by(rider => riders.find_where(it => it.home == rider.home) else 0)
+      .map(rider => rider.child)
+    found = (stops.flat_map(stop => stop.get_in), stops.flat_map(stop => stop.get_out))
+    if trip.ride.plan.direction is :to_school {
+      expect found == (home_by_home, children)
+    } else {
+      expect found == (children, home_by_home)
+    }
+  }
+}
+
 // Does as the list says, and checks the car as it pulls away from each stop.
 fn follow_list(trip: Trip) {
   (itinerary, plan) = (Itinerary(trip), trip.ride.plan)

@@ -227,12 +227,14 @@ fn drive_stop_by_stop(
   school = plan.riders.map(_ => Text("school"))
   if plan.first_stop is some(place) { stops.push(place) }
   stops += if plan.direction is :to_school { homes + school } else { school + homes }
-  for stop in stops {
+  for index, stop in stops {
     for chosen in plan.seats {
       is_here = spots.get(chosen.seat) == Spot.at(stop)
       if is_here and not aboard.has(chosen.seat) { aboard.push(chosen.seat) }
     }
 
+    // Nobody gets in at the stop that's only for boosters.
+    if index == 0 and plan.first_stop is not none { continue }
     for rider in copy waiting {
       if stop != (if plan.direction is :to_school { rider.home } else { "school" }) { continue }
       choices.push(aboard)
