@@ -33,7 +33,8 @@ The brief leaves these open. Each says what the app does today.
 ## Other rules
 - One server is one carpool. Days and times are the school's, and a week runs from Monday to Sunday.
 - A booster that's in the car counts even if the driver didn't choose it, and stays there. One that's waiting at a stop only counts if the driver chose it.
-- A booster that's collected at one stop can seat a child there or at a later stop, but not at an earlier one. A driver may add one stop before the first pickup, just to collect boosters.
+- A booster that's collected at one stop can seat a child there or at a later stop, but not at an earlier one. A driver may add one stop before the first pickup, just to collect boosters. If that's the home of a child who is picked up later, the list comes back for them in their turn.
+- Children are picked up and dropped off in the order that the driver chose, except that those who share a home go with the first of them.
 - If two rides want the same booster, the one that leaves first gets it. If they leave together, the one that was planned first does.
 - A booster can be left anywhere. If the route doesn't pass there once its child is out, the driver's list ends with an extra stop.
 - A ride from earlier this week can still be corrected, as when a booster was left somewhere else.

@@ -75,7 +75,8 @@ pub fn week_before(day: Date) -> Date { day.plus_days(-7) else day }
 pub fn last_day_to_plan(now: SchoolTime) -> Date { time.date(now + 24h * 7 * 26) }
 
 // ## The route
-// A ride makes all of its pickups, and then all of its drop-offs. A stop is known by its index.
+// A ride makes any stop that's just for boosters, then all of its pickups, and then all of its
+// drop-offs. A stop is known by its index, since the route may come to one place twice.
 
 pub fn Plan.pickup_of(self, rider: Rider) -> PlaceId {
   if @direction is :to_school { rider.home } else { school_id }
@@ -96,9 +97,14 @@ fn Plan.pickups(self) -> List<PlaceId> {
   claim every rider in @riders { result.has(@pickup_of(rider)) }
 
   var places = List<PlaceId>()
-  if @first_stop is some(place) { places.push(place) }
   for rider in @riders { add_once(edit places, @pickup_of(rider)) }
   places
+}
+
+// The first stop, unless the ride begins there anyway.
+fn Plan.detour(self) -> List<PlaceId> {
+  place = @first_stop else return []
+  if @riders.first() is some(rider) and @pickup_of(rider) == place { [] } else { [place] }
 }
 
 fn Plan.drop_offs(self) -> List<PlaceId> {
@@ -111,18 +117,17 @@ fn add_once(edit places: List<PlaceId>, place: Str) {
   if not places.has(place) { places.push(place) }
 }
 
-pub fn Plan.route(self) -> List<PlaceId> {
-  // Every child is picked up, and before any drop-off.
-  claim every rider in @riders {
-    result.find(@pickup_of(rider)) is some(pickup)
-      and every stop in 0..=pickup { @picks_up_at(result[stop]) }
-  }
-
-  @pickups() + @drop_offs()
-}
+pub fn Plan.route(self) -> List<PlaceId> { @detour() + @pickups() + @drop_offs() }
 
 pub fn Plan.boards_at(self, rider: Rider) -> Int {
-  @route().find(@pickup_of(rider)) else panic("each rider's pickup is on the route")
+  // The seating and its claims both call this, so only these would notice a mistake in it. A child
+  // gets in at their own pickup, and before any drop-off.
+  spec pickup = if @direction is :to_school { rider.home } else { school_id }
+  claim @route().get(result) == pickup
+  claim every stop in 0..=result { @picks_up_at(@route()[stop]) }
+
+  turn = @pickups().find(@pickup_of(rider)) else panic("each rider's pickup is on the route")
+  @detour().size + turn
 }
 
 pub fn Plan.gets_out_at(self, rider: Rider) -> Int {

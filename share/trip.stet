@@ -116,10 +116,8 @@ spec fn is_at_hand(plan: Plan, before: Whereabouts, seat: SeatId, rider: Rider) 
   position = before.get(seat) else return false
   position.since <= plan.start() and match position.spot {
     :in_car(car) => car == plan.car
-    :at(place) => plan.takes(seat)
-      and plan.route().find(place) is some(stop)
-      and plan.route().find(plan.pickup_of(rider)) is some(pickup)
-      and stop <= pickup
+    :at(place) =>
+      plan.takes(seat) and plan.route().find(place) is some(stop) and stop <= plan.boards_at(rider)
     :out_of_use => false
   }
 }
@@ -207,7 +205,7 @@ spec fn uses_only(
 }
 
 spec fn comes_in_time(plan: Plan, load: Load, rider: Rider) -> Bool {
-  plan.route().find(plan.pickup_of(rider)) is some(pickup) and (load.collected_at else 0) <= pickup
+  (load.collected_at else 0) <= plan.boards_at(rider)
 }
 
 fn is_aboard_for(plan: Plan, load: Load, rider: Rider) -> Bool {
