@@ -1,5 +1,6 @@
 import calls { Edit, Seen }
 import tasks
+import test_tabs { css }
 import server/scenarios { kill, start, wait }
 import ../share/ride { day, Direction, SeatPlan }
 import ../share/trip { take_to }
@@ -43,6 +44,37 @@ test "a flag keeps its cause while other things change, and goes with its ride" 
 
     pool.priya.parent.send(Server.rides.cancel(Seen.of(planned[2])))
     expect pool.flags().is_empty()
+  })
+}
+
+test "a copied ride that moves no booster isn't blamed for another that's short"
+    with scenarios, test_tabs {
+  play(() => {
+    pool = set_up()
+    _ = pool.lena.drives(2, :to_school, [pool.lena])
+    _ = pool.lena.drives(4, :to_school, [pool.priya], [take_to(pool.red, "school")])
+    tab = pool.lena.parent.open_tab("/driving?week=2027-03-08")
+    tab.click("Copy my rides from the week before")
+    expect tab.texts(css(".sheet .badge")) == ["Ready", "Short"]
+    expect tab.texts(css(".knock-on li")).is_empty()
+    expect tab.texts(css(".sheet .reasons .muted"))
+      == ["Flagged when you planned several rides at once."]
+  })
+}
+
+test "a ride that has been put right isn't said to be leaving others short"
+    with scenarios, test_tabs {
+  play(() => {
+    pool = set_up()
+    planned = pool.pass_red_along()
+    keeping_red = pool.priya.changes(planned[0], [SeatPlan { seat: pool.red }])
+    _ = pool.lena.changes(planned[1], [])
+
+    // The booster is at school again, so only Lena can mend her ride and Wednesday's.
+    _ = pool.priya.changes(keeping_red, planned[0].plan.seats)
+    tab = pool.priya.parent.open_tab("/rides/{keeping_red.id}")
+    expect tab.texts(css(".knock-on strong"))
+      == ["2 other rides were flagged when this one was saved"]
   })
 }
 
