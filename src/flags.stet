@@ -57,6 +57,10 @@ fn drop_canceled(edit flags: Flags, rides: Rides) {
 fn flag_trips(edit flags: Flags, trips: [Trip], by: Str, cause: Cause) -> List<Ride> {
   proved require trips.all_distinct(trip => trip.ride.id)
   claim every trip in trips { is_flagged_rightly(old flags, flags, trip, by) }
+  claim every trip in trips {
+    if has_got_shorter(old flags, trip) { flags.row(trip.ride.id)?.cause == cause }
+  }
+
   claim every id: Text {
     identical(flags.row(id), (old flags).row(id)) or any trip in trips { trip.ride.id == id }
   }
@@ -87,6 +91,13 @@ fn flag_trips(edit flags: Flags, trips: [Trip], by: Str, cause: Cause) -> List<R
 // It's none for a change that can't affect any booster, such as a sign-in.
 fn cause_of_change(before: State, after: State) -> Cause? {
   claim if result is none and leaves_flags_alone(before, after) { has_same_plan(before, after) }
+
+  // No ride is blamed for what another may have done.
+  claim if result is some(:ride(blamed)) and leaves_flags_alone(before, after) {
+    every id: Text {
+      id == blamed.id or identical(before.rides.row(id), after.rides.row(id))
+    }
+  }
 
   if not is_unchanged(before.rides, after.rides) { return :ride(earliest_change(before, after)) }
   if not is_unchanged(before.starts, after.starts) { return :boosters }
