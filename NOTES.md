@@ -41,6 +41,7 @@ The brief leaves these open. Each says what the app does today.
 - A ride that's corrected may keep a car that its driver no longer drives, and anything that has been removed from the lists. One that's moved to another day may not.
 - A week that's over keeps the flags that it had. Its rides are drawn by who needs a booster today, so changing that can make an old ride look short or ready, whatever its flag says.
 - Which week is over goes by the school's time zone as it's set now. So moving the zone west early on a Monday brings Sunday back for a few hours, and that week is flagged afresh.
+- A flag says whose change left the ride short, and which ride they changed. If they changed several at once, as by copying a week, it names none of them. It keeps saying so until the ride is ready or gets shorter.
 - Copying last week's rides leaves out any that couldn't be planned by hand, and says why.
 - Rides can be planned up to 26 weeks ahead.
 - A ride keeps the home that was chosen for each child, even if the child later moves.

@@ -8,8 +8,8 @@ import ./trip { Trip, Whereabouts }
 pub type Verb = planned | changed | canceled
 pub data RideChange { verb: Verb, id: Text, date: Date, direction: Direction }
 
-// The kind of change that left a ride short. The last two are the organizer's.
-pub type Cause = ride(RideChange) | boosters | children
+// The kind of change that left a ride short. `boosters` and `children` are the organizer's.
+pub type Cause = ride(RideChange) | boosters | children | several_rides(Verb)
 
 pub data Flag { ride: Text, by: ParentId, cause: Cause }
 

@@ -99,7 +99,7 @@ fn cause_of_change(before: State, after: State) -> Cause? {
     }
   }
 
-  if not is_unchanged(before.rides, after.rides) { return :ride(earliest_change(before, after)) }
+  if not is_unchanged(before.rides, after.rides) { return change_of_rides(before, after) }
   if not is_unchanged(before.starts, after.starts) { return :boosters }
   if not is_unchanged(before.children, after.children) { return :children }
 
@@ -109,9 +109,9 @@ fn cause_of_change(before: State, after: State) -> Cause? {
   none
 }
 
-// If several rides changed at once, the earliest is named.
-fn earliest_change(before: State, after: State) -> RideChange {
-  var changes = List<(SchoolTime, RideChange)>()
+// If several rides changed at once, none is named, since it may have had no part in a shortfall.
+fn change_of_rides(before: State, after: State) -> Cause {
+  var changes = List<RideChange>()
   _ = after.rides.all_changes(before.rides, (id, old_ride, new_ride) => {
     plan = old_ride?.plan else new_ride?.plan else return true
     verb: Verb = if old_ride is none {
@@ -122,13 +122,13 @@ fn earliest_change(before: State, after: State) -> RideChange {
       :changed
     }
 
-    changes.push(
-      (plan.start(), RideChange { verb, id, date: plan.date, direction: plan.direction })
-    )
+    changes.push(RideChange { verb, id, date: plan.date, direction: plan.direction })
     true
   })
 
-  changes.min_by(it => it.0)?.1 else panic("a ride has changed")
+  first = changes.first() else panic("a ride has changed")
+  if after.rides.all_changes(before.rides, (id, _, _) => id == first.id) { return :ride(first) }
+  :several_rides(if changes.all(it => it.verb == first.verb) { first.verb } else { :changed })
 }
 
 // ## The rule, as the claims state it

@@ -114,15 +114,15 @@ test "removing a parent keeps the ride that they're on, and flags those that rel
     (tom, blue) = (pool.tom, [take_to(pool.blue, "school")])
     under_way = tom.drives(1, :from_school, [tom])
     _ = tom.drives(3, :to_school, [tom])
-    bringing_blue = tom.drives(2, :to_school, [tom], blue)
+    _ = tom.drives(2, :to_school, [tom], blue)
     lenas = pool.lena.drives(2, :from_school, [tom], blue)
     wait(6h + 10m)
     pool.organizer.send(Server.people.remove(tom.id))
     expect pool.rides() == [under_way, lenas]
 
-    // Of the two rides that were canceled, the flag names the earlier.
+    // Two rides were canceled, so the flag names neither.
     [flag] = pool.flags() else panic("just Lena's ride is short")
-    expect flag.ride == lenas.id and flag.cause is :ride(change) and change.id == bringing_blue.id
+    expect flag.ride == lenas.id and flag.cause == :several_rides(:canceled)
 
     // Tom's last ride is left short too, but he's sent no more email.
     since = checkpoint()

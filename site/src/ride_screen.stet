@@ -55,7 +55,8 @@ pub view RideSheet(outlook: Outlook, trip: Trip) {
   </article>
 }
 
-// The other rides that are flagged because of a change to this one.
+// The other rides that were flagged by a change to this one. A flag keeps its cause, so they may
+// be short for another reason by now.
 view KnockOn(outlook: Outlook, id: Str) {
   live flagged = outlook.schedule.rides.filter(ride => {
     is_caused = outlook.flag_on(ride.id)?.cause is some(:ride(change)) and change.id == id
@@ -64,7 +65,9 @@ view KnockOn(outlook: Outlook, id: Str) {
 
   if not @flagged.is_empty() {
     <div class="notice short knock-on">
-      <strong>"This ride leaves {@flagged.size.with_noun("other", "others")} short"</strong>
+      <strong>
+        "{@flagged.size.with_noun("other ride was", "other rides were")} flagged when this one was saved"
+      </strong>
       <RideLines outlook={outlook} rides={@flagged.sorted_by(ride => ride.plan.start())}/>
     </div>
   }

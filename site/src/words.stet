@@ -68,6 +68,7 @@ pub fn cause(outlook: Outlook, flag: Flag) -> Text {
   deed: Text = match flag.cause {
     :ride(change) if change.id == flag.ride => "{change.verb.name} this ride"
     :ride(change) => "{change.verb.name} a ride {heading(change.direction).lower_ascii()} on {full_day(change.date)}"
+    :several_rides(verb) => "{verb.name} several rides at once"
     :boosters => "changed where a booster starts the week"
     :children => "changed who needs a booster"
   }
