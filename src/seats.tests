@@ -5,6 +5,7 @@ import ../share/trip { take_to }
 import ./carpool { set_up }
 import ./main { play }
 import ./plans
+import ./removals
 
 with scenarios
 
@@ -171,6 +172,26 @@ test "the organizer adds a booster, moves its start and removes it" with test_ta
     tab.click("Remove Spare")
     tab.click(css("dialog.confirm button", text: "Remove"))
     expect tab.count(css(".journey")) == 2 and tab.count(css("dialog")) == 0
+  })
+}
+
+test "a start in a car that has since been removed is shown, and isn't lost by Save"
+    with test_tabs {
+  play(() => {
+    pool = set_up()
+    (office, in_golf) = (pool.organizer, some(Spot.in_car(pool.lena.car)))
+    office.send(Server.seats.set_start(day(8), pool.red, Seen.of(none), in_golf))
+    _ = pool.lena.drives(8, :to_school, [pool.priya], [take_to(pool.red, "school")])
+    wait(24h * 7)
+    office.send(Server.removals.car(Seen.of(pool.lists().cars[2])))
+
+    tab = office.open_tab("/boosters")
+    tab.click("Change where Red Graco starts")
+    (shown, warnings) =
+      (tab.value("Where it starts the week of Mar 8"), tab.count(css("dialog .notice")))
+    tab.click("Save")
+    expect office.send(Server.plans.outlook(none)).schedule.start_of(pool.red, day(8)) == in_golf
+    expect shown == pool.lena.car and warnings == 0
   })
 }
 
