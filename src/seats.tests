@@ -195,6 +195,42 @@ test "a start in a car that has since been removed is shown, and isn't lost by S
   })
 }
 
+test "a form saves the start that was chosen or says why not, whatever is removed meanwhile"
+    with test_tabs {
+  play(() => {
+    pool = set_up()
+    (office, lists) = (pool.organizer, pool.lists())
+    office.send(Server.removals.child(Seen.of(lists.children[2])))
+    office.send(Server.seats.set_start(day(8), pool.red, Seen.of(none), :at("school")))
+    starts = office.send(Server.plans.outlook(day(8))).schedule.starts
+
+    tab = office.open_tab("/boosters?week=2027-03-08")
+    form = each("Add a booster", "Change where Red Graco starts")
+    tab.click(form)
+    if form == "Add a booster" { tab.type("Name", "Spare") }
+    (label, chosen) =
+      each(("At Berg home", Spot.at(pool.lena.home)), ("In Gray Golf", Spot.in_car(pool.lena.car)))
+    tab.type("Where it starts the week of Mar 8", label)
+
+    removed = each(Spot.at(pool.lena.home), Spot.in_car(pool.lena.car))
+    if removed is :at(_) {
+      office.send(Server.removals.home(Seen.of(lists.homes[2])))
+    } else {
+      office.send(Server.removals.car(Seen.of(lists.cars[2])))
+    }
+
+    wait(15s)
+    tab.click("Save")
+    saved = office.send(Server.plans.outlook(day(8))).schedule.starts
+    if removed == chosen {
+      expect saved == starts
+      expect tab.has_text(css("dialog"), "That home or car is no longer on the list.")
+    } else {
+      expect saved.last()?.spot == chosen
+    }
+  })
+}
+
 test "neither a parent nor a week that's over gets buttons for starts" with test_tabs {
   play(() => {
     pool = set_up()
