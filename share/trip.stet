@@ -1,8 +1,16 @@
 // What happens to the boosters on one ride, given where they are when it starts.
 import ./ride { Plan, Ride, Rider, SchoolTime, SeatPlan }
-import ./roster { CarId, ChildId, ParentId, PlaceId, SeatId }
+import ./roster { CarId, ChildId, is_listed, ParentId, PlaceId, Roster, SeatId }
 
 pub type Spot = at(PlaceId) | in_car(CarId) | out_of_use
+
+pub fn Spot.is_listed_in(self, lists: Roster) -> Bool {
+  match self {
+    :at(place) => lists.has_place(place)
+    :in_car(car) => is_listed(lists.cars, car)
+    :out_of_use => true
+  }
+}
 
 // Until `since`, the booster is still out on the ride that brings it to `spot`. `left_by` is that
 // ride's driver, and is none if the organizer put it there.

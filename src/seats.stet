@@ -3,7 +3,7 @@ import calls { Edit, Seen }
 import time { Date }
 import server/backend { Staff, Tx }
 import ../share/ride { last_day_to_plan, SchoolTime, this_monday }
-import ../share/roster { Entry, is_listed, Roster, Seat }
+import ../share/roster { Entry, Roster, Seat }
 import ../share/tracing { Start }
 import ../share/trip { Spot }
 import ./lists { check_name_is_free, still_listed }
@@ -80,13 +80,7 @@ fn check_week(monday: Date, now: SchoolTime) {
 }
 
 fn check_spot(roster: Roster, spot: Spot) {
-  is_real = match spot {
-    :at(place) => roster.has_place(place)
-    :in_car(car) => is_listed(roster.cars, car)
-    :out_of_use => true
-  }
-
-  if not is_real {
+  if not spot.is_listed_in(roster) {
     fail calls.invalid("That home or car is no longer on the list.")
   }
 }

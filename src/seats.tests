@@ -227,6 +227,10 @@ test "a form saves the start that was chosen or says why not, whatever is remove
       expect tab.has_text(css("dialog"), "That home or car is no longer on the list.")
     } else {
       expect saved.last()?.spot == chosen
+      tab.click(form)
+      expect tab.count(css("dialog option", text: "At Berg home"))
+          + tab.count(css("dialog option", text: "In Gray Golf"))
+        == 1
     }
   })
 }

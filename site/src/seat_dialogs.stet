@@ -21,7 +21,7 @@ pub view AddSeatDialog(outlook: Outlook, on.close) {
       edits={edit @draft}
       key={1}
       on.submit={
-        spot = spot_with_key(outlook.lists, @start) else :out_of_use
+        spot = spot_with_key(outlook.lists, @start) else panic("every option here is a spot")
         _ = await Server.seats.add(outlook.monday, spot, form)
         on.close()
       }
@@ -30,7 +30,7 @@ pub view AddSeatDialog(outlook: Outlook, on.close) {
       <SeatFields draft={edit @draft}/>
       <label>
         "Where it starts the week of {words.month_and_day(outlook.monday)}"
-        <select value={edit @start}><SpotOptions lists={outlook.lists}/></select>
+        <select value={edit @start}><SpotOptions lists={outlook.lists} chosen={@start}/></select>
       </label>
       <SaveOrCancel on.cancel={on.close()}/>
     </form>
@@ -117,7 +117,7 @@ pub view StartDialog(outlook: Outlook, seat: Entry<Seat>, on.close) {
           } else if @saved is none {
             <option value="">"Choose a place"</option>
           }
-          <SpotOptions lists={outlook.lists}/>
+          <SpotOptions lists={outlook.lists} chosen={@choice}/>
         </select>
       </label>
       if not @harmed.is_empty() {
@@ -133,15 +133,18 @@ pub view StartDialog(outlook: Outlook, seat: Entry<Seat>, on.close) {
 
 // ## Spots as a select's options
 
-view SpotOptions(lists: Roster) {
-  for spot in spots(lists) key key_of(spot) {
+// A home or a car that has been removed is only offered while it's the one that's chosen. The
+// server then refuses it, and says why.
+view SpotOptions(lists: Roster, chosen: Str) {
+  for spot in spots(lists) if spot.is_listed_in(lists) or key_of(spot) == chosen key key_of(spot) {
     <option value={key_of(spot)}>{words.capitalized(words.spot(lists, spot))}</option>
   }
 }
 
+// Includes those that have been removed.
 fn spots(lists: Roster) -> List<Spot> {
-  homes = listed(lists.homes).map(home => Spot.at(home.id))
-  cars = listed(lists.cars).map(car => Spot.in_car(car.id))
+  homes = lists.homes.map(home => Spot.at(home.id))
+  cars = lists.cars.map(car => Spot.in_car(car.id))
   [Spot.at(school_id)] + homes + cars + [Spot.out_of_use]
 }
 
