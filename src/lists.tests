@@ -29,6 +29,18 @@ test "a name that's taken is refused, however it's typed" {
   })
 }
 
+test "a name that differs only in its spaces is taken, since a page draws it the same" {
+  play(() => {
+    pool = set_up()
+    gap = each("  ", "\u{a0}", "\t", "\n")
+    van = Car { name: "White{gap}van", drivers: [pool.lena.id] }
+    expect pool.lena.parent.send(Server.lists.add_car(van)) fails e and e.field == "name"
+    expect pool.organizer.send(Server.lists.add_home(Home { name: "Shah{gap}home" })) fails e
+      and e.message == "“Shah home” is already listed. Add a word to tell them apart."
+    _ = pool.organizer.send(Server.lists.add_home(Home { name: "Shahhome" }))
+  })
+}
+
 test "a child needs a real home, and the school a real time zone" {
   play(() => {
     pool = set_up()
