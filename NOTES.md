@@ -47,5 +47,5 @@ The brief leaves these open. Each says what the app does today.
 - A ride keeps the home that was chosen for each child, even if the child later moves.
 - Whatever is removed from the lists keeps its name in old rides. A child, home or car can't be removed while the plan still depends on it. A booster can. It's then out of use from that week's Monday, and the rides that needed it are flagged.
 - Someone who is let back in has the role that they had. Their canceled rides stay canceled.
-- Two children, homes, cars or boosters on the lists can't have the same name.
+- Two children, homes, cars or boosters on the lists can't have the same name, whatever its capitals and spacing.
 - When someone else's change leaves a ride short, its driver gets an email, unless the ride is over. The email names no child or address.

@@ -120,11 +120,14 @@ pub fn check_name_is_free<T: Copy + Owned>(
   name: Str,
   name_of: fn(T) -> Text,
 ) {
-  wanted = unicode.name_key(name)
+  wanted = key_of(name)
   for other in listed(entries) {
-    if other.id != id and unicode.name_key(name_of(other.details)) == wanted {
+    if other.id != id and key_of(name_of(other.details)) == wanted {
       message: Text = "“{name_of(other.details)}” is already listed. Add a word to tell them apart."
       fail calls.invalid(message, field: "name")
     }
   }
 }
+
+// A page draws any run of spaces as one.
+fn key_of(name: Str) -> Text { unicode.name_key(unicode.words(name).join(" ")) }
