@@ -1,16 +1,17 @@
 import calls { Edit, Seen }
 import server/access_test { Customer }
-import server/scenarios { TestClient, anonymous }
+import server/scenarios { TestClient, anonymous, checkpoint }
 import server/two_worlds
 import ../share/ride { Plan, sample_ride }
 import ../share/roster { Car, Child, Entry, Home }
-import ./account { joined, signed_in }
+import ./account { joined, mailed_code, signed_in }
 import ./carpool { Family }
 import ./main { play }
 import ./people { invited }
 import ./lists
 import ./rides
 import ./removals
+import ./reset
 
 // This fails if a user can see or change what's another's, or use what's only for organizers. It
 // finds each export by itself. What the whole carpool is meant to share is listed here.
@@ -58,8 +59,8 @@ test "only an organizer can tell what a parent's email address is" with scenario
 test "someone who hasn't been let in learns nothing about the carpool" with scenarios {
   set_time_limit(5m)
   two_worlds.run(play, except: ["POST /_calls/account/sign_in"], worlds => {
-    (admin, mal) = (signed_in("admin"), joined("mal"))
-    _ = worlds.secretly(owner: admin, outsiders: [mal, anonymous()], () => {
+    (admin, mal, visitor, _) = (signed_in("admin"), joined("mal"), anonymous(), joined("eve"))
+    _ = worlds.secretly(owner: admin, outsiders: [mal, visitor], () => {
       admin.post_call(Server.lists.add_home(Home { name: "Chen home", address: "4 Elm Row" }))
     })
 
@@ -70,6 +71,13 @@ test "someone who hasn't been let in learns nothing about the carpool" with scen
     _ = mal.post_call(Server.rides.update(ride.id, Edit.of(ride.plan, ride.plan)))
     _ = mal.post_call(Server.rides.cancel(Seen.of(ride)))
     _ = mal.post_call(Server.lists.update_car("van", Edit.of(car, car)))
+
+    // Nor can a mailed link. It works for the first of them, and has been used up for the second.
+    since = checkpoint()
+    visitor.send(Server.reset.send_link("eve@example.com"))
+    resetting = Server.reset.set_password(mailed_code("eve", since), "another-password")
+    mal.send(resetting)
+    expect visitor.send(resetting) fails e and e.code == "bad-link"
   })
 }
 
