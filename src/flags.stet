@@ -17,6 +17,8 @@ fn update_flags(before: State, edit after: State, edit tx: saved_state.Tx) {
     }
   }
 
+  claim before flag_trips(_, _, _, given) { cause_of_change(before, old after) == given }
+
   cause = cause_of_change(before, after) else return
   now = after.school_time(tx.now)
   trips = open_trips(after.starts, after.rides, after.children, now)
