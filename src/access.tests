@@ -106,6 +106,7 @@ fn set_up_users(name: Str) -> Customer {
   expect signed_out.post("/_calls/sign_out", "").status() == 204
   (leaver, leaver_id) = invited("left-{name}", :organizer)
   admin.send(Server.people.remove(leaver_id))
+  plan_organizers_ride(admin, car_id, name)
   plan_rides(admin, Family { parent, id, car: car_id, home: "", child: "" }, name)
   Customer {
     people: [parent],
@@ -113,6 +114,15 @@ fn set_up_users(name: Str) -> Customer {
     staff_only: [copy for_organizers],
     refused: [(signed_out, not_signed_out), (leaver, not_signed_out), (waiting, not_while_waiting)],
   }
+}
+
+// Everyone is shown every ride, and the test tries canceling the first that it sees. If that were
+// a user's, it would work for them and not for the other, and the route would go untested.
+fn plan_organizers_ride(admin: TestClient, car: Text, name: Str) {
+  home = admin.send(Server.lists.add_home(Home { name: "{name}'s other home" }))
+  child = admin.send(Server.lists.add_child(Child { name: "{name}'s other child", home }))
+  family = Family { parent: admin, id: admin.send(Server.account.me()).id, car, home, child }
+  _ = family.drives(if name == access_test.names[0] { 4 } else { 5 }, :to_school, [copy family])
 }
 
 fn plan_rides(admin: TestClient, take family: Family, name: Str) {
