@@ -7,6 +7,15 @@ The brief leaves these open. Each says what the app does today.
 - **Does a ride that's short still move its boosters?** Yes. It's expected to be mended and driven, so the boosters that it does find go where its driver said. One that it doesn't find stays where it is.
 - **May a change leave someone else's ride short?** Yes. The editor warns the driver first, and the other ride is flagged. Refusing would stop people from saying what's really going to happen.
 - **May the organizer edit someone's ride?** No. The one exception is that removing a parent from the carpool cancels the rides that they haven't begun, since nobody else could.
+- **Does a booster count if it's collected before a child's pickup?** Yes, though the brief only says "already in that car or waiting at the pickup". It's in the car by the time that the child gets in. One that's collected at a later stop doesn't count.
+- **Should a ride follow a child who moves house?** It doesn't. A ride keeps the home that was chosen for each child, since that may be a grandparent's. So the rides that are already planned, and any copies of them, still go to the old home, and nobody is warned.
+- **Should anyone be told when a child loses their ride?** Nobody is. If a driver cancels, or is removed from the carpool, only the drivers whose rides become short of a booster are emailed.
+- **What if a car is taken away from a driver who has rides planned in it?** Those rides stay as they are, and can still say "Ready".
+- **May a booster be lost in the middle of a week?** Not on record. One that's removed is out of use from that week's Monday, so the rides that it has already made that week say "Was short" for good.
+- **Should a week that's over be a record?** It isn't quite one. It keeps the flags that it had, but its rides are drawn by who needs a booster today, so changing that can make an old ride look short or ready.
+- **May a change of time zone reopen a week?** Yes. Which week is over goes by the zone as it's set now. Moving it west early on a Monday brings Sunday back for some hours, in which all of that week can be changed, and is flagged afresh.
+- **May a correction put a booster in a car or a home that has been removed?** Yes, as when the ride that took it out is canceled. No new ride can fetch it, so the organizer has to give it a new start.
+- **May two parents have the same name?** Yes, and each chooses their own. So a ride can look like someone else's.
 
 ## Rules that always hold
 
@@ -19,7 +28,7 @@ The brief leaves these open. Each says what the app does today.
 - Drivers edit only their own rides, and nobody plans a ride in someone else's name or in a car that they don't drive.
 
 ### Boosters
-- A ride is ready only if each child who needs a booster has a separate one, which is already in that car or waiting at the pickup.
+- A ride is ready only if each child who needs a booster has a separate one, which is already in that car, or is waiting at their pickup or at an earlier stop.
 - A booster is in one place at a time. It only moves when a ride that finds it takes it, or when the organizer says where it starts a week.
 - A booster that's out on one ride is no use to another until the first has ended.
 - A change flags every ride that it leaves short, in that week or a later one. The flag goes when the ride is ready again.
@@ -33,19 +42,16 @@ The brief leaves these open. Each says what the app does today.
 ## Other rules
 - One server is one carpool. Days and times are the school's, and a week runs from Monday to Sunday.
 - A booster that's in the car counts even if the driver didn't choose it, and stays there. One that's waiting at a stop only counts if the driver chose it.
-- A booster that's collected at one stop can seat a child there or at a later stop, but not at an earlier one. A driver may add one stop before the first pickup, just to collect boosters. If that's the home of a child who is picked up later, the list comes back for them in their turn.
+- A driver may add one stop before the first pickup, just to collect boosters. If that's the home of a child who is picked up later, the list comes back for them in their turn.
 - Children are picked up and dropped off in the order that the driver chose, except that those who share a home go with the first of them.
 - If two rides want the same booster, the one that leaves first gets it. If they leave together, the one that was planned first does.
 - A booster can be left anywhere. If the route doesn't pass there once its child is out, the driver's list ends with an extra stop.
 - A ride from earlier this week can still be corrected, as when a booster was left somewhere else.
 - A ride that's corrected may keep a car that its driver no longer drives, and anything that has been removed from the lists. One that's moved to another day may not.
-- A week that's over keeps the flags that it had. Its rides are drawn by who needs a booster today, so changing that can make an old ride look short or ready, whatever its flag says.
-- Which week is over goes by the school's time zone as it's set now. So moving the zone west early on a Monday brings Sunday back for a few hours, and that week is flagged afresh.
 - A flag says whose change left the ride short, and which ride they changed. If they changed several at once, as by copying a week, it names none of them. It keeps saying so until the ride is ready or gets shorter.
 - Copying last week's rides leaves out any that couldn't be planned by hand, and says why.
 - Rides can be planned up to 26 weeks ahead.
-- A ride keeps the home that was chosen for each child, even if the child later moves.
-- Whatever is removed from the lists keeps its name in old rides. A child, home or car can't be removed while the plan still depends on it. A booster can. It's then out of use from that week's Monday, and the rides that needed it are flagged.
+- Whatever is removed from the lists keeps its name in old rides. A child, home or car can't be removed while the plan still depends on it. A booster always can, and the rides that needed it are flagged.
 - Someone who is let back in has the role that they had. Their canceled rides stay canceled.
 - Two children, homes, cars or boosters on the lists can't have the same name, whatever its capitals and spacing.
 - When someone else's change leaves a ride short, its driver gets an email, unless the ride is over. The email names no child or address.

@@ -17,7 +17,7 @@ NOTES.md has the rules, and the questions that the brief left open.
 - Only an organizer lets someone in or removes them, or changes the school, the homes, the children, the boosters or their starts.
 - Only its drivers or an organizer change a car.
 - Drivers edit only their own rides, except that an organizer cancels those of someone who has left. A ride is only planned, moved to another day or given another car if its driver drives that car.
-- No ride is planned for a day that has passed, and no ride or start in a week that's over changes.
+- No ride is planned for a day that has passed, and no ride or start in a week that's over changes. That goes by the school's time zone as it's set at the time, so changing the zone can reopen a week.
 - No child, driver or car is put on two rides at once, and no child on two rides the same way in a day.
 - A ride only names what has been listed, and what's removed from the lists is only marked, and never deleted.
 
@@ -26,6 +26,7 @@ Those are checked on every save too. The last two are also checked of the rows t
 **Flags,** also for every mutation:
 - After a change to the rides, the starts, the children or the time zone, each ride in this week or a later one has a flag just if it's short. A canceled ride has none.
 - If a ride has become short, or shorter than its flag said, the flag names whoever made the change. Otherwise it keeps its author and cause.
+- A fresh flag only names a ride as its cause if no other ride changed with it.
 - No mutation sets or clears a flag by itself, and a week that's over keeps its flags.
 - The rides that are passed on for email are just those that someone else has left shorter, and that aren't over.
 
@@ -36,7 +37,7 @@ Those are checked on every save too. The last two are also checked of the rows t
 - Given the rides before and after a change, the editor's warning has just those that get shorter.
 
 **Of one ride,** given where the boosters are as it starts:
-- It's ready just when each child who needs a booster has been given a separate one. That booster isn't out on another ride, and is already in the car, or was chosen and is waiting at that child's pickup or at an earlier one.
+- It's ready just when each child who needs a booster has been given a separate one. That booster isn't out on another ride, and is already in the car, or was chosen and is waiting at that child's pickup or at an earlier stop.
 - No child is left without while a booster that they could have used goes empty.
 - A booster that the ride finds ends where its driver said. No other moves, and none appears or vanishes.
 - The driver's list never has a booster left before the stop where its child gets out.
@@ -45,12 +46,12 @@ Those are checked on every save too. The last two are also checked of the rows t
 
 **The rest is only tested:**
 - Working out the school's date and time, which the rules about the past, the flags and the email all go by.
-- The order of a ride's pickups, reading a driver's choices from their plan, and seating as many children as possible. Generated weeks of rides are compared with a model that drives each one by the clock and tries every seating.
+- That the stops are in the driver's order, reading a driver's choices from their plan, and seating as many children as possible. Generated weeks of rides are compared with a model that drives each one by the clock and tries every seating.
 - That a valid plan is accepted, and that each driver's email is sent and lists the right rides. src/weeks.tests plays several weeks on the server and on that model, with edits, in three time zones.
-- Which change a flag names as its cause, and that a driver's list has each booster picked up in time and left in the right place.
+- The rest of what a flag says about its cause, and that a driver's list has each booster picked up in time and left in the right place.
 - Which weeks a screen is sent, and where it shows a booster at a given moment.
-- When a child, a home or a car may be removed, that names differ, and the limit of 26 weeks.
-- That a visitor is refused, that a parent is refused the organizer's queries, and that only an organizer sees an email address.
+- When a child, a home or a car may be removed, that a parent who is removed keeps the rides that they've begun, that names differ, and the limit of 26 weeks.
+- That a visitor is refused, that a parent is refused the organizer's queries, and that only an organizer gives a role or sees an email address.
 - Everything on the page, including which rides it gives to the editor's warning.
 
 `stet test --thorough --scripts` runs the tests, and sends 26 weeks of rides through the built server.
