@@ -1,10 +1,10 @@
 // The carpool that most scenes start from. A scene begins on Monday, March 1, at 9:00.
 import calls { Edit }
-import server/scenarios { TestClient }
+import server/scenarios { Checkpoint, last_as_reply, TestClient }
 import ../share/outlook { Flag }
 import ../share/trip { take_to }
 import ../share/ride { clock, day, Direction, Plan, Ride, Rider, SeatPlan }
-import ../share/roster { Car, Child, Home, Roster, School, Seat }
+import ../share/roster { Car, Child, find, Home, Roster, School, Seat }
 import ./account { signed_in }
 import ./lists
 import ./seats
@@ -99,6 +99,25 @@ pub fn Carpool.lists(self) -> Roster { @organizer.send(Server.lists.all()) }
 pub fn Carpool.move_school_to(self, time_zone: Str) {
   school = @lists().school
   _ = @organizer.send(Server.lists.update_school(Edit.of(school, School { ..school, time_zone })))
+}
+
+pub fn Carpool.move_child(self, family: Family, home: Str) {
+  child = find(@lists().children, family.child) else never
+  _ = @organizer.send(Server.lists.update_child(family.child, Edit.of(child, Child { ..child, home })))
+}
+
+// Anyone else is taken off its drivers.
+pub fn Family.shares_car_with(self, others: [Family]) {
+  car = find(@parent.send(Server.lists.all()).cars, @car) else never
+  drivers = [copy @id] + others.map(other => other.id)
+  _ = @parent.send(Server.lists.update_car(@car, Edit.of(car, Car { ..car, drivers })))
+}
+
+// The lines of each email that they've been sent.
+pub fn mail_to(name: Str, since: Checkpoint) -> List<List<Text>> {
+  since.outgoing_calls("MAIL {name}@example.com").map(sent => {
+    last_as_reply([copy sent]).body.lines().map(line => Text(line))
+  })
 }
 
 pub fn Family.changes(self, ride: Ride, seats: [SeatPlan]) -> Ride {
