@@ -106,6 +106,12 @@ pub fn Carpool.move_child(self, family: Family, home: Str) {
   _ = @organizer.send(Server.lists.update_child(family.child, Edit.of(child, Child { ..child, home })))
 }
 
+pub fn Carpool.set_need(self, family: Family, needs_booster: Bool) {
+  child = find(@lists().children, family.child) else never
+  change = Edit.of(child, Child { ..child, needs_booster })
+  _ = @organizer.send(Server.lists.update_child(family.child, change))
+}
+
 // Anyone else is taken off its drivers.
 pub fn Family.shares_car_with(self, others: [Family]) {
   car = find(@parent.send(Server.lists.all()).cars, @car) else never
