@@ -8,9 +8,7 @@ The brief leaves these open. Each says what the app does today.
 - **May a change leave someone else's ride short?** Yes. The editor warns the driver first, and the other ride is flagged. Refusing would stop people from saying what's really going to happen.
 - **May the organizer edit someone's ride?** No. The one exception is that removing a parent from the carpool cancels the rides that they haven't begun, since nobody else could.
 - **Does a booster count if it's collected before a child's pickup?** Yes, though the brief only says "already in that car or waiting at the pickup". It's in the car by the time that the child gets in. One that's collected at a later stop doesn't count.
-- **Should a ride follow a child who moves house?** It doesn't. A ride keeps the home that was chosen for each child, since that may be a grandparent's. So the rides that are already planned, and any copies of them, still go to the old home, and nobody is warned.
 - **Should anyone be told when a child loses their ride?** Nobody is. If a driver cancels, or is removed from the carpool, only the drivers whose rides become short of a booster are emailed.
-- **What if a car is taken away from a driver who has rides planned in it?** Those rides stay as they are, and can still say "Ready".
 - **May a booster be lost in the middle of a week?** Not on record. One that's removed is out of use from that week's Monday, so the rides that it has already made that week say "Was short" for good.
 - **Should a week that's over be a record?** It isn't quite one. It keeps the flags that it had, but its rides are drawn by who needs a booster today, so changing that can make an old ride look short or ready.
 - **May a change of time zone reopen a week?** Yes. Which week is over goes by the zone as it's set now. Moving it west early on a Monday brings Sunday back for some hours, in which all of that week can be changed, and is flagged afresh.
@@ -38,6 +36,10 @@ The brief leaves these open. Each says what the app does today.
 - No child, driver or car is on two rides at once, and a child has at most one ride to school and one ride home each day.
 - Nobody plans a ride for a day that has passed, and the rides and starts of a week that's over never change.
 - A ride only names children, boosters, homes and cars that have been listed.
+- A warning never changes anyone's ride. It refuses nothing, and has no bearing on Ready or on flags.
+
+### Email
+- No email names a child or an address.
 
 ## Other rules
 - One server is one carpool. Days and times are the school's, and a week runs from Monday to Sunday.
@@ -54,4 +56,6 @@ The brief leaves these open. Each says what the app does today.
 - Whatever is removed from the lists keeps its name in old rides. A child, home or car can't be removed while the plan still depends on it. A booster always can, and the rides that needed it are flagged.
 - Someone who is let back in has the role that they had. Their canceled rides stay canceled.
 - Two children, homes, cars or boosters on the lists can't have the same name, whatever its capitals and spacing.
-- When someone else's change leaves a ride short, its driver gets an email, unless the ride is over. The email names no child or address.
+- When someone else's change leaves a ride short, its driver gets an email, unless the ride is over.
+- A ride that hasn't ended has a warning for each child whose stop isn't the home that they live at, even if it was chosen on purpose. It has another if its driver no longer drives its car. They show in the week, on the ride, on the driver's list and in the editor.
+- When a change to a child's home or a car's drivers gives rides a warning that they didn't have for that child or car, each of their drivers gets one email listing theirs, unless they made the change. If it also leaves a ride short, that's a separate email.

@@ -4,6 +4,7 @@ import ./ride { Direction, last_day_to_plan, Ride, SchoolTime, this_monday }
 import ./roster { ParentId, Roster }
 import ./tracing { Schedule }
 import ./trip { Trip, Whereabouts }
+import ./warnings { Warning, warnings_on }
 
 pub type Verb = planned | changed | canceled
 pub data RideChange { verb: Verb, id: Text, date: Date, direction: Direction }
@@ -37,6 +38,10 @@ pub fn Outlook.may_set_starts(self) -> Bool {
 }
 
 pub fn Outlook.flag_on(self, ride: Str) -> Flag? { @flags.first_where(flag => flag.ride == ride) }
+
+pub fn Outlook.warnings(self, ride: Ride) -> List<Warning> {
+  warnings_on(ride, @lists.children, @lists.cars, @now)
+}
 
 // Where the boosters start the week.
 pub fn Outlook.opening(self) -> Whereabouts { @schedule.whereabouts_at(@monday.start_of_day()) }

@@ -1,4 +1,4 @@
-// Emails a driver when someone else's change leaves a ride of theirs short.
+// Emails a driver when someone else's change leaves a ride of theirs short, or gives it a warning.
 import error
 import json { Json }
 import smtp
@@ -10,8 +10,20 @@ import ../share/ride { Ride }
 import ./mail_settings { Mailer }
 import ./state { database }
 
+pub type Concern = shortfall | warning
+
+table Concern.subject(self) -> Str {
+  :shortfall => "A ride of yours is short of a booster"
+  :warning   => "A ride of yours has a warning"
+}
+
+table Concern.harm(self) -> Str {
+  :shortfall => "a child would be without a booster"
+  :warning   => "a child's stop or the car may be wrong"
+}
+
 // An email may be read by anyone who sees the mailbox, so this has no child's name or address.
-data Alert { driver: Text, changed_by: Text, rides: List<ShortRide> }
+data Alert { driver: Text, changed_by: Text, rides: List<ShortRide>, concern: Concern = :shortfall }
 data ShortRide { id: Text, when: Text }
 
 Alert is Json { is_saved = true }
@@ -25,7 +37,7 @@ Alerts is jobs.Queue {
 }
 
 // Each driver gets one email, however many of their rides are listed.
-pub fn add(edit tx: Tx, changed_by: Str, rides: [Ride]) {
+pub fn add(edit tx: Tx, concern: Concern, changed_by: Str, rides: [Ride]) {
   var by_driver = Map<Text, List<ShortRide>>()
   for ride in rides {
     when = zone.format("%A, %B %-d at %-I:%M %p", ride.plan.start())
@@ -33,7 +45,7 @@ pub fn add(edit tx: Tx, changed_by: Str, rides: [Ride]) {
   }
 
   for driver, theirs in by_driver {
-    Alerts {}.add(edit tx, driver, Alert { driver, changed_by, rides: theirs })
+    Alerts {}.add(edit tx, driver, Alert { driver, changed_by, rides: theirs, concern })
   }
 }
 
@@ -51,7 +63,7 @@ fn send(mailer: Mailer, site_url: Href, job: jobs.Job<Alert>) {
   message = smtp.Mail {
     sender: smtp.Mailbox { name: "", address: mailer.sender },
     to: [smtp.Mailbox { name: "", address }],
-    subject: "A ride of yours is short of a booster",
+    subject: job.value.concern.subject(),
     text: job.value.text(site_url),
   }
 
@@ -59,8 +71,7 @@ fn send(mailer: Mailer, site_url: Href, job: jobs.Job<Alert>) {
 }
 
 fn Alert.text(self, site_url: Href) -> Text {
-  var text: Text =
-    "After a change by {@changed_by}, a child would be without a booster when you drive on:\n"
+  var text: Text = "After a change by {@changed_by}, {@concern.harm()} when you drive on:\n"
   for ride in @rides {
     link: Href = "{site_url}/rides/{ride.id}"
     text.add("\n{ride.when}\n{link}\n")

@@ -2,6 +2,7 @@
 // through access.stet, and every change has to pass rules.stet.
 part access
 part flags
+part news
 part reading
 part rules
 part writing
@@ -17,6 +18,7 @@ import ../share/outlook { Cause, Flag, RideChange, Verb }
 import ../share/ride { can_both_happen, clash, Plan, Ride, SchoolTime, this_monday }
 import ../share/tracing { is_between, Schedule, Start }
 import ../share/trip { Spot, Trip, Whereabouts }
+import ../share/warnings { warnings_on }
 import ../share/roster { Car, Child, Entry, Home, Name, Parent, Roster, School, Seat }
 import ./alerts
 import ./roles { Role }
@@ -79,6 +81,7 @@ pub State is saved_state.Stored {
 
     claim if leaves_flags_alone(before, old after) { flags_follow(before, after, tx) }
 
+    tell_of_warnings(before, after, edit tx)
     update_flags(before, edit after, edit tx)
   }
 

@@ -4,7 +4,7 @@ import ../../share/tracing { left_short }
 import ../../share/trip { Trip }
 import ./driver_list { DriverList }
 import ./parts { Readiness }
-import ./trouble { reasons, RideLines }
+import ./trouble { reasons, RideLines, Warnings }
 
 // `trips` is the whole schedule as it would be, and `trip` is this ride's.
 pub view Preview(outlook: Outlook, trip: Trip, trips: List<Trip>) {
@@ -28,6 +28,7 @@ pub view Preview(outlook: Outlook, trip: Trip, trips: List<Trip>) {
       </ul>
     </div>
   }
+  <Warnings outlook={outlook} ride={trip.ride}/>
   <DriverList lists={outlook.lists} trip={trip}/>
   if not @harmed.is_empty() {
     <div class="notice short harmed" role="status">

@@ -13,7 +13,7 @@ import ../../src/rides
 import ./driver_list { DriverList }
 import ./layout { Shell }
 import ./parts { Readiness }
-import ./trouble { RideLines, Trouble }
+import ./trouble { RideLines, Trouble, Warnings }
 import ./words
 
 view RideScreen(id: Text) at "/rides/{id}" in Shell {
@@ -49,6 +49,7 @@ pub view RideSheet(outlook: Outlook, trip: Trip) {
         <Trouble outlook={outlook} trip={trip}/>
       </div>
     }
+    <Warnings outlook={outlook} ride={trip.ride}/>
     <DriverList lists={outlook.lists} trip={trip}/>
     <KnockOn outlook={outlook} id={trip.ride.id}/>
     if outlook.may_edit(trip.ride) { <DriverButtons outlook={outlook} ride={trip.ride}/> }

@@ -1,4 +1,5 @@
-// Says why a ride is short, and what might mend it.
+// Says why a ride is short, what might mend it, and what has gone stale in it.
+import icons { Icon }
 import ../../share/outlook { Outlook }
 import ../../share/ride { Ride }
 import ../../share/roster { Roster, SeatId }
@@ -12,6 +13,16 @@ pub view Trouble(outlook: Outlook, trip: Trip) {
       <li class="muted">{words.cause(outlook, flag)}</li>
     }
   </ul>
+}
+
+pub view Warnings(outlook: Outlook, ride: Ride) {
+  live lines = outlook.warnings(ride).map(about => words.warning(outlook.lists, ride, about))
+
+  if not @lines.is_empty() {
+    <ul class="notice warnings" aria-label="Warnings">
+      for i, line in @lines key i { <li><Icon name={icons.circle_alert}/>{line}</li> }
+    </ul>
+  }
 }
 
 const most_lines = 4

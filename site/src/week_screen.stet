@@ -10,7 +10,7 @@ import ../../src/plans
 import ./first_steps { FirstSteps }
 import ./layout { Shell }
 import ./parts { color_of, PlanButton, Readiness, SeatIcon, WeekHeader }
-import ./trouble { Trouble }
+import ./trouble { Trouble, Warnings }
 import ./words
 
 view WeekScreen(week: Date? = none) at "/" in Shell {
@@ -155,5 +155,6 @@ view RideCard(outlook: Outlook, trip: Trip) {
         </li>
       }
     </ul>
+    <Warnings outlook={outlook} ride={@ride}/>
   </a>
 }

@@ -2,9 +2,10 @@
 import locale
 import time { Date }
 import ../../share/outlook { Flag, Outlook }
-import ../../share/ride { Direction, Plan, SchoolTime }
-import ../../share/roster { ChildId, Roster }
+import ../../share/ride { Direction, Plan, Ride, SchoolTime }
+import ../../share/roster { ChildId, find, Roster }
 import ../../share/trip { Position, Spot }
+import ../../share/warnings { Warning }
 
 pub fn weekday(day: Date, short: Bool = false) -> Text { locale.weekday_name(day.weekday(), short) }
 pub fn month_and_day(day: Date) -> Text { locale.date(day, :month_and_day) }
@@ -41,6 +42,13 @@ pub fn children(lists: Roster, ids: [ChildId]) -> Text {
 
 pub fn without_booster(lists: Roster, unseated: [ChildId]) -> Text {
   "{children(lists, unseated)} {if unseated.size == 1 { "has" } else { "have" }} no booster"
+}
+
+pub fn warning(lists: Roster, ride: Ride, about: Warning) -> Text {
+  match about {
+    :child(id) => "{lists.child_name(id)} lives at {lists.place_name(find(lists.children, id)?.home else "")}"
+    :car(id) => "{lists.parent_name(ride.driver)} no longer drives {lists.car_name(id)}"
+  }
 }
 
 pub fn spot(lists: Roster, place: Spot) -> Text {

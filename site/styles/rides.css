@@ -14,6 +14,9 @@
 .notice.short { --tone: var(--destructive) }
 .notice.ready { --tone: var(--success) }
 .notice .reasons { display: grid; gap: 0.3rem }
+.warnings { display: grid; gap: 0.3rem; list-style: none }
+.warnings li { display: flex; align-items: center; gap: 0.4rem; margin: 0 }
+.warnings svg { flex: none; color: var(--warning) }
 
 /* The stops hang on a line, like a bus route. */
 .stops { padding: 0; list-style: none }

@@ -63,6 +63,7 @@
 .ride-card li { display: flex; align-items: center; gap: 0.35rem; min-width: 0; margin: 0 }
 .ride-card li small { flex: 1; overflow: hidden; text-align: end; text-overflow: ellipsis; white-space: nowrap }
 .ride-card li small:not(.danger) { color: var(--muted-foreground) }
+.ride-card .warnings { padding: 0.35rem 0.5rem; border: 0; font-size: 0.85rem }
 
 .offer {
   display: flex;
