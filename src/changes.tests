@@ -7,6 +7,7 @@ import server/scenarios { checkpoint, Checkpoint, wait }
 import ../share/outlook { Outlook }
 import ../share/ride { day, Direction, Plan, Ride }
 import ../share/roster { Car, Child, find, Roster }
+import ./account { signed_in }
 import ./carpool { Carpool, Family, mail_to, set_up }
 import ./lists
 import ./main { play }
@@ -25,6 +26,7 @@ type Step =
   | plan(driver: Who, offer: Offer)
   | change_stop(Which, home: Who)
   | cancel(Which)
+  | remove_and_let_back(is_lena: Bool)
   | copy_week(Who)
   | move(child: Who, home: Who, by_tom: Bool)
   | toggle_van_driver(Who, by_tom: Bool)
@@ -39,7 +41,7 @@ test "after any change, the week and the email say what has gone wrong" (
 ) with scenarios, test_tabs {
   set_time_limit(5m)
   play(() => {
-    scene = Scene(set_up())
+    var scene = Scene(set_up())
     for (driver, offer, step) in rounds {
       scene.try_step(:plan(driver, offer))
       scene.try_step(step)
@@ -57,7 +59,7 @@ fn Scene.new(take pool: Carpool) -> Scene {
 
 fn Scene.outlook(self) -> Outlook { @pool.organizer.send(Server.plans.outlook(none)) }
 
-fn Scene.try_step(self, step: Step) {
+fn Scene.try_step(edit self, step: Step) {
   (before, since) = (@outlook(), checkpoint())
   by = @take_step(before, step) catch refusal {
     expect refusal.kind is :invalid
@@ -70,10 +72,12 @@ fn Scene.try_step(self, step: Step) {
   }
 
   wait(20s)
-  for i, name in ["priya", "tom", "lena"] {
-    id = @families[i].id
+  ids = @families.map(family => family.id) + [copy after.me]
+  for i, name in ["priya", "tom", "lena", "admin"] {
+    (id, is_organizer) = (ids[i], name is "tom" | "admin")
     sent = mail_to(name, since)
-    expect sent.map(links_in) == if id == by { [] } else { owed_to(id, before, after) }
+    expect sent.map(links_in)
+      == if id == by { [] } else { owed_to(id, is_organizer, before, after) }
     for line in sent.flat_map(lines => lines) {
       expect not ["Ada", "Ben", "Cleo", "Shah", "Okafor", "Berg"].any(word => line.contains(word))
     }
@@ -81,7 +85,7 @@ fn Scene.try_step(self, step: Step) {
 }
 
 // Returns the id of whoever took it.
-fn Scene.take_step(self, outlook: Outlook, step: Step) -> Text {
+fn Scene.take_step(edit self, outlook: Outlook, step: Step) -> Text {
   (lists, rides) = (outlook.lists, outlook.schedule.rides)
   match step {
     :plan(driver, offer) => {
@@ -104,6 +108,13 @@ fn Scene.take_step(self, outlook: Outlook, step: Step) -> Text {
       (family, ride) = @pick(rides, which) else return outlook.me
       family.parent.send(Server.rides.cancel(Seen.of(ride)))
       family.id
+    }
+    :remove_and_let_back(is_lena) => {
+      (who, name) = if is_lena { (2, "lena") } else { (0, "priya") }
+      @pool.organizer.send(Server.people.remove(@families[who].id))
+      @pool.organizer.send(Server.people.let_in(@families[who].id))
+      @families[who].parent = signed_in(name)
+      outlook.me
     }
     :copy_week(who) => {
       _ = @families[who].parent.send(Server.rides.copy_last_week(day(outlook.monday.day + 7)))
@@ -166,13 +177,23 @@ fn in_time_order(rides: [Ride]) -> List<Ride> {
 }
 
 // The links in each email that they should get.
-fn owed_to(id: Str, before: Outlook, after: Outlook) -> List<List<Text>> {
+fn owed_to(id: Str, is_organizer: Bool, before: Outlook, after: Outlook) -> List<List<Text>> {
   stale = in_time_order(after.schedule.rides).filter(ride => {
     had = stale_parts(before.lists, ride, after.now).map(part => part.0)
     ride.driver == id and stale_parts(after.lists, ride, after.now).any(part => not had.has(part.0))
   })
 
-  if stale.is_empty() { [] } else { [stale.map(ride => Text("/rides/{ride.id}"))] }
+  lost = in_time_order(before.schedule.rides).filter(ride => {
+    is_gone = after.schedule.rides.all(other => other.id != ride.id)
+    is_organizer and is_gone and after.now < ride.plan.date.at(ride.plan.leaves)
+  })
+
+  emails = [
+    stale.map(ride => Text("/rides/{ride.id}")),
+    lost.map(ride => Text("/?week={ride.plan.date.monday()}")),
+  ]
+
+  emails.filter(links => not links.is_empty())
 }
 
 fn links_in(lines: List<Text>) -> List<Text> {
@@ -185,5 +206,24 @@ fn Scene.check_week(self) {
   warnings =
     in_time_order(this_week).flat_map(ride => stale_parts(outlook.lists, ride, outlook.now))
   expect tab.texts(css(".ride-card .warnings li")) == warnings.map(part => part.1)
+  days = outlook.days().filter(date => date >= outlook.today())
+  expect tab.texts(css(".no-ride")) == days.flat_map(date => @without_rides(outlook, date))
   tab.close()
+}
+
+fn Scene.without_rides(self, outlook: Outlook, date: Date) -> List<Text> {
+  [(Direction.to_school, "to school"), (Direction.from_school, "home")].filter_map(
+    ((direction, way)) => {
+      riding = outlook.schedule.rides
+        .filter(ride => (ride.plan.date, ride.plan.direction) == (date, direction))
+        .map(ride => ride.plan.riders[0].child)
+      left = @families.map(family => family.child).filter(child => not riding.has(child))
+      match left.map(child => outlook.lists.child_name(child))[..] {
+        [] => none
+        [one] => some(Text("No ride: {one}"))
+        [one, two] => some(Text("No ride: {one} and {two}"))
+        else => some(Text("Nobody has a ride {way}"))
+      }
+    }
+  )
 }
