@@ -8,7 +8,6 @@ The brief leaves these open. Each says what the app does today.
 - **May a change leave someone else's ride short?** Yes. The editor warns the driver first, and the other ride is flagged. Refusing would stop people from saying what's really going to happen.
 - **May the organizer edit someone's ride?** No. The one exception is that removing a parent from the carpool cancels the rides that they haven't begun, since nobody else could.
 - **Does a booster count if it's collected before a child's pickup?** Yes, though the brief only says "already in that car or waiting at the pickup". It's in the car by the time that the child gets in. One that's collected at a later stop doesn't count.
-- **Should anyone be told when a child loses their ride?** Nobody is. If a driver cancels, or is removed from the carpool, only the drivers whose rides become short of a booster are emailed.
 - **May a booster be lost in the middle of a week?** Not on record. One that's removed is out of use from that week's Monday, so the rides that it has already made that week say "Was short" for good.
 - **Should a week that's over be a record?** It isn't quite one. It keeps the flags that it had, but its rides are drawn by who needs a booster today, so changing that can make an old ride look short or ready.
 - **May a change of time zone reopen a week?** Yes. Which week is over goes by the zone as it's set now. Moving it west early on a Monday brings Sunday back for some hours, in which all of that week can be changed, and is flagged afresh.
@@ -59,3 +58,5 @@ The brief leaves these open. Each says what the app does today.
 - When someone else's change leaves a ride short, its driver gets an email, unless the ride is over.
 - A ride that hasn't ended has a warning for each child whose stop isn't the home that they live at, even if it was chosen on purpose. It has another if its driver no longer drives its car. They show in the week, on the ride, on the driver's list and in the editor.
 - When a change to a child's home or a car's drivers gives rides a warning that they didn't have for that child or car, each of their drivers gets one email listing theirs, unless they made the change. If it also leaves a ride short, that's a separate email.
+- For each day that the week shows, from today on, it names the listed children who have no ride to school, and those who have no ride home. Where nobody has a ride that way, it says so without the names.
+- When rides that haven't begun are canceled, by their driver or by removing that parent, each organizer gets one email, unless they made the change. It gives the driver, and each ride's day, time and direction, with a link to its week. Taking a child off a ride, or moving it to another day, sends none.

@@ -4,6 +4,8 @@ A school carpool plan that follows booster seats from car to car, and finds the 
 
 The organizer lists the homes, children and boosters, and says where each booster starts a week. Parents plan the rides that they drive, and say where each booster is left. Everyone sees which rides are ready and a map of each booster's week, and each driver gets a list of what to pick up and leave. The editor shows which later rides a change would leave short. If it's saved anyway, they're flagged and their drivers are emailed.
 
+A ride has a warning if a child's stop isn't where they live, or its driver no longer drives its car. The week names the children who have no ride, and the organizers are emailed when one is canceled. The app doesn't know who is expected to ride on which day. So it names every listed child without a ride, even one who walks or stays at home, and says that nobody has a ride on a holiday.
+
     ADMIN_EMAIL=you@example.com ADMIN_PASSWORD=… stet run --watch
 
 Open http://127.0.0.1:8081 and sign in with those, as the organizer. The first screen says what to set up. Invite the other parents, or let them in once they've joined. `stet run` prints each email instead of sending it. Organizers can promote parents, and demote or remove each other. The tests and `--watch` need Node 22.15 or later.

@@ -1,4 +1,6 @@
-// Emails a driver when someone else's change leaves a ride of theirs short, or gives it a warning.
+// Emails a driver when someone else's change leaves a ride of theirs short, or gives it a warning,
+// and the organizers when a ride is canceled. An email may be read by anyone who sees the mailbox,
+// so none has a child's name or address.
 import error
 import json { Json }
 import smtp
@@ -6,9 +8,11 @@ import zone
 import server/jobs
 import server/mail
 import server/saved_state { Tx }
-import ../share/ride { Ride }
+import ../share/ride { Direction, Ride, SchoolTime, this_monday }
 import ./mail_settings { Mailer }
 import ./state { database }
+
+// ## A driver's own rides
 
 pub type Concern = shortfall | warning
 
@@ -22,7 +26,6 @@ table Concern.harm(self) -> Str {
   :warning   => "a child's stop or the car may be wrong"
 }
 
-// An email may be read by anyone who sees the mailbox, so this has no child's name or address.
 data Alert { driver: Text, changed_by: Text, rides: List<ShortRide>, concern: Concern = :shortfall }
 data ShortRide { id: Text, when: Text }
 
@@ -40,34 +43,13 @@ Alerts is jobs.Queue {
 pub fn add(edit tx: Tx, concern: Concern, changed_by: Str, rides: [Ride]) {
   var by_driver = Map<Text, List<ShortRide>>()
   for ride in rides {
-    when = zone.format("%A, %B %-d at %-I:%M %p", ride.plan.start())
+    when = day_and_time(ride.plan.start())
     by_driver.get_or_insert(ride.driver, []).push(ShortRide { id: ride.id, when })
   }
 
   for driver, theirs in by_driver {
     Alerts {}.add(edit tx, driver, Alert { driver, changed_by, rides: theirs, concern })
   }
-}
-
-// Runs until the server stops. account_mail.stet logs what's wrong with the settings.
-pub fn send_all() {
-  (mailer, site_url) = (mail_settings.mailer(), mail_settings.site_url()) catch _ { return }
-  Alerts {}.run_calls(database, :one_peer, job => send(mailer, site_url, job))
-}
-
-fn send(mailer: Mailer, site_url: Href, job: jobs.Job<Alert>) {
-  driver = database.members().get(job.value.driver) else return
-  if driver.disabled { return }
-  address =
-    smtp.Address.parse_international(driver.name) else fail jobs.give_up(error.other("bad address"))
-  message = smtp.Mail {
-    sender: smtp.Mailbox { name: "", address: mailer.sender },
-    to: [smtp.Mailbox { name: "", address }],
-    subject: job.value.concern.subject(),
-    text: job.value.text(site_url),
-  }
-
-  jobs.require_sent(mail.try_send_smtp(mailer.relay, job.idempotency_key, message))
 }
 
 fn Alert.text(self, site_url: Href) -> Text {
@@ -78,4 +60,71 @@ fn Alert.text(self, site_url: Href) -> Text {
   }
 
   text
+}
+
+// ## Canceled rides
+
+data Cancellation { organizer: Text, changed_by: Text, rides: List<CanceledRide> }
+
+// `driver` is their name.
+pub data CanceledRide { driver: Text, start: SchoolTime, direction: Direction }
+
+Cancellation is Json { is_saved = true }
+
+data Cancellations {}
+
+Cancellations is jobs.Queue {
+  name = "cancellations"
+  Value = Cancellation
+}
+
+pub fn add_cancellation(edit tx: Tx, organizer: Str, changed_by: Str, rides: [CanceledRide]) {
+  Cancellations {}.add(edit tx, organizer, Cancellation { organizer, changed_by, rides })
+}
+
+fn Cancellation.text(self, site_url: Href) -> Text {
+  var text: Text = "After a change by {@changed_by}, children may have no ride. Canceled:\n"
+  for ride in @rides {
+    way = if ride.direction is :to_school { "to school" } else { "from school" }
+    link: Href = "{site_url}/?week={this_monday(ride.start)}"
+    text.add("\n{ride.driver}'s ride {way} on {day_and_time(ride.start)}\n{link}\n")
+  }
+
+  text
+}
+
+// ## Sending
+
+fn day_and_time(start: SchoolTime) -> Text { zone.format("%A, %B %-d at %-I:%M %p", start) }
+
+// These two run until the server stops. account_mail.stet logs what's wrong with the settings.
+pub fn send_to_drivers() {
+  (mailer, site_url) = (mail_settings.mailer(), mail_settings.site_url()) catch _ { return }
+  Alerts {}.run_calls(database, :one_peer, job => {
+    alert = job.value
+    send(mailer, job.idempotency_key, alert.driver, alert.concern.subject(), alert.text(site_url))
+  })
+}
+
+pub fn send_to_organizers() {
+  (mailer, site_url) = (mail_settings.mailer(), mail_settings.site_url()) catch _ { return }
+  Cancellations {}.run_calls(database, :one_peer, job => {
+    (organizer, text) = (job.value.organizer, job.value.text(site_url))
+    send(mailer, job.idempotency_key, organizer, "A ride has been canceled", text)
+  })
+}
+
+fn send(mailer: Mailer, key: Str, member_id: Str, subject: Str, text: Str) {
+  member = database.members().get(member_id) else return
+  if member.disabled { return }
+  address =
+    smtp.Address.parse_international(member.name) else fail jobs.give_up(error.other("bad address"))
+  message = smtp.Mail {
+    sender: smtp.Mailbox { name: "", address: mailer.sender },
+    to: [smtp.Mailbox { name: "", address }],
+    subject,
+    text,
+  }
+
+  jobs.require_sent(mail.try_send_smtp(mailer.relay, key, message))
 }

@@ -25,7 +25,7 @@ fn update_flags(before: State, edit after: State, edit tx: saved_state.Tx) {
   drop_canceled(edit after.flags, after.rides)
   left_short = flag_trips(edit after.flags, trips, tx.user_id, cause)
   to_tell = left_short.filter(ride => ride.driver != tx.user_id and ride.plan.end() > now)
-  alerts.add(edit tx, :shortfall, after.author_of(tx), to_tell)
+  alerts.add(edit tx, :shortfall, after.name_of(tx.user_id), to_tell)
 }
 
 fn open_trips(starts: Starts, rides: Rides, children: Children, now: SchoolTime) -> List<Trip> {

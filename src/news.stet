@@ -2,7 +2,7 @@
 // change, so no mutation can forget to. They can only read the plan.
 part of state
 
-fn State.author_of(self, tx: saved_state.Tx) -> Text { @people.get(tx.user_id)?.name else "someone" }
+fn State.name_of(self, id: Str) -> Text { @people.get(id)?.name else "someone" }
 
 fn tell_of_warnings(before: State, after: State, edit tx: saved_state.Tx) {
   if is_unchanged(before.children, after.children) and is_unchanged(before.cars, after.cars) {
@@ -10,15 +10,39 @@ fn tell_of_warnings(before: State, after: State, edit tx: saved_state.Tx) {
   }
 
   warned = newly_warned(before, after, tx.user_id, after.school_time(tx.now))
-  alerts.add(edit tx, :warning, after.author_of(tx), warned.sorted_by(ride => ride.plan.start()))
+  alerts.add(edit tx, :warning, after.name_of(tx.user_id), warned.sorted_by(ride => ride.plan.start()))
 }
 
 // Other people's rides that the new lists give a warning, where the old ones didn't.
 fn newly_warned(before: State, after: State, by: Str, now: SchoolTime) -> List<Ride> {
   (old_children, old_cars) = (entries(before.children), entries(before.cars))
   (children, cars) = (entries(after.children), entries(after.cars))
-  after.rides.all().map(row => row.value().with_id(row.key())).filter(ride => {
+  all_rides(after.rides).filter(ride => {
     had = warnings_on(ride, old_children, old_cars, now)
     ride.driver != by and warnings_on(ride, children, cars, now).any(it => not had.has(it))
   })
+}
+
+fn tell_of_cancellations(before: State, after: State, edit tx: saved_state.Tx) {
+  if after.rides.all_changes(before.rides, (_, _, ride) => ride is not none) { return }
+  canceled = canceled_in_advance(before.rides, after.rides, after.school_time(tx.now))
+  if canceled.is_empty() { return }
+  rides = canceled.sorted_by(ride => ride.plan.start()).map(ride => alerts.CanceledRide {
+    driver: after.name_of(ride.driver),
+    start: ride.plan.start(),
+    direction: ride.plan.direction,
+  })
+
+  organizers = tx.members.list().items.filter(member => {
+    member.role >= Role.organizer.rank() and after.is_member(member.id)
+  })
+
+  for organizer in organizers.filter(member => member.id != tx.user_id) {
+    alerts.add_cancellation(edit tx, organizer.id, after.name_of(tx.user_id), rides)
+  }
+}
+
+// The rides that have gone, and hadn't begun.
+fn canceled_in_advance(before: Rides, after: Rides, now: SchoolTime) -> List<Ride> {
+  all_rides(before).filter(ride => not after.has(ride.id) and ride.plan.start() > now)
 }

@@ -7,6 +7,8 @@ type Children = store.Table<Text, Listing<Child>>
 
 fn SavedRide.with_id(self, id: Str) -> Ride { Ride { id, driver: @driver, plan: @plan } }
 
+fn all_rides(rides: Rides) -> List<Ride> { rides.all().map(row => row.value().with_id(row.key())) }
+
 fn State.rides_on(self, date: Date) -> List<Ride> {
   @rides.all_with_key(it => it.date, date).to_list().map(((id, saved)) => saved.with_id(id))
 }
@@ -70,7 +72,7 @@ fn whole_schedule(starts: Starts, rides: Rides, children: Children) -> Schedule 
     starts: starts.all()
       .to_list()
       .map((((monday, seat), saved)) => Start { monday, seat, spot: saved.spot }),
-    rides: rides.all().map(row => row.value().with_id(row.key())),
+    rides: all_rides(rides),
     needs_booster: entries(children).filter(it => it.details.needs_booster).map(it => it.id),
   }
 }

@@ -33,7 +33,8 @@ pub fn add(edit router: backend.Router) {
   backend.add_sign_out(edit router, database)
   router.background(() => account_mail.send_codes(database))
   router.background(() => account_mail.send_links(database))
-  router.background(() => alerts.send_all())
+  router.background(() => alerts.send_to_drivers())
+  router.background(() => alerts.send_to_organizers())
 }
 
 // Says who sent each request.

@@ -82,6 +82,7 @@ pub State is saved_state.Stored {
     claim if leaves_flags_alone(before, old after) { flags_follow(before, after, tx) }
 
     tell_of_warnings(before, after, edit tx)
+    tell_of_cancellations(before, after, edit tx)
     update_flags(before, edit after, edit tx)
   }
 

@@ -106,8 +106,14 @@ view Run(outlook: Outlook, day: Date, direction: Direction, trips: List<Trip>) {
       {words.heading(direction)}
     </h3>
     for trip in trips key trip.ride.id { <RideCard outlook={outlook} trip={trip}/> }
-    if outlook.may_plan_on(day) and not trips.is_empty() and not @without_ride.is_empty() {
-      <p class="no-ride">"No ride: {words.children(outlook.lists, @without_ride)}"</p>
+    if day >= outlook.today() {
+      if trips.is_empty() {
+        <p class="no-ride">
+          "Nobody has a ride {if direction is :to_school { "to school" } else { "home" }}"
+        </p>
+      } else if not @without_ride.is_empty() {
+        <p class="no-ride">"No ride: {words.children(outlook.lists, @without_ride)}"</p>
+      }
     }
     if outlook.may_plan_on(day) and not @without_ride.is_empty() {
       <a
