@@ -177,21 +177,25 @@ pub data Driven { shortfalls: Map<Text, Int> = Map(), spots: Map<Text, Spot> = M
 
 // Drives the days before `until` one by one, from March 1. The rides have to be in the order that
 // they were planned.
-pub fn drive_by_the_clock(schedule: Schedule, until: Date = day(31)) -> Driven {
+pub fn drive_by_the_clock(
+  schedule: Schedule,
+  until: Date = day(31),
+  removed: Map<Text, Moment> = Map(),
+) -> Driven {
   var driven = Driven {}
   for date in day(1).through(until).filter(date => date < until) {
     for start in schedule.starts {
       if start.monday == date { driven.spots[start.seat] = start.spot }
     }
 
-    driven.add_day(schedule.rides.filter(ride => ride.plan.date == date), schedule.needs_booster)
+    driven.add_day(schedule.rides.filter(ride => ride.plan.date == date), schedule.needs_booster, removed)
   }
 
   driven
 }
 
 // Drives each ride stop by stop as the clock ticks. A booster that's on the road is in no list.
-fn Driven.add_day(edit self, rides: [Ride], needs_booster: [Text]) {
+fn Driven.add_day(edit self, rides: [Ride], needs_booster: [Text], removed: Map<Text, Moment>) {
   var on_the_road = List<(Ride, Text)>(), ticks = List<TimeOfDay>()
   for ride in rides {
     for tick in [ride.plan.leaves, ride.plan.arrives] {
@@ -207,6 +211,10 @@ fn Driven.add_day(edit self, rides: [Ride], needs_booster: [Text]) {
     }
 
     for ride in rides.filter(ride => ride.plan.leaves == now) {
+      for seat, moment in removed {
+        if moment < ride.plan.date.at(now) { @spots[seat] = :out_of_use }
+      }
+
       (aboard, choices) = drive_stop_by_stop(ride.plan, edit @spots, needs_booster)
       for seat in aboard { on_the_road.push((copy ride, copy seat)) }
       @shortfalls[ride.id] = choices.size - most_seated(choices, [])

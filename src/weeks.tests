@@ -49,6 +49,7 @@ type Step =
   | change_fates(Which, red: Fate, blue: Fate)
   | cancel(Which)
   | start(Booster, is_next_week: Bool, home: Who?)
+  | replace(Booster)
   | toggle_need(Who)
   | pause(Pause)
 
@@ -57,6 +58,7 @@ type Model {
   pool: Carpool,
   zone: Zone,
   whole: Schedule,
+  removed: Map<Text, Moment> = Map(),
   shortfalls: Map<Text, Int> = Map(),
   blamed: Map<Text, Text> = Map(),
 }
@@ -115,6 +117,7 @@ fn Model.take_step(edit self, step: Step) {
       by = family.id
     }
     :start(booster, is_next_week, home) => @set_start(booster, is_next_week, home)
+    :replace(booster) => @replace(booster)
     :toggle_need(who) => @toggle_need(@families()[who].child)
     :pause(pause) => if @today() < day(20) { wait(pause.length) }
   }
@@ -193,10 +196,22 @@ fn Model.set_start(edit self, booster: Booster, is_next_week: Bool, home: Who?) 
   seat = copy (if booster is :red { @pool.red } else { @pool.blue })
   monday = day(@today().monday().day + if is_next_week { 7 } else { 0 })
   var spot = home.map(who => Spot.at(@families()[who].home))
-  if spot is none and monday == day(1) { spot = Spot.at("school") }
+  is_first_week = not @whole.starts.any(start => start.seat == seat and start.monday < monday)
+  if spot is none and is_first_week { spot = Spot.at("school") }
   seen = Seen.of(@whole.start_of(seat, monday))
   @pool.organizer.send(Server.seats.set_start(monday, seat, seen, spot))
   @whole = @whole.starting(seat, monday, spot)
+}
+
+// The new booster waits at school, and no ride has chosen it yet.
+fn Model.replace(edit self, booster: Booster) {
+  edit id = if booster is :red { @pool.red } else { @pool.blue }
+  entry = @pool.organizer.send(Server.lists.all()).seats.first_where(it => it.id == id) else never
+  @pool.organizer.send(Server.seats.remove(Seen.of(entry)))
+  @removed[id] = Clock.now() + 1h * @zone.hours_ahead
+  monday = time.date(@removed[id]).monday()
+  id = @pool.organizer.send(Server.seats.add(monday, :at("school"), entry.details))
+  @whole.starts.push(Start { monday, seat: id, spot: :at("school") })
 }
 
 fn Model.toggle_need(edit self, id: Text) {
@@ -211,7 +226,7 @@ fn Model.toggle_need(edit self, id: Text) {
 
 // Returns the rides that have got shorter, and aren't over.
 fn Model.retrace(edit self, by: Str) -> List<Ride> {
-  driven = drive_by_the_clock(@whole)
+  driven = drive_by_the_clock(@whole, removed: @removed)
   shorter =
     @open_rides().filter(ride => driven.shortfalls[ride.id] > (@shortfalls.get(ride.id) else 0))
   for ride in shorter { @blamed[ride.id] = by }
