@@ -8,7 +8,6 @@ The brief leaves these open. Each says what the app does today.
 - **May a change leave someone else's ride short?** Yes. The editor warns the driver first, and the other ride is flagged. Refusing would stop people from saying what's really going to happen.
 - **May the organizer edit someone's ride?** No. The one exception is that removing a parent from the carpool cancels the rides that they haven't begun, since nobody else could.
 - **Does a booster count if it's collected before a child's pickup?** Yes, though the brief only says "already in that car or waiting at the pickup". It's in the car by the time that the child gets in. One that's collected at a later stop doesn't count.
-- **May a booster be lost in the middle of a week?** Not on record. One that's removed is out of use from that week's Monday, so the rides that it has already made that week say "Was short" for good.
 - **Should a week that's over be a record?** It isn't quite one. It keeps the flags that it had, but its rides are drawn by who needs a booster today, so changing that can make an old ride look short or ready.
 - **May a change of time zone reopen a week?** Yes. Which week is over goes by the zone as it's set now. Moving it west early on a Monday brings Sunday back for some hours, in which all of that week can be changed, and is flagged afresh.
 - **May a correction put a booster in a car or a home that has been removed?** Yes, as when the ride that took it out is canceled. No new ride can fetch it, so the organizer has to give it a new start.
@@ -28,6 +27,7 @@ The brief leaves these open. Each says what the app does today.
 - A ride is ready only if each child who needs a booster has a separate one, which is already in that car, or is waiting at their pickup or at an earlier stop.
 - A booster is in one place at a time. It only moves when a ride that finds it takes it, or when the organizer says where it starts a week.
 - A booster that's out on one ride is no use to another until the first has ended.
+- Removing a booster never changes whether a ride that has begun is ready.
 - A change flags every ride that it leaves short, in that week or a later one. The flag goes when the ride is ready again.
 - A driver is never told to leave a booster while a child still needs it.
 
@@ -52,7 +52,10 @@ The brief leaves these open. Each says what the app does today.
 - A flag says whose change left the ride short, and which ride they changed. If they changed several at once, as by copying a week, it names none of them. It keeps saying so until the ride is ready or gets shorter.
 - Copying last week's rides leaves out any that couldn't be planned by hand, and says why.
 - Rides can be planned up to 26 weeks ahead.
-- Whatever is removed from the lists keeps its name in old rides. A child, home or car can't be removed while the plan still depends on it. A booster always can, and the rides that needed it are flagged.
+- Whatever is removed from the lists keeps its name in old rides. A child, home or car can't be removed while the plan still depends on it. A booster always can.
+- A booster is out of use from the moment that it's removed. Rides that have begun by then keep it, including one that's on the road. No later ride finds it, wherever it's left, and the flags on those say that a booster was removed. One that an earlier release removed is out of use from that week's Monday.
+- The boosters' screen shows a removed booster's last week up to that moment, even if it made no ride.
+- If a new time zone sets the school's clock back to before a booster's removal, the removal moves back with it, so that no ride that's still to come counts on that booster.
 - Someone who is let back in has the role that they had. Their canceled rides stay canceled.
 - Two children, homes, cars or boosters on the lists can't have the same name, whatever its capitals and spacing.
 - When someone else's change leaves a ride short, its driver gets an email, unless the ride is over.

@@ -6,9 +6,14 @@ pub spec fn Schedule.has_no_repeats(self) -> Bool {
   @rides.all_distinct(ride => ride.id) and @starts.all_distinct(start => (start.monday, start.seat))
 }
 
-// Whether `found` is where the starts and rides that come before this ride leave the boosters.
+// Whether `found` is where the starts, rides and removals that come before this ride leave the
+// boosters.
 pub spec fn Schedule.leads_to(self, ride: Ride, found: Whereabouts) -> Bool {
-  are_followed(@opening, in_order(@events_before(:ride(ride))), found)
+  earlier = in_order(@events_before(:ride(ride)))
+  every seat: SeatId {
+    traced = followed(@opening.get(seat), seat, earlier)
+    found.get(seat) == unless_removed(traced, @removals.get(seat), ride.plan.start())
+  }
 }
 
 // The editor also traces drafts, which may end before they leave.
@@ -68,6 +73,15 @@ spec fn are_followed(opening: Whereabouts, events: [Event], found: Whereabouts) 
 spec fn followed(opening: Position?, seat: SeatId, events: [Event]) -> Position? {
   last = events.last() else return opening
   moved(followed(opening, seat, events[..events.size - 1]), seat, last)
+}
+
+// A ride that leaves at the very moment of a removal has begun by then, and keeps the booster.
+spec fn unless_removed(position: Position?, removal: SchoolTime?, moment: SchoolTime) -> Position? {
+  if position is not none and removal is some(at) and at < moment {
+    Position { spot: :out_of_use, since: at }
+  } else {
+    position
+  }
 }
 
 // A booster only moves when the organizer gives it a start, or a ride finds it.

@@ -9,8 +9,8 @@ import ./warnings { Warning, warnings_on }
 pub type Verb = planned | changed | canceled
 pub data RideChange { verb: Verb, id: Text, date: Date, direction: Direction }
 
-// The kind of change that left a ride short. `boosters` and `children` are the organizer's.
-pub type Cause = ride(RideChange) | boosters | children | several_rides(Verb)
+// The kind of change that left a ride short. `boosters` is a change to their starts.
+pub type Cause = ride(RideChange) | boosters | children | several_rides(Verb) | booster_removed
 
 pub data Flag { ride: Text, by: ParentId, cause: Cause }
 
@@ -45,6 +45,12 @@ pub fn Outlook.warnings(self, ride: Ride) -> List<Warning> {
 
 // Where the boosters start the week.
 pub fn Outlook.opening(self) -> Whereabouts { @schedule.whereabouts_at(@monday.start_of_day()) }
+
+// When the booster was removed, if that was in this week.
+pub fn Outlook.removal_in_week(self, seat: Str) -> SchoolTime? {
+  at = try @schedule.removals.get(seat)
+  if @has_day(time.date(at)) { at } else { none }
+}
 
 // Leaves out the later weeks.
 pub fn Outlook.trips(self) -> List<Trip> {

@@ -11,11 +11,13 @@ import ./trip { drive, ending_spot, is_found, Position, Spot, Trip, Whereabouts 
 // The organizer's word on where a booster starts a week, whatever the earlier rides did with it.
 pub data Start { monday: Date, seat: SeatId, spot: Spot }
 
-// `opening` is where the earlier weeks left each booster. The lists may be in any order.
+// `opening` is where the earlier weeks left each booster. `removals` says when each one that has
+// been removed went out of use, which overrules all the rest. The lists may be in any order.
 pub data Schedule {
   opening: Whereabouts = Map(),
   starts: List<Start> = [],
   rides: List<Ride> = [],
+  removals: Map<SeatId, SchoolTime> = Map(),
   needs_booster: List<ChildId> = [],
 }
 
@@ -56,6 +58,23 @@ fn apply(edit whereabouts: Whereabouts, event: Event) {
     :start(start) => whereabouts[start.seat] = Position { spot: start.spot, since: event.time() }
     :ride(ride) => drive(edit whereabouts, ride)
   }
+}
+
+// No booster's way depends on another's, so one that has been removed is traced like the rest, and
+// is taken out of use here, before anyone is told where it is.
+fn Schedule.after_removals(self, traced: Whereabouts, moment: SchoolTime) -> Whereabouts {
+  claim every seat: SeatId {
+    result.get(seat) == unless_removed(traced.get(seat), @removals.get(seat), moment)
+  }
+
+  var in_use = copy traced
+  for seat, edit position in in_use {
+    if @removals.get(seat) is some(at) and at < moment {
+      position = Position { spot: :out_of_use, since: at }
+    }
+  }
+
+  in_use
 }
 
 // Gives a trip for each ride, in the order that they leave.
@@ -109,7 +128,7 @@ pub fn Schedule.trips(self) -> List<Trip> {
     proof if @has_no_repeats() { follows_the_trips(self, events, done, trips) }
     if event is :ride(ride) {
       proof if @has_no_repeats() { earlier_events(self, events, done) }
-      trips.push(Trip(ride, whereabouts, @needs_booster))
+      trips.push(Trip(ride, @after_removals(whereabouts, ride.plan.start()), @needs_booster))
     }
 
     apply(edit whereabouts, event)
@@ -126,9 +145,10 @@ pub fn Schedule.whereabouts_at(self, moment: SchoolTime) -> Whereabouts {
     if has_happened { apply(edit whereabouts, event) }
   }
 
-  whereabouts
+  @after_removals(whereabouts, moment)
 }
 
+// Takes no notice of removals.
 pub fn Schedule.final_whereabouts(self) -> Whereabouts {
   claim if @has_no_repeats() { are_followed(@opening, in_order(@all_events()), result) }
 
@@ -145,7 +165,7 @@ pub fn Schedule.final_whereabouts(self) -> Whereabouts {
 pub fn Schedule.between(take self, monday: Date, until: Date?) -> Schedule {
   claim result.rides == (old @rides).filter(ride => is_between(ride.plan.date, monday, until))
   claim result.starts == (old @starts).filter(start => is_between(start.monday, monday, until))
-  claim result.needs_booster == old @needs_booster
+  claim result.needs_booster == old @needs_booster and identical(result.removals, old @removals)
   claim if (old self).has_no_repeats() { result.has_no_repeats() }
 
   // Each ride finds the boosters just where it would if all the weeks were traced.
@@ -161,6 +181,7 @@ pub fn Schedule.between(take self, monday: Date, until: Date?) -> Schedule {
   var wanted = Schedule {
     starts: @starts.filter(start => start.monday >= monday and is_before(start.monday, until)),
     rides: @rides.filter(ride => ride.plan.date >= monday and is_before(ride.plan.date, until)),
+    removals: @removals,
     needs_booster: @needs_booster,
   }
 

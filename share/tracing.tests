@@ -177,25 +177,21 @@ pub data Driven { shortfalls: Map<Text, Int> = Map(), spots: Map<Text, Spot> = M
 
 // Drives the days before `until` one by one, from March 1. The rides have to be in the order that
 // they were planned.
-pub fn drive_by_the_clock(
-  schedule: Schedule,
-  until: Date = day(31),
-  removed: Map<Text, Moment> = Map(),
-) -> Driven {
+pub fn drive_by_the_clock(schedule: Schedule, until: Date = day(31)) -> Driven {
   var driven = Driven {}
   for date in day(1).through(until).filter(date => date < until) {
     for start in schedule.starts {
       if start.monday == date { driven.spots[start.seat] = start.spot }
     }
 
-    driven.add_day(schedule.rides.filter(ride => ride.plan.date == date), schedule.needs_booster, removed)
+    driven.add_day(schedule.rides.filter(ride => ride.plan.date == date), schedule)
   }
 
   driven
 }
 
 // Drives each ride stop by stop as the clock ticks. A booster that's on the road is in no list.
-fn Driven.add_day(edit self, rides: [Ride], needs_booster: [Text], removed: Map<Text, Moment>) {
+fn Driven.add_day(edit self, rides: [Ride], schedule: Schedule) {
   var on_the_road = List<(Ride, Text)>(), ticks = List<TimeOfDay>()
   for ride in rides {
     for tick in [ride.plan.leaves, ride.plan.arrives] {
@@ -211,11 +207,11 @@ fn Driven.add_day(edit self, rides: [Ride], needs_booster: [Text], removed: Map<
     }
 
     for ride in rides.filter(ride => ride.plan.leaves == now) {
-      for seat, moment in removed {
+      for seat, moment in schedule.removals {
         if moment < ride.plan.date.at(now) { @spots[seat] = :out_of_use }
       }
 
-      (aboard, choices) = drive_stop_by_stop(ride.plan, edit @spots, needs_booster)
+      (aboard, choices) = drive_stop_by_stop(ride.plan, edit @spots, schedule.needs_booster)
       for seat in aboard { on_the_road.push((copy ride, copy seat)) }
       @shortfalls[ride.id] = choices.size - most_seated(choices, [])
     }
@@ -302,5 +298,36 @@ test "tracing agrees with the clock over three weeks, whatever order the lists a
     tuesday = monday.plus_days(1) else never
     expect spots_of(schedule.whereabouts_at(monday.start_of_day()))
       == drive_by_the_clock(earlier, until: tuesday).spots
+  }
+}
+
+// A removal comes at the very moment that a ride leaves, just before it, or while it's on the road.
+type RideChoice = Int where 0 <= it <= 11
+type Minutes = Int where -1 <= it <= 1
+
+test "a removal spares the rides that have begun, and the rest agree with the clock" (
+  term: Term,
+  losses: [(Booster, RideChoice, Minutes); 2],
+) {
+  var schedule = term.schedule()
+  for (booster, choice, minutes) in losses {
+    if schedule.removals.has(booster.name) { continue }
+    at = schedule.rides[schedule.rides.size - 1 - choice].plan.start() + 1m * minutes
+    before = schedule.trips()
+    schedule.removals[booster.name] = at
+    for i, trip in schedule.trips() {
+      if trip.ride.plan.start() <= at {
+        expect trip == before[i]
+      } else {
+        expect not trip.has_aboard(booster.name)
+      }
+    }
+  }
+
+  driven = drive_by_the_clock(schedule)
+  for monday in [day(1), day(8), day(15)] {
+    for trip in schedule.between(monday, none).trips() {
+      expect trip.unseated.size == driven.shortfalls[trip.ride.id]
+    }
   }
 }

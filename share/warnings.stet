@@ -13,9 +13,10 @@ pub fn warnings_on(
   now: SchoolTime,
 ) -> List<Warning> {
   claim every id: ChildId {
-    result.has(:child(id)) == (now < ride.plan.end() and any rider in ride.plan.riders {
-      rider.child == id and find(children, id)?.home != rider.home
-    })
+    result.has(:child(id))
+      == (now < ride.plan.end() and any rider in ride.plan.riders {
+        rider.child == id and find(children, id)?.home != rider.home
+      })
   }
 
   claim every id: CarId {

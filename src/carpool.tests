@@ -103,7 +103,10 @@ pub fn Carpool.move_school_to(self, time_zone: Str) {
 
 pub fn Carpool.move_child(self, family: Family, home: Str) {
   child = find(@lists().children, family.child) else never
-  _ = @organizer.send(Server.lists.update_child(family.child, Edit.of(child, Child { ..child, home })))
+  _ = @organizer.send(Server.lists.update_child(family.child, Edit.of(child, Child {
+    ..child,
+    home,
+  })))
 }
 
 pub fn Carpool.set_need(self, family: Family, needs_booster: Bool) {

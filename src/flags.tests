@@ -89,7 +89,8 @@ test "the organizer's changes flag rides too" with scenarios {
 
     // Lena's ride was short by one, and is now short by two, so it's flagged afresh.
     pool.organizer.send(Server.seats.remove(Seen.of(pool.lists().seats[0])))
-    expect pool.flags().map(flag => flag.cause) == [:boosters, :boosters, :boosters]
+    expect pool.flags().map(flag => flag.cause)
+      == [:booster_removed, :booster_removed, :booster_removed]
   })
 }
 

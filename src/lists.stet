@@ -13,13 +13,19 @@ export query all(user: User, db: State) -> Roster { db.roster(db.viewer(user)) }
 
 export query time_zones(_: Staff) -> List<Text> { tzdata.names() }
 
-export mutation update_school(staff: Staff, edit db: State, change: Edit<School>) -> School {
+export mutation update_school(
+  staff: Staff,
+  edit db: State,
+  edit tx: Tx,
+  change: Edit<School>,
+) -> School {
   school = change.over(db.roster(db.organizer(staff)).school)
   if tzdata.load(school.time_zone) is none {
     fail calls.invalid("Choose a time zone from the list.", field: "time_zone")
   }
 
   db.set_school(school)
+  db.move_removals_back_to(db.school_time(tx.now))
   school
 }
 

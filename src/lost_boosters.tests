@@ -2,11 +2,14 @@
 import calls { Seen }
 import test_tabs { css }
 import server/scenarios { checkpoint, kill, start, wait }
-import ../share/ride { Ride }
+import ../share/ride { day, Ride }
 import ../share/trip { take_to }
 import ./carpool { Carpool, mail_to, set_up }
 import ./main { play }
 import ./seats
+import ./plans
+import ./rides
+import ./removals
 
 with scenarios, test_tabs
 
@@ -82,5 +85,41 @@ test "the boosters' screen shows a removed booster's week up to that moment" {
     expect next_week.count(css("path.seat-red")) == 0
     next_week.click("Previous week")
     expect next_week.texts(css(".journey:first-child li")) == week
+  })
+}
+
+test "a new time zone neither brings a removed booster back nor takes it from last week's rides" {
+  play(() => {
+    pool = set_up()
+    _ = plan_five_rides(pool)
+    wait(57h)
+    remove_red(pool)
+
+    // At once, Honolulu's clock goes back to 8:00 on Wednesday, so the ride home is still to come.
+    (later, time_zone, fourth) = each(
+      (0h, "Pacific/Honolulu", "Short"),
+      (0h, "Pacific/Kiritimati", "Done"),
+      (24h * 7, "Pacific/Honolulu", "Done"),
+      (24h * 7, "Pacific/Kiritimati", "Done"),
+    )
+    wait(later)
+    pool.move_school_to(time_zone)
+    badges = pool.tom.parent.open_tab("/?week=2027-03-01").texts(css(".ride-card .badge"))
+    expect badges[3] == fourth and badges[4].lower_ascii().ends_with("short")
+    expect pool.tom.parent.send(Server.plans.outlook(day(1))).flags.size
+      == if fourth == "Short" { 2 } else { 1 }
+  })
+}
+
+test "a booster that's kept in the car is gone from it too, and doesn't stop the car's removal" {
+  play(() => {
+    pool = set_up()
+    tom = pool.tom
+    _ = tom.drives(1, :to_school, [tom])
+    afternoon = tom.drives(1, :from_school, [tom])
+    pool.organizer.send(Server.seats.remove(Seen.of(pool.lists().seats[1])))
+    expect pool.readiness() == [true, false]
+    tom.parent.send(Server.rides.cancel(Seen.of(afternoon)))
+    tom.parent.send(Server.removals.car(Seen.of(pool.lists().cars[1])))
   })
 }

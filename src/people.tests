@@ -1,7 +1,8 @@
 import calls { Seen }
 import test_tabs { css, open_tab }
 import server/scenarios { TestClient, anonymous, becomes_true, checkpoint, wait }
-import ../share/trip { take_to }
+import ../share/ride { day }
+import ../share/trip { Spot, take_to }
 import ./account { join_by_form, joined, mailed_code, signed_in }
 import ./carpool { set_up }
 import ./lists
@@ -126,7 +127,8 @@ test "removing a parent keeps the ride that they're on, and flags those that rel
 
     // Tom's last ride is left short too, but he's sent no more email.
     since = checkpoint()
-    pool.organizer.send(Server.seats.remove(Seen.of(pool.lists().seats[1])))
+    in_van = Seen.of(some(Spot.in_car(tom.car)))
+    pool.organizer.send(Server.seats.set_start(day(1), pool.blue, in_van, :out_of_use))
     wait(1m)
     expect pool.flags().size == 2 and since.outgoing_calls("MAIL tom@example.com").is_empty()
   })

@@ -3,6 +3,7 @@ part of state
 
 type Starts = store.Table<(Date, Text), SavedStart>
 type Rides = store.Table<Text, SavedRide, store.InMemory, RideIndexes>
+type Removals = store.Table<Text, SavedRemoval>
 type Children = store.Table<Text, Listing<Child>>
 
 fn SavedRide.with_id(self, id: Str) -> Ride { Ride { id, driver: @driver, plan: @plan } }
@@ -39,18 +40,23 @@ fn State.first_clash(self, ride: Ride) -> Ride? {
 
 // The plan from one Monday until another, or else to its end.
 fn State.schedule_from(self, monday: Date, until: Date?) -> Schedule {
-  spec whole = whole_schedule(@starts, @rides, @children)
+  spec whole = whole_schedule(@starts, @rides, @removals, @children)
   claim result.has_no_repeats() and result.needs_booster == whole.needs_booster
   claim result.rides == whole.rides.filter(ride => is_between(ride.plan.date, monday, until))
   claim every ride in result.rides {
     every found: Whereabouts { result.leads_to(ride, found) == whole.leads_to(ride, found) }
   }
 
-  whole_schedule(@starts, @rides, @children).between(monday, until)
+  whole_schedule(@starts, @rides, @removals, @children).between(monday, until)
 }
 
 // This takes just the tables that it reads, so a proof knows that no other can affect it.
-fn whole_schedule(starts: Starts, rides: Rides, children: Children) -> Schedule {
+fn whole_schedule(
+  starts: Starts,
+  rides: Rides,
+  removals: Removals,
+  children: Children,
+) -> Schedule {
   claim result.opening.is_empty() and result.has_no_repeats()
   claim every start: Start {
     result.starts.has(start) == (starts.row((start.monday, start.seat))?.spot == start.spot)
@@ -63,6 +69,7 @@ fn whole_schedule(starts: Starts, rides: Rides, children: Children) -> Schedule 
         and saved.plan == ride.plan)
   }
 
+  claim every seat: Text { result.removals.get(seat) == removals.row(seat)?.at }
   claim every id: Text {
     result.needs_booster.has(id)
       == (children.row(id) is some(child) and child.details.needs_booster)
@@ -73,6 +80,7 @@ fn whole_schedule(starts: Starts, rides: Rides, children: Children) -> Schedule 
       .to_list()
       .map((((monday, seat), saved)) => Start { monday, seat, spot: saved.spot }),
     rides: all_rides(rides),
+    removals: Map.of(removals.all().to_list(), ((seat, saved)) => (copy seat, saved.at)),
     needs_booster: entries(children).filter(it => it.details.needs_booster).map(it => it.id),
   }
 }

@@ -50,7 +50,10 @@ fn check_in_no_ride(db: State, viewer: Viewer, now: SchoolTime, id: Str, name: S
 fn check_has_no_booster(db: State, viewer: Viewer, now: SchoolTime, spot: Spot) {
   schedule = db.schedule(viewer, this_monday(now))
   whereabouts = schedule.whereabouts_at(now)
-  there_now = whereabouts.keys().first_where(seat => whereabouts.get(seat)?.spot == spot)
+  there_now = whereabouts.keys().first_where(seat => {
+    whereabouts.get(seat)?.spot == spot and not schedule.removals.has(seat)
+  })
+
   later_starts = schedule.starts.filter(start => start.monday > this_monday(now))
   roster = db.roster(viewer)
   if there_now is some(seat) {

@@ -17,7 +17,8 @@ fn only_organizer_lists(before: State, after: State, tx: saved_state.Tx) -> Bool
       and is_unchanged(before.homes, after.homes)
       and is_unchanged(before.children, after.children)
       and is_unchanged(before.seats, after.seats)
-      and is_unchanged(before.starts, after.starts))
+      and is_unchanged(before.starts, after.starts)
+      and is_unchanged(before.removals, after.removals))
 }
 
 // A new car is judged by the drivers that it's given, and any other by those that it had.
@@ -53,6 +54,14 @@ fn past_is_kept(before: State, after: State, tx: saved_state.Tx) -> Bool {
   after.rides.all_new_values(before.rides, ride => ride.plan.date, date => date >= time.date(now))
     and after.rides.all_old_rows(before.rides, ride => ride.plan.date >= this_monday(now))
     and after.starts.all_changes(before.starts, (key, _, _) => key.0 >= this_monday(now))
+}
+
+// One only changes if the school's clock has been set back past it.
+fn removals_count_from_now(before: State, after: State, tx: saved_state.Tx) -> Bool {
+  after.removals.all_changes(before.removals, (_, old_removal, new_removal) => {
+    now = after.school_time(tx.now)
+    new_removal?.at == now and (old_removal?.at else now) >= now
+  })
 }
 
 fn no_rides_clash(before: State, after: State) -> Bool {

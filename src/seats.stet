@@ -63,13 +63,13 @@ export mutation set_start(
   }
 }
 
-// It's out of use from this Monday on. That's never refused, since it may be broken or lost.
+// It's out of use from this moment on. That's never refused, since it may be broken or lost.
 export mutation remove(staff: Staff, edit db: State, edit tx: Tx, seen: Seen<Entry<Seat>>) {
   (viewer, id) = (db.organizer(staff), seen.value.id)
   details = lists.unchanged(db.roster(viewer).seats, seen)
-  monday = this_monday(db.school_time(tx.now))
-  db.remove_later_starts(monday, id)
-  db.put_start(Start { monday, seat: id, spot: :out_of_use })
+  now = db.school_time(tx.now)
+  db.remove_later_starts(this_monday(now), id)
+  db.add_removal(id, now)
   db.put_seat(id, Listing { details, is_removed: true })
 }
 

@@ -171,7 +171,11 @@ test "the organizer adds a booster, moves its start and removes it" with test_ta
     tab.click("Edit Spare")
     tab.click("Remove Spare")
     tab.click(css("dialog.confirm button", text: "Remove"))
-    expect tab.count(css(".journey")) == 2 and tab.count(css("dialog")) == 0
+    expect tab.texts(css(".journey:last-child li"))
+      == ["Starts the week at Berg home Set by the organizer", "Removed on Monday at 9:00 AM"]
+    expect tab.count(css(".journey:last-child button")) == 0 and tab.count(css("dialog")) == 0
+    tab.click("Next week")
+    expect tab.count(css(".journey")) == 2
   })
 }
 

@@ -34,6 +34,10 @@ pub data Listing<T> { details: T, is_removed: Bool = false }
 data SavedRide { driver: Text, plan: Plan } where plan.is_well_formed()
 data SavedStart { spot: Spot }
 
+// When a booster went out of use. It's by the school's clock, as the rides are, so a new time zone
+// doesn't move it past any of them. An earlier release gave one an `out_of_use` start instead.
+data SavedRemoval { at: SchoolTime }
+
 // `short_by` is how many children are without a booster.
 data SavedFlag { short_by: Int, by: Text, cause: Cause }
 
@@ -55,7 +59,8 @@ pub type State {
   seats: store.Table<Text, Listing<Seat>> = store.Table(),
   starts: store.Table<(Date, Text), SavedStart> = store.Table(),  // by Monday and booster
   rides: store.Table<Text, SavedRide, store.InMemory, RideIndexes> = store.Table(),
-  flags: store.Table<Text, SavedFlag> = store.Table(),  // by ride
+  flags: store.Table<Text, SavedFlag> = store.Table(),        // by ride
+  removals: store.Table<Text, SavedRemoval> = store.Table(),  // by booster
 }
 
 pub State is store.Tables
@@ -98,6 +103,7 @@ pub State is saved_state.Stored {
       starts: _,
       rides: _,
       flags: _,
+      removals: _,
     } = after
 
     kept_standings = tx.keeps_rule(
@@ -129,6 +135,12 @@ pub State is saved_state.Stored {
     kept_past =
       tx.keeps_rule("the past isn't planned or rewritten", past_is_kept(before, after, tx))
     proved require kept_past
+
+    kept_removals = tx.keeps_rule(
+      "a booster's removal isn't backdated or undone",
+      removals_count_from_now(before, after, tx),
+    )
+    proved require kept_removals
 
     // The guard in `invariants` looks at the rides that changed, and this is about every pair.
     if not tx.skips_proof {

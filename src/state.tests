@@ -13,6 +13,7 @@ fn sample_state() -> State {
   sample.put_home("ada's", Listing { details: Home { name: "Ada's home" } })
   sample.put_child("ada", Listing { details: Child { name: "Ada", home: "ada's" } })
   for date in [5, 8, 11] { sample.add_ride(ride_of("ann", "van", date)) }
+  sample.add_removal("lost", day(9).start_of_day())
   sample
 }
 
@@ -106,6 +107,16 @@ test "the past isn't planned or rewritten" {
   (user, monday) = (each("olga", "ann"), each(1, 8))
   start = Start { monday: day(monday), seat: "red", spot: :out_of_use }
   expect is_allowed(user, db => db.put_start(start)) == (user == "olga" and monday == 8)
+}
+
+test "only an organizer removes a booster, and only from now on" {
+  (user, date) = (each("olga", "ann"), each(9, 10, 11))
+  expect is_allowed(user, db => db.add_removal("red", day(date).start_of_day()))
+    == (user == "olga" and date == 10)
+  expect not is_allowed("olga", db => db.removals.remove("lost"))
+  expect not is_allowed("olga", db => db.removals.put("lost", SavedRemoval {
+    at: day(10).start_of_day(),
+  }))
 }
 
 test "nobody and no car is on two rides at once" {

@@ -58,7 +58,6 @@ type Model {
   pool: Carpool,
   zone: Zone,
   whole: Schedule,
-  removed: Map<Text, Moment> = Map(),
   shortfalls: Map<Text, Int> = Map(),
   blamed: Map<Text, Text> = Map(),
 }
@@ -208,8 +207,8 @@ fn Model.replace(edit self, booster: Booster) {
   edit id = if booster is :red { @pool.red } else { @pool.blue }
   entry = @pool.organizer.send(Server.lists.all()).seats.first_where(it => it.id == id) else never
   @pool.organizer.send(Server.seats.remove(Seen.of(entry)))
-  @removed[id] = Clock.now() + 1h * @zone.hours_ahead
-  monday = time.date(@removed[id]).monday()
+  @whole.removals[id] = Clock.now() + 1h * @zone.hours_ahead
+  monday = time.date(@whole.removals[id]).monday()
   id = @pool.organizer.send(Server.seats.add(monday, :at("school"), entry.details))
   @whole.starts.push(Start { monday, seat: id, spot: :at("school") })
 }
@@ -226,7 +225,7 @@ fn Model.toggle_need(edit self, id: Text) {
 
 // Returns the rides that have got shorter, and aren't over.
 fn Model.retrace(edit self, by: Str) -> List<Ride> {
-  driven = drive_by_the_clock(@whole, removed: @removed)
+  driven = drive_by_the_clock(@whole)
   shorter =
     @open_rides().filter(ride => driven.shortfalls[ride.id] > (@shortfalls.get(ride.id) else 0))
   for ride in shorter { @blamed[ride.id] = by }

@@ -67,6 +67,19 @@ pub fn State.remove_start(edit self, monday: Date, seat: Str) {
   @starts.remove((monday, Text(seat)))
 }
 
+pub fn State.add_removal(edit self, seat: Str, now: SchoolTime) {
+  @removals.insert(seat, SavedRemoval { at: now })
+}
+
+// Once the clock has been set back, a ride that's still to come would find a booster that has gone.
+pub fn State.move_removals_back_to(edit self, now: SchoolTime) {
+  for seat in @removals.all().keys() {
+    if @removals.get(seat) is some(removal) and removal.at > now {
+      @removals.put(seat, SavedRemoval { at: now })
+    }
+  }
+}
+
 pub fn State.remove_later_starts(edit self, monday: Date, seat: Str) {
   claim identical(self, State { ..old self, starts: @starts })
   claim keeps_starts_through((old self), self, monday)

@@ -206,6 +206,7 @@ proof fn folding_changes_nothing(
 ) {
   require whole.has_no_repeats() and are_parts(whole, earlier, wanted, monday, until)
   require are_followed(whole.opening, in_order(earlier.all_events()), wanted.opening)
+  require identical(wanted.removals, whole.removals)
   claim every ride in wanted.rides {
     every found: Whereabouts { wanted.leads_to(ride, found) == whole.leads_to(ride, found) }
   } by {

@@ -55,7 +55,7 @@ pub view EditSeatDialog(seat: Entry<Seat>, on.close) {
       <SaveOrCancel on.cancel={on.close()}>
         <RemoveButton
           name={seat.details.name}
-          detail="It's out of use from the start of this week, and any ride that needs it is flagged."
+          detail="It's out of use from now on. Rides that have begun keep it, and any later one that needs it is flagged."
           on.remove={
             await Server.seats.remove(@decision.seen)
             on.close()

@@ -119,8 +119,9 @@ fn line_of(seat: Str, opening: Whereabouts, trips: [Trip], lanes: [Spot], offset
   var y = lane_of(lanes, start) * lane_height + offset
   var path: Text = "M0 {y}"
   for column, trip in trips {
-    if not trip.has_aboard(seat) { continue }
     left = column * column_width
+    if trip.before.get(seat)?.spot == Spot.out_of_use { return "{path} H{left}" }
+    if not trip.has_aboard(seat) { continue }
     in_car = lane_of(lanes, :in_car(trip.ride.plan.car)) * lane_height + offset
     after = lane_of(lanes, ending_spot(trip.ride.plan, seat)) * lane_height + offset
     path.add(bend(left + 4, y, in_car))

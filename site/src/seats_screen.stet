@@ -1,5 +1,6 @@
 // Where each booster is, and where it goes during a week.
 import icons { Icon }
+import locale
 import time { Date }
 import ../../share/outlook { Outlook }
 import ../../share/roster { Entry, Seat }
@@ -18,9 +19,11 @@ view SeatsScreen(week: Date? = none) at "/boosters" in Shell {
   live outlook = await Server.plans.outlook(week)
   live trips = @outlook.trips()
 
-  // One that has been removed still shows in the weeks when it was used.
+  // One that has been removed still shows in the weeks when it was used, and in its last.
+  live opening = @outlook.opening()
   live seats = @outlook.lists.seats.filter(seat => {
-    not seat.is_removed or @trips.any(trip => trip.has_aboard(seat.id))
+    is_last_week = @outlook.removal_in_week(seat.id) is not none and @opening.has(seat.id)
+    not seat.is_removed or is_last_week or @trips.any(trip => trip.has_aboard(seat.id))
   })
 
   var chosen: Text? = none
@@ -80,6 +83,9 @@ view Journey(outlook: Outlook, trips: List<Trip>, seat: Entry<Seat>, on.open: Ed
   live lists = outlook.lists
   live start = outlook.opening().get(seat.id)?.spot else :out_of_use
   live is_set = outlook.schedule.start_of(seat.id, outlook.monday) is not none
+  live removal = outlook.removal_in_week(seat.id)
+  live until_removal =
+    trips.filter(trip => @removal.map(at => trip.ride.plan.start() <= at) else true)
 
   <article class="card journey">
     <header>
@@ -115,10 +121,13 @@ view Journey(outlook: Outlook, trips: List<Trip>, seat: Entry<Seat>, on.open: Ed
           </button>
         }
       </li>
-      for trip in trips
+      for trip in @until_removal
           if trip.has_aboard(seat.id) or trip.ride.plan.takes(seat.id)
           key trip.ride.id {
         <Leg outlook={outlook} trip={trip} seat={seat.id}/>
+      }
+      if @removal is some(at) {
+        <li>"Removed on {words.weekday(time.date(at))} at {locale.time(time.time_of_day(at))}"</li>
       }
     </ul>
   </article>

@@ -46,7 +46,8 @@ pub fn without_booster(lists: Roster, unseated: [ChildId]) -> Text {
 
 pub fn warning(lists: Roster, ride: Ride, about: Warning) -> Text {
   match about {
-    :child(id) => "{lists.child_name(id)} lives at {lists.place_name(find(lists.children, id)?.home else "")}"
+    :child(id) =>
+      "{lists.child_name(id)} lives at {lists.place_name(find(lists.children, id)?.home else "")}"
     :car(id) => "{lists.parent_name(ride.driver)} no longer drives {lists.car_name(id)}"
   }
 }
@@ -78,6 +79,7 @@ pub fn cause(outlook: Outlook, flag: Flag) -> Text {
     :ride(change) => "{change.verb.name} a ride {heading(change.direction).lower_ascii()} on {full_day(change.date)}"
     :several_rides(verb) => "{verb.name} several rides at once"
     :boosters => "changed where a booster starts the week"
+    :booster_removed => "removed a booster"
     :children => "changed who needs a booster"
   }
 
