@@ -51,15 +51,17 @@ type Step =
   | start(Booster, is_next_week: Bool, home: Who?)
   | replace(Booster)
   | toggle_need(Who)
+  | move_school(Zone)
   | pause(Pause)
 
-// `shortfalls` and `blamed` are by ride, and stay as they were once its week is over.
+// `shortfalls`, `blamed` and `seating` are by ride, and stay as they were once its week is over.
 type Model {
   pool: Carpool,
   zone: Zone,
   whole: Schedule,
   shortfalls: Map<Text, Int> = Map(),
   blamed: Map<Text, Text> = Map(),
+  seating: Map<Text, (Map<Text, Text>, List<Text>)> = Map(),
 }
 
 // Each round plans a ride as well as taking any step, so that there's plenty to leave short.
@@ -118,6 +120,7 @@ fn Model.take_step(edit self, step: Step) {
     :start(booster, is_next_week, home) => @set_start(booster, is_next_week, home)
     :replace(booster) => @replace(booster)
     :toggle_need(who) => @toggle_need(@families()[who].child)
+    :move_school(zone) => @move_school(zone)
     :pause(pause) => if @today() < day(20) { wait(pause.length) }
   }
 
@@ -221,6 +224,14 @@ fn Model.toggle_need(edit self, id: Text) {
   if not child.needs_booster { @whole.needs_booster.push(id) }
 }
 
+// That may reopen the week that has just ended.
+fn Model.move_school(edit self, zone: Zone) {
+  @pool.move_school_to(zone.id)
+  @zone = zone
+  now = @now()
+  for _, edit at in @whole.removals { at = min(at, now) }
+}
+
 // ## Comparing them
 
 // Returns the rides that have got shorter, and aren't over.
@@ -233,16 +244,29 @@ fn Model.retrace(edit self, by: Str) -> List<Ride> {
   shorter.filter(ride => ride.plan.date.at(ride.plan.arrives) > @now())
 }
 
-fn Model.check_flags(self) {
+fn Model.check_flags(edit self) {
   var flagged = Map<Text, Text>()
   for monday in [day(1), day(8), day(15), day(22)].filter(monday => monday <= @today()) {
     outlook = @pool.organizer.send(Server.plans.outlook(monday))
     for flag in outlook.flags { flagged[flag.ride] = flag.by }
-    if outlook.is_over() { continue }
 
     // The page draws each ride from these trips.
-    expect shortfalls_of(outlook.schedule.trips())
-      == Map.of(@open_rides(), ride => (copy ride.id, @shortfalls[ride.id]))
+    trips = outlook.schedule.trips()
+    shown = if outlook.is_over() {
+      @whole.rides.filter(ride => ride.plan.date.monday() == monday)
+    } else {
+      @open_rides()
+    }
+
+    expect shortfalls_of(trips) == Map.of(shown, ride => (copy ride.id, @shortfalls[ride.id]))
+    for trip in trips {
+      seated = (copy trip.seating, copy trip.unseated)
+      if outlook.is_over() {
+        expect seated == @seating[trip.ride.id]
+      } else {
+        @seating[trip.ride.id] = seated
+      }
+    }
   }
 
   short = @whole.rides.filter(ride => @shortfalls[ride.id] > 0)
