@@ -8,7 +8,6 @@ The brief leaves these open. Each says what the app does today.
 - **May a change leave someone else's ride short?** Yes. The editor warns the driver first, and the other ride is flagged. Refusing would stop people from saying what's really going to happen.
 - **May the organizer edit someone's ride?** No. The one exception is that removing a parent from the carpool cancels the rides that they haven't begun, since nobody else could.
 - **Does a booster count if it's collected before a child's pickup?** Yes, though the brief only says "already in that car or waiting at the pickup". It's in the car by the time that the child gets in. One that's collected at a later stop doesn't count.
-- **Should a week that's over be a record?** It isn't quite one. It keeps the flags that it had, but its rides are drawn by who needs a booster today, so changing that can make an old ride look short or ready.
 - **May a change of time zone reopen a week?** Yes. Which week is over goes by the zone as it's set now. Moving it west early on a Monday brings Sunday back for some hours, in which all of that week can be changed, and is flagged afresh.
 - **May a correction put a booster in a car or a home that has been removed?** Yes, as when the ride that took it out is canceled. No new ride can fetch it, so the organizer has to give it a new start.
 - **May two parents have the same name?** Yes, and each chooses their own. So a ride can look like someone else's.
@@ -34,6 +33,7 @@ The brief leaves these open. Each says what the app does today.
 ### Rides
 - No child, driver or car is on two rides at once, and a child has at most one ride to school and one ride home each day.
 - Nobody plans a ride for a day that has passed, and the rides and starts of a week that's over never change.
+- While a week is over, nothing changes whether its rides were ready.
 - A ride only names children, boosters, homes and cars that have been listed.
 - A warning never changes anyone's ride. It refuses nothing, and has no bearing on Ready or on flags.
 
@@ -63,3 +63,4 @@ The brief leaves these open. Each says what the app does today.
 - When a change to a child's home or a car's drivers gives rides a warning that they didn't have for that child or car, each of their drivers gets one email listing theirs, unless they made the change. If it also leaves a ride short, that's a separate email.
 - For each day that the week shows, from today on, it names the listed children who have no ride to school, and those who have no ride home. Where nobody has a ride that way, it says so without the names.
 - When rides that haven't begun are canceled, by their driver or by removing that parent, each organizer gets one email, unless they made the change. It gives the driver, and each ride's day, time and direction, with a link to its week. Taking a child off a ride, or moving it to another day, sends none.
+- A week that's over, with its drivers' lists, goes by who needed a booster as it ended. A change to who needs one counts from this week's Monday. Weeks that were over in an earlier release's data go by who needed one when that data was first opened by this one.

@@ -38,16 +38,19 @@ fn State.first_clash(self, ride: Ride) -> Ride? {
     .first_where(other => other.id != ride.id and clash(ride, other) is not none)
 }
 
-// The plan from one Monday until another, or else to its end.
+// The plan from one Monday until another, or else to its end. It goes by who needs a booster as
+// the last of those weeks ends.
 fn State.schedule_from(self, monday: Date, until: Date?) -> Schedule {
   spec whole = whole_schedule(@starts, @rides, @removals, @children)
-  claim result.has_no_repeats() and result.needs_booster == whole.needs_booster
+  claim result.has_no_repeats() and if until is none { result.needs_booster == whole.needs_booster }
   claim result.rides == whole.rides.filter(ride => is_between(ride.plan.date, monday, until))
   claim every ride in result.rides {
     every found: Whereabouts { result.leads_to(ride, found) == whole.leads_to(ride, found) }
   }
 
-  whole_schedule(@starts, @rides, @removals, @children).between(monday, until)
+  var schedule = whole_schedule(@starts, @rides, @removals, @children).between(monday, until)
+  if until is some(end) { schedule.needs_booster = @needs_before(end) }
+  schedule
 }
 
 // This takes just the tables that it reads, so a proof knows that no other can affect it.
@@ -81,6 +84,10 @@ fn whole_schedule(
       .map((((monday, seat), saved)) => Start { monday, seat, spot: saved.spot }),
     rides: all_rides(rides),
     removals: Map.of(removals.all().to_list(), ((seat, saved)) => (copy seat, saved.at)),
-    needs_booster: entries(children).filter(it => it.details.needs_booster).map(it => it.id),
+    needs_booster: needing_boosters(children),
   }
+}
+
+fn needing_boosters(children: Children) -> List<Text> {
+  entries(children).filter(it => it.details.needs_booster).map(it => it.id)
 }

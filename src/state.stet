@@ -2,6 +2,7 @@
 // through access.stet, and every change has to pass rules.stet.
 part access
 part flags
+part needs
 part news
 part reading
 part rules
@@ -38,6 +39,9 @@ data SavedStart { spot: Spot }
 // doesn't move it past any of them. An earlier release gave one an `out_of_use` start instead.
 data SavedRemoval { at: SchoolTime }
 
+// Who needed a booster in the weeks before its Monday, as far back as the previous row's.
+data PastNeeds { children: List<Text> }
+
 // `short_by` is how many children are without a booster.
 data SavedFlag { short_by: Int, by: Text, cause: Cause }
 
@@ -61,6 +65,7 @@ pub type State {
   rides: store.Table<Text, SavedRide, store.InMemory, RideIndexes> = store.Table(),
   flags: store.Table<Text, SavedFlag> = store.Table(),        // by ride
   removals: store.Table<Text, SavedRemoval> = store.Table(),  // by booster
+  past_needs: store.Table<Date, PastNeeds> = store.Table(),   // by Monday
 }
 
 pub State is store.Tables
@@ -86,6 +91,7 @@ pub State is saved_state.Stored {
 
     claim if leaves_flags_alone(before, old after) { flags_follow(before, after, tx) }
 
+    keep_past_needs(before, edit after, tx.now)
     tell_of_warnings(before, after, edit tx)
     tell_of_cancellations(before, after, edit tx)
     update_flags(before, edit after, edit tx)
@@ -104,6 +110,7 @@ pub State is saved_state.Stored {
       rides: _,
       flags: _,
       removals: _,
+      past_needs: _,
     } = after
 
     kept_standings = tx.keeps_rule(
