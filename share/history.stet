@@ -16,6 +16,23 @@ pub spec fn Schedule.leads_to(self, ride: Ride, found: Whereabouts) -> Bool {
   }
 }
 
+// A ride that has begun finds every booster just where it would have without the removal.
+pub proof fn removal_spares_begun_rides(
+  before: Schedule,
+  after: Schedule,
+  seat: SeatId,
+  ride: Ride,
+) {
+  require identical(after, Schedule { ..before, removals: after.removals })
+  require every other: SeatId {
+    other == seat or after.removals.get(other) == before.removals.get(other)
+  }
+
+  require not before.removals.has(seat)
+  require after.removals.get(seat) is some(at) and ride.plan.start() <= at
+  claim every found: Whereabouts { after.leads_to(ride, found) == before.leads_to(ride, found) }
+}
+
 // The editor also traces drafts, which may end before they leave.
 pub spec fn Schedule.rides_take_time(self) -> Bool {
   every ride in @rides { ride.plan.start() < ride.plan.end() }

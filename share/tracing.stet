@@ -98,6 +98,13 @@ pub fn Schedule.trips(self) -> List<Trip> {
   // A booster that's out on one ride is no use to another until the first has ended.
   claim if @has_no_repeats() and @rides_take_time() { never_share_a_booster(result) }
 
+  // No child counts on a booster that was removed before their ride left, wherever it was.
+  claim if @has_no_repeats() {
+    every trip in result {
+      every seat, at in @removals { trip.ride.plan.start() <= at or not trip.has_aboard(seat) }
+    }
+  }
+
   var whereabouts = copy @opening, trips = List<Trip>()
   events = @events()
   for done, event in events {

@@ -8,7 +8,17 @@ type Children = store.Table<Text, Listing<Child>>
 
 fn SavedRide.with_id(self, id: Str) -> Ride { Ride { id, driver: @driver, plan: @plan } }
 
-fn all_rides(rides: Rides) -> List<Ride> { rides.all().map(row => row.value().with_id(row.key())) }
+fn all_rides(rides: Rides) -> List<Ride> {
+  claim result.all_distinct(ride => ride.id)
+  claim every ride: Ride {
+    result.has(ride)
+      == (rides.row(ride.id) is some(saved)
+        and saved.driver == ride.driver
+        and saved.plan == ride.plan)
+  }
+
+  rides.all().map(row => row.value().with_id(row.key()))
+}
 
 fn State.rides_on(self, date: Date) -> List<Ride> {
   @rides.all_with_key(it => it.date, date).to_list().map(((id, saved)) => saved.with_id(id))
@@ -43,6 +53,12 @@ fn State.first_clash(self, ride: Ride) -> Ride? {
 fn State.schedule_from(self, monday: Date, until: Date?) -> Schedule {
   spec whole = whole_schedule(@starts, @rides, @removals, @children)
   claim result.has_no_repeats() and if until is none { result.needs_booster == whole.needs_booster }
+  claim if until is some(end) {
+    every child: Text {
+      result.needs_booster.has(child) == @needed_before(end, child)
+    }
+  }
+
   claim result.rides == whole.rides.filter(ride => is_between(ride.plan.date, monday, until))
   claim every ride in result.rides {
     every found: Whereabouts { result.leads_to(ride, found) == whole.leads_to(ride, found) }
@@ -89,5 +105,9 @@ fn whole_schedule(
 }
 
 fn needing_boosters(children: Children) -> List<Text> {
+  claim every id: Text {
+    result.has(id) == (children.row(id) is some(child) and child.details.needs_booster)
+  }
+
   entries(children).filter(it => it.details.needs_booster).map(it => it.id)
 }

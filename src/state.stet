@@ -88,8 +88,10 @@ pub State is saved_state.Stored {
 
   fn add_to_change(before: State, edit after: State, edit tx: saved_state.Tx) {
     proved require leaves_flags_alone(before, after)
+    proved require leaves_past_needs_alone(before, after)
 
     claim if leaves_flags_alone(before, old after) { flags_follow(before, after, tx) }
+    claim if leaves_past_needs_alone(before, old after) { needs_follow(before, after, tx.now) }
 
     keep_past_needs(before, edit after, tx.now)
     tell_of_warnings(before, after, edit tx)

@@ -73,6 +73,11 @@ pub fn State.add_removal(edit self, seat: Str, now: SchoolTime) {
 
 // Once the clock has been set back, a ride that's still to come would find a booster that has gone.
 pub fn State.move_removals_back_to(edit self, now: SchoolTime) {
+  claim identical(self, State { ..old self, removals: @removals })
+  claim @removals.has_same_origin(old @removals) and every seat: Text {
+    @removals.row(seat)?.at == (old @removals).row(seat).map(removal => min(removal.at, now))
+  }
+
   for seat in @removals.all().keys() {
     if @removals.get(seat) is some(removal) and removal.at > now {
       @removals.put(seat, SavedRemoval { at: now })
