@@ -1,6 +1,7 @@
 #!/usr/bin/env python3
 # Plans every school day for as far ahead as the built server allows. Taking one booster out of use
-# must then flag just the rides that needed it, and not take long.
+# must then flag just the rides that needed it, and not take long. Nor may a move, a canceled ride
+# or a removal.
 import datetime, http.cookiejar, json, os, subprocess, time, urllib.request
 
 URL = os.environ["URL"]
@@ -55,6 +56,14 @@ def plan_term():
     return str(monday), runs[0]
 
 
+def timed(name, **arguments):
+    began = time.monotonic()
+    call(name, **arguments)
+    seconds = time.monotonic() - began
+    assert seconds < 5, (name, seconds)
+    print(f"{name} took {seconds:.2f} s")
+
+
 def main():
     call("account/sign_in", email="admin@example.com", password="a-long-password")
     monday, (child, home, seat) = plan_term()
@@ -71,6 +80,15 @@ def main():
     assert [flag["ride"] for flag in outlook["flags"]] == needing_it
     assert seconds < 5, seconds
     print(f"flagged {len(needing_it)} of {len(rides)} rides in {seconds:.2f} s")
+
+    lists = outlook["lists"]
+    mover, booster = lists["children"][4], lists["seats"][8]
+    moved = mover["details"] | {"home": home}
+    timed("lists/update_child", id=mover["id"], change={"was": mover["details"], "now": moved})
+    timed("seats/remove", seen=booster)
+    flags = call("plans/outlook")["flags"]
+    assert [flag["cause"] for flag in flags].count("booster_removed") == len(rides) / 3
+    timed("rides/cancel", seen=rides[-1])
 
 
 settings = {"ADMIN_EMAIL": "admin@example.com", "ADMIN_PASSWORD": "a-long-password"}
