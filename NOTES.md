@@ -1,16 +1,10 @@
 # Notes
 
 ## Open questions
-The brief leaves these open. Each says what the app does today.
+Each says what the app does today.
 
-- **Where does a booster start next week?** Where the rides left it, unless the organizer gives it a start for that week. Sending it back to a usual place by itself would call Monday's ride ready while the booster is still at school.
-- **Does a ride that's short still move its boosters?** Yes. It's expected to be mended and driven, so the boosters that it does find go where its driver said. One that it doesn't find stays where it is.
-- **May a change leave someone else's ride short?** Yes. The editor warns the driver first, and the other ride is flagged. Refusing would stop people from saying what's really going to happen.
-- **May the organizer edit someone's ride?** No. The one exception is that removing a parent from the carpool cancels the rides that they haven't begun, since nobody else could.
-- **Does a booster count if it's collected before a child's pickup?** Yes, though the brief only says "already in that car or waiting at the pickup". It's in the car by the time that the child gets in. One that's collected at a later stop doesn't count.
-- **May a change of time zone reopen a week?** Yes. Which week is over goes by the zone as it's set now. Moving it west early on a Monday brings Sunday back for some hours, in which all of that week can be changed, and is flagged afresh.
-- **May a correction put a booster in a car or a home that has been removed?** Yes, as when the ride that took it out is canceled. No new ride can fetch it, so the organizer has to give it a new start.
-- **May two parents have the same name?** Yes, and each chooses their own. So a ride can look like someone else's.
+- **Should the organizers hear when a child is taken off a ride, or it's moved to another day?** They don't. Only canceling sends that email, though the week names the child either way.
+- **Should a ride that was already short be flagged afresh when its booster is removed?** Only if it gets shorter. Otherwise its flag keeps the older cause, and the ride says that the booster is out of use.
 
 ## Rules that always hold
 
@@ -42,6 +36,12 @@ The brief leaves these open. Each says what the app does today.
 
 ## Other rules
 - One server is one carpool. Days and times are the school's, and a week runs from Monday to Sunday.
+- Changing the time zone may reopen a week, as when it's moved west early on a Monday. All of that week can then be changed, and it's flagged afresh by who needs a booster today, until it ends again.
+- A booster starts a week where the rides left it, unless the organizer gives it a start for that week.
+- A ride that's short still moves the boosters that it finds. One that it doesn't find stays where it is.
+- A change may leave someone else's ride short. The editor warns the driver first, and the other ride is flagged.
+- The organizer can't edit someone's ride. The one exception is that removing a parent cancels the rides that they haven't begun.
+- A booster that's collected before a child's pickup counts, and one that's collected at a later stop doesn't.
 - A booster that's in the car counts even if the driver didn't choose it, and stays there. One that's waiting at a stop only counts if the driver chose it.
 - A driver may add one stop before the first pickup, just to collect boosters. If that's the home of a child who is picked up later, the list comes back for them in their turn.
 - Children are picked up and dropped off in the order that the driver chose, except that those who share a home go with the first of them.
@@ -49,18 +49,19 @@ The brief leaves these open. Each says what the app does today.
 - A booster can be left anywhere. If the route doesn't pass there once its child is out, the driver's list ends with an extra stop.
 - A ride from earlier this week can still be corrected, as when a booster was left somewhere else.
 - A ride that's corrected may keep a car that its driver no longer drives, and anything that has been removed from the lists. One that's moved to another day may not.
+- A correction may put a booster in a car or a home that has been removed, as when the ride that took it out is canceled. No new ride can fetch it, so the organizer has to give it a new start.
 - A flag says whose change left the ride short, and which ride they changed. If they changed several at once, as by copying a week, it names none of them. It keeps saying so until the ride is ready or gets shorter.
 - Copying last week's rides leaves out any that couldn't be planned by hand, and says why.
-- Rides can be planned up to 26 weeks ahead.
+- Rides can be planned up to 26 weeks ahead, and may take any number of children.
 - Whatever is removed from the lists keeps its name in old rides. A child, home or car can't be removed while the plan still depends on it. A booster always can.
 - A booster is out of use from the moment that it's removed. Rides that have begun by then keep it, including one that's on the road. No later ride finds it, wherever it's left, and the flags on those say that a booster was removed. One that an earlier release removed is out of use from that week's Monday.
 - The boosters' screen shows a removed booster's last week up to that moment, even if it made no ride.
 - If a new time zone sets the school's clock back to before a booster's removal, the removal moves back with it, so that no ride that's still to come counts on that booster.
 - Someone who is let back in has the role that they had. Their canceled rides stay canceled.
-- Two children, homes, cars or boosters on the lists can't have the same name, whatever its capitals and spacing.
+- Two children, homes, cars or boosters on the lists can't have the same name, whatever its capitals and spacing. Two parents may, and each chooses their own.
 - When someone else's change leaves a ride short, its driver gets an email, unless the ride is over.
 - A ride that hasn't ended has a warning for each child whose stop isn't the home that they live at, even if it was chosen on purpose. It has another if its driver no longer drives its car. They show in the week, on the ride, on the driver's list and in the editor.
 - When a change to a child's home or a car's drivers gives rides a warning that they didn't have for that child or car, each of their drivers gets one email listing theirs, unless they made the change. If it also leaves a ride short, that's a separate email.
 - For each day that the week shows, from today on, it names the listed children who have no ride to school, and those who have no ride home. Where nobody has a ride that way, it says so without the names.
-- When rides that haven't begun are canceled, by their driver or by removing that parent, each organizer gets one email, unless they made the change. It gives the driver, and each ride's day, time and direction, with a link to its week. Taking a child off a ride, or moving it to another day, sends none.
-- A week that's over, with its drivers' lists, goes by who needed a booster as it ended. A change to who needs one counts from this week's Monday. Weeks that were over in an earlier release's data go by who needed one when that data was first opened by this one.
+- When rides that haven't begun are canceled, by their driver or by removing that parent, each organizer gets one email, unless they made the change. It gives the driver, and each ride's day, time and direction, with a link to its week.
+- A week that's over, with its drivers' lists, goes by who needed a booster as it ended. A change to who needs one counts from this week's Monday. Weeks that were over in an earlier release's data go by who needed one when it was upgraded.

@@ -10,13 +10,14 @@ A ride has a warning if a child's stop isn't where they live, or its driver no l
 
 Open http://127.0.0.1:8081 and sign in with those, as the organizer. The first screen says what to set up. Invite the other parents, or let them in once they've joined. `stet run` prints each email instead of sending it. Organizers can promote parents, and demote or remove each other. The tests and `--watch` need Node 22.15 or later.
 
-NOTES.md has the rules, and the questions that the brief left open.
+NOTES.md has the rules, and the questions that are still open.
 
 ## What's proved, and what's tested
 `stet prove --thorough` proves what follows. It takes the store's word for its tables, and for running the rules on every change. It says nothing of a call that panics, which saves nothing.
 
 **For every mutation,** including any that's added later:
 - Only an organizer lets someone in or removes them, or changes the school, the homes, the children, the boosters or their starts.
+- A booster's removal is saved with the school's time at that moment. It's never undone, and only moves if the school's clock is set back past it.
 - Only its drivers or an organizer change a car.
 - Drivers edit only their own rides, except that an organizer cancels those of someone who has left. A ride is only planned, moved to another day or given another car if its driver drives that car.
 - No ride is planned for a day that has passed, and no ride or start in a week that's over changes. That goes by the school's time zone as it's set at the time, so changing the zone can reopen a week.
@@ -26,14 +27,18 @@ NOTES.md has the rules, and the questions that the brief left open.
 Those are checked on every save too. The last two are also checked of the rows that a new release starts with, which no proof covers.
 
 **Flags,** also for every mutation:
-- After a change to the rides, the starts, the children or the time zone, each ride in this week or a later one has a flag just if it's short. A canceled ride has none.
+- After a change to the rides, the starts, the removals, the children or the time zone, each ride in this week or a later one has a flag just if it's short. A canceled ride has none.
 - If a ride has become short, or shorter than its flag said, the flag names whoever made the change. Otherwise it keeps its author and cause.
 - A fresh flag only names a ride as its cause if no other ride changed with it.
 - No mutation sets or clears a flag by itself, and a week that's over keeps its flags.
-- The rides that are passed on for email are just those that someone else has left shorter, and that aren't over.
+- The rides that are passed on for email about a shortfall are just those that someone else has left shorter, and that aren't over.
+
+**Who needs a booster,** also for every mutation:
+- No change alters who a week that's over goes by. A change to a child's need counts for this week and every later one.
 
 **From ride to ride:**
 - Each ride starts with the boosters where the earlier starts and rides have left them. Those count in order of time, with a week's starts first, and rides that leave together in order of id.
+- No ride that leaves after a booster's removal has it aboard. One that had begun finds every booster just where it would have without that removal.
 - That holds of the rows in the server's tables. Folding the earlier weeks into a week's opening makes no difference to where a ride finds a booster.
 - A booster is never aboard two rides at once, provided that each ends after it leaves, which is checked on every save.
 - Given the rides before and after a change, the editor's warning has just those that get shorter.
@@ -44,12 +49,16 @@ Those are checked on every save too. The last two are also checked of the rows t
 - A booster that the ride finds ends where its driver said. No other moves, and none appears or vanishes.
 - The driver's list never has a booster left before the stop where its child gets out.
 
+**Warnings.** Given the lists and the time, a ride that hasn't ended has one for just the children whose stop isn't their home, and for its car just if its driver doesn't drive it. One that has ended has none. Looking a child or a car up in the lists is only tested.
+
 **Someone who hasn't been let in** gets the same refusal, whatever the plan holds, from the ten calls about the plan that a parent may use. src/privacy.stet lists them by hand, so a new call is only covered by the access test until it's added there.
 
 **The rest is only tested:**
 - Working out the school's date and time, which the rules about the past, the flags and the email all go by.
 - That the stops are in the driver's order, reading a driver's choices from their plan, and seating as many children as possible. Generated weeks of rides are compared with a model that drives each one by the clock and tries every seating.
-- That a valid plan is accepted, and that each driver's email is sent and lists the right rides. src/weeks.tests plays several weeks on the server and on that model, with edits, in three time zones.
+- That a valid plan is accepted, and that each driver's email is sent and lists the right rides. src/weeks.tests plays several weeks on the server and on that model, with edits, removed boosters and changes of time zone.
+- That a week that's over goes on showing the same rides as ready, with the same seating, and that a removal leaves a begun ride as ready as it was. The proofs above cover what those are worked out from, and src/weeks.tests compares the results.
+- Who is emailed about a warning or a canceled ride, that no email names a child or an address, and who the week says has no ride. src/changes.tests makes any changes, and works those out from the plan before and after each.
 - The rest of what a flag says about its cause, and that a driver's list has each booster picked up in time and left in the right place.
 - Which weeks a screen is sent, and where it shows a booster at a given moment.
 - When a child, a home or a car may be removed, that a parent who is removed keeps the rides that they've begun, that names differ, and the limit of 26 weeks.
@@ -60,7 +69,7 @@ Those are checked on every save too. The last two are also checked of the rows t
 
 ## Finding your way
 - share/ has the rules about boosters, which the server and the page both run. Start with trip.stet, and then tracing.stet. history.stet says what tracing is proved to do, and share/proofs/ has the lemmas.
-- src/ is the server. state.stet has the data, rules.stet what every change has to pass, and access.stet who may see what.
+- src/ is the server. state.stet has the data, rules.stet what every change has to pass, and access.stet who may see what. flags.stet, needs.stet and news.stet run at the end of every change.
 - site/ is the page, which starts in site/src/app.stet.
 
 Of Stet's parts, the page uses the look, data_table, sortable, dialog, menus, toasts, avatar and icons. It leaves out two that might fit. Children and a car's drivers are ticked, and not picked with combobox's MultiSelect, since there are few and it helps to see who else is free. The week and the map don't use data_table, since they're a calendar and a drawing, with no rows to sort.
