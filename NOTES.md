@@ -1,10 +1,7 @@
 # Notes
 
 ## Open questions
-Each says what the app does today.
-
-- **Should the organizers hear when a child is taken off a ride, or it's moved to another day?** They don't. Only canceling sends that email, though the week names the child either way.
-- **Should a ride that was already short be flagged afresh when its booster is removed?** Only if it gets shorter. Otherwise its flag keeps the older cause, and the ride says that the booster is out of use.
+None.
 
 ## Rules that always hold
 
@@ -15,12 +12,15 @@ Each says what the app does today.
 - Only an organizer lists the school, the homes, the children and the boosters, and says where a booster starts a week.
 - Only a car's drivers, or an organizer, can change it.
 - Drivers edit only their own rides, and nobody plans a ride in someone else's name or in a car that they don't drive.
+- Nobody records a handover or a sighting in another's name, or cancels another's handover except by removing that parent.
 
 ### Boosters
 - A ride is ready only if each child who needs a booster has a separate one, which is already in that car, or is waiting at their pickup or at an earlier stop.
-- A booster is in one place at a time. It only moves when a ride that finds it takes it, or when the organizer says where it starts a week.
+- A booster is in one place at a time. It only moves when a ride or a handover that finds it takes it, when a parent says where it is, or when the organizer says where it starts a week.
+- A handover never moves a booster that isn't waiting at its first spot.
 - A booster that's out on one ride is no use to another until the first has ended.
 - Removing a booster never changes whether a ride that has begun is ready.
+- No sighting, and no planning or canceling of a handover, ever changes which boosters a ride that has begun finds.
 - A change flags every ride that it leaves short, in that week or a later one. The flag goes when the ride is ready again.
 - A driver is never told to leave a booster while a child still needs it.
 
@@ -37,7 +37,7 @@ Each says what the app does today.
 ## Other rules
 - One server is one carpool. Days and times are the school's, and a week runs from Monday to Sunday.
 - Changing the time zone may reopen a week, as when it's moved west early on a Monday. All of that week can then be changed, and it's flagged afresh by who needs a booster today, until it ends again.
-- A booster starts a week where the rides left it, unless the organizer gives it a start for that week.
+- A booster starts a week where the rides, handovers and sightings left it, unless the organizer gives it a start for that week.
 - A ride that's short still moves the boosters that it finds. One that it doesn't find stays where it is.
 - A change may leave someone else's ride short. The editor warns the driver first, and the other ride is flagged.
 - The organizer can't edit someone's ride. The one exception is that removing a parent cancels the rides that they haven't begun.
@@ -49,9 +49,9 @@ Each says what the app does today.
 - A booster can be left anywhere. If the route doesn't pass there once its child is out, the driver's list ends with an extra stop.
 - A ride from earlier this week can still be corrected, as when a booster was left somewhere else.
 - A ride that's corrected may keep a car that its driver no longer drives, and anything that has been removed from the lists. One that's moved to another day may not.
-- A correction may put a booster in a car or a home that has been removed, as when the ride that took it out is canceled. No new ride can fetch it, so the organizer has to give it a new start.
-- A flag says whose change left the ride short, and which ride they changed. If they changed several at once, as by copying a week, it names none of them. It keeps saying so until the ride is ready or gets shorter.
-- Copying last week's rides leaves out any that couldn't be planned by hand, and says why.
+- A correction may put a booster in a car or a home that has been removed, as when the ride that took it out is canceled. No new ride or handover can fetch it, so it needs a sighting or a new start.
+- A flag says whose change left the ride short, and which ride they changed. If they changed several at once, as by copying a week, it names none of them. It keeps saying so until the ride is ready or gets shorter, even if its booster is removed meanwhile. The ride then says that the booster is out of use.
+- Copying last week's rides leaves out any that couldn't be planned by hand, and says why. It copies no handover or sighting.
 - Rides can be planned up to 26 weeks ahead, and may take any number of children.
 - Whatever is removed from the lists keeps its name in old rides. A child, home or car can't be removed while the plan still depends on it. A booster always can.
 - A booster is out of use from the moment that it's removed. Rides that have begun by then keep it, including one that's on the road. No later ride finds it, wherever it's left, and the flags on those say that a booster was removed. One that an earlier release removed is out of use from that week's Monday.
@@ -63,5 +63,30 @@ Each says what the app does today.
 - A ride that hasn't ended has a warning for each child whose stop isn't the home that they live at, even if it was chosen on purpose. It has another if its driver no longer drives its car. They show in the week, on the ride, on the driver's list and in the editor.
 - When a change to a child's home or a car's drivers gives rides a warning that they didn't have for that child or car, each of their drivers gets one email listing theirs, unless they made the change. If it also leaves a ride short, that's a separate email.
 - For each day that the week shows, from today on, it names the listed children who have no ride to school, and those who have no ride home. Where nobody has a ride that way, it says so without the names.
-- When rides that haven't begun are canceled, by their driver or by removing that parent, each organizer gets one email, unless they made the change. It gives the driver, and each ride's day, time and direction, with a link to its week.
+- When rides that haven't begun are canceled, by their driver or by removing that parent, each organizer gets one email, unless they made the change. It gives the driver, and each ride's day, time and direction, with a link to its week. They aren't told when a child is taken off a ride, or it's moved to another day.
 - A week that's over, with its drivers' lists, goes by who needed a booster as it ended. A change to who needs one counts from this week's Monday. Weeks that were over in an earlier release's data go by who needed one when it was upgraded.
+
+### Handovers
+- A parent plans to carry one booster, at a day and a minute, from one spot to a different one. A spot is the school, a listed home or anyone's listed car. The time has to be still to come, and within the 26 weeks.
+- A handover takes no time and can't be edited. Its parent can cancel it until its time, and after that it counts as done.
+- It moves the booster only if that's at the first spot, and isn't out on a ride. Otherwise it misses, and says "Won't find Red Graco" and where that is. One that will miss can still be saved.
+- Within a minute, a week's starts come first, then handovers in the order that they were planned, and then the rides that leave.
+- When someone else's change makes handovers that are still to come miss, each of their parents gets one email with the days and times of theirs, separate from any about rides. It doesn't name the booster, whose name may be a child's. One that was going to miss anyway isn't listed.
+- Removing a parent cancels their handovers that are still to come. The organizers aren't told of a canceled handover.
+- A home or a car can't be removed while a handover that's still to come names it, even one that will miss.
+- A new time zone leaves a handover's day and time as they are, as it does a ride's.
+
+### Sightings
+- Any parent may say that a booster is at a spot right now, or that it's missing. That holds from that moment, whatever the plan said, even if an earlier ride or start is corrected afterward. So it also brings into use a booster that started the week out of use, or whose first week is still to come.
+- A sighting comes after whatever has begun by then. If the booster is out on a ride, that ride keeps it, and the sighting counts from its end, in place of where it leaves it.
+- Nothing finds a missing booster until a later sighting or a later week's start.
+- A sighting can't be withdrawn, only overruled by another. It stays when its parent is removed.
+- If a new time zone sets the school's clock back to before a sighting, the sighting moves back with it, and a ride that this leaves short is flagged for the time zone. In the hour that's repeated when daylight saving ends, a new sighting moves earlier ones back too, so that the newest always counts.
+
+### Both
+- They carry on into later weeks, and a later week's start overrules them.
+- Both are refused for a removed booster, and a handover after its removal misses.
+- A sighting, or planning or canceling a handover, flags rides and emails their drivers like any other change, and the flag says who did which. If removing a parent cancels both rides and handovers, it names no one of them.
+- Both are offered on the boosters' screen, unless its week is over, and on a short ride that hasn't ended. Before one is saved or canceled, the page shows which rides would become ready or short, and which handovers would miss. The ride editor shows those handovers too.
+- The week shows handovers, with any day of the weekend that has one, and a parent's own are among their rides in order of time. The boosters' screen draws and lists both, with who and when.
+- If a ride finds a booster where a handover or a sighting put it, its list says so, with who and when.
