@@ -3,11 +3,12 @@ part of tracing
 
 // That's true of a schedule from the server's tables.
 pub spec fn Schedule.has_no_repeats(self) -> Bool {
-  @rides.all_distinct(ride => ride.id) and @starts.all_distinct(start => (start.monday, start.seat))
+  @rides.all_distinct(ride => ride.id)
+    and @handovers.all_distinct(handover => handover.id)
+    and @starts.all_distinct(start => (start.monday, start.seat))
 }
 
-// Whether `found` is where the starts, rides and removals that come before this ride leave the
-// boosters.
+// Whether `found` is where all that comes before this ride leaves the boosters.
 pub spec fn Schedule.leads_to(self, ride: Ride, found: Whereabouts) -> Bool {
   earlier = in_order(@events_before(:ride(ride)))
   every seat: SeatId {
@@ -54,7 +55,9 @@ pub spec fn is_between(date: Date, monday: Date, until: Date?) -> Bool {
 }
 
 spec fn Schedule.all_events(self) -> [Event] {
-  @starts.map(start => Event.start(start)) + @rides.map(ride => Event.ride(ride))
+  @starts.map(start => Event.start(start))
+    + @handovers.map(handover => Event.handover(handover))
+    + @rides.map(ride => Event.ride(ride))
 }
 
 spec fn Schedule.events_before(self, event: Event) -> [Event] {
@@ -63,12 +66,13 @@ spec fn Schedule.events_before(self, event: Event) -> [Event] {
 
 // ## The order
 
-spec fn comes_before(a: Event, b: Event) -> Bool {
-  match (a, b) {
-    (:start(x), :start(y)) => (x.monday.start_of_day(), x.seat) < (y.monday.start_of_day(), y.seat)
-    (:start(x), :ride(y)) => x.monday.start_of_day() <= y.plan.start()
-    (:ride(x), :start(y)) => x.plan.start() < y.monday.start_of_day()
-    (:ride(x), :ride(y)) => (x.plan.start(), x.id) < (y.plan.start(), y.id)
+spec fn comes_before(a: Event, b: Event) -> Bool { place_in_line(a) < place_in_line(b) }
+
+spec fn place_in_line(event: Event) -> (SchoolTime, Int, Text) {
+  match event {
+    :start(start) => (start.monday.start_of_day(), 0, start.seat)
+    :handover(handover) => (handover.errand.date.at(handover.errand.time), 1, handover.id)
+    :ride(ride) => (ride.plan.start(), 2, ride.id)
   }
 }
 
@@ -101,13 +105,15 @@ spec fn unless_removed(position: Position?, removal: SchoolTime?, moment: School
   }
 }
 
-// A booster only moves when the organizer gives it a start, or a ride finds it.
+// A booster only moves when the organizer gives it a start, or a handover or a ride finds it.
 spec fn moved(position: Position?, seat: SeatId, event: Event) -> Position? {
   match event {
     :start(start) if start.seat == seat => Position {
       spot: start.spot,
       since: start.monday.start_of_day(),
     }
+    :handover(handover) if handover.errand.seat == seat and is_waiting(position, handover.errand) =>
+      handed_over(handover)
     :ride(ride) if position is some(it) and is_found(ride.plan, seat, it) => Position {
       spot: ending_spot(ride.plan, seat),
       since: ride.plan.end(),

@@ -43,8 +43,10 @@ pub fn Outlook.warnings(self, ride: Ride) -> List<Warning> {
   warnings_on(ride, @lists.children, @lists.cars, @now)
 }
 
-// Where the boosters start the week.
-pub fn Outlook.opening(self) -> Whereabouts { @schedule.whereabouts_at(@monday.start_of_day()) }
+// Where the boosters start the week, before even a handover at midnight.
+pub fn Outlook.opening(self) -> Whereabouts {
+  Schedule { ..@schedule, handovers: [] }.whereabouts_at(@monday.start_of_day())
+}
 
 // When the booster was removed, if that was in this week.
 pub fn Outlook.removal_in_week(self, seat: Str) -> SchoolTime? {

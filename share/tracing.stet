@@ -1,9 +1,10 @@
-// Follows the boosters through a series of rides. The server does this to flag rides, and the page
-// to draw the week and to try out a change before it's saved.
+// Follows the boosters through the rides, and what moves them in between. The server does this to
+// flag rides, and the page to draw the week and to try out a change before it's saved.
 part history
 part proofs/tracing
 
 import time { Date }
+import ./handover { Attempt, hand_over, handed_over, Handover, is_waiting }
 import ./ride { Ride, SchoolTime }
 import ./roster { ChildId, SeatId }
 import ./trip { drive, ending_spot, is_found, Position, Spot, Trip, Whereabouts }
@@ -17,25 +18,28 @@ pub data Schedule {
   opening: Whereabouts = Map(),
   starts: List<Start> = [],
   rides: List<Ride> = [],
+  handovers: List<Handover> = [],
   removals: Map<SeatId, SchoolTime> = Map(),
   needs_booster: List<ChildId> = [],
 }
 
-type Event = start(Start) | ride(Ride)
+type Event = start(Start) | handover(Handover) | ride(Ride)
 
 fn Event.time(self) -> SchoolTime {
   match self {
     :start(start) => start.monday.start_of_day()
+    :handover(handover) => handover.errand.at()
     :ride(ride) => ride.plan.start()
   }
 }
 
-// A week's starts come before its rides. Ids go up over time, so of two rides that leave together,
-// the one that was planned first comes first.
-fn Event.turn(self) -> (SchoolTime, Bool, Str) {
+// At any one time, a week's starts come first, then handovers, and then the rides that leave. Ids
+// go up over time, so of two of a kind, the one that was planned first comes first.
+fn Event.turn(self) -> (SchoolTime, Int, Str) {
   match self {
-    :start(start) => (@time(), false, start.seat)
-    :ride(ride) => (@time(), true, ride.id)
+    :start(start) => (@time(), 0, start.seat)
+    :handover(handover) => (@time(), 1, handover.id)
+    :ride(ride) => (@time(), 2, ride.id)
   }
 }
 
@@ -43,7 +47,9 @@ fn Schedule.events(self) -> List<Event> {
   claim is_permutation(result, @all_events())
   claim if @has_no_repeats() { result.strictly_sorted(comes_before) }
 
-  var events = @starts.map(start => Event.start(start)) + @rides.map(ride => Event.ride(ride))
+  var events = @starts.map(start => Event.start(start))
+    + @handovers.map(handover => Event.handover(handover))
+    + @rides.map(ride => Event.ride(ride))
   events.sort_by(event => event.turn())
   proof if @has_no_repeats() { sorts_without_ties(self, events) }
   events
@@ -56,6 +62,7 @@ fn apply(edit whereabouts: Whereabouts, event: Event) {
 
   match event {
     :start(start) => whereabouts[start.seat] = Position { spot: start.spot, since: event.time() }
+    :handover(handover) => hand_over(edit whereabouts, handover)
     :ride(ride) => drive(edit whereabouts, ride)
   }
 }
@@ -144,11 +151,26 @@ pub fn Schedule.trips(self) -> List<Trip> {
   trips
 }
 
+// Gives an attempt for each handover, in order of time.
+pub fn Schedule.attempts(self) -> List<Attempt> {
+  var whereabouts = copy @opening, attempts = List<Attempt>()
+  for event in @events() {
+    if event is :handover(handover) {
+      found = @after_removals(whereabouts, handover.errand.at())
+      attempts.push(Attempt { handover, before: found.get(handover.errand.seat) })
+    }
+
+    apply(edit whereabouts, event)
+  }
+
+  attempts
+}
+
 // Where the boosters are, or are being driven to. A ride that leaves at `moment` hasn't moved any.
 pub fn Schedule.whereabouts_at(self, moment: SchoolTime) -> Whereabouts {
   var whereabouts = copy @opening
   for event in @events() {
-    has_happened = if event is :start(_) { event.time() <= moment } else { event.time() < moment }
+    has_happened = if event is :ride(_) { event.time() < moment } else { event.time() <= moment }
     if has_happened { apply(edit whereabouts, event) }
   }
 
@@ -172,6 +194,7 @@ pub fn Schedule.final_whereabouts(self) -> Whereabouts {
 pub fn Schedule.between(take self, monday: Date, until: Date?) -> Schedule {
   claim result.rides == (old @rides).filter(ride => is_between(ride.plan.date, monday, until))
   claim result.starts == (old @starts).filter(start => is_between(start.monday, monday, until))
+  claim result.handovers == (old @handovers).filter(it => is_between(it.errand.date, monday, until))
   claim result.needs_booster == old @needs_booster and identical(result.removals, old @removals)
   claim if (old self).has_no_repeats() { result.has_no_repeats() }
 
@@ -188,6 +211,9 @@ pub fn Schedule.between(take self, monday: Date, until: Date?) -> Schedule {
   var wanted = Schedule {
     starts: @starts.filter(start => start.monday >= monday and is_before(start.monday, until)),
     rides: @rides.filter(ride => ride.plan.date >= monday and is_before(ride.plan.date, until)),
+    handovers: @handovers.filter(
+      it => it.errand.date >= monday and is_before(it.errand.date, until)
+    ),
     removals: @removals,
     needs_booster: @needs_booster,
   }
@@ -195,6 +221,7 @@ pub fn Schedule.between(take self, monday: Date, until: Date?) -> Schedule {
   var earlier = self
   earlier.starts.retain(start => start.monday < monday)
   earlier.rides.retain(ride => ride.plan.date < monday)
+  earlier.handovers.retain(handover => handover.errand.date < monday)
   wanted.opening = earlier.final_whereabouts()
   proof if whole.has_no_repeats() {
     parts_have_no_repeats(whole, earlier, wanted, monday, until)

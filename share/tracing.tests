@@ -1,4 +1,5 @@
 import time { TimeOfDay }
+import ./handover { Errand }
 import ./ride { clock, day, leaving_at, Direction, Plan, Rider, sample_ride, SeatPlan }
 import ./trip { take_to }
 
@@ -71,6 +72,44 @@ test "a booster stays put until its ride has left" {
     == Position { spot: :at("school"), since: day(1).at(clock("08:30")), left_by: "tom" }
 }
 
+// ## Handovers
+
+fn handover_at(id: Str, text: Str, from: Str, to: Str) -> Handover {
+  errand = Errand { seat: "red", date: day(1), time: clock(text), from: :at(from), to: :at(to) }
+  Handover { id, parent: "priya", errand }
+}
+
+fn misses_of(schedule: Schedule) -> Map<Text, Bool> {
+  Map.of(schedule.attempts(), attempt => (copy attempt.handover.id, attempt.misses()))
+}
+
+test "a handover finds a booster from the minute that its ride ends" {
+  (text, misses) = each(("07:59", true), ("08:15", true), ("08:29", true), ("08:30", false))
+  var schedule = schedule_of([starting_at("ada's")], [toms_morning()])
+  schedule.handovers = [handover_at("1", text, "school", "ben's")]
+  expect schedule.attempts().map(attempt => attempt.misses()) == [misses]
+  expect schedule.final_whereabouts().get("red")?.spot
+    == Spot.at(if misses { "school" } else { "ben's" })
+}
+
+test "within a minute come the starts, the handovers as they were planned, and then the rides" {
+  var schedule = schedule_of([starting_at("school")], [leaving_at(toms_morning(), "00:00")])
+  (first, second) = each(("1", "2"), ("2", "1"))
+  schedule.handovers = [
+    handover_at(second, "00:00", "ben's", "ada's"),
+    handover_at(first, "00:00", "school", "ben's"),
+  ]
+  expect short_rides(schedule).is_empty() == (first == "1")
+}
+
+test "a handover after its booster's removal misses" {
+  var schedule = schedule_of([starting_at("school")], [])
+  schedule.handovers = [handover_at("1", "10:00", "school", "ada's")]
+  (removed, misses) = each(("09:59", true), ("10:00", false))
+  schedule.removals["red"] = day(1).at(clock(removed))
+  expect schedule.attempts().map(attempt => attempt.misses()) == [misses]
+}
+
 // ## A plain model
 // Rides are drawn from a small world, so that they often want the same booster.
 
@@ -118,6 +157,7 @@ pub data Term {
   first_day: World,
   starts: List<(Week, Booster, Where)>,
   sketches: [(DayChoice, Sketch); 12],
+  errands: [(DayChoice, Slot, Booster, Where, Where); 16],
 }
 
 // Monday's rides begin at midnight, along with the week, and Sunday's run until just before it.
@@ -134,11 +174,23 @@ pub fn Term.schedule(self) -> Schedule {
 
   for (choice, sketch) in @sketches {
     date = day(days_to_choose[choice])
-    plan = sketch.plan(date, clock(if date.weekday() == 7 { "22:49" } else { "00:00" }))
+    plan = sketch.plan(date, first_slot_on(date))
     schedule.rides.push(Ride { id: schedule.rides.size.zero_pad(6), driver: "tom", plan })
   }
 
+  for i, (choice, slot, booster, from, to) in @errands {
+    if from is :nowhere or to is :nowhere { continue }
+    date = day(days_to_choose[choice])
+    time = first_slot_on(date).plus(10m * slot)
+    errand = Errand { seat: booster.name, date, time, from: from.spot(), to: to.spot() }
+    schedule.handovers.push(Handover { id: i.zero_pad(6), parent: "tom", errand })
+  }
+
   schedule
+}
+
+fn first_slot_on(date: Date) -> TimeOfDay {
+  clock(if date.weekday() == 7 { "22:49" } else { "00:00" })
 }
 
 fn Where.spot(self) -> Spot {
@@ -171,12 +223,16 @@ fn Sketch.plan(self, date: Date, first_slot: TimeOfDay) -> Plan {
   plan
 }
 
-// `shortfalls` has how many children are without a booster on each ride, and `spots` where the
-// boosters end up.
-pub data Driven { shortfalls: Map<Text, Int> = Map(), spots: Map<Text, Spot> = Map() }
+// `shortfalls` has how many children are without a booster on each ride, `misses` whether each
+// handover misses, and `spots` where the boosters end up.
+pub data Driven {
+  shortfalls: Map<Text, Int> = Map(),
+  misses: Map<Text, Bool> = Map(),
+  spots: Map<Text, Spot> = Map(),
+}
 
-// Drives the days before `until` one by one, from March 1. The rides have to be in the order that
-// they were planned.
+// Drives the days before `until` one by one, from March 1. The rides and the handovers have to be
+// in the order that they were planned.
 pub fn drive_by_the_clock(schedule: Schedule, until: Date = day(31)) -> Driven {
   var driven = Driven {}
   for date in day(1).through(until).filter(date => date < until) {
@@ -184,19 +240,20 @@ pub fn drive_by_the_clock(schedule: Schedule, until: Date = day(31)) -> Driven {
       if start.monday == date { driven.spots[start.seat] = start.spot }
     }
 
-    driven.add_day(schedule.rides.filter(ride => ride.plan.date == date), schedule)
+    driven.add_day(date, schedule)
   }
 
   driven
 }
 
 // Drives each ride stop by stop as the clock ticks. A booster that's on the road is in no list.
-fn Driven.add_day(edit self, rides: [Ride], schedule: Schedule) {
+fn Driven.add_day(edit self, date: Date, schedule: Schedule) {
+  rides = schedule.rides.filter(ride => ride.plan.date == date)
+  handovers = schedule.handovers.filter(handover => handover.errand.date == date)
   var on_the_road = List<(Ride, Text)>(), ticks = List<TimeOfDay>()
-  for ride in rides {
-    for tick in [ride.plan.leaves, ride.plan.arrives] {
-      if not ticks.has(tick) { ticks.push(tick) }
-    }
+  for tick in rides.flat_map(ride => [ride.plan.leaves, ride.plan.arrives].list())
+      + handovers.map(handover => handover.errand.time) {
+    if not ticks.has(tick) { ticks.push(tick) }
   }
 
   for now in ticks.sorted() {
@@ -206,11 +263,17 @@ fn Driven.add_day(edit self, rides: [Ride], schedule: Schedule) {
       @spots[seat] = if place is some(id) { :at(id) } else { :in_car(ride.plan.car) }
     }
 
-    for ride in rides.filter(ride => ride.plan.leaves == now) {
-      for seat, moment in schedule.removals {
-        if moment < ride.plan.date.at(now) { @spots[seat] = :out_of_use }
-      }
+    for seat, moment in schedule.removals {
+      if moment < date.at(now) { @spots[seat] = :out_of_use }
+    }
 
+    for handover in handovers.filter(handover => handover.errand.time == now) {
+      errand = handover.errand
+      @misses[handover.id] = @spots.get(errand.seat) != errand.from
+      if not @misses[handover.id] { @spots[errand.seat] = errand.to }
+    }
+
+    for ride in rides.filter(ride => ride.plan.leaves == now) {
       (aboard, choices) = drive_stop_by_stop(ride.plan, edit @spots, schedule.needs_booster)
       for seat in aboard { on_the_road.push((copy ride, copy seat)) }
       @shortfalls[ride.id] = choices.size - most_seated(choices, [])
@@ -285,16 +348,23 @@ test "tracing agrees with the clock over three weeks, whatever order the lists a
     ..schedule,
     starts: schedule.starts.reversed(),
     rides: schedule.rides.reversed(),
+    handovers: schedule.handovers.reversed(),
   }
 
   for traced in [copy schedule, backward] {
-    expect shortfalls_of(traced.trips()) == driven.shortfalls
+    expect shortfalls_of(traced.trips()) == driven.shortfalls and misses_of(traced) == driven.misses
     expect spots_of(traced.final_whereabouts()) == driven.spots
   }
 
-  // At midnight on Monday, the week's starts have been made, but none of its rides.
+  // At midnight on Monday, the week's starts and that minute's handovers have been made, but none
+  // of its rides.
   for monday in [day(8), day(15)] {
-    earlier = Schedule { ..schedule, rides: schedule.rides.filter(ride => ride.plan.date < monday) }
+    earlier = Schedule {
+      ..schedule,
+      rides: schedule.rides.filter(ride => ride.plan.date < monday),
+      handovers: schedule.handovers.filter(it => it.errand.at() <= monday.start_of_day()),
+    }
+
     tuesday = monday.plus_days(1) else never
     expect spots_of(schedule.whereabouts_at(monday.start_of_day()))
       == drive_by_the_clock(earlier, until: tuesday).spots
@@ -328,6 +398,10 @@ test "a removal spares the rides that have begun, and the rest agree with the cl
   for monday in [day(1), day(8), day(15)] {
     for trip in schedule.between(monday, none).trips() {
       expect trip.unseated.size == driven.shortfalls[trip.ride.id]
+    }
+
+    for id, misses in misses_of(schedule.between(monday, none)) {
+      expect misses == driven.misses[id]
     }
   }
 }

@@ -13,8 +13,17 @@ pub fn Spot.is_listed_in(self, lists: Roster) -> Bool {
 }
 
 // Until `since`, the booster is still out on the ride that brings it to `spot`. `left_by` is that
-// ride's driver, and is none if the organizer put it there.
-pub data Position { spot: Spot, since: SchoolTime, left_by: ParentId? = none }
+// ride's driver. With neither that nor `placed`, the organizer put it there.
+pub data Position {
+  spot: Spot,
+  since: SchoolTime,
+  left_by: ParentId? = none,
+  placed: Placement? = none,
+}
+
+// Who put a booster where it is, and when, if it wasn't by a ride or a start.
+pub data Placement { how: Means, by: ParentId, at: SchoolTime }
+pub type Means = handover | sighting
 
 pub type Whereabouts = Map<SeatId, Position>
 

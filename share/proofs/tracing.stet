@@ -73,6 +73,7 @@ proof fn follows_the_trips(schedule: Schedule, sorted: [Event], at: Int, trips: 
     match sorted[at] {
       :start(start) => trip.ride.plan.end() <= start.monday.start_of_day()
       :ride(ride) => trip.ride.id != ride.id and schedule.rides.has(ride)
+      else => true
     }
   }
 }
@@ -91,6 +92,7 @@ proof fn follows_in_two_parts(opening: Position?, seat: SeatId, first: [Event], 
 spec fn Event.date(self) -> Date {
   match self {
     :start(start) => start.monday
+    :handover(handover) => handover.errand.date
     :ride(ride) => ride.plan.date
   }
 }
@@ -109,8 +111,10 @@ spec fn are_parts(
 ) -> Bool {
   earlier.starts == whole.starts.filter(start => start.monday < monday)
     and earlier.rides == whole.rides.filter(ride => ride.plan.date < monday)
+    and earlier.handovers == whole.handovers.filter(handover => handover.errand.date < monday)
     and wanted.starts == whole.starts.filter(start => is_between(start.monday, monday, until))
     and wanted.rides == whole.rides.filter(ride => is_between(ride.plan.date, monday, until))
+    and wanted.handovers == whole.handovers.filter(it => is_between(it.errand.date, monday, until))
 }
 
 proof fn parts_have_no_repeats(
