@@ -5,6 +5,7 @@ part of tracing
 pub spec fn Schedule.has_no_repeats(self) -> Bool {
   @rides.all_distinct(ride => ride.id)
     and @handovers.all_distinct(handover => handover.id)
+    and @sightings.all_distinct(sighting => sighting.id)
     and @starts.all_distinct(start => (start.monday, start.seat))
 }
 
@@ -58,6 +59,7 @@ spec fn Schedule.all_events(self) -> [Event] {
   @starts.map(start => Event.start(start))
     + @handovers.map(handover => Event.handover(handover))
     + @rides.map(ride => Event.ride(ride))
+    + @sightings.map(sighting => Event.sighting(sighting))
 }
 
 spec fn Schedule.events_before(self, event: Event) -> [Event] {
@@ -73,6 +75,7 @@ spec fn place_in_line(event: Event) -> (SchoolTime, Int, Text) {
     :start(start) => (start.monday.start_of_day(), 0, start.seat)
     :handover(handover) => (handover.errand.date.at(handover.errand.time), 1, handover.id)
     :ride(ride) => (ride.plan.start(), 2, ride.id)
+    :sighting(sighting) => (sighting.at, 3, sighting.id)
   }
 }
 
@@ -105,7 +108,8 @@ spec fn unless_removed(position: Position?, removal: SchoolTime?, moment: School
   }
 }
 
-// A booster only moves when the organizer gives it a start, or a handover or a ride finds it.
+// A booster only moves when the organizer gives it a start, a handover or a ride finds it, or a
+// parent says where it is.
 spec fn moved(position: Position?, seat: SeatId, event: Event) -> Position? {
   match event {
     :start(start) if start.seat == seat => Position {
@@ -119,6 +123,7 @@ spec fn moved(position: Position?, seat: SeatId, event: Event) -> Position? {
       since: ride.plan.end(),
       left_by: ride.driver,
     }
+    :sighting(sighting) if sighting.seat == seat => as_sighted(position, sighting)
     else => position
   }
 }

@@ -43,9 +43,9 @@ pub fn Outlook.warnings(self, ride: Ride) -> List<Warning> {
   warnings_on(ride, @lists.children, @lists.cars, @now)
 }
 
-// Where the boosters start the week, before even a handover at midnight.
+// Where the boosters start the week, before even a handover or a sighting at midnight.
 pub fn Outlook.opening(self) -> Whereabouts {
-  Schedule { ..@schedule, handovers: [] }.whereabouts_at(@monday.start_of_day())
+  Schedule { ..@schedule, handovers: [], sightings: [] }.whereabouts_at(@monday.start_of_day())
 }
 
 // When the booster was removed, if that was in this week.

@@ -7,6 +7,7 @@ import time { Date }
 import ./handover { Attempt, hand_over, handed_over, Handover, is_waiting }
 import ./ride { Ride, SchoolTime }
 import ./roster { ChildId, SeatId }
+import ./sighting { as_sighted, Sighting }
 import ./trip { drive, ending_spot, is_found, Position, Spot, Trip, Whereabouts }
 
 // The organizer's word on where a booster starts a week, whatever the earlier rides did with it.
@@ -19,27 +20,31 @@ pub data Schedule {
   starts: List<Start> = [],
   rides: List<Ride> = [],
   handovers: List<Handover> = [],
+  sightings: List<Sighting> = [],
   removals: Map<SeatId, SchoolTime> = Map(),
   needs_booster: List<ChildId> = [],
 }
 
-type Event = start(Start) | handover(Handover) | ride(Ride)
+type Event = start(Start) | handover(Handover) | ride(Ride) | sighting(Sighting)
 
 fn Event.time(self) -> SchoolTime {
   match self {
     :start(start) => start.monday.start_of_day()
     :handover(handover) => handover.errand.at()
     :ride(ride) => ride.plan.start()
+    :sighting(sighting) => sighting.at
   }
 }
 
-// At any one time, a week's starts come first, then handovers, and then the rides that leave. Ids
-// go up over time, so of two of a kind, the one that was planned first comes first.
+// At any one time, a week's starts come first, then handovers, then the rides that leave, and last
+// the sightings. Ids go up over time, so of two of a kind, the one that was saved first comes
+// first.
 fn Event.turn(self) -> (SchoolTime, Int, Str) {
   match self {
     :start(start) => (@time(), 0, start.seat)
     :handover(handover) => (@time(), 1, handover.id)
     :ride(ride) => (@time(), 2, ride.id)
+    :sighting(sighting) => (@time(), 3, sighting.id)
   }
 }
 
@@ -50,6 +55,7 @@ fn Schedule.events(self) -> List<Event> {
   var events = @starts.map(start => Event.start(start))
     + @handovers.map(handover => Event.handover(handover))
     + @rides.map(ride => Event.ride(ride))
+    + @sightings.map(sighting => Event.sighting(sighting))
   events.sort_by(event => event.turn())
   proof if @has_no_repeats() { sorts_without_ties(self, events) }
   events
@@ -64,6 +70,7 @@ fn apply(edit whereabouts: Whereabouts, event: Event) {
     :start(start) => whereabouts[start.seat] = Position { spot: start.spot, since: event.time() }
     :handover(handover) => hand_over(edit whereabouts, handover)
     :ride(ride) => drive(edit whereabouts, ride)
+    :sighting(seen) => whereabouts[seen.seat] = seen.overrule(whereabouts.get(seen.seat))
   }
 }
 
@@ -195,6 +202,7 @@ pub fn Schedule.between(take self, monday: Date, until: Date?) -> Schedule {
   claim result.rides == (old @rides).filter(ride => is_between(ride.plan.date, monday, until))
   claim result.starts == (old @starts).filter(start => is_between(start.monday, monday, until))
   claim result.handovers == (old @handovers).filter(it => is_between(it.errand.date, monday, until))
+  claim result.sightings == (old @sightings).filter(it => is_between(it.date(), monday, until))
   claim result.needs_booster == old @needs_booster and identical(result.removals, old @removals)
   claim if (old self).has_no_repeats() { result.has_no_repeats() }
 
@@ -214,6 +222,7 @@ pub fn Schedule.between(take self, monday: Date, until: Date?) -> Schedule {
     handovers: @handovers.filter(
       it => it.errand.date >= monday and is_before(it.errand.date, until)
     ),
+    sightings: @sightings.filter(it => it.date() >= monday and is_before(it.date(), until)),
     removals: @removals,
     needs_booster: @needs_booster,
   }
@@ -222,6 +231,7 @@ pub fn Schedule.between(take self, monday: Date, until: Date?) -> Schedule {
   earlier.starts.retain(start => start.monday < monday)
   earlier.rides.retain(ride => ride.plan.date < monday)
   earlier.handovers.retain(handover => handover.errand.date < monday)
+  earlier.sightings.retain(sighting => sighting.date() < monday)
   wanted.opening = earlier.final_whereabouts()
   proof if whole.has_no_repeats() {
     parts_have_no_repeats(whole, earlier, wanted, monday, until)

@@ -110,6 +110,32 @@ test "a handover after its booster's removal misses" {
   expect schedule.attempts().map(attempt => attempt.misses()) == [misses]
 }
 
+// ## Sightings
+
+fn seen_at(id: Str, text: Str, spot: Spot) -> Sighting {
+  Sighting { id, parent: "priya", seat: "red", spot, at: day(1).at(clock(text)) }
+}
+
+test "a ride that has begun keeps a booster that's said to be missing, and no later one finds it" {
+  var schedule = schedule_of([starting_at("ada's")], [toms_morning(), lenas_afternoon()])
+  (text, short) = each(("07:59", 2), ("08:00", 1), ("08:10", 1), ("15:00", 0))
+  schedule.sightings = [seen_at("1", text, :missing)]
+  expect short_rides(schedule).size == short
+  expect schedule.final_whereabouts().get("red")?.spot == Spot.missing
+}
+
+test "the last sighting during a ride counts from its end" {
+  var schedule = schedule_of([starting_at("ada's")], [toms_morning()])
+  schedule.sightings = [seen_at("2", "08:10", :at("ben's")), seen_at("1", "08:10", :missing)]
+  schedule.handovers = [
+    handover_at("early", "08:29", "ben's", "ada's"),
+    handover_at("late", "08:30", "ben's", "ada's"),
+  ]
+  expect schedule.attempts().map(attempt => attempt.misses()) == [true, false]
+  position = schedule.whereabouts_at(day(1).at(clock("08:10")))["red"]
+  expect (position.since, position.left_by) == (day(1).at(clock("08:30")), "tom")
+}
+
 // ## A plain model
 // Rides are drawn from a small world, so that they often want the same booster.
 
@@ -158,6 +184,7 @@ pub data Term {
   starts: List<(Week, Booster, Where)>,
   sketches: [(DayChoice, Sketch); 12],
   errands: [(DayChoice, Slot, Booster, Where, Where); 16],
+  sightings: [(DayChoice, Slot, Booster, Where); 6],
 }
 
 // Monday's rides begin at midnight, along with the week, and Sunday's run until just before it.
@@ -184,6 +211,19 @@ pub fn Term.schedule(self) -> Schedule {
     time = first_slot_on(date).plus(10m * slot)
     errand = Errand { seat: booster.name, date, time, from: from.spot(), to: to.spot() }
     schedule.handovers.push(Handover { id: i.zero_pad(6), parent: "tom", errand })
+  }
+
+  for i, (choice, slot, booster, place) in @sightings {
+    date = day(days_to_choose[choice])
+    at = date.at(first_slot_on(date).plus(10m * slot))
+    spot = if place is :nowhere { Spot.missing } else { place.spot() }
+    schedule.sightings.push(Sighting {
+      id: i.zero_pad(6),
+      parent: "tom",
+      seat: booster.name,
+      spot,
+      at,
+    })
   }
 
   schedule
@@ -231,8 +271,8 @@ pub data Driven {
   spots: Map<Text, Spot> = Map(),
 }
 
-// Drives the days before `until` one by one, from March 1. The rides and the handovers have to be
-// in the order that they were planned.
+// Drives the days before `until` one by one, from March 1. The rides, handovers and sightings have
+// to be in the order that they were saved.
 pub fn drive_by_the_clock(schedule: Schedule, until: Date = day(31)) -> Driven {
   var driven = Driven {}
   for date in day(1).through(until).filter(date => date < until) {
@@ -250,19 +290,22 @@ pub fn drive_by_the_clock(schedule: Schedule, until: Date = day(31)) -> Driven {
 fn Driven.add_day(edit self, date: Date, schedule: Schedule) {
   rides = schedule.rides.filter(ride => ride.plan.date == date)
   handovers = schedule.handovers.filter(handover => handover.errand.date == date)
-  var on_the_road = List<(Ride, Text)>(), ticks = List<TimeOfDay>()
+  sightings = schedule.sightings.filter(sighting => time.date(sighting.at) == date)
+
+  // By booster: when its ride ends, and where it will be then.
+  var on_the_road = Map<Text, (TimeOfDay, Spot)>(), ticks = List<TimeOfDay>()
   for tick in rides.flat_map(ride => [ride.plan.leaves, ride.plan.arrives].list())
-      + handovers.map(handover => handover.errand.time) {
+      + handovers.map(handover => handover.errand.time)
+      + sightings.map(sighting => time.time_of_day(sighting.at)) {
     if not ticks.has(tick) { ticks.push(tick) }
   }
 
   for now in ticks.sorted() {
-    for (ride, seat) in on_the_road {
-      if ride.plan.arrives != now { continue }
-      place = ride.plan.seats.first_where(it => it.seat == seat)?.leave_at
-      @spots[seat] = if place is some(id) { :at(id) } else { :in_car(ride.plan.car) }
+    for seat, (arrives, spot) in on_the_road {
+      if arrives == now { @spots[seat] = spot }
     }
 
+    on_the_road.retain((_, (arrives, _)) => arrives != now)
     for seat, moment in schedule.removals {
       if moment < date.at(now) { @spots[seat] = :out_of_use }
     }
@@ -275,8 +318,21 @@ fn Driven.add_day(edit self, date: Date, schedule: Schedule) {
 
     for ride in rides.filter(ride => ride.plan.leaves == now) {
       (aboard, choices) = drive_stop_by_stop(ride.plan, edit @spots, schedule.needs_booster)
-      for seat in aboard { on_the_road.push((copy ride, copy seat)) }
+      for seat in aboard {
+        place = ride.plan.seats.first_where(it => it.seat == seat)?.leave_at
+        spot: Spot = if place is some(id) { :at(id) } else { :in_car(ride.plan.car) }
+        on_the_road[seat] = (ride.plan.arrives, spot)
+      }
+
       @shortfalls[ride.id] = choices.size - most_seated(choices, [])
+    }
+
+    for sighting in sightings.filter(sighting => sighting.at == date.at(now)) {
+      if edit on_the_road.get(sighting.seat) is some(ending) {
+        ending.1 = sighting.spot
+      } else {
+        @spots[sighting.seat] = sighting.spot
+      }
     }
   }
 }
@@ -349,6 +405,7 @@ test "tracing agrees with the clock over three weeks, whatever order the lists a
     starts: schedule.starts.reversed(),
     rides: schedule.rides.reversed(),
     handovers: schedule.handovers.reversed(),
+    sightings: schedule.sightings.reversed(),
   }
 
   for traced in [copy schedule, backward] {
@@ -356,13 +413,14 @@ test "tracing agrees with the clock over three weeks, whatever order the lists a
     expect spots_of(traced.final_whereabouts()) == driven.spots
   }
 
-  // At midnight on Monday, the week's starts and that minute's handovers have been made, but none
-  // of its rides.
+  // At midnight on Monday, the week's starts and that moment's handovers and sightings have been
+  // made, but none of its rides.
   for monday in [day(8), day(15)] {
     earlier = Schedule {
       ..schedule,
       rides: schedule.rides.filter(ride => ride.plan.date < monday),
       handovers: schedule.handovers.filter(it => it.errand.at() <= monday.start_of_day()),
+      sightings: schedule.sightings.filter(it => it.at <= monday.start_of_day()),
     }
 
     tuesday = monday.plus_days(1) else never

@@ -2,18 +2,21 @@
 import ./ride { Plan, Ride, Rider, SchoolTime, SeatPlan }
 import ./roster { CarId, ChildId, is_listed, ParentId, PlaceId, Roster, SeatId }
 
-pub type Spot = at(PlaceId) | in_car(CarId) | out_of_use
+// Only a start or a removal puts a booster out of use, and only a sighting says that it's missing.
+pub type Spot = at(PlaceId) | in_car(CarId) | out_of_use | missing
+
+pub fn Spot.is_somewhere(self) -> Bool { self is :at(_) | :in_car(_) }
 
 pub fn Spot.is_listed_in(self, lists: Roster) -> Bool {
   match self {
     :at(place) => lists.has_place(place)
     :in_car(car) => is_listed(lists.cars, car)
-    :out_of_use => true
+    :out_of_use | :missing => true
   }
 }
 
-// Until `since`, the booster is still out on the ride that brings it to `spot`. `left_by` is that
-// ride's driver. With neither that nor `placed`, the organizer put it there.
+// Until `since`, the booster is still out on a ride, and from then on it's at `spot`. `left_by` is
+// that ride's driver. With neither that nor `placed`, the organizer put it there.
 pub data Position {
   spot: Spot,
   since: SchoolTime,
@@ -58,13 +61,13 @@ pub fn Trip.new(ride: Ride, before: Whereabouts, needs_booster: [ChildId]) -> Tr
     }
   }
 
-  // Whatever the route, no child relies on a booster that's in another car, is out of use, or is
-  // somewhere that the car only reaches once everyone has got in.
+  // Whatever the route, no child relies on a booster that's in another car, is out of use or
+  // missing, or is somewhere that the car only reaches once everyone has got in.
   claim every _, seat in result.seating {
     before.get(seat) is some(position) and match position.spot {
       :in_car(car) => car == ride.plan.car
       :at(place) => ride.plan.picks_up_at(place)
-      :out_of_use => false
+      :out_of_use | :missing => false
     }
   }
 
@@ -135,7 +138,7 @@ spec fn is_at_hand(plan: Plan, before: Whereabouts, seat: SeatId, rider: Rider) 
     :in_car(car) => car == plan.car
     :at(place) =>
       plan.takes(seat) and plan.route().find(place) is some(stop) and stop <= plan.boards_at(rider)
-    :out_of_use => false
+    :out_of_use | :missing => false
   }
 }
 

@@ -80,6 +80,10 @@ fn check_week(monday: Date, now: SchoolTime) {
 }
 
 fn check_spot(roster: Roster, spot: Spot) {
+  if spot is :missing {
+    fail calls.invalid("A booster can't start a week as missing.")
+  }
+
   if not spot.is_listed_in(roster) {
     fail calls.invalid("That home or car is no longer on the list.")
   }

@@ -55,6 +55,7 @@ test "each mistake in a start is explained" {
       (day(1).plus_days(7 * 27) else never, none, at_home, "You can plan up to 26 weeks ahead."),
       (day(9), none, at_home, "A week starts on a Monday."),
       (day(8), none, :in_car(pool.priya.home), "That home or car is no longer on the list."),
+      (day(8), none, :missing, "A booster can't start a week as missing."),
       (day(1), at_home, none, "This is its first week, so it has to start somewhere."),
     ]
 

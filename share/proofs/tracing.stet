@@ -94,6 +94,7 @@ spec fn Event.date(self) -> Date {
     :start(start) => start.monday
     :handover(handover) => handover.errand.date
     :ride(ride) => ride.plan.date
+    :sighting(sighting) => sighting.date()
   }
 }
 
@@ -112,9 +113,11 @@ spec fn are_parts(
   earlier.starts == whole.starts.filter(start => start.monday < monday)
     and earlier.rides == whole.rides.filter(ride => ride.plan.date < monday)
     and earlier.handovers == whole.handovers.filter(handover => handover.errand.date < monday)
+    and earlier.sightings == whole.sightings.filter(sighting => sighting.date() < monday)
     and wanted.starts == whole.starts.filter(start => is_between(start.monday, monday, until))
     and wanted.rides == whole.rides.filter(ride => is_between(ride.plan.date, monday, until))
     and wanted.handovers == whole.handovers.filter(it => is_between(it.errand.date, monday, until))
+    and wanted.sightings == whole.sightings.filter(it => is_between(it.date(), monday, until))
 }
 
 proof fn parts_have_no_repeats(

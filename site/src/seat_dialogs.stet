@@ -152,6 +152,7 @@ fn key_of(spot: Spot) -> Text {
   match spot {
     :at(id) | :in_car(id) => id
     :out_of_use => "out of use"
+    :missing => "missing"
   }
 }
 

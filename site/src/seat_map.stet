@@ -64,7 +64,7 @@ view LaneName(lists: Roster, lane: Spot) {
       <Icon name={icons.car}/>
       <span>{lists.car_name(car)}</span>
     }
-    :out_of_use => {}
+    :out_of_use | :missing => {}
   }
 }
 

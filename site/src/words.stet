@@ -57,6 +57,7 @@ pub fn spot(lists: Roster, place: Spot) -> Text {
     :at(id) => "at {lists.place_name(id)}"
     :in_car(id) => "in {lists.car_name(id)}"
     :out_of_use => "out of use"
+    :missing => "missing"
   }
 }
 
