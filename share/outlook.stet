@@ -10,7 +10,13 @@ pub type Verb = planned | changed | canceled
 pub data RideChange { verb: Verb, id: Text, date: Date, direction: Direction }
 
 // The kind of change that left a ride short. `boosters` is a change to their starts.
-pub type Cause = ride(RideChange) | boosters | children | several_rides(Verb) | booster_removed
+pub type Cause =
+  | ride(RideChange)
+  | boosters
+  | children
+  | several_rides(Verb)
+  | booster_removed
+  | handover(Verb)
 
 pub data Flag { ride: Text, by: ParentId, cause: Cause }
 

@@ -123,3 +123,14 @@ pub fn State.own_ride(self, viewer: Viewer, now: SchoolTime, id: Str) -> Ride {
 
   ride
 }
+
+// ## Handovers
+
+pub fn State.own_handover(self, viewer: Viewer, id: Str) -> Handover {
+  saved = @handovers.get(id) else fail calls.not_found("That handover has been canceled.")
+  if saved.parent != viewer.id {
+    fail calls.forbidden("Only the parent who planned a handover can cancel it.")
+  }
+
+  saved.with_id(id)
+}

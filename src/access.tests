@@ -2,16 +2,19 @@ import calls { Edit, Seen }
 import server/access_test { Customer }
 import server/scenarios { TestClient, anonymous, checkpoint }
 import server/two_worlds
-import ../share/ride { Plan, sample_ride }
-import ../share/roster { Car, Child, Entry, Home }
+import ../share/handover { Errand }
+import ../share/ride { clock, day, Plan, sample_ride }
+import ../share/roster { Car, Child, Entry, Home, Seat }
 import ./account { joined, mailed_code, signed_in }
 import ./carpool { Family }
 import ./main { play }
 import ./people { invited }
+import ./handovers
 import ./lists
 import ./rides
 import ./removals
 import ./reset
+import ./seats
 
 // This fails if a user can see or change what's another's, or use what's only for organizers. It
 // finds each export by itself. What the whole carpool is meant to share is listed here.
@@ -30,6 +33,11 @@ test "each route keeps users apart" with scenarios {
     :shared_input("/_calls/rides/*", "home"),
     :shared_input("/_calls/rides/*", "first_stop"),
     :shared_reply("/_calls/rides/*"),
+
+    // A handover may take any booster, between anyone's homes and cars.
+    :shared_input("POST /_calls/handovers/add", "seat"),
+    :shared_input("POST /_calls/handovers/add", "at"),
+    :shared_input("POST /_calls/handovers/add", "in_car"),
   ])
 }
 
@@ -51,6 +59,7 @@ test "only an organizer can tell what a parent's email address is" with scenario
     car = Car { name: "Van", drivers: [id] }
     van = bo.send(Server.lists.add_car(car))
     _ = bo.send(Server.lists.update_car(van, Edit.of(car, Car { ..car, drivers: [id, ann] })))
+    move_a_booster(admin, bo, van, "bo")
     plan_rides(admin, Family { parent: bo, id, car: van, home: "", child: "" }, "bo")
   })
 }
@@ -70,6 +79,7 @@ test "someone who hasn't been let in learns nothing about the carpool" with scen
     _ = mal.post_call(Server.rides.add(ride.plan))
     _ = mal.post_call(Server.rides.update(ride.id, Edit.of(ride.plan, ride.plan)))
     _ = mal.post_call(Server.rides.cancel(Seen.of(ride)))
+    _ = mal.post_call(Server.handovers.add(errand_to_school("red", "van")))
     _ = mal.post_call(Server.lists.update_car("van", Edit.of(car, car)))
 
     // Nor can a mailed link. It works for the first of them, and has been used up for the second.
@@ -107,6 +117,7 @@ fn set_up_users(name: Str) -> Customer {
   (leaver, leaver_id) = invited("left-{name}", :organizer)
   admin.send(Server.people.remove(leaver_id))
   plan_organizers_ride(admin, car_id, name)
+  move_a_booster(admin, parent, car_id, name)
   plan_rides(admin, Family { parent, id, car: car_id, home: "", child: "" }, name)
   Customer {
     people: [parent],
@@ -140,4 +151,17 @@ fn plan_rides(admin: TestClient, take family: Family, name: Str) {
   details = Car { name: "{name}'s old car", drivers: [family.id] }
   old_car = Entry { id: family.parent.send(Server.lists.add_car(details)), details }
   family.parent.send(Server.removals.car(Seen.of(old_car)))
+}
+
+fn errand_to_school(seat: Str, car: Str) -> Errand {
+  Errand { seat, date: day(2), time: clock("19:00"), from: :in_car(car), to: :at("school") }
+}
+
+fn move_a_booster(admin: TestClient, parent: TestClient, car: Text, name: Str) {
+  booster = Seat { name: "{name}'s booster", color: :red }
+  errand = errand_to_school(admin.send(Server.seats.add(day(1), :at("school"), booster)), car)
+  _ = parent.send(Server.handovers.add(errand))
+  canceled =
+    parent.send(Server.handovers.add(Errand { ..errand, from: errand.to, to: errand.from }))
+  parent.send(Server.handovers.cancel(canceled))
 }

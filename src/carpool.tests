@@ -1,11 +1,13 @@
 // The carpool that most scenes start from. A scene begins on Monday, March 1, at 9:00.
-import calls { Edit }
-import server/scenarios { Checkpoint, last_as_reply, TestClient }
+import calls { Edit, Seen }
+import server/scenarios { Checkpoint, last_as_reply, TestClient, wait }
+import ../share/handover { Errand }
 import ../share/outlook { Flag }
 import ../share/trip { take_to }
 import ../share/ride { clock, day, Direction, Plan, Ride, Rider, SeatPlan }
 import ../share/roster { Car, Child, find, Home, Roster, School, Seat }
 import ./account { signed_in }
+import ./handovers
 import ./lists
 import ./seats
 import ./people { invited }
@@ -169,3 +171,43 @@ pub fn busy_week() -> Carpool {
   _ = tom.changes(wednesday, [keep_red, keep_blue])
   pool
 }
+
+// ## Handovers and sightings
+
+// Red Graco is the only booster in use. On Wednesday, Priya takes Ada to school and leaves it
+// there, and Tom takes her home and keeps it in his van. So Lena's ride on Thursday is short.
+pub data Week { pool: Carpool, priyas: Ride, toms: Ride, lenas: Ride }
+
+pub fn kept_in_the_van() -> Week {
+  pool = set_up()
+  pool.organizer.send(Server.seats.remove(Seen.of(pool.lists().seats[1])))
+  (ada, to_school) = ([copy pool.priya], [take_to(pool.red, "school")])
+  priyas = pool.priya.drives(3, :to_school, ada, to_school)
+  toms = pool.tom.drives(3, :from_school, ada, [SeatPlan { seat: pool.red }])
+  lenas = pool.lena.drives(4, :to_school, ada, to_school)
+  Week { pool, priyas, toms, lenas }
+}
+
+// It takes Red Graco from White van to Shah home.
+pub fn Carpool.toms_errand(self, date: Int = 3, at: Str = "19:00") -> Errand {
+  Errand {
+    seat: @red,
+    date: day(date),
+    time: clock(at),
+    from: :in_car(@tom.car),
+    to: :at(@priya.home),
+  }
+}
+
+// Returns the handover's id.
+pub fn Family.hands_over(self, errand: Errand) -> Text {
+  @parent.send(Server.handovers.add(errand))
+}
+
+// Whether each handover misses, in order of time.
+pub fn Carpool.misses(self) -> List<Bool> {
+  @organizer.send(Server.plans.outlook(none)).schedule.attempts().map(attempt => attempt.misses())
+}
+
+// That's by UTC, on a day in March.
+pub fn wait_until(date: Int, at: Str) { wait(day(date).at(clock(at)) - Clock.now()) }

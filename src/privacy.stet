@@ -5,8 +5,10 @@ import calls { CallError, Edit, Seen }
 import error
 import time { Date }
 import server/backend { Now, Tx, User }
+import ../share/handover { Errand }
 import ../share/ride { Plan, Ride }
 import ../share/roster { Car, Entry }
+import ./handovers
 import ./lists
 import ./plans
 import ./removals
@@ -28,6 +30,8 @@ pub type Attempt =
   | update_ride(Text, Edit<Plan>)
   | cancel_ride(Seen<Ride>)
   | copy_last_week(Date)
+  | add_handover(Errand)
+  | cancel_handover(Text)
   | add_car(Car)
   | update_car(Text, Edit<Car>)
   | remove_car(Seen<Entry<Car>>)
@@ -42,6 +46,8 @@ pub fn mutations_tell_outsiders_nothing(edit db: State, edit tx: Tx, attempt: At
     :update_ride(id, change) => _ = rides.update(edit db, edit tx, id, change)
     :cancel_ride(seen) => rides.cancel(edit db, edit tx, seen)
     :copy_last_week(day) => _ = rides.copy_last_week(edit db, edit tx, day)
+    :add_handover(errand) => _ = handovers.add(edit db, edit tx, errand)
+    :cancel_handover(id) => handovers.cancel(edit db, edit tx, id)
     :add_car(car) => _ = lists.add_car(edit db, edit tx, car)
     :update_car(id, change) => _ = lists.update_car(edit db, edit tx, id, change)
     :remove_car(seen) => removals.car(edit db, edit tx, seen)

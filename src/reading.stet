@@ -3,6 +3,7 @@ part of state
 
 type Starts = store.Table<(Date, Text), SavedStart>
 type Rides = store.Table<Text, SavedRide, store.InMemory, RideIndexes>
+type Handovers = store.Table<Text, SavedHandover>
 type Removals = store.Table<Text, SavedRemoval>
 type Children = store.Table<Text, Listing<Child>>
 
@@ -18,6 +19,22 @@ fn all_rides(rides: Rides) -> List<Ride> {
   }
 
   rides.all().map(row => row.value().with_id(row.key()))
+}
+
+fn SavedHandover.with_id(self, id: Str) -> Handover {
+  Handover { id, parent: @parent, errand: @errand }
+}
+
+fn all_handovers(handovers: Handovers) -> List<Handover> {
+  claim result.all_distinct(handover => handover.id)
+  claim every handover: Handover {
+    result.has(handover)
+      == (handovers.row(handover.id) is some(saved)
+        and saved.parent == handover.parent
+        and saved.errand == handover.errand)
+  }
+
+  handovers.all().map(row => row.value().with_id(row.key()))
 }
 
 fn State.rides_on(self, date: Date) -> List<Ride> {
@@ -51,7 +68,7 @@ fn State.first_clash(self, ride: Ride) -> Ride? {
 // The plan from one Monday until another, or else to its end. It goes by who needs a booster as
 // the last of those weeks ends.
 fn State.schedule_from(self, monday: Date, until: Date?) -> Schedule {
-  spec whole = whole_schedule(@starts, @rides, @removals, @children)
+  spec whole = whole_schedule(@starts, @rides, @handovers, @removals, @children)
   claim result.has_no_repeats() and if until is none { result.needs_booster == whole.needs_booster }
   claim if until is some(end) {
     every child: Text {
@@ -64,7 +81,8 @@ fn State.schedule_from(self, monday: Date, until: Date?) -> Schedule {
     every found: Whereabouts { result.leads_to(ride, found) == whole.leads_to(ride, found) }
   }
 
-  var schedule = whole_schedule(@starts, @rides, @removals, @children).between(monday, until)
+  var schedule =
+    whole_schedule(@starts, @rides, @handovers, @removals, @children).between(monday, until)
   if until is some(end) { schedule.needs_booster = @needs_before(end) }
   schedule
 }
@@ -73,6 +91,7 @@ fn State.schedule_from(self, monday: Date, until: Date?) -> Schedule {
 fn whole_schedule(
   starts: Starts,
   rides: Rides,
+  handovers: Handovers,
   removals: Removals,
   children: Children,
 ) -> Schedule {
@@ -88,6 +107,7 @@ fn whole_schedule(
         and saved.plan == ride.plan)
   }
 
+  claim result.handovers == all_handovers(handovers)
   claim every seat: Text { result.removals.get(seat) == removals.row(seat)?.at }
   claim every id: Text {
     result.needs_booster.has(id)
@@ -99,6 +119,7 @@ fn whole_schedule(
       .to_list()
       .map((((monday, seat), saved)) => Start { monday, seat, spot: saved.spot }),
     rides: all_rides(rides),
+    handovers: all_handovers(handovers),
     removals: Map.of(removals.all().to_list(), ((seat, saved)) => (copy seat, saved.at)),
     needs_booster: needing_boosters(children),
   }

@@ -6,10 +6,10 @@ test "folding the earlier weeks into an opening agrees with driving them all" (t
   whole.rides.retain(ride => ride.plan.is_well_formed())
 
   // The server doesn't save these yet.
-  whole.handovers.clear()
   whole.sightings.clear()
   for start in whole.starts { db.put_start(start) }
   for ride in whole.rides { db.add_ride(ride) }
+  for handover in whole.handovers { db.add_handover(handover) }
   for name in ["ada", "ben", "cleo", "dev"] {
     child = Child { name: "Someone", home: "north", needs_booster: whole.needs_booster.has(name) }
 

@@ -4,6 +4,7 @@ import server/http
 import ./account
 import ./account_mail
 import ./alerts
+import ./handovers
 import ./lists
 import ./people
 import ./plans
@@ -23,6 +24,7 @@ pub fn config() -> http.Config {
 // A file's add_routes serves its queries and mutations.
 pub fn add(edit router: backend.Router) {
   account.add_routes(edit router)
+  handovers.add_routes(edit router)
   lists.add_routes(edit router)
   people.add_routes(edit router)
   plans.add_routes(edit router)

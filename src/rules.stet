@@ -64,6 +64,25 @@ fn removals_count_from_now(before: State, after: State, tx: saved_state.Tx) -> B
   })
 }
 
+// The one exception is that an organizer cancels the handovers of someone who has left.
+fn only_own_handovers(before: State, after: State, tx: saved_state.Tx) -> Bool {
+  after.handovers.all_changes(before.handovers, (_, old_handover, new_handover) => {
+    parent = old_handover?.parent else new_handover?.parent else return true
+    has_left = after.people.get(parent)?.standing == :left
+    (parent == tx.user_id and before.is_member(tx.user_id))
+      or (new_handover is none and has_left and is_by_organizer(tx))
+  })
+}
+
+fn handovers_change_in_advance(before: State, after: State, tx: saved_state.Tx) -> Bool {
+  after.handovers.all_changes(before.handovers, (_, old_handover, new_handover) => {
+    match (old_handover, new_handover) {
+      (none, some(it)) | (some(it), none) => it.errand.at() > after.school_time(tx.now)
+      else => false
+    }
+  })
+}
+
 fn no_rides_clash(before: State, after: State) -> Bool {
   after.rides.all_changes(before.rides, (id, _, new_ride) => {
     after.first_clash((new_ride else return true).with_id(id)) is none

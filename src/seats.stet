@@ -3,7 +3,7 @@ import calls { Edit, Seen }
 import time { Date }
 import server/backend { Staff, Tx }
 import ../share/ride { last_day_to_plan, SchoolTime, this_monday }
-import ../share/roster { Entry, Roster, Seat }
+import ../share/roster { Entry, is_listed, Roster, Seat }
 import ../share/tracing { Start }
 import ../share/trip { Spot }
 import ./lists { check_name_is_free, still_listed }
@@ -84,6 +84,18 @@ fn check_spot(roster: Roster, spot: Spot) {
     fail calls.invalid("A booster can't start a week as missing.")
   }
 
+  check_listed(roster, spot)
+}
+
+// ## What handovers and sightings check too
+
+pub fn check_in_use(roster: Roster, seat: Str) {
+  if not is_listed(roster.seats, seat) {
+    fail calls.invalid("That booster is no longer on the list.")
+  }
+}
+
+pub fn check_listed(roster: Roster, spot: Spot) {
   if not spot.is_listed_in(roster) {
     fail calls.invalid("That home or car is no longer on the list.")
   }

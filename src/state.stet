@@ -15,6 +15,7 @@ import server/backend { Staff, User }
 import server/members
 import server/saved_state
 import server/store
+import ../share/handover { Errand, Handover }
 import ../share/outlook { Cause, Flag, RideChange, Verb }
 import ../share/ride { can_both_happen, clash, Plan, Ride, SchoolTime, this_monday }
 import ../share/tracing { is_between, Schedule, Start }
@@ -34,6 +35,7 @@ pub data Listing<T> { details: T, is_removed: Bool = false }
 
 data SavedRide { driver: Text, plan: Plan } where plan.is_well_formed()
 data SavedStart { spot: Spot }
+data SavedHandover { parent: Text, errand: Errand }
 
 // When a booster went out of use. It's by the school's clock, as the rides are, so a new time zone
 // doesn't move it past any of them. An earlier release gave one an `out_of_use` start instead.
@@ -66,6 +68,7 @@ pub type State {
   flags: store.Table<Text, SavedFlag> = store.Table(),        // by ride
   removals: store.Table<Text, SavedRemoval> = store.Table(),  // by booster
   past_needs: store.Table<Date, PastNeeds> = store.Table(),   // by Monday
+  handovers: store.Table<Text, SavedHandover> = store.Table(),
 }
 
 pub State is store.Tables
@@ -113,6 +116,7 @@ pub State is saved_state.Stored {
       flags: _,
       removals: _,
       past_needs: _,
+      handovers: _,
     } = after
 
     kept_standings = tx.keeps_rule(
@@ -150,6 +154,18 @@ pub State is saved_state.Stored {
       removals_count_from_now(before, after, tx),
     )
     proved require kept_removals
+
+    kept_own_handovers = tx.keeps_rule(
+      "parents plan and cancel only their own handovers",
+      only_own_handovers(before, after, tx),
+    )
+    proved require kept_own_handovers
+
+    kept_done_handovers = tx.keeps_rule(
+      "a handover is only planned or canceled before its time, and is never edited",
+      handovers_change_in_advance(before, after, tx),
+    )
+    proved require kept_done_handovers
 
     // The guard in `invariants` looks at the rides that changed, and this is about every pair.
     if not tx.skips_proof {

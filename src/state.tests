@@ -1,9 +1,10 @@
 // These tests break each rule on purpose. The mutations never do, so nothing else would notice if
 // one were weakened or removed.
-import ../share/ride { day, sample_ride, SeatPlan }
+import ../share/ride { clock, day, sample_ride, SeatPlan }
 
 // Olga is the organizer, Ann and Bo are parents, and Mal is waiting to be let in.
 // It's Wednesday, March 10, and Ann drives Ada in her van on the 5th, the 8th and the 11th.
+// She has handovers as the 10th and the 11th begin.
 fn sample_state() -> State {
   var sample = State {}
   for id in ["olga", "ann", "bo"] { set_standing(edit sample, id, :member) }
@@ -13,6 +14,7 @@ fn sample_state() -> State {
   sample.put_home("ada's", Listing { details: Home { name: "Ada's home" } })
   sample.put_child("ada", Listing { details: Child { name: "Ada", home: "ada's" } })
   for date in [5, 8, 11] { sample.add_ride(ride_of("ann", "van", date)) }
+  for date in [10, 11] { sample.add_handover(handover_of("ann", date)) }
   sample.add_removal("lost", day(9).start_of_day())
   sample
 }
@@ -29,6 +31,13 @@ fn car_of(driver: Str) -> Listing<Car> {
 fn ride_of(driver: Str, car: Str, date: Int) -> Ride {
   plan = sample_ride(driver, :to_school, ["ada"]).plan
   Ride { id: "{date}", driver, plan: Plan { ..plan, car, date: day(date) } }
+}
+
+// Its id is its day.
+fn handover_of(parent: Str, date: Int) -> Handover {
+  (from, to) = (Spot.in_car("van"), Spot.at("school"))
+  errand = Errand { seat: "red", date: day(date), time: clock("00:00"), from, to }
+  Handover { id: "{date}", parent, errand }
 }
 
 fn is_allowed(user_id: Str, make_edit: fn(edit State)) -> Bool {
@@ -117,6 +126,32 @@ test "only an organizer removes a booster, and only from now on" {
   expect not is_allowed("olga", db => db.removals.put("lost", SavedRemoval {
     at: day(10).start_of_day(),
   }))
+}
+
+test "parents plan and cancel only their own handovers, unless one has left" {
+  user = each("ann", "bo", "olga", "mal")
+  expect is_allowed(user, db => db.add_handover(handover_of(user, 12))) == (user != "mal")
+  expect is_allowed(user, db => db.add_handover(handover_of("ann", 12))) == (user == "ann")
+  expect is_allowed(user, db => db.remove_handover("11")) == (user == "ann")
+
+  cancels = each(true, false)
+  expect cancels == is_allowed("olga", db => {
+    set_standing(edit db, "ann", :left)
+    if cancels { db.remove_handover("11") } else { db.add_handover(handover_of("ann", 12)) }
+  })
+}
+
+test "a handover is only planned or canceled before its time, and is never edited" {
+  expect not is_allowed("ann", db => db.add_handover(Handover {
+    ..handover_of("ann", 10),
+    id: "new",
+  }))
+
+  expect not is_allowed("ann", db => db.remove_handover("10"))
+  expect not is_allowed("ann", db => {
+    db.remove_handover("11")
+    db.add_handover(Handover { ..handover_of("ann", 12), id: "11" })
+  })
 }
 
 test "nobody and no car is on two rides at once" {

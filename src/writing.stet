@@ -59,6 +59,12 @@ spec fn only_cancels(before: State, after: State, driver: Str, monday: Date) -> 
   }
 }
 
+pub fn State.add_handover(edit self, handover: Handover) {
+  @handovers.insert(handover.id, SavedHandover { parent: handover.parent, errand: handover.errand })
+}
+
+pub fn State.remove_handover(edit self, id: Str) { @handovers.remove(id) }
+
 pub fn State.put_start(edit self, start: Start) {
   @starts.put((start.monday, copy start.seat), SavedStart { spot: start.spot })
 }

@@ -82,6 +82,7 @@ pub fn cause(outlook: Outlook, flag: Flag) -> Text {
     :boosters => "changed where a booster starts the week"
     :booster_removed => "removed a booster"
     :children => "changed who needs a booster"
+    :handover(verb) => "{verb.name} a handover"
   }
 
   "Flagged when {who} {deed}."

@@ -1,0 +1,137 @@
+import calls { Seen }
+import server/scenarios { checkpoint, kill, start, wait }
+import ../share/outlook { Flag }
+import ../share/ride { clock, day }
+import ../share/trip { Spot, take_to }
+import ./carpool { kept_in_the_van, mail_to, wait_until }
+import ./main { play }
+import ./plans
+import ./rides
+
+with scenarios
+
+test "a handover makes a ride ready, and its parent alone can cancel it, which flags the ride" {
+  play(() => {
+    week = kept_in_the_van()
+    (pool, tom) = (week.pool, week.pool.tom)
+    id = tom.hands_over(pool.toms_errand())
+    kill()
+    start([])
+    expect pool.readiness() == [true, true, true] and pool.flags().is_empty()
+    for other in [pool.lena.parent, pool.organizer] {
+      expect other.send(Server.handovers.cancel(id)) fails e and e.kind is :forbidden
+    }
+
+    since = checkpoint()
+    tom.parent.send(Server.handovers.cancel(id))
+    wait(1m)
+    expect pool.flags() == [Flag { ride: week.lenas.id, by: tom.id, cause: :handover(:canceled) }]
+    expect mail_to("lena", since).size == 1 and mail_to("admin", since).is_empty()
+    expect tom.parent.send(Server.handovers.cancel(id)) fails e and e.kind is :not_found
+  })
+}
+
+test "a handover only helps between the end of one ride and the start of the next" {
+  play(() => {
+    pool = kept_in_the_van().pool
+    (date, at, misses, is_ready) = each(
+      (3, "15:15", true, false),
+      (3, "15:30", false, true),
+      (4, "08:00", false, true),
+      (4, "08:01", false, false),
+    )
+    _ = pool.tom.hands_over(pool.toms_errand(date, at))
+    expect pool.misses() == [misses] and pool.readiness() == [true, true, is_ready]
+    expect pool.tom.parent.send(Server.plans.outlook(day(8))).opening()[pool.red].spot
+      == if misses {
+        Spot.in_car(pool.tom.car)
+      } else {
+        Spot.at(if is_ready { "school" } else { pool.priya.home })
+      }
+  })
+}
+
+test "a handover that takes a booster away flags the ride that wanted it" {
+  play(() => {
+    week = kept_in_the_van()
+    (pool, since) = (week.pool, checkpoint())
+    (from, to) = (Spot.at("school"), Spot.in_car(pool.lena.car))
+    _ = pool.lena.hands_over(Errand { ..pool.toms_errand(3, "12:00"), from, to })
+    wait(1m)
+    expect pool.flags()[0]
+      == Flag { ride: week.toms.id, by: pool.lena.id, cause: :handover(:planned) }
+    expect pool.readiness() == [true, false, true] and mail_to("tom", since).size == 1
+  })
+}
+
+test "a handover carries on into the next week, unless the organizer gives that a start" {
+  play(() => {
+    pool = kept_in_the_van().pool
+    _ = pool.lena.drives(8, :to_school, [pool.priya], [take_to(pool.red, "school")])
+    _ = pool.tom.hands_over(pool.toms_errand(7, "18:00"))
+    wait(each(0h, 24h * 7))
+    expect pool.readiness().last() == true
+    pool.organizer.send(Server.seats.set_start(day(8), pool.red, Seen.of(none), :at("school")))
+    expect pool.readiness().last() == false
+  })
+}
+
+test "each mistake in a handover is explained" {
+  play(() => {
+    pool = kept_in_the_van().pool
+    (good, last_day) = (pool.toms_errand(), day(1).plus_days(7 * 26) else never)
+    mistakes: List<(Errand, Text)> = [
+      (pool.toms_errand(1, "09:00"), "Choose a time that's still to come."),
+      (pool.toms_errand(3, "19:00:30"), "Give the time in whole minutes."),
+      (
+        Errand { ..good, date: last_day.plus_days(1) else never },
+        "Handovers can be planned up to 26 weeks ahead.",
+      ),
+      (Errand { ..good, from: good.to }, "Choose two different spots."),
+      (Errand { ..good, from: :missing }, "Choose the school, a home or a car."),
+      (Errand { ..good, to: :out_of_use }, "Choose the school, a home or a car."),
+      (Errand { ..good, from: :at(pool.tom.car) }, "That home or car is no longer on the list."),
+      (Errand { ..good, to: :in_car("school") }, "That home or car is no longer on the list."),
+      (Errand { ..good, seat: pool.blue }, "That booster is no longer on the list."),
+    ]
+
+    for (errand, message) in mistakes {
+      expect pool.lena.hands_over(errand) fails e and e.message == message
+    }
+
+    // Lena doesn't drive the van.
+    _ = pool.lena.hands_over(pool.toms_errand(1, "09:01"))
+    _ = pool.lena.hands_over(Errand { ..good, date: last_day, time: clock("23:59") })
+  })
+}
+
+test "a handover can be canceled until its time, by the school's clock as it is now" {
+  play(() => {
+    pool = kept_in_the_van().pool
+    canceling = Server.handovers.cancel(pool.tom.hands_over(pool.toms_errand()))
+    (at, time_zone, is_done) = each(
+      ("18:59", "UTC", false),
+      ("19:00", "UTC", true),
+      ("20:00", "Pacific/Honolulu", false),
+      ("12:00", "Asia/Tokyo", true),
+    )
+    wait_until(3, at)
+    pool.move_school_to(time_zone)
+    if is_done {
+      expect pool.tom.parent.send(canceling) fails e and e.kind is :invalid
+    } else {
+      pool.tom.parent.send(canceling)
+    }
+
+    expect pool.readiness() == [true, true, is_done]
+  })
+}
+
+test "copying a week copies no handover" {
+  play(() => {
+    pool = kept_in_the_van().pool
+    _ = pool.tom.hands_over(pool.toms_errand())
+    expect pool.tom.parent.send(Server.rides.copy_last_week(day(8))).count == 1
+    expect pool.misses() == [false]
+  })
+}
