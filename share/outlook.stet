@@ -9,7 +9,8 @@ import ./warnings { Warning, warnings_on }
 pub type Verb = planned | changed | canceled
 pub data RideChange { verb: Verb, id: Text, date: Date, direction: Direction }
 
-// The kind of change that left a ride short. `boosters` is a change to their starts.
+// The kind of change that left a ride short. `boosters` is a change to their starts, and
+// `rides_and_handovers` is the removal of a parent who had both to come.
 pub type Cause =
   | ride(RideChange)
   | boosters
@@ -17,6 +18,7 @@ pub type Cause =
   | several_rides(Verb)
   | booster_removed
   | handover(Verb)
+  | rides_and_handovers
 
 pub data Flag { ride: Text, by: ParentId, cause: Cause }
 

@@ -104,10 +104,11 @@ fn flag_trips(edit flags: Flags, trips: [Trip], by: Str, cause: Cause) -> List<R
 fn cause_of_change(before: State, after: State) -> Cause? {
   claim if result is none and leaves_flags_alone(before, after) { has_same_plan(before, after) }
 
-  // No ride is blamed for what another may have done.
+  // No ride is blamed for what another ride or a handover may have done.
   claim if result is some(:ride(blamed)) and leaves_flags_alone(before, after) {
     every id: Text {
-      id == blamed.id or identical(before.rides.row(id), after.rides.row(id))
+      (id == blamed.id or identical(before.rides.row(id), after.rides.row(id)))
+        and identical(before.handovers.row(id), after.handovers.row(id))
     }
   }
 
@@ -127,6 +128,7 @@ fn cause_of_change(before: State, after: State) -> Cause? {
 }
 
 fn change_of_handovers(before: State, after: State) -> Cause {
+  if not is_unchanged(before.rides, after.rides) { return :rides_and_handovers }
   are_new = after.handovers.all_changes(before.handovers, (_, was, _) => was is none)
   :handover(if are_new { :planned } else { :canceled })
 }

@@ -2,10 +2,14 @@ import calls { Seen }
 import server/scenarios { checkpoint, kill, start, wait }
 import ../share/outlook { Flag }
 import ../share/ride { clock, day }
+import ../share/roster { Home }
 import ../share/trip { Spot, take_to }
 import ./carpool { kept_in_the_van, mail_to, wait_until }
+import ./lists
 import ./main { play }
+import ./people
 import ./plans
+import ./removals
 import ./rides
 
 with scenarios
@@ -133,5 +137,63 @@ test "copying a week copies no handover" {
     _ = pool.tom.hands_over(pool.toms_errand())
     expect pool.tom.parent.send(Server.rides.copy_last_week(day(8))).count == 1
     expect pool.misses() == [false]
+  })
+}
+
+// ## Removals
+
+test "removing a parent cancels their handovers that are still to come, which frees a home" {
+  play(() => {
+    week = kept_in_the_van()
+    (pool, office) = (week.pool, week.pool.organizer)
+    elm = office.send(Server.lists.add_home(Home { name: "Elm Street" }))
+    _ = pool.tom.hands_over(Errand { ..pool.toms_errand(5), to: :at(elm) })
+    removing = Server.removals.home(Seen.of(pool.lists().homes[3]))
+    expect office.send(removing) fails e
+      and e.message == "Elm Street is still part of Tom's handover on Friday, March 5."
+
+    _ = pool.tom.hands_over(pool.toms_errand())
+    (at, is_done) = each(("18:00", false), ("19:00", true))
+    wait_until(3, at)
+    since = checkpoint()
+    office.send(Server.people.remove(pool.tom.id))
+    wait(1m)
+    expect pool.readiness() == [true, true, is_done] and pool.misses().size == Int(is_done)
+    expect pool.flags().all(flag => flag.cause == :handover(:canceled))
+    expect mail_to("lena", since).size == Int(not is_done)
+    office.send(removing)
+  })
+}
+
+test "a removed parent's ride isn't blamed for what their handover would have done" {
+  play(() => {
+    pool = kept_in_the_van().pool
+    _ = pool.tom.hands_over(pool.toms_errand())
+    _ = pool.tom.drives(5, :to_school, [pool.lena])
+    _ = pool.priya.hands_over(pool.toms_errand(6))
+    wait_until(3, "18:00")
+    pool.organizer.send(Server.people.remove(pool.tom.id))
+    expect pool.flags().map(flag => flag.cause) == [:rides_and_handovers]
+    expect pool.misses() == [false]
+  })
+}
+
+test "a car can be removed once the handovers that name it are done, and have left it empty" {
+  play(() => {
+    pool = kept_in_the_van().pool
+    (van, golf) = (Spot.in_car(pool.tom.car), Spot.in_car(pool.lena.car))
+    (from, to) = each((van, golf), (golf, van))
+    _ = pool.priya.hands_over(Errand { ..pool.toms_errand(9), from, to })
+    removing = Server.removals.car(Seen.of(pool.lists().cars[2]))
+    wait_until(5, "09:00")
+    expect pool.lena.parent.send(removing) fails e
+      and e.message == "Gray Golf is still part of Priya's handover on Tuesday, March 9."
+
+    wait_until(9, "19:00")
+    if to == golf {
+      expect pool.lena.parent.send(removing) fails e and e.message == "Red Graco is still there."
+    } else {
+      pool.lena.parent.send(removing)
+    }
   })
 }

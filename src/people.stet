@@ -90,12 +90,15 @@ export mutation turn_away(staff: Staff, edit db: State, edit tx: Tx, id: Text) {
 }
 
 // They're signed out and can't sign in. Nobody else may edit their rides, so those that they
-// haven't begun are canceled, which frees the children for other drivers.
+// haven't begun are canceled, which frees the children for other drivers. So are their handovers
+// that are still to come.
 export mutation remove(staff: Staff, edit db: State, edit tx: Tx, id: Text) {
   person = member_named(db, staff, id)
   members.disable(edit tx, id, members.as_staff(staff), database)
   db.put_person(id, Person { ..person, standing: :left })
-  db.remove_rides_to_come(id, db.school_time(tx.now))
+  now = db.school_time(tx.now)
+  db.remove_rides_to_come(id, now)
+  db.remove_handovers_to_come(id, now)
 }
 
 export mutation set_role(staff: Staff, edit db: State, edit tx: Tx, id: Text, role: Role) {

@@ -24,6 +24,7 @@ export mutation home(staff: Staff, edit db: State, edit tx: Tx, seen: Seen<Entry
   }
 
   check_in_no_ride(db, viewer, now, id, details.name)
+  check_in_no_handover(db, viewer, now, :at(id), details.name)
   check_has_no_booster(db, viewer, now, :at(id))
   db.put_home(id, Listing { details, is_removed: true })
 }
@@ -33,6 +34,7 @@ export mutation car(edit db: State, edit tx: Tx, seen: Seen<Entry<Car>>) {
   details = db.own_car(viewer, id)
   seen.check_unchanged(Entry { id, details })
   check_in_no_ride(db, viewer, now, id, details.name)
+  check_in_no_handover(db, viewer, now, :in_car(id), details.name)
   check_has_no_booster(db, viewer, now, :in_car(id))
   db.put_car(id, Listing { details, is_removed: true })
 }
@@ -44,6 +46,17 @@ fn check_in_no_ride(db: State, viewer: Viewer, now: SchoolTime, id: Str, name: S
   driver = db.roster(viewer).parent_name(next.driver)
   day = zone.format("%A, %B %-d", next.plan.start())
   fail calls.invalid("{name} is still part of {driver}'s ride on {day}.")
+}
+
+fn check_in_no_handover(db: State, viewer: Viewer, now: SchoolTime, spot: Spot, name: Str) {
+  naming_it = db.schedule(viewer, this_monday(now)).handovers.filter(handover => {
+    handover.errand.at() > now and (handover.errand.from == spot or handover.errand.to == spot)
+  })
+
+  next = naming_it.min_by(handover => handover.errand.at()) else return
+  parent = db.roster(viewer).parent_name(next.parent)
+  day = zone.format("%A, %B %-d", next.errand.at())
+  fail calls.invalid("{name} is still part of {parent}'s handover on {day}.")
 }
 
 // A booster that's left at a home which isn't on the list could never be collected.

@@ -65,6 +65,20 @@ pub fn State.add_handover(edit self, handover: Handover) {
 
 pub fn State.remove_handover(edit self, id: Str) { @handovers.remove(id) }
 
+pub fn State.remove_handovers_to_come(edit self, parent: Str, now: SchoolTime) {
+  claim identical(self, State { ..old self, handovers: @handovers })
+  claim @handovers.has_same_origin(old @handovers) and every id: Text {
+    was = (old @handovers).row(id)
+    is_to_come = was is some(it) and it.parent == parent and it.errand.at() > now
+    identical(@handovers.row(id), if is_to_come { none } else { was })
+  }
+
+  for id in @handovers.all().keys() {
+    handover = @handovers.get(id) else continue
+    if handover.parent == parent and handover.errand.at() > now { @handovers.remove(id) }
+  }
+}
+
 pub fn State.put_start(edit self, start: Start) {
   @starts.put((start.monday, copy start.seat), SavedStart { spot: start.spot })
 }

@@ -89,7 +89,8 @@ view AccountMenu(account: Account) {
     skip if running
 
     question: Text = "Remove {account.name} from the carpool?"
-    detail = "They'll be signed out, and the rides that they haven't begun will be canceled."
+    detail =
+      "They'll be signed out, and the rides and handovers that they haven't begun will be canceled."
     if await dialog.confirm(question, detail, accept: "Remove", is_destructive: true) {
       await Server.people.remove(account.id)
     }

@@ -83,6 +83,7 @@ pub fn cause(outlook: Outlook, flag: Flag) -> Text {
     :booster_removed => "removed a booster"
     :children => "changed who needs a booster"
     :handover(verb) => "{verb.name} a handover"
+    :rides_and_handovers => "canceled a parent's rides and handovers"
   }
 
   "Flagged when {who} {deed}."
