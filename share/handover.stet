@@ -44,6 +44,20 @@ pub fn hand_over(edit whereabouts: Whereabouts, handover: Handover) {
   }
 }
 
+// The handovers that are still to come, and found their booster in `before` but miss it in `after`.
+pub fn made_to_miss(before: [Attempt], after: [Attempt], now: SchoolTime) -> List<Handover> {
+  claim every handover: Handover {
+    result.has(handover)
+      == (handover.errand.at() > now
+        and (any was in before { was.handover.id == handover.id and not was.misses() })
+        and any attempt in after { attempt.handover == handover and attempt.misses() })
+  }
+
+  found = Set.of(before.filter(was => not was.misses()).map(was => was.handover.id))
+  missed = after.filter(attempt => attempt.misses()).map(attempt => attempt.handover)
+  missed.filter(handover => handover.errand.at() > now and found.has(handover.id))
+}
+
 // ## The rule, as the claims state it
 
 // The booster is at the first spot, and any ride that brought it there has ended.

@@ -1,6 +1,6 @@
-// Emails a driver when someone else's change leaves a ride of theirs short, or gives it a warning,
-// and the organizers when a ride is canceled. An email may be read by anyone who sees the mailbox,
-// so none has a child's name or address.
+// Emails a parent when someone else's change leaves a ride of theirs short, gives it a warning or
+// makes a handover of theirs miss, and the organizers when a ride is canceled. An email may be read
+// by anyone who sees the mailbox, so none has a child's name or address.
 import error
 import json { Json }
 import smtp
@@ -8,6 +8,7 @@ import zone
 import server/jobs
 import server/mail
 import server/saved_state { Tx }
+import ../share/handover { Handover }
 import ../share/ride { Direction, Ride, SchoolTime, this_monday }
 import ./mail_settings { Mailer }
 import ./state { database }
@@ -62,6 +63,42 @@ fn Alert.text(self, site_url: Href) -> Text {
   text
 }
 
+// ## Handovers that will miss
+// The email doesn't name the booster, which may be named after a child.
+
+data Miss { parent: Text, changed_by: Text, times: List<SchoolTime> }
+
+Miss is Json { is_saved = true }
+
+data Misses {}
+
+Misses is jobs.Queue {
+  name = "misses"
+  Value = Miss
+}
+
+// Each parent gets one email, however many of their handovers are listed.
+pub fn add_misses(edit tx: Tx, changed_by: Str, handovers: [Handover]) {
+  var by_parent = Map<Text, List<SchoolTime>>()
+  for handover in handovers {
+    by_parent.get_or_insert(handover.parent, []).push(handover.errand.at())
+  }
+
+  for parent, times in by_parent {
+    Misses {}.add(edit tx, parent, Miss { parent, changed_by, times })
+  }
+}
+
+fn Miss.text(self, site_url: Href) -> Text {
+  var text: Text = "After a change by {@changed_by}, you won't find the booster to hand over on:\n"
+  for at in @times {
+    link: Href = "{site_url}/driving?week={this_monday(at)}"
+    text.add("\n{day_and_time(at)}\n{link}\n")
+  }
+
+  text
+}
+
 // ## Canceled rides
 
 data Cancellation { organizer: Text, changed_by: Text, rides: List<CanceledRide> }
@@ -97,12 +134,20 @@ fn Cancellation.text(self, site_url: Href) -> Text {
 
 fn day_and_time(start: SchoolTime) -> Text { zone.format("%A, %B %-d at %-I:%M %p", start) }
 
-// These two run until the server stops. account_mail.stet logs what's wrong with the settings.
+// These three run until the server stops. account_mail.stet logs what's wrong with the settings.
 pub fn send_to_drivers() {
   (mailer, site_url) = (mail_settings.mailer(), mail_settings.site_url()) catch _ { return }
   Alerts {}.run_calls(database, :one_peer, job => {
     alert = job.value
     send(mailer, job.idempotency_key, alert.driver, alert.concern.subject(), alert.text(site_url))
+  })
+}
+
+pub fn send_misses() {
+  (mailer, site_url) = (mail_settings.mailer(), mail_settings.site_url()) catch _ { return }
+  Misses {}.run_calls(database, :one_peer, job => {
+    (parent, text) = (job.value.parent, job.value.text(site_url))
+    send(mailer, job.idempotency_key, parent, "A handover of yours won't find its booster", text)
   })
 }
 

@@ -1,7 +1,7 @@
 import calls { Seen }
 import server/scenarios { checkpoint, kill, start, wait }
 import ../share/outlook { Flag }
-import ../share/ride { clock, day }
+import ../share/ride { clock, day, SeatPlan }
 import ../share/roster { Home }
 import ../share/trip { Spot, take_to }
 import ./carpool { kept_in_the_van, mail_to, wait_until }
@@ -137,6 +137,73 @@ test "copying a week copies no handover" {
     _ = pool.tom.hands_over(pool.toms_errand())
     expect pool.tom.parent.send(Server.rides.copy_last_week(day(8))).count == 1
     expect pool.misses() == [false]
+  })
+}
+
+// ## Email
+
+test "a parent gets one email for the handovers that a change makes miss, apart from their rides" {
+  play(() => {
+    week = kept_in_the_van()
+    pool = week.pool
+    _ = pool.tom.hands_over(Errand { ..pool.toms_errand(9, "07:00"), from: :at("school") })
+    _ = pool.tom.hands_over(pool.toms_errand())
+
+    // This one was going to miss anyway.
+    _ = pool.tom.hands_over(pool.toms_errand(5))
+    since = checkpoint()
+    _ = pool.priya.changes(week.priyas, [SeatPlan { seat: pool.red }])
+    wait(1m)
+    expect pool.readiness() == [true, false, false] and pool.misses() == [true, true, true]
+    (to_tom, to_lena) = (mail_to("tom", since).sorted(), mail_to("lena", since))
+    expect to_lena.size == 1
+      and to_tom.size == 2
+      and to_tom[0][2] == "Wednesday, March 3 at 3:00 PM"
+    expect to_tom[1] == [
+      "After a change by Priya, you won't find the booster to hand over on:",
+      "",
+      "Wednesday, March 3 at 7:00 PM",
+      "https://app.example/driving?week=2027-03-01",
+      "",
+      "Tuesday, March 9 at 7:00 AM",
+      "https://app.example/driving?week=2027-03-08",
+    ]
+
+    for line in (to_tom + to_lena).flat_map(lines => lines) {
+      expect not ["Ada", "Shah", "Okafor", "Berg"].any(word => line.contains(word))
+    }
+  })
+}
+
+test "nobody is emailed about a miss of their own making, or one whose time has come" {
+  play(() => {
+    week = kept_in_the_van()
+    (pool, is_toms_change) = (week.pool, each(true, false))
+    _ = pool.tom.hands_over(pool.toms_errand())
+    if not is_toms_change { wait_until(3, "19:00") }
+    since = checkpoint()
+    if is_toms_change {
+      _ = pool.tom.changes(week.toms, [take_to(pool.red, "school")])
+    } else {
+      _ = pool.priya.changes(week.priyas, [SeatPlan { seat: pool.red }])
+    }
+
+    wait(1m)
+    expect pool.misses() == [true] and mail_to("tom", since).is_empty()
+  })
+}
+
+test "removing a booster makes its later handovers miss, and their parents are told" {
+  play(() => {
+    pool = kept_in_the_van().pool
+    _ = pool.tom.hands_over(pool.toms_errand())
+    _ = pool.priya.hands_over(Errand { ..pool.toms_errand(5), from: :at("school") })
+    wait_until(4, "12:00")
+    since = checkpoint()
+    pool.organizer.send(Server.seats.remove(Seen.of(pool.lists().seats[0])))
+    wait(1m)
+    expect pool.misses() == [false, true] and pool.readiness() == [true, true, true]
+    expect mail_to("priya", since).size == 1 and mail_to("tom", since).is_empty()
   })
 }
 

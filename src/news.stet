@@ -51,3 +51,19 @@ fn tell_of_cancellations(before: State, after: State, edit tx: saved_state.Tx) {
 fn canceled_in_advance(before: Rides, after: Rides, now: SchoolTime) -> List<Ride> {
   all_rides(before).filter(ride => not after.has(ride.id) and ride.plan.start() > now)
 }
+
+fn tell_of_misses(before: State, after: State, edit tx: saved_state.Tx) {
+  if cause_of_change(before, after) is none { return }
+  now = after.school_time(tx.now)
+
+  // Most changes find none to come, and are spared tracing the plan twice.
+  if all_handovers(after.handovers).all(handover => handover.errand.at() <= now) { return }
+  missed = made_to_miss(
+    before.schedule_from(this_monday(now), none).attempts(),
+    after.schedule_from(this_monday(now), none).attempts(),
+    now,
+  )
+
+  to_tell = missed.filter(handover => handover.parent != tx.user_id)
+  alerts.add_misses(edit tx, after.name_of(tx.user_id), to_tell)
+}

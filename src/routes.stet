@@ -36,6 +36,7 @@ pub fn add(edit router: backend.Router) {
   router.background(() => account_mail.send_codes(database))
   router.background(() => account_mail.send_links(database))
   router.background(() => alerts.send_to_drivers())
+  router.background(() => alerts.send_misses())
   router.background(() => alerts.send_to_organizers())
 }
 

@@ -15,7 +15,7 @@ import server/backend { Staff, User }
 import server/members
 import server/saved_state
 import server/store
-import ../share/handover { Errand, Handover }
+import ../share/handover { Errand, Handover, made_to_miss }
 import ../share/outlook { Cause, Flag, RideChange, Verb }
 import ../share/ride { can_both_happen, clash, Plan, Ride, SchoolTime, this_monday }
 import ../share/tracing { is_between, Schedule, Start }
@@ -99,6 +99,7 @@ pub State is saved_state.Stored {
     keep_past_needs(before, edit after, tx.now)
     tell_of_warnings(before, after, edit tx)
     tell_of_cancellations(before, after, edit tx)
+    tell_of_misses(before, after, edit tx)
     update_flags(before, edit after, edit tx)
   }
 
