@@ -1,7 +1,7 @@
 // All that a screen needs to know about one week.
 import time { Date }
 import ./ride { Direction, last_day_to_plan, Ride, SchoolTime, this_monday }
-import ./roster { ParentId, Roster }
+import ./roster { ParentId, Roster, SeatId }
 import ./tracing { Schedule }
 import ./trip { Trip, Whereabouts }
 import ./warnings { Warning, warnings_on }
@@ -9,8 +9,9 @@ import ./warnings { Warning, warnings_on }
 pub type Verb = planned | changed | canceled
 pub data RideChange { verb: Verb, id: Text, date: Date, direction: Direction }
 
-// The kind of change that left a ride short. `boosters` is a change to their starts, and
-// `rides_and_handovers` is the removal of a parent who had both to come.
+// The kind of change that left a ride short. `boosters` is a change to their starts,
+// `rides_and_handovers` is the removal of a parent who had both to come, and `time_zone` is one
+// that has moved a sighting back.
 pub type Cause =
   | ride(RideChange)
   | boosters
@@ -19,6 +20,8 @@ pub type Cause =
   | booster_removed
   | handover(Verb)
   | rides_and_handovers
+  | sighting(SeatId)
+  | time_zone
 
 pub data Flag { ride: Text, by: ParentId, cause: Cause }
 

@@ -15,6 +15,7 @@ import ./rides
 import ./removals
 import ./reset
 import ./seats
+import ./sightings
 
 // This fails if a user can see or change what's another's, or use what's only for organizers. It
 // finds each export by itself. What the whole carpool is meant to share is listed here.
@@ -34,10 +35,13 @@ test "each route keeps users apart" with scenarios {
     :shared_input("/_calls/rides/*", "first_stop"),
     :shared_reply("/_calls/rides/*"),
 
-    // A handover may take any booster, between anyone's homes and cars.
+    // A handover or a sighting may name any booster, and anyone's home or car.
     :shared_input("POST /_calls/handovers/add", "seat"),
     :shared_input("POST /_calls/handovers/add", "at"),
     :shared_input("POST /_calls/handovers/add", "in_car"),
+    :shared_input("POST /_calls/sightings/add", "seat"),
+    :shared_input("POST /_calls/sightings/add", "at"),
+    :shared_input("POST /_calls/sightings/add", "in_car"),
   ])
 }
 
@@ -164,4 +168,5 @@ fn move_a_booster(admin: TestClient, parent: TestClient, car: Text, name: Str) {
   canceled =
     parent.send(Server.handovers.add(Errand { ..errand, from: errand.to, to: errand.from }))
   parent.send(Server.handovers.cancel(canceled))
+  for spot in [errand.from, errand.to] { parent.send(Server.sightings.add(errand.seat, spot)) }
 }

@@ -3,13 +3,14 @@ import calls { Edit, Seen }
 import server/scenarios { Checkpoint, last_as_reply, TestClient, wait }
 import ../share/handover { Errand }
 import ../share/outlook { Flag }
-import ../share/trip { take_to }
+import ../share/trip { Spot, take_to }
 import ../share/ride { clock, day, Direction, Plan, Ride, Rider, SeatPlan }
 import ../share/roster { Car, Child, find, Home, Roster, School, Seat }
 import ./account { signed_in }
 import ./handovers
 import ./lists
 import ./seats
+import ./sightings
 import ./people { invited }
 import ./rides
 import ./plans
@@ -203,6 +204,8 @@ pub fn Carpool.toms_errand(self, date: Int = 3, at: Str = "19:00") -> Errand {
 pub fn Family.hands_over(self, errand: Errand) -> Text {
   @parent.send(Server.handovers.add(errand))
 }
+
+pub fn Family.sees(self, seat: Str, spot: Spot) { @parent.send(Server.sightings.add(seat, spot)) }
 
 // Whether each handover misses, in order of time.
 pub fn Carpool.misses(self) -> List<Bool> {

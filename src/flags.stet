@@ -21,8 +21,10 @@ fn update_flags(before: State, edit after: State, edit tx: saved_state.Tx) {
 
   cause = cause_of_change(before, after) else return
   now = after.school_time(tx.now)
-  trips =
-    open_trips(after.starts, after.rides, after.handovers, after.removals, after.children, now)
+  trips = open_trips(
+    after.starts, after.rides, after.handovers, after.sightings, after.removals, after.children,
+    now,
+  )
   drop_canceled(edit after.flags, after.rides)
   left_short = flag_trips(edit after.flags, trips, tx.user_id, cause)
   to_tell = left_short.filter(ride => ride.driver != tx.user_id and ride.plan.end() > now)
@@ -33,11 +35,12 @@ fn open_trips(
   starts: Starts,
   rides: Rides,
   handovers: Handovers,
+  sightings: Sightings,
   removals: Removals,
   children: Children,
   now: SchoolTime,
 ) -> List<Trip> {
-  spec whole = whole_schedule(starts, rides, handovers, removals, children)
+  spec whole = whole_schedule(starts, rides, handovers, sightings, removals, children)
   claim result.all_distinct(trip => trip.ride.id)
   claim every ride in whole.rides {
     (ride.plan.date >= time.date(now).monday()) == any trip in result { trip.ride == ride }
@@ -50,7 +53,7 @@ fn open_trips(
       and identical(trip, Trip(trip.ride, trip.before, whole.needs_booster))
   }
 
-  whole_schedule(starts, rides, handovers, removals, children)
+  whole_schedule(starts, rides, handovers, sightings, removals, children)
     .between(this_monday(now), none)
     .trips()
 }
@@ -112,6 +115,10 @@ fn cause_of_change(before: State, after: State) -> Cause? {
     }
   }
 
+  if not is_unchanged(before.sightings, after.sightings) {
+    return change_of_sightings(before, after)
+  }
+
   if not is_unchanged(before.handovers, after.handovers) {
     return change_of_handovers(before, after)
   }
@@ -125,6 +132,12 @@ fn cause_of_change(before: State, after: State) -> Cause? {
   // changed meanwhile, so only a change to the children can have left one short.
   if before.settings.school.time_zone != after.settings.school.time_zone { return :children }
   none
+}
+
+// If none is new, the clock has been set back past some.
+fn change_of_sightings(before: State, after: State) -> Cause {
+  new = all_sightings(after.sightings).last_where(it => not before.sightings.has(it.id))
+  :sighting(new?.seat else return :time_zone)
 }
 
 fn change_of_handovers(before: State, after: State) -> Cause {
@@ -162,6 +175,7 @@ spec fn leaves_flags_alone(before: State, after: State) -> Bool {
   identical(after.flags, before.flags)
     and after.rides.has_same_origin(before.rides)
     and after.handovers.has_same_origin(before.handovers)
+    and after.sightings.has_same_origin(before.sightings)
     and after.starts.has_same_origin(before.starts)
     and after.removals.has_same_origin(before.removals)
     and after.children.has_same_origin(before.children)
@@ -178,13 +192,14 @@ spec fn has_same_plan(before: State, after: State) -> Bool {
   before.settings.school.time_zone == after.settings.school.time_zone
     and (every id: Text { identical(before.rides.row(id), after.rides.row(id)) })
     and (every id: Text { identical(before.handovers.row(id), after.handovers.row(id)) })
+    and (every id: Text { identical(before.sightings.row(id), after.sightings.row(id)) })
     and (every id: Text { identical(before.removals.row(id), after.removals.row(id)) })
     and (every id: Text { identical(before.children.row(id), after.children.row(id)) })
     and every key: (Date, Text) { identical(before.starts.row(key), after.starts.row(key)) }
 }
 
 spec fn are_up_to_date(was: Flags, db: State, by: Str, now: SchoolTime) -> Bool {
-  trips = open_trips(db.starts, db.rides, db.handovers, db.removals, db.children, now)
+  trips = open_trips(db.starts, db.rides, db.handovers, db.sightings, db.removals, db.children, now)
   (every trip in trips { is_flagged_rightly(was, db.flags, trip, by) }) and every id: Text {
     match db.rides.row(id) {
       none => db.flags.row(id) is none
@@ -213,7 +228,7 @@ spec fn has_got_shorter(was: Flags, trip: Trip) -> Bool {
 // Someone else has left the ride shorter, and it isn't over. `db` has the flags as they were.
 spec fn is_owed_mail(db: State, ride: Ride, by: Str, moment: Moment) -> Bool {
   now = db.school_time(moment)
-  trips = open_trips(db.starts, db.rides, db.handovers, db.removals, db.children, now)
+  trips = open_trips(db.starts, db.rides, db.handovers, db.sightings, db.removals, db.children, now)
   ride.driver != by
     and ride.plan.end() > now
     and any trip in trips { trip.ride == ride and has_got_shorter(db.flags, trip) }

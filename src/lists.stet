@@ -25,7 +25,9 @@ export mutation update_school(
   }
 
   db.set_school(school)
-  db.move_removals_back_to(db.school_time(tx.now))
+  now = db.school_time(tx.now)
+  db.move_removals_back_to(now)
+  db.move_sightings_back_to(now)
   school
 }
 

@@ -8,11 +8,13 @@ import server/backend { Now, Tx, User }
 import ../share/handover { Errand }
 import ../share/ride { Plan, Ride }
 import ../share/roster { Car, Entry }
+import ../share/trip { Spot }
 import ./handovers
 import ./lists
 import ./plans
 import ./removals
 import ./rides
+import ./sightings
 import ./state { not_let_in, State }
 
 pub fn queries_tell_outsiders_nothing(user: User, db: State, now: Now, day: Date?, id: Text) -> Bool
@@ -32,6 +34,7 @@ pub type Attempt =
   | copy_last_week(Date)
   | add_handover(Errand)
   | cancel_handover(Text)
+  | add_sighting(Text, Spot)
   | add_car(Car)
   | update_car(Text, Edit<Car>)
   | remove_car(Seen<Entry<Car>>)
@@ -48,6 +51,7 @@ pub fn mutations_tell_outsiders_nothing(edit db: State, edit tx: Tx, attempt: At
     :copy_last_week(day) => _ = rides.copy_last_week(edit db, edit tx, day)
     :add_handover(errand) => _ = handovers.add(edit db, edit tx, errand)
     :cancel_handover(id) => handovers.cancel(edit db, edit tx, id)
+    :add_sighting(seat, spot) => sightings.add(edit db, edit tx, seat, spot)
     :add_car(car) => _ = lists.add_car(edit db, edit tx, car)
     :update_car(id, change) => _ = lists.update_car(edit db, edit tx, id, change)
     :remove_car(seen) => removals.car(edit db, edit tx, seen)

@@ -4,6 +4,7 @@ part of state
 type Starts = store.Table<(Date, Text), SavedStart>
 type Rides = store.Table<Text, SavedRide, store.InMemory, RideIndexes>
 type Handovers = store.Table<Text, SavedHandover>
+type Sightings = store.Table<Text, SavedSighting>
 type Removals = store.Table<Text, SavedRemoval>
 type Children = store.Table<Text, Listing<Child>>
 
@@ -37,6 +38,21 @@ fn all_handovers(handovers: Handovers) -> List<Handover> {
   handovers.all().map(row => row.value().with_id(row.key()))
 }
 
+fn SavedSighting.with_id(self, id: Str) -> Sighting {
+  Sighting { id, parent: @parent, seat: @seat, spot: @spot, at: @at }
+}
+
+fn all_sightings(sightings: Sightings) -> List<Sighting> {
+  claim result.all_distinct(sighting => sighting.id)
+  claim every it: Sighting {
+    result.has(it)
+      == (sightings.row(it.id)
+        == SavedSighting { parent: it.parent, seat: it.seat, spot: it.spot, at: it.at })
+  }
+
+  sightings.all().map(row => row.value().with_id(row.key()))
+}
+
 fn State.rides_on(self, date: Date) -> List<Ride> {
   @rides.all_with_key(it => it.date, date).to_list().map(((id, saved)) => saved.with_id(id))
 }
@@ -68,7 +84,7 @@ fn State.first_clash(self, ride: Ride) -> Ride? {
 // The plan from one Monday until another, or else to its end. It goes by who needs a booster as
 // the last of those weeks ends.
 fn State.schedule_from(self, monday: Date, until: Date?) -> Schedule {
-  spec whole = whole_schedule(@starts, @rides, @handovers, @removals, @children)
+  spec whole = whole_schedule(@starts, @rides, @handovers, @sightings, @removals, @children)
   claim result.has_no_repeats() and if until is none { result.needs_booster == whole.needs_booster }
   claim if until is some(end) {
     every child: Text {
@@ -81,8 +97,8 @@ fn State.schedule_from(self, monday: Date, until: Date?) -> Schedule {
     every found: Whereabouts { result.leads_to(ride, found) == whole.leads_to(ride, found) }
   }
 
-  var schedule =
-    whole_schedule(@starts, @rides, @handovers, @removals, @children).between(monday, until)
+  var schedule = whole_schedule(@starts, @rides, @handovers, @sightings, @removals, @children)
+    .between(monday, until)
   if until is some(end) { schedule.needs_booster = @needs_before(end) }
   schedule
 }
@@ -92,6 +108,7 @@ fn whole_schedule(
   starts: Starts,
   rides: Rides,
   handovers: Handovers,
+  sightings: Sightings,
   removals: Removals,
   children: Children,
 ) -> Schedule {
@@ -108,6 +125,7 @@ fn whole_schedule(
   }
 
   claim result.handovers == all_handovers(handovers)
+  claim result.sightings == all_sightings(sightings)
   claim every seat: Text { result.removals.get(seat) == removals.row(seat)?.at }
   claim every id: Text {
     result.needs_booster.has(id)
@@ -120,6 +138,7 @@ fn whole_schedule(
       .map((((monday, seat), saved)) => Start { monday, seat, spot: saved.spot }),
     rides: all_rides(rides),
     handovers: all_handovers(handovers),
+    sightings: all_sightings(sightings),
     removals: Map.of(removals.all().to_list(), ((seat, saved)) => (copy seat, saved.at)),
     needs_booster: needing_boosters(children),
   }

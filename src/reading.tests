@@ -4,12 +4,10 @@ import ../share/tracing { drive_by_the_clock, shortfalls_of, spots_of, Term }
 test "folding the earlier weeks into an opening agrees with driving them all" (term: Term) {
   var whole = term.schedule(), db = State {}
   whole.rides.retain(ride => ride.plan.is_well_formed())
-
-  // The server doesn't save these yet.
-  whole.sightings.clear()
   for start in whole.starts { db.put_start(start) }
   for ride in whole.rides { db.add_ride(ride) }
   for handover in whole.handovers { db.add_handover(handover) }
+  for sighting in whole.sightings { db.add_sighting(sighting) }
   for name in ["ada", "ben", "cleo", "dev"] {
     child = Child { name: "Someone", home: "north", needs_booster: whole.needs_booster.has(name) }
 

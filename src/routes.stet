@@ -12,6 +12,7 @@ import ./removals
 import ./reset
 import ./seats
 import ./rides
+import ./sightings
 import ./state { database }
 
 // To keep one user from filling the server, add `calls_per_tenant` (`stet doc OVERLOAD`).
@@ -32,6 +33,7 @@ pub fn add(edit router: backend.Router) {
   reset.add_routes(edit router)
   rides.add_routes(edit router)
   seats.add_routes(edit router)
+  sightings.add_routes(edit router)
   backend.add_sign_out(edit router, database)
   router.background(() => account_mail.send_codes(database))
   router.background(() => account_mail.send_links(database))

@@ -83,6 +83,17 @@ fn handovers_change_in_advance(before: State, after: State, tx: saved_state.Tx) 
   })
 }
 
+// As with a removal, one only changes if the school's clock has been set back past it.
+fn sightings_count_from_now(before: State, after: State, tx: saved_state.Tx) -> Bool {
+  after.sightings.all_changes(before.sightings, (_, old_sighting, new_sighting) => {
+    (sighting, now) = (new_sighting else return false, after.school_time(tx.now))
+    sighting.at == now and match old_sighting {
+      none => sighting.parent == tx.user_id and before.is_member(tx.user_id)
+      some(was) => was.at >= now and sighting == SavedSighting { ..was, at: now }
+    }
+  })
+}
+
 fn no_rides_clash(before: State, after: State) -> Bool {
   after.rides.all_changes(before.rides, (id, _, new_ride) => {
     after.first_clash((new_ride else return true).with_id(id)) is none

@@ -18,6 +18,7 @@ import server/store
 import ../share/handover { Errand, Handover, made_to_miss }
 import ../share/outlook { Cause, Flag, RideChange, Verb }
 import ../share/ride { can_both_happen, clash, Plan, Ride, SchoolTime, this_monday }
+import ../share/sighting { Sighting }
 import ../share/tracing { is_between, Schedule, Start }
 import ../share/trip { Spot, Trip, Whereabouts }
 import ../share/warnings { warnings_on }
@@ -40,6 +41,9 @@ data SavedHandover { parent: Text, errand: Errand }
 // When a booster went out of use. It's by the school's clock, as the rides are, so a new time zone
 // doesn't move it past any of them. An earlier release gave one an `out_of_use` start instead.
 data SavedRemoval { at: SchoolTime }
+
+// Like a removal, it's by the school's clock.
+data SavedSighting { parent: Text, seat: Text, spot: Spot, at: SchoolTime }
 
 // Who needed a booster in the weeks before its Monday, as far back as the previous row's.
 data PastNeeds { children: List<Text> }
@@ -69,6 +73,7 @@ pub type State {
   removals: store.Table<Text, SavedRemoval> = store.Table(),  // by booster
   past_needs: store.Table<Date, PastNeeds> = store.Table(),   // by Monday
   handovers: store.Table<Text, SavedHandover> = store.Table(),
+  sightings: store.Table<Text, SavedSighting> = store.Table(),
 }
 
 pub State is store.Tables
@@ -118,6 +123,7 @@ pub State is saved_state.Stored {
       removals: _,
       past_needs: _,
       handovers: _,
+      sightings: _,
     } = after
 
     kept_standings = tx.keeps_rule(
@@ -167,6 +173,12 @@ pub State is saved_state.Stored {
       handovers_change_in_advance(before, after, tx),
     )
     proved require kept_done_handovers
+
+    kept_sightings = tx.keeps_rule(
+      "a sighting is its parent's own word, and isn't backdated or withdrawn",
+      sightings_count_from_now(before, after, tx),
+    )
+    proved require kept_sightings
 
     // The guard in `invariants` looks at the rides that changed, and this is about every pair.
     if not tx.skips_proof {

@@ -4,7 +4,7 @@ import ../share/ride { clock, day, sample_ride, SeatPlan }
 
 // Olga is the organizer, Ann and Bo are parents, and Mal is waiting to be let in.
 // It's Wednesday, March 10, and Ann drives Ada in her van on the 5th, the 8th and the 11th.
-// She has handovers as the 10th and the 11th begin.
+// She has handovers as the 10th and the 11th begin, and sightings as the 9th and the 11th do.
 fn sample_state() -> State {
   var sample = State {}
   for id in ["olga", "ann", "bo"] { set_standing(edit sample, id, :member) }
@@ -15,6 +15,7 @@ fn sample_state() -> State {
   sample.put_child("ada", Listing { details: Child { name: "Ada", home: "ada's" } })
   for date in [5, 8, 11] { sample.add_ride(ride_of("ann", "van", date)) }
   for date in [10, 11] { sample.add_handover(handover_of("ann", date)) }
+  for date in [9, 11] { sample.add_sighting(sighting_of("ann", date)) }
   sample.add_removal("lost", day(9).start_of_day())
   sample
 }
@@ -38,6 +39,11 @@ fn handover_of(parent: Str, date: Int) -> Handover {
   (from, to) = (Spot.in_car("van"), Spot.at("school"))
   errand = Errand { seat: "red", date: day(date), time: clock("00:00"), from, to }
   Handover { id: "{date}", parent, errand }
+}
+
+// Its id is its day.
+fn sighting_of(parent: Str, date: Int) -> Sighting {
+  Sighting { id: "{date}", parent, seat: "red", spot: :missing, at: day(date).start_of_day() }
 }
 
 fn is_allowed(user_id: Str, make_edit: fn(edit State)) -> Bool {
@@ -152,6 +158,22 @@ test "a handover is only planned or canceled before its time, and is never edite
     db.remove_handover("11")
     db.add_handover(Handover { ..handover_of("ann", 12), id: "11" })
   })
+}
+
+test "a sighting is its parent's own word, and isn't backdated or withdrawn" {
+  (user, date) = (each("ann", "olga", "mal"), each(9, 10, 11))
+  expect is_allowed(user, db => db.add_sighting(Sighting { ..sighting_of(user, date), id: "new" }))
+    == (user != "mal" and date == 10)
+  expect is_allowed(user, db => db.add_sighting(sighting_of("ann", 10))) == (user == "ann")
+  expect not is_allowed(user, db => db.sightings.remove("9"))
+}
+
+test "a sighting only moves back as far as the clock has, and nothing else about it changes" {
+  (id, parent, spot) = (each("9", "11"), each("ann", "olga"), each(Spot.missing, Spot.at("school")))
+  moved = SavedSighting { parent, seat: "red", spot, at: day(10).start_of_day() }
+  expect is_allowed("olga", db => db.sightings.put(id, moved))
+    == (id == "11" and parent == "ann" and spot is :missing)
+  expect not is_allowed("olga", db => db.move_sightings_back_to(day(9).start_of_day()))
 }
 
 test "nobody and no car is on two rides at once" {

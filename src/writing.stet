@@ -105,6 +105,26 @@ pub fn State.move_removals_back_to(edit self, now: SchoolTime) {
   }
 }
 
+pub fn State.add_sighting(edit self, sighting: Sighting) {
+  Sighting { id, parent, seat, spot, at } = sighting
+  @sightings.insert(id, SavedSighting { parent, seat, spot, at })
+}
+
+// Once the clock has been set back, a ride that's still to come would take no notice of a sighting.
+pub fn State.move_sightings_back_to(edit self, now: SchoolTime) {
+  claim identical(self, State { ..old self, sightings: @sightings })
+  claim @sightings.has_same_origin(old @sightings) and every id: Text {
+    @sightings.row(id)
+      == (old @sightings).row(id).map(was => SavedSighting { ..was, at: min(was.at, now) })
+  }
+
+  for id in @sightings.all().keys() {
+    if @sightings.get(id) is some(sighting) and sighting.at > now {
+      @sightings.put(id, SavedSighting { ..sighting, at: now })
+    }
+  }
+}
+
 pub fn State.remove_later_starts(edit self, monday: Date, seat: Str) {
   claim identical(self, State { ..old self, starts: @starts })
   claim keeps_starts_through((old self), self, monday)

@@ -84,6 +84,8 @@ pub fn cause(outlook: Outlook, flag: Flag) -> Text {
     :children => "changed who needs a booster"
     :handover(verb) => "{verb.name} a handover"
     :rides_and_handovers => "canceled a parent's rides and handovers"
+    :sighting(seat) => "reported a sighting of {outlook.lists.seat_name(seat)}"
+    :time_zone => "changed the time zone"
   }
 
   "Flagged when {who} {deed}."

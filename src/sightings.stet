@@ -1,0 +1,21 @@
+// Saying where a booster is right now. That can't be withdrawn, only overruled by another.
+import calls
+import server/backend { Tx }
+import ../share/sighting { Sighting }
+import ../share/trip { Spot }
+import ./seats { check_in_use, check_listed }
+import ./state { State }
+
+export mutation add(edit db: State, edit tx: Tx, seat: Text, spot: Spot) {
+  (viewer, now) = (db.editor(tx), db.school_time(tx.now))
+  roster = db.roster(viewer)
+  check_in_use(roster, seat)
+  check_listed(roster, spot)
+  if spot is :out_of_use {
+    fail calls.invalid("Only the organizer takes a booster out of use.")
+  }
+
+  // The school's clock also goes back when daylight saving ends, and this has to be the last word.
+  db.move_sightings_back_to(now)
+  db.add_sighting(Sighting { id: tx.new_id(), parent: viewer.id, seat, spot, at: now })
+}
