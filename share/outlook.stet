@@ -1,8 +1,9 @@
 // All that a screen needs to know about one week.
 import time { Date }
+import ./handover { Attempt, Handover }
 import ./ride { Direction, last_day_to_plan, Ride, SchoolTime, this_monday }
 import ./roster { ParentId, Roster, SeatId }
-import ./tracing { Schedule }
+import ./tracing { Move, Schedule }
 import ./trip { Trip, Whereabouts }
 import ./warnings { Warning, warnings_on }
 
@@ -41,6 +42,7 @@ pub fn Outlook.today(self) -> Date { time.date(@now) }
 pub fn Outlook.is_over(self) -> Bool { @monday < this_monday(@now) }
 pub fn Outlook.has_day(self, day: Date) -> Bool { day.monday() == @monday }
 pub fn Outlook.has_ended(self, ride: Ride) -> Bool { ride.plan.end() <= @now }
+pub fn Outlook.is_done(self, handover: Handover) -> Bool { handover.errand.at() <= @now }
 pub fn Outlook.may_edit(self, ride: Ride) -> Bool { ride.driver == @me and not @is_over() }
 pub fn Outlook.may_plan_on(self, day: Date) -> Bool { @today() <= day <= last_day_to_plan(@now) }
 
@@ -66,13 +68,24 @@ pub fn Outlook.removal_in_week(self, seat: Str) -> SchoolTime? {
 }
 
 // Leaves out the later weeks.
-pub fn Outlook.trips(self) -> List<Trip> {
-  rides = @schedule.rides.filter(ride => @has_day(ride.plan.date))
-  Schedule { ..@schedule, rides }.trips()
+fn Outlook.week(self) -> Schedule {
+  Schedule {
+    ..@schedule,
+    rides: @schedule.rides.filter(ride => @has_day(ride.plan.date)),
+    handovers: @schedule.handovers.filter(handover => @has_day(handover.errand.date)),
+    sightings: @schedule.sightings.filter(sighting => @has_day(sighting.date())),
+  }
 }
 
-// Monday to Friday, and any day of the weekend that has a ride.
+pub fn Outlook.trips(self) -> List<Trip> { @week().trips() }
+pub fn Outlook.attempts(self) -> List<Attempt> { @week().attempts() }
+pub fn Outlook.moves(self) -> List<Move> { @week().moves() }
+
+// Monday to Friday, and any day of the weekend that has a ride or a handover.
 pub fn Outlook.days(self) -> List<Date> {
-  week = @monday.through(@monday.plus_days(6) else @monday)
-  week.filter(day => day.weekday() <= 5 or @schedule.rides.any(ride => ride.plan.date == day))
+  @monday.through(@monday.plus_days(6) else @monday).filter(day => {
+    day.weekday() <= 5
+      or @schedule.rides.any(ride => ride.plan.date == day)
+      or @schedule.handovers.any(handover => handover.errand.date == day)
+  })
 }

@@ -6,7 +6,7 @@ part proofs/tracing
 import time { Date }
 import ./handover { Attempt, hand_over, handed_over, Handover, is_waiting }
 import ./ride { Ride, SchoolTime }
-import ./roster { ChildId, SeatId }
+import ./roster { ChildId, ParentId, SeatId }
 import ./sighting { as_sighted, Sighting }
 import ./trip { drive, ending_spot, is_found, Position, Spot, Trip, Whereabouts }
 
@@ -171,6 +171,44 @@ pub fn Schedule.attempts(self) -> List<Attempt> {
   }
 
   attempts
+}
+
+pub type Move = ride(Trip) | handover(Attempt) | sighting(Sighting)
+
+pub fn Move.id(self) -> Text {
+  match self {
+    :ride(trip) => trip.ride.id
+    :handover(attempt) => attempt.handover.id
+    :sighting(sighting) => sighting.id
+  }
+}
+
+pub fn Move.parent(self) -> ParentId {
+  match self {
+    :ride(trip) => trip.ride.driver
+    :handover(attempt) => attempt.handover.parent
+    :sighting(sighting) => sighting.parent
+  }
+}
+
+pub fn Move.at(self) -> SchoolTime {
+  match self {
+    :ride(trip) => trip.ride.plan.start()
+    :handover(attempt) => attempt.handover.errand.at()
+    :sighting(sighting) => sighting.at
+  }
+}
+
+// The trips, the attempts and the sightings, in the order that they count.
+pub fn Schedule.moves(self) -> List<Move> {
+  trips = Map.of(@trips(), trip => (copy trip.ride.id, copy trip))
+  attempts = Map.of(@attempts(), attempt => (copy attempt.handover.id, copy attempt))
+  @events().filter_map(event => match event {
+    :start(_) => none
+    :handover(handover) => some(Move.handover(attempts[handover.id]))
+    :ride(ride) => some(Move.ride(trips[ride.id]))
+    :sighting(sighting) => some(Move.sighting(sighting))
+  })
 }
 
 // Where the boosters are, or are being driven to. A ride that leaves at `moment` hasn't moved any.

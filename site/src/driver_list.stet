@@ -1,9 +1,9 @@
 // One ride as its driver needs it: each stop, with what to pick up and leave there.
 import icons { Icon }
 import ../../share/itinerary { Itinerary, Stop }
-import ../../share/roster { find, Roster, school_id }
+import ../../share/roster { Roster }
 import ../../share/trip { Trip }
-import ./parts { SeatTag }
+import ./parts { Address, SeatTag, SpotIcon }
 import ./words
 
 pub view DriverList(lists: Roster, trip: Trip) {
@@ -16,42 +16,45 @@ pub view DriverList(lists: Roster, trip: Trip) {
         lists={lists}
         seats={@itinerary.already_aboard}
         verb="Check for"
-      />
+      >
+        <Placements lists={lists} trip={trip} stop={none}/>
+      </InTheCar>
     }
-    for i, stop in @itinerary.stops key i { <StopRow lists={lists} trip={trip} stop={stop}/> }
+    for i, stop in @itinerary.stops key i {
+      <StopRow lists={lists} trip={trip} stop={stop} index={i}/>
+    }
     if not @itinerary.keep.is_empty() {
       <InTheCar title="Afterward" lists={lists} seats={@itinerary.keep} verb="Keep"/>
     }
   </ol>
 }
 
-view InTheCar(title: Str, lists: Roster, seats: List<Text>, verb: Str) {
+view InTheCar(title: Str, lists: Roster, seats: List<Text>, verb: Str, children: view()) {
   <li class="in-the-car">
     <span class="marker"><Icon name={icons.car}/></span>
     <h3>{title}</h3>
     for seat in seats {
       <p class="task">"{verb} " <SeatTag lists={lists} seat={seat}/> " in the car"</p>
     }
+    children()
   </li>
 }
 
-// The lines are in the order that the driver does them.
-view StopRow(lists: Roster, trip: Trip, stop: Stop) {
-  live is_school = stop.place == school_id
-  live address = if @is_school {
-    lists.school.address
-  } else {
-    find(lists.homes, stop.place)?.address else ""
+// Who put each booster at a stop, or in the car if there's no `stop`, other than by a ride.
+view Placements(lists: Roster, trip: Trip, stop: Int?) {
+  for load in trip.loads if load.collected_at == stop {
+    if words.placement(lists, trip, load.seat) is some(line) { <p class="placed">{line}</p> }
   }
+}
 
+// The lines are in the order that the driver does them.
+view StopRow(lists: Roster, trip: Trip, stop: Stop, index: Int) {
   <li>
-    <span class="marker">
-      <Icon name={if @is_school { icons.school } else { icons.house }}/>
-    </span>
+    <span class="marker"><SpotIcon spot={:at(stop.place)}/></span>
     <h3>
       {lists.place_name(stop.place)}
       if stop.is_extra { <span class="badge warning">"Extra stop"</span> }
-      if not @address.is_empty() { <small>{@address}</small> }
+      <Address lists={lists} place={stop.place}/>
     </h3>
     if not stop.get_out.is_empty() {
       <p>
@@ -64,6 +67,7 @@ view StopRow(lists: Roster, trip: Trip, stop: Stop) {
     for seat in stop.collect {
       <p class="task">"Pick up " <SeatTag lists={lists} seat={seat}/></p>
     }
+    <Placements lists={lists} trip={trip} stop={index}/>
     for child in stop.get_in {
       if trip.seating.get(child) is some(seat) {
         <p>"{lists.child_name(child)} gets in, and sits in {lists.seat_name(seat)}"</p>

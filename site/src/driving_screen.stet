@@ -1,17 +1,20 @@
 // A driver's own lists for a week, to follow on a phone or to print.
 import icons { Icon }
 import time { Date }
+import ../../share/outlook { Outlook }
+import ../../share/tracing { Move }
 import ../../src/plans
 import ../../src/rides { Copied }
+import ./handover_cards { HandoverSheet }
 import ./layout { Shell }
 import ./parts { PlanButton, WeekHeader }
 import ./ride_screen { RideSheet }
 
 view DrivingScreen(week: Date? = none) at "/driving" in Shell {
   live outlook = await Server.plans.outlook(week)
-  live mine = @outlook.trips().filter(trip => trip.ride.driver == @outlook.me)
-  live to_come = @mine.filter(trip => not @outlook.has_ended(trip.ride))
-  live driven = @mine.filter(trip => @outlook.has_ended(trip.ride))
+  live mine = @outlook.moves().filter(move => is_mine(@outlook, move))
+  live to_come = @mine.filter(move => not is_over(@outlook, move))
+  live driven = @mine.filter(move => is_over(@outlook, move))
 
   <main class="flow">
     <WeekHeader title="My rides" outlook={@outlook}>
@@ -26,18 +29,34 @@ view DrivingScreen(week: Date? = none) at "/driving" in Shell {
     if @mine.is_empty() {
       <p class="empty">"You aren't driving this week. Each ride that you plan gets a list here."</p>
     }
-    <div class="sheets">
-      for trip in @to_come key trip.ride.id { <RideSheet outlook={@outlook} trip={trip}/> }
-    </div>
+    <Sheets outlook={@outlook} moves={@to_come}/>
     if not @driven.is_empty() {
       <section class="driven">
         <h2>"Already driven"</h2>
-        <div class="sheets">
-          for trip in @driven key trip.ride.id { <RideSheet outlook={@outlook} trip={trip}/> }
-        </div>
+        <Sheets outlook={@outlook} moves={@driven}/>
       </section>
     }
   </main>
+}
+
+fn is_mine(outlook: Outlook, move: Move) -> Bool {
+  move is not :sighting(_) and move.parent() == outlook.me
+}
+
+fn is_over(outlook: Outlook, move: Move) -> Bool {
+  if move is :ride(trip) { outlook.has_ended(trip.ride) } else { move.at() <= outlook.now }
+}
+
+view Sheets(outlook: Outlook, moves: List<Move>) {
+  <div class="sheets">
+    for move in moves key move.id() {
+      match move {
+        :ride(trip) => <RideSheet outlook={outlook} trip={trip}/>
+        :handover(attempt) => <HandoverSheet outlook={outlook} attempt={attempt}/>
+        :sighting(_) => {}
+      }
+    }
+  </div>
 }
 
 view CopyLastWeek(monday: Date) {

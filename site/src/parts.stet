@@ -3,8 +3,8 @@ import icons { Icon }
 import widgets/dialog
 import ../../share/outlook { Outlook }
 import ../../share/ride { week_after, week_before }
-import ../../share/roster { find, Roster, SeatColor }
-import ../../share/trip { Trip }
+import ../../share/roster { find, Roster, school_id, SeatColor }
+import ../../share/trip { Spot, Trip }
 import ./words
 
 pub view EditButton(name: Str, on.click) {
@@ -47,6 +47,24 @@ pub view SeatIcon(color: SeatColor) {
 
 pub view SeatTag(lists: Roster, seat: Str) {
   <span class="seat-tag"><SeatIcon color={color_of(lists, seat)}/>{lists.seat_name(seat)}</span>
+}
+
+pub view SpotIcon(spot: Spot) {
+  match spot {
+    :at(place) => <Icon name={if place == school_id { icons.school } else { icons.house }}/>
+    :in_car(_) => <Icon name={icons.car}/>
+    :out_of_use | :missing => <Icon name={icons.search}/>
+  }
+}
+
+pub view Address(lists: Roster, place: Str) {
+  live address = if place == school_id {
+    lists.school.address
+  } else {
+    find(lists.homes, place)?.address else ""
+  }
+
+  if not @address.is_empty() { <small>{@address}</small> }
 }
 
 pub view Readiness(trip: Trip, has_ended: Bool) {

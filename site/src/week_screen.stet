@@ -2,12 +2,14 @@
 import icons { Icon }
 import locale
 import time { Date }
+import ../../share/handover { Attempt }
 import ../../share/outlook { Outlook }
 import ../../share/ride { Direction }
 import ../../share/roster { listed }
 import ../../share/trip { Trip }
 import ../../src/plans
 import ./first_steps { FirstSteps }
+import ./handover_cards { HandoverCard }
 import ./layout { Shell }
 import ./parts { color_of, PlanButton, Readiness, SeatIcon, WeekHeader }
 import ./trouble { Trouble, Warnings }
@@ -16,6 +18,7 @@ import ./words
 view WeekScreen(week: Date? = none) at "/" in Shell {
   live outlook = await Server.plans.outlook(week)
   live trips = @outlook.trips()
+  live attempts = @outlook.attempts()
 
   <main class="flow">
     <WeekHeader title={words.week_title(@outlook)} outlook={@outlook}>
@@ -29,6 +32,7 @@ view WeekScreen(week: Date? = none) at "/" in Shell {
           outlook={@outlook}
           day={day}
           trips={@trips.filter(trip => trip.ride.plan.date == day)}
+          attempts={@attempts.filter(attempt => attempt.handover.errand.date == day)}
         />
       }
     </div>
@@ -80,7 +84,7 @@ view Shortfall(outlook: Outlook, trip: Trip) {
   </li>
 }
 
-view Day(outlook: Outlook, day: Date, trips: List<Trip>) {
+view Day(outlook: Outlook, day: Date, trips: List<Trip>, attempts: List<Attempt>) {
   <div class="day" class.today={day == outlook.today()}>
     <h2>{words.weekday(day)} <small>{words.month_and_day(day)}</small></h2>
     for direction in Direction.all {
@@ -90,6 +94,14 @@ view Day(outlook: Outlook, day: Date, trips: List<Trip>) {
         direction={direction}
         trips={trips.filter(trip => trip.ride.plan.direction == direction)}
       />
+    }
+    if not attempts.is_empty() {
+      <div class="run handovers">
+        <h3><Icon name={icons.hand_helping}/>"Handovers"</h3>
+        for attempt in attempts key attempt.handover.id {
+          <HandoverCard outlook={outlook} attempt={attempt}/>
+        }
+      </div>
     }
   </div>
 }

@@ -1,10 +1,11 @@
 // How the screens put days, places and changes into words.
 import locale
 import time { Date }
+import ../../share/handover { Attempt, Errand }
 import ../../share/outlook { Flag, Outlook }
 import ../../share/ride { Direction, Plan, Ride, SchoolTime }
 import ../../share/roster { ChildId, find, Roster }
-import ../../share/trip { Position, Spot }
+import ../../share/trip { Position, Spot, Trip }
 import ../../share/warnings { Warning }
 
 pub fn weekday(day: Date, short: Bool = false) -> Text { locale.weekday_name(day.weekday(), short) }
@@ -12,6 +13,9 @@ pub fn month_and_day(day: Date) -> Text { locale.date(day, :month_and_day) }
 
 // As in "Tuesday, Mar 2".
 pub fn full_day(day: Date) -> Text { "{weekday(day)}, {month_and_day(day)}" }
+
+pub fn clock(at: SchoolTime) -> Text { locale.time(time.time_of_day(at)) }
+pub fn day_and_time(at: SchoolTime) -> Text { "{full_day(time.date(at))} at {clock(at)}" }
 
 pub fn hours(plan: Plan) -> Text { "{locale.time(plan.leaves)} – {locale.time(plan.arrives)}" }
 
@@ -61,15 +65,53 @@ pub fn spot(lists: Roster, place: Spot) -> Text {
   }
 }
 
+pub fn spot_name(lists: Roster, place: Spot) -> Text {
+  match place {
+    :at(id) => lists.place_name(id)
+    :in_car(id) => lists.car_name(id)
+    :out_of_use | :missing => capitalized(spot(lists, place))
+  }
+}
+
 // Where a booster is at `moment`. It has no position before its first week.
 pub fn whereabouts(lists: Roster, position: Position?, moment: SchoolTime) -> Text {
   known = position else return spot(lists, :out_of_use)
-  driver = lists.parent_name(known.left_by else return spot(lists, known.spot))
-  if known.since > moment {
-    "on the road with {driver} until {locale.time(time.time_of_day(known.since))}"
+  place = spot(lists, known.spot)
+  if known.left_by is some(driver) and known.since > moment {
+    "on the road with {lists.parent_name(driver)} until {clock(known.since)}"
+  } else if known.placed is some(placed) {
+    (who, when) = (lists.parent_name(placed.by), day_and_time(placed.at))
+    match placed.how {
+      :handover => "{place}, after {who}'s handover on {when}"
+      :sighting => "{place}, as {who} said on {when}"
+    }
+  } else if known.left_by is some(driver) {
+    "{place}, after {lists.parent_name(driver)}'s ride on {full_day(time.date(known.since))}"
   } else {
-    "{spot(lists, known.spot)}, after {driver}'s ride on {full_day(time.date(known.since))}"
+    place
   }
+}
+
+// How a booster comes to be where a ride finds it, if that's by a handover or a sighting.
+pub fn placement(lists: Roster, trip: Trip, seat: Str) -> Text? {
+  position = try trip.before.get(seat)
+  placed = try position.placed
+  (who, name, day) = (lists.parent_name(placed.by), lists.seat_name(seat), time.date(placed.at))
+  is_same_week = day.monday() == trip.ride.plan.date.monday()
+  when: Text = "{if is_same_week { weekday(day) } else { full_day(day) }} at {clock(placed.at)}"
+  match placed.how {
+    :handover => "{who} brings {name} to {spot_name(lists, position.spot)} on {when}"
+    :sighting => "{who} saw {name} {spot(lists, position.spot)} on {when}"
+  }
+}
+
+pub fn way(lists: Roster, errand: Errand) -> Text {
+  "from {spot_name(lists, errand.from)} to {spot_name(lists, errand.to)}"
+}
+
+pub fn miss(lists: Roster, attempt: Attempt) -> Text {
+  errand = attempt.handover.errand
+  "Won't find {lists.seat_name(errand.seat)}. It's {whereabouts(lists, attempt.before, errand.at())}."
 }
 
 // As in "Flagged when Priya changed a ride to school on Tuesday, Mar 2."

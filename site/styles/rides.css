@@ -46,6 +46,7 @@
 .stops p { margin: 0 }
 .stops p:not(.task, .danger) { color: var(--muted-foreground) }
 .stops .task { display: flex; flex-wrap: wrap; align-items: center; gap: 0 0.4rem }
+.stops .placed { font-size: 0.9rem }
 
 @media print {
   .sheet > footer, .week-header > :not(hgroup), .driven, .back, .copy-week { display: none }

@@ -38,12 +38,13 @@
 .run h3 { display: flex; align-items: center; gap: 0.35rem; margin: 0 0.3rem; font-size: 0.8rem; font-weight: 600; color: var(--muted-foreground) }
 .no-ride { margin: 0 0.3rem; font-size: 0.8rem; color: var(--muted-foreground) }
 @media (min-width: 60rem) {
-  .board { grid-auto-flow: column; grid-auto-columns: minmax(0, 1fr); grid-template-rows: auto auto auto }
-  .day { grid-row: span 3; grid-template-rows: subgrid }
+  .board { grid-auto-flow: column; grid-auto-columns: minmax(0, 1fr); grid-template-rows: repeat(var(--rows, 3), auto) }
+  .board:has(.handovers) { --rows: 4 }
+  .day { grid-row: 1 / -1; grid-template-rows: subgrid }
   .run { min-height: 6rem }
 }
 
-.ride-card {
+.ride-card, .handover-card {
   display: grid;
   gap: 0.2rem;
   padding: 0.6rem 0.7rem;
@@ -54,16 +55,18 @@
   text-decoration: none;
 }
 .ride-card:hover { border-color: var(--primary) }
-.ride-card.short:not(.ended) { border-color: var(--destructive); box-shadow: 0 0 0 1px var(--destructive) }
-.ride-card.ended { background: none; color: var(--muted-foreground) }
-.ride-card .top { display: flex; flex-wrap: wrap; align-items: center; justify-content: space-between }
-.ride-card .driver { display: flex; align-items: center; gap: 0.35rem; font-size: 0.9rem; color: var(--muted-foreground) }
-.ride-card .driver.me { font-weight: 700; color: var(--primary-text) }
+:is(.ride-card, .handover-card).short:not(.ended) { border-color: var(--destructive); box-shadow: 0 0 0 1px var(--destructive) }
+:is(.ride-card, .handover-card).ended { background: none; color: var(--muted-foreground) }
+:is(.ride-card, .handover-card) .top { display: flex; flex-wrap: wrap; align-items: center; justify-content: space-between }
+:is(.ride-card, .handover-card) .driver { display: flex; align-items: center; gap: 0.35rem; font-size: 0.9rem; color: var(--muted-foreground) }
+:is(.ride-card, .handover-card) .driver.me { font-weight: 700; color: var(--primary-text) }
 .ride-card ul { display: grid; gap: 0.2rem; margin: 0.2rem 0 0; padding: 0.4rem 0 0; border-top: 1px solid var(--border); list-style: none }
 .ride-card li { display: flex; align-items: center; gap: 0.35rem; min-width: 0; margin: 0 }
 .ride-card li small { flex: 1; overflow: hidden; text-align: end; text-overflow: ellipsis; white-space: nowrap }
 .ride-card li small:not(.danger) { color: var(--muted-foreground) }
 .ride-card .warnings { padding: 0.35rem 0.5rem; border: 0; font-size: 0.85rem }
+.handover-card .seat-tag { font-weight: 400 }
+.handover-card small:not(.danger) { color: var(--muted-foreground) }
 
 .offer {
   display: flex;

@@ -1,0 +1,113 @@
+// What the screens say about handovers and sightings.
+import test_tabs { css }
+import server/scenarios
+import ../share/handover { Errand }
+import ../share/ride { SeatPlan }
+import ../share/trip { take_to }
+import ./carpool { kept_in_the_van, wait_until }
+import ./main { play }
+
+with scenarios, test_tabs
+
+test "a handover shows in the week, after its parent's ride, and on the list that it helps" {
+  play(() => {
+    week = kept_in_the_van()
+    pool = week.pool
+    _ = pool.tom.drives(5, :to_school, [pool.lena])
+    _ = pool.tom.hands_over(pool.toms_errand())
+    _ = pool.priya.hands_over(Errand { ..pool.toms_errand(9), from: :at("school") })
+    lenas = pool.lena.parent.open_tab("/")
+    expect lenas.texts(css(".day:nth-child(3) .handover-card"))
+      == ["7:00 PM Planned Tom Red Graco From White van to Shah home"]
+    expect lenas.count(css(".handover-card")) == 1
+    lenas.click("My rides")
+    expect lenas.texts(css(".sheet .badge")) == ["Ready"]
+    expect lenas.texts(css(".stops .placed"))
+      == ["Tom brings Red Graco to Shah home on Wednesday at 7:00 PM"]
+
+    toms = pool.tom.parent.open_tab("/driving")
+    expect toms.texts(css(".sheet > header p:not(.muted)"))
+      == ["From school, in White van", "Handover", "To school, in White van"]
+    expect toms.texts(css(".handover .stops li"))
+      == ["White van Pick up Red Graco", "Shah home Leave Red Graco"]
+    toms.close()
+    lenas.close()
+
+    wait_until(3, "19:00")
+    expect pool.tom.parent.open_tab("/driving").texts(css(".driven .badge")) == ["Done", "Done"]
+  })
+}
+
+test "a handover that will miss says where the booster is" {
+  play(() => {
+    week = kept_in_the_van()
+    (pool, is_too_early) = (week.pool, each(true, false))
+    _ = pool.tom.hands_over(pool.toms_errand(3, if is_too_early { "15:15" } else { "19:00" }))
+    if not is_too_early {
+      _ = pool.priya.changes(week.priyas, [SeatPlan { seat: pool.red }])
+    }
+
+    expected: Text = if is_too_early {
+      "Won't find Red Graco. It's on the road with Tom until 3:30 PM."
+    } else {
+      "Won't find Red Graco. It's in Green Subaru, after Priya's ride on Wednesday, Mar 3."
+    }
+
+    tab = pool.tom.parent.open_tab("/")
+    expect tab.texts(css(".handover-card .danger")) == ["Will miss", expected]
+    tab.click("My rides")
+    expect tab.texts(css(".handover .notice")) == [expected]
+  })
+}
+
+test "a handover on Sunday shows in its week, and next week's list gives its date" {
+  play(() => {
+    pool = kept_in_the_van().pool
+    monday = pool.lena.drives(8, :to_school, [pool.priya], [take_to(pool.red, "school")])
+    _ = pool.tom.hands_over(pool.toms_errand(7, "18:00"))
+    tab = pool.lena.parent.open_tab("/")
+    expect tab.texts(css(".day > h2"))[4..] == ["Friday Mar 5", "Sunday Mar 7"]
+    expect tab.count(css(".day:last-child .handover-card")) == 1
+    tab.visit("/rides/{monday.id}")
+    expect tab.texts(css(".stops .placed"))
+      == ["Tom brings Red Graco to Shah home on Sunday, Mar 7 at 6:00 PM"]
+  })
+}
+
+test "a ride, its flag and its editor say whose sighting they go by" {
+  play(() => {
+    week = kept_in_the_van()
+    pool = week.pool
+    _ = pool.tom.hands_over(pool.toms_errand())
+    wait_until(3, "20:00")
+    pool.tom.sees(pool.red, :in_car(pool.tom.car))
+    tab = pool.lena.parent.open_tab("/")
+    expect tab.texts(css(".ride-card .badge")) == ["Done", "Done", "Short"]
+    expect tab.texts(css(".shortfalls .reasons li")) == [
+      "Red Graco won't be on the route. It's in White van, as Tom said on Wednesday, Mar 3 at 8:00 PM.",
+      "Flagged when Tom reported a sighting of Red Graco.",
+    ]
+
+    tab.close()
+    wait_until(3, "21:00")
+    pool.priya.sees(pool.red, :in_car(pool.lena.car))
+    ride = pool.lena.parent.open_tab(each("/rides/{week.lenas.id}", "/rides/{week.lenas.id}/edit"))
+    expect ride.texts(css(".sheet .badge")) == ["Ready"]
+    expect ride.texts(css(".stops .placed"))
+      == ["Priya saw Red Graco in Gray Golf on Wednesday at 9:00 PM"]
+  })
+}
+
+test "a ride that's on the road stays ready when its booster is said to be missing" {
+  play(() => {
+    pool = kept_in_the_van().pool
+    wait_until(3, "08:10")
+    pool.lena.sees(pool.red, :missing)
+    tab = pool.tom.parent.open_tab("/")
+    expect tab.texts(css(".ride-card .badge")) == ["Ready", "Short", "Short"]
+    expect tab.texts(css(".reasons li"))[0]
+      == "Red Graco won't be on the route. It's missing, as Lena said on Wednesday, Mar 3 at 8:10 AM."
+    tab.click("Boosters")
+    expect tab.is_visible("Now on the road with Priya until 8:30 AM")
+  })
+}
