@@ -1,9 +1,9 @@
-// What the editor fills in for a driver. They can change any of it.
+// What the forms fill in for a parent. They can change any of it.
 import time { Date, TimeOfDay }
 import ./outlook { Outlook }
-import ./ride { Direction, Plan, SeatPlan }
-import ./roster { Car, ChildId, Entry, listed }
-import ./trip { Trip }
+import ./ride { Direction, Plan, Ride, SchoolTime, SeatPlan }
+import ./roster { Car, ChildId, Entry, listed, Roster, SeatId }
+import ./trip { Spot, Trip }
 
 pub fn cars_of(outlook: Outlook) -> List<Entry<Car>> {
   listed(outlook.lists.cars).filter(car => car.details.drivers.has(outlook.me))
@@ -40,4 +40,28 @@ pub fn taking(trip: Trip, seat: Str, needs_booster: [ChildId]) -> SeatPlan {
   seating = Trip(ride, trip.before, needs_booster).seating
   helped = ride.plan.riders.first_where(it => trip.unseated.has(it.child) and seating.has(it.child))
   SeatPlan { seat, leave_at: helped.map(rider => ride.plan.drop_off_of(rider)) }
+}
+
+// ## Handovers
+
+// The booster that a short ride most likely wants: one that its driver chose and won't find.
+pub fn seat_to_fetch(lists: Roster, trip: Trip) -> SeatId? {
+  seats = listed(lists.seats).map(seat => seat.id)
+  seats.min_by(seat => (trip.has_aboard(seat), not trip.ride.plan.takes(seat)))
+}
+
+// The last minute that's in time for the ride, or else the next evening from `monday` on.
+pub fn handover_time(outlook: Outlook, monday: Date, ride: Ride?) -> SchoolTime {
+  if ride is some(short) and short.plan.start() > outlook.now { return short.plan.start() }
+  evening = max(monday, outlook.today()).start_of_day() + 19h
+  if evening > outlook.now { evening } else { evening + 24h }
+}
+
+// A booster that the driver hasn't chosen only counts if it's in their car.
+pub fn where_to_bring(trip: Trip, seat: Str) -> Spot {
+  plan = trip.ride.plan
+  match plan.riders.first_where(rider => trip.unseated.has(rider.child)) {
+    some(rider) if plan.takes(seat) => :at(plan.pickup_of(rider))
+    else => :in_car(plan.car)
+  }
 }

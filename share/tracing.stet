@@ -299,6 +299,14 @@ pub fn Schedule.including(self, ride: Ride) -> Schedule {
   changed
 }
 
+pub fn Schedule.with_handover(self, handover: Handover) -> Schedule {
+  Schedule { ..self, handovers: @handovers + [copy handover] }
+}
+
+pub fn Schedule.without_handover(self, id: Str) -> Schedule {
+  Schedule { ..self, handovers: @handovers.filter(handover => handover.id != id) }
+}
+
 // With no `spot`, the booster starts that week where the one before left it.
 pub fn Schedule.starting(self, seat: Str, monday: Date, spot: Spot?) -> Schedule {
   var starts = @starts.filter(start => start.seat != seat or start.monday != monday)
@@ -321,4 +329,10 @@ pub fn left_short(before: [Trip], after: [Trip]) -> List<Trip> {
 
   shortfalls = Map.of(before, trip => (copy trip.ride.id, trip.unseated.size))
   after.filter(trip => trip.unseated.size > (shortfalls.get(trip.ride.id) else 0))
+}
+
+// The trips in `after` that are ready, and were short in `before`.
+pub fn made_ready(before: [Trip], after: [Trip]) -> List<Trip> {
+  were_short = Set.of(before.filter(trip => not trip.is_ready()).map(trip => trip.ride.id))
+  after.filter(trip => trip.is_ready() and were_short.has(trip.ride.id))
 }

@@ -6,6 +6,7 @@ import ../share/ride { SeatPlan }
 import ../share/trip { take_to }
 import ./carpool { kept_in_the_van, wait_until }
 import ./main { play }
+import ./plans
 
 with scenarios, test_tabs
 
@@ -109,5 +110,101 @@ test "a ride that's on the road stays ready when its booster is said to be missi
       == "Red Graco won't be on the route. It's missing, as Lena said on Wednesday, Mar 3 at 8:10 AM."
     tab.click("Boosters")
     expect tab.is_visible("Now on the road with Priya until 8:30 AM")
+  })
+}
+
+// ## The forms
+
+test "Tom plans his handover and cancels it, and is shown each time what that does" {
+  play(() => {
+    week = kept_in_the_van()
+    pool = week.pool
+    tab = pool.tom.parent.open_tab(each("/boosters", "/rides/{week.lenas.id}"))
+    tab.click("Plan a handover of Red Graco")
+    tab.type("Day", "2027-03-03")
+    tab.type("Time", "15:15")
+    tab.type("From", "White van")
+    tab.type("To", "Shah home")
+    expect tab.texts(css("dialog p")) == [
+      "Won't find Red Graco. It's on the road with Tom until 3:30 PM.",
+      "No ride would become ready or short.",
+    ]
+
+    tab.type("Time", "19:00")
+    expect tab.texts(css("dialog .notice"))
+      == ["This would make 1 ride ready Thursday, Mar 4, to school, with Lena"]
+    tab.click("Save")
+    saved = pool.tom.parent.send(Server.plans.outlook(none)).schedule.handovers
+    expect saved.map(it => it.errand) == [pool.toms_errand()] and tab.count(css("dialog")) == 0
+    for other in [pool.lena.parent, pool.organizer] {
+      expect other.open_tab("/").count(css(".handover-card button")) == 0
+    }
+
+    tab.click(each("Week", "My rides"))
+    tab.click("Cancel the handover on Wednesday, Mar 3 at 7:00 PM")
+    expect tab.texts(css("dialog .notice"))
+      == ["This would leave 1 ride short Thursday, Mar 4, to school, with Lena"]
+    tab.click(css("dialog button", text: "Cancel handover"))
+    expect tab.count(css("dialog")) == 0
+    expect pool.lena.parent.open_tab("/").is_visible("Flagged when Tom canceled a handover.")
+  })
+}
+
+test "a short ride suggests a handover that mends it, which can be moved to the week before" {
+  play(() => {
+    pool = kept_in_the_van().pool
+    is_chosen = each(true, false)
+    seats = if is_chosen { [take_to(pool.red, "school")].list() } else { [] }
+    monday = pool.lena.drives(8, :to_school, [pool.priya], seats)
+    tab = pool.tom.parent.open_tab("/rides/{monday.id}")
+    tab.click("Plan a handover of Red Graco")
+    expect [tab.value("Day"), tab.value("Time"), tab.value("From"), tab.value("To")] == [
+      "2027-03-08",
+      "08:00",
+      pool.tom.car,
+      if is_chosen { pool.priya.home } else { pool.lena.car },
+    ]
+    expect tab.texts(css("dialog .notice li")) == ["Monday, Mar 8, to school, with Lena"]
+
+    // Thursday's ride would then leave it at school.
+    tab.type("Day", "2027-03-04")
+    expect tab.texts(css("dialog .notice li")) == ["Thursday, Mar 4, to school, with Lena"]
+  })
+}
+
+test "the form says why a handover is refused, and keeps what was chosen" {
+  play(() => {
+    pool = kept_in_the_van().pool
+    tab = pool.tom.parent.open_tab("/boosters")
+    tab.click("Plan a handover of Red Graco")
+    tab.click("Save")
+    expect tab.count(css("dialog")) == 1 and pool.misses().is_empty()
+    tab.type("To", "Shah home")
+    tab.click("Save")
+    expect tab.has_text(css("dialog"), "Choose two different spots.")
+    tab.type("To", "School")
+    tab.type("Time", "09:00")
+    tab.click("Save")
+    expect tab.has_text(css("dialog"), "Choose a time that's still to come.")
+    tab.type("Time", "09:05")
+    tab.click("Save")
+    expect pool.misses() == [false]
+  })
+}
+
+test "the ride editor goes by a handover, and warns of one that would miss" {
+  play(() => {
+    week = kept_in_the_van()
+    pool = week.pool
+    _ = pool.tom.hands_over(pool.toms_errand())
+    lenas = pool.lena.parent.open_tab("/rides/{week.lenas.id}/edit")
+    expect lenas.is_visible(
+      "It'll be at Shah home, after Tom's handover on Wednesday, Mar 3 at 7:00 PM."
+    )
+    priyas = pool.priya.parent.open_tab("/rides/{week.priyas.id}/edit")
+    expect priyas.count(css(".misses")) == 0
+    priyas.type("What becomes of Red Graco", "Stays in the car")
+    expect priyas.texts(css(".misses li")) == ["Wednesday, Mar 3 at 7:00 PM, with Tom"]
+    expect priyas.count(css(".harmed li")) == 2
   })
 }

@@ -243,7 +243,8 @@ test "a form saves the start that was chosen or says why not, whatever is remove
 test "neither a parent nor a week that's over gets buttons for starts" with test_tabs {
   play(() => {
     pool = set_up()
-    expect pool.tom.parent.open_tab("/boosters").count(css("main button")) == 0
+    expect pool.tom.parent.open_tab("/boosters").texts(css("main button"))
+      == ["Plan a handover", "Plan a handover"]
     last_week = pool.organizer.open_tab("/boosters?week=2027-02-22")
     expect last_week.count(css(".start button")) == 0 and not last_week.is_visible("Add a booster")
   })

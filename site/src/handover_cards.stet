@@ -3,6 +3,7 @@ import icons { Icon }
 import locale
 import ../../share/handover { Attempt }
 import ../../share/outlook { Outlook }
+import ./handover_dialogs { CancelHandover }
 import ./parts { Address, SeatTag, SpotIcon }
 import ./words
 
@@ -29,6 +30,7 @@ pub view HandoverCard(outlook: Outlook, attempt: Attempt) {
     if attempt.misses() {
       <small class="danger">{words.miss(@lists, attempt)}</small>
     }
+    <CancelHandover outlook={outlook} handover={@handover}/>
   </div>
 }
 
@@ -58,6 +60,7 @@ pub view HandoverSheet(outlook: Outlook, attempt: Attempt) {
         </li>
       }
     </ol>
+    <CancelHandover outlook={outlook} handover={attempt.handover}/>
   </article>
 }
 

@@ -1,8 +1,9 @@
 // What saving a ride would do, to that ride and to everyone else's.
 import ../../share/outlook { Outlook }
-import ../../share/tracing { left_short }
+import ../../share/tracing { left_short, made_ready }
 import ../../share/trip { Trip }
 import ./driver_list { DriverList }
+import ./effects { Misses }
 import ./parts { Readiness }
 import ./trouble { reasons, RideLines, Warnings }
 
@@ -11,10 +12,7 @@ pub view Preview(outlook: Outlook, trip: Trip, trips: List<Trip>) {
   live saved = outlook.schedule.trips()
   live others = trips.filter(other => other.ride.id != trip.ride.id)
   live harmed = left_short(@saved, @others)
-  live mended = @others.filter(other => {
-    other.is_ready() and @saved.any(was => was.ride.id == other.ride.id and not was.is_ready())
-  })
-
+  live mended = made_ready(@saved, @others)
   live problems = reasons(outlook.lists, trip)
 
   <header>
@@ -38,6 +36,7 @@ pub view Preview(outlook: Outlook, trip: Trip, trips: List<Trip>) {
       <RideLines outlook={outlook} rides={@harmed.map(other => other.ride)}/>
     </div>
   }
+  <Misses outlook={outlook} changed={outlook.schedule.including(trip.ride)}/>
   if not @mended.is_empty() {
     <div class="notice ready mended" role="status">
       <strong>"This would make {@mended.size.with_noun("other ride", "other rides")} ready"</strong>

@@ -6,12 +6,14 @@ import widgets/dialog
 import widgets/toasts
 import ../../share/outlook { Outlook }
 import ../../share/ride { Ride }
+import ../../share/suggestions { seat_to_fetch }
 import ../../share/tracing { left_short }
 import ../../share/trip { Trip }
 import ../../src/plans
 import ../../src/rides
 import ./driver_list { DriverList }
 import ./layout { Shell }
+import ./move_buttons { MoveButtons }
 import ./parts { Readiness }
 import ./trouble { RideLines, Trouble, Warnings }
 import ./words
@@ -48,6 +50,11 @@ pub view RideSheet(outlook: Outlook, trip: Trip) {
       <div class="notice" class.short={not trip.is_ready()}>
         <Trouble outlook={outlook} trip={trip}/>
       </div>
+    }
+    if not trip.is_ready() and not outlook.has_ended(trip.ride) {
+      if seat_to_fetch(outlook.lists, trip) is some(seat) {
+        <MoveButtons outlook={outlook} seat={seat} trip={trip}/>
+      }
     }
     <Warnings outlook={outlook} ride={trip.ride}/>
     <DriverList lists={outlook.lists} trip={trip}/>

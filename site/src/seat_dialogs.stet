@@ -5,8 +5,8 @@ import widgets/dialog { Dialog }
 import ../../share/outlook { Outlook }
 import ../../share/roster { Entry, listed, Roster, school_id, Seat, SeatColor }
 import ../../share/tracing { left_short }
-import ../../share/trip { Spot }
 import ../../src/seats
+import ./choices { key_of, spot_with_key, SpotOptions }
 import ./layout { Field }
 import ./parts { RemoveButton, SaveOrCancel, SeatIcon }
 import ./trouble { RideLines }
@@ -30,7 +30,9 @@ pub view AddSeatDialog(outlook: Outlook, on.close) {
       <SeatFields draft={edit @draft}/>
       <label>
         "Where it starts the week of {words.month_and_day(outlook.monday)}"
-        <select value={edit @start}><SpotOptions lists={outlook.lists} chosen={@start}/></select>
+        <select value={edit @start}>
+          <SpotOptions lists={outlook.lists} chosen={@start} nowhere={:out_of_use}/>
+        </select>
       </label>
       <SaveOrCancel on.cancel={on.close()}/>
     </form>
@@ -117,7 +119,7 @@ pub view StartDialog(outlook: Outlook, seat: Entry<Seat>, on.close) {
           } else if @saved is none {
             <option value="">"Choose a place"</option>
           }
-          <SpotOptions lists={outlook.lists} chosen={@choice}/>
+          <SpotOptions lists={outlook.lists} chosen={@choice} nowhere={:out_of_use}/>
         </select>
       </label>
       if not @harmed.is_empty() {
@@ -129,33 +131,4 @@ pub view StartDialog(outlook: Outlook, seat: Entry<Seat>, on.close) {
       <SaveOrCancel on.cancel={on.close()}/>
     </form>
   </Dialog>
-}
-
-// ## Spots as a select's options
-
-// A home or a car that has been removed is only offered while it's the one that's chosen. The
-// server then refuses it, and says why.
-view SpotOptions(lists: Roster, chosen: Str) {
-  for spot in spots(lists) if spot.is_listed_in(lists) or key_of(spot) == chosen key key_of(spot) {
-    <option value={key_of(spot)}>{words.capitalized(words.spot(lists, spot))}</option>
-  }
-}
-
-// Includes those that have been removed.
-fn spots(lists: Roster) -> List<Spot> {
-  homes = lists.homes.map(home => Spot.at(home.id))
-  cars = lists.cars.map(car => Spot.in_car(car.id))
-  [Spot.at(school_id)] + homes + cars + [Spot.out_of_use]
-}
-
-fn key_of(spot: Spot) -> Text {
-  match spot {
-    :at(id) | :in_car(id) => id
-    :out_of_use => "out of use"
-    :missing => "missing"
-  }
-}
-
-fn spot_with_key(lists: Roster, key: Str) -> Spot? {
-  spots(lists).first_where(spot => key_of(spot) == key)
 }

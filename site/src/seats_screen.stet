@@ -7,6 +7,7 @@ import ../../share/roster { Entry, Seat }
 import ../../share/trip { ending_spot, Trip }
 import ../../src/plans
 import ./layout { Shell }
+import ./move_buttons { MoveButtons }
 import ./parts { EditButton, SeatIcon, SeatTag, WeekHeader }
 import ./seat_dialogs { AddSeatDialog, EditSeatDialog, StartDialog }
 import ./seat_map { SeatMap }
@@ -130,6 +131,9 @@ view Journey(outlook: Outlook, trips: List<Trip>, seat: Entry<Seat>, on.open: Ed
         <li>"Removed on {words.weekday(time.date(at))} at {locale.time(time.time_of_day(at))}"</li>
       }
     </ul>
+    if not seat.is_removed and not outlook.is_over() {
+      <MoveButtons outlook={outlook} seat={seat.id}/>
+    }
   </article>
 }
 

@@ -25,14 +25,20 @@ pub view Warnings(outlook: Outlook, ride: Ride) {
   }
 }
 
+pub view RideLines(outlook: Outlook, rides: List<Ride>) {
+  live lines = rides.map(ride => {
+    Text("{words.ride_title(ride.plan)}, with {outlook.lists.parent_name(ride.driver)}")
+  })
+
+  <Lines lines={@lines}/>
+}
+
 const most_lines = 4
 
-pub view RideLines(outlook: Outlook, rides: List<Ride>) {
+pub view Lines(lines: List<Text>) {
   <ul class="reasons">
-    for i, ride in rides if i < most_lines {
-      <li>"{words.ride_title(ride.plan)}, with {outlook.lists.parent_name(ride.driver)}"</li>
-    }
-    if rides.size > most_lines { <li>"and {rides.size - most_lines} more"</li> }
+    for i, line in lines if i < most_lines key i { <li>{line}</li> }
+    if lines.size > most_lines { <li>"and {lines.size - most_lines} more"</li> }
   </ul>
 }
 

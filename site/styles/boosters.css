@@ -52,6 +52,7 @@
 .journey > header .seat-icon { width: 2.4rem; height: 2.4rem; border-radius: 0.7rem }
 .journey > header .seat-icon svg { width: 1.4rem; height: 1.4rem }
 .journey .list { margin: 0 }
+.journey .move-buttons { margin-top: 0.75rem }
 .journey li { flex-wrap: nowrap; min-height: 0; padding-block: 0.4rem }
 .journey li > a { display: flex; flex: 0 0 3.75rem; align-items: center; gap: 0.35rem; font-weight: 600; text-decoration: none }
 

@@ -9,6 +9,9 @@
 .sheet > header { display: flex; flex-wrap: nowrap; align-items: start; justify-content: space-between; gap: 0.5rem }
 .sheet > header :is(h2, p) { margin: 0 }
 .sheet > footer { margin-top: auto }
+.sheet > .cancel-handover { align-self: end; margin-top: auto }
+.sheet > dialog { margin: auto }
+.move-buttons { --gap: 0.5rem }
 
 .notice { --tone: var(--warning); padding: 0.7rem 0.9rem; border-radius: var(--radius); background: color-mix(in oklab, var(--tone) 10%, var(--card)) }
 .notice.short { --tone: var(--destructive) }
@@ -49,6 +52,6 @@
 .stops .placed { font-size: 0.9rem }
 
 @media print {
-  .sheet > footer, .week-header > :not(hgroup), .driven, .back, .copy-week { display: none }
+  .sheet > footer, .week-header > :not(hgroup), .driven, .back, .copy-week, .move-buttons, .cancel-handover { display: none }
   .sheets { grid-template-columns: 1fr 1fr }
 }
