@@ -307,6 +307,10 @@ pub fn Schedule.without_handover(self, id: Str) -> Schedule {
   Schedule { ..self, handovers: @handovers.filter(handover => handover.id != id) }
 }
 
+pub fn Schedule.with_sighting(self, sighting: Sighting) -> Schedule {
+  Schedule { ..self, sightings: @sightings + [copy sighting] }
+}
+
 // With no `spot`, the booster starts that week where the one before left it.
 pub fn Schedule.starting(self, seat: Str, monday: Date, spot: Spot?) -> Schedule {
   var starts = @starts.filter(start => start.seat != seat or start.monday != monday)

@@ -192,6 +192,58 @@ test "the form says why a handover is refused, and keeps what was chosen" {
   })
 }
 
+test "the form for a sighting shows what it would do to this week, from any week's screen" {
+  play(() => {
+    week = kept_in_the_van()
+    pool = week.pool
+    wait_until(3, "08:10")
+    address: Text = each("/boosters", "/boosters?week=2027-03-08", "/rides/{week.lenas.id}")
+    tab = pool.lena.parent.open_tab(address)
+    tab.click("Say where Red Graco is")
+    expect tab.has_text(css("dialog"), "That ride keeps it, and what you say counts from its end.")
+    tab.click("Save")
+    expect pool.readiness() == [true, true, false]
+
+    tab.type("Where it is right now", "In Gray Golf")
+    expect tab.texts(css("dialog .notice")) == [
+      "This would leave 1 ride short Wednesday, Mar 3, from school, with Tom",
+      "This would make 1 ride ready Thursday, Mar 4, to school, with Lena",
+    ]
+
+    tab.type("Where it is right now", "Missing")
+    expect tab.count(css("dialog .notice")) == 1
+    tab.click("Save")
+    expect pool.readiness() == [true, false, false] and tab.count(css("dialog")) == 0
+  })
+}
+
+test "an open form for a sighting allows for a ride that has begun meanwhile" {
+  play(() => {
+    pool = kept_in_the_van().pool
+    wait_until(3, "14:59")
+    tab = pool.lena.parent.open_tab("/boosters")
+    tab.click("Say where Red Graco is")
+    tab.type("Where it is right now", "Missing")
+    expect tab.texts(css("dialog .notice li")) == ["Wednesday, Mar 3, from school, with Tom"]
+    wait_until(3, "15:01")
+    expect tab.is_visible("No ride would become ready or short.")
+  })
+}
+
+test "neither form is offered on a ride that's ready or over, or for a removed booster" {
+  play(() => {
+    week = kept_in_the_van()
+    ready = week.pool.tom.parent.open_tab("/rides/{week.toms.id}")
+    expect ready.count(css(".move-buttons")) == 0
+    ready.close()
+    wait_until(4, "08:30")
+    tab = week.pool.tom.parent.open_tab("/rides/{week.lenas.id}")
+    expect tab.count(css(".move-buttons")) == 0
+    tab.click("Boosters")
+    expect tab.count(css(".journey")) == 2 and tab.count(css(".move-buttons")) == 1
+  })
+}
+
 test "the ride editor goes by a handover, and warns of one that would miss" {
   play(() => {
     week = kept_in_the_van()

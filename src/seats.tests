@@ -244,7 +244,7 @@ test "neither a parent nor a week that's over gets buttons for starts" with test
   play(() => {
     pool = set_up()
     expect pool.tom.parent.open_tab("/boosters").texts(css("main button"))
-      == ["Plan a handover", "Plan a handover"]
+      == ["Plan a handover", "Say where it is", "Plan a handover", "Say where it is"]
     last_week = pool.organizer.open_tab("/boosters?week=2027-02-22")
     expect last_week.count(css(".start button")) == 0 and not last_week.is_visible("Add a booster")
   })

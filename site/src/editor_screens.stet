@@ -7,6 +7,7 @@ import ../../share/ride { Direction, Plan, Ride }
 import ../../share/suggestions { cars_of, first_plan }
 import ../../src/plans
 import ../../src/rides
+import ./effects { new_id }
 import ./layout { Shell }
 import ./ride_fields { RideFields }
 
@@ -27,9 +28,6 @@ view PlanScreen(date: Date? = none, direction: Direction = :to_school) at "/plan
   </main>
 }
 
-// This sorts after every real id, as the ride's own will.
-const new_ride_id = "~new"
-
 view NewRideForm(outlook: Outlook, date: Date?, direction: Direction) {
   var draft =
     Draft<Plan>.blank().preset((edit new) => new.set(first_plan(outlook, date, direction)))
@@ -45,7 +43,7 @@ view NewRideForm(outlook: Outlook, date: Date?, direction: Direction) {
   >
     <RideFields
       outlook={outlook}
-      id={new_ride_id}
+      id={new_id}
       draft={edit @draft}
       on.cancel={router.push("/?week={date else outlook.today()}")}
     />

@@ -5,6 +5,9 @@ import ../../share/tracing { left_short, made_ready, Schedule }
 import ./trouble { Lines, RideLines }
 import ./words
 
+// For what's being tried out. It sorts after every real id, as its own will.
+pub const new_id = "~new"
+
 // `changed` is the outlook's schedule as it would be.
 pub view Effects(outlook: Outlook, changed: Schedule) {
   live before = outlook.schedule.trips()

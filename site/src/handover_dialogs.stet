@@ -8,7 +8,7 @@ import ../../share/trip { Trip }
 import ../../src/handovers
 import ../../src/plans
 import ./choices { key_of, SeatSelect, spot_with_key, SpotSelect }
-import ./effects { Effects }
+import ./effects { Effects, new_id }
 import ./layout { Field }
 import ./parts { SaveOrCancel }
 import ./words
@@ -30,9 +30,6 @@ pub view HandoverDialog(seat: Str, monday: Date, trip: Trip?, on.close) {
     </Dialog>
   }
 }
-
-// This sorts after every real id, as the handover's own will.
-const new_id = "~new"
 
 view HandoverForm(outlook: Outlook, first_seat: Str, monday: Date, trip: Trip?, on.close) {
   live suggested = handover_time(outlook, monday, trip?.ride)
