@@ -199,6 +199,15 @@ pub fn Move.at(self) -> SchoolTime {
   }
 }
 
+// Whether it has a say in where that booster is.
+pub fn Move.shifts(self, seat: Str) -> Bool {
+  match self {
+    :ride(trip) => trip.has_aboard(seat)
+    :handover(attempt) => attempt.handover.errand.seat == seat and not attempt.misses()
+    :sighting(sighting) => sighting.seat == seat
+  }
+}
+
 // The trips, the attempts and the sightings, in the order that they count.
 pub fn Schedule.moves(self) -> List<Move> {
   trips = Map.of(@trips(), trip => (copy trip.ride.id, copy trip))

@@ -1,12 +1,15 @@
 // What the screens say about handovers and sightings.
+import calls { Seen }
 import test_tabs { css }
 import server/scenarios
 import ../share/handover { Errand }
-import ../share/ride { SeatPlan }
+import ../share/ride { day, SeatPlan }
+import ../share/roster { Seat }
 import ../share/trip { take_to }
 import ./carpool { kept_in_the_van, wait_until }
 import ./main { play }
 import ./plans
+import ./seats
 
 with scenarios, test_tabs
 
@@ -110,6 +113,74 @@ test "a ride that's on the road stays ready when its booster is said to be missi
       == "Red Graco won't be on the route. It's missing, as Lena said on Wednesday, Mar 3 at 8:10 AM."
     tab.click("Boosters")
     expect tab.is_visible("Now on the road with Priya until 8:30 AM")
+  })
+}
+
+// ## The boosters' screen
+
+test "the map draws handovers and sightings, and the booster's card lists them" {
+  play(() => {
+    pool = kept_in_the_van().pool
+    _ = pool.tom.hands_over(pool.toms_errand())
+    _ = pool.priya.hands_over(pool.toms_errand(3, "20:00"))
+    wait_until(4, "08:10")
+    pool.priya.sees(pool.red, :missing)
+    tab = pool.lena.parent.open_tab("/boosters")
+    expect tab.texts(css(".lane-name"))
+      == ["Shah home", "Green Subaru", "White van", "Gray Golf", "School", "Missing"]
+    expect tab.texts(css(".ride-column"))
+      == ["Wed Priya", "Tom", "Tom", "Priya", "Thu Lena", "Priya"]
+    expect tab.count(css(".map-mark")) == 3
+      and tab.attribute(css(".map-mark.short"), "aria-label")
+        == "Priya's handover of Red Graco on Wednesday, Mar 3 at 8:00 PM, which misses"
+
+    // The line runs 41 down each lane of 100, and these are the ends of its bends.
+    expect bends(tab.attribute(css("path.seat-red"), "d") else never)
+      == ["36 141", "96 441", "136 241", "236 41", "436 341", "496 441", "536 541"]
+    expect tab.texts(css(".journey:first-child li")) == [
+      "Starts the week at Shah home Set by the organizer",
+      "Wed Priya leaves it at School",
+      "Wed Tom keeps it in White van",
+      "Wed Tom takes it from White van to Shah home at 7:00 PM",
+      "Wed Priya takes it from White van to Shah home at 8:00 PM Won't find Red Graco. It's at Shah home, after Tom's handover on Wednesday, Mar 3 at 7:00 PM.",
+      "Thu Lena leaves it at School",
+      "Thu Priya said at 8:10 AM that it was missing That counts from the end of Lena's ride",
+    ]
+
+    tab.click("Next week")
+    expect tab.texts(css(".journey li"))
+      == ["Starts the week missing Carried over from the week before"]
+  })
+}
+
+fn bends(path: Str) -> List<Text> {
+  path.split('C').list()[1..].map(curve => curve.split(' ').list()[4..6].join(" "))
+}
+
+test "a week with no ride has a map, which starts before a handover at midnight" {
+  play(() => {
+    pool = kept_in_the_van().pool
+    _ = pool.tom.hands_over(pool.toms_errand(8, "00:00"))
+    tab = pool.lena.parent.open_tab("/boosters?week=2027-03-08")
+    expect tab.attribute(css("path.seat-red"), "d") == "M0 150 H4 C24 150 16 50 36 50 H100"
+    expect tab.texts(css(".journey li"))[0]
+      == "Starts the week in White van Carried over from the week before"
+  })
+}
+
+test "a booster that was out of use is drawn from its sighting, even once it has been removed" {
+  play(() => {
+    pool = kept_in_the_van().pool
+    spare = Seat { name: "Spare", color: :pink }
+    id = pool.organizer.send(Server.seats.add(day(each(8, 15)), :out_of_use, spare))
+    wait_until(9, "09:00")
+    pool.tom.sees(id, :at("school"))
+    wait_until(16, "09:00")
+    pool.organizer.send(Server.seats.remove(Seen.of(pool.lists().seats[2])))
+    tab = pool.lena.parent.open_tab("/boosters?week=2027-03-08")
+    expect tab.attribute(css("path.seat-pink"), "d") == "M50 159 H100"
+    expect tab.texts(css(".journey:last-child li"))[1]
+      == "Tue Tom said at 9:00 AM that it was at School"
   })
 }
 

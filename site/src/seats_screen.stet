@@ -1,11 +1,14 @@
 // Where each booster is, and where it goes during a week.
 import icons { Icon }
-import locale
 import time { Date }
+import ../../share/handover { Attempt }
 import ../../share/outlook { Outlook }
 import ../../share/roster { Entry, Seat }
+import ../../share/sighting { Sighting }
+import ../../share/tracing { Move }
 import ../../share/trip { ending_spot, Trip }
 import ../../src/plans
+import ./handover_dialogs { CancelHandover }
 import ./layout { Shell }
 import ./move_buttons { MoveButtons }
 import ./parts { EditButton, SeatIcon, SeatTag, WeekHeader }
@@ -18,13 +21,13 @@ type Editing = new_seat | seat(id: Text) | start(id: Text)
 
 view SeatsScreen(week: Date? = none) at "/boosters" in Shell {
   live outlook = await Server.plans.outlook(week)
-  live trips = @outlook.trips()
+  live moves = @outlook.moves()
 
   // One that has been removed still shows in the weeks when it was used, and in its last.
   live opening = @outlook.opening()
   live seats = @outlook.lists.seats.filter(seat => {
     is_last_week = @outlook.removal_in_week(seat.id) is not none and @opening.has(seat.id)
-    not seat.is_removed or is_last_week or @trips.any(trip => trip.has_aboard(seat.id))
+    not seat.is_removed or is_last_week or @moves.any(move => move.shifts(seat.id))
   })
 
   var chosen: Text? = none
@@ -42,7 +45,7 @@ view SeatsScreen(week: Date? = none) at "/boosters" in Shell {
       <p class="empty">
         "The organizer lists each booster here, and says where it starts the week."
       </p>
-    } else if not @trips.is_empty() {
+    } else if not @moves.is_empty() {
       <div class="card stack">
         <div class="row legend">
           for seat in @seats {
@@ -54,14 +57,16 @@ view SeatsScreen(week: Date? = none) at "/boosters" in Shell {
               <SeatTag lists={@outlook.lists} seat={seat.id}/>
             </button>
           }
-          <small class="end muted">"Each oval is a ride, and a red one is short."</small>
+          <small class="end muted">
+            "Ovals are rides, hands are handovers and eyes are sightings. Red ones are short or miss."
+          </small>
         </div>
-        <SeatMap outlook={@outlook} trips={@trips} chosen={@chosen}/>
+        <SeatMap outlook={@outlook} moves={@moves} chosen={@chosen}/>
       </div>
     }
     <div class="sheets">
       for seat in @seats {
-        <Journey outlook={@outlook} trips={@trips} seat={seat} on.open={@editing = value}/>
+        <Journey outlook={@outlook} moves={@moves} seat={seat} on.open={@editing = value}/>
       }
     </div>
   </main>
@@ -80,13 +85,12 @@ view SeatsScreen(week: Date? = none) at "/boosters" in Shell {
 }
 
 // The same as the booster's line on the map, in words.
-view Journey(outlook: Outlook, trips: List<Trip>, seat: Entry<Seat>, on.open: Editing) {
+view Journey(outlook: Outlook, moves: List<Move>, seat: Entry<Seat>, on.open: Editing) {
   live lists = outlook.lists
   live start = outlook.opening().get(seat.id)?.spot else :out_of_use
   live is_set = outlook.schedule.start_of(seat.id, outlook.monday) is not none
   live removal = outlook.removal_in_week(seat.id)
-  live until_removal =
-    trips.filter(trip => @removal.map(at => trip.ride.plan.start() <= at) else true)
+  live until_removal = moves.filter(move => @removal.map(at => move.at() <= at) else true)
 
   <article class="card journey">
     <header>
@@ -122,13 +126,27 @@ view Journey(outlook: Outlook, trips: List<Trip>, seat: Entry<Seat>, on.open: Ed
           </button>
         }
       </li>
-      for trip in @until_removal
-          if trip.has_aboard(seat.id) or trip.ride.plan.takes(seat.id)
-          key trip.ride.id {
-        <Leg outlook={outlook} trip={trip} seat={seat.id}/>
+      for move in @until_removal key move.id() {
+        match move {
+          :ride(trip) if trip.has_aboard(seat.id) or trip.ride.plan.takes(seat.id) => <Leg
+            outlook={outlook}
+            trip={trip}
+            seat={seat.id}
+          />
+          :handover(attempt) if attempt.handover.errand.seat == seat.id => <HandoverLeg
+            outlook={outlook}
+            attempt={attempt}
+          />
+          :sighting(sighting) if sighting.seat == seat.id => <SightingLeg
+            outlook={outlook}
+            moves={moves}
+            sighting={sighting}
+          />
+          else => {}
+        }
       }
       if @removal is some(at) {
-        <li>"Removed on {words.weekday(time.date(at))} at {locale.time(time.time_of_day(at))}"</li>
+        <li>"Removed on {words.weekday(time.date(at))} at {words.clock(at)}"</li>
       }
     </ul>
     if not seat.is_removed and not outlook.is_over() {
@@ -154,5 +172,45 @@ view Leg(outlook: Outlook, trip: Trip, seat: Str) {
     } else {
       <div class="danger">"{@driver} wants it, but won't find it"</div>
     }
+  </li>
+}
+
+view HandoverLeg(outlook: Outlook, attempt: Attempt) {
+  live errand = attempt.handover.errand
+  live parent = outlook.lists.parent_name(attempt.handover.parent)
+
+  <li>
+    <span class="leg-day">
+      <Icon name={icons.hand_helping}/>
+      {words.weekday(@errand.date, short: true)}
+    </span>
+    <div>
+      "{@parent} takes it {words.way(outlook.lists, @errand)} at {words.clock(@errand.at())}"
+      if attempt.misses() {
+        <small class="danger">{words.miss(outlook.lists, attempt)}</small>
+      }
+      <CancelHandover outlook={outlook} handover={attempt.handover}/>
+    </div>
+  </li>
+}
+
+view SightingLeg(outlook: Outlook, moves: List<Move>, sighting: Sighting) {
+  live lists = outlook.lists
+  live keeper = moves.first_where(move => {
+    move is :ride(trip)
+      and trip.has_aboard(sighting.seat)
+      and trip.ride.plan.start() <= sighting.at < trip.ride.plan.end()
+  })
+
+  <li>
+    <span class="leg-day">
+      <Icon name={icons.eye}/>{words.weekday(sighting.date(), short: true)}
+    </span>
+    <div>
+      "{@lists.parent_name(sighting.parent)} said at {words.clock(sighting.at)} that it was {words.spot(@lists, sighting.spot)}"
+      if @keeper is some(ride) {
+        <small>"That counts from the end of {@lists.parent_name(ride.parent())}'s ride"</small>
+      }
+    </div>
   </li>
 }

@@ -41,6 +41,18 @@
 }
 .ride-stop:hover { background: var(--bus-yellow) }
 .ride-stop.short { z-index: 2; border-color: var(--destructive); background: var(--destructive); color: var(--card) }
+.map-mark {
+  z-index: 2;
+  display: grid;
+  place-items: center;
+  place-self: center;
+  width: 1.7rem;
+  height: 1.7rem;
+  border: 2px solid var(--foreground);
+  border-radius: 0.4rem;
+  background: var(--card);
+}
+.map-mark.short { border-color: var(--destructive); background: var(--destructive); color: var(--card) }
 .lines { z-index: 1; grid-area: 2 / 2 / -1 / -1; width: 100%; height: 100%; contain: size; pointer-events: none }
 .lines path { fill: none; stroke: var(--seat); stroke-width: 4; stroke-linecap: round; vector-effect: non-scaling-stroke; transition: opacity 0.15s }
 .lines path.faded { opacity: 0.12 }
@@ -52,9 +64,12 @@
 .journey > header .seat-icon { width: 2.4rem; height: 2.4rem; border-radius: 0.7rem }
 .journey > header .seat-icon svg { width: 1.4rem; height: 1.4rem }
 .journey .list { margin: 0 }
+.journey .list small { white-space: normal }
+.journey .list small.danger { color: var(--destructive) }
+.journey .cancel-handover { display: flex; margin-top: 0.25rem; background: var(--muted) }
 .journey .move-buttons { margin-top: 0.75rem }
-.journey li { flex-wrap: nowrap; min-height: 0; padding-block: 0.4rem }
-.journey li > a { display: flex; flex: 0 0 3.75rem; align-items: center; gap: 0.35rem; font-weight: 600; text-decoration: none }
+.journey .list > li { flex-wrap: nowrap; min-height: 0; padding-block: 0.4rem }
+.journey li > :is(a, .leg-day) { display: flex; flex: 0 0 3.75rem; align-items: center; gap: 0.35rem; font-weight: 600; text-decoration: none }
 
 .swatches { display: flex; flex-flow: row wrap; gap: 0.1rem }
 .swatches label { position: relative; display: flex; margin: 0; padding: 2px; border: 2px solid transparent; border-radius: 0.8rem; cursor: pointer }
