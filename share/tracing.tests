@@ -327,7 +327,7 @@ fn Driven.add_day(edit self, date: Date, schedule: Schedule) {
       @shortfalls[ride.id] = choices.size - most_seated(choices, [])
     }
 
-    for sighting in sightings.filter(sighting => sighting.at == date.at(now)) {
+    for sighting in sightings.filter(sighting => time.time_of_day(sighting.at) == now) {
       if edit on_the_road.get(sighting.seat) is some(ending) {
         ending.1 = sighting.spot
       } else {

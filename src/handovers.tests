@@ -1,4 +1,5 @@
 import calls { Seen }
+import tasks
 import server/scenarios { checkpoint, kill, start, wait }
 import ../share/outlook { Flag }
 import ../share/ride { clock, day, SeatPlan }
@@ -11,6 +12,7 @@ import ./people
 import ./plans
 import ./removals
 import ./rides
+import ./sightings
 
 with scenarios
 
@@ -262,5 +264,45 @@ test "a car can be removed once the handovers that name it are done, and have le
     } else {
       pool.lena.parent.send(removing)
     }
+  })
+}
+
+// ## At the same time
+
+test "of three parents who plan to fetch a booster at once, just the first to be saved finds it" {
+  play(() => {
+    simulate(only: [], () => {
+      pool = kept_in_the_van().pool
+      families = [pool.priya, pool.tom, pool.lena]
+      replies = tasks.map_index(3, i => {
+        errand = Errand { ..pool.toms_errand(), to: :at(families[i].home) }
+        families[i].parent.post_call(Server.handovers.add(errand))
+      })
+
+      expect replies.all(reply => reply.status() == 200) and pool.misses() == [false, true, true]
+      first = pool.organizer.send(Server.plans.outlook(none)).attempts()[0].handover
+      expect pool.flags().is_empty() == (first.parent == pool.priya.id)
+    })
+  })
+}
+
+test "a home is either removed or named by a handover or a sighting that's sent at the same time" {
+  play(() => {
+    simulate(only: [], () => {
+      pool = kept_in_the_van().pool
+      elm = Spot.at(pool.organizer.send(Server.lists.add_home(Home { name: "Elm Street" })))
+      removing = Server.removals.home(Seen.of(pool.lists().homes[3]))
+      replies = tasks.map_index(3, i => match i {
+        0 => pool.organizer.post_call(removing)
+        1 => pool.tom.parent.post_call(Server.handovers.add(Errand {
+          ..pool.toms_errand(),
+          to: elm,
+        }))
+        else => pool.lena.parent.post_call(Server.sightings.add(pool.red, elm))
+      })
+
+      saved = replies.map(reply => reply.status() == 200)
+      expect saved == [true, false, false] or saved == [false, true, true]
+    })
   })
 }

@@ -86,6 +86,8 @@ test "no screen is wider than a phone" {
   set_time_limit(2m)
   play(() => {
     pool = busy_week()
+    _ = pool.tom.hands_over(pool.toms_errand(7))
+    pool.lena.sees(pool.blue, :missing)
     tab = pool.tom.parent.open_tab("/")
     tab.resize(360, 740)
     for address in ["/", "/driving", "/boosters", "/roster", "/rides/{pool.rides()[0].id}/edit"] {

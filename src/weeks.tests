@@ -3,12 +3,16 @@
 // server.
 import calls { Edit, Seen }
 import time { Date }
-import server/scenarios { checkpoint, Checkpoint, last_as_reply, wait }
-import ../share/ride { day, Direction, Plan, Ride, SeatPlan }
+import zone as calendar
+import server/scenarios { checkpoint, Checkpoint, wait }
+import ../share/handover { Errand, Handover }
+import ../share/ride { clock, day, Direction, Plan, Ride, SeatPlan }
 import ../share/roster { Child, find }
+import ../share/sighting { Sighting }
 import ../share/tracing { drive_by_the_clock, Schedule, shortfalls_of, Start }
-import ../share/trip { Spot }
-import ./carpool { Carpool, Family, set_up }
+import ../share/trip { Spot, Trip }
+import ./carpool { Carpool, Family, mail_to, set_up }
+import ./handovers
 import ./lists
 import ./main { play }
 import ./plans
@@ -43,18 +47,43 @@ data Offer {
   blue: Fate,
 }
 
+type Where = school | home(Who) | car(Who)
+
+// A handover's time, by what the rides are doing then.
+table Hour | text: Str {
+  leaving  | "08:00"
+  arriving | "08:30"
+  on_road  | "15:15"
+  evening  | "19:00"
+}
+
+// With no `from`, it's where the model has the booster as that day begins.
+data Carry {
+  parent: Who,
+  booster: Booster,
+  days_ahead: DaysAhead,
+  hour: Hour,
+  from: Where?,
+  to: Where,
+}
+
 type Step =
   | plan(driver: Who, offer: Offer)
   | replan(Which, Offer)
   | change_fates(Which, red: Fate, blue: Fate)
   | cancel(Which)
+  | hand_over(Carry)
+  | cancel_handover(Which, by: Who?)
+  | see(Who, Booster, Where?)
   | start(Booster, is_next_week: Bool, home: Who?)
   | replace(Booster)
   | toggle_need(Who)
   | move_school(Zone)
   | pause(Pause)
+  | wait_for_a_ride
 
 // `shortfalls`, `blamed` and `seating` are by ride, and stay as they were once its week is over.
+// `misses` is by handover.
 type Model {
   pool: Carpool,
   zone: Zone,
@@ -62,19 +91,22 @@ type Model {
   shortfalls: Map<Text, Int> = Map(),
   blamed: Map<Text, Text> = Map(),
   seating: Map<Text, (Map<Text, Text>, List<Text>)> = Map(),
+  misses: Map<Text, Bool> = Map(),
 }
 
-// Each round plans a ride as well as taking any step, so that there's plenty to leave short.
+// Each round plans a ride and a handover as well as taking any step, so that there's plenty to
+// leave short.
 test "flags and email agree with a model as the weeks go by" (
   zone: Zone,
-  rounds: [(Who, Offer, Step); 14],
+  rounds: [(Who, Offer, Carry, Step); 14],
 ) with scenarios {
   set_time_limit(5m)
   play(() => {
     var model = Model(set_up(), zone)
     wait(24h * 4)
-    for (driver, offer, step) in rounds {
+    for (driver, offer, carry, step) in rounds {
       model.take_step(:plan(driver, offer))
+      model.take_step(:hand_over(carry))
       model.take_step(step)
     }
   })
@@ -102,8 +134,8 @@ fn Model.open_rides(self) -> List<Ride> {
 // ## Taking a step on both
 
 fn Model.take_step(edit self, step: Step) {
-  since = checkpoint()
-  var by = @pool.organizer.send(Server.plans.outlook(none)).me
+  (since, before) = (checkpoint(), @pool.organizer.send(Server.plans.outlook(none)))
+  var by = copy before.me
   match step {
     :plan(driver, offer) => by = @plan(@families()[driver], offer)
     :replan(which, offer) => if @pick(which) is some((family, ride)) {
@@ -117,16 +149,32 @@ fn Model.take_step(edit self, step: Step) {
       @whole.rides.retain(other => other.id != ride.id)
       by = family.id
     }
+    :hand_over(carry) => by = @hand_over(carry)
+    :cancel_handover(which, who) => by = @cancel_handover(which, who) else by
+    :see(who, booster, place) => by = @see(@families()[who], booster, place)
     :start(booster, is_next_week, home) => @set_start(booster, is_next_week, home)
     :replace(booster) => @replace(booster)
     :toggle_need(who) => @toggle_need(@families()[who].child)
     :move_school(zone) => @move_school(zone)
     :pause(pause) => if @today() < day(20) { wait(pause.length) }
+    :wait_for_a_ride => if @today() < day(20) {
+      on_the_road = @today().at(clock("15:10"))
+      wait(on_the_road - @now() + if on_the_road > @now() { 0h } else { 17h })
+    }
   }
 
-  left_short = @retrace(by)
+  if step is :hand_over(_) | :cancel_handover(..) | :see(..) {
+    after = @pool.organizer.send(Server.plans.outlook(none))
+    expect begun(after.schedule, before.now) == begun(before.schedule, before.now)
+  }
+
+  (left_short, missed) = @retrace(by)
   @check_flags()
-  @check_mail(since, left_short.filter(ride => ride.driver != by))
+  @check_mail(since, left_short.filter(it => it.driver != by), missed.filter(it => it.parent != by))
+}
+
+fn begun(schedule: Schedule, now: Moment) -> List<Trip> {
+  schedule.trips().filter(trip => trip.ride.plan.start() <= now)
 }
 
 fn Model.pick(self, which: Which) -> (Family, Ride)? {
@@ -193,9 +241,62 @@ fn Model.replan(edit self, family: Family, ride: Ride, plan: Plan) -> Text {
   family.id
 }
 
+fn Model.id_of(self, booster: Booster) -> Text {
+  if booster is :red { @pool.red } else { @pool.blue }
+}
+
+fn Model.spot(self, place: Where) -> Spot {
+  match place {
+    :school => :at("school")
+    :home(who) => :at(@families()[who].home)
+    :car(who) => :in_car(@families()[who].car)
+  }
+}
+
+// This and the next two return the id of whoever tried it.
+fn Model.hand_over(edit self, carry: Carry) -> Text {
+  family = @families()[carry.parent]
+  (seat, date) = (@id_of(carry.booster), day(@today().day + carry.days_ahead))
+  overnight = drive_by_the_clock(@whole, until: date).spots.get(seat) else :at("school")
+  from = carry.from.map(place => @spot(place)) else overnight
+  errand = Errand { seat, date, time: clock(carry.hour.text), from, to: @spot(carry.to) }
+  if date.at(errand.time) > @now() and from != errand.to and from is not :missing | :out_of_use {
+    @whole.handovers.push(Handover { id: family.hands_over(errand), parent: family.id, errand })
+  } else {
+    expect family.hands_over(errand) fails e and e.kind is :invalid
+  }
+
+  family.id
+}
+
+// With no `who`, its own parent tries.
+fn Model.cancel_handover(edit self, which: Which, who: Who?) -> Text? {
+  if @whole.handovers.is_empty() { return none }
+  handover = @whole.handovers.reversed()[which % @whole.handovers.size]
+  owner = try @families().find_where(family => family.id == handover.parent)
+  (family, errand) = (@families()[who else owner], handover.errand)
+  canceling = Server.handovers.cancel(handover.id)
+  if family.id == handover.parent and errand.date.at(errand.time) > @now() {
+    family.parent.send(canceling)
+    @whole.handovers.retain(other => other.id != handover.id)
+  } else {
+    expect family.parent.send(canceling) fails e
+      and e.kind == if family.id == handover.parent { :invalid } else { :forbidden }
+  }
+
+  family.id
+}
+
+fn Model.see(edit self, family: Family, booster: Booster, place: Where?) -> Text {
+  (seat, spot) = (@id_of(booster), place.map(it => @spot(it)) else :missing)
+  family.sees(seat, spot)
+  @whole.sightings.push(Sighting { id: "", parent: family.id, seat, spot, at: @now() })
+  family.id
+}
+
 // With no home, a later week's start is taken away, and the first week's is at school.
 fn Model.set_start(edit self, booster: Booster, is_next_week: Bool, home: Who?) {
-  seat = copy (if booster is :red { @pool.red } else { @pool.blue })
+  seat = @id_of(booster)
   monday = day(@today().monday().day + if is_next_week { 7 } else { 0 })
   var spot = home.map(who => Spot.at(@families()[who].home))
   is_first_week = not @whole.starts.any(start => start.seat == seat and start.monday < monday)
@@ -230,18 +331,27 @@ fn Model.move_school(edit self, zone: Zone) {
   @zone = zone
   now = @now()
   for _, edit at in @whole.removals { at = min(at, now) }
+  for edit sighting in @whole.sightings { sighting.at = min(sighting.at, now) }
 }
 
 // ## Comparing them
 
-// Returns the rides that have got shorter, and aren't over.
-fn Model.retrace(edit self, by: Str) -> List<Ride> {
+// Returns the rides that have got shorter and aren't over, and the handovers to come that have
+// begun to miss.
+fn Model.retrace(edit self, by: Str) -> (List<Ride>, List<Handover>) {
   driven = drive_by_the_clock(@whole)
   shorter =
     @open_rides().filter(ride => driven.shortfalls[ride.id] > (@shortfalls.get(ride.id) else 0))
   for ride in shorter { @blamed[ride.id] = by }
   for ride in @open_rides() { @shortfalls[ride.id] = driven.shortfalls[ride.id] }
-  shorter.filter(ride => ride.plan.date.at(ride.plan.arrives) > @now())
+  missed = @whole.handovers.filter(it => {
+    driven.misses[it.id]
+      and @misses.get(it.id) == false
+      and it.errand.date.at(it.errand.time) > @now()
+  })
+
+  @misses = driven.misses
+  (shorter.filter(ride => ride.plan.date.at(ride.plan.arrives) > @now()), missed)
 }
 
 fn Model.check_flags(edit self) {
@@ -249,6 +359,11 @@ fn Model.check_flags(edit self) {
   for monday in [day(1), day(8), day(15), day(22)].filter(monday => monday <= @today()) {
     outlook = @pool.organizer.send(Server.plans.outlook(monday))
     for flag in outlook.flags { flagged[flag.ride] = flag.by }
+
+    expect Map.of(outlook.attempts(), it => (copy it.handover.id, it.misses())) == Map.of(
+      @whole.handovers.filter(it => it.errand.date.monday() == monday),
+      it => (copy it.id, @misses[it.id]),
+    )
 
     // The page draws each ride from these trips.
     trips = outlook.schedule.trips()
@@ -273,15 +388,23 @@ fn Model.check_flags(edit self) {
   expect flagged == Map.of(short, ride => (copy ride.id, copy @blamed[ride.id]))
 }
 
-fn Model.check_mail(self, since: Checkpoint, to_tell: [Ride]) {
+fn Model.check_mail(self, since: Checkpoint, short: [Ride], missed: [Handover]) {
   wait(20s)
   for i, name in ["priya", "tom", "lena"] {
-    theirs = to_tell.filter(ride => ride.driver == @families()[i].id).map(ride => ride.id)
-    sent = since.outgoing_calls("MAIL {name}@example.com")
-    expect sent.size == min(theirs.size, 1)
-    if sent.is_empty() { continue }
-    lines = last_as_reply(sent).body.lines()
-    linked = lines.filter_map(line => Text(try line.strip_prefix("https://app.example/rides/")))
-    expect linked.sorted() == theirs.sorted()
+    id = @families()[i].id
+    theirs = short.filter(ride => ride.driver == id).map(ride => ride.id)
+    times =
+      missed.filter(it => it.parent == id).map(it => it.errand.date.at(it.errand.time)).sorted()
+    sent = mail_to(name, since)
+    expect sent.size == min(theirs.size, 1) + min(times.size, 1)
+    for lines in sent {
+      if lines[0].contains("hand over") {
+        expect lines.filter(line => line.contains("March"))
+          == times.map(at => calendar.format("%A, %B %-d at %-I:%M %p", at))
+      } else {
+        linked = lines.filter_map(line => Text(try line.strip_prefix("https://app.example/rides/")))
+        expect linked.sorted() == theirs.sorted()
+      }
+    }
   }
 }
