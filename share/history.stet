@@ -18,6 +18,13 @@ pub spec fn Schedule.leads_to(self, ride: Ride, found: Whereabouts) -> Bool {
   }
 }
 
+// The same for a handover's booster.
+pub spec fn Schedule.position_for(self, handover: Handover) -> Position? {
+  seat = handover.errand.seat
+  traced = followed(@opening.get(seat), seat, in_order(@events_before(:handover(handover))))
+  unless_removed(traced, @removals.get(seat), handover.errand.at())
+}
+
 // A ride that has begun finds every booster just where it would have without the removal.
 pub proof fn removal_spares_begun_rides(
   before: Schedule,
@@ -33,6 +40,41 @@ pub proof fn removal_spares_begun_rides(
   require not before.removals.has(seat)
   require after.removals.get(seat) is some(at) and ride.plan.start() <= at
   claim every found: Whereabouts { after.leads_to(ride, found) == before.leads_to(ride, found) }
+}
+
+// Nothing that's planned, canceled or seen from `now` on changes where a ride that has begun finds
+// any booster.
+pub proof fn later_moves_spare_begun_rides(
+  before: Schedule,
+  after: Schedule,
+  now: SchoolTime,
+  ride: Ride,
+) {
+  require before.has_no_repeats() and after.has_no_repeats() and ride.plan.start() <= now
+  require every seat: SeatId {
+    after.opening.get(seat) == before.opening.get(seat)
+      and after.removals.get(seat) == before.removals.get(seat)
+  }
+
+  require every it: Start { after.starts.has(it) == before.starts.has(it) }
+  require every it: Ride {
+    it.plan.start() > now or after.rides.has(it) == before.rides.has(it)
+  }
+
+  require every it: Handover {
+    it.errand.at() > now or after.handovers.has(it) == before.handovers.has(it)
+  }
+
+  require every it: Sighting {
+    it.at >= now or after.sightings.has(it) == before.sightings.has(it)
+  }
+
+  claim every found: Whereabouts { after.leads_to(ride, found) == before.leads_to(ride, found) }
+
+  has_no_ties(before)
+  events_are_the_listed(before)
+  events_are_the_listed(after)
+  orders_agree(before.events_before(:ride(ride)), after.events_before(:ride(ride)))
 }
 
 // The editor also traces drafts, which may end before they leave.

@@ -160,9 +160,31 @@ pub fn Schedule.trips(self) -> List<Trip> {
 
 // Gives an attempt for each handover, in order of time.
 pub fn Schedule.attempts(self) -> List<Attempt> {
+  claim every handover in @handovers {
+    any attempt in result { attempt.handover == handover }
+  }
+
+  // Each is judged by where all that came before it has left its booster.
+  claim if @has_no_repeats() {
+    every attempt in result { attempt.before == @position_for(attempt.handover) }
+  }
+
   var whereabouts = copy @opening, attempts = List<Attempt>()
-  for event in @events() {
+  events = @events()
+  for done, event in events {
+    invariant are_followed(@opening, events[..done], whereabouts)
+    invariant every handover in @handovers {
+      if events[..done].has(:handover(handover)) {
+        any attempt in attempts { attempt.handover == handover }
+      }
+    }
+
+    invariant if @has_no_repeats() {
+      every attempt in attempts { attempt.before == @position_for(attempt.handover) }
+    }
+
     if event is :handover(handover) {
+      proof if @has_no_repeats() { earlier_events(self, events, done) }
       found = @after_removals(whereabouts, handover.errand.at())
       attempts.push(Attempt { handover, before: found.get(handover.errand.seat) })
     }

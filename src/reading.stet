@@ -124,8 +124,7 @@ fn whole_schedule(
         and saved.plan == ride.plan)
   }
 
-  claim result.handovers == all_handovers(handovers)
-  claim result.sightings == all_sightings(sightings)
+  claim has_moves(result, handovers, sightings)
   claim every seat: Text { result.removals.get(seat) == removals.row(seat)?.at }
   claim every id: Text {
     result.needs_booster.has(id)
@@ -142,6 +141,18 @@ fn whole_schedule(
     removals: Map.of(removals.all().to_list(), ((seat, saved)) => (copy seat, saved.at)),
     needs_booster: needing_boosters(children),
   }
+}
+
+spec fn has_moves(schedule: Schedule, handovers: Handovers, sightings: Sightings) -> Bool {
+  (every it: Handover {
+    schedule.handovers.has(it)
+      == (handovers.row(it.id) == SavedHandover { parent: it.parent, errand: it.errand })
+  })
+    and every it: Sighting {
+      schedule.sightings.has(it)
+        == (sightings.row(it.id)
+          == SavedSighting { parent: it.parent, seat: it.seat, spot: it.spot, at: it.at })
+    }
 }
 
 fn needing_boosters(children: Children) -> List<Text> {

@@ -74,24 +74,56 @@ fn only_own_handovers(before: State, after: State, tx: saved_state.Tx) -> Bool {
   })
 }
 
-fn handovers_change_in_advance(before: State, after: State, tx: saved_state.Tx) -> Bool {
+fn handovers_change_in_advance(before: State, after: State, now: SchoolTime) -> Bool {
   after.handovers.all_changes(before.handovers, (_, old_handover, new_handover) => {
     match (old_handover, new_handover) {
-      (none, some(it)) | (some(it), none) => it.errand.at() > after.school_time(tx.now)
+      (none, some(it)) | (some(it), none) => it.errand.at() > now
       else => false
     }
   })
 }
 
 // As with a removal, one only changes if the school's clock has been set back past it.
-fn sightings_count_from_now(before: State, after: State, tx: saved_state.Tx) -> Bool {
+fn sightings_count_from_now(before: State, after: State, by: Str, now: SchoolTime) -> Bool {
   after.sightings.all_changes(before.sightings, (_, old_sighting, new_sighting) => {
-    (sighting, now) = (new_sighting else return false, after.school_time(tx.now))
+    sighting = new_sighting else return false
     sighting.at == now and match old_sighting {
-      none => sighting.parent == tx.user_id and before.is_member(tx.user_id)
+      none => sighting.parent == by and before.is_member(by)
       some(was) => was.at >= now and sighting == SavedSighting { ..was, at: now }
     }
   })
+}
+
+// What the last two rules are for. Whatever a change does to the handovers and the sightings, a
+// ride that has begun finds each booster just where it would have without that.
+pub proof fn begun_rides_are_spared(
+  before: State,
+  after: State,
+  by: Str,
+  now: SchoolTime,
+  with_it: Schedule,
+  without_it: Schedule,
+  ride: Ride,
+) {
+  require after.handovers.has_same_origin(before.handovers)
+  require after.sightings.has_same_origin(before.sightings)
+  require handovers_change_in_advance(before, after, now)
+  require sightings_count_from_now(before, after, by, now)
+  require with_it.has_no_repeats() and without_it.has_no_repeats()
+  require has_moves(with_it, after.handovers, after.sightings)
+  require has_moves(without_it, before.handovers, before.sightings)
+  require identical(with_it, Schedule {
+    ..without_it,
+    handovers: with_it.handovers,
+    sightings: with_it.sightings,
+  })
+
+  require ride.plan.start() <= now
+  claim every found: Whereabouts {
+    with_it.leads_to(ride, found) == without_it.leads_to(ride, found)
+  }
+
+  later_moves_spare_begun_rides(without_it, with_it, now, ride)
 }
 
 fn no_rides_clash(before: State, after: State) -> Bool {

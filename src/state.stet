@@ -19,7 +19,7 @@ import ../share/handover { Errand, Handover, made_to_miss }
 import ../share/outlook { Cause, Flag, RideChange, Verb }
 import ../share/ride { can_both_happen, clash, Plan, Ride, SchoolTime, this_monday }
 import ../share/sighting { Sighting }
-import ../share/tracing { is_between, Schedule, Start }
+import ../share/tracing { is_between, later_moves_spare_begun_rides, Schedule, Start }
 import ../share/trip { Spot, Trip, Whereabouts }
 import ../share/warnings { warnings_on }
 import ../share/roster { Car, Child, Entry, Home, Name, Parent, Roster, School, Seat }
@@ -168,15 +168,16 @@ pub State is saved_state.Stored {
     )
     proved require kept_own_handovers
 
+    now = after.school_time(tx.now)
     kept_done_handovers = tx.keeps_rule(
       "a handover is only planned or canceled before its time, and is never edited",
-      handovers_change_in_advance(before, after, tx),
+      handovers_change_in_advance(before, after, now),
     )
     proved require kept_done_handovers
 
     kept_sightings = tx.keeps_rule(
       "a sighting is its parent's own word, and isn't backdated or withdrawn",
-      sightings_count_from_now(before, after, tx),
+      sightings_count_from_now(before, after, tx.user_id, now),
     )
     proved require kept_sightings
 

@@ -1,6 +1,17 @@
 // The lemmas that tracing.stet's claims need.
 part of tracing
 
+proof fn events_are_the_listed(schedule: Schedule) {
+  claim every event: Event {
+    schedule.all_events().has(event) == match event {
+      :start(start) => schedule.starts.has(start)
+      :handover(handover) => schedule.handovers.has(handover)
+      :ride(ride) => schedule.rides.has(ride)
+      :sighting(sighting) => schedule.sightings.has(sighting)
+    }
+  }
+}
+
 // ## There's just one order
 
 spec fn have_no_ties(events: [Event]) -> Bool {
@@ -40,6 +51,18 @@ proof fn only_one_order(sorted: [Event], events: [Event]) {
 
   loses_none(events)
   same_members_sorted(in_order(events), sorted, comes_before)
+}
+
+proof fn orders_agree(first: [Event], second: [Event]) {
+  require every a in first {
+    every b in first { a == b or comes_before(a, b) or comes_before(b, a) }
+  }
+
+  require every event: Event { first.has(event) == second.has(event) }
+  claim identical(in_order(first), in_order(second))
+
+  loses_none(first)
+  only_one_order(in_order(first), second)
 }
 
 proof fn earlier_events(schedule: Schedule, sorted: [Event], at: Int) {
@@ -158,6 +181,10 @@ proof fn parts_share_the_events(
   claim every event in whole.all_events() {
     if is_between(event.date(), monday, until) { wanted.all_events().has(event) }
   }
+
+  events_are_the_listed(whole)
+  events_are_the_listed(earlier)
+  events_are_the_listed(wanted)
 }
 
 proof fn orders_join(all: [Event], first: [Event], second: [Event]) {

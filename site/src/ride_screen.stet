@@ -53,7 +53,7 @@ pub view RideSheet(outlook: Outlook, trip: Trip) {
     }
     if not trip.is_ready() and not outlook.has_ended(trip.ride) {
       if seat_to_fetch(outlook.lists, trip) is some(seat) {
-        <MoveButtons outlook={outlook} seat={seat} trip={trip}/>
+        <MoveButtons outlook={outlook} seat={seat} trip={copy trip}/>
       }
     }
     <Warnings outlook={outlook} ride={trip.ride}/>
