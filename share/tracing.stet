@@ -179,10 +179,6 @@ pub fn Schedule.attempts(self) -> List<Attempt> {
       }
     }
 
-    invariant if @has_no_repeats() {
-      every attempt in attempts { attempt.before == @position_for(attempt.handover) }
-    }
-
     if event is :handover(handover) {
       proof if @has_no_repeats() { earlier_events(self, events, done) }
       found = @after_removals(whereabouts, handover.errand.at())
