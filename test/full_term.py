@@ -1,7 +1,7 @@
 #!/usr/bin/env python3
 # Plans every school day for as far ahead as the built server allows. Taking one booster out of use
 # must then flag just the rides that needed it, and not take long. Nor may a move, a canceled ride
-# or a removal.
+# or a removal, or a handover or a sighting among two handovers for every night of the term.
 import datetime, http.cookiejar, json, os, subprocess, time, urllib.request
 
 URL = os.environ["URL"]
@@ -53,21 +53,48 @@ def plan_term():
                         for _, home, seat in group
                     ],
                 })
-    return str(monday), runs[0]
+    return str(monday), runs
 
 
 def timed(name, **arguments):
     began = time.monotonic()
-    call(name, **arguments)
+    result = call(name, **arguments)
     seconds = time.monotonic() - began
     assert seconds < 5, (name, seconds)
     print(f"{name} took {seconds:.2f} s")
+    return result
+
+
+# Each night the booster goes to school and comes back, so every handover depends on all before it.
+def hand_over_nightly(home, seat):
+    before = call("plans/outlook")
+    today = datetime.date.fromisoformat(before["now"][:10])
+    there = {"seat": seat, "time": "19:00", "from": {"at": home}, "to": {"at": "school"}}
+    back = {"seat": seat, "time": "20:00", "from": {"at": "school"}, "to": {"at": home}}
+    days = [str(today + datetime.timedelta(ahead)) for ahead in range(1, 183)]
+    ids = [call("handovers/add", errand=errand | {"date": day}) for day in days for errand in [there, back]]
+    assert call("plans/outlook")["flags"] == []
+
+    def causes():
+        return [flag["cause"] for flag in call("plans/outlook")["flags"]]
+
+    timed("sightings/add", seat=seat, spot="missing")
+    assert causes() == [{"sighting": seat}] * (len(before["schedule"]["rides"]) // 3)
+    timed("sightings/add", seat=seat, spot={"at": home})
+    assert causes() == []
+
+    van = {"in_car": before["lists"]["cars"][0]["id"]}
+    away = timed("handovers/add", errand=there | {"date": days[0], "time": "21:00", "to": van})
+    timed("handovers/cancel", id=away)
+    timed("handovers/cancel", id=ids[-1])
+    assert causes() == []
 
 
 def main():
     call("account/sign_in", email="admin@example.com", password="a-long-password")
-    monday, (child, home, seat) = plan_term()
+    monday, [(child, home, seat), *others] = plan_term()
     assert call("plans/outlook")["flags"] == []
+    hand_over_nightly(*others[0][1:])
 
     began = time.monotonic()
     call("seats/set_start", monday=monday, seat=seat, seen={"at": home}, spot="out_of_use")
