@@ -4,13 +4,15 @@ A school carpool plan that follows booster seats from car to car, and finds the 
 
 The organizer lists the homes, children and boosters, and says where each booster starts a week. Parents plan the rides that they drive, and say where each booster is left. Everyone sees which rides are ready and a map of each booster's week, and each driver gets a list of what to pick up and leave. The editor shows which later rides a change would leave short. If it's saved anyway, they're flagged and their drivers are emailed.
 
+Between rides, any parent can plan a *handover*, which carries one booster from one spot to another, or record a *sighting*, which says where a booster is right now or that it's missing. The app doesn't know whether a handover was really made. Once its time has come it counts as done and can't be canceled, even if its parent forgot it, until someone puts that right with a sighting.
+
 A ride has a warning if a child's stop isn't where they live, or its driver no longer drives its car. The week names the children who have no ride, and the organizers are emailed when one is canceled. The app doesn't know who is expected to ride on which day. So it names every listed child without a ride, even one who walks or stays at home, and says that nobody has a ride on a holiday.
 
     ADMIN_EMAIL=you@example.com ADMIN_PASSWORD=… stet run --watch
 
 Open http://127.0.0.1:8081 and sign in with those, as the organizer. The first screen says what to set up. Invite the other parents, or let them in once they've joined. `stet run` prints each email instead of sending it. Organizers can promote parents, and demote or remove each other. The tests and `--watch` need Node 22.15 or later.
 
-NOTES.md has the rules, and the questions that are still open.
+NOTES.md has the rules.
 
 ## What's proved, and what's tested
 `stet prove --thorough` proves what follows. It takes the store's word for its tables, and for running the rules on every change. It says nothing of a call that panics, which saves nothing.
@@ -18,6 +20,8 @@ NOTES.md has the rules, and the questions that are still open.
 **For every mutation,** including any that's added later:
 - Only an organizer lets someone in or removes them, or changes the school, the homes, the children, the boosters or their starts.
 - A booster's removal is saved with the school's time at that moment. It's never undone, and only moves if the school's clock is set back past it.
+- A sighting is saved in its parent's own name, with the school's time at that moment. It's never withdrawn, and only moves if the school's clock is set back past it.
+- Parents plan and cancel only their own handovers, except that an organizer cancels those of someone who has left. That's only before a handover's time, and none is ever edited.
 - Only its drivers or an organizer change a car.
 - Drivers edit only their own rides, except that an organizer cancels those of someone who has left. A ride is only planned, moved to another day or given another car if its driver drives that car.
 - No ride is planned for a day that has passed, and no ride or start in a week that's over changes. That goes by the school's time zone as it's set at the time, so changing the zone can reopen a week.
@@ -27,9 +31,9 @@ NOTES.md has the rules, and the questions that are still open.
 Those are checked on every save too. The last two are also checked of the rows that a new release starts with, which no proof covers.
 
 **Flags,** also for every mutation:
-- After a change to the rides, the starts, the removals, the children or the time zone, each ride in this week or a later one has a flag just if it's short. A canceled ride has none.
+- After a change to the rides, the handovers, the sightings, the starts, the removals, the children or the time zone, each ride in this week or a later one has a flag just if it's short. A canceled ride has none.
 - If a ride has become short, or shorter than its flag said, the flag names whoever made the change. Otherwise it keeps its author and cause.
-- A fresh flag only names a ride as its cause if no other ride changed with it.
+- A fresh flag only names a ride as its cause if no other ride, and no handover, changed with it.
 - No mutation sets or clears a flag by itself, and a week that's over keeps its flags.
 - The rides that are passed on for email about a shortfall are just those that someone else has left shorter, and that aren't over.
 
@@ -37,7 +41,10 @@ Those are checked on every save too. The last two are also checked of the rows t
 - No change alters who a week that's over goes by. A change to a child's need counts for this week and every later one.
 
 **From ride to ride:**
-- Each ride starts with the boosters where the earlier starts and rides have left them. Those count in order of time, with a week's starts first, and rides that leave together in order of id.
+- Each ride and each handover finds the boosters where the earlier starts, handovers, rides and sightings have left them. Those count in order of time. At any one time they count in that order, and two of a kind in order of id.
+- A handover moves its booster to its second spot just if that's at the first and isn't out on a ride. Otherwise it misses, and it never moves any other.
+- A sighting puts its booster where it says, wherever that was. If the booster is out on a ride, it's no use to another until that has ended. No child is given one that's missing.
+- Whatever a change does to the handovers and the sightings, a ride that has begun finds every booster just where it would have without that.
 - No ride that leaves after a booster's removal has it aboard. One that had begun finds every booster just where it would have without that removal.
 - That holds of the rows in the server's tables. Folding the earlier weeks into a week's opening makes no difference to where a ride finds a booster.
 - A booster is never aboard two rides at once, provided that each ends after it leaves, which is checked on every save.
@@ -51,24 +58,25 @@ Those are checked on every save too. The last two are also checked of the rows t
 
 **Warnings.** Given the lists and the time, a ride that hasn't ended has one for just the children whose stop isn't their home, and for its car just if its driver doesn't drive it. One that has ended has none. Looking a child or a car up in the lists is only tested.
 
-**Someone who hasn't been let in** gets the same refusal, whatever the plan holds, from the ten calls about the plan that a parent may use. src/privacy.stet lists them by hand, so a new call is only covered by the access test until it's added there.
+**Someone who hasn't been let in** gets the same refusal, whatever the plan holds, from the thirteen calls about the plan that a parent may use. src/privacy.stet lists them by hand, so a new call is only covered by the access test until it's added there.
 
 **The rest is only tested:**
 - Working out the school's date and time, which the rules about the past, the flags and the email all go by.
 - That the stops are in the driver's order, reading a driver's choices from their plan, and seating as many children as possible. Generated weeks of rides are compared with a model that drives each one by the clock and tries every seating.
-- That a valid plan is accepted, and that each driver's email is sent and lists the right rides. src/weeks.tests plays several weeks on the server and on that model, with edits, removed boosters and changes of time zone.
+- That a valid plan is accepted, and that each driver's email is sent and lists the right rides. src/weeks.tests plays several weeks on the server and on that model, with edits, handovers, sightings, removed boosters and changes of time zone.
+- That a valid handover or sighting is accepted, and one for a removed booster or an unlisted spot is refused. That folding the earlier weeks makes no difference to a handover, and who is emailed when one is made to miss. src/weeks.tests covers most of those too.
 - That a week that's over goes on showing the same rides as ready, with the same seating, and that a removal leaves a begun ride as ready as it was. The proofs above cover what those are worked out from, and src/weeks.tests compares the results.
 - Who is emailed about a warning or a canceled ride, that no email names a child or an address, and who the week says has no ride. src/changes.tests makes any changes, and works those out from the plan before and after each.
 - The rest of what a flag says about its cause, and that a driver's list has each booster picked up in time and left in the right place.
 - Which weeks a screen is sent, and where it shows a booster at a given moment.
-- When a child, a home or a car may be removed, that a parent who is removed keeps the rides that they've begun, that names differ, and the limit of 26 weeks.
+- When a child, a home or a car may be removed, that a parent who is removed keeps the rides that they've begun and loses the handovers that are still to come, that a new time zone moves sightings back, that names differ, and the limit of 26 weeks.
 - That a visitor is refused, that a parent is refused the organizer's queries, and that only an organizer gives a role or sees an email address.
-- Everything on the page, including which rides it gives to the editor's warning.
+- Everything on the page, including which rides it gives to the editor's warning, and which it says would become ready.
 
-`stet test --thorough --scripts` runs the tests, and sends 26 weeks of rides through the built server.
+`stet test --thorough --scripts` runs the tests, and sends 26 weeks of rides and handovers through the built server.
 
 ## Finding your way
-- share/ has the rules about boosters, which the server and the page both run. Start with trip.stet, and then tracing.stet. history.stet says what tracing is proved to do, and share/proofs/ has the lemmas.
+- share/ has the rules about boosters, which the server and the page both run. Start with trip.stet, handover.stet and sighting.stet, and then tracing.stet. history.stet says what tracing is proved to do, and share/proofs/ has the lemmas.
 - src/ is the server. state.stet has the data, rules.stet what every change has to pass, and access.stet who may see what. flags.stet, needs.stet and news.stet run at the end of every change.
 - site/ is the page, which starts in site/src/app.stet.
 

@@ -38,7 +38,9 @@ test "a handover shows in the week, after its parent's ride, and on the list tha
     lenas.close()
 
     wait_until(3, "19:00")
-    expect pool.tom.parent.open_tab("/driving").texts(css(".driven .badge")) == ["Done", "Done"]
+    later = pool.tom.parent.open_tab("/driving")
+    expect later.texts(css(".driven .badge")) == ["Done", "Done"]
+    expect later.count(css(".cancel-handover")) == 0
   })
 }
 

@@ -1,4 +1,4 @@
-// A driver's own lists for a week, to follow on a phone or to print.
+// A driver's own lists and handovers for a week, to follow on a phone or to print.
 import icons { Icon }
 import time { Date }
 import ../../share/outlook { Outlook }
