@@ -1,7 +1,8 @@
 # Notes
 
 ## Open questions
-None.
+- May an email give a home's name, such as "Shah home"? The reason for a short ride should say where a booster is, but no email may name a child or an address. A home's name says where a child lives, and may be its address with nothing to show that. So for now the email says "a home", and only the page says which.
+- Should the other emails withhold a parent's name such as "Ada's mom"? The one about a short ride does. The others were to stay as they are, so they still give a parent's name as that parent wrote it.
 
 ## Rules that always hold
 
@@ -33,6 +34,8 @@ None.
 
 ### Email
 - No email names a child or an address.
+- An email's reason never disagrees with what the ride's page said just after that change.
+- A driver gets one email for a change, however many of their rides it leaves short.
 
 ## Other rules
 - One server is one carpool. Days and times are the school's, and a week runs from Monday to Sunday.
@@ -62,9 +65,15 @@ None.
 - When someone else's change leaves a ride short, its driver gets an email, unless the ride is over.
 - A ride that hasn't ended has a warning for each child whose stop isn't the home that they live at, even if it was chosen on purpose. It has another if its driver no longer drives its car. They show in the week, on the ride, on the driver's list and in the editor.
 - When a change to a child's home or a car's drivers gives rides a warning that they didn't have for that child or car, each of their drivers gets one email listing theirs, unless they made the change. If it also leaves a ride short, that's a separate email.
-- For each day that the week shows, from today on, it names the listed children who have no ride to school, and those who have no ride home. Where nobody has a ride that way, it says so without the names.
+- For each day that the week shows, from today on, it names the listed children who have no ride to school, and those who have no ride home. Where nobody has a ride that way, it says so without the names, except on a Saturday or Sunday that has no ride at all.
 - When rides that haven't begun are canceled, by their driver or by removing that parent, each organizer gets one email, unless they made the change. It gives the driver, and each ride's day, time and direction, with a link to its week. They aren't told when a child is taken off a ride, or it's moved to another day.
 - A week that's over, with its drivers' lists, goes by who needed a booster as it ended. A change to who needs one counts from this week's Monday. Weeks that were over in an earlier release's data go by who needed one when it was upgraded.
+
+### Why a ride is short, in its email
+- Between each ride's time and its link, the email has the page's sentences about its boosters, as they stood just after the change. One that an earlier release left waiting has none.
+- It says "the school", "a home on your route" or "a home" in place of their names.
+- It withholds the name of a booster, a car or a parent if that has a word of a child's name, or two words in a row of an address. It says "The red booster", "a car that Tom drives" or "a parent" instead. That goes by the lists as they are at the change, including what has been removed, and a home's name counts as an address if it has a number.
+- Capitals, accents and a final "s" make no difference to that. An initial doesn't count, and nor does a last name that a child shares with a parent. A nickname that isn't on the lists can't be recognized.
 
 ### Handovers
 - A parent plans to carry one booster, at a day and a minute, from one spot to a different one. A spot is the school, a listed home or anyone's listed car. The time has to be still to come, and within the 26 weeks.
