@@ -80,6 +80,27 @@ test "a handover on Sunday shows in its week, and next week's list gives its dat
   })
 }
 
+test "a weekend day only says who has no ride once it has a ride" {
+  play(() => {
+    (pool, date) = (kept_in_the_van().pool, each(6, 7))
+    to_van = Errand {
+      ..pool.toms_errand(date, "18:00"),
+      from: :at("school"),
+      to: :in_car(pool.tom.car),
+    }
+
+    _ = pool.tom.hands_over(to_van)
+    (tab, weekend) = (pool.lena.parent.open_tab("/"), css(".day:nth-child(6) .no-ride"))
+    expect tab.count(css(".day:nth-child(6) .handover-card")) == 1 and tab.count(weekend) == 0
+    expect tab.texts(css(".day:nth-child(5) .no-ride"))
+      == ["Nobody has a ride to school", "Nobody has a ride home"]
+
+    _ = pool.priya.drives(date, :to_school, [pool.priya])
+    tab.reload()
+    expect tab.texts(weekend) == ["No ride: Ben and Cleo", "Nobody has a ride home"]
+  })
+}
+
 test "a ride, its flag and its editor say whose sighting they go by" {
   play(() => {
     week = kept_in_the_van()

@@ -93,6 +93,7 @@ view Day(outlook: Outlook, day: Date, trips: List<Trip>, attempts: List<Attempt>
         day={day}
         direction={direction}
         trips={trips.filter(trip => trip.ride.plan.direction == direction)}
+        expects_rides={day.weekday() <= 5 or not trips.is_empty()}
       />
     }
     if not attempts.is_empty() {
@@ -106,8 +107,8 @@ view Day(outlook: Outlook, day: Date, trips: List<Trip>, attempts: List<Attempt>
   </div>
 }
 
-// One day's rides in one direction.
-view Run(outlook: Outlook, day: Date, direction: Direction, trips: List<Trip>) {
+// One day's rides in one direction. A weekend day that shows only for a handover expects none.
+view Run(outlook: Outlook, day: Date, direction: Direction, trips: List<Trip>, expects_rides: Bool) {
   live without_ride = listed(outlook.lists.children)
     .map(child => child.id)
     .filter(child => not trips.any(trip => trip.ride.plan.carries(child)))
@@ -118,7 +119,7 @@ view Run(outlook: Outlook, day: Date, direction: Direction, trips: List<Trip>) {
       {words.heading(direction)}
     </h3>
     for trip in trips key trip.ride.id { <RideCard outlook={outlook} trip={trip}/> }
-    if day >= outlook.today() {
+    if expects_rides and day >= outlook.today() {
       if trips.is_empty() {
         <p class="no-ride">
           "Nobody has a ride {if direction is :to_school { "to school" } else { "home" }}"
