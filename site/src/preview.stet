@@ -5,7 +5,8 @@ import ../../share/trip { Trip }
 import ./driver_list { DriverList }
 import ./effects { Misses }
 import ./parts { Readiness }
-import ./trouble { reasons, RideLines, Warnings }
+import ./trouble { RideLines, Warnings }
+import ./words
 
 // `trips` is the whole schedule as it would be, and `trip` is this ride's.
 pub view Preview(outlook: Outlook, trip: Trip, trips: List<Trip>) {
@@ -13,7 +14,7 @@ pub view Preview(outlook: Outlook, trip: Trip, trips: List<Trip>) {
   live others = trips.filter(other => other.ride.id != trip.ride.id)
   live harmed = left_short(@saved, @others)
   live mended = made_ready(@saved, @others)
-  live problems = reasons(outlook.lists, trip)
+  live problems = words.problems(outlook.lists, trip)
 
   <header>
     <h2>"Your list"</h2>

@@ -108,7 +108,13 @@ view Day(outlook: Outlook, day: Date, trips: List<Trip>, attempts: List<Attempt>
 }
 
 // One day's rides in one direction. A weekend day that shows only for a handover expects none.
-view Run(outlook: Outlook, day: Date, direction: Direction, trips: List<Trip>, expects_rides: Bool) {
+view Run(
+  outlook: Outlook,
+  day: Date,
+  direction: Direction,
+  trips: List<Trip>,
+  expects_rides: Bool,
+) {
   live without_ride = listed(outlook.lists.children)
     .map(child => child.id)
     .filter(child => not trips.any(trip => trip.ride.plan.carries(child)))

@@ -3,6 +3,7 @@ import locale
 import time { Date }
 import ../../share/handover { Attempt, Errand }
 import ../../share/outlook { Flag, Outlook }
+import ../../share/reasons { Wording }
 import ../../share/ride { Direction, Plan, Ride, SchoolTime }
 import ../../share/roster { ChildId, find, Roster }
 import ../../share/trip { Position, Spot, Trip }
@@ -56,14 +57,23 @@ pub fn warning(lists: Roster, ride: Ride, about: Warning) -> Text {
   }
 }
 
-pub fn spot(lists: Roster, place: Spot) -> Text {
-  match place {
-    :at(id) => "at {lists.place_name(id)}"
-    :in_car(id) => "in {lists.car_name(id)}"
-    :out_of_use => "out of use"
-    :missing => "missing"
-  }
+// The page gives every name, and writes days and times as its reader's browser does.
+data OnPage { lists: read Roster }
+
+OnPage is Wording {
+  fn seat(self, id: Str) -> Text { @lists.seat_name(id) }
+  fn place(self, id: Str) -> Text { @lists.place_name(id) }
+  fn car(self, id: Str) -> Text { @lists.car_name(id) }
+  fn parent(self, id: Str) -> Text { @lists.parent_name(id) }
+  fn day(self, date: Date) -> Text { full_day(date) }
+  fn clock(self, at: SchoolTime) -> Text { clock(at) }
 }
+
+pub fn problems(lists: Roster, trip: Trip) -> List<Text> {
+  reasons.for_trip(OnPage { lists }, trip)
+}
+
+pub fn spot(lists: Roster, place: Spot) -> Text { reasons.spot(OnPage { lists }, place) }
 
 pub fn spot_name(lists: Roster, place: Spot) -> Text {
   match place {
@@ -73,23 +83,8 @@ pub fn spot_name(lists: Roster, place: Spot) -> Text {
   }
 }
 
-// Where a booster is at `moment`. It has no position before its first week.
 pub fn whereabouts(lists: Roster, position: Position?, moment: SchoolTime) -> Text {
-  known = position else return spot(lists, :out_of_use)
-  place = spot(lists, known.spot)
-  if known.left_by is some(driver) and known.since > moment {
-    "on the road with {lists.parent_name(driver)} until {clock(known.since)}"
-  } else if known.placed is some(placed) {
-    (who, when) = (lists.parent_name(placed.by), day_and_time(placed.at))
-    match placed.how {
-      :handover => "{place}, after {who}'s handover on {when}"
-      :sighting => "{place}, as {who} said on {when}"
-    }
-  } else if known.left_by is some(driver) {
-    "{place}, after {lists.parent_name(driver)}'s ride on {full_day(time.date(known.since))}"
-  } else {
-    place
-  }
+  reasons.whereabouts(OnPage { lists }, position, moment)
 }
 
 // How a booster comes to be where a ride finds it, if that's by a handover or a sighting.
