@@ -49,7 +49,9 @@ pub fn State.person(self, _organizer: Staff, id: Str) -> Person {
 
 // ## The lists
 
-pub fn State.roster(self, _viewer: Viewer) -> Roster {
+pub fn State.roster(self, _viewer: Viewer) -> Roster { @lists() }
+
+fn State.lists(self) -> Roster {
   Roster {
     school: @settings.school,
     parents: @parents(),

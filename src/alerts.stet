@@ -10,7 +10,10 @@ import server/mail
 import server/saved_state { Tx }
 import ../share/handover { Handover }
 import ../share/ride { Direction, Ride, SchoolTime, this_monday }
+import ../share/roster { Roster }
+import ../share/trip { Trip }
 import ./mail_settings { Mailer }
+import ./mail_wording { MailNames }
 import ./state { database }
 
 // ## A driver's own rides
@@ -28,7 +31,10 @@ table Concern.harm(self) -> Str {
 }
 
 data Alert { driver: Text, changed_by: Text, rides: List<ShortRide>, concern: Concern = :shortfall }
-data ShortRide { id: Text, when: Text }
+
+// The reasons are saved in words, since the plan may change again before they're sent. A warning
+// has none, and nor does an alert that an earlier release saved.
+data ShortRide { id: Text, when: Text, reasons: List<Text> = [] }
 
 Alert is Json { is_saved = true }
 ShortRide is Json { is_saved = true }
@@ -40,12 +46,24 @@ Alerts is jobs.Queue {
   Value = Alert
 }
 
-// Each driver gets one email, however many of their rides are listed.
-pub fn add(edit tx: Tx, concern: Concern, changed_by: Str, rides: [Ride]) {
+// `by` is the id of whoever made the change.
+pub fn add_shortfalls(edit tx: Tx, lists: Roster, by: Str, trips: [Trip]) {
+  if trips.is_empty() { return }
+  names = MailNames(lists)
+  rides = trips.map(trip => (copy trip.ride, names.why_short(trip)))
+  add(edit tx, :shortfall, names.parent(by), rides)
+}
+
+pub fn add_warnings(edit tx: Tx, changed_by: Str, rides: [Ride]) {
+  add(edit tx, :warning, changed_by, rides.map(ride => (copy ride, List<Text>())))
+}
+
+// Each driver gets one email, however many of their rides are listed. Each comes with its reasons.
+fn add(edit tx: Tx, concern: Concern, changed_by: Str, rides: [(Ride, List<Text>)]) {
   var by_driver = Map<Text, List<ShortRide>>()
-  for ride in rides {
+  for (ride, reasons) in rides {
     when = day_and_time(ride.plan.start())
-    by_driver.get_or_insert(ride.driver, []).push(ShortRide { id: ride.id, when })
+    by_driver.get_or_insert(ride.driver, []).push(ShortRide { id: ride.id, when, reasons })
   }
 
   for driver, theirs in by_driver {
@@ -57,7 +75,9 @@ fn Alert.text(self, site_url: Href) -> Text {
   var text: Text = "After a change by {@changed_by}, {@concern.harm()} when you drive on:\n"
   for ride in @rides {
     link: Href = "{site_url}/rides/{ride.id}"
-    text.add("\n{ride.when}\n{link}\n")
+    text.add("\n{ride.when}\n")
+    for reason in ride.reasons { text.add("{reason}\n") }
+    text.add("{link}\n")
   }
 
   text

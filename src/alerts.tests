@@ -22,13 +22,17 @@ test "a driver gets one email for all the rides that someone else's change leave
     expect since.outgoing_calls("MAIL priya@example.com").is_empty()
     sent = since.outgoing_calls("MAIL lena@example.com")
     expect sent.size == 1
+    reason =
+      "Red Graco won't be on the route. It's at a home, after Priya's ride on Tuesday, Mar 2."
     expect last_as_reply(sent).body.lines() == [
       "After a change by Priya, a child would be without a booster when you drive on:",
       "",
       "Tuesday, March 2 at 3:00 PM",
+      reason,
       "https://app.example/rides/{planned[1].id}",
       "",
       "Thursday, March 4 at 3:00 PM",
+      reason,
       "https://app.example/rides/{thursday.id}",
     ]
   })
@@ -78,4 +82,14 @@ test "a ride that goes from two short to one and back is flagged afresh" {
     expect pool.flags().map(flag => flag.by) == [priya.id]
     expect since.outgoing_calls("MAIL lena@example.com").size == 1
   })
+}
+
+test "an email that an earlier release left waiting goes without a reason" {
+  saved = `{"driver":"d","changed_by":"Tom","rides":[{"id":"r","when":"Thursday, March 4 at 8:00 AM"}],"concern":"shortfall"}`
+  expect json.decode_saved<Alert>(saved).text("https://app.example").lines() == [
+    "After a change by Tom, a child would be without a booster when you drive on:",
+    "",
+    "Thursday, March 4 at 8:00 AM",
+    "https://app.example/rides/r",
+  ]
 }

@@ -8,13 +8,19 @@ fn update_flags(before: State, edit after: State, edit tx: saved_state.Tx) {
   claim identical(after, State { ..old after, flags: after.flags })
   claim if leaves_flags_alone(before, old after) { flags_follow(before, after, tx) }
   claim if leaves_flags_alone(before, old after) {
-    has_same_plan(before, after) or alerts.add called
+    has_same_plan(before, after) or alerts.add_shortfalls called
   }
 
-  claim before alerts.add(_, _, _, rides) {
+  claim before alerts.add_shortfalls(_, _, _, told) {
     every ride: Ride {
-      rides.has(ride) == is_owed_mail(old after, ride, old tx.user_id, old tx.now)
+      (any trip in told { trip.ride == ride })
+        == is_owed_mail(old after, ride, old tx.user_id, old tx.now)
     }
+  }
+
+  // An email's reason is worked out from the plan as this change leaves it.
+  claim before alerts.add_shortfalls(_, _, _, told) {
+    every trip in told { is_short_in(old after, trip) }
   }
 
   claim before flag_trips(_, _, _, given) { cause_of_change(before, old after) == given }
@@ -27,8 +33,8 @@ fn update_flags(before: State, edit after: State, edit tx: saved_state.Tx) {
   )
   drop_canceled(edit after.flags, after.rides)
   left_short = flag_trips(edit after.flags, trips, tx.user_id, cause)
-  to_tell = left_short.filter(ride => ride.driver != tx.user_id and ride.plan.end() > now)
-  alerts.add(edit tx, :shortfall, after.name_of(tx.user_id), to_tell)
+  to_tell = left_short.filter(trip => trip.ride.driver != tx.user_id and trip.ride.plan.end() > now)
+  alerts.add_shortfalls(edit tx, after.lists(), tx.user_id, to_tell)
 }
 
 fn open_trips(
@@ -68,8 +74,8 @@ fn drop_canceled(edit flags: Flags, rides: Rides) {
   }
 }
 
-// Returns the rides that it has flagged afresh.
-fn flag_trips(edit flags: Flags, trips: [Trip], by: Str, cause: Cause) -> List<Ride> {
+// Returns the trips that it has flagged afresh.
+fn flag_trips(edit flags: Flags, trips: [Trip], by: Str, cause: Cause) -> List<Trip> {
   proved require trips.all_distinct(trip => trip.ride.id)
   claim every trip in trips { is_flagged_rightly(old flags, flags, trip, by) }
   claim every trip in trips {
@@ -80,9 +86,9 @@ fn flag_trips(edit flags: Flags, trips: [Trip], by: Str, cause: Cause) -> List<R
     identical(flags.row(id), (old flags).row(id)) or any trip in trips { trip.ride.id == id }
   }
 
-  claim result == trips.filter(trip => has_got_shorter(old flags, trip)).map(trip => trip.ride)
+  claim result == trips.filter(trip => has_got_shorter(old flags, trip))
 
-  var left_short = List<Ride>()
+  var left_short = List<Trip>()
   for done, trip in trips {
     invariant every id: Text {
       identical(flags.row(id), (old flags).row(id))
@@ -96,7 +102,7 @@ fn flag_trips(edit flags: Flags, trips: [Trip], by: Str, cause: Cause) -> List<R
       if short_by < flag.short_by { flags.put(id, SavedFlag { ..flag, short_by }) }
     } else {
       flags.put(id, SavedFlag { short_by, by, cause })
-      left_short.push(trip.ride)
+      left_short.push(trip)
     }
   }
 
@@ -232,4 +238,12 @@ spec fn is_owed_mail(db: State, ride: Ride, by: Str, moment: Moment) -> Bool {
   ride.driver != by
     and ride.plan.end() > now
     and any trip in trips { trip.ride == ride and has_got_shorter(db.flags, trip) }
+}
+
+// The ride is short, and `trip` has the boosters where the whole plan leaves them for it.
+spec fn is_short_in(db: State, trip: Trip) -> Bool {
+  whole = whole_schedule(db.starts, db.rides, db.handovers, db.sightings, db.removals, db.children)
+  not trip.is_ready()
+    and whole.leads_to(trip.ride, trip.before)
+    and identical(trip, Trip(trip.ride, trip.before, whole.needs_booster))
 }

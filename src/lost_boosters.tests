@@ -50,8 +50,13 @@ test "the rides that have begun keep a booster that's removed, and no later one 
       "Flagged when Organizer removed a booster.",
     ]
 
-    expect mail_to("priya", since).map(lines => lines[2..].list())
-      == [["Thursday, March 4 at 8:00 AM", "https://app.example/rides/{thursday.id}"]]
+    expect mail_to("priya", since).map(lines => lines[2..].list()) == [
+      [
+        "Thursday, March 4 at 8:00 AM",
+        "Red Graco won't be on the route. It's out of use.",
+        "https://app.example/rides/{thursday.id}",
+      ],
+    ]
   })
 }
 

@@ -1,0 +1,175 @@
+// What the email about a short ride says of its boosters.
+import calls { Edit, Seen }
+import server/scenarios { checkpoint, Checkpoint, set_peer, wait }
+import ../share/handover { Errand }
+import ../share/ride { clock, Plan, SeatPlan }
+import ../share/trip { take_to }
+import ./carpool { kept_in_the_van, mail_to, set_up, wait_until, Week }
+import ./main { play }
+import ./rides
+import ./seats
+
+with scenarios
+
+// Tom leaves Red Graco at Shah home on Wednesday, so all three rides are ready.
+fn ready_week() -> Week {
+  var week = kept_in_the_van()
+  week.toms = week.pool.tom.changes(week.toms, [take_to(week.pool.red, week.pool.priya.home)])
+  wait(1m)
+  expect week.pool.readiness() == [true, true, true]
+  week
+}
+
+fn Week.keep_in_the_van(edit self) {
+  @toms = @pool.tom.changes(@toms, [SeatPlan { seat: @pool.red }])
+}
+
+// They've been sent one email, and this is what stands between each ride's time and its link.
+fn reasons_sent_to(name: Str, since: Checkpoint) -> List<List<Text>> {
+  wait(1m)
+  sent = mail_to(name, since)
+  expect sent.size == 1
+  sent[0].join("\n").split_text("\n\n").list()[1..].map(part => {
+    lines = part.lines()
+    lines[1..lines.size - 1].map(line => Text(line))
+  })
+}
+
+const in_the_van =
+  "Red Graco won't be on the route. It's in White van, after Tom's ride on Wednesday, Mar 3."
+
+test "the reason stands between the ride's time and its link" {
+  play(() => {
+    var week = ready_week()
+    since = checkpoint()
+    week.keep_in_the_van()
+    wait(1m)
+    expect since.outgoing_calls("MAIL lena@example.com").map(sent => sent.header("subject"))
+      == ["A ride of yours is short of a booster"]
+    expect mail_to("lena", since)[0] == [
+      "After a change by Tom, a child would be without a booster when you drive on:",
+      "",
+      "Thursday, March 4 at 8:00 AM",
+      in_the_van,
+      "https://app.example/rides/{week.lenas.id}",
+    ]
+  })
+}
+
+test "a canceled ride leaves the booster to be collected too late" {
+  play(() => {
+    (week, since) = (ready_week(), checkpoint())
+    week.pool.tom.parent.send(Server.rides.cancel(Seen.of(week.toms)))
+    expect reasons_sent_to("lena", since) == [["Red Graco is collected too late, at the school."]]
+    expect mail_to("admin", since) == [
+      [
+        "After a change by Tom, children may have no ride. Canceled:",
+        "",
+        "Tom's ride from school on Wednesday, March 3 at 3:00 PM",
+        "https://app.example/?week=2027-03-01",
+      ],
+    ]
+  })
+}
+
+test "the reason says who said that a booster is missing" {
+  play(() => {
+    (pool, since) = (ready_week().pool, checkpoint())
+    wait_until(3, "08:10")
+    pool.lena.sees(pool.red, :missing)
+    expect reasons_sent_to("tom", since) == [
+      [
+        "Red Graco won't be on the route. It's missing, as Lena said on Wednesday, Mar 3 at 8:10 AM.",
+      ],
+    ]
+    expect mail_to("priya", since).is_empty() and mail_to("lena", since).is_empty()
+  })
+}
+
+test "each driver is told that a removed booster is out of use" {
+  play(() => {
+    (pool, since) = (ready_week().pool, checkpoint())
+    pool.organizer.send(Server.seats.remove(Seen.of(pool.lists().seats[0])))
+    for name in ["priya", "tom", "lena"] {
+      expect reasons_sent_to(name, since) == [["Red Graco won't be on the route. It's out of use."]]
+    }
+  })
+}
+
+test "each ride in one email has its own reason" {
+  play(() => {
+    var week = ready_week()
+    pool = copy week.pool
+    _ = pool.lena.drives(4, :from_school, [pool.priya], [take_to(pool.red, pool.priya.home)])
+    _ = pool.priya.hands_over(Errand {
+      ..pool.toms_errand(4, "12:00"),
+      to: :in_car(pool.priya.car),
+    })
+
+    since = checkpoint()
+    week.keep_in_the_van()
+    expect reasons_sent_to("lena", since) == [
+      [in_the_van],
+      [
+        "Red Graco won't be on the route. It's in Green Subaru, after Priya's handover on Thursday, Mar 4 at 12:00 PM.",
+      ],
+    ]
+  })
+}
+
+test "the reason says how long a booster is on the road" {
+  play(() => {
+    (pool, since) = (ready_week().pool, checkpoint())
+    plan = pool.priya.plan(4, :to_school, [pool.tom], [take_to(pool.red, "school")])
+    (leaves, arrives) = (clock("07:50"), clock("08:20"))
+    _ = pool.priya.parent.send(Server.rides.add(Plan {
+      ..plan,
+      leaves,
+      arrives,
+      first_stop: pool.priya.home,
+    }))
+
+    expect reasons_sent_to("lena", since)
+      == [["Red Graco won't be on the route. It's on the road with Priya until 8:20 AM."]]
+  })
+}
+
+test "an email that has to wait keeps the reason that held just after the change" {
+  play(() => {
+    var week = ready_week()
+    set_peer("smtp", :down)
+    since = checkpoint()
+    week.keep_in_the_van()
+    _ = week.pool.tom.changes(week.toms, [take_to(week.pool.red, week.pool.priya.home)])
+    if each(false, true) {
+      scenarios.kill()
+      scenarios.start([])
+    }
+
+    wait(1m)
+    expect week.pool.flags().is_empty() and mail_to("lena", since).is_empty()
+    set_peer("smtp", :ok)
+    wait(10m)
+    expect reasons_sent_to("lena", since) == [[in_the_van]]
+  })
+}
+
+test "a driver who chose no booster is told of one on the route, or else where the others are" {
+  play(() => {
+    (pool, is_on_route) = (set_up(), each(true, false))
+    pool.lena.sees(pool.blue, :in_car(pool.lena.car))
+    _ = pool.lena.drives(2, :to_school, [if is_on_route { pool.priya } else { pool.tom }])
+    since = checkpoint()
+    pool.tom.sees(pool.blue, :in_car(pool.tom.car))
+    expect reasons_sent_to("lena", since)[0]
+      == if is_on_route {
+        ["Red Graco is waiting at a home on your route, and could be taken along."]
+      } else {
+        [
+          "No booster is in the car or waiting at the pickup.",
+          "Red Graco is at a home.",
+          "Blue Britax is in White van, as Tom said on Monday, Mar 1 at 9:00 AM.",
+        ]
+      }
+  })
+}
