@@ -1,10 +1,14 @@
 // What the email about a short ride says of its boosters.
 import calls { Edit, Seen }
+import tasks
 import server/scenarios { checkpoint, Checkpoint, set_peer, wait }
 import ../share/handover { Errand }
 import ../share/ride { clock, Plan, SeatPlan }
+import ../share/roster { Car, Home, School, Seat }
 import ../share/trip { take_to }
+import ./account
 import ./carpool { kept_in_the_van, mail_to, set_up, wait_until, Week }
+import ./lists
 import ./main { play }
 import ./rides
 import ./seats
@@ -171,5 +175,95 @@ test "a driver who chose no booster is told of one on the route, or else where t
           "Blue Britax is in White van, as Tom said on Monday, Mar 1 at 9:00 AM.",
         ]
       }
+  })
+}
+
+// ## Names that no email may give
+
+test "whatever is named after a child or an address is described instead" {
+  play(() => {
+    var week = ready_week()
+    (pool, named) = (copy week.pool, each("Ada's", "12 Elm St"))
+    (is_car_shared, lists) = (each(false, true), pool.lists())
+    (home, red) = (lists.homes[0].details, lists.seats[0].details)
+    _ = pool.organizer.send(Server.lists.update_home(pool.priya.home, Edit.of(home, Home {
+      ..home,
+      address: "12 Elm Street",
+    })))
+
+    _ = pool.organizer.send(Server.seats.update(pool.red, Edit.of(red, Seat {
+      ..red,
+      name: "{named} seat",
+    })))
+
+    van = lists.cars[1].details
+    drivers: List<Text> = if is_car_shared { [pool.tom.id, pool.priya.id] } else { [pool.tom.id] }
+    _ = pool.tom.parent.send(Server.lists.update_car(pool.tom.car, Edit.of(van, Car {
+      name: "{named} van",
+      drivers,
+    })))
+
+    _ = pool.tom.parent.send(Server.account.rename(Edit.of("Tom", "{named} dad")))
+    since = checkpoint()
+    week.keep_in_the_van()
+    wait(1m)
+    car = if is_car_shared { "a car that Priya drives" } else { "a car" }
+    expect mail_to("lena", since) == [
+      [
+        "After a change by a parent, a child would be without a booster when you drive on:",
+        "",
+        "Thursday, March 4 at 8:00 AM",
+        "The red booster won't be on the route. It's in {car}, after a parent's ride on Wednesday, Mar 3.",
+        "https://app.example/rides/{week.lenas.id}",
+      ],
+    ]
+  })
+}
+
+test "neither a home nor the school is named, whatever it's called" {
+  play(() => {
+    (week, is_at_school) = (ready_week(), each(false, true))
+    (pool, lists) = (week.pool, week.pool.lists())
+    naming = Edit.of(lists.homes[1].details, Home { name: "Rose Cottage, Mill Lane" })
+    _ = pool.organizer.send(Server.lists.update_home(pool.tom.home, naming))
+    _ = pool.organizer.send(Server.lists.update_school(Edit.of(lists.school, School {
+      name: "Ada's school",
+    })))
+
+    since = checkpoint()
+    _ = pool.tom.changes(week.toms, [
+      take_to(pool.red, if is_at_school { "school" } else { pool.tom.home }),
+    ])
+    expect reasons_sent_to("lena", since)[0][0]
+      == if is_at_school {
+        "Red Graco is collected too late, at the school."
+      } else {
+        "Red Graco won't be on the route. It's at a home, after Tom's ride on Wednesday, Mar 3."
+      }
+  })
+}
+
+test "a line break in a name doesn't start a line of the email" {
+  van = Car { name: "White\n\nvan", drivers: [] }
+  expect MailNames(Roster { cars: [Entry { id: "van", details: van }] }).cars["van"] == "White van"
+}
+
+test "of two changes at the same time, the email has the reason of the one that left the ride short" {
+  play(() => {
+    simulate(only: [], () => {
+      (week, since) = (ready_week(), checkpoint())
+      pool = week.pool
+      _ = tasks.map_index(2, i => if i == 0 {
+        _ = pool.tom.changes(week.toms, [SeatPlan { seat: pool.red }])
+      } else {
+        pool.priya.sees(pool.red, :missing)
+      })
+
+      missing =
+        "Red Graco won't be on the route. It's missing, as Priya said on Monday, Mar 1 at 9:01 AM."
+      flag = pool.flags().first_where(it => it.ride == week.lenas.id) else never
+      expect reasons_sent_to("lena", since)
+        == [[if flag.by == pool.tom.id { in_the_van } else { missing }]]
+    })
   })
 }

@@ -10,7 +10,11 @@ fn tell_of_warnings(before: State, after: State, edit tx: saved_state.Tx) {
   }
 
   warned = newly_warned(before, after, tx.user_id, after.school_time(tx.now))
-  alerts.add_warnings(edit tx, after.name_of(tx.user_id), warned.sorted_by(ride => ride.plan.start()))
+  alerts.add_warnings(
+    edit tx,
+    after.name_of(tx.user_id),
+    warned.sorted_by(ride => ride.plan.start()),
+  )
 }
 
 // Other people's rides that the new lists give a warning, where the old ones didn't.

@@ -2,12 +2,13 @@
 // step. The model keeps its own plan and drives it by the clock, so it shares no tracing with the
 // server.
 import calls { Edit, Seen }
+import test_tabs { css }
 import time { Date }
 import zone as calendar
 import server/scenarios { checkpoint, Checkpoint, wait }
 import ../share/handover { Errand, Handover }
 import ../share/ride { clock, day, Direction, Plan, Ride, SeatPlan }
-import ../share/roster { Child, find }
+import ../share/roster { Child, find, Seat }
 import ../share/sighting { Sighting }
 import ../share/tracing { drive_by_the_clock, Schedule, shortfalls_of, Start }
 import ../share/trip { Spot, Trip }
@@ -99,7 +100,7 @@ type Model {
 test "flags and email agree with a model as the weeks go by" (
   zone: Zone,
   rounds: [(Who, Offer, Carry, Step); 14],
-) with scenarios {
+) with scenarios, test_tabs {
   set_time_limit(5m)
   play(() => {
     var model = Model(set_up(), zone)
@@ -134,8 +135,8 @@ fn Model.open_rides(self) -> List<Ride> {
 // ## Taking a step on both
 
 fn Model.take_step(edit self, step: Step) {
-  (since, before) = (checkpoint(), @pool.organizer.send(Server.plans.outlook(none)))
-  var by = copy before.me
+  before = @pool.organizer.send(Server.plans.outlook(none))
+  var since = checkpoint(), by = copy before.me
   match step {
     :plan(driver, offer) => by = @plan(@families()[driver], offer)
     :replan(which, offer) => if @pick(which) is some((family, ride)) {
@@ -153,7 +154,13 @@ fn Model.take_step(edit self, step: Step) {
     :cancel_handover(which, who) => by = @cancel_handover(which, who) else by
     :see(who, booster, place) => by = @see(@families()[who], booster, place)
     :start(booster, is_next_week, home) => @set_start(booster, is_next_week, home)
-    :replace(booster) => @replace(booster)
+    :replace(booster) => {
+      // That's two changes, and an email's reason is from just after the first.
+      details = @remove(booster)
+      @compare(since, by)
+      since = checkpoint()
+      @add(booster, details)
+    }
     :toggle_need(who) => @toggle_need(@families()[who].child)
     :move_school(zone) => @move_school(zone)
     :pause(pause) => if @today() < day(20) { wait(pause.length) }
@@ -168,6 +175,10 @@ fn Model.take_step(edit self, step: Step) {
     expect begun(after.schedule, before.now) == begun(before.schedule, before.now)
   }
 
+  @compare(since, by)
+}
+
+fn Model.compare(edit self, since: Checkpoint, by: Str) {
   (left_short, missed) = @retrace(by)
   @check_flags()
   @check_mail(since, left_short.filter(it => it.driver != by), missed.filter(it => it.parent != by))
@@ -306,15 +317,20 @@ fn Model.set_start(edit self, booster: Booster, is_next_week: Bool, home: Who?) 
   @whole = @whole.starting(seat, monday, spot)
 }
 
-// The new booster waits at school, and no ride has chosen it yet.
-fn Model.replace(edit self, booster: Booster) {
-  edit id = if booster is :red { @pool.red } else { @pool.blue }
-  entry = @pool.organizer.send(Server.lists.all()).seats.first_where(it => it.id == id) else never
+fn Model.remove(edit self, booster: Booster) -> Seat {
+  id = @id_of(booster)
+  entry = @pool.lists().seats.first_where(it => it.id == id) else never
   @pool.organizer.send(Server.seats.remove(Seen.of(entry)))
-  @whole.removals[id] = Clock.now() + 1h * @zone.hours_ahead
-  monday = time.date(@whole.removals[id]).monday()
-  id = @pool.organizer.send(Server.seats.add(monday, :at("school"), entry.details))
+  @whole.removals[id] = @now()
+  entry.details
+}
+
+// The new booster waits at school, and no ride has chosen it yet.
+fn Model.add(edit self, booster: Booster, details: Seat) {
+  monday = @today().monday()
+  id = @pool.organizer.send(Server.seats.add(monday, :at("school"), details))
   @whole.starts.push(Start { monday, seat: id, spot: :at("school") })
+  if booster is :red { @pool.red = id } else { @pool.blue = id }
 }
 
 fn Model.toggle_need(edit self, id: Text) {
@@ -404,7 +420,30 @@ fn Model.check_mail(self, since: Checkpoint, short: [Ride], missed: [Handover]) 
       } else {
         linked = lines.filter_map(line => Text(try line.strip_prefix("https://app.example/rides/")))
         expect linked.sorted() == theirs.sorted()
+        @check_reasons(lines)
       }
     }
+  }
+}
+
+// Each ride's reason is what its page says, but for the names of places.
+fn Model.check_reasons(self, lines: [Text]) {
+  for part in lines[2..].join("\n").split_text("\n\n") {
+    said = part.lines()
+    tab = @pool.organizer.open_tab(
+      said[said.size - 1].strip_prefix("https://app.example") else never
+    )
+    shown = tab.texts(css(".sheet .notice:not(.knock-on) .reasons li:not(.muted)"))
+    tab.close()
+    expect not shown.is_empty()
+    expect said[1..said.size - 1].map(line => line.replace(" on your route", ""))
+      == shown.map(line => {
+        var plain = line.replace("School", "the school")
+        for home in ["Shah home", "Okafor home", "Berg home"] {
+          plain = plain.replace(home, "a home")
+        }
+
+        plain
+      })
   }
 }
