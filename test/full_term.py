@@ -1,15 +1,33 @@
 #!/usr/bin/env python3
 # Plans every school day for as far ahead as the built server allows. Taking one booster out of use
 # must then flag just the rides that needed it, and not take long. Nor may a move, a canceled ride
-# or a removal, or a handover or a sighting among two handovers for every night of the term.
-import datetime, http.cookiejar, json, os, subprocess, time, urllib.request
+# or a removal, or a handover or a sighting among two handovers for every night of the term. When
+# someone else's change leaves a third of the rides short, one email has to give each one's reason.
+import datetime, email, email.policy, http.cookiejar, json, os, queue, re, socketserver, subprocess
+import threading, time, urllib.request
 
 URL = os.environ["URL"]
 CHILDREN = 12
 opener = urllib.request.build_opener(urllib.request.HTTPCookieProcessor(http.cookiejar.CookieJar()))
+inbox = queue.Queue()
 
 
-def call(name, **arguments):
+class Relay(socketserver.StreamRequestHandler):
+    def handle(self):
+        self.wfile.write(b"220 ready\r\n")
+        for command in self.rfile:
+            if command.startswith(b"DATA"):
+                self.wfile.write(b"354 go on\r\n")
+                lines = [line.removeprefix(b".") for line in iter(self.rfile.readline, b".\r\n")]
+                inbox.put(email.message_from_bytes(b"".join(lines), policy=email.policy.default))
+            self.wfile.write(b"250 ok\r\n")
+
+
+def next_email():
+    return inbox.get(timeout=30).get_content().replace("\r\n", "\n")
+
+
+def call(name, /, **arguments):
     headers = {"content-type": "application/json", "origin": URL}
     request = urllib.request.Request(f"{URL}/_calls/{name}", json.dumps(arguments).encode(), headers)
     with opener.open(request, timeout=30) as reply:
@@ -90,11 +108,33 @@ def hand_over_nightly(home, seat):
     assert causes() == []
 
 
+def sign_in(name):
+    call("account/sign_in", email=f"{name}@example.com", password="a-long-password")
+
+
+def lose_as_another_parent(home, seat):
+    call("people/invite", name="Lena", email="lena@example.com")
+    code = re.search(r"/reset#(\S+)", next_email())[1]
+    call("reset/set_password", code=code, password="a-long-password")
+    sign_in("lena")
+    timed("sightings/add", seat=seat, spot="missing")
+    flags = call("plans/outlook")["flags"]
+    parts = [part.splitlines() for part in next_email().strip().split("\n\n")[1:]]
+    assert [lines[-1].split("/")[-1] for lines in parts] == [flag["ride"] for flag in flags]
+    assert len(parts) > 250
+    for _, chosen, *others, _ in parts:
+        assert "It's missing, as Lena said" in chosen
+        assert all(line.endswith("at the school, and could be taken along.") for line in others)
+    call("sightings/add", seat=seat, spot={"at": home})
+    sign_in("admin")
+
+
 def main():
-    call("account/sign_in", email="admin@example.com", password="a-long-password")
+    sign_in("admin")
     monday, [(child, home, seat), *others] = plan_term()
     assert call("plans/outlook")["flags"] == []
     hand_over_nightly(*others[0][1:])
+    lose_as_another_parent(*others[1][1:])
 
     began = time.monotonic()
     call("seats/set_start", monday=monday, seat=seat, seen={"at": home}, spot="out_of_use")
@@ -118,7 +158,12 @@ def main():
     timed("rides/cancel", seen=rides[-1])
 
 
-settings = {"ADMIN_EMAIL": "admin@example.com", "ADMIN_PASSWORD": "a-long-password"}
+relay = socketserver.ThreadingTCPServer(("127.0.0.1", 0), Relay)
+threading.Thread(target=relay.serve_forever, daemon=True).start()
+settings = {
+    "ADMIN_EMAIL": "admin@example.com", "ADMIN_PASSWORD": "a-long-password", "SITE_URL": URL,
+    "SMTP": f"127.0.0.1:{relay.server_address[1]}", "MAIL_FROM": "app@example.com",
+}
 server = subprocess.Popen([os.environ["PROGRAM"]], env=os.environ | settings, stderr=subprocess.DEVNULL)
 try:
     wait_for_server()
