@@ -20,7 +20,7 @@ fn update_flags(before: State, edit after: State, edit tx: saved_state.Tx) {
 
   // An email's reason is worked out from the plan as this change leaves it.
   claim before alerts.add_shortfalls(_, _, _, told) {
-    every trip in told { is_short_in(old after, trip) }
+    every trip in told { is_short_in(old after, trip, old tx.now) }
   }
 
   claim before flag_trips(_, _, _, given) { cause_of_change(before, old after) == given }
@@ -34,6 +34,7 @@ fn update_flags(before: State, edit after: State, edit tx: saved_state.Tx) {
   drop_canceled(edit after.flags, after.rides)
   left_short = flag_trips(edit after.flags, trips, tx.user_id, cause)
   to_tell = left_short.filter(trip => trip.ride.driver != tx.user_id and trip.ride.plan.end() > now)
+  prove every trip in to_tell { is_short_in(old after, trip, old tx.now) }
   alerts.add_shortfalls(edit tx, after.lists(), tx.user_id, to_tell)
 }
 
@@ -86,7 +87,7 @@ fn flag_trips(edit flags: Flags, trips: [Trip], by: Str, cause: Cause) -> List<T
     identical(flags.row(id), (old flags).row(id)) or any trip in trips { trip.ride.id == id }
   }
 
-  claim result == trips.filter(trip => has_got_shorter(old flags, trip))
+  claim identical(result, trips.filter(trip => has_got_shorter(old flags, trip)))
 
   var left_short = List<Trip>()
   for done, trip in trips {
@@ -240,10 +241,8 @@ spec fn is_owed_mail(db: State, ride: Ride, by: Str, moment: Moment) -> Bool {
     and any trip in trips { trip.ride == ride and has_got_shorter(db.flags, trip) }
 }
 
-// The ride is short, and `trip` has the boosters where the whole plan leaves them for it.
-spec fn is_short_in(db: State, trip: Trip) -> Bool {
-  whole = whole_schedule(db.starts, db.rides, db.handovers, db.sightings, db.removals, db.children)
-  not trip.is_ready()
-    and whole.leads_to(trip.ride, trip.before)
-    and identical(trip, Trip(trip.ride, trip.before, whole.needs_booster))
+spec fn is_short_in(db: State, trip: Trip, moment: Moment) -> Bool {
+  now = db.school_time(moment)
+  trips = open_trips(db.starts, db.rides, db.handovers, db.sightings, db.removals, db.children, now)
+  not trip.is_ready() and any traced in trips { identical(traced, trip) }
 }
