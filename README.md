@@ -2,7 +2,7 @@
 
 A school carpool plan that follows booster seats from car to car, and finds the ride where a child would be without one.
 
-The organizer lists the homes, children and boosters, and says where each booster starts a week. Parents plan the rides that they drive, and say where each booster is left. Everyone sees which rides are ready and a map of each booster's week, and each driver gets a list of what to pick up and leave. The editor shows which later rides a change would leave short. If it's saved anyway, they're flagged and their drivers are emailed.
+The organizer lists the homes, children and boosters, and says where each booster starts a week. Parents plan the rides that they drive, and say where each booster is left. Everyone sees which rides are ready and a map of each booster's week, and each driver gets a list of what to pick up and leave. The editor shows which later rides a change would leave short. If it's saved anyway, they're flagged and their drivers are emailed the reason that the ride's page gives. That email names no home, and describes a booster, a car or a parent that's named after a listed child or address. It can't recognize a nickname, or an address that isn't listed.
 
 Between rides, any parent can plan a *handover*, which carries one booster from one spot to another, or record a *sighting*, which says where a booster is right now or that it's missing. The app doesn't know whether a handover was really made. Once its time has come it counts as done and can't be canceled, even if its parent forgot it, until someone puts that right with a sighting.
 
@@ -35,7 +35,7 @@ Those are checked on every save too. The last two are also checked of the rows t
 - If a ride has become short, or shorter than its flag said, the flag names whoever made the change. Otherwise it keeps its author and cause.
 - A fresh flag only names a ride as its cause if no other ride, and no handover, changed with it.
 - No mutation sets or clears a flag by itself, and a week that's over keeps its flags.
-- The rides that are passed on for email about a shortfall are just those that someone else has left shorter, and that aren't over.
+- The rides that are passed on for email about a shortfall are just those that someone else has left shorter, and that aren't over. Each goes with where its boosters are just after that change. Putting that into words is only tested.
 
 **Who needs a booster,** also for every mutation:
 - No change alters who a week that's over goes by. A change to a child's need counts for this week and every later one.
@@ -64,6 +64,7 @@ Those are checked on every save too. The last two are also checked of the rows t
 - Working out the school's date and time, which the rules about the past, the flags and the email all go by.
 - That the stops are in the driver's order, reading a driver's choices from their plan, and seating as many children as possible. Generated weeks of rides are compared with a model that drives each one by the clock and tries every seating.
 - That a valid plan is accepted, and that each driver's email is sent and lists the right rides. src/weeks.tests plays several weeks on the server and on that model, with edits, handovers, sightings, removed boosters and changes of time zone.
+- That an email's reason is what the ride's page said, even if the email has to wait. Both use the sentences in share/reasons.stet, and src/weeks.tests compares each email with the page. Which names it withholds is tested in src/private_words.tests and src/mail_wording.tests.
 - That a valid handover or sighting is accepted, and one for a removed booster or an unlisted spot is refused. That folding the earlier weeks makes no difference to a handover, and who is emailed when one is made to miss. src/weeks.tests covers most of those too.
 - That a week that's over goes on showing the same rides as ready, with the same seating, and that a removal leaves a begun ride as ready as it was. The proofs above cover what those are worked out from, and src/weeks.tests compares the results.
 - Who is emailed about a warning or a canceled ride, that no email names a child or an address, and who the week says has no ride. src/changes.tests makes any changes, and works those out from the plan before and after each.
@@ -77,7 +78,7 @@ Those are checked on every save too. The last two are also checked of the rows t
 
 ## Finding your way
 - share/ has the rules about boosters, which the server and the page both run. Start with trip.stet, handover.stet and sighting.stet, and then tracing.stet. history.stet says what tracing is proved to do, and share/proofs/ has the lemmas.
-- src/ is the server. state.stet has the data, rules.stet what every change has to pass, and access.stet who may see what. flags.stet, needs.stet and news.stet run at the end of every change.
+- src/ is the server. state.stet has the data, rules.stet what every change has to pass, and access.stet who may see what. flags.stet, needs.stet and news.stet run at the end of every change. alerts.stet writes the emails, and mail_wording.stet says what a reason may call things.
 - site/ is the page, which starts in site/src/app.stet.
 
 Of Stet's parts, the page uses the look, data_table, sortable, dialog, menus, toasts, avatar and icons. It leaves out two that might fit. Children and a car's drivers are ticked, and not picked with combobox's MultiSelect, since there are few and it helps to see who else is free. The week and the map don't use data_table, since they're a calendar and a drawing, with no rows to sort.
