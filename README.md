@@ -2,7 +2,7 @@
 
 A school carpool plan that follows booster seats from car to car, and finds the ride where a child would be without one.
 
-The organizer lists the homes, children and boosters, and says where each booster starts a week. Parents plan the rides that they drive, and say where each booster is left. Everyone sees which rides are ready and a map of each booster's week, and each driver gets a list of what to pick up and leave. The editor shows which later rides a change would leave short. If it's saved anyway, they're flagged and their drivers are emailed the reason that the ride's page gives. That email names no home, and describes a booster, a car or a parent that's named after a listed child or address. It can't recognize a nickname, or an address that isn't listed.
+The organizer lists the homes, children and boosters, and says where each booster starts a week. Parents plan the rides that they drive, and say where each booster is left. Everyone sees which rides are ready and a map of each booster's week, and each driver gets a list of what to pick up and leave. The editor shows which later rides a change would leave short. If it's saved anyway, they're flagged and their drivers are emailed the reason that the ride's page gives. That email names no home, and describes a booster, a car or a parent that's named after a listed child or address. It can't recognize a nickname, or an address that isn't listed, and REVIEWS.md has some listed names that it gets wrong. The other emails give a parent's name as they wrote it, even "Ada's mom".
 
 Between rides, any parent can plan a *handover*, which carries one booster from one spot to another, or record a *sighting*, which says where a booster is right now or that it's missing. The app doesn't know whether a handover was really made. Once its time has come it counts as done and can't be canceled, even if its parent forgot it, until someone puts that right with a sighting.
 
@@ -15,12 +15,14 @@ Open http://127.0.0.1:8081 and sign in with those, as the organizer. The first s
 NOTES.md has the rules.
 
 ## What's proved, and what's tested
-`stet prove --thorough` proves what follows. It takes the store's word for its tables, and for running the rules on every change. It says nothing of a call that panics, which saves nothing.
+`stet prove --thorough` proves what follows. It trusts the store to keep the data and to run the rules on every change. It says nothing of a call that panics, which saves nothing. The proofs are about the plan, so a booster is only really there if people did what the plan says.
 
-**For every mutation,** including any that's added later:
+A booster's *start* is where the organizer says that it begins a week. A ride gets *shorter* when more of its children are without a booster.
+
+**Who may change what.** These hold for every change, including any kind that's added later:
 - Only an organizer lets someone in or removes them, or changes the school, the homes, the children, the boosters or their starts.
-- A booster's removal is saved with the school's time at that moment. It's never undone, and only moves if the school's clock is set back past it.
-- A sighting is saved in its parent's own name, with the school's time at that moment. It's never withdrawn, and only moves if the school's clock is set back past it.
+- A booster's removal or a sighting is never backdated or undone. Its time only moves if the school's clock is set back past it.
+- A sighting is in its parent's own name.
 - Parents plan and cancel only their own handovers, except that an organizer cancels those of someone who has left. That's only before a handover's time, and none is ever edited.
 - Only its drivers or an organizer change a car.
 - Drivers edit only their own rides, except that an organizer cancels those of someone who has left. A ride is only planned, moved to another day or given another car if its driver drives that car.
@@ -30,30 +32,30 @@ NOTES.md has the rules.
 
 Those are checked on every save too. The last two are also checked of the rows that a new release starts with, which no proof covers.
 
-**Flags,** also for every mutation:
+**Flags,** also for every change:
 - After a change to the rides, the handovers, the sightings, the starts, the removals, the children or the time zone, each ride in this week or a later one has a flag just if it's short. A canceled ride has none.
-- If a ride has become short, or shorter than its flag said, the flag names whoever made the change. Otherwise it keeps its author and cause.
-- A fresh flag only names a ride as its cause if no other ride, and no handover, changed with it.
-- No mutation sets or clears a flag by itself, and a week that's over keeps its flags.
-- The rides that are passed on for email about a shortfall are just those that someone else has left shorter, and that aren't over. Each goes with where its boosters are just after that change. Putting that into words is only tested.
+- If a ride gets shorter, its flag names whoever made the change. Otherwise the flag keeps the name and the cause that it had.
+- A new flag only blames a ride if no other ride, and no handover, changed with it.
+- Nobody can set or clear a flag by hand, and a week that's over keeps its flags.
+- A ride is picked for an email just when someone other than its driver has left it shorter, and it isn't over. The reason is worked out from where the boosters are just after that change. Writing and sending the email are only tested.
 
-**Who needs a booster,** also for every mutation:
-- No change alters who a week that's over goes by. A change to a child's need counts for this week and every later one.
+**Who needs a booster.** A change to that counts for this week and every later one, and never for a week that's over.
 
 **From ride to ride:**
-- Each ride and each handover finds the boosters where the earlier starts, handovers, rides and sightings have left them. Those count in order of time. At any one time they count in that order, and two of a kind in order of id.
+- Each ride and each handover finds the boosters where the earlier starts, handovers, rides and sightings have left them. Those count in order of time. In a tie, starts come first, then handovers, rides and sightings, and two of a kind go by their ids.
 - A handover moves its booster to its second spot just if that's at the first and isn't out on a ride. Otherwise it misses, and it never moves any other.
-- A sighting puts its booster where it says, wherever that was. If the booster is out on a ride, it's no use to another until that has ended. No child is given one that's missing.
+- A sighting puts its booster where it says. If the booster is out on a ride, that counts from the ride's end, in place of where the driver leaves it.
+- No child is given a booster that's missing. But it stops being missing at a later sighting or a later week's start, even a start that was set before it was lost.
 - Whatever a change does to the handovers and the sightings, a ride that has begun finds every booster just where it would have without that.
 - No ride that leaves after a booster's removal has it aboard. One that had begun finds every booster just where it would have without that removal.
-- That holds of the rows in the server's tables. Folding the earlier weeks into a week's opening makes no difference to where a ride finds a booster.
+- The server traces just what's saved. A screen gets a summary of the earlier weeks, which makes no difference to where a ride finds a booster.
 - A booster is never aboard two rides at once, provided that each ends after it leaves, which is checked on every save.
 - Given the rides before and after a change, the editor's warning has just those that get shorter.
 
 **Of one ride,** given where the boosters are as it starts:
 - It's ready just when each child who needs a booster has been given a separate one. That booster isn't out on another ride, and is already in the car, or was chosen and is waiting at that child's pickup or at an earlier stop.
 - No child is left without while a booster that they could have used goes empty.
-- A booster that the ride finds ends where its driver said. No other moves, and none appears or vanishes.
+- A booster that the ride finds ends where its driver said. No other moves, and none appears or vanishes. One that it finds counts as aboard for the whole ride, even if the driver's list never picks it up (bug 1 in REVIEWS.md).
 - The driver's list never has a booster left before the stop where its child gets out.
 
 **Warnings.** Given the lists and the time, a ride that hasn't ended has one for just the children whose stop isn't their home, and for its car just if its driver doesn't drive it. One that has ended has none. Looking a child or a car up in the lists is only tested.
@@ -63,11 +65,11 @@ Those are checked on every save too. The last two are also checked of the rows t
 **The rest is only tested:**
 - Working out the school's date and time, which the rules about the past, the flags and the email all go by.
 - That the stops are in the driver's order, reading a driver's choices from their plan, and seating as many children as possible. Generated weeks of rides are compared with a model that drives each one by the clock and tries every seating.
-- That a valid plan is accepted, and that each driver's email is sent and lists the right rides. src/weeks.tests plays several weeks on the server and on that model, with edits, handovers, sightings, removed boosters and changes of time zone.
+- That a valid plan is accepted and saved as it was given, that removing a booster records its removal, and that each driver's email is sent and lists the right rides. src/weeks.tests plays several weeks on the server and on that model, with edits, handovers, sightings, removed boosters and changes of time zone.
 - That an email's reason is what the ride's page said, even if the email has to wait. Both use the sentences in share/reasons.stet, and src/weeks.tests compares each email with the page. Which names it withholds is tested in src/private_words.tests and src/mail_wording.tests.
-- That a valid handover or sighting is accepted, and one for a removed booster or an unlisted spot is refused. That folding the earlier weeks makes no difference to a handover, and who is emailed when one is made to miss. src/weeks.tests covers most of those too.
+- That a valid handover or sighting is accepted, and one for a removed booster or an unlisted spot is refused. That the summary of earlier weeks makes no difference to a handover, and who is emailed when one is made to miss. src/weeks.tests covers most of those too.
 - That a week that's over goes on showing the same rides as ready, with the same seating, and that a removal leaves a begun ride as ready as it was. The proofs above cover what those are worked out from, and src/weeks.tests compares the results.
-- Who is emailed about a warning or a canceled ride, that no email names a child or an address, and who the week says has no ride. src/changes.tests makes any changes, and works those out from the plan before and after each.
+- Who is emailed about a warning or a canceled ride, and who the week says has no ride. src/changes.tests makes any changes, and works those out from the plan before and after each. It also checks that no email names a child or a home, but only where nothing is named after one.
 - The rest of what a flag says about its cause, and that a driver's list has each booster picked up in time and left in the right place.
 - Which weeks a screen is sent, and where it shows a booster at a given moment.
 - When a child, a home or a car may be removed, that a parent who is removed keeps the rides that they've begun and loses the handovers that are still to come, that a new time zone moves sightings back, that names differ, and the limit of 26 weeks.
