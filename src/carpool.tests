@@ -118,6 +118,17 @@ pub fn Carpool.set_need(self, family: Family, needs_booster: Bool) {
   _ = @organizer.send(Server.lists.update_child(family.child, change))
 }
 
+// Gives Red Graco a start for the week of that Monday in March.
+pub fn Carpool.start_red(self, monday: Int, spot: Spot?) {
+  was = @organizer.send(Server.plans.outlook(day(monday))).schedule.start_of(@red, day(monday))
+  @organizer.send(Server.seats.set_start(day(monday), @red, Seen.of(was), spot))
+}
+
+// Priya takes Ada to school on that day, choosing Red Graco and leaving it there.
+pub fn Carpool.take_ada_to_school(self, date: Int) -> Ride {
+  @priya.drives(date, :to_school, [@priya], [take_to(@red, "school")])
+}
+
 // Anyone else is taken off its drivers.
 pub fn Family.shares_car_with(self, others: [Family]) {
   car = find(@parent.send(Server.lists.all()).cars, @car) else never
