@@ -66,6 +66,11 @@ fn apply(edit whereabouts: Whereabouts, event: Event) {
     whereabouts.get(seat) == moved((old whereabouts).get(seat), seat, event)
   }
 
+  // No ride or sighting brings back a booster that's out of use.
+  claim every seat, was in old whereabouts {
+    if was.spot is :out_of_use and event is :ride(_) | :sighting(_) { whereabouts.get(seat) == was }
+  }
+
   match event {
     :start(start) => whereabouts[start.seat] = Position { spot: start.spot, since: event.time() }
     :handover(handover) => hand_over(edit whereabouts, handover)

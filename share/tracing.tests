@@ -330,7 +330,7 @@ fn Driven.add_day(edit self, date: Date, schedule: Schedule) {
     for sighting in sightings.filter(sighting => time.time_of_day(sighting.at) == now) {
       if edit on_the_road.get(sighting.seat) is some(ending) {
         ending.1 = sighting.spot
-      } else {
+      } else if @spots.get(sighting.seat) != Spot.out_of_use {
         @spots[sighting.seat] = sighting.spot
       }
     }
@@ -426,6 +426,16 @@ test "tracing agrees with the clock over three weeks, whatever order the lists a
     tuesday = monday.plus_days(1) else never
     expect spots_of(schedule.whereabouts_at(monday.start_of_day()))
       == drive_by_the_clock(earlier, until: tuesday).spots
+  }
+}
+
+test "no child sits in a booster whose latest start is Out of use" (term: Term) {
+  schedule = term.schedule()
+  for trip in schedule.trips() {
+    for _, seat in trip.seating {
+      starts = schedule.starts.filter(it => it.seat == seat and it.monday <= trip.ride.plan.date)
+      expect starts.max_by(start => start.monday)?.spot != Spot.out_of_use
+    }
   }
 }
 

@@ -77,6 +77,7 @@ type Step =
   | cancel_handover(Which, by: Who?)
   | see(Who, Booster, Where?)
   | start(Booster, is_next_week: Bool, home: Who?)
+  | put_out_of_use(Booster, is_next_week: Bool)
   | replace(Booster)
   | toggle_need(Who)
   | move_school(Zone)
@@ -153,7 +154,9 @@ fn Model.take_step(edit self, step: Step) {
     :hand_over(carry) => by = @hand_over(carry)
     :cancel_handover(which, who) => by = @cancel_handover(which, who) else by
     :see(who, booster, place) => by = @see(@families()[who], booster, place)
-    :start(booster, is_next_week, home) => @set_start(booster, is_next_week, home)
+    :start(booster, is_next_week, home) =>
+      @set_start(booster, is_next_week, home.map(who => @spot(:home(who))))
+    :put_out_of_use(booster, is_next_week) => @set_start(booster, is_next_week, :out_of_use)
     :replace(booster) => {
       // That's two changes, and an email's reason is from just after the first.
       details = @remove(booster)
@@ -300,16 +303,22 @@ fn Model.cancel_handover(edit self, which: Which, who: Who?) -> Text? {
 
 fn Model.see(edit self, family: Family, booster: Booster, place: Where?) -> Text {
   (seat, spot) = (@id_of(booster), place.map(it => @spot(it)) else :missing)
-  family.sees(seat, spot)
-  @whole.sightings.push(Sighting { id: "", parent: family.id, seat, spot, at: @now() })
+  starts = @whole.starts.filter(start => start.seat == seat and start.monday <= @today())
+  if starts.max_by(start => start.monday)?.spot == Spot.out_of_use {
+    expect family.sees(seat, spot) fails e and e.kind is :invalid
+  } else {
+    family.sees(seat, spot)
+    @whole.sightings.push(Sighting { id: "", parent: family.id, seat, spot, at: @now() })
+  }
+
   family.id
 }
 
-// With no home, a later week's start is taken away, and the first week's is at school.
-fn Model.set_start(edit self, booster: Booster, is_next_week: Bool, home: Who?) {
+// With none `chosen`, a later week's start is taken away, and the first week's is at school.
+fn Model.set_start(edit self, booster: Booster, is_next_week: Bool, chosen: Spot?) {
   seat = @id_of(booster)
   monday = day(@today().monday().day + if is_next_week { 7 } else { 0 })
-  var spot = home.map(who => Spot.at(@families()[who].home))
+  var spot = copy chosen
   is_first_week = not @whole.starts.any(start => start.seat == seat and start.monday < monday)
   if spot is none and is_first_week { spot = Spot.at("school") }
   seen = Seen.of(@whole.start_of(seat, monday))
