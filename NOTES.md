@@ -18,6 +18,7 @@
 ### Boosters
 - A ride is ready only if each child who needs a booster has a separate one, which is already in that car, or is waiting at their pickup or at an earlier stop.
 - A booster is in one place at a time. It only moves when a ride or a handover that finds it takes it, when a parent says where it is, or when the organizer says where it starts a week.
+- No sighting brings back a booster that the organizer has put out of use.
 - A handover never moves a booster that isn't waiting at its first spot.
 - A booster that's out on one ride is no use to another until the first has ended.
 - Removing a booster never changes whether a ride that has begun is ready.
@@ -86,7 +87,8 @@
 - A new time zone leaves a handover's day and time as they are, as it does a ride's.
 
 ### Sightings
-- Any parent may say that a booster is at a spot right now, or that it's missing. That holds from that moment, whatever the plan said, even if an earlier ride or start is corrected afterward. So it also brings into use a booster that started the week out of use, or whose first week is still to come.
+- Any parent may say that a booster is at a spot right now, or that it's missing. That holds from that moment, whatever the plan said, even if an earlier ride or start is corrected afterward. So it also brings into use a booster whose first week is still to come, until that week's start.
+- A start of "Out of use" holds from its Monday until the organizer gives another, whatever was sighted. Meanwhile a new sighting is refused, even "missing". One that was saved earlier is kept, is listed as not counting, and counts again if that start is changed.
 - A sighting comes after whatever has begun by then. If the booster is out on a ride, that ride keeps it, and the sighting counts from its end, in place of where it leaves it.
 - Nothing finds a missing booster until a later sighting or a later week's start.
 - A sighting can't be withdrawn, only overruled by another. It stays when its parent is removed.

@@ -151,7 +151,7 @@ spec fn unless_removed(position: Position?, removal: SchoolTime?, moment: School
 }
 
 // A booster only moves when the organizer gives it a start, a handover or a ride finds it, or a
-// parent says where it is.
+// parent says where it is while it's in use.
 spec fn moved(position: Position?, seat: SeatId, event: Event) -> Position? {
   match event {
     :start(start) if start.seat == seat => Position {
@@ -165,7 +165,8 @@ spec fn moved(position: Position?, seat: SeatId, event: Event) -> Position? {
       since: ride.plan.end(),
       left_by: ride.driver,
     }
-    :sighting(sighting) if sighting.seat == seat => as_sighted(position, sighting)
+    :sighting(sighting) if sighting.seat == seat and position?.spot != Spot.out_of_use =>
+      as_sighted(position, sighting)
     else => position
   }
 }

@@ -61,6 +61,14 @@ fn Schedule.events(self) -> List<Event> {
   events
 }
 
+// "Out of use" holds against any sighting.
+fn Event.counts(self, whereabouts: Whereabouts) -> Bool {
+  match self {
+    :sighting(seen) => whereabouts.get(seen.seat)?.spot != Spot.out_of_use
+    else => true
+  }
+}
+
 fn apply(edit whereabouts: Whereabouts, event: Event) {
   claim every seat: SeatId {
     whereabouts.get(seat) == moved((old whereabouts).get(seat), seat, event)
@@ -71,6 +79,7 @@ fn apply(edit whereabouts: Whereabouts, event: Event) {
     if was.spot is :out_of_use and event is :ride(_) | :sighting(_) { whereabouts.get(seat) == was }
   }
 
+  if not event.counts(whereabouts) { return }
   match event {
     :start(start) => whereabouts[start.seat] = Position { spot: start.spot, since: event.time() }
     :handover(handover) => hand_over(edit whereabouts, handover)
@@ -196,13 +205,13 @@ pub fn Schedule.attempts(self) -> List<Attempt> {
   attempts
 }
 
-pub type Move = ride(Trip) | handover(Attempt) | sighting(Sighting)
+pub type Move = ride(Trip) | handover(Attempt) | sighting(Sighting, counts: Bool)
 
 pub fn Move.id(self) -> Text {
   match self {
     :ride(trip) => trip.ride.id
     :handover(attempt) => attempt.handover.id
-    :sighting(sighting) => sighting.id
+    :sighting(sighting, _) => sighting.id
   }
 }
 
@@ -210,7 +219,7 @@ pub fn Move.parent(self) -> ParentId {
   match self {
     :ride(trip) => trip.ride.driver
     :handover(attempt) => attempt.handover.parent
-    :sighting(sighting) => sighting.parent
+    :sighting(sighting, _) => sighting.parent
   }
 }
 
@@ -218,7 +227,7 @@ pub fn Move.at(self) -> SchoolTime {
   match self {
     :ride(trip) => trip.ride.plan.start()
     :handover(attempt) => attempt.handover.errand.at()
-    :sighting(sighting) => sighting.at
+    :sighting(sighting, _) => sighting.at
   }
 }
 
@@ -227,7 +236,7 @@ pub fn Move.shifts(self, seat: Str) -> Bool {
   match self {
     :ride(trip) => trip.has_aboard(seat)
     :handover(attempt) => attempt.handover.errand.seat == seat and not attempt.misses()
-    :sighting(sighting) => sighting.seat == seat
+    :sighting(sighting, counts) => sighting.seat == seat and counts
   }
 }
 
@@ -235,12 +244,19 @@ pub fn Move.shifts(self, seat: Str) -> Bool {
 pub fn Schedule.moves(self) -> List<Move> {
   trips = Map.of(@trips(), trip => (copy trip.ride.id, copy trip))
   attempts = Map.of(@attempts(), attempt => (copy attempt.handover.id, copy attempt))
-  @events().filter_map(event => match event {
-    :start(_) => none
-    :handover(handover) => some(Move.handover(attempts[handover.id]))
-    :ride(ride) => some(Move.ride(trips[ride.id]))
-    :sighting(sighting) => some(Move.sighting(sighting))
-  })
+  var whereabouts = copy @opening, moves = List<Move>()
+  for event in @events() {
+    match event {
+      :start(_) => {}
+      :handover(handover) => moves.push(:handover(attempts[handover.id]))
+      :ride(ride) => moves.push(:ride(trips[ride.id]))
+      :sighting(sighting) => moves.push(:sighting(sighting, event.counts(whereabouts)))
+    }
+
+    apply(edit whereabouts, event)
+  }
+
+  moves
 }
 
 // Where the boosters are, or are being driven to. A ride that leaves at `moment` hasn't moved any.

@@ -191,11 +191,11 @@ test "a week with no ride has a map, which starts before a handover at midnight"
   })
 }
 
-test "a booster that was out of use is drawn from its sighting, even once it has been removed" {
+test "a booster is drawn from a sighting before its first week, even once it has been removed" {
   play(() => {
     pool = kept_in_the_van().pool
     spare = Seat { name: "Spare", color: :pink }
-    id = pool.organizer.send(Server.seats.add(day(each(8, 15)), :out_of_use, spare))
+    id = pool.organizer.send(Server.seats.add(day(15), :out_of_use, spare))
     wait_until(9, "09:00")
     pool.tom.sees(id, :at("school"))
     wait_until(16, "09:00")

@@ -1,4 +1,5 @@
 // A start of "Out of use" holds until the organizer gives another.
+import tasks
 import test_tabs { css }
 import server/scenarios { checkpoint, wait }
 import ./carpool { mail_to, set_up, wait_until }
@@ -39,5 +40,53 @@ test "a start of Out of use overrules a sighting from earlier in its week" {
     expect pool.readiness() == [false] and pool.flags().map(flag => flag.cause) == [:boosters]
     expect mail_to("priya", since).map(lines => lines[3])
       == ["Red Graco won't be on the route. It's out of use."]
+  })
+}
+
+test "it stays out of use in later weeks, from the Monday of that start until another" {
+  play(() => {
+    pool = set_up()
+    pool.start_red(8, :out_of_use)
+    pool.start_red(22, :at(pool.priya.home))
+    for date in [9, 16, 23] { _ = pool.take_ada_to_school(date) }
+    pool.lena.sees(pool.red, :at(pool.priya.home))
+    wait_until(15, "09:00")
+    expect pool.lena.sees(pool.red, :at(pool.priya.home)) fails e and e.message == refusal
+    expect pool.readiness() == [false, true]
+  })
+}
+
+test "the boosters' screen says that an overruled sighting doesn't count, and draws no line" {
+  play(() => {
+    pool = set_up()
+    pool.lena.sees(pool.red, :at(pool.priya.home))
+    pool.start_red(1, :out_of_use)
+    tab = pool.lena.parent.open_tab("/boosters")
+    expect tab.is_visible("Now out of use") and tab.count(css("path.seat-red")) == 0
+    expect tab.texts(css(".journey:first-child li")) == [
+      "Starts the week out of use Set by the organizer",
+      "Mon Lena said at 9:00 AM that it was at Shah home That doesn't count, since the organizer has put it out of use",
+    ]
+
+    tab.click("Say where Red Graco is")
+    tab.type("Where it is right now", "At School")
+    tab.click("Save")
+    expect tab.has_text(css("dialog"), refusal)
+  })
+}
+
+test "a sighting that's made just as its booster is put out of use doesn't bring it back" {
+  play(() => {
+    simulate(only: [], () => {
+      pool = set_up()
+      _ = pool.take_ada_to_school(4)
+      _ = tasks.map_index(2, i => if i == 0 {
+        pool.start_red(1, :out_of_use)
+      } else {
+        pool.lena.sees(pool.red, :at(pool.priya.home)) catch e { expect e.message == refusal }
+      })
+
+      expect pool.readiness() == [false] and pool.flags().size == 1
+    })
   })
 }

@@ -1,6 +1,7 @@
 // Saying where a booster is right now. That can't be withdrawn, only overruled by another.
 import calls
 import server/backend { Tx }
+import ../share/ride { this_monday }
 import ../share/sighting { Sighting }
 import ../share/trip { Spot }
 import ./seats { check_in_use, check_listed }
@@ -13,6 +14,12 @@ export mutation add(edit db: State, edit tx: Tx, seat: Text, spot: Spot) {
   check_listed(roster, spot)
   if spot is :out_of_use {
     fail calls.invalid("Only the organizer takes a booster out of use.")
+  }
+
+  planned = db.schedule(viewer, this_monday(now)).whereabouts_at(now)
+  if planned.get(seat)?.spot == Spot.out_of_use {
+    name = roster.seat_name(seat)
+    fail calls.invalid("{name} is out of use, and only the organizer can bring it back.")
   }
 
   // The school's clock also goes back when daylight saving ends, and this has to be the last word.

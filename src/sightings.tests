@@ -37,8 +37,10 @@ test "a sighting overrules a forgotten handover, and holds when the past is corr
     expect pool.readiness() == [true, true, true]
 
     seen = Seen.of(some(Spot.at(pool.priya.home)))
-    pool.organizer.send(Server.seats.set_start(day(1), pool.red, seen, :out_of_use))
-    expect pool.readiness() == [false, false, true]
+    pool.organizer.send(Server.seats.set_start(day(1), pool.red, seen, :at("school")))
+    expect pool.readiness() == [false, true, true]
+    pool.start_red(1, :out_of_use)
+    expect pool.readiness() == [false, false, false]
   })
 }
 

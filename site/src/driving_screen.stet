@@ -40,7 +40,7 @@ view DrivingScreen(week: Date? = none) at "/driving" in Shell {
 }
 
 fn is_mine(outlook: Outlook, move: Move) -> Bool {
-  move is not :sighting(_) and move.parent() == outlook.me
+  move is not :sighting(..) and move.parent() == outlook.me
 }
 
 fn is_over(outlook: Outlook, move: Move) -> Bool {
@@ -53,7 +53,7 @@ view Sheets(outlook: Outlook, moves: List<Move>) {
       match move {
         :ride(trip) => <RideSheet outlook={outlook} trip={trip}/>
         :handover(attempt) => <HandoverSheet outlook={outlook} attempt={attempt}/>
-        :sighting(_) => {}
+        :sighting(..) => {}
       }
     }
   </div>

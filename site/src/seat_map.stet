@@ -94,7 +94,7 @@ view Column(lists: Roster, move: Move, column: Int, row: Int, starts_day: Bool) 
         <Icon name={icons.hand_helping}/>
       </Mark>
     }
-    :sighting(sighting) => <Mark
+    :sighting(sighting, _) => <Mark
       label="{@parent}'s sighting of {lists.seat_name(sighting.seat)} on {@when}"
       column={column}
       row={row}
@@ -125,7 +125,7 @@ fn marked_spot(move: Move) -> Spot {
     :ride(trip) => :in_car(trip.ride.plan.car)
     :handover(attempt) if attempt.misses() => attempt.handover.errand.from
     :handover(attempt) => attempt.handover.errand.to
-    :sighting(sighting) => sighting.spot
+    :sighting(sighting, _) => sighting.spot
   }
 }
 
@@ -154,7 +154,7 @@ fn track(index: Int, count: Int) -> Int {
   lane_height / 2 + (2 * index - (count - 1)) * gap / 2
 }
 
-// A booster that starts the week out of use has no line until it's seen.
+// A booster that starts the week with no lane has no line until a sighting of it counts.
 fn line_of(
   seat: Str,
   opening: Whereabouts,

@@ -137,10 +137,11 @@ view Journey(outlook: Outlook, moves: List<Move>, seat: Entry<Seat>, on.open: Ed
             outlook={outlook}
             attempt={attempt}
           />
-          :sighting(sighting) if sighting.seat == seat.id => <SightingLeg
+          :sighting(sighting, counts) if sighting.seat == seat.id => <SightingLeg
             outlook={outlook}
             moves={moves}
             sighting={sighting}
+            counts={counts}
           />
           else => {}
         }
@@ -194,7 +195,7 @@ view HandoverLeg(outlook: Outlook, attempt: Attempt) {
   </li>
 }
 
-view SightingLeg(outlook: Outlook, moves: List<Move>, sighting: Sighting) {
+view SightingLeg(outlook: Outlook, moves: List<Move>, sighting: Sighting, counts: Bool) {
   live lists = outlook.lists
   live keeper = moves.first_where(move => {
     move is :ride(trip)
@@ -208,7 +209,9 @@ view SightingLeg(outlook: Outlook, moves: List<Move>, sighting: Sighting) {
     </span>
     <div>
       "{@lists.parent_name(sighting.parent)} said at {words.clock(sighting.at)} that it was {words.spot(@lists, sighting.spot)}"
-      if @keeper is some(ride) {
+      if not counts {
+        <small>"That doesn't count, since the organizer has put it out of use"</small>
+      } else if @keeper is some(ride) {
         <small>"That counts from the end of {@lists.parent_name(ride.parent())}'s ride"</small>
       }
     </div>
