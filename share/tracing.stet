@@ -79,6 +79,13 @@ fn apply(edit whereabouts: Whereabouts, event: Event) {
     if was.spot is :out_of_use and event is :ride(_) | :sighting(_) { whereabouts.get(seat) == was }
   }
 
+  // No ride or start makes a missing booster count.
+  claim every seat, was in old whereabouts {
+    if was.spot is :missing and event is :ride(_) | :start(_) {
+      whereabouts.get(seat)?.spot is some(:missing | :out_of_use)
+    }
+  }
+
   if not event.counts(whereabouts) { return }
   match event {
     :start(start) => whereabouts[start.seat] = Position { spot: start.spot, since: event.time() }

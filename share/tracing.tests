@@ -277,7 +277,8 @@ pub fn drive_by_the_clock(schedule: Schedule, until: Date = day(31)) -> Driven {
   var driven = Driven {}
   for date in day(1).through(until).filter(date => date < until) {
     for start in schedule.starts {
-      if start.monday == date { driven.spots[start.seat] = start.spot }
+      stays_missing = driven.spots.get(start.seat) == Spot.missing and start.spot != :out_of_use
+      if start.monday == date and not stays_missing { driven.spots[start.seat] = start.spot }
     }
 
     driven.add_day(date, schedule)
@@ -435,6 +436,23 @@ test "no child sits in a booster whose latest start is Out of use" (term: Term) 
     for _, seat in trip.seating {
       starts = schedule.starts.filter(it => it.seat == seat and it.monday <= trip.ride.plan.date)
       expect starts.max_by(start => start.monday)?.spot != Spot.out_of_use
+    }
+  }
+}
+
+test "no child sits in a booster that was last said to be missing" (term: Term) {
+  schedule = term.schedule()
+  for trip in schedule.trips() {
+    for _, seat in trip.seating {
+      said = schedule.sightings.filter(it => it.seat == seat and it.at < trip.ride.plan.start())
+      last = said.max_by(it => (it.at, it.id[..])) else continue
+
+      // Only a week of being out of use takes the place of that.
+      starts = schedule.starts.filter(it => it.seat == seat and it.monday <= trip.ride.plan.date)
+      at_the_time = starts.filter(it => it.monday <= last.date()).max_by(it => it.monday)
+      expect last.spot != :missing
+        or at_the_time?.spot == Spot.out_of_use
+        or starts.any(it => it.monday > last.date() and it.spot is :out_of_use)
     }
   }
 }
