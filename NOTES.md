@@ -18,7 +18,7 @@
 ### Boosters
 - A ride is ready only if each child who needs a booster has a separate one, which is already in that car, or is waiting at their pickup or at an earlier stop.
 - A booster is in one place at a time. It only moves when a ride or a handover that finds it takes it, when a parent says where it is, or when the organizer says where it starts a week.
-- No sighting brings back a booster that the organizer has put out of use.
+- No sighting brings back a booster that the organizer has put out of use, and no start makes a missing one count.
 - A handover never moves a booster that isn't waiting at its first spot.
 - A booster that's out on one ride is no use to another until the first has ended.
 - Removing a booster never changes whether a ride that has begun is ready.
@@ -90,12 +90,13 @@
 - Any parent may say that a booster is at a spot right now, or that it's missing. That holds from that moment, whatever the plan said, even if an earlier ride or start is corrected afterward. So it also brings into use a booster whose first week is still to come, until that week's start.
 - A start of "Out of use" holds from its Monday until the organizer gives another, whatever was sighted. Meanwhile a new sighting is refused, even "missing". One that was saved earlier is kept, is listed as not counting, and counts again if that start is changed.
 - A sighting comes after whatever has begun by then. If the booster is out on a ride, that ride keeps it, and the sighting counts from its end, in place of where it leaves it.
-- Nothing finds a missing booster until a later sighting or a later week's start.
+- Nothing finds a missing booster until a later sighting. If it's missing as a week begins, that week's start doesn't count, whenever it was set. The start is kept, and counts if the booster is found before that Monday. The form for a start and the booster's card say so.
+- A start of "Out of use" still counts, and replaces "missing", so the next start brings the booster back.
 - A sighting can't be withdrawn, only overruled by another. It stays when its parent is removed.
 - If a new time zone sets the school's clock back to before a sighting, the sighting moves back with it, and a ride that this leaves short is flagged for the time zone. In the hour that's repeated when daylight saving ends, a new sighting moves earlier ones back too, so that the newest always counts.
 
 ### Both
-- They carry on into later weeks, and a later week's start overrules them.
+- They carry on into later weeks, and a later week's start overrules them, except for "missing".
 - Both are refused for a removed booster, and a handover after its removal misses.
 - A sighting, or planning or canceling a handover, flags rides and emails their drivers like any other change, and the flag says who did which. If removing a parent cancels both rides and handovers, it names no one of them.
 - Both are offered on the boosters' screen, unless its week is over, and on a short ride that hasn't ended. Before one is saved or canceled, the page shows which rides would become ready or short, and which handovers would miss. The ride editor shows those handovers too.

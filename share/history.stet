@@ -151,9 +151,12 @@ spec fn unless_removed(position: Position?, removal: SchoolTime?, moment: School
 }
 
 // A booster only moves when the organizer gives it a start, a handover or a ride finds it, or a
-// parent says where it is while it's in use.
+// parent says where it is. Only a start brings it back from being out of use, and only a sighting
+// from being missing.
 spec fn moved(position: Position?, seat: SeatId, event: Event) -> Position? {
   match event {
+    :start(start) if position?.spot == Spot.missing and start.spot is not :out_of_use => position
+    :sighting(_) if position?.spot == Spot.out_of_use => position
     :start(start) if start.seat == seat => Position {
       spot: start.spot,
       since: start.monday.start_of_day(),
@@ -165,8 +168,7 @@ spec fn moved(position: Position?, seat: SeatId, event: Event) -> Position? {
       since: ride.plan.end(),
       left_by: ride.driver,
     }
-    :sighting(sighting) if sighting.seat == seat and position?.spot != Spot.out_of_use =>
-      as_sighted(position, sighting)
+    :sighting(sighting) if sighting.seat == seat => as_sighted(position, sighting)
     else => position
   }
 }

@@ -61,9 +61,10 @@ fn Schedule.events(self) -> List<Event> {
   events
 }
 
-// "Out of use" holds against any sighting.
+// "Out of use" holds against any sighting, and "missing" against any other start.
 fn Event.counts(self, whereabouts: Whereabouts) -> Bool {
   match self {
+    :start(start) => start.spot is :out_of_use or whereabouts.get(start.seat)?.spot != Spot.missing
     :sighting(seen) => whereabouts.get(seen.seat)?.spot != Spot.out_of_use
     else => true
   }

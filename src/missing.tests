@@ -34,3 +34,53 @@ test "no start makes a missing booster count, unless it's found before that Mond
       == "Before you leave Check for Red Graco in the car"
   })
 }
+
+test "one that's found after Monday has begun is where it was found, and not at its start" {
+  play(() => {
+    pool = set_up()
+    _ = lose_on_friday(pool)
+    wait_until(8, "07:00")
+    pool.lena.sees(pool.red, :at(pool.lena.home))
+    expect pool.readiness() == [false]
+    tab = pool.lena.parent.open_tab("/boosters")
+    expect tab.texts(css(".journey:first-child li")) == [
+      "Starts the week missing It has to be found first to start at Shah home",
+      "Mon Lena said at 7:00 AM that it was at Berg home",
+      "Mon Priya wants it, but won't find it",
+    ]
+  })
+}
+
+test "a start of Out of use replaces missing, so a later start brings the booster back" {
+  play(() => {
+    pool = set_up()
+    _ = lose_on_friday(pool)
+    pool.start_red(15, :at(pool.priya.home))
+    _ = pool.take_ada_to_school(15)
+    expect pool.readiness() == [false, false]
+    pool.start_red(8, :out_of_use)
+    expect pool.readiness() == [false, true]
+    pool.start_red(8, :at(pool.priya.home))
+    expect pool.readiness() == [false, false]
+  })
+}
+
+test "the form for a start says what becomes of it, for as long as the booster is missing" {
+  play(() => {
+    pool = set_up()
+    _ = lose_on_friday(pool)
+    (week, kept) = each(
+      ("2027-03-01", ""),
+      ("2027-03-08", "This start is kept, and counts if it's found before Monday, Mar 8. "),
+    )
+    tab = pool.organizer.open_tab("/boosters?week={week}")
+    tab.click("Change where Red Graco starts")
+    expect tab.texts(css("dialog .notice")) == [
+      "Red Graco is missing, and stays missing until someone says where it is. {kept}“Out of use” counts either way.",
+    ]
+
+    pool.lena.sees(pool.red, :at(pool.lena.home))
+    wait(15s)
+    expect tab.count(css("dialog")) == 1 and tab.count(css("dialog .notice")) == 0
+  })
+}

@@ -72,7 +72,7 @@ test "a sighting of a booster that's out on a ride counts from that ride's end" 
   })
 }
 
-test "a booster stays missing in later weeks, and after its parent has left, until it gets a start" {
+test "a booster stays missing in later weeks, and after its parent has left, until it's seen" {
   play(() => {
     pool = kept_in_the_van().pool
     _ = pool.lena.drives(15, :to_school, [pool.priya], [take_to(pool.red, "school")])
@@ -85,6 +85,8 @@ test "a booster stays missing in later weeks, and after its parent has left, unt
     pool.organizer.send(
       Server.seats.set_start(day(15), pool.red, Seen.of(none), :at(pool.priya.home))
     )
+    expect pool.readiness() == [false]
+    pool.lena.sees(pool.red, :at("school"))
     expect pool.readiness() == [true]
   })
 }

@@ -5,6 +5,7 @@ import widgets/dialog { Dialog }
 import ../../share/outlook { Outlook }
 import ../../share/roster { Entry, listed, Roster, school_id, Seat, SeatColor }
 import ../../share/tracing { left_short }
+import ../../share/trip { Spot }
 import ../../src/seats
 import ./choices { key_of, spot_with_key, SpotOptions }
 import ./layout { Field }
@@ -122,6 +123,7 @@ pub view StartDialog(outlook: Outlook, seat: Entry<Seat>, on.close) {
           <SpotOptions lists={outlook.lists} chosen={@choice} nowhere={:out_of_use}/>
         </select>
       </label>
+      <StillMissing outlook={outlook} seat={seat}/>
       if not @harmed.is_empty() {
         <div class="notice short" role="status">
           <strong>"This would leave {@harmed.size.with_noun("ride", "rides")} short"</strong>
@@ -131,4 +133,24 @@ pub view StartDialog(outlook: Outlook, seat: Entry<Seat>, on.close) {
       <SaveOrCancel on.cancel={on.close()}/>
     </form>
   </Dialog>
+}
+
+// In this week that goes by where the booster is now, and in a later one by where it will begin.
+view StillMissing(outlook: Outlook, seat: Entry<Seat>) {
+  live is_later = outlook.monday > outlook.today()
+  live whereabouts = if @is_later {
+    outlook.schedule.opening
+  } else {
+    outlook.schedule.whereabouts_at(outlook.now)
+  }
+
+  if @whereabouts.get(seat.id)?.spot == Spot.missing {
+    <p class="notice" role="status">
+      "{seat.details.name} is missing, and stays missing until someone says where it is. "
+      if @is_later {
+        "This start is kept, and counts if it's found before {words.full_day(outlook.monday)}. "
+      }
+      "“Out of use” counts either way."
+    </p>
+  }
 }

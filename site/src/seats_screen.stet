@@ -88,7 +88,7 @@ view SeatsScreen(week: Date? = none) at "/boosters" in Shell {
 view Journey(outlook: Outlook, moves: List<Move>, seat: Entry<Seat>, on.open: Editing) {
   live lists = outlook.lists
   live start = outlook.opening().get(seat.id)?.spot else :out_of_use
-  live is_set = outlook.schedule.start_of(seat.id, outlook.monday) is not none
+  live set = outlook.schedule.start_of(seat.id, outlook.monday)
   live removal = outlook.removal_in_week(seat.id)
   live until_removal = moves.filter(move => @removal.map(at => move.at() <= at) else true)
 
@@ -110,7 +110,9 @@ view Journey(outlook: Outlook, moves: List<Move>, seat: Entry<Seat>, on.open: Ed
       <li class="start">
         <div>
           "Starts the week {words.spot(@lists, @start)}"
-          if @is_set {
+          if @set is some(kept) and @start is :missing {
+            <small>"It has to be found first to start {words.spot(@lists, kept)}"</small>
+          } else if @set is not none {
             <small>"Set by the organizer"</small>
           } else if outlook.schedule.opening.has(seat.id) {
             <small>"Carried over from the week before"</small>
