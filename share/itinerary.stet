@@ -19,6 +19,9 @@ pub data Itinerary { already_aboard: List<SeatId> = [], stops: List<Stop>, keep:
 pub fn Itinerary.new(trip: Trip) -> Itinerary {
   claim result.lets_each_child_out(trip.ride.plan)
 
+  // A booster is on the road with a driver just if their list has it.
+  claim every seat: SeatId { result.takes_along(seat) == trip.has_aboard(seat) }
+
   // The first condition is true of any Trip, and the second of any ride that can be saved.
   claim if are_separate(trip.seating) and trip.ride.plan.riders.all_distinct(it => it.child) {
     result.never_unseats_a_child(trip)
@@ -72,6 +75,10 @@ fn free_from(trip: Trip, load: Load) -> Int {
 }
 
 // ## The rule, as the claims state it
+
+spec fn Itinerary.takes_along(self, seat: SeatId) -> Bool {
+  @already_aboard.has(seat) or any stop in @stops { stop.collect.has(seat) }
+}
 
 spec fn Itinerary.lets_out(self, plan: Plan, rider: Rider) -> Bool {
   @stops.get(plan.gets_out_at(rider)) is some(stop) and stop.get_out.has(rider.child)

@@ -1,5 +1,5 @@
 import ./ride { sample_ride, SeatPlan }
-import ./tracing { World }
+import ./tracing { Schedule, World }
 import ./trip { ending_spot, sample_trip, Spot, take_to }
 
 test "a morning's list has each booster's pickup, and where it's left or kept" {
@@ -45,6 +45,21 @@ test "the list has the children get in and out in the order that the driver chos
       expect found == (home_by_home, children)
     } else {
       expect found == (children, home_by_home)
+    }
+  }
+}
+
+test "a booster is on the road with a driver just if their list has it" (world: World) {
+  schedule = world.schedule()
+  for trip in schedule.trips() {
+    list = Itinerary(trip)
+    on_list = list.already_aboard + list.stops.flat_map(stop => stop.collect)
+    up_to_it = schedule.rides.filter(it => {
+      (it.plan.start(), it.id[..]) <= (trip.ride.plan.start(), trip.ride.id[..])
+    })
+
+    for seat, position in (Schedule { ..schedule, rides: up_to_it }).final_whereabouts() {
+      expect (position != trip.before[seat]) == on_list.has(seat)
     }
   }
 }
