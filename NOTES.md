@@ -20,6 +20,7 @@
 - A booster is in one place at a time. It only moves when a ride or a handover that finds it takes it, when a parent says where it is, or when the organizer says where it starts a week.
 - No sighting brings back a booster that the organizer has put out of use, and no start makes a missing one count.
 - A handover never moves a booster that isn't waiting at its first spot.
+- A booster is only on the road with a driver whose list has it.
 - A booster that's out on one ride is no use to another until the first has ended.
 - Removing a booster never changes whether a ride that has begun is ready.
 - No sighting, and no planning or canceling of a handover, ever changes which boosters a ride that has begun finds.
@@ -42,7 +43,8 @@
 - One server is one carpool. Days and times are the school's, and a week runs from Monday to Sunday.
 - Changing the time zone may reopen a week, as when it's moved west early on a Monday. All of that week can then be changed, and it's flagged afresh by who needs a booster today, until it ends again.
 - A booster starts a week where the rides, handovers and sightings left it, unless the organizer gives it a start for that week.
-- A ride that's short still moves the boosters that it finds. One that it doesn't find stays where it is.
+- A ride that's short still moves the boosters on its list. One that it doesn't find stays where it is.
+- A driver's list doesn't pick up a booster that's already where it's to be left, unless a child sits in it. That booster stays where it's waiting, free for other rides and handovers, and its card says so. That goes for every week, even one from before an upgrade.
 - A change may leave someone else's ride short. The editor warns the driver first, and the other ride is flagged.
 - The organizer can't edit someone's ride. The one exception is that removing a parent cancels the rides that they haven't begun.
 - A booster that's collected before a child's pickup counts, and one that's collected at a later stop doesn't.

@@ -11,18 +11,22 @@ pub spec fn Schedule.has_no_repeats(self) -> Bool {
 
 // Whether `found` is where all that comes before this ride leaves the boosters.
 pub spec fn Schedule.leads_to(self, ride: Ride, found: Whereabouts) -> Bool {
-  earlier = in_order(@events_before(:ride(ride)))
+  traced = followed(@terms(), @opening, in_order(@events_before(:ride(ride))))
   every seat: SeatId {
-    traced = followed(@opening.get(seat), seat, earlier)
-    found.get(seat) == unless_removed(traced, @removals.get(seat), ride.plan.start())
+    found.get(seat) == unless_removed(traced.get(seat), @removals.get(seat), ride.plan.start())
   }
+}
+
+// A ride goes by who needs a booster as its week ends.
+pub spec fn Schedule.needs_for(self, ride: Ride) -> List<ChildId> {
+  needs_before(week_after(ride.plan.date.monday()), @past_needs, @needs_booster)
 }
 
 // The same for a handover's booster.
 pub spec fn Schedule.position_for(self, handover: Handover) -> Position? {
   seat = handover.errand.seat
-  traced = followed(@opening.get(seat), seat, in_order(@events_before(:handover(handover))))
-  unless_removed(traced, @removals.get(seat), handover.errand.at())
+  traced = followed(@terms(), @opening, in_order(@events_before(:handover(handover))))
+  unless_removed(traced.get(seat), @removals.get(seat), handover.errand.at())
 }
 
 // A ride that has begun finds every booster just where it would have without the removal.
@@ -51,11 +55,7 @@ pub proof fn later_moves_spare_begun_rides(
   ride: Ride,
 ) {
   require before.has_no_repeats() and after.has_no_repeats() and ride.plan.start() <= now
-  require every seat: SeatId {
-    after.opening.get(seat) == before.opening.get(seat)
-      and after.removals.get(seat) == before.removals.get(seat)
-  }
-
+  require identical((after.opening, after.terms()), (before.opening, before.terms()))
   require every it: Start { after.starts.has(it) == before.starts.has(it) }
   require every it: Ride {
     it.plan.start() > now or after.rides.has(it) == before.rides.has(it)
@@ -86,7 +86,8 @@ pub spec fn never_share_a_booster(trips: [Trip]) -> Bool {
   every later in 0..trips.size {
     every earlier in 0..later {
       every load in trips[earlier].loads {
-        not trips[later].has_aboard(load.seat)
+        not trips[earlier].has_aboard(load.seat)
+          or not trips[later].finds(load.seat)
           or trips[earlier].ride.plan.end() <= trips[later].ride.plan.start()
       }
     }
@@ -130,18 +131,19 @@ spec fn in_order(events: [Event]) -> [Event] {
   rest.filter(it => comes_before(it, last)) + [last] + rest.filter(it => comes_before(last, it))
 }
 
-// ## One booster at a time
+// ## One event at a time
 
-spec fn are_followed(opening: Whereabouts, events: [Event], found: Whereabouts) -> Bool {
-  every seat: SeatId { found.get(seat) == followed(opening.get(seat), seat, events) }
-}
-
-spec fn followed(opening: Position?, seat: SeatId, events: [Event]) -> Position? {
+// `moved` says what each event does, and `apply` claims to do just that.
+spec fn followed(terms: Terms, opening: Whereabouts, events: [Event]) -> Whereabouts {
   last = events.last() else return opening
-  moved(followed(opening, seat, events[..events.size - 1]), seat, last)
+  terms.apply(followed(terms, opening, events[..events.size - 1]), last)
 }
 
 // A ride that leaves at the very moment of a removal has begun by then, and keeps the booster.
+spec fn is_removed(removal: SchoolTime?, moment: SchoolTime) -> Bool {
+  removal is some(at) and at < moment
+}
+
 spec fn unless_removed(position: Position?, removal: SchoolTime?, moment: SchoolTime) -> Position? {
   if position is not none and removal is some(at) and at < moment {
     Position { spot: :out_of_use, since: at }
@@ -150,13 +152,19 @@ spec fn unless_removed(position: Position?, removal: SchoolTime?, moment: School
   }
 }
 
-// A booster only moves when the organizer gives it a start, a handover or a ride finds it, or a
-// parent says where it is. Only a start brings it back from being out of use, and only a sighting
-// from being missing.
-spec fn moved(position: Position?, seat: SeatId, event: Event) -> Position? {
+spec fn is_passed_by(trip: Trip, seat: SeatId) -> Bool {
+  trip.finds(seat) and not trip.has_aboard(seat)
+}
+
+// A booster only moves when the organizer gives it a start, a handover finds it, a ride takes it,
+// or a parent says where it is. Only a start brings it back from being out of use, and only a
+// sighting from being missing.
+spec fn moved(terms: Terms, before: Whereabouts, seat: SeatId, event: Event) -> Position? {
+  position = before.get(seat)
   match event {
     :start(start) if position?.spot == Spot.missing and start.spot is not :out_of_use => position
     :sighting(_) if position?.spot == Spot.out_of_use => position
+    :ride(ride) if is_passed_by(terms.trip(before, ride), seat) => position
     :start(start) if start.seat == seat => Position {
       spot: start.spot,
       since: start.monday.start_of_day(),

@@ -41,16 +41,10 @@ pub fn Itinerary.new(trip: Trip) -> Itinerary {
       itinerary.never_unseats_a_child(trip)
     }
 
-    if not goes_nowhere(trip, load) { itinerary.add_booster(trip, load) }
+    if not trip.leaves_waiting(load) { itinerary.add_booster(trip, load) }
   }
 
   itinerary
-}
-
-// There's no point in carrying an empty booster round to where it already is.
-fn goes_nowhere(trip: Trip, load: Load) -> Bool {
-  stop = load.collected_at else return false
-  trip.child_in(load.seat) is none and trip.ride.plan.destination(load.seat) == trip.route[stop]
 }
 
 fn Itinerary.add_booster(edit self, trip: Trip, load: Load) {

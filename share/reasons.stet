@@ -38,7 +38,7 @@ fn none_at_hand(say: any Wording, trip: Trip) -> List<Text> {
   other = if trip.loads.is_empty() { "" } else { " other" }
   var lines: List<Text> = ["No{other} booster is in the car or waiting at the pickup."]
   for seat, position in trip.before {
-    if trip.has_aboard(seat) or position.spot is :out_of_use { continue }
+    if trip.finds(seat) or position.spot is :out_of_use { continue }
     lines.push("{say.seat(seat)} is {whereabouts(say, position, trip.ride.plan.start())}.")
   }
 

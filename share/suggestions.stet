@@ -47,7 +47,7 @@ pub fn taking(trip: Trip, seat: Str, needs_booster: [ChildId]) -> SeatPlan {
 // The booster that a short ride most likely wants: one that its driver chose and won't find.
 pub fn seat_to_fetch(lists: Roster, trip: Trip) -> SeatId? {
   seats = listed(lists.seats).map(seat => seat.id)
-  seats.min_by(seat => (trip.has_aboard(seat), not trip.ride.plan.takes(seat)))
+  seats.min_by(seat => (trip.finds(seat), not trip.ride.plan.takes(seat)))
 }
 
 // The last minute that's in time for the ride, or else the next evening from `monday` on.

@@ -5,7 +5,8 @@ part proofs/tracing
 
 import time { Date }
 import ./handover { Attempt, hand_over, handed_over, Handover, is_waiting }
-import ./ride { Ride, SchoolTime }
+import ./needs { needs_before, NeedsBefore }
+import ./ride { Ride, SchoolTime, week_after }
 import ./roster { ChildId, ParentId, SeatId }
 import ./sighting { as_sighted, Sighting }
 import ./trip { drive, ending_spot, is_found, Position, Spot, Trip, Whereabouts }
@@ -23,6 +24,7 @@ pub data Schedule {
   sightings: List<Sighting> = [],
   removals: Map<SeatId, SchoolTime> = Map(),
   needs_booster: List<ChildId> = [],
+  past_needs: List<NeedsBefore> = [],
 }
 
 type Event = start(Start) | handover(Handover) | ride(Ride) | sighting(Sighting)
@@ -70,35 +72,74 @@ fn Event.counts(self, whereabouts: Whereabouts) -> Bool {
   }
 }
 
-fn apply(edit whereabouts: Whereabouts, event: Event) {
-  claim every seat: SeatId {
-    whereabouts.get(seat) == moved((old whereabouts).get(seat), seat, event)
-  }
+// All that an event's outcome depends on, other than where the boosters are.
+data Terms {
+  removals: Map<SeatId, SchoolTime>,
+  needs_booster: List<ChildId>,
+  past_needs: List<NeedsBefore>,
+}
+
+fn Schedule.terms(self) -> Terms {
+  Terms { removals: @removals, needs_booster: @needs_booster, past_needs: @past_needs }
+}
+
+// Where the boosters are after one more event.
+fn Terms.apply(self, take whereabouts: Whereabouts, event: Event) -> Whereabouts {
+  spec before = old whereabouts
+  claim every seat: SeatId { result.get(seat) == moved(self, before, seat, event) }
 
   // No ride or sighting brings back a booster that's out of use.
-  claim every seat, was in old whereabouts {
-    if was.spot is :out_of_use and event is :ride(_) | :sighting(_) { whereabouts.get(seat) == was }
+  claim every seat, was in before {
+    if was.spot is :out_of_use and event is :ride(_) | :sighting(_) { result.get(seat) == was }
   }
 
   // No ride or start makes a missing booster count.
-  claim every seat, was in old whereabouts {
+  claim every seat, was in before {
     if was.spot is :missing and event is :ride(_) | :start(_) {
-      whereabouts.get(seat)?.spot is some(:missing | :out_of_use)
+      result.get(seat)?.spot is some(:missing | :out_of_use)
     }
   }
 
-  if not event.counts(whereabouts) { return }
+  // A ride does nothing to a booster that it doesn't have aboard.
+  claim every seat, was in before {
+    if event is :ride(ride) and not is_removed(@removals.get(seat), ride.plan.start()) {
+      @trip(before, ride).has_aboard(seat) or result.get(seat) == was
+    }
+  }
+
+  if not event.counts(whereabouts) { return whereabouts }
   match event {
     :start(start) => whereabouts[start.seat] = Position { spot: start.spot, since: event.time() }
     :handover(handover) => hand_over(edit whereabouts, handover)
-    :ride(ride) => drive(edit whereabouts, ride)
+    :ride(ride) => drive(edit whereabouts, ride, @left_waiting(whereabouts, ride))
     :sighting(seen) => whereabouts[seen.seat] = seen.overrule(whereabouts.get(seen.seat))
   }
+
+  whereabouts
 }
 
-// No booster's way depends on another's, so one that has been removed is traced like the rest, and
-// is taken out of use here, before anyone is told where it is.
-fn Schedule.after_removals(self, traced: Whereabouts, moment: SchoolTime) -> Whereabouts {
+fn Terms.trip(self, traced: Whereabouts, ride: Ride) -> Trip {
+  needs = needs_before(week_after(ride.plan.date.monday()), @past_needs, @needs_booster)
+  Trip(ride, @after_removals(traced, ride.plan.start()), needs)
+}
+
+// The boosters that the ride finds, but doesn't pick up.
+fn Terms.left_waiting(self, traced: Whereabouts, ride: Ride) -> List<SeatId> {
+  claim every seat: SeatId { result.has(seat) == is_passed_by(@trip(traced, ride), seat) }
+
+  // Seating the children is slow, and only matters if a booster is already where it's to be left.
+  is_any_there = ride.plan.seats.any(chosen => {
+    traced.get(chosen.seat) is some(it) and it.spot is :at(place) and chosen.leave_at == place
+  })
+
+  if not is_any_there { return [] }
+  trip = @trip(traced, ride)
+  trip.loads.map(load => load.seat).filter(seat => not trip.has_aboard(seat))
+}
+
+// A booster that has been removed is traced like the rest, and is taken out of use here, before a
+// child is given it or anyone is told where it is.
+fn Terms.after_removals(self, traced: Whereabouts, moment: SchoolTime) -> Whereabouts {
   claim every seat: SeatId {
     result.get(seat) == unless_removed(traced.get(seat), @removals.get(seat), moment)
   }
@@ -124,7 +165,7 @@ pub fn Schedule.trips(self) -> List<Trip> {
 
   // Each is judged by where all that came before it has left the boosters.
   claim every trip in result {
-    identical(trip, Trip(trip.ride, trip.before, @needs_booster))
+    identical(trip, Trip(trip.ride, trip.before, @needs_for(trip.ride)))
   }
 
   claim if @has_no_repeats() {
@@ -137,14 +178,15 @@ pub fn Schedule.trips(self) -> List<Trip> {
   // No child counts on a booster that was removed before their ride left, wherever it was.
   claim if @has_no_repeats() {
     every trip in result {
-      every seat, at in @removals { trip.ride.plan.start() <= at or not trip.has_aboard(seat) }
+      every seat, at in @removals { trip.ride.plan.start() <= at or not trip.finds(seat) }
     }
   }
 
+  terms = @terms()
   var whereabouts = copy @opening, trips = List<Trip>()
   events = @events()
   for done, event in events {
-    invariant are_followed(@opening, events[..done], whereabouts)
+    invariant identical(whereabouts, followed(terms, @opening, events[..done]))
     invariant every ride in @rides {
       if events[..done].has(:ride(ride)) {
         any trip in trips { trip.ride == ride }
@@ -157,7 +199,7 @@ pub fn Schedule.trips(self) -> List<Trip> {
 
     invariant if @has_no_repeats() { trips.all_distinct(trip => trip.ride.id) }
     invariant every trip in trips {
-      identical(trip, Trip(trip.ride, trip.before, @needs_booster))
+      identical(trip, Trip(trip.ride, trip.before, @needs_for(trip.ride)))
     }
 
     invariant if @has_no_repeats() {
@@ -171,10 +213,10 @@ pub fn Schedule.trips(self) -> List<Trip> {
     proof if @has_no_repeats() { follows_the_trips(self, events, done, trips) }
     if event is :ride(ride) {
       proof if @has_no_repeats() { earlier_events(self, events, done) }
-      trips.push(Trip(ride, @after_removals(whereabouts, ride.plan.start()), @needs_booster))
+      trips.push(terms.trip(whereabouts, ride))
     }
 
-    apply(edit whereabouts, event)
+    whereabouts = terms.apply(whereabouts, event)
   }
 
   trips
@@ -191,10 +233,11 @@ pub fn Schedule.attempts(self) -> List<Attempt> {
     every attempt in result { attempt.before == @position_for(attempt.handover) }
   }
 
+  terms = @terms()
   var whereabouts = copy @opening, attempts = List<Attempt>()
   events = @events()
   for done, event in events {
-    invariant are_followed(@opening, events[..done], whereabouts)
+    invariant identical(whereabouts, followed(terms, @opening, events[..done]))
     invariant every handover in @handovers {
       if events[..done].has(:handover(handover)) {
         any attempt in attempts { attempt.handover == handover }
@@ -203,11 +246,11 @@ pub fn Schedule.attempts(self) -> List<Attempt> {
 
     if event is :handover(handover) {
       proof if @has_no_repeats() { earlier_events(self, events, done) }
-      found = @after_removals(whereabouts, handover.errand.at())
+      found = terms.after_removals(whereabouts, handover.errand.at())
       attempts.push(Attempt { handover, before: found.get(handover.errand.seat) })
     }
 
-    apply(edit whereabouts, event)
+    whereabouts = terms.apply(whereabouts, event)
   }
 
   attempts
@@ -252,6 +295,7 @@ pub fn Move.shifts(self, seat: Str) -> Bool {
 pub fn Schedule.moves(self) -> List<Move> {
   trips = Map.of(@trips(), trip => (copy trip.ride.id, copy trip))
   attempts = Map.of(@attempts(), attempt => (copy attempt.handover.id, copy attempt))
+  terms = @terms()
   var whereabouts = copy @opening, moves = List<Move>()
   for event in @events() {
     match event {
@@ -261,7 +305,7 @@ pub fn Schedule.moves(self) -> List<Move> {
       :sighting(sighting) => moves.push(:sighting(sighting, event.counts(whereabouts)))
     }
 
-    apply(edit whereabouts, event)
+    whereabouts = terms.apply(whereabouts, event)
   }
 
   moves
@@ -269,23 +313,27 @@ pub fn Schedule.moves(self) -> List<Move> {
 
 // Where the boosters are, or are being driven to. A ride that leaves at `moment` hasn't moved any.
 pub fn Schedule.whereabouts_at(self, moment: SchoolTime) -> Whereabouts {
+  terms = @terms()
   var whereabouts = copy @opening
   for event in @events() {
     has_happened = if event is :ride(_) { event.time() < moment } else { event.time() <= moment }
-    if has_happened { apply(edit whereabouts, event) }
+    if has_happened { whereabouts = terms.apply(whereabouts, event) }
   }
 
-  @after_removals(whereabouts, moment)
+  terms.after_removals(whereabouts, moment)
 }
 
 // Takes no notice of removals.
 pub fn Schedule.final_whereabouts(self) -> Whereabouts {
-  claim if @has_no_repeats() { are_followed(@opening, in_order(@all_events()), result) }
+  claim if @has_no_repeats() {
+    identical(result, followed(@terms(), @opening, in_order(@all_events())))
+  }
 
+  terms = @terms()
   var whereabouts = copy @opening
   events = @events()
   proof if @has_no_repeats() { only_one_order(events, @all_events()) }
-  for event in events { apply(edit whereabouts, event) }
+  for event in events { whereabouts = terms.apply(whereabouts, event) }
 
   whereabouts
 }
@@ -298,6 +346,7 @@ pub fn Schedule.between(take self, monday: Date, until: Date?) -> Schedule {
   claim result.handovers == (old @handovers).filter(it => is_between(it.errand.date, monday, until))
   claim result.sightings == (old @sightings).filter(it => is_between(it.date(), monday, until))
   claim result.needs_booster == old @needs_booster and identical(result.removals, old @removals)
+  claim identical(result.past_needs, old @past_needs)
   claim if (old self).has_no_repeats() { result.has_no_repeats() }
 
   // Each ride finds the boosters just where it would if all the weeks were traced.
@@ -319,6 +368,7 @@ pub fn Schedule.between(take self, monday: Date, until: Date?) -> Schedule {
     sightings: @sightings.filter(it => it.date() >= monday and is_before(it.date(), until)),
     removals: @removals,
     needs_booster: @needs_booster,
+    past_needs: @past_needs,
   }
 
   var earlier = self

@@ -1,5 +1,6 @@
 import time { TimeOfDay }
 import ./handover { Errand }
+import ./itinerary { Itinerary }
 import ./ride { clock, day, leaving_at, Direction, Plan, Rider, sample_ride, SeatPlan }
 import ./trip { take_to }
 
@@ -185,11 +186,14 @@ pub data Term {
   sketches: [(DayChoice, Sketch); 12],
   errands: [(DayChoice, Slot, Booster, Where, Where); 16],
   sightings: [(DayChoice, Slot, Booster, Where); 6],
+  first_weeks_needs: List<Kid>,
 }
 
 // Monday's rides begin at midnight, along with the week, and Sunday's run until just before it.
 pub fn Term.schedule(self) -> Schedule {
   var schedule = @first_day.schedule()
+  children = @first_weeks_needs.map(kid => Text(kid.name))
+  schedule.past_needs = [NeedsBefore { monday: day(8), children }]
 
   // The green booster is only listed once it's given a start here.
   schedule.starts.retain(start => start.seat != "green")
@@ -264,11 +268,12 @@ fn Sketch.plan(self, date: Date, first_slot: TimeOfDay) -> Plan {
 }
 
 // `shortfalls` has how many children are without a booster on each ride, `misses` whether each
-// handover misses, and `spots` where the boosters end up.
+// handover misses, and `spots` where the boosters end up. `listed` has them as they first appeared.
 pub data Driven {
   shortfalls: Map<Text, Int> = Map(),
   misses: Map<Text, Bool> = Map(),
   spots: Map<Text, Spot> = Map(),
+  listed: List<Text> = [],
 }
 
 // Drives the days before `until` one by one, from March 1. The rides, handovers and sightings have
@@ -276,7 +281,7 @@ pub data Driven {
 pub fn drive_by_the_clock(schedule: Schedule, until: Date = day(31)) -> Driven {
   var driven = Driven {}
   for date in day(1).through(until).filter(date => date < until) {
-    for start in schedule.starts {
+    for start in schedule.starts.sorted_by(start => start.seat[..]) {
       stays_missing = driven.spots.get(start.seat) == Spot.missing and start.spot != :out_of_use
       if start.monday == date and not stays_missing { driven.spots[start.seat] = start.spot }
     }
@@ -292,6 +297,8 @@ fn Driven.add_day(edit self, date: Date, schedule: Schedule) {
   rides = schedule.rides.filter(ride => ride.plan.date == date)
   handovers = schedule.handovers.filter(handover => handover.errand.date == date)
   sightings = schedule.sightings.filter(sighting => time.date(sighting.at) == date)
+  later_rows = schedule.past_needs.filter(row => row.monday > date).sorted_by(row => row.monday)
+  needs_booster = later_rows.first()?.children else schedule.needs_booster
 
   // By booster: when its ride ends, and where it will be then.
   var on_the_road = Map<Text, (TimeOfDay, Spot)>(), ticks = List<TimeOfDay>()
@@ -318,7 +325,10 @@ fn Driven.add_day(edit self, date: Date, schedule: Schedule) {
     }
 
     for ride in rides.filter(ride => ride.plan.leaves == now) {
-      (aboard, choices) = drive_stop_by_stop(ride.plan, edit @spots, schedule.needs_booster)
+      @listed += @spots.keys().filter(seat => not @listed.has(seat))
+      (found, choices) = drive_stop_by_stop(ride.plan, @spots, needs_booster)
+      aboard = found.filter(seat => not @is_left_waiting(ride, needs_booster, seat))
+      @spots.retain((seat, _) => not aboard.has(seat))
       for seat in aboard {
         place = ride.plan.seats.first_where(it => it.seat == seat)?.leave_at
         spot: Spot = if place is some(id) { :at(id) } else { :in_car(ride.plan.car) }
@@ -338,10 +348,23 @@ fn Driven.add_day(edit self, date: Date, schedule: Schedule) {
   }
 }
 
-// Returns the boosters that end up aboard, and those that each child in need finds on getting in.
+// Several seatings may be as good, so only the driver's list can say whether a booster that's
+// already where it's to be left is picked up.
+fn Driven.is_left_waiting(self, ride: Ride, needs_booster: [Text], seat: Text) -> Bool {
+  place = ride.plan.seats.first_where(it => it.seat == seat)?.leave_at else return false
+  if @spots[seat] != Spot.at(place) { return false }
+  before = Map.of(@listed.filter(id => @spots.has(id)), id => {
+    (copy id, Position { spot: @spots[id], since: ride.plan.start() })
+  })
+
+  Itinerary(Trip(ride, before, needs_booster)).stops.all(stop => not stop.collect.has(seat))
+}
+
+// Returns the boosters that the driver finds, and those that each child in need finds on getting
+// in.
 fn drive_stop_by_stop(
   plan: Plan,
-  edit spots: Map<Text, Spot>,
+  spots: Map<Text, Spot>,
   needs_booster: [Text],
 ) -> (List<Text>, List<List<Text>>) {
   var aboard = spots.keys().filter(seat => spots.get(seat) == Spot.in_car(plan.car))
@@ -366,7 +389,6 @@ fn drive_stop_by_stop(
     }
   }
 
-  spots.retain((seat, _) => not aboard.has(seat))
   (aboard, choices)
 }
 
@@ -475,7 +497,7 @@ test "a removal spares the rides that have begun, and the rest agree with the cl
       if trip.ride.plan.start() <= at {
         expect trip == before[i]
       } else {
-        expect not trip.has_aboard(booster.name)
+        expect not trip.finds(booster.name)
       }
     }
   }

@@ -30,7 +30,7 @@ pub type Means = handover | sighting
 
 pub type Whereabouts = Map<SeatId, Position>
 
-// A booster that's on a ride. `collected_at` is a stop, or none if it was already in the car.
+// A booster that a ride finds. `collected_at` is a stop, or none if it was already in the car.
 pub data Load { key seat: SeatId, collected_at: Int? }
 
 pub data Trip {
@@ -80,10 +80,17 @@ pub fn Trip.new(ride: Ride, before: Whereabouts, needs_booster: [ChildId]) -> Tr
     }
   }
 
-  // The boosters aboard are those that `drive` moves, and every child's is one of them.
+  // Each booster that it finds comes aboard, unless it's to be left where it's waiting and no child
+  // sits in it. So every child's does.
   claim identical((result.ride, result.before), (ride, before))
   claim every seat: SeatId {
-    result.has_aboard(seat) == (before.get(seat) is some(it) and is_found(ride.plan, seat, it))
+    result.finds(seat) == (before.get(seat) is some(it) and is_found(ride.plan, seat, it))
+  }
+
+  claim every seat: SeatId {
+    is_there = before.get(seat)?.spot is some(:at(place)) and ride.plan.destination(seat) == place
+    result.has_aboard(seat)
+      == (result.finds(seat) and (not is_there or is_taken(result.seating, seat)))
   }
 
   claim every _, seat in result.seating { result.has_aboard(seat) }
@@ -96,11 +103,21 @@ pub fn Trip.new(ride: Ride, before: Whereabouts, needs_booster: [ChildId]) -> Tr
 }
 
 pub fn Trip.is_ready(self) -> Bool { @unseated.is_empty() }
-pub fn Trip.has_aboard(self, seat: Str) -> Bool { @loads.any(load => load.seat == seat) }
+pub fn Trip.finds(self, seat: Str) -> Bool { @loads.any(load => load.seat == seat) }
+
+pub fn Trip.has_aboard(self, seat: Str) -> Bool {
+  @loads.any(load => load.seat == seat and not @leaves_waiting(load))
+}
+
+// There's no point in carrying an empty booster round to where it already is.
+pub fn Trip.leaves_waiting(self, load: Load) -> Bool {
+  stop = load.collected_at else return false
+  @ride.plan.destination(load.seat) == @route[stop] and @child_in(load.seat) is none
+}
 
 // The boosters that the driver chose, but won't find.
 pub fn Trip.missing(self) -> List<SeatId> {
-  @ride.plan.seats.map(chosen => chosen.seat).filter(seat => not @has_aboard(seat))
+  @ride.plan.seats.map(chosen => chosen.seat).filter(seat => not @finds(seat))
 }
 
 // The boosters that the driver didn't choose, but which a child who has none would find waiting.
@@ -110,7 +127,7 @@ pub fn Trip.seats_that_would_help(self) -> List<SeatId> {
     var plan = copy @ride.plan
     plan.seats.push(SeatPlan { seat })
     load = load_of(plan, seat, @before.get(seat) else return false) else return false
-    not @has_aboard(seat) and riders.any(rider => is_aboard_for(plan, load, rider))
+    not @finds(seat) and riders.any(rider => is_aboard_for(plan, load, rider))
   })
 }
 
@@ -244,14 +261,14 @@ fn bother(plan: Plan, load: Load, rider: Rider, riders: [Rider]) -> (Bool, Bool,
 
 // ## Where the boosters end up
 
-pub fn drive(edit whereabouts: Whereabouts, ride: Ride) {
+pub fn drive(edit whereabouts: Whereabouts, ride: Ride, left_waiting: [SeatId]) {
   // No booster appears or vanishes.
   claim every seat: SeatId { whereabouts.has(seat) == (old whereabouts).has(seat) }
 
-  // One that the ride finds ends where its driver said, once the ride is over. The rest don't move.
+  // One that the ride takes ends where its driver said, once the ride is over. The rest don't move.
   claim every seat, position in old whereabouts {
     whereabouts.get(seat)
-      == if is_found(ride.plan, seat, position) {
+      == if is_found(ride.plan, seat, position) and not left_waiting.has(seat) {
         Position {
           spot: ending_spot(ride.plan, seat),
           since: ride.plan.end(),
@@ -263,7 +280,7 @@ pub fn drive(edit whereabouts: Whereabouts, ride: Ride) {
   }
 
   for seat, edit position in whereabouts {
-    if load_of(ride.plan, seat, position) is none { continue }
+    if load_of(ride.plan, seat, position) is none or left_waiting.has(seat) { continue }
     position = Position {
       spot: ending_spot(ride.plan, seat),
       since: ride.plan.end(),

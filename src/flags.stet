@@ -29,7 +29,7 @@ fn update_flags(before: State, edit after: State, edit tx: saved_state.Tx) {
   now = after.school_time(tx.now)
   trips = open_trips(
     after.starts, after.rides, after.handovers, after.sightings, after.removals, after.children,
-    now,
+    after.past_needs, now,
   )
   drop_canceled(edit after.flags, after.rides)
   left_short = flag_trips(edit after.flags, trips, tx.user_id, cause)
@@ -45,9 +45,10 @@ fn open_trips(
   sightings: Sightings,
   removals: Removals,
   children: Children,
+  past_needs: NeedsByWeek,
   now: SchoolTime,
 ) -> List<Trip> {
-  spec whole = whole_schedule(starts, rides, handovers, sightings, removals, children)
+  spec whole = whole_schedule(starts, rides, handovers, sightings, removals, children, past_needs)
   claim result.all_distinct(trip => trip.ride.id)
   claim every ride in whole.rides {
     (ride.plan.date >= time.date(now).monday()) == any trip in result { trip.ride == ride }
@@ -57,10 +58,10 @@ fn open_trips(
     rides.row(trip.ride.id) is not none
       and whole.rides.has(trip.ride)
       and whole.leads_to(trip.ride, trip.before)
-      and identical(trip, Trip(trip.ride, trip.before, whole.needs_booster))
+      and identical(trip, Trip(trip.ride, trip.before, whole.needs_for(trip.ride)))
   }
 
-  whole_schedule(starts, rides, handovers, sightings, removals, children)
+  whole_schedule(starts, rides, handovers, sightings, removals, children, past_needs)
     .between(this_monday(now), none)
     .trips()
 }
@@ -206,7 +207,9 @@ spec fn has_same_plan(before: State, after: State) -> Bool {
 }
 
 spec fn are_up_to_date(was: Flags, db: State, by: Str, now: SchoolTime) -> Bool {
-  trips = open_trips(db.starts, db.rides, db.handovers, db.sightings, db.removals, db.children, now)
+  trips = open_trips(
+    db.starts, db.rides, db.handovers, db.sightings, db.removals, db.children, db.past_needs, now,
+  )
   (every trip in trips { is_flagged_rightly(was, db.flags, trip, by) }) and every id: Text {
     match db.rides.row(id) {
       none => db.flags.row(id) is none
@@ -235,7 +238,9 @@ spec fn has_got_shorter(was: Flags, trip: Trip) -> Bool {
 // Someone else has left the ride shorter, and it isn't over. `db` has the flags as they were.
 spec fn is_owed_mail(db: State, ride: Ride, by: Str, moment: Moment) -> Bool {
   now = db.school_time(moment)
-  trips = open_trips(db.starts, db.rides, db.handovers, db.sightings, db.removals, db.children, now)
+  trips = open_trips(
+    db.starts, db.rides, db.handovers, db.sightings, db.removals, db.children, db.past_needs, now,
+  )
   ride.driver != by
     and ride.plan.end() > now
     and any trip in trips { trip.ride == ride and has_got_shorter(db.flags, trip) }
@@ -243,6 +248,8 @@ spec fn is_owed_mail(db: State, ride: Ride, by: Str, moment: Moment) -> Bool {
 
 spec fn is_short_in(db: State, trip: Trip, moment: Moment) -> Bool {
   now = db.school_time(moment)
-  trips = open_trips(db.starts, db.rides, db.handovers, db.sightings, db.removals, db.children, now)
+  trips = open_trips(
+    db.starts, db.rides, db.handovers, db.sightings, db.removals, db.children, db.past_needs, now,
+  )
   not trip.is_ready() and any traced in trips { identical(traced, trip) }
 }

@@ -1,13 +1,15 @@
 // A booster that a driver chose, but that their list never picks up, stays where it's waiting.
-import calls { Edit }
+import calls { Edit, Seen }
 import test_tabs { css }
 import server/scenarios { checkpoint, wait }
 import ../share/handover { Errand }
-import ../share/ride { clock, Plan, Ride }
-import ../share/trip { take_to }
-import ./carpool { Carpool, mail_to, set_up }
+import ../share/ride { clock, day, Plan, Ride }
+import ../share/trip { Spot, take_to }
+import ./carpool { Carpool, mail_to, set_up, wait_until }
 import ./main { play }
+import ./plans
 import ./rides
+import ./seats
 
 with scenarios, test_tabs
 
@@ -74,5 +76,46 @@ test "it goes on the road once a child sits in it" {
     _ = pool.lena.parent.send(Server.rides.update(lenas.id, with_ben))
     expect pool.readiness() == [true, false]
     expect pool.flags().map(flag => (flag.ride, flag.by)) == [(priyas.id, pool.lena.id)]
+  })
+}
+
+test "it goes on the road once the booster that the child would have had is removed" {
+  play(() => {
+    pool = set_up()
+    usual = pool.tom.plan(2, :to_school, [pool.tom], [take_to(pool.red, pool.priya.home)])
+    _ = pool.tom.parent.send(Server.rides.add(Plan { ..usual, first_stop: pool.priya.home }))
+    _ = pool.take_ada_to_school(2)
+    has_begun = each(false, true)
+    if has_begun { wait_until(2, "08:10") }
+    pool.organizer.send(Server.seats.remove(Seen.of(pool.lists().seats[1])))
+    expect pool.readiness() == [true, has_begun]
+  })
+}
+
+test "a child who comes to need a booster doesn't change where an earlier week left it" {
+  play(() => {
+    pool = set_up()
+    _ = both_choose_red(pool)
+    _ = pool.lena.drives(9, :from_school, [pool.priya], [take_to(pool.red, pool.priya.home)])
+    is_over = each(false, true)
+    wait_until(if is_over { 8 } else { 5 }, "09:00")
+    pool.set_need(pool.lena, true)
+    next_week = pool.lena.parent.send(Server.plans.outlook(day(8)))
+    expect next_week.opening()[pool.red].spot
+      == Spot.at(if is_over { "school" } else { pool.priya.home })
+    expect next_week.flags.size == if is_over { 0 } else { 1 }
+  })
+}
+
+test "the boosters' screen leaves it where it is" {
+  play(() => {
+    pool = set_up()
+    _ = toms_ride(pool)
+    wait_until(2, "15:10")
+    tab = pool.lena.parent.open_tab("/boosters")
+    expect tab.is_visible("Now at Shah home")
+    expect tab.attribute(css("path.seat-red"), "d") == "M0 41 H100"
+    expect tab.texts(css(".journey:first-child li"))[1]
+      == "Tue Tom doesn't pick it up, so it stays at Shah home"
   })
 }

@@ -6,14 +6,7 @@ part of state
 fn State.needs_before(self, monday: Date) -> List<Text> {
   claim every child: Text { result.has(child) == @needed_before(monday, child) }
 
-  later = @past_needs.all().keys().filter(key => key >= monday)
-  prove every key: Date {
-    later.has(key) == (key >= monday and @past_needs.row(key) is not none)
-  }
-
-  next = later.min() else return needing_boosters(@children)
-  prove every key: Date { key < monday or key >= next or @past_needs.row(key) is none }
-  (@past_needs.get(next) else panic("it's one of the keys")).children
+  needs_before(monday, all_past_needs(@past_needs), needing_boosters(@children))
 }
 
 fn keep_past_needs(before: State, edit after: State, moment: Moment) {

@@ -7,6 +7,7 @@ type Handovers = store.Table<Text, SavedHandover>
 type Sightings = store.Table<Text, SavedSighting>
 type Removals = store.Table<Text, SavedRemoval>
 type Children = store.Table<Text, Listing<Child>>
+type NeedsByWeek = store.Table<Date, PastNeeds>
 
 fn SavedRide.with_id(self, id: Str) -> Ride { Ride { id, driver: @driver, plan: @plan } }
 
@@ -81,14 +82,16 @@ fn State.first_clash(self, ride: Ride) -> Ride? {
     .first_where(other => other.id != ride.id and clash(ride, other) is not none)
 }
 
-// The plan from one Monday until another, or else to its end. It goes by who needs a booster as
-// the last of those weeks ends.
+// The plan from one Monday until another, or else to its end. Each week goes by who needs a booster
+// as it ends.
 fn State.schedule_from(self, monday: Date, until: Date?) -> Schedule {
-  spec whole = whole_schedule(@starts, @rides, @handovers, @sightings, @removals, @children)
-  claim result.has_no_repeats() and if until is none { result.needs_booster == whole.needs_booster }
-  claim if until is some(end) {
+  spec whole =
+    whole_schedule(@starts, @rides, @handovers, @sightings, @removals, @children, @past_needs)
+  claim result.has_no_repeats() and result.needs_booster == whole.needs_booster
+  claim every ride: Ride {
+    end = week_after(ride.plan.date.monday())
     every child: Text {
-      result.needs_booster.has(child) == @needed_before(end, child)
+      result.needs_for(ride).has(child) == @needed_before(end, child)
     }
   }
 
@@ -97,10 +100,8 @@ fn State.schedule_from(self, monday: Date, until: Date?) -> Schedule {
     every found: Whereabouts { result.leads_to(ride, found) == whole.leads_to(ride, found) }
   }
 
-  var schedule = whole_schedule(@starts, @rides, @handovers, @sightings, @removals, @children)
+  whole_schedule(@starts, @rides, @handovers, @sightings, @removals, @children, @past_needs)
     .between(monday, until)
-  if until is some(end) { schedule.needs_booster = @needs_before(end) }
-  schedule
 }
 
 // This takes just the tables that it reads, so a proof knows that no other can affect it.
@@ -111,6 +112,7 @@ fn whole_schedule(
   sightings: Sightings,
   removals: Removals,
   children: Children,
+  past_needs: NeedsByWeek,
 ) -> Schedule {
   claim result.opening.is_empty() and result.has_no_repeats()
   claim every start: Start {
@@ -140,6 +142,7 @@ fn whole_schedule(
     sightings: all_sightings(sightings),
     removals: Map.of(removals.all().to_list(), ((seat, saved)) => (copy seat, saved.at)),
     needs_booster: needing_boosters(children),
+    past_needs: all_past_needs(past_needs),
   }
 }
 
@@ -161,4 +164,12 @@ fn needing_boosters(children: Children) -> List<Text> {
   }
 
   entries(children).filter(it => it.details.needs_booster).map(it => it.id)
+}
+
+fn all_past_needs(past_needs: NeedsByWeek) -> List<NeedsBefore> {
+  claim every row: NeedsBefore {
+    result.has(row) == (past_needs.row(row.monday)?.children == row.children)
+  }
+
+  past_needs.all().map(row => NeedsBefore { monday: row.key(), children: row.value().children })
 }

@@ -8,6 +8,10 @@ test "folding the earlier weeks into an opening agrees with driving them all" (t
   for ride in whole.rides { db.add_ride(ride) }
   for handover in whole.handovers { db.add_handover(handover) }
   for sighting in whole.sightings { db.add_sighting(sighting) }
+  for row in whole.past_needs {
+    db.past_needs.put(row.monday, PastNeeds { children: row.children })
+  }
+
   for name in ["ada", "ben", "cleo", "dev"] {
     child = Child { name: "Someone", home: "north", needs_booster: whole.needs_booster.has(name) }
 

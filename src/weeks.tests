@@ -7,6 +7,7 @@ import time { Date }
 import zone as calendar
 import server/scenarios { checkpoint, Checkpoint, wait }
 import ../share/handover { Errand, Handover }
+import ../share/needs { NeedsBefore }
 import ../share/ride { clock, day, Direction, Plan, Ride, SeatPlan }
 import ../share/roster { Child, find, Seat }
 import ../share/sighting { Sighting }
@@ -181,7 +182,17 @@ fn Model.take_step(edit self, step: Step) {
   @compare(since, by)
 }
 
+// Each week keeps the needs that it ends with, unless a time zone reopens it.
+fn Model.close_weeks(edit self) {
+  monday = @today().monday()
+  @whole.past_needs.retain(row => row.monday <= monday)
+  if @whole.past_needs.all(row => row.monday != monday) {
+    @whole.past_needs.push(NeedsBefore { monday, children: @whole.needs_booster })
+  }
+}
+
 fn Model.compare(edit self, since: Checkpoint, by: Str) {
+  @close_weeks()
   (left_short, missed) = @retrace(by)
   @check_flags()
   @check_mail(since, left_short.filter(it => it.driver != by), missed.filter(it => it.parent != by))

@@ -79,7 +79,9 @@ proof fn earlier_events(schedule: Schedule, sorted: [Event], at: Int) {
 spec fn are_held(trips: [Trip], whereabouts: Whereabouts) -> Bool {
   every trip in trips {
     every load in trip.loads {
-      whereabouts.get(load.seat) is some(position) and trip.ride.plan.end() <= position.since
+      if trip.has_aboard(load.seat) {
+        whereabouts.get(load.seat) is some(position) and trip.ride.plan.end() <= position.since
+      }
     }
   }
 }
@@ -103,12 +105,14 @@ proof fn follows_the_trips(schedule: Schedule, sorted: [Event], at: Int, trips: 
 
 // ## Folding the earlier weeks
 
-proof fn follows_in_two_parts(opening: Position?, seat: SeatId, first: [Event], second: [Event]) {
-  claim followed(opening, seat, first + second)
-    == followed(followed(opening, seat, first), seat, second)
+proof fn follows_in_two_parts(terms: Terms, opening: Whereabouts, first: [Event], second: [Event]) {
+  claim identical(
+    followed(terms, opening, first + second),
+    followed(terms, followed(terms, opening, first), second),
+  )
 
   if second.size > 0 {
-    follows_in_two_parts(opening, seat, first, second[..second.size - 1])
+    follows_in_two_parts(terms, opening, first, second[..second.size - 1])
   }
 }
 
@@ -239,18 +243,16 @@ proof fn folding_changes_nothing(
   until: Date?,
 ) {
   require whole.has_no_repeats() and are_parts(whole, earlier, wanted, monday, until)
-  require are_followed(whole.opening, in_order(earlier.all_events()), wanted.opening)
-  require identical(wanted.removals, whole.removals)
+  require identical(
+    wanted.opening,
+    followed(whole.terms(), whole.opening, in_order(earlier.all_events())),
+  )
+  require identical(wanted.terms(), whole.terms())
   claim every ride in wanted.rides {
     every found: Whereabouts { wanted.leads_to(ride, found) == whole.leads_to(ride, found) }
   } by {
     splits_in_order(whole, earlier, wanted, monday, until, ride)
     (first, second) = (in_order(earlier.all_events()), in_order(wanted.events_before(:ride(ride))))
-    prove every seat: SeatId {
-      followed(wanted.opening.get(seat), seat, second)
-        == followed(whole.opening.get(seat), seat, first + second)
-    } by {
-      follows_in_two_parts(whole.opening.get(seat), seat, first, second)
-    }
+    follows_in_two_parts(whole.terms(), whole.opening, first, second)
   }
 }

@@ -172,6 +172,8 @@ view Leg(outlook: Outlook, trip: Trip, seat: Str) {
       <div>
         "{@driver} {if @ending is :in_car(_) { "keeps" } else { "leaves" }} it {words.spot(outlook.lists, @ending)}"
       </div>
+    } else if trip.finds(seat) {
+      <div>"{@driver} doesn't pick it up, so it stays {words.spot(outlook.lists, @ending)}"</div>
     } else {
       <div class="danger">"{@driver} wants it, but won't find it"</div>
     }
