@@ -6,7 +6,7 @@ import ../share/handover { Errand }
 import ../share/ride { day, SeatPlan }
 import ../share/roster { Seat }
 import ../share/trip { take_to }
-import ./carpool { kept_in_the_van, wait_until }
+import ./carpool { kept_in_the_van, set_up, wait_until }
 import ./main { play }
 import ./plans
 import ./seats
@@ -263,6 +263,28 @@ test "a short ride suggests a handover that mends it, which can be moved to the 
     // Thursday's ride would then leave it at school.
     tab.type("Day", "2027-03-04")
     expect tab.texts(css("dialog .notice li")) == ["Thursday, Mar 4, to school, with Lena"]
+  })
+}
+
+test "both forms start with the booster that's collected too late" {
+  play(() => {
+    pool = set_up()
+    _ = pool.take_ada_to_school(3)
+    lenas = pool.lena.drives(4, :to_school, [pool.priya], [take_to(pool.red, "school")])
+    _ = pool.tom.drives(4, :to_school, [pool.tom])
+    wait_until(3, "18:00")
+    tab = pool.lena.parent.open_tab("/rides/{lenas.id}")
+    expect tab.texts(css(".reasons li"))[0] == "Red Graco is collected too late, at School."
+    tab.click(css(".move-buttons button", text: "Plan a handover"))
+    expect [tab.value("Booster"), tab.value("From"), tab.value("To")]
+      == [pool.red, "school", pool.priya.home]
+    tab.click("Cancel")
+
+    tab.click(css(".move-buttons button", text: "Say where it is"))
+    expect tab.value("Booster") == pool.red
+    tab.type("Where it is right now", "At Shah home")
+    tab.click("Save")
+    expect pool.readiness() == [true, true, true]
   })
 }
 
