@@ -102,5 +102,6 @@
 - Both are refused for a removed booster, and a handover after its removal misses.
 - A sighting, or planning or canceling a handover, flags rides and emails their drivers like any other change, and the flag says who did which. If removing a parent cancels both rides and handovers, it names no one of them.
 - Both are offered on the boosters' screen, unless its week is over, and on a short ride that hasn't ended. Before one is saved or canceled, the page shows which rides would become ready or short, and which handovers would miss. The ride editor shows those handovers too.
+- On a short ride, both forms start with the first booster that its reason names, passing over any that's removed, or is out of use as that ride leaves. If there's none, they start with a listed one that the ride doesn't find, and rather one that its driver chose.
 - The week shows handovers, with any day of the weekend that has one, and a parent's own are among their rides in order of time. The boosters' screen draws and lists both, with who and when.
 - If a ride finds a booster where a handover or a sighting put it, its list says so, with who and when.

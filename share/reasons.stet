@@ -2,7 +2,7 @@
 // sentences, so they can only differ in what they call things.
 import time { Date }
 import ./ride { SchoolTime }
-import ./roster { SeatId }
+import ./roster { PlaceId, SeatId }
 import ./trip { Position, Spot, Trip }
 
 // What to call things. A booster begins a sentence, and the rest come within one.
@@ -15,39 +15,63 @@ pub trait Wording {
   clock(self, at: SchoolTime) -> Text
 }
 
-pub fn for_trip(say: any Wording, trip: Trip) -> List<Text> {
-  var found = trip.missing().map(seat => missing_seat(say, trip, seat))
+// One sentence of a ride's reason.
+type Reason =
+  | not_found(SeatId)
+  | too_late(SeatId, PlaceId)
+  | would_help(SeatId, Spot)
+  | none_at_hand
+  | elsewhere(SeatId)
+
+fn reasons_of(trip: Trip) -> List<Reason> {
+  var found = trip.missing().map(seat => Reason.not_found(seat))
   if trip.is_ready() { return found }
 
   // On a ride that's short, a booster only goes empty if it comes aboard too late.
   for load in trip.loads {
     stop = load.collected_at else continue
-    if trip.child_in(load.seat) is not none { continue }
-    found.push("{say.seat(load.seat)} is collected too late, at {say.place(trip.route[stop])}.")
+    if trip.child_in(load.seat) is none { found.push(:too_late(load.seat, trip.route[stop])) }
   }
 
   for seat in trip.seats_that_would_help() {
-    place = spot(say, trip.before.get(seat)?.spot else continue)
-    found.push("{say.seat(seat)} is waiting {place}, and could be taken along.")
+    found.push(:would_help(seat, trip.before.get(seat)?.spot else continue))
   }
 
-  if found.is_empty() { none_at_hand(say, trip) } else { found }
-}
-
-fn none_at_hand(say: any Wording, trip: Trip) -> List<Text> {
-  other = if trip.loads.is_empty() { "" } else { " other" }
-  var lines: List<Text> = ["No{other} booster is in the car or waiting at the pickup."]
+  if not found.is_empty() { return found }
+  found.push(:none_at_hand)
   for seat, position in trip.before {
-    if trip.finds(seat) or position.spot is :out_of_use { continue }
-    lines.push("{say.seat(seat)} is {whereabouts(say, position, trip.ride.plan.start())}.")
+    if not trip.finds(seat) and position.spot is not :out_of_use { found.push(:elsewhere(seat)) }
   }
 
-  lines
+  found
 }
 
-fn missing_seat(say: any Wording, trip: Trip, seat: SeatId) -> Text {
-  place = whereabouts(say, trip.before.get(seat), trip.ride.plan.start())
-  "{say.seat(seat)} won't be on the route. It's {place}."
+// In the order that the sentences name them.
+pub fn seats_named(trip: Trip) -> List<SeatId> {
+  reasons_of(trip).filter_map(reason => match reason {
+    :not_found(seat) | :too_late(seat, _) | :would_help(seat, _) | :elsewhere(seat) =>
+      some(copy seat)
+    :none_at_hand => none
+  })
+}
+
+pub fn for_trip(say: any Wording, trip: Trip) -> List<Text> {
+  reasons_of(trip).map(reason => sentence(say, trip, reason))
+}
+
+fn sentence(say: any Wording, trip: Trip, reason: Reason) -> Text {
+  start = trip.ride.plan.start()
+  match reason {
+    :not_found(seat) => "{say.seat(seat)} won't be on the route. It's {whereabouts(say, trip.before.get(seat), start)}."
+    :too_late(seat, place) => "{say.seat(seat)} is collected too late, at {say.place(place)}."
+    :would_help(seat, place) =>
+      "{say.seat(seat)} is waiting {spot(say, place)}, and could be taken along."
+    :none_at_hand => {
+      other = if trip.loads.is_empty() { "" } else { " other" }
+      "No{other} booster is in the car or waiting at the pickup."
+    }
+    :elsewhere(seat) => "{say.seat(seat)} is {whereabouts(say, trip.before.get(seat), start)}."
+  }
 }
 
 pub fn spot(say: any Wording, place: Spot) -> Text {

@@ -1,6 +1,7 @@
 // What the forms fill in for a parent. They can change any of it.
 import time { Date, TimeOfDay }
 import ./outlook { Outlook }
+import ./reasons { seats_named }
 import ./ride { Direction, Plan, Ride, SchoolTime, SeatPlan }
 import ./roster { Car, ChildId, Entry, listed, Roster, SeatId }
 import ./trip { Spot, Trip }
@@ -44,9 +45,15 @@ pub fn taking(trip: Trip, seat: Str, needs_booster: [ChildId]) -> SeatPlan {
 
 // ## Handovers
 
-// The booster that a short ride most likely wants: one that its driver chose and won't find.
+// The booster that a short ride most likely wants: the first in use that its reason names, or else
+// one that its driver chose and won't find.
 pub fn seat_to_fetch(lists: Roster, trip: Trip) -> SeatId? {
   seats = listed(lists.seats).map(seat => seat.id)
+  named = seats_named(trip).first_where(seat => {
+    seats.has(seat) and trip.before.get(seat) is some(position) and position.spot is not :out_of_use
+  })
+
+  if named is some(seat) { return seat }
   seats.min_by(seat => (trip.finds(seat), not trip.ride.plan.takes(seat)))
 }
 
