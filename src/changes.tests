@@ -33,7 +33,7 @@ type Step =
   | pause(is_overnight: Bool)
 
 // Tom is an organizer too, and all three start as drivers of his van. No child needs a booster, so
-// none of the email is about those.
+// none of the email is about those. Everyone is named after a child.
 data Scene { pool: Carpool, families: List<Family> }
 
 test "after any change, the week and the email say what has gone wrong" (
@@ -54,6 +54,15 @@ fn Scene.new(take pool: Carpool) -> Scene {
   pool.organizer.send(Server.people.set_role(pool.tom.id, :organizer))
   pool.tom.shares_car_with([pool.priya, pool.lena])
   for family in [pool.priya, pool.tom] { pool.set_need(family, false) }
+  for (client, name) in [
+    (pool.priya.parent, "Ada's mom"),
+    (pool.tom.parent, "Tom for Ben"),
+    (pool.lena.parent, "Cleo's mom"),
+    (pool.organizer, "Aunt of Cleo"),
+  ] {
+    _ = client.send(Server.account.rename(Edit.of(client.send(Server.account.me()).name, name)))
+  }
+
   Scene { families: [pool.priya, pool.tom, pool.lena], pool }
 }
 

@@ -4,7 +4,7 @@ import tasks
 import server/scenarios { checkpoint, Checkpoint, set_peer, wait }
 import ../share/handover { Errand }
 import ../share/ride { clock, Plan, SeatPlan }
-import ../share/roster { Car, Child, Home, Name, School, Seat }
+import ../share/roster { Car, Child, Home, Name, Parent, School, Seat }
 import ../share/trip { take_to }
 import ./account
 import ./carpool { Carpool, kept_in_the_van, mail_to, set_up, wait_until, Week }
@@ -291,6 +291,47 @@ test "all four emails withhold any word of a child's name, and keep a parent's f
     cause_all_four_emails(pool)
     expect_all_four_emails(since, tom_in_mail, red_in_mail)
   })
+}
+
+// `part` is what a family would call a child of that name. No two words have any part in common.
+table Word | text: Str     | part: Str {
+  mary     | "Mary"        | "Mary"
+  jane     | "Jane"        | "JANE's"
+  van      | "van"         | "Van"
+  smith    | "Smith-Jones" | "Jones"
+  nguyen   | "Nguyễn"      | "Nguyen"
+  chinese  | "王小明"      | "小明的"
+  japanese | "山田さくら"  | "さくちゃん"
+  katakana | "ルーク"      | "ルーの"
+  korean   | "김민준"      | "민준이"
+}
+
+test "an email gives a name just if it has no word of a child's, whoever shares that word" (
+  child: (Word, Word?, Word?),
+  named: (Word, Word?, Word?),
+  in_part: Bool,
+) {
+  childs = [some(child.0), child.1, child.2].filter_map(word => word)
+  words = [some(named.0), named.1, named.2].filter_map(word => word)
+  written = words.map(word => if in_part { word.part } else { word.text })
+  name = written.join(" ")
+  names = MailNames(Roster {
+    children: [
+      Entry { id: "c", details: Child { name: childs.map(word => word.text).join(" "), home: "" } },
+    ],
+    parents: [Entry { id: "p", details: Parent { name } }],
+    cars: [Entry { id: "v", details: Car { name, drivers: [] } }],
+    seats: [Entry { id: "s", details: Seat { name, color: :red } }],
+  })
+
+  said = InMail { names, route: [] }
+  found = [said.parent("p"), said.car("v"), said.seat("s")]
+  if words.any(word => childs.has(word)) {
+    expect found
+      == [if childs.has(words[0]) { "a parent" } else { written[0] }, "a car", "The red booster"]
+  } else {
+    expect found == [name, name, name]
+  }
 }
 
 test "neither a home nor the school is named, whatever it's called" {
