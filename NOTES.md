@@ -1,8 +1,7 @@
 # Notes
 
 ## Open questions
-- May an email give a home's name, such as "Shah home"? The reason for a short ride should say where a booster is, but no email may name a child or an address. A home's name says where a child lives, and may be its address with nothing to show that. So for now the email says "a home", and only the page says which.
-- Should the other emails withhold a parent's name such as "Ada's mom"? The one about a short ride does. The others were to stay as they are, so they still give a parent's name as that parent wrote it.
+None.
 
 ## Rules that always hold
 
@@ -75,8 +74,11 @@
 ### Why a ride is short, in its email
 - Between each ride's time and its link, the email has the page's sentences about its boosters, as they stood just after the change. One that an earlier release left waiting has none.
 - It says "the school", "a home on your route" or "a home" in place of their names.
-- It withholds the name of a booster, a car or a parent if that has a word of a child's name, or two words in a row of an address. It says "The red booster", "a car that Tom drives" or "a parent" instead. That goes by the lists as they are at the change, including what has been removed, and a home's name counts as an address if it has a number.
-- Capitals, accents and a final "s" make no difference to that. An initial doesn't count, and nor does a last name that a child shares with a parent. A nickname that isn't on the lists can't be recognized.
+
+### Names in any email
+- None gives a home's name. Each withholds the name of a booster, a car or a parent if that has a word of a child's name, or two words in a row of an address. That goes by the lists as they are at the change, including what has been removed, and a home's name counts as an address if it has a number.
+- Every word of a child's name counts, even a last name that a parent shares. An initial or a number doesn't. In Chinese, Japanese and Korean, any two characters in a row count as a word, even with a space between them, and one that's written as a word of its own isn't taken for an initial. Capitals, accents and a final "s" make no difference.
+- A parent whose name is withheld goes by the part before its first space, if that alone wouldn't be withheld, and otherwise is "a parent". A booster is "The red booster", and a car is "a car that Tom drives", or "a car" if no driver can be named.
 
 ### Handovers
 - A parent plans to carry one booster, at a day and a minute, from one spot to a different one. A spot is the school, a listed home or anyone's listed car. The time has to be still to come, and within the 26 weeks.

@@ -1,6 +1,7 @@
 // Emails a parent when someone else's change leaves a ride of theirs short, gives it a warning or
 // makes a handover of theirs miss, and the organizers when a ride is canceled. An email may be read
-// by anyone who sees the mailbox, so none has a child's name or address.
+// by anyone who sees the mailbox, so none has a child's name or address. Callers give ids, with
+// `by` for whoever made the change, and every name comes from `MailNames`.
 import error
 import json { Json }
 import smtp
@@ -46,7 +47,6 @@ Alerts is jobs.Queue {
   Value = Alert
 }
 
-// `by` is the id of whoever made the change.
 pub fn add_shortfalls(edit tx: Tx, lists: Roster, by: Str, trips: [Trip]) {
   if trips.is_empty() { return }
   names = MailNames(lists)
@@ -54,7 +54,9 @@ pub fn add_shortfalls(edit tx: Tx, lists: Roster, by: Str, trips: [Trip]) {
   add(edit tx, :shortfall, names.parent(by), rides)
 }
 
-pub fn add_warnings(edit tx: Tx, changed_by: Str, rides: [Ride]) {
+pub fn add_warnings(edit tx: Tx, lists: Roster, by: Str, rides: [Ride]) {
+  if rides.is_empty() { return }
+  changed_by = MailNames(lists).parent(by)
   add(edit tx, :warning, changed_by, rides.map(ride => (copy ride, List<Text>())))
 }
 
@@ -98,7 +100,9 @@ Misses is jobs.Queue {
 }
 
 // Each parent gets one email, however many of their handovers are listed.
-pub fn add_misses(edit tx: Tx, changed_by: Str, handovers: [Handover]) {
+pub fn add_misses(edit tx: Tx, lists: Roster, by: Str, handovers: [Handover]) {
+  if handovers.is_empty() { return }
+  changed_by = MailNames(lists).parent(by)
   var by_parent = Map<Text, List<SchoolTime>>()
   for handover in handovers {
     by_parent.get_or_insert(handover.parent, []).push(handover.errand.at())
@@ -124,7 +128,7 @@ fn Miss.text(self, site_url: Href) -> Text {
 data Cancellation { organizer: Text, changed_by: Text, rides: List<CanceledRide> }
 
 // `driver` is their name.
-pub data CanceledRide { driver: Text, start: SchoolTime, direction: Direction }
+data CanceledRide { driver: Text, start: SchoolTime, direction: Direction }
 
 Cancellation is Json { is_saved = true }
 
@@ -135,7 +139,15 @@ Cancellations is jobs.Queue {
   Value = Cancellation
 }
 
-pub fn add_cancellation(edit tx: Tx, organizer: Str, changed_by: Str, rides: [CanceledRide]) {
+pub fn add_cancellation(edit tx: Tx, organizer: Str, lists: Roster, by: Str, canceled: [Ride]) {
+  names = MailNames(lists)
+  rides = canceled.map(ride => CanceledRide {
+    driver: names.parent(ride.driver),
+    start: ride.plan.start(),
+    direction: ride.plan.direction,
+  })
+
+  changed_by = names.parent(by)
   Cancellations {}.add(edit tx, organizer, Cancellation { organizer, changed_by, rides })
 }
 

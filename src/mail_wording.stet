@@ -17,7 +17,12 @@ pub fn MailNames.new(lists: Roster) -> MailNames {
   private = PrivateWords(lists)
   var seats = names_to_give(lists.seats, private, seat => seat.name)
   var cars = names_to_give(lists.cars, private, car => car.name)
-  parents = names_to_give(lists.parents, private, parent => parent.name)
+  var parents = names_to_give(lists.parents, private, parent => parent.name)
+  for parent in lists.parents {
+    first = unicode.words(parent.details.name).first() else continue
+    if not parents.has(parent.id) and not private.are_in(first) { parents[parent.id] = first }
+  }
+
   for seat in lists.seats {
     if not seats.has(seat.id) { seats[seat.id] = "The {seat.details.color.name} booster" }
   }

@@ -183,7 +183,10 @@ test "a driver who chose no booster is told of one on the route, or else where t
 test "whatever is named after a child or an address is described instead" {
   play(() => {
     var week = ready_week()
-    (pool, named) = (copy week.pool, each("Ada's", "12 Elm St"))
+    pool = copy week.pool
+
+    // One word isn't an address.
+    (named, tom) = each(("Ada's", "a parent"), ("12 Elm St", "12"), ("Elm-Street", "a parent"))
     (is_car_shared, lists) = (each(false, true), pool.lists())
     (home, red) = (lists.homes[0].details, lists.seats[0].details)
     _ = pool.organizer.send(Server.lists.update_home(pool.priya.home, Edit.of(home, Home {
@@ -207,13 +210,21 @@ test "whatever is named after a child or an address is described instead" {
     since = checkpoint()
     week.keep_in_the_van()
     wait(1m)
-    car = if is_car_shared { "a car that Priya drives" } else { "a car" }
+    driver = if tom != "a parent" {
+      some(tom)
+    } else if is_car_shared {
+      some("Priya")
+    } else {
+      none
+    }
+
+    car = driver.map(name => Text("a car that {name} drives")) else "a car"
     expect mail_to("lena", since) == [
       [
-        "After a change by a parent, a child would be without a booster when you drive on:",
+        "After a change by {tom}, a child would be without a booster when you drive on:",
         "",
         "Thursday, March 4 at 8:00 AM",
-        "The red booster won't be on the route. It's in {car}, after a parent's ride on Wednesday, Mar 3.",
+        "The red booster won't be on the route. It's in {car}, after {tom}'s ride on Wednesday, Mar 3.",
         "https://app.example/rides/{week.lenas.id}",
       ],
     ]

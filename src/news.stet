@@ -2,8 +2,6 @@
 // change, so no mutation can forget to. They can only read the plan.
 part of state
 
-fn State.name_of(self, id: Str) -> Text { @people.get(id)?.name else "someone" }
-
 fn tell_of_warnings(before: State, after: State, edit tx: saved_state.Tx) {
   if is_unchanged(before.children, after.children) and is_unchanged(before.cars, after.cars) {
     return
@@ -12,7 +10,8 @@ fn tell_of_warnings(before: State, after: State, edit tx: saved_state.Tx) {
   warned = newly_warned(before, after, tx.user_id, after.school_time(tx.now))
   alerts.add_warnings(
     edit tx,
-    after.name_of(tx.user_id),
+    after.lists(),
+    tx.user_id,
     warned.sorted_by(ride => ride.plan.start()),
   )
 }
@@ -31,18 +30,13 @@ fn tell_of_cancellations(before: State, after: State, edit tx: saved_state.Tx) {
   if after.rides.all_changes(before.rides, (_, _, ride) => ride is not none) { return }
   canceled = canceled_in_advance(before.rides, after.rides, after.school_time(tx.now))
   if canceled.is_empty() { return }
-  rides = canceled.sorted_by(ride => ride.plan.start()).map(ride => alerts.CanceledRide {
-    driver: after.name_of(ride.driver),
-    start: ride.plan.start(),
-    direction: ride.plan.direction,
-  })
-
+  rides = canceled.sorted_by(ride => ride.plan.start())
   organizers = tx.members.list().items.filter(member => {
     member.role >= Role.organizer.rank() and after.is_member(member.id)
   })
 
   for organizer in organizers.filter(member => member.id != tx.user_id) {
-    alerts.add_cancellation(edit tx, organizer.id, after.name_of(tx.user_id), rides)
+    alerts.add_cancellation(edit tx, organizer.id, after.lists(), tx.user_id, rides)
   }
 }
 
@@ -64,5 +58,5 @@ fn tell_of_misses(before: State, after: State, edit tx: saved_state.Tx) {
   )
 
   to_tell = missed.filter(handover => handover.parent != tx.user_id)
-  alerts.add_misses(edit tx, after.name_of(tx.user_id), to_tell)
+  alerts.add_misses(edit tx, after.lists(), tx.user_id, to_tell)
 }

@@ -9,15 +9,9 @@ pub type PrivateWords { keys: Set<Text> }
 
 // What has been removed from the lists counts too.
 pub fn PrivateWords.new(lists: Roster) -> PrivateWords {
-  family_names = lists.parents.filter_map(parent => last_name(parent.details.name))
   var keys = Set<Text>()
   for child in lists.children {
-    var words = words_of(child.details.name)
-    keys.add(words.join(""))
-    if last_name(child.details.name) is some(last) and family_names.has(last) { _ = words.pop() }
-    for word in words {
-      if word.char_count() > 1 and word.to_int() is none { keys.add(word) }
-    }
+    for key in keys_for_child(child.details.name) { keys.add(key) }
   }
 
   // One word isn't an address, or a home on Green Lane would rule out Green Subaru.
@@ -56,10 +50,26 @@ fn addresses(lists: Roster) -> List<Text> {
   found
 }
 
-fn last_name(name: Str) -> Text? {
-  words = words_of(name)
-  if words.size > 1 { words.last() } else { none }
+// Nobody can tell a first name from a last one, so every word counts, apart from an initial or a
+// number. Chinese, Japanese and Korean needn't mark where one ends, so there any pair does too.
+fn keys_for_child(name: Str) -> List<Text> {
+  words = words_of(name) + unicode.split_where(name, is_cjk).flat_map(part => words_of(part))
+  var keys =
+    words.filter(word => has_cjk(word) or (word.char_count() > 1 and word.to_int() is none))
+  pieces = pieces_of(name)
+  for i in 1..pieces.size {
+    if has_cjk(pieces[i - 1]) and has_cjk(pieces[i]) { keys.push("{pieces[i - 1]}{pieces[i]}") }
+  }
+
+  keys + [pieces.join("")]
 }
+
+// The mark for a long vowel belongs to no one script.
+fn is_cjk(c: Char) -> Bool {
+  c == 'ー' or unicode.script(c) is :han | :hiragana | :katakana | :hangul | :bopomofo
+}
+
+fn has_cjk(text: Str) -> Bool { text.chars.any(is_cjk) }
 
 fn words_of(text: Str) -> List<Text> {
   unicode

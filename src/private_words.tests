@@ -31,6 +31,10 @@ test "a child's name is found however it's written" {
     ("Ada", "Ａｄａ’s"),
     ("Ada", "A\u{200b}da"),
     ("Ada Shah", "Ada's mom"),
+    ("Ada Shah", "Priya Shah"),
+    ("Ada Shah", "Shah van"),
+    ("Little Ben", "Uncle Ben"),
+    ("Nguyễn Linh", "Bố Linh"),
     ("Chen Wei", "Wei booster"),
     ("José", "Jose's"),
     ("Zoe", "Zoe\u{308}'s"),
@@ -38,6 +42,11 @@ test "a child's name is found however it's written" {
     ("Mary-Jane", "Maryjane's"),
     ("J.", "J's seat"),
     ("小明", "小明的座椅"),
+    ("王小明", "王小的"),
+    ("김 민 준", "민준 아빠"),
+    ("佐藤 蓮", "蓮のシート"),
+    ("Ada小明", "Ada's seat"),
+    ("ルーシー", "ｼｰちゃん"),
     ("Даша", "ДАША 1"),
     ("मीरा", "मीरा की सीट"),
   )
@@ -58,11 +67,12 @@ test "a name that only looks like a child's or an address is left alone" {
     "Booster 12",
     "Booster 2",
     "Tom's van",
-    "Priya Shah",
-    "Shah van",
+    "Priya S.",
+    "王伟",
+    "김철수",
     "🚗",
   )
-  expect not sample(["Ed", "Ben S.", "Ada Shah", "Twin 2", "🙂"]).are_in(name)
+  expect not sample(["Ed", "Ben S.", "Ada Shah", "Twin 2", "🙂", "王小明", "김민준"]).are_in(name)
 }
 
 test "a child's name is found whatever stands around it" (before: Text, after: Text) {
