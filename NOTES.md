@@ -107,3 +107,7 @@ None.
 - On a short ride, both forms start with the first booster that its reason names, passing over any that's removed, or is out of use as that ride leaves. If there's none, they start with a listed one that the ride doesn't find, and rather one that its driver chose.
 - The week shows handovers, with any day of the weekend that has one, and a parent's own are among their rides in order of time. The boosters' screen draws and lists both, with who and when.
 - If a ride finds a booster where a handover or a sighting put it, its list says so, with who and when.
+
+### Upgrading
+- That "Out of use" holds against a sighting, and "missing" against a start, counts from the Monday of the week in which this release first starts, by the school's clock. Each booster begins that week where the earlier ones left it. Those stay as they were, even if a time zone reopens one.
+- That first start brings the flags up to date. A ride that it leaves short says "Flagged when the app was upgraded", and its driver is emailed, as is the parent of a handover that those two rules make miss.

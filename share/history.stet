@@ -161,9 +161,10 @@ spec fn is_passed_by(trip: Trip, seat: SeatId) -> Bool {
 // sighting from being missing.
 spec fn moved(terms: Terms, before: Whereabouts, seat: SeatId, event: Event) -> Position? {
   position = before.get(seat)
+  held = if terms.holds.at(place_in_line(event).0) { position?.spot } else { none }
   match event {
-    :start(start) if position?.spot == Spot.missing and start.spot is not :out_of_use => position
-    :sighting(_) if position?.spot == Spot.out_of_use => position
+    :start(start) if held == Spot.missing and start.spot is not :out_of_use => position
+    :sighting(_) if held == Spot.out_of_use => position
     :ride(ride) if is_passed_by(terms.trip(before, ride), seat) => position
     :start(start) if start.seat == seat => Position {
       spot: start.spot,

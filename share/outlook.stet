@@ -12,7 +12,7 @@ pub data RideChange { verb: Verb, id: Text, date: Date, direction: Direction }
 
 // The kind of change that left a ride short. `boosters` is a change to their starts,
 // `rides_and_handovers` is the removal of a parent who had both to come, and `time_zone` is one
-// that has moved a sighting back.
+// that has moved a sighting back. An `upgrade` is nobody's change.
 pub type Cause =
   | ride(RideChange)
   | boosters
@@ -23,6 +23,7 @@ pub type Cause =
   | rides_and_handovers
   | sighting(SeatId)
   | time_zone
+  | upgrade
 
 pub data Flag { ride: Text, by: ParentId, cause: Cause }
 

@@ -14,6 +14,20 @@ import ./trip { drive, ending_spot, is_found, Position, Spot, Trip, Whereabouts 
 // The organizer's word on where a booster starts a week, whatever the earlier rides did with it.
 pub data Start { monday: Date, seat: SeatId, spot: Spot }
 
+// Earlier releases let a sighting overrule "Out of use", and a start overrule "missing". This says
+// from when those two hold instead, so that the weeks before an upgrade stay as they were.
+pub type Holds = always | from(monday: Date) | not_yet
+
+fn Holds.at(self, moment: SchoolTime) -> Bool {
+  claim result == (self is :always or (self is :from(monday) and time.date(moment) >= monday))
+
+  match self {
+    :always => true
+    :from(monday) => monday.start_of_day() <= moment
+    :not_yet => false
+  }
+}
+
 // `opening` is where the earlier weeks left each booster. `removals` says when each one that has
 // been removed went out of use, which overrules all the rest. The lists may be in any order.
 pub data Schedule {
@@ -25,6 +39,7 @@ pub data Schedule {
   removals: Map<SeatId, SchoolTime> = Map(),
   needs_booster: List<ChildId> = [],
   past_needs: List<NeedsBefore> = [],
+  holds: Holds = :always,
 }
 
 type Event = start(Start) | handover(Handover) | ride(Ride) | sighting(Sighting)
@@ -64,7 +79,8 @@ fn Schedule.events(self) -> List<Event> {
 }
 
 // "Out of use" holds against any sighting, and "missing" against any other start.
-fn Event.counts(self, whereabouts: Whereabouts) -> Bool {
+fn Event.counts(self, whereabouts: Whereabouts, holds: Holds) -> Bool {
+  if not holds.at(@time()) { return true }
   match self {
     :start(start) => start.spot is :out_of_use or whereabouts.get(start.seat)?.spot != Spot.missing
     :sighting(seen) => whereabouts.get(seen.seat)?.spot != Spot.out_of_use
@@ -77,25 +93,34 @@ data Terms {
   removals: Map<SeatId, SchoolTime>,
   needs_booster: List<ChildId>,
   past_needs: List<NeedsBefore>,
+  holds: Holds,
 }
 
 fn Schedule.terms(self) -> Terms {
-  Terms { removals: @removals, needs_booster: @needs_booster, past_needs: @past_needs }
+  Terms {
+    removals: @removals,
+    needs_booster: @needs_booster,
+    past_needs: @past_needs,
+    holds: @holds,
+  }
 }
 
 // Where the boosters are after one more event.
 fn Terms.apply(self, take whereabouts: Whereabouts, event: Event) -> Whereabouts {
   spec before = old whereabouts
+  spec is_held = @holds.at(event.time())
   claim every seat: SeatId { result.get(seat) == moved(self, before, seat, event) }
 
   // No ride or sighting brings back a booster that's out of use.
   claim every seat, was in before {
-    if was.spot is :out_of_use and event is :ride(_) | :sighting(_) { result.get(seat) == was }
+    if is_held and was.spot is :out_of_use and event is :ride(_) | :sighting(_) {
+      result.get(seat) == was
+    }
   }
 
   // No ride or start makes a missing booster count.
   claim every seat, was in before {
-    if was.spot is :missing and event is :ride(_) | :start(_) {
+    if is_held and was.spot is :missing and event is :ride(_) | :start(_) {
       result.get(seat)?.spot is some(:missing | :out_of_use)
     }
   }
@@ -107,7 +132,7 @@ fn Terms.apply(self, take whereabouts: Whereabouts, event: Event) -> Whereabouts
     }
   }
 
-  if not event.counts(whereabouts) { return whereabouts }
+  if not event.counts(whereabouts, @holds) { return whereabouts }
   match event {
     :start(start) => whereabouts[start.seat] = Position { spot: start.spot, since: event.time() }
     :handover(handover) => hand_over(edit whereabouts, handover)
@@ -302,7 +327,7 @@ pub fn Schedule.moves(self) -> List<Move> {
       :start(_) => {}
       :handover(handover) => moves.push(:handover(attempts[handover.id]))
       :ride(ride) => moves.push(:ride(trips[ride.id]))
-      :sighting(sighting) => moves.push(:sighting(sighting, event.counts(whereabouts)))
+      :sighting(sighting) => moves.push(:sighting(sighting, event.counts(whereabouts, @holds)))
     }
 
     whereabouts = terms.apply(whereabouts, event)
@@ -346,7 +371,7 @@ pub fn Schedule.between(take self, monday: Date, until: Date?) -> Schedule {
   claim result.handovers == (old @handovers).filter(it => is_between(it.errand.date, monday, until))
   claim result.sightings == (old @sightings).filter(it => is_between(it.date(), monday, until))
   claim result.needs_booster == old @needs_booster and identical(result.removals, old @removals)
-  claim identical(result.past_needs, old @past_needs)
+  claim identical(result.past_needs, old @past_needs) and result.holds == old @holds
   claim if (old self).has_no_repeats() { result.has_no_repeats() }
 
   // Each ride finds the boosters just where it would if all the weeks were traced.
@@ -369,6 +394,7 @@ pub fn Schedule.between(take self, monday: Date, until: Date?) -> Schedule {
     removals: @removals,
     needs_booster: @needs_booster,
     past_needs: @past_needs,
+    holds: @holds,
   }
 
   var earlier = self

@@ -187,6 +187,7 @@ pub data Term {
   errands: [(DayChoice, Slot, Booster, Where, Where); 16],
   sightings: [(DayChoice, Slot, Booster, Where); 6],
   first_weeks_needs: List<Kid>,
+  upgraded_in: Week?,
 }
 
 // Monday's rides begin at midnight, along with the week, and Sunday's run until just before it.
@@ -194,6 +195,7 @@ pub fn Term.schedule(self) -> Schedule {
   var schedule = @first_day.schedule()
   children = @first_weeks_needs.map(kid => Text(kid.name))
   schedule.past_needs = [NeedsBefore { monday: day(8), children }]
+  if @upgraded_in is some(week) { schedule.holds = :from(day(1 + 7 * week)) }
 
   // The green booster is only listed once it's given a start here.
   schedule.starts.retain(start => start.seat != "green")
@@ -282,7 +284,9 @@ pub fn drive_by_the_clock(schedule: Schedule, until: Date = day(31)) -> Driven {
   var driven = Driven {}
   for date in day(1).through(until).filter(date => date < until) {
     for start in schedule.starts.sorted_by(start => start.seat[..]) {
-      stays_missing = driven.spots.get(start.seat) == Spot.missing and start.spot != :out_of_use
+      stays_missing = is_upgraded_by(date, schedule)
+        and driven.spots.get(start.seat) == Spot.missing
+        and start.spot != :out_of_use
       if start.monday == date and not stays_missing { driven.spots[start.seat] = start.spot }
     }
 
@@ -290,6 +294,10 @@ pub fn drive_by_the_clock(schedule: Schedule, until: Date = day(31)) -> Driven {
   }
 
   driven
+}
+
+fn is_upgraded_by(date: Date, schedule: Schedule) -> Bool {
+  if schedule.holds is :from(monday) { monday <= date } else { schedule.holds is :always }
 }
 
 // Drives each ride stop by stop as the clock ticks. A booster that's on the road is in no list.
@@ -341,7 +349,7 @@ fn Driven.add_day(edit self, date: Date, schedule: Schedule) {
     for sighting in sightings.filter(sighting => time.time_of_day(sighting.at) == now) {
       if edit on_the_road.get(sighting.seat) is some(ending) {
         ending.1 = sighting.spot
-      } else if @spots.get(sighting.seat) != Spot.out_of_use {
+      } else if @spots.get(sighting.seat) != Spot.out_of_use or not is_upgraded_by(date, schedule) {
         @spots[sighting.seat] = sighting.spot
       }
     }
@@ -453,7 +461,7 @@ test "tracing agrees with the clock over three weeks, whatever order the lists a
 }
 
 test "no child sits in a booster whose latest start is Out of use" (term: Term) {
-  schedule = term.schedule()
+  schedule = Schedule { ..term.schedule(), holds: :always }
   for trip in schedule.trips() {
     for _, seat in trip.seating {
       starts = schedule.starts.filter(it => it.seat == seat and it.monday <= trip.ride.plan.date)
@@ -463,7 +471,7 @@ test "no child sits in a booster whose latest start is Out of use" (term: Term) 
 }
 
 test "no child sits in a booster that was last said to be missing" (term: Term) {
-  schedule = term.schedule()
+  schedule = Schedule { ..term.schedule(), holds: :always }
   for trip in schedule.trips() {
     for _, seat in trip.seating {
       said = schedule.sightings.filter(it => it.seat == seat and it.at < trip.ride.plan.start())
@@ -477,6 +485,14 @@ test "no child sits in a booster that was last said to be missing" (term: Term) 
         or starts.any(it => it.monday > last.date() and it.spot is :out_of_use)
     }
   }
+}
+
+test "an upgrade changes nothing before its Monday" (term: Term, week: Week) {
+  monday = day(1 + 7 * week)
+  was = Schedule { ..term.schedule(), holds: :not_yet }
+  upgraded = Schedule { ..was, holds: :from(monday) }
+  expect upgraded.between(day(1), monday).moves() == was.between(day(1), monday).moves()
+  expect upgraded.between(monday, none).opening == was.between(monday, none).opening
 }
 
 // A removal comes at the very moment that a ride leaves, just before it, or while it's on the road.

@@ -51,12 +51,12 @@ pub fn add_shortfalls(edit tx: Tx, lists: Roster, by: Str, trips: [Trip]) {
   if trips.is_empty() { return }
   names = MailNames(lists)
   rides = trips.map(trip => (copy trip.ride, names.why_short(trip)))
-  add(edit tx, :shortfall, names.parent(by), rides)
+  add(edit tx, :shortfall, names.author(by), rides)
 }
 
 pub fn add_warnings(edit tx: Tx, lists: Roster, by: Str, rides: [Ride]) {
   if rides.is_empty() { return }
-  changed_by = MailNames(lists).parent(by)
+  changed_by = MailNames(lists).author(by)
   add(edit tx, :warning, changed_by, rides.map(ride => (copy ride, List<Text>())))
 }
 
@@ -102,7 +102,7 @@ Misses is jobs.Queue {
 // Each parent gets one email, however many of their handovers are listed.
 pub fn add_misses(edit tx: Tx, lists: Roster, by: Str, handovers: [Handover]) {
   if handovers.is_empty() { return }
-  changed_by = MailNames(lists).parent(by)
+  changed_by = MailNames(lists).author(by)
   var by_parent = Map<Text, List<SchoolTime>>()
   for handover in handovers {
     by_parent.get_or_insert(handover.parent, []).push(handover.errand.at())
@@ -147,7 +147,7 @@ pub fn add_cancellation(edit tx: Tx, organizer: Str, lists: Roster, by: Str, can
     direction: ride.plan.direction,
   })
 
-  changed_by = names.parent(by)
+  changed_by = names.author(by)
   Cancellations {}.add(edit tx, organizer, Cancellation { organizer, changed_by, rides })
 }
 

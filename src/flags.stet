@@ -29,7 +29,7 @@ fn update_flags(before: State, edit after: State, edit tx: saved_state.Tx) {
   now = after.school_time(tx.now)
   trips = open_trips(
     after.starts, after.rides, after.handovers, after.sightings, after.removals, after.children,
-    after.past_needs, now,
+    after.past_needs, after.holds, now,
   )
   drop_canceled(edit after.flags, after.rides)
   left_short = flag_trips(edit after.flags, trips, tx.user_id, cause)
@@ -46,9 +46,11 @@ fn open_trips(
   removals: Removals,
   children: Children,
   past_needs: NeedsByWeek,
+  holds: Holds,
   now: SchoolTime,
 ) -> List<Trip> {
-  spec whole = whole_schedule(starts, rides, handovers, sightings, removals, children, past_needs)
+  spec whole =
+    whole_schedule(starts, rides, handovers, sightings, removals, children, past_needs, holds)
   claim result.all_distinct(trip => trip.ride.id)
   claim every ride in whole.rides {
     (ride.plan.date >= time.date(now).monday()) == any trip in result { trip.ride == ride }
@@ -61,7 +63,7 @@ fn open_trips(
       and identical(trip, Trip(trip.ride, trip.before, whole.needs_for(trip.ride)))
   }
 
-  whole_schedule(starts, rides, handovers, sightings, removals, children, past_needs)
+  whole_schedule(starts, rides, handovers, sightings, removals, children, past_needs, holds)
     .between(this_monday(now), none)
     .trips()
 }
@@ -123,6 +125,7 @@ fn cause_of_change(before: State, after: State) -> Cause? {
     }
   }
 
+  if before.holds != after.holds { return :upgrade }
   if not is_unchanged(before.sightings, after.sightings) {
     return change_of_sightings(before, after)
   }
@@ -198,6 +201,7 @@ spec fn flags_follow(before: State, after: State, tx: saved_state.Tx) -> Bool {
 
 spec fn has_same_plan(before: State, after: State) -> Bool {
   before.settings.school.time_zone == after.settings.school.time_zone
+    and before.holds == after.holds
     and (every id: Text { identical(before.rides.row(id), after.rides.row(id)) })
     and (every id: Text { identical(before.handovers.row(id), after.handovers.row(id)) })
     and (every id: Text { identical(before.sightings.row(id), after.sightings.row(id)) })
@@ -208,7 +212,8 @@ spec fn has_same_plan(before: State, after: State) -> Bool {
 
 spec fn are_up_to_date(was: Flags, db: State, by: Str, now: SchoolTime) -> Bool {
   trips = open_trips(
-    db.starts, db.rides, db.handovers, db.sightings, db.removals, db.children, db.past_needs, now,
+    db.starts, db.rides, db.handovers, db.sightings, db.removals, db.children, db.past_needs,
+    db.holds, now,
   )
   (every trip in trips { is_flagged_rightly(was, db.flags, trip, by) }) and every id: Text {
     match db.rides.row(id) {
@@ -239,7 +244,8 @@ spec fn has_got_shorter(was: Flags, trip: Trip) -> Bool {
 spec fn is_owed_mail(db: State, ride: Ride, by: Str, moment: Moment) -> Bool {
   now = db.school_time(moment)
   trips = open_trips(
-    db.starts, db.rides, db.handovers, db.sightings, db.removals, db.children, db.past_needs, now,
+    db.starts, db.rides, db.handovers, db.sightings, db.removals, db.children, db.past_needs,
+    db.holds, now,
   )
   ride.driver != by
     and ride.plan.end() > now
@@ -249,7 +255,8 @@ spec fn is_owed_mail(db: State, ride: Ride, by: Str, moment: Moment) -> Bool {
 spec fn is_short_in(db: State, trip: Trip, moment: Moment) -> Bool {
   now = db.school_time(moment)
   trips = open_trips(
-    db.starts, db.rides, db.handovers, db.sightings, db.removals, db.children, db.past_needs, now,
+    db.starts, db.rides, db.handovers, db.sightings, db.removals, db.children, db.past_needs,
+    db.holds, now,
   )
   not trip.is_ready() and any traced in trips { identical(traced, trip) }
 }

@@ -50,6 +50,11 @@ fn names_to_give<T: Copy + Owned>(
 
 pub fn MailNames.parent(self, id: Str) -> Text { @parents.get(id) else "a parent" }
 
+// Only an upgrade is nobody's change.
+pub fn MailNames.author(self, id: Str) -> Text {
+  if id == "" { "the app's upgrade" } else { @parent(id) }
+}
+
 // This is for the ride's driver.
 pub fn MailNames.why_short(self, trip: Trip) -> List<Text> {
   reasons.for_trip(InMail { names: self, route: trip.route }, trip)

@@ -85,8 +85,9 @@ fn State.first_clash(self, ride: Ride) -> Ride? {
 // The plan from one Monday until another, or else to its end. Each week goes by who needs a booster
 // as it ends.
 fn State.schedule_from(self, monday: Date, until: Date?) -> Schedule {
-  spec whole =
-    whole_schedule(@starts, @rides, @handovers, @sightings, @removals, @children, @past_needs)
+  spec whole = whole_schedule(
+    @starts, @rides, @handovers, @sightings, @removals, @children, @past_needs, @holds,
+  )
   claim result.has_no_repeats() and result.needs_booster == whole.needs_booster
   claim every ride: Ride {
     end = week_after(ride.plan.date.monday())
@@ -100,7 +101,7 @@ fn State.schedule_from(self, monday: Date, until: Date?) -> Schedule {
     every found: Whereabouts { result.leads_to(ride, found) == whole.leads_to(ride, found) }
   }
 
-  whole_schedule(@starts, @rides, @handovers, @sightings, @removals, @children, @past_needs)
+  whole_schedule(@starts, @rides, @handovers, @sightings, @removals, @children, @past_needs, @holds)
     .between(monday, until)
 }
 
@@ -113,6 +114,7 @@ fn whole_schedule(
   removals: Removals,
   children: Children,
   past_needs: NeedsByWeek,
+  holds: Holds,
 ) -> Schedule {
   claim result.opening.is_empty() and result.has_no_repeats()
   claim every start: Start {
@@ -143,6 +145,7 @@ fn whole_schedule(
     removals: Map.of(removals.all().to_list(), ((seat, saved)) => (copy seat, saved.at)),
     needs_booster: needing_boosters(children),
     past_needs: all_past_needs(past_needs),
+    holds,
   }
 }
 

@@ -2,7 +2,7 @@ import ../share/ride { day, week_after }
 import ../share/tracing { drive_by_the_clock, shortfalls_of, spots_of, Term }
 
 test "folding the earlier weeks into an opening agrees with driving them all" (term: Term) {
-  var whole = term.schedule(), db = State {}
+  var whole = term.schedule(), db = State { holds: whole.holds }
   whole.rides.retain(ride => ride.plan.is_well_formed())
   for start in whole.starts { db.put_start(start) }
   for ride in whole.rides { db.add_ride(ride) }

@@ -126,6 +126,16 @@ pub proof fn begun_rides_are_spared(
   later_moves_spare_begun_rides(without_it, with_it, now, ride)
 }
 
+// With no sighting, no earlier week can tell the difference.
+fn upgrade_counts_from_this_week(before: State, after: State, now: SchoolTime) -> Bool {
+  after.holds == before.holds
+    or (before.holds is :not_yet and match after.holds {
+      :always => after.sightings.size() == 0
+      :from(monday) => monday == this_monday(now)
+      :not_yet => false
+    })
+}
+
 fn no_rides_clash(before: State, after: State) -> Bool {
   after.rides.all_changes(before.rides, (id, _, new_ride) => {
     after.first_clash((new_ride else return true).with_id(id)) is none

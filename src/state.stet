@@ -20,7 +20,7 @@ import ../share/needs { needs_before, NeedsBefore }
 import ../share/outlook { Cause, Flag, RideChange, Verb }
 import ../share/ride { can_both_happen, clash, Plan, Ride, SchoolTime, this_monday, week_after }
 import ../share/sighting { Sighting }
-import ../share/tracing { is_between, later_moves_spare_begun_rides, Schedule, Start }
+import ../share/tracing { Holds, is_between, later_moves_spare_begun_rides, Schedule, Start }
 import ../share/trip { Spot, Trip, Whereabouts }
 import ../share/warnings { warnings_on }
 import ../share/roster { Car, Child, Entry, Home, Name, Parent, Roster, School, Seat }
@@ -75,6 +75,7 @@ pub type State {
   past_needs: store.Table<Date, PastNeeds> = store.Table(),   // by Monday
   handovers: store.Table<Text, SavedHandover> = store.Table(),
   sightings: store.Table<Text, SavedSighting> = store.Table(),
+  holds: Holds = :not_yet,  // until upgrade.stet has run
 }
 
 pub State is store.Tables
@@ -125,6 +126,7 @@ pub State is saved_state.Stored {
       past_needs: _,
       handovers: _,
       sightings: _,
+      holds: _,
     } = after
 
     kept_standings = tx.keeps_rule(
@@ -181,6 +183,12 @@ pub State is saved_state.Stored {
       sightings_count_from_now(before, after, tx.user_id, now),
     )
     proved require kept_sightings
+
+    kept_upgrade = tx.keeps_rule(
+      "an upgrade is made once, and leaves the earlier weeks alone",
+      upgrade_counts_from_this_week(before, after, now),
+    )
+    proved require kept_upgrade
 
     // The guard in `invariants` looks at the rides that changed, and this is about every pair.
     if not tx.skips_proof {

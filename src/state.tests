@@ -176,6 +176,17 @@ test "a sighting only moves back as far as the clock has, and nothing else about
   expect not is_allowed("olga", db => db.move_sightings_back_to(day(9).start_of_day()))
 }
 
+test "an upgrade is made once, and leaves the earlier weeks alone" {
+  holds: Holds = each(:always, :from(day(1)), :from(day(8)), :from(day(15)))
+  expect is_allowed("", db => db.holds = holds) == (holds == :from(day(8)))
+
+  upgraded = State { ..sample_state(), holds: :from(day(1)) }
+  var tx = saved_state.fake_tx("", day(10).start_of_day(), 0)
+  again = State { ..copy upgraded, holds }
+  saved_state.run_rules(upgraded, again, edit tx)
+  expect (tx.broken_rule is none) == (holds == upgraded.holds)
+}
+
 test "nobody and no car is on two rides at once" {
   expect not is_allowed("bo", db => db.add_ride(Ride { ..ride_of("bo", "golf", 11), id: "new" }))
 }

@@ -123,6 +123,7 @@ pub fn cause(outlook: Outlook, flag: Flag) -> Text {
     :rides_and_handovers => "canceled a parent's rides and handovers"
     :sighting(seat) => "reported a sighting of {outlook.lists.seat_name(seat)}"
     :time_zone => "changed the time zone"
+    :upgrade => return "Flagged when the app was upgraded."
   }
 
   "Flagged when {who} {deed}."
