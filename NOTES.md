@@ -111,3 +111,4 @@ None.
 ### Upgrading
 - That "Out of use" holds against a sighting, and "missing" against a start, counts from the Monday of the week in which this release first starts, by the school's clock. Each booster begins that week where the earlier ones left it. Those stay as they were, even if a time zone reopens one.
 - That first start brings the flags up to date. A ride that it leaves short says "Flagged when the app was upgraded", and its driver is emailed, as is the parent of a handover that those two rules make miss.
+- It also withholds names in the emails that are still waiting, by the lists as they are then. A ride's reason that has such a name is left out.

@@ -14,7 +14,8 @@ import ../share/ride { Direction, Ride, SchoolTime, this_monday }
 import ../share/roster { Roster }
 import ../share/trip { Trip }
 import ./mail_settings { Mailer }
-import ./mail_wording { MailNames }
+import ./mail_wording { MailNames, parent_called }
+import ./private_words { PrivateWords }
 import ./state { database }
 
 // ## A driver's own rides
@@ -160,6 +161,42 @@ fn Cancellation.text(self, site_url: Href) -> Text {
   }
 
   text
+}
+
+// ## What an earlier release left waiting
+
+// It withheld fewer names. A reason is saved in words, so one that has such a name is left out.
+pub fn withhold_names_in_waiting(edit tx: Tx, lists: Roster) {
+  private = PrivateWords(lists)
+  for parent in lists.parents {
+    reword(Alerts {}, edit tx, parent.id, alert => {
+      alert.changed_by = parent_called(alert.changed_by, private)
+      for edit ride in alert.rides {
+        if ride.reasons.any(reason => private.are_in(reason)) { ride.reasons.clear() }
+      }
+    })
+
+    reword(Misses {}, edit tx, parent.id, miss => {
+      miss.changed_by = parent_called(miss.changed_by, private)
+    })
+
+    reword(Cancellations {}, edit tx, parent.id, notice => {
+      notice.changed_by = parent_called(notice.changed_by, private)
+      for edit ride in notice.rides { ride.driver = parent_called(ride.driver, private) }
+    })
+  }
+}
+
+// A job can't be edited, so each is taken out and put back, in the same order.
+fn reword<Q: jobs.Queue of Copy>(queue: Q, edit tx: Tx, owner: Str, change: fn(edit Q.Value)) {
+  var waiting = List<Q.Value>()
+  while queue.first_for(tx, owner) is some(job) {
+    waiting.push(copy job.value)
+    queue.cancel(edit tx, job)
+  }
+
+  for edit value in waiting { change(edit value) }
+  for value in take waiting { queue.add(edit tx, owner, value) }
 }
 
 // ## Sending

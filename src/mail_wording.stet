@@ -17,10 +17,9 @@ pub fn MailNames.new(lists: Roster) -> MailNames {
   private = PrivateWords(lists)
   var seats = names_to_give(lists.seats, private, seat => seat.name)
   var cars = names_to_give(lists.cars, private, car => car.name)
-  var parents = names_to_give(lists.parents, private, parent => parent.name)
+  var parents = Map<Text, Text>()
   for parent in lists.parents {
-    first = unicode.words(parent.details.name).first() else continue
-    if not parents.has(parent.id) and not private.are_in(first) { parents[parent.id] = first }
+    if goes_by(parent.details.name, private) is some(name) { parents[parent.id] = name }
   }
 
   for seat in lists.seats {
@@ -48,7 +47,21 @@ fn names_to_give<T: Copy + Owned>(
   )
 }
 
-pub fn MailNames.parent(self, id: Str) -> Text { @parents.get(id) else "a parent" }
+// A parent's whole name, or else its first part, if that may be given.
+fn goes_by(name: Str, private: PrivateWords) -> Text? {
+  words = unicode.words(name)
+  if not private.are_in(name) { return words.join(" ") }
+  first = try words.first()
+  if private.are_in(first) { none } else { first }
+}
+
+const unnamed = "a parent"
+
+pub fn parent_called(name: Str, private: PrivateWords) -> Text {
+  goes_by(name, private) else unnamed
+}
+
+pub fn MailNames.parent(self, id: Str) -> Text { @parents.get(id) else unnamed }
 
 // Only an upgrade is nobody's change.
 pub fn MailNames.author(self, id: Str) -> Text {

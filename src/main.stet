@@ -15,7 +15,6 @@ import ./people
 import ./privacy  // so that its claims are proved
 import ./routes
 import ./state { database }
-import ./upgrade
 
 fn main() {
   system.private_file_modes()  // so that this machine's other users can't read what it saves
@@ -26,7 +25,7 @@ fn main() {
   with saved_state.Store = database.open(state.store_options) {
     // After a deploy, a returning visitor then downloads only what has changed in the scripts.
     earlier_pages.remember(edit page, database.upload_folder().path)
-    upgrade.apply_once()
+    state.upgrade_once()
     people.add_first_organizer()
 
     // Up to four cores serve requests. They share what's provided above, and each has its own

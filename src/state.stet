@@ -6,6 +6,7 @@ part needs
 part news
 part reading
 part rules
+part upgrade
 part writing
 
 import calls
@@ -13,6 +14,7 @@ import time { Date }
 import tzdata
 import server/backend { Staff, User }
 import server/members
+import server/rules { no_caller }
 import server/saved_state
 import server/store
 import ../share/handover { Errand, Handover, made_to_miss }

@@ -5,12 +5,13 @@ import test_tabs { css }
 import server/backend
 import server/http
 import server/saved_state
-import server/scenarios { checkpoint, kill, start, wait }
+import server/scenarios { checkpoint, kill, set_peer, start, wait }
 import ../share/handover { Errand }
 import ../share/ride { day, week_before }
 import ../share/trip { Spot }
 import ./carpool { mail_to, set_up, wait_until }
 import ./main { run_main, server_settings }
+import ./mail_wording { cause_all_four_emails, rename_child, rename_tom_and_red }
 import ./missing { lose_on_friday }
 import ./people
 import ./plans
@@ -26,7 +27,7 @@ fn either_release() -> u8 {
 }
 
 fn serve_without_upgrading() {
-  with saved_state.Store = database.open(state.store_options) {
+  with saved_state.Store = database.open(store_options) {
     people.add_first_organizer()
     http.serve(
       "127.0.0.1",
@@ -123,5 +124,28 @@ test "a new carpool has the rules even in the week before its first start" {
     )
     expect pool.lena.parent.open_tab("/boosters").texts(css(".journey header small"))[0]
       == "Now out of use"
+  })
+}
+
+test "an email that was left waiting doesn't name a child either" {
+  play_from_earlier_release(() => {
+    pool = set_up()
+    set_peer("smtp", :down)
+    rename_tom_and_red(pool, "Dad of Jane", "Jane's seat")
+    cause_all_four_emails(pool)
+
+    // The names were saved in full, as an earlier release would have saved them for Mary Jane.
+    is_a_childs = each(true, false)
+    if is_a_childs { rename_child(pool, pool.priya.child, "Mary Jane") }
+    kill()
+    set_peer("smtp", :ok)
+    since = checkpoint()
+    start(["RELEASE=new"])
+    wait(10m)
+    sent = mail_to("admin", since) + mail_to("lena", since)
+    tom = if is_a_childs { "Dad" } else { "Dad of Jane" }
+    expect sent.size == 4 and sent.all(lines => lines[0].starts_with("After a change by {tom},"))
+    expect sent[0][2] == "{tom}'s ride to school on Tuesday, March 2 at 8:00 AM"
+    expect sent.flat_map(lines => lines).any(line => line.contains("Jane's seat")) != is_a_childs
   })
 }

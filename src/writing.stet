@@ -12,14 +12,6 @@ pub fn State.put_car(edit self, id: Str, take car: Listing<Car>) { @cars.put(id,
 pub fn State.put_seat(edit self, id: Str, take seat: Listing<Seat>) { @seats.put(id, seat) }
 pub fn State.set_school(edit self, take school: School) { @settings.school = school }
 
-pub fn State.is_upgraded(self) -> Bool { @holds is not :not_yet }
-
-// A new carpool has no earlier weeks to keep, and its time zone may yet put it in the week before.
-pub fn State.upgrade(edit self, now: SchoolTime) {
-  if @is_upgraded() { return }
-  @holds = if @sightings.size() == 0 { :always } else { :from(this_monday(now)) }
-}
-
 pub fn State.add_ride(edit self, ride: Ride) {
   @rides.insert(ride.id, SavedRide { driver: ride.driver, plan: ride.plan })
 }
