@@ -17,11 +17,6 @@ pub spec fn Schedule.leads_to(self, ride: Ride, found: Whereabouts) -> Bool {
   }
 }
 
-// A ride goes by who needs a booster as its week ends.
-pub spec fn Schedule.needs_for(self, ride: Ride) -> List<ChildId> {
-  needs_before(week_after(ride.plan.date.monday()), @past_needs, @needs_booster)
-}
-
 // The same for a handover's booster.
 pub spec fn Schedule.position_for(self, handover: Handover) -> Position? {
   seat = handover.errand.seat
@@ -44,6 +39,15 @@ pub proof fn removal_spares_begun_rides(
   require not before.removals.has(seat)
   require after.removals.get(seat) is some(at) and ride.plan.start() <= at
   claim every found: Whereabouts { after.leads_to(ride, found) == before.leads_to(ride, found) }
+
+  earlier = in_order(before.events_before(:ride(ride)))
+  later_removals_change_nothing(
+    before.terms(),
+    after.terms(),
+    before.opening,
+    earlier,
+    ride.plan.start(),
+  )
 }
 
 // Nothing that's planned, canceled or seen from `now` on changes where a ride that has begun finds
@@ -136,7 +140,16 @@ spec fn in_order(events: [Event]) -> [Event] {
 // `moved` says what each event does, and `apply` claims to do just that.
 spec fn followed(terms: Terms, opening: Whereabouts, events: [Event]) -> Whereabouts {
   last = events.last() else return opening
-  terms.apply(followed(terms, opening, events[..events.size - 1]), last)
+  before = followed(terms, opening, events[..events.size - 1])
+  apply(before, last, terms.holds, passed_by(terms, before, last))
+}
+
+// The boosters that a ride finds, but that its driver's list doesn't pick up.
+spec fn passed_by(terms: Terms, before: Whereabouts, event: Event) -> [SeatId] {
+  :ride(ride) = event else return []
+  if not has_one_already_there(ride.plan, before) { return [] }
+  needs = needs_for(ride, terms.past_needs, terms.needs_booster)
+  Trip(ride, terms.after_removals(before, ride.plan.start()), needs).left_waiting
 }
 
 // A ride that leaves at the very moment of a removal has begun by then, and keeps the booster.
@@ -152,32 +165,33 @@ spec fn unless_removed(position: Position?, removal: SchoolTime?, moment: School
   }
 }
 
-spec fn is_passed_by(trip: Trip, seat: SeatId) -> Bool {
-  trip.finds(seat) and not trip.has_aboard(seat)
-}
-
 // A booster only moves when the organizer gives it a start, a handover finds it, a ride takes it,
 // or a parent says where it is. Only a start brings it back from being out of use, and only a
 // sighting from being missing.
-spec fn moved(terms: Terms, before: Whereabouts, seat: SeatId, event: Event) -> Position? {
-  position = before.get(seat)
-  held = if terms.holds.at(place_in_line(event).0) { position?.spot } else { none }
+spec fn moved(
+  position: Position?,
+  seat: SeatId,
+  event: Event,
+  is_held: Bool,
+  left_waiting: [SeatId],
+) -> Position? {
+  held = if is_held { position?.spot } else { none }
   match event {
     :start(start) if held == Spot.missing and start.spot is not :out_of_use => position
     :sighting(_) if held == Spot.out_of_use => position
-    :ride(ride) if is_passed_by(terms.trip(before, ride), seat) => position
+    :ride(_) if left_waiting.has(seat) => position
     :start(start) if start.seat == seat => Position {
       spot: start.spot,
       since: start.monday.start_of_day(),
     }
     :handover(handover) if handover.errand.seat == seat and is_waiting(position, handover.errand) =>
       handed_over(handover)
-    :ride(ride) if position is some(it) and is_found(ride.plan, seat, it) => Position {
-      spot: ending_spot(ride.plan, seat),
-      since: ride.plan.end(),
-      left_by: ride.driver,
-    }
+    :ride(ride) if position is some(it) and is_found(ride.plan, seat, it) => dropped_off(ride, seat)
     :sighting(sighting) if sighting.seat == seat => as_sighted(position, sighting)
     else => position
   }
+}
+
+spec fn dropped_off(ride: Ride, seat: SeatId) -> Position {
+  Position { spot: ending_spot(ride.plan, seat), since: ride.plan.end(), left_by: ride.driver }
 }

@@ -41,7 +41,7 @@ pub fn Itinerary.new(trip: Trip) -> Itinerary {
       itinerary.never_unseats_a_child(trip)
     }
 
-    if not trip.leaves_waiting(load) { itinerary.add_booster(trip, load) }
+    if not trip.left_waiting.has(load.seat) { itinerary.add_booster(trip, load) }
   }
 
   itinerary

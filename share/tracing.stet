@@ -5,11 +5,13 @@ part proofs/tracing
 
 import time { Date }
 import ./handover { Attempt, hand_over, handed_over, Handover, is_waiting }
-import ./needs { needs_before, NeedsBefore }
-import ./ride { Ride, SchoolTime, week_after }
+import ./needs { needs_for, NeedsBefore }
+import ./ride { Ride, SchoolTime }
 import ./roster { ChildId, ParentId, SeatId }
 import ./sighting { as_sighted, Sighting }
-import ./trip { drive, ending_spot, is_found, Position, Spot, Trip, Whereabouts }
+import ./trip {
+  drive, ending_spot, has_one_already_there, is_found, Position, Spot, Trip, Whereabouts,
+}
 
 // The organizer's word on where a booster starts a week, whatever the earlier rides did with it.
 pub data Start { monday: Date, seat: SeatId, spot: Spot }
@@ -19,8 +21,6 @@ pub data Start { monday: Date, seat: SeatId, spot: Spot }
 pub type Holds = always | from(monday: Date) | not_yet
 
 fn Holds.at(self, moment: SchoolTime) -> Bool {
-  claim result == (self is :always or (self is :from(monday) and time.date(moment) >= monday))
-
   match self {
     :always => true
     :from(monday) => monday.start_of_day() <= moment
@@ -88,6 +88,45 @@ fn Event.counts(self, whereabouts: Whereabouts, holds: Holds) -> Bool {
   }
 }
 
+// `left_waiting` has the boosters that a ride finds, but doesn't pick up.
+fn apply(
+  take whereabouts: Whereabouts,
+  event: Event,
+  holds: Holds,
+  left_waiting: [SeatId],
+) -> Whereabouts {
+  spec before = old whereabouts
+  spec is_held =
+    holds is :always or (holds is :from(monday) and monday.start_of_day() <= event.time())
+  claim every seat: SeatId {
+    result.get(seat) == moved(before.get(seat), seat, event, is_held, left_waiting)
+  }
+
+  // No ride or sighting brings back a booster that's out of use.
+  claim every seat, was in before {
+    if is_held and was.spot is :out_of_use and event is :ride(_) | :sighting(_) {
+      result.get(seat) == was
+    }
+  }
+
+  // No ride or start makes a missing booster count.
+  claim every seat, was in before {
+    if is_held and was.spot is :missing and event is :ride(_) | :start(_) {
+      result.get(seat)?.spot is some(:missing | :out_of_use)
+    }
+  }
+
+  if not event.counts(whereabouts, holds) { return whereabouts }
+  match event {
+    :start(start) => whereabouts[start.seat] = Position { spot: start.spot, since: event.time() }
+    :handover(handover) => hand_over(edit whereabouts, handover)
+    :ride(ride) => drive(edit whereabouts, ride, left_waiting)
+    :sighting(seen) => whereabouts[seen.seat] = seen.overrule(whereabouts.get(seen.seat))
+  }
+
+  whereabouts
+}
+
 // All that an event's outcome depends on, other than where the boosters are.
 data Terms {
   removals: Map<SeatId, SchoolTime>,
@@ -105,61 +144,31 @@ fn Schedule.terms(self) -> Terms {
   }
 }
 
-// Where the boosters are after one more event.
-fn Terms.apply(self, take whereabouts: Whereabouts, event: Event) -> Whereabouts {
-  spec before = old whereabouts
-  spec is_held = @holds.at(event.time())
-  claim every seat: SeatId { result.get(seat) == moved(self, before, seat, event) }
-
-  // No ride or sighting brings back a booster that's out of use.
-  claim every seat, was in before {
-    if is_held and was.spot is :out_of_use and event is :ride(_) | :sighting(_) {
-      result.get(seat) == was
-    }
-  }
-
-  // No ride or start makes a missing booster count.
-  claim every seat, was in before {
-    if is_held and was.spot is :missing and event is :ride(_) | :start(_) {
-      result.get(seat)?.spot is some(:missing | :out_of_use)
-    }
-  }
-
-  // A ride does nothing to a booster that it doesn't have aboard.
-  claim every seat, was in before {
-    if event is :ride(ride) and not is_removed(@removals.get(seat), ride.plan.start()) {
-      @trip(before, ride).has_aboard(seat) or result.get(seat) == was
-    }
-  }
-
-  if not event.counts(whereabouts, @holds) { return whereabouts }
-  match event {
-    :start(start) => whereabouts[start.seat] = Position { spot: start.spot, since: event.time() }
-    :handover(handover) => hand_over(edit whereabouts, handover)
-    :ride(ride) => drive(edit whereabouts, ride, @left_waiting(whereabouts, ride))
-    :sighting(seen) => whereabouts[seen.seat] = seen.overrule(whereabouts.get(seen.seat))
-  }
-
-  whereabouts
-}
-
 fn Terms.trip(self, traced: Whereabouts, ride: Ride) -> Trip {
-  needs = needs_before(week_after(ride.plan.date.monday()), @past_needs, @needs_booster)
+  needs = needs_for(ride, @past_needs, @needs_booster)
   Trip(ride, @after_removals(traced, ride.plan.start()), needs)
 }
 
-// The boosters that the ride finds, but doesn't pick up.
-fn Terms.left_waiting(self, traced: Whereabouts, ride: Ride) -> List<SeatId> {
-  claim every seat: SeatId { result.has(seat) == is_passed_by(@trip(traced, ride), seat) }
+// Where the boosters are after one more event.
+fn Terms.follow(self, take whereabouts: Whereabouts, event: Event) -> Whereabouts {
+  spec before = old whereabouts
+  claim identical(result, apply(before, event, @holds, passed_by(self, before, event)))
+
+  // A ride moves just the boosters that its trip has aboard. Nobody sees where a removed one goes.
+  claim if event is :ride(ride) and @trip(before, ride) returns trip {
+    every seat, was in before {
+      is_removed(@removals.get(seat), ride.plan.start())
+        or result.get(seat) == if trip.has_aboard(seat) { dropped_off(ride, seat) } else { was }
+    }
+  }
 
   // Seating the children is slow, and only matters if a booster is already where it's to be left.
-  is_any_there = ride.plan.seats.any(chosen => {
-    traced.get(chosen.seat) is some(it) and it.spot is :at(place) and chosen.leave_at == place
-  })
+  var left_waiting = List<SeatId>()
+  if event is :ride(ride) and has_one_already_there(ride.plan, whereabouts) {
+    left_waiting = @trip(whereabouts, ride).left_waiting
+  }
 
-  if not is_any_there { return [] }
-  trip = @trip(traced, ride)
-  trip.loads.map(load => load.seat).filter(seat => not trip.has_aboard(seat))
+  apply(whereabouts, event, @holds, left_waiting)
 }
 
 // A booster that has been removed is traced like the rest, and is taken out of use here, before a
@@ -168,6 +177,8 @@ fn Terms.after_removals(self, traced: Whereabouts, moment: SchoolTime) -> Wherea
   claim every seat: SeatId {
     result.get(seat) == unless_removed(traced.get(seat), @removals.get(seat), moment)
   }
+
+  claim result.keys() == traced.keys()
 
   var in_use = copy traced
   for seat, edit position in in_use {
@@ -190,7 +201,7 @@ pub fn Schedule.trips(self) -> List<Trip> {
 
   // Each is judged by where all that came before it has left the boosters.
   claim every trip in result {
-    identical(trip, Trip(trip.ride, trip.before, @needs_for(trip.ride)))
+    identical(trip, Trip(trip.ride, trip.before, needs_for(trip.ride, @past_needs, @needs_booster)))
   }
 
   claim if @has_no_repeats() {
@@ -224,7 +235,10 @@ pub fn Schedule.trips(self) -> List<Trip> {
 
     invariant if @has_no_repeats() { trips.all_distinct(trip => trip.ride.id) }
     invariant every trip in trips {
-      identical(trip, Trip(trip.ride, trip.before, @needs_for(trip.ride)))
+      identical(
+        trip,
+        Trip(trip.ride, trip.before, needs_for(trip.ride, @past_needs, @needs_booster)),
+      )
     }
 
     invariant if @has_no_repeats() {
@@ -241,7 +255,7 @@ pub fn Schedule.trips(self) -> List<Trip> {
       trips.push(terms.trip(whereabouts, ride))
     }
 
-    whereabouts = terms.apply(whereabouts, event)
+    whereabouts = terms.follow(whereabouts, event)
   }
 
   trips
@@ -275,7 +289,7 @@ pub fn Schedule.attempts(self) -> List<Attempt> {
       attempts.push(Attempt { handover, before: found.get(handover.errand.seat) })
     }
 
-    whereabouts = terms.apply(whereabouts, event)
+    whereabouts = terms.follow(whereabouts, event)
   }
 
   attempts
@@ -330,7 +344,7 @@ pub fn Schedule.moves(self) -> List<Move> {
       :sighting(sighting) => moves.push(:sighting(sighting, event.counts(whereabouts, @holds)))
     }
 
-    whereabouts = terms.apply(whereabouts, event)
+    whereabouts = terms.follow(whereabouts, event)
   }
 
   moves
@@ -342,7 +356,7 @@ pub fn Schedule.whereabouts_at(self, moment: SchoolTime) -> Whereabouts {
   var whereabouts = copy @opening
   for event in @events() {
     has_happened = if event is :ride(_) { event.time() < moment } else { event.time() <= moment }
-    if has_happened { whereabouts = terms.apply(whereabouts, event) }
+    if has_happened { whereabouts = terms.follow(whereabouts, event) }
   }
 
   terms.after_removals(whereabouts, moment)
@@ -358,7 +372,7 @@ pub fn Schedule.final_whereabouts(self) -> Whereabouts {
   var whereabouts = copy @opening
   events = @events()
   proof if @has_no_repeats() { only_one_order(events, @all_events()) }
-  for event in events { whereabouts = terms.apply(whereabouts, event) }
+  for event in events { whereabouts = terms.follow(whereabouts, event) }
 
   whereabouts
 }

@@ -39,7 +39,8 @@ pub data Trip {
   before: Whereabouts,
   loads: List<Load>,
   seating: Map<ChildId, SeatId>,
-  unseated: List<ChildId>,  // those who need a booster and have none
+  unseated: List<ChildId>,     // those who need a booster and have none
+  left_waiting: List<SeatId>,  // the loads that the driver doesn't pick up
 }
 
 pub fn Trip.new(ride: Ride, before: Whereabouts, needs_booster: [ChildId]) -> Trip {
@@ -89,8 +90,8 @@ pub fn Trip.new(ride: Ride, before: Whereabouts, needs_booster: [ChildId]) -> Tr
 
   claim every seat: SeatId {
     is_there = before.get(seat)?.spot is some(:at(place)) and ride.plan.destination(seat) == place
-    result.has_aboard(seat)
-      == (result.finds(seat) and (not is_there or is_taken(result.seating, seat)))
+    result.left_waiting.has(seat)
+      == (result.finds(seat) and is_there and not is_taken(result.seating, seat))
   }
 
   claim every _, seat in result.seating { result.has_aboard(seat) }
@@ -99,21 +100,19 @@ pub fn Trip.new(ride: Ride, before: Whereabouts, needs_booster: [ChildId]) -> Tr
   in_need = ride.plan.riders.filter(rider => needs_booster.has(rider.child))
   seating = seat_children(ride.plan, in_need, loads)
   unseated = in_need.filter(rider => not seating.has(rider.child)).map(rider => rider.child)
-  Trip { ride, route: ride.plan.route(), before, loads, seating, unseated }
+
+  // There's no point in carrying an empty booster round to where it already is.
+  left_waiting = loads.map(load => load.seat).filter(seat => {
+    is_already_there(ride.plan, before, seat) and not seating.any((_, taken) => taken == seat)
+  })
+
+  Trip { ride, route: ride.plan.route(), before, loads, seating, unseated, left_waiting }
 }
 
 pub fn Trip.is_ready(self) -> Bool { @unseated.is_empty() }
 pub fn Trip.finds(self, seat: Str) -> Bool { @loads.any(load => load.seat == seat) }
 
-pub fn Trip.has_aboard(self, seat: Str) -> Bool {
-  @loads.any(load => load.seat == seat and not @leaves_waiting(load))
-}
-
-// There's no point in carrying an empty booster round to where it already is.
-pub fn Trip.leaves_waiting(self, load: Load) -> Bool {
-  stop = load.collected_at else return false
-  @ride.plan.destination(load.seat) == @route[stop] and @child_in(load.seat) is none
-}
+pub fn Trip.has_aboard(self, seat: Str) -> Bool { @finds(seat) and not @left_waiting.has(seat) }
 
 // The boosters that the driver chose, but won't find.
 pub fn Trip.missing(self) -> List<SeatId> {
@@ -190,6 +189,15 @@ fn load_of(plan: Plan, seat: Str, position: Position) -> Load? {
     :at(place) if plan.takes(seat) => Load { seat, collected_at: try plan.route().find(place) }
     else => none
   }
+}
+
+// Whether the booster is waiting at the very place where the driver is to leave it.
+fn is_already_there(plan: Plan, before: Whereabouts, seat: Str) -> Bool {
+  before.get(seat) is some(it) and it.spot is :at(place) and plan.destination(seat) == place
+}
+
+pub fn has_one_already_there(plan: Plan, before: Whereabouts) -> Bool {
+  plan.seats.any(chosen => is_already_there(plan, before, chosen.seat))
 }
 
 // ## Seating the children

@@ -84,6 +84,7 @@ test "someone who hasn't been let in learns nothing about the carpool" with scen
     _ = mal.post_call(Server.rides.update(ride.id, Edit.of(ride.plan, ride.plan)))
     _ = mal.post_call(Server.rides.cancel(Seen.of(ride)))
     _ = mal.post_call(Server.handovers.add(errand_to_school("red", "van")))
+    _ = mal.post_call(Server.sightings.add("red", :at("school")))
     _ = mal.post_call(Server.lists.update_car("van", Edit.of(car, car)))
 
     // Nor can a mailed link. It works for the first of them, and has been used up for the second.

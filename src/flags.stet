@@ -60,7 +60,10 @@ fn open_trips(
     rides.row(trip.ride.id) is not none
       and whole.rides.has(trip.ride)
       and whole.leads_to(trip.ride, trip.before)
-      and identical(trip, Trip(trip.ride, trip.before, whole.needs_for(trip.ride)))
+      and identical(
+        trip,
+        Trip(trip.ride, trip.before, needs_for(trip.ride, whole.past_needs, whole.needs_booster)),
+      )
   }
 
   whole_schedule(starts, rides, handovers, sightings, removals, children, past_needs, holds)
@@ -142,6 +145,7 @@ fn cause_of_change(before: State, after: State) -> Cause? {
   // A new time zone can bring back a week that had just ended. Its rides and starts can't have
   // changed meanwhile, so only a change to the children can have left one short.
   if before.settings.school.time_zone != after.settings.school.time_zone { return :children }
+  if not is_unchanged(before.past_needs, after.past_needs) { return :children }
   none
 }
 
@@ -190,6 +194,7 @@ spec fn leaves_flags_alone(before: State, after: State) -> Bool {
     and after.starts.has_same_origin(before.starts)
     and after.removals.has_same_origin(before.removals)
     and after.children.has_same_origin(before.children)
+    and after.past_needs.has_same_origin(before.past_needs)
 }
 
 // A change either brings the flags up to date, or alters neither them nor what they depend on.
@@ -207,6 +212,9 @@ spec fn has_same_plan(before: State, after: State) -> Bool {
     and (every id: Text { identical(before.sightings.row(id), after.sightings.row(id)) })
     and (every id: Text { identical(before.removals.row(id), after.removals.row(id)) })
     and (every id: Text { identical(before.children.row(id), after.children.row(id)) })
+    and (every key: Date {
+      identical(before.past_needs.row(key), after.past_needs.row(key))
+    })
     and every key: (Date, Text) { identical(before.starts.row(key), after.starts.row(key)) }
 }
 

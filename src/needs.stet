@@ -6,11 +6,17 @@ part of state
 fn State.needs_before(self, monday: Date) -> List<Text> {
   claim every child: Text { result.has(child) == @needed_before(monday, child) }
 
-  needs_before(monday, all_past_needs(@past_needs), needing_boosters(@children))
+  past = all_past_needs(@past_needs)
+  prove every key: Date {
+    (@past_needs.row(key) is not none) == past.any(row => row.monday == key)
+  }
+
+  needs_before(monday, past, needing_boosters(@children))
 }
 
 fn keep_past_needs(before: State, edit after: State, moment: Moment) {
   claim identical(after, State { ..old after, past_needs: after.past_needs })
+  claim after.past_needs.has_same_origin((old after).past_needs)
   claim if leaves_past_needs_alone(before, old after) { needs_follow(before, after, moment) }
 
   is_same_zone = before.settings.school.time_zone == after.settings.school.time_zone
@@ -25,7 +31,7 @@ fn keep_past_needs(before: State, edit after: State, moment: Moment) {
 
 // A week that a new time zone has reopened has yet to end.
 fn forget_reopened_weeks(edit past: store.Table<Date, PastNeeds>, monday: Date) {
-  claim every key: Date {
+  claim past.has_same_origin(old past) and every key: Date {
     identical(past.row(key), if key > monday { none } else { (old past).row(key) })
   }
 

@@ -89,11 +89,8 @@ fn State.schedule_from(self, monday: Date, until: Date?) -> Schedule {
     @starts, @rides, @handovers, @sightings, @removals, @children, @past_needs, @holds,
   )
   claim result.has_no_repeats() and result.needs_booster == whole.needs_booster
-  claim every ride: Ride {
-    end = week_after(ride.plan.date.monday())
-    every child: Text {
-      result.needs_for(ride).has(child) == @needed_before(end, child)
-    }
+  claim every end: Date {
+    identical(needs_before(end, result.past_needs, result.needs_booster), @needs_before(end))
   }
 
   claim result.rides == whole.rides.filter(ride => is_between(ride.plan.date, monday, until))
@@ -170,8 +167,9 @@ fn needing_boosters(children: Children) -> List<Text> {
 }
 
 fn all_past_needs(past_needs: NeedsByWeek) -> List<NeedsBefore> {
-  claim every row: NeedsBefore {
-    result.has(row) == (past_needs.row(row.monday)?.children == row.children)
+  claim every row in result { past_needs.row(row.monday)?.children == row.children }
+  claim every monday: Date {
+    past_needs.row(monday) is none or result.any(row => row.monday == monday)
   }
 
   past_needs.all().map(row => NeedsBefore { monday: row.key(), children: row.value().children })

@@ -18,9 +18,9 @@ import server/rules { no_caller }
 import server/saved_state
 import server/store
 import ../share/handover { Errand, Handover, made_to_miss }
-import ../share/needs { needs_before, NeedsBefore }
+import ../share/needs { needs_before, needs_for, NeedsBefore }
 import ../share/outlook { Cause, Flag, RideChange, Verb }
-import ../share/ride { can_both_happen, clash, Plan, Ride, SchoolTime, this_monday, week_after }
+import ../share/ride { can_both_happen, clash, Plan, Ride, SchoolTime, this_monday }
 import ../share/sighting { Sighting }
 import ../share/tracing { Holds, is_between, later_moves_spare_begun_rides, Schedule, Start }
 import ../share/trip { Spot, Trip, Whereabouts }

@@ -103,6 +103,40 @@ proof fn follows_the_trips(schedule: Schedule, sorted: [Event], at: Int, trips: 
   }
 }
 
+// ## A removal only counts from its time
+
+spec fn agree_until(a: Terms, b: Terms, moment: SchoolTime) -> Bool {
+  identical(b, Terms { ..a, removals: b.removals }) and every seat: SeatId {
+    a.removals.get(seat) == b.removals.get(seat)
+      or not (is_removed(a.removals.get(seat), moment) or is_removed(b.removals.get(seat), moment))
+  }
+}
+
+proof fn same_in_use(a: Terms, b: Terms, traced: Whereabouts, moment: SchoolTime) {
+  require agree_until(a, b, moment)
+  claim identical(a.after_removals(traced, moment), b.after_removals(traced, moment))
+
+  maps_go_by_entries()
+}
+
+proof fn later_removals_change_nothing(
+  a: Terms,
+  b: Terms,
+  opening: Whereabouts,
+  events: [Event],
+  moment: SchoolTime,
+) {
+  require agree_until(a, b, moment)
+  require every event in events { event.time() <= moment }
+  claim identical(followed(a, opening, events), followed(b, opening, events))
+
+  if events.last() is some(last) {
+    rest = events[..events.size - 1]
+    later_removals_change_nothing(a, b, opening, rest, moment)
+    same_in_use(a, b, followed(a, opening, rest), last.time())
+  }
+}
+
 // ## Folding the earlier weeks
 
 proof fn follows_in_two_parts(terms: Terms, opening: Whereabouts, first: [Event], second: [Event]) {
