@@ -44,7 +44,7 @@ test "one that's found after Monday has begun is where it was found, and not at 
     expect pool.readiness() == [false]
     tab = pool.lena.parent.open_tab("/boosters")
     expect tab.texts(css(".journey:first-child li")) == [
-      "Starts the week missing It has to be found first to start at Shah home",
+      "Starts the week missing Its start at Shah home only counts if it's found before Monday",
       "Mon Lena said at 7:00 AM that it was at Berg home",
       "Mon Priya wants it, but won't find it",
     ]

@@ -113,7 +113,7 @@ fn whole_schedule(
   past_needs: NeedsByWeek,
   holds: Holds,
 ) -> Schedule {
-  claim result.opening.is_empty() and result.has_no_repeats()
+  claim result.opening.is_empty() and result.has_no_repeats() and result.holds == holds
   claim every start: Start {
     result.starts.has(start) == (starts.row((start.monday, start.seat))?.spot == start.spot)
   }

@@ -75,7 +75,7 @@ test "the week of the upgrade goes by the new rules, and its drivers are told" {
     id = lose_on_friday(pool)
     _ = pool.lena.hands_over(Errand { ..pool.toms_errand(8), from: :at("school") })
     wait_until(8, "07:00")
-    expect pool.readiness() == [true] and pool.misses() == [false]
+    expect pool.flags().is_empty()
     since = checkpoint()
     restart_upgraded()
     wait_until(15, "07:00")
