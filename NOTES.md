@@ -1,7 +1,7 @@
 # Notes
 
 ## Open questions
-None.
+- Should a sighting be refused for a booster whose first week is still to come, and starts "Out of use"? A start counts from its Monday, so for now the sighting is accepted, and the booster is in use until then.
 
 ## Rules that always hold
 
@@ -41,9 +41,9 @@ None.
 ## Other rules
 - One server is one carpool. Days and times are the school's, and a week runs from Monday to Sunday.
 - Changing the time zone may reopen a week, as when it's moved west early on a Monday. All of that week can then be changed, and it's flagged afresh by who needs a booster today, until it ends again.
-- A booster starts a week where the rides, handovers and sightings left it, unless the organizer gives it a start for that week.
+- A booster starts a week where the rides, handovers and sightings left it, unless the organizer gives it a start for that week that counts.
 - A ride that's short still moves the boosters on its list. One that it doesn't find stays where it is.
-- A driver's list doesn't pick up a booster that's already where it's to be left, unless a child sits in it. That booster stays where it's waiting, free for other rides and handovers, and its card says so. That goes for every week, even one from before an upgrade.
+- A driver's list doesn't pick up a booster that's already where it's to be left, unless a child sits in it. That booster stays where it's waiting, free for other rides and handovers, and its card says so. That goes for every week, so an upgrade may correct whether a ride in an earlier week was ready.
 - A change may leave someone else's ride short. The editor warns the driver first, and the other ride is flagged.
 - The organizer can't edit someone's ride. The one exception is that removing a parent cancels the rides that they haven't begun.
 - A booster that's collected before a child's pickup counts, and one that's collected at a later stop doesn't.
@@ -91,7 +91,7 @@ None.
 - A new time zone leaves a handover's day and time as they are, as it does a ride's.
 
 ### Sightings
-- Any parent may say that a booster is at a spot right now, or that it's missing. That holds from that moment, whatever the plan said, even if an earlier ride or start is corrected afterward. So it also brings into use a booster whose first week is still to come, until that week's start.
+- Any parent may say that a booster is at a spot right now, or that it's missing. That holds from that moment, whatever the plan said, even if an earlier ride or start is corrected afterward, unless it's to "Out of use". So it also brings into use a booster whose first week is still to come, until that week's start.
 - A start of "Out of use" holds from its Monday until the organizer gives another, whatever was sighted. Meanwhile a new sighting is refused, even "missing". One that was saved earlier is kept, is listed as not counting, and counts again if that start is changed.
 - A sighting comes after whatever has begun by then. If the booster is out on a ride, that ride keeps it, and the sighting counts from its end, in place of where it leaves it.
 - Nothing finds a missing booster until a later sighting. If it's missing as a week begins, that week's start doesn't count, whenever it was set. The start is kept, and counts if the booster is found before that Monday. The form for a start and the booster's card say so.
