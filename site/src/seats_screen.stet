@@ -111,7 +111,9 @@ view Journey(outlook: Outlook, moves: List<Move>, seat: Entry<Seat>, on.open: Ed
         <div>
           "Starts the week {words.spot(@lists, @start)}"
           if @set is some(kept) and @start is :missing {
-            <small>"Its start {words.spot(@lists, kept)} only counts if it's found before Monday"</small>
+            <small>
+              "Its start {words.spot(@lists, kept)} only counts if it's found before Monday"
+            </small>
           } else if @set is not none {
             <small>"Set by the organizer"</small>
           } else if outlook.schedule.opening.has(seat.id) {
