@@ -1,9 +1,13 @@
 // A start of "Out of use" holds until the organizer gives another.
+import calls { Seen }
 import tasks
 import test_tabs { css }
 import server/scenarios { checkpoint, wait }
+import ../share/ride { day }
+import ../share/trip { Spot }
 import ./carpool { mail_to, set_up, wait_until }
 import ./main { play }
+import ./seats
 
 with scenarios, test_tabs
 
@@ -80,8 +84,9 @@ test "a sighting that's made just as its booster is put out of use doesn't bring
     simulate(only: [], () => {
       pool = set_up()
       _ = pool.take_ada_to_school(4)
+      seen = Seen.of(some(Spot.at(pool.priya.home)))
       _ = tasks.map_index(2, i => if i == 0 {
-        pool.start_red(1, :out_of_use)
+        pool.organizer.send(Server.seats.set_start(day(1), pool.red, seen, :out_of_use))
       } else {
         pool.lena.sees(pool.red, :at(pool.priya.home)) catch e { expect e.message == refusal }
       })
