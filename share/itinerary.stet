@@ -36,7 +36,12 @@ pub fn Itinerary.new(trip: Trip) -> Itinerary {
     itinerary.stops[plan.gets_out_at(rider)].get_out.push(rider.child)
   }
 
-  for load in trip.loads {
+  for done, load in trip.loads {
+    invariant every seat: SeatId {
+      itinerary.takes_along(seat)
+        == (trip.loads[..done].any(it => it.seat == seat) and not trip.left_waiting.has(seat))
+    }
+
     invariant if are_separate(trip.seating) and plan.riders.all_distinct(it => it.child) {
       itinerary.never_unseats_a_child(trip)
     }

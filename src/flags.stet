@@ -34,6 +34,10 @@ fn update_flags(before: State, edit after: State, edit tx: saved_state.Tx) {
   drop_canceled(edit after.flags, after.rides)
   left_short = flag_trips(edit after.flags, trips, tx.user_id, cause)
   to_tell = left_short.filter(trip => trip.ride.driver != tx.user_id and trip.ride.plan.end() > now)
+  prove every trip in to_tell {
+    not trip.is_ready() and any traced in trips { identical(traced, trip) }
+  }
+
   prove every trip in to_tell { is_short_in(old after, trip, old tx.now) }
   alerts.add_shortfalls(edit tx, after.lists(), tx.user_id, to_tell)
 }
