@@ -1,8 +1,9 @@
 import calls { Seen }
-import server/scenarios { checkpoint, last_as_reply, wait }
+import server/scenarios { checkpoint, kill, last_as_reply, set_peer, start, wait }
 import ../share/ride { SeatPlan }
 import ../share/trip { take_to }
 import ./carpool { set_up }
+import ./mail_wording { cause_all_four_emails, expect_all_four_emails }
 import ./main { play }
 import ./rides
 
@@ -82,6 +83,35 @@ test "a ride that goes from two short to one and back is flagged afresh" {
     expect pool.flags().map(flag => flag.by) == [priya.id]
     expect since.outgoing_calls("MAIL lena@example.com").size == 1
   })
+}
+
+// ## Emails that have to wait
+
+test "an email of each kind waits for the relay across a restart, and is sent once" {
+  play(() => {
+    (pool, since) = (set_up(), checkpoint())
+    set_peer("smtp", :down)
+    cause_all_four_emails(pool)
+    flags = pool.flags()
+    kill()
+    set_peer("smtp", :ok)
+    start([])
+    wait(10m)
+    expect_all_four_emails(since, "Tom", "Red Graco")
+    expect flags.size == 1 and pool.flags() == flags
+
+    sent = ["admin", "lena"].flat_map(name => since.outgoing_calls("MAIL {name}@example.com"))
+    expect sent.map(email => email.header("subject")).sorted() == [
+      "A handover of yours won't find its booster",
+      "A ride has been canceled",
+      "A ride of yours has a warning",
+      "A ride of yours is short of a booster",
+    ]
+  })
+}
+
+test "the queues keep the names that earlier releases saved their emails under" {
+  expect [Alerts.name, Misses.name, Cancellations.name] == ["alerts", "misses", "cancellations"]
 }
 
 test "an email that an earlier release left waiting goes without a reason" {

@@ -56,6 +56,19 @@ test "a handover can fetch it during that ride" {
   })
 }
 
+test "a sighting of it during that ride counts at once" {
+  play(() => {
+    pool = set_up()
+    _ = toms_ride(pool)
+    _ = pool.take_ada_to_school(3)
+    wait_until(2, "15:10")
+    pool.lena.sees(pool.red, :at(pool.lena.home))
+    tab = pool.lena.parent.open_tab("/boosters")
+    expect tab.is_visible("Now at Berg home, as Lena said on Tuesday, Mar 2 at 3:10 PM")
+    expect pool.readiness() == [true, false]
+  })
+}
+
 // On Tuesday, Lena takes Cleo to school, stopping first at Shah home for Red Graco, which she's to
 // leave there. Priya takes Ada in it at the same time. Returns those two rides.
 fn both_choose_red(pool: Carpool) -> (Ride, Ride) {

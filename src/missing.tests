@@ -65,6 +65,22 @@ test "a start of Out of use replaces missing, so a later start brings the booste
   })
 }
 
+test "changing a week's start to Out of use and back doesn't find a missing booster" {
+  play(() => {
+    pool = set_up()
+    pool.tom.sees(pool.red, :missing)
+    wait_until(8, "09:00")
+    pool.start_red(8, :at(pool.priya.home))
+    _ = pool.take_ada_to_school(9)
+    expect pool.readiness() == [false]
+    pool.start_red(8, :out_of_use)
+    pool.start_red(8, :at(pool.priya.home))
+    expect pool.readiness() == [false]
+    pool.lena.sees(pool.red, :at(pool.priya.home))
+    expect pool.readiness() == [true]
+  })
+}
+
 test "the form for a start says what becomes of it, for as long as the booster is missing" {
   play(() => {
     pool = set_up()

@@ -3,8 +3,10 @@ import calls { Seen }
 import tasks
 import test_tabs { css }
 import server/scenarios { checkpoint, wait }
+import ../share/handover { Errand }
 import ../share/ride { day }
-import ../share/trip { Spot }
+import ../share/roster { Seat }
+import ../share/trip { Spot, take_to }
 import ./carpool { mail_to, set_up, wait_until }
 import ./main { play }
 import ./seats
@@ -57,6 +59,39 @@ test "it stays out of use in later weeks, from the Monday of that start until an
     wait_until(15, "09:00")
     expect pool.lena.sees(pool.red, :at(pool.priya.home)) fails e and e.message == refusal
     expect pool.readiness() == [false, true]
+  })
+}
+
+test "a sighting before a first week that starts Out of use counts until that Monday" {
+  play(() => {
+    pool = set_up()
+    cosco = Seat { name: "Green Cosco", color: :green }
+    green = pool.organizer.send(Server.seats.add(day(8), :out_of_use, cosco))
+    (priya, to_school) = (pool.priya, [take_to(green, "school")])
+    _ = priya.drives(4, :to_school, [priya], to_school)
+    monday = priya.drives(8, :to_school, [priya], to_school)
+    expect pool.readiness() == [false, false]
+
+    pool.lena.sees(green, :at(priya.home))
+    expect pool.readiness() == [true, false]
+    expect priya.parent.open_tab("/rides/{monday.id}").texts(css(".reasons li"))[0]
+      == "Green Cosco won't be on the route. It's out of use."
+  })
+}
+
+test "a handover of a booster that's out of use misses, and another can still be planned" {
+  play(() => {
+    pool = set_up()
+    (home, school) = (Spot.at(pool.priya.home), Spot.at("school"))
+    _ = pool.take_ada_to_school(2)
+    _ = pool.lena.hands_over(Errand { ..pool.toms_errand(2), from: school })
+    expect pool.misses() == [false]
+    pool.start_red(1, :out_of_use)
+    expect pool.misses() == [true]
+
+    _ = pool.tom.hands_over(Errand { ..pool.toms_errand(3), from: home, to: school })
+    expect pool.tom.parent.open_tab("/driving").texts(css(".handover .notice"))
+      == ["Won't find Red Graco. It's out of use."]
   })
 }
 

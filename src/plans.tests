@@ -9,6 +9,7 @@ import ./people { invited }
 import ./carpool { busy_week, set_up }
 import ./main { play }
 import ./lists
+import ./rides
 
 with scenarios, test_tabs
 
@@ -136,6 +137,21 @@ test "a driver gets their own rides, with what to pick up and leave at each stop
     ]
     expect tab.texts(css(".sheet:nth-child(2) .stops > li:last-child"))
       == ["Afterward Keep Red Graco in the car Keep Blue Britax in the car"]
+  })
+}
+
+test "a first stop where the ride begins anyway isn't listed twice" {
+  play(() => {
+    pool = set_up()
+    var plan = pool.priya.plan(2, :to_school, [pool.priya], [take_to(pool.red, "school")])
+    plan.first_stop = pool.priya.home
+    id = pool.priya.parent.send(Server.rides.add(plan))
+    tab = pool.priya.parent.open_tab("/rides/{id}")
+    expect tab.texts(css(".sheet .badge")) == ["Ready"]
+    expect tab.texts(css(".stops > li")) == [
+      "Shah home Pick up Red Graco Ada gets in, and sits in Red Graco",
+      "School Ada gets out Leave Red Graco",
+    ]
   })
 }
 
