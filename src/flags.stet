@@ -27,10 +27,7 @@ fn update_flags(before: State, edit after: State, edit tx: saved_state.Tx) {
 
   cause = cause_of_change(before, after) else return
   now = after.school_time(tx.now)
-  trips = open_trips(
-    after.starts, after.rides, after.handovers, after.sightings, after.removals, after.children,
-    after.past_needs, after.holds, now,
-  )
+  trips = after.plan_inputs().open_trips(now)
   drop_canceled(edit after.flags, after.rides)
   left_short = flag_trips(edit after.flags, trips, tx.user_id, cause)
   to_tell = left_short.filter(trip => trip.ride.driver != tx.user_id and trip.ride.plan.end() > now)
@@ -42,26 +39,16 @@ fn update_flags(before: State, edit after: State, edit tx: saved_state.Tx) {
   alerts.add_shortfalls(edit tx, after.lists(), tx.user_id, to_tell)
 }
 
-fn open_trips(
-  starts: Starts,
-  rides: Rides,
-  handovers: Handovers,
-  sightings: Sightings,
-  removals: Removals,
-  children: Children,
-  past_needs: NeedsByWeek,
-  holds: Holds,
-  now: SchoolTime,
-) -> List<Trip> {
-  spec whole =
-    whole_schedule(starts, rides, handovers, sightings, removals, children, past_needs, holds)
+// The trips in this week and every later one.
+fn PlanInputs.open_trips(self, now: SchoolTime) -> List<Trip> {
+  spec whole = @whole_schedule()
   claim result.all_distinct(trip => trip.ride.id)
   claim every ride in whole.rides {
     (ride.plan.date >= time.date(now).monday()) == any trip in result { trip.ride == ride }
   }
 
   claim every trip in result {
-    rides.row(trip.ride.id) is not none
+    @rides.row(trip.ride.id) is not none
       and whole.rides.has(trip.ride)
       and whole.leads_to(trip.ride, trip.before)
       and identical(
@@ -70,9 +57,7 @@ fn open_trips(
       )
   }
 
-  whole_schedule(starts, rides, handovers, sightings, removals, children, past_needs, holds)
-    .between(this_monday(now), none)
-    .trips()
+  @whole_schedule().between(this_monday(now), none).trips()
 }
 
 fn drop_canceled(edit flags: Flags, rides: Rides) {
@@ -223,10 +208,7 @@ spec fn has_same_plan(before: State, after: State) -> Bool {
 }
 
 spec fn are_up_to_date(was: Flags, db: State, by: Str, now: SchoolTime) -> Bool {
-  trips = open_trips(
-    db.starts, db.rides, db.handovers, db.sightings, db.removals, db.children, db.past_needs,
-    db.holds, now,
-  )
+  trips = db.plan_inputs().open_trips(now)
   (every trip in trips { is_flagged_rightly(was, db.flags, trip, by) }) and every id: Text {
     match db.rides.row(id) {
       none => db.flags.row(id) is none
@@ -255,10 +237,7 @@ spec fn has_got_shorter(was: Flags, trip: Trip) -> Bool {
 // Someone else has left the ride shorter, and it isn't over. `db` has the flags as they were.
 spec fn is_owed_mail(db: State, ride: Ride, by: Str, moment: Moment) -> Bool {
   now = db.school_time(moment)
-  trips = open_trips(
-    db.starts, db.rides, db.handovers, db.sightings, db.removals, db.children, db.past_needs,
-    db.holds, now,
-  )
+  trips = db.plan_inputs().open_trips(now)
   ride.driver != by
     and ride.plan.end() > now
     and any trip in trips { trip.ride == ride and has_got_shorter(db.flags, trip) }
@@ -266,9 +245,6 @@ spec fn is_owed_mail(db: State, ride: Ride, by: Str, moment: Moment) -> Bool {
 
 spec fn is_short_in(db: State, trip: Trip, moment: Moment) -> Bool {
   now = db.school_time(moment)
-  trips = open_trips(
-    db.starts, db.rides, db.handovers, db.sightings, db.removals, db.children, db.past_needs,
-    db.holds, now,
-  )
+  trips = db.plan_inputs().open_trips(now)
   not trip.is_ready() and any traced in trips { identical(traced, trip) }
 }

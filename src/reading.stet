@@ -9,6 +9,32 @@ type Removals = store.Table<Text, SavedRemoval>
 type Children = store.Table<Text, Listing<Child>>
 type NeedsByWeek = store.Table<Date, PastNeeds>
 
+// All that the boosters are traced from. It borrows just these tables, so a proof knows that no
+// other can affect a trip or its flag.
+data PlanInputs {
+  starts: read Starts,
+  rides: read Rides,
+  handovers: read Handovers,
+  sightings: read Sightings,
+  removals: read Removals,
+  children: read Children,
+  past_needs: read NeedsByWeek,
+  holds: Holds,
+}
+
+fn State.plan_inputs(self) -> PlanInputs {
+  PlanInputs {
+    starts: @starts,
+    rides: @rides,
+    handovers: @handovers,
+    sightings: @sightings,
+    removals: @removals,
+    children: @children,
+    past_needs: @past_needs,
+    holds: @holds,
+  }
+}
+
 fn SavedRide.with_id(self, id: Str) -> Ride { Ride { id, driver: @driver, plan: @plan } }
 
 fn all_rides(rides: Rides) -> List<Ride> {
@@ -85,9 +111,7 @@ fn State.first_clash(self, ride: Ride) -> Ride? {
 // The plan from one Monday until another, or else to its end. Each week goes by who needs a booster
 // as it ends.
 fn State.schedule_from(self, monday: Date, until: Date?) -> Schedule {
-  spec whole = whole_schedule(
-    @starts, @rides, @handovers, @sightings, @removals, @children, @past_needs, @holds,
-  )
+  spec whole = @plan_inputs().whole_schedule()
   claim result.has_no_repeats() and result.needs_booster == whole.needs_booster
   claim every end: Date {
     identical(needs_before(end, result.past_needs, result.needs_booster), @needs_before(end))
@@ -98,51 +122,40 @@ fn State.schedule_from(self, monday: Date, until: Date?) -> Schedule {
     every found: Whereabouts { result.leads_to(ride, found) == whole.leads_to(ride, found) }
   }
 
-  whole_schedule(@starts, @rides, @handovers, @sightings, @removals, @children, @past_needs, @holds)
-    .between(monday, until)
+  @plan_inputs().whole_schedule().between(monday, until)
 }
 
-// This takes just the tables that it reads, so a proof knows that no other can affect it.
-fn whole_schedule(
-  starts: Starts,
-  rides: Rides,
-  handovers: Handovers,
-  sightings: Sightings,
-  removals: Removals,
-  children: Children,
-  past_needs: NeedsByWeek,
-  holds: Holds,
-) -> Schedule {
-  claim result.opening.is_empty() and result.has_no_repeats() and result.holds == holds
+fn PlanInputs.whole_schedule(self) -> Schedule {
+  claim result.opening.is_empty() and result.has_no_repeats() and result.holds == @holds
   claim every start: Start {
-    result.starts.has(start) == (starts.row((start.monday, start.seat))?.spot == start.spot)
+    result.starts.has(start) == (@starts.row((start.monday, start.seat))?.spot == start.spot)
   }
 
   claim every ride: Ride {
     result.rides.has(ride)
-      == (rides.row(ride.id) is some(saved)
+      == (@rides.row(ride.id) is some(saved)
         and saved.driver == ride.driver
         and saved.plan == ride.plan)
   }
 
-  claim has_moves(result, handovers, sightings)
-  claim every seat: Text { result.removals.get(seat) == removals.row(seat)?.at }
+  claim has_moves(result, @handovers, @sightings)
+  claim every seat: Text { result.removals.get(seat) == @removals.row(seat)?.at }
   claim every id: Text {
     result.needs_booster.has(id)
-      == (children.row(id) is some(child) and child.details.needs_booster)
+      == (@children.row(id) is some(child) and child.details.needs_booster)
   }
 
   Schedule {
-    starts: starts.all()
+    starts: @starts.all()
       .to_list()
       .map((((monday, seat), saved)) => Start { monday, seat, spot: saved.spot }),
-    rides: all_rides(rides),
-    handovers: all_handovers(handovers),
-    sightings: all_sightings(sightings),
-    removals: Map.of(removals.all().to_list(), ((seat, saved)) => (copy seat, saved.at)),
-    needs_booster: needing_boosters(children),
-    past_needs: all_past_needs(past_needs),
-    holds,
+    rides: all_rides(@rides),
+    handovers: all_handovers(@handovers),
+    sightings: all_sightings(@sightings),
+    removals: Map.of(@removals.all().to_list(), ((seat, saved)) => (copy seat, saved.at)),
+    needs_booster: needing_boosters(@children),
+    past_needs: all_past_needs(@past_needs),
+    holds: @holds,
   }
 }
 
