@@ -148,7 +148,7 @@ spec fn followed(terms: Terms, opening: Whereabouts, events: [Event]) -> Whereab
 spec fn passed_by(terms: Terms, before: Whereabouts, event: Event) -> [SeatId] {
   :ride(ride) = event else return []
   if not has_one_already_there(ride.plan, before) { return [] }
-  needs = needs_for(ride, terms.past_needs, terms.needs_booster)
+  needs = terms.needs.for_ride(ride)
   Trip(ride, terms.after_removals(before, ride.plan.start()), needs).left_waiting
 }
 

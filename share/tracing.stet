@@ -3,11 +3,12 @@
 part history
 part proofs/tracing
 
+import format { Flat }
 import time { Date }
 import ./handover { Attempt, hand_over, handed_over, Handover, is_waiting }
-import ./needs { needs_for, NeedsBefore }
+import ./needs { Needs }
 import ./ride { Ride, SchoolTime }
-import ./roster { ChildId, ParentId, SeatId }
+import ./roster { ParentId, SeatId }
 import ./sighting { as_sighted, Sighting }
 import ./trip {
   drive, ending_spot, has_one_already_there, is_found, Position, Spot, Trip, Whereabouts,
@@ -37,8 +38,7 @@ pub data Schedule {
   handovers: List<Handover> = [],
   sightings: List<Sighting> = [],
   removals: Map<SeatId, SchoolTime> = Map(),
-  needs_booster: List<ChildId> = [],
-  past_needs: List<NeedsBefore> = [],
+  needs: Flat<Needs> = Flat(Needs {}),  // Its lists are sent among these fields.
   holds: Holds = :always,
 }
 
@@ -128,25 +128,14 @@ fn apply(
 }
 
 // All that an event's outcome depends on, other than where the boosters are.
-data Terms {
-  removals: Map<SeatId, SchoolTime>,
-  needs_booster: List<ChildId>,
-  past_needs: List<NeedsBefore>,
-  holds: Holds,
-}
+data Terms { removals: Map<SeatId, SchoolTime>, needs: Needs, holds: Holds }
 
 fn Schedule.terms(self) -> Terms {
-  Terms {
-    removals: @removals,
-    needs_booster: @needs_booster,
-    past_needs: @past_needs,
-    holds: @holds,
-  }
+  Terms { removals: @removals, needs: @needs.value, holds: @holds }
 }
 
 fn Terms.trip(self, traced: Whereabouts, ride: Ride) -> Trip {
-  needs = needs_for(ride, @past_needs, @needs_booster)
-  Trip(ride, @after_removals(traced, ride.plan.start()), needs)
+  Trip(ride, @after_removals(traced, ride.plan.start()), @needs.for_ride(ride))
 }
 
 // Where the boosters are after one more event.
@@ -201,7 +190,7 @@ pub fn Schedule.trips(self) -> List<Trip> {
 
   // Each is judged by where all that came before it has left the boosters.
   claim every trip in result {
-    identical(trip, Trip(trip.ride, trip.before, needs_for(trip.ride, @past_needs, @needs_booster)))
+    identical(trip, Trip(trip.ride, trip.before, @needs.value.for_ride(trip.ride)))
   }
 
   claim if @has_no_repeats() {
@@ -235,10 +224,7 @@ pub fn Schedule.trips(self) -> List<Trip> {
 
     invariant if @has_no_repeats() { trips.all_distinct(trip => trip.ride.id) }
     invariant every trip in trips {
-      identical(
-        trip,
-        Trip(trip.ride, trip.before, needs_for(trip.ride, @past_needs, @needs_booster)),
-      )
+      identical(trip, Trip(trip.ride, trip.before, @needs.value.for_ride(trip.ride)))
     }
 
     invariant if @has_no_repeats() {
@@ -384,8 +370,8 @@ pub fn Schedule.between(take self, monday: Date, until: Date?) -> Schedule {
   claim result.starts == (old @starts).filter(start => is_between(start.monday, monday, until))
   claim result.handovers == (old @handovers).filter(it => is_between(it.errand.date, monday, until))
   claim result.sightings == (old @sightings).filter(it => is_between(it.date(), monday, until))
-  claim result.needs_booster == old @needs_booster and identical(result.removals, old @removals)
-  claim identical(result.past_needs, old @past_needs) and result.holds == old @holds
+  claim identical(result.removals, old @removals)
+  claim identical(result.needs, old @needs) and result.holds == old @holds
   claim if (old self).has_no_repeats() { result.has_no_repeats() }
 
   // Each ride finds the boosters just where it would if all the weeks were traced.
@@ -406,8 +392,7 @@ pub fn Schedule.between(take self, monday: Date, until: Date?) -> Schedule {
     ),
     sightings: @sightings.filter(it => it.date() >= monday and is_before(it.date(), until)),
     removals: @removals,
-    needs_booster: @needs_booster,
-    past_needs: @past_needs,
+    needs: @needs,
     holds: @holds,
   }
 

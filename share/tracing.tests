@@ -1,6 +1,7 @@
 import time { TimeOfDay }
 import ./handover { Errand }
 import ./itinerary { Itinerary }
+import ./needs { NeedsBefore }
 import ./ride { clock, day, leaving_at, Direction, Plan, Rider, sample_ride, SeatPlan }
 import ./trip { take_to }
 
@@ -9,7 +10,7 @@ fn starting_at(place: Str, monday: Int = 1) -> Start {
 }
 
 fn schedule_of(starts: [Start], rides: [Ride]) -> Schedule {
-  Schedule { starts, rides, needs_booster: ["ada", "ben"] }
+  Schedule { starts, rides, needs: Flat(Needs { current: ["ada", "ben"] }) }
 }
 
 fn short_rides(schedule: Schedule) -> List<Text> {
@@ -162,7 +163,7 @@ pub data Sketch {
 pub data World { starts: (Where, Where, Where), sketches: List<Sketch> }
 
 pub fn World.schedule(self) -> Schedule {
-  var schedule = Schedule { needs_booster: ["ada", "ben", "dev"] }
+  var schedule = Schedule { needs: Flat(Needs { current: ["ada", "ben", "dev"] }) }
   for i, start in [@starts.0, @starts.1, @starts.2] {
     schedule.starts.push(Start { monday: day(1), seat: Booster.all[i].name, spot: start.spot() })
   }
@@ -194,7 +195,7 @@ pub data Term {
 pub fn Term.schedule(self) -> Schedule {
   var schedule = @first_day.schedule()
   children = @first_weeks_needs.map(kid => Text(kid.name))
-  schedule.past_needs = [NeedsBefore { monday: day(8), children }]
+  schedule.needs.value.past = [NeedsBefore { monday: day(8), children }]
   if @upgraded_in is some(week) { schedule.holds = :from(day(1 + 7 * week)) }
 
   // The green booster is only listed once it's given a start here.
@@ -305,8 +306,9 @@ fn Driven.add_day(edit self, date: Date, schedule: Schedule) {
   rides = schedule.rides.filter(ride => ride.plan.date == date)
   handovers = schedule.handovers.filter(handover => handover.errand.date == date)
   sightings = schedule.sightings.filter(sighting => time.date(sighting.at) == date)
-  later_rows = schedule.past_needs.filter(row => row.monday > date).sorted_by(row => row.monday)
-  needs_booster = later_rows.first()?.children else schedule.needs_booster
+  later_rows =
+    schedule.needs.value.past.filter(row => row.monday > date).sorted_by(row => row.monday)
+  needs_booster = later_rows.first()?.children else schedule.needs.value.current
 
   // By booster: when its ride ends, and where it will be then.
   var on_the_road = Map<Text, (TimeOfDay, Spot)>(), ticks = List<TimeOfDay>()

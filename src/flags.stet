@@ -51,10 +51,7 @@ fn PlanInputs.open_trips(self, now: SchoolTime) -> List<Trip> {
     @rides.row(trip.ride.id) is not none
       and whole.rides.has(trip.ride)
       and whole.leads_to(trip.ride, trip.before)
-      and identical(
-        trip,
-        Trip(trip.ride, trip.before, needs_for(trip.ride, whole.past_needs, whole.needs_booster)),
-      )
+      and identical(trip, Trip(trip.ride, trip.before, whole.needs.value.for_ride(trip.ride)))
   }
 
   @whole_schedule().between(this_monday(now), none).trips()

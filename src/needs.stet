@@ -6,12 +6,12 @@ part of state
 fn State.needs_before(self, monday: Date) -> List<Text> {
   claim every child: Text { result.has(child) == @needed_before(monday, child) }
 
-  past = all_past_needs(@past_needs)
+  needs = @plan_inputs().needs()
   prove every key: Date {
-    (@past_needs.row(key) is not none) == past.any(row => row.monday == key)
+    (@past_needs.row(key) is not none) == needs.past.any(row => row.monday == key)
   }
 
-  needs_before(monday, past, needing_boosters(@children))
+  needs.before(monday)
 }
 
 fn keep_past_needs(before: State, edit after: State, moment: Moment) {

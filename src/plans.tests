@@ -114,6 +114,15 @@ test "the first and last weeks of the calendar can be looked at" {
   })
 }
 
+test "the plan is sent under the names that a page from an earlier release reads" {
+  play(() => {
+    pool = set_up()
+    sent = pool.tom.parent.post_call(Server.plans.outlook(none)).body
+    for name in ["needs_booster", "past_needs", "holds"] { expect sent.contains("\"{name}\":") }
+    expect not sent.contains(`"needs":`)
+  })
+}
+
 // ## A driver's lists
 
 test "a driver gets their own rides, with what to pick up and leave at each stop" {

@@ -112,9 +112,9 @@ fn State.first_clash(self, ride: Ride) -> Ride? {
 // as it ends.
 fn State.schedule_from(self, monday: Date, until: Date?) -> Schedule {
   spec whole = @plan_inputs().whole_schedule()
-  claim result.has_no_repeats() and result.needs_booster == whole.needs_booster
+  claim result.has_no_repeats() and result.needs == whole.needs
   claim every end: Date {
-    identical(needs_before(end, result.past_needs, result.needs_booster), @needs_before(end))
+    identical(result.needs.value.before(end), @needs_before(end))
   }
 
   claim result.rides == whole.rides.filter(ride => is_between(ride.plan.date, monday, until))
@@ -141,7 +141,7 @@ fn PlanInputs.whole_schedule(self) -> Schedule {
   claim has_moves(result, @handovers, @sightings)
   claim every seat: Text { result.removals.get(seat) == @removals.row(seat)?.at }
   claim every id: Text {
-    result.needs_booster.has(id)
+    result.needs.value.current.has(id)
       == (@children.row(id) is some(child) and child.details.needs_booster)
   }
 
@@ -153,8 +153,7 @@ fn PlanInputs.whole_schedule(self) -> Schedule {
     handovers: all_handovers(@handovers),
     sightings: all_sightings(@sightings),
     removals: Map.of(@removals.all().to_list(), ((seat, saved)) => (copy seat, saved.at)),
-    needs_booster: needing_boosters(@children),
-    past_needs: all_past_needs(@past_needs),
+    needs: Flat(@needs()),
     holds: @holds,
   }
 }
@@ -169,6 +168,10 @@ spec fn has_moves(schedule: Schedule, handovers: Handovers, sightings: Sightings
         == (sightings.row(it.id)
           == SavedSighting { parent: it.parent, seat: it.seat, spot: it.spot, at: it.at })
     }
+}
+
+fn PlanInputs.needs(self) -> Needs {
+  Needs { current: needing_boosters(@children), past: all_past_needs(@past_needs) }
 }
 
 fn needing_boosters(children: Children) -> List<Text> {

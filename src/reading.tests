@@ -8,12 +8,12 @@ test "folding the earlier weeks into an opening agrees with driving them all" (t
   for ride in whole.rides { db.add_ride(ride) }
   for handover in whole.handovers { db.add_handover(handover) }
   for sighting in whole.sightings { db.add_sighting(sighting) }
-  for row in whole.past_needs {
+  for row in whole.needs.value.past {
     db.past_needs.put(row.monday, PastNeeds { children: row.children })
   }
 
   for name in ["ada", "ben", "cleo", "dev"] {
-    child = Child { name: "Someone", home: "north", needs_booster: whole.needs_booster.has(name) }
+    child = Child { name: "Someone", home: "north", needs_booster: whole.needs.value.current.has(name) }
 
     // Dev has been removed, but is still on his old rides.
     db.put_child(name, Listing { details: child, is_removed: name == "dev" })

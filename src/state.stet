@@ -10,6 +10,7 @@ part upgrade
 part writing
 
 import calls
+import format { Flat }
 import time { Date }
 import tzdata
 import server/backend { Staff, User }
@@ -18,7 +19,7 @@ import server/rules { no_caller }
 import server/saved_state
 import server/store
 import ../share/handover { Errand, Handover, made_to_miss }
-import ../share/needs { needs_before, needs_for, NeedsBefore }
+import ../share/needs { Needs, NeedsBefore }
 import ../share/outlook { Cause, Flag, RideChange, Verb }
 import ../share/ride { can_both_happen, clash, Plan, Ride, SchoolTime, this_monday }
 import ../share/sighting { Sighting }

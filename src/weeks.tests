@@ -2,12 +2,13 @@
 // step. The model keeps its own plan and drives it by the clock, so it shares no tracing with the
 // server.
 import calls { Edit, Seen }
+import format { Flat }
 import test_tabs { css }
 import time { Date }
 import zone as calendar
 import server/scenarios { checkpoint, Checkpoint, wait }
 import ../share/handover { Errand, Handover }
-import ../share/needs { NeedsBefore }
+import ../share/needs { Needs, NeedsBefore }
 import ../share/ride { clock, day, Direction, Plan, Ride, SeatPlan }
 import ../share/roster { Child, find, Seat }
 import ../share/sighting { Sighting }
@@ -122,7 +123,7 @@ fn Model.new(take pool: Carpool, zone: Zone) -> Model {
     Start { monday: day(1), seat: pool.blue, spot: :in_car(pool.tom.car) },
   ]
 
-  whole = Schedule { starts, needs_booster: [pool.priya.child, pool.tom.child] }
+  whole = Schedule { starts, needs: Flat(Needs { current: [pool.priya.child, pool.tom.child] }) }
   Model { pool, zone, whole }
 }
 
@@ -185,9 +186,9 @@ fn Model.take_step(edit self, step: Step) {
 // Each week keeps the needs that it ends with, unless a time zone reopens it.
 fn Model.close_weeks(edit self) {
   monday = @today().monday()
-  @whole.past_needs.retain(row => row.monday <= monday)
-  if @whole.past_needs.all(row => row.monday != monday) {
-    @whole.past_needs.push(NeedsBefore { monday, children: @whole.needs_booster })
+  @whole.needs.value.past.retain(row => row.monday <= monday)
+  if @whole.needs.value.past.all(row => row.monday != monday) {
+    @whole.needs.value.past.push(NeedsBefore { monday, children: @whole.needs.value.current })
   }
 }
 
@@ -357,8 +358,8 @@ fn Model.toggle_need(edit self, id: Text) {
   child = find(@pool.lists().children, id) else never
   toggling = Edit.of(child, Child { ..child, needs_booster: not child.needs_booster })
   _ = @pool.organizer.send(Server.lists.update_child(id, toggling))
-  @whole.needs_booster.retain(other => other != id)
-  if not child.needs_booster { @whole.needs_booster.push(id) }
+  @whole.needs.value.current.retain(other => other != id)
+  if not child.needs_booster { @whole.needs.value.current.push(id) }
 }
 
 // That may reopen the week that has just ended.

@@ -57,7 +57,7 @@ view SeatChoice(
         checked={@is_in_car or @plan.takes(seat)}
         disabled={@is_in_car}
         on.change={on.change(
-          if checked { taking(trip, seat, outlook.schedule.needs_booster) } else { none }
+          if checked { taking(trip, seat, outlook.schedule.needs.value.current) } else { none }
         )}
       />
       <SeatTag lists={outlook.lists} seat={seat}/>
