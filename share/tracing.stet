@@ -1,7 +1,9 @@
 // Follows the boosters through the rides, and what moves them in between. The server does this to
 // flag rides, and the page to draw the week and to try out a change before it's saved.
 part history
+part moves
 part proofs/tracing
+part what_if
 
 import format { Flat }
 import time { Date }
@@ -281,61 +283,6 @@ pub fn Schedule.attempts(self) -> List<Attempt> {
   attempts
 }
 
-pub type Move = ride(Trip) | handover(Attempt) | sighting(Sighting, counts: Bool)
-
-pub fn Move.id(self) -> Text {
-  match self {
-    :ride(trip) => trip.ride.id
-    :handover(attempt) => attempt.handover.id
-    :sighting(sighting, _) => sighting.id
-  }
-}
-
-pub fn Move.parent(self) -> ParentId {
-  match self {
-    :ride(trip) => trip.ride.driver
-    :handover(attempt) => attempt.handover.parent
-    :sighting(sighting, _) => sighting.parent
-  }
-}
-
-pub fn Move.at(self) -> SchoolTime {
-  match self {
-    :ride(trip) => trip.ride.plan.start()
-    :handover(attempt) => attempt.handover.errand.at()
-    :sighting(sighting, _) => sighting.at
-  }
-}
-
-// Whether it has a say in where that booster is.
-pub fn Move.shifts(self, seat: Str) -> Bool {
-  match self {
-    :ride(trip) => trip.has_aboard(seat)
-    :handover(attempt) => attempt.handover.errand.seat == seat and not attempt.misses()
-    :sighting(sighting, counts) => sighting.seat == seat and counts
-  }
-}
-
-// The trips, the attempts and the sightings, in the order that they count.
-pub fn Schedule.moves(self) -> List<Move> {
-  trips = Map.of(@trips(), trip => (copy trip.ride.id, copy trip))
-  attempts = Map.of(@attempts(), attempt => (copy attempt.handover.id, copy attempt))
-  terms = @terms()
-  var whereabouts = copy @opening, moves = List<Move>()
-  for event in @events() {
-    match event {
-      :start(_) => {}
-      :handover(handover) => moves.push(:handover(attempts[handover.id]))
-      :ride(ride) => moves.push(:ride(trips[ride.id]))
-      :sighting(sighting) => moves.push(:sighting(sighting, event.counts(whereabouts, @holds)))
-    }
-
-    whereabouts = terms.follow(whereabouts, event)
-  }
-
-  moves
-}
-
 // Where the boosters are, or are being driven to. A ride that leaves at `moment` hasn't moved any.
 pub fn Schedule.whereabouts_at(self, moment: SchoolTime) -> Whereabouts {
   terms = @terms()
@@ -415,59 +362,4 @@ fn is_before(date: Date, end: Date?) -> Bool { end.map(it => date < it) else tru
 // The organizer's word for that week, if they've given one.
 pub fn Schedule.start_of(self, seat: Str, monday: Date) -> Spot? {
   @starts.first_where(start => start.seat == seat and start.monday == monday)?.spot
-}
-
-// ## Trying a change
-
-pub fn Schedule.without(self, ride_id: Str) -> Schedule {
-  Schedule { ..self, rides: @rides.filter(ride => ride.id != ride_id) }
-}
-
-// Adds the ride, or replaces the one that has its id.
-pub fn Schedule.including(self, ride: Ride) -> Schedule {
-  var changed = @without(ride.id)
-  changed.rides.push(ride)
-  changed
-}
-
-pub fn Schedule.with_handover(self, handover: Handover) -> Schedule {
-  Schedule { ..self, handovers: @handovers + [copy handover] }
-}
-
-pub fn Schedule.without_handover(self, id: Str) -> Schedule {
-  Schedule { ..self, handovers: @handovers.filter(handover => handover.id != id) }
-}
-
-pub fn Schedule.with_sighting(self, sighting: Sighting) -> Schedule {
-  Schedule { ..self, sightings: @sightings + [copy sighting] }
-}
-
-// With no `spot`, the booster starts that week where the one before left it.
-pub fn Schedule.starting(self, seat: Str, monday: Date, spot: Spot?) -> Schedule {
-  var starts = @starts.filter(start => start.seat != seat or start.monday != monday)
-  if spot is some(chosen) { starts.push(Start { monday, seat, spot: chosen }) }
-  Schedule { ..self, starts }
-}
-
-// The trips in `after` on which more children are without a booster than in `before`.
-pub fn left_short(before: [Trip], after: [Trip]) -> List<Trip> {
-  // The editor warns of every ride that gets shorter, and of no other.
-  claim every trip in result { after.has(trip) }
-  claim if before.all_distinct(trip => trip.ride.id) {
-    every trip in after {
-      result.has(trip)
-        == (not trip.is_ready() and every was in before {
-          was.ride.id != trip.ride.id or was.unseated.size < trip.unseated.size
-        })
-    }
-  }
-
-  shortfalls = Map.of(before, trip => (copy trip.ride.id, trip.unseated.size))
-  after.filter(trip => trip.unseated.size > (shortfalls.get(trip.ride.id) else 0))
-}
-
-// The trips in `after` that are ready, and were short in `before`.
-pub fn made_ready(before: [Trip], after: [Trip]) -> List<Trip> {
-  were_short = Set.of(before.filter(trip => not trip.is_ready()).map(trip => trip.ride.id))
-  after.filter(trip => trip.is_ready() and were_short.has(trip.ride.id))
 }
