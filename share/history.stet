@@ -141,7 +141,7 @@ spec fn in_order(events: [Event]) -> [Event] {
 spec fn followed(terms: Terms, opening: Whereabouts, events: [Event]) -> Whereabouts {
   last = events.last() else return opening
   before = followed(terms, opening, events[..events.size - 1])
-  apply(before, last, terms.holds, passed_by(terms, before, last))
+  apply(before, last, terms.sticky_spots, passed_by(terms, before, last))
 }
 
 // The boosters that a ride finds, but that its driver's list doesn't pick up.
@@ -172,13 +172,13 @@ spec fn moved(
   position: Position?,
   seat: SeatId,
   event: Event,
-  is_held: Bool,
+  spots_stick: Bool,
   left_waiting: [SeatId],
 ) -> Position? {
-  held = if is_held { position?.spot } else { none }
+  stuck_at = if spots_stick { position?.spot } else { none }
   match event {
-    :start(start) if held == Spot.missing and start.spot is not :out_of_use => position
-    :sighting(_) if held == Spot.out_of_use => position
+    :start(start) if stuck_at == Spot.missing and start.spot is not :out_of_use => position
+    :sighting(_) if stuck_at == Spot.out_of_use => position
     :ride(_) if left_waiting.has(seat) => position
     :start(start) if start.seat == seat => Position {
       spot: start.spot,

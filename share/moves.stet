@@ -48,7 +48,8 @@ pub fn Schedule.moves(self) -> List<Move> {
       :start(_) => {}
       :handover(handover) => moves.push(:handover(attempts[handover.id]))
       :ride(ride) => moves.push(:ride(trips[ride.id]))
-      :sighting(sighting) => moves.push(:sighting(sighting, event.counts(whereabouts, @holds)))
+      :sighting(sighting) =>
+        moves.push(:sighting(sighting, event.counts(whereabouts, @sticky_spots)))
     }
 
     whereabouts = terms.follow(whereabouts, event)

@@ -6,30 +6,20 @@ part proofs/tracing
 part what_if
 
 import format { Flat }
+import json { Json }
 import time { Date }
 import ./handover { Attempt, hand_over, handed_over, Handover, is_waiting }
 import ./needs { Needs }
 import ./ride { Ride, SchoolTime }
 import ./roster { ParentId, SeatId }
 import ./sighting { as_sighted, Sighting }
+import ./sticky_spots { StickySpots }
 import ./trip {
   drive, ending_spot, has_one_already_there, is_found, Position, Spot, Trip, Whereabouts,
 }
 
 // The organizer's word on where a booster starts a week, whatever the earlier rides did with it.
 pub data Start { monday: Date, seat: SeatId, spot: Spot }
-
-// Earlier releases let a sighting overrule "Out of use", and a start overrule "missing". This says
-// from when those two hold instead, so that the weeks before an upgrade stay as they were.
-pub type Holds = always | from(monday: Date) | not_yet
-
-fn Holds.at(self, moment: SchoolTime) -> Bool {
-  match self {
-    :always => true
-    :from(monday) => monday.start_of_day() <= moment
-    :not_yet => false
-  }
-}
 
 // `opening` is where the earlier weeks left each booster. `removals` says when each one that has
 // been removed went out of use, which overrules all the rest. The lists may be in any order.
@@ -41,8 +31,11 @@ pub data Schedule {
   sightings: List<Sighting> = [],
   removals: Map<SeatId, SchoolTime> = Map(),
   needs: Flat<Needs> = Flat(Needs {}),  // Its lists are sent among these fields.
-  holds: Holds = :always,
+  sticky_spots: StickySpots = :always,
 }
+
+// A page that was opened on an earlier release goes on reading that name.
+pub Schedule is Json { sticky_spots as "holds" }
 
 type Event = start(Start) | handover(Handover) | ride(Ride) | sighting(Sighting)
 
@@ -81,8 +74,8 @@ fn Schedule.events(self) -> List<Event> {
 }
 
 // "Out of use" holds against any sighting, and "missing" against any other start.
-fn Event.counts(self, whereabouts: Whereabouts, holds: Holds) -> Bool {
-  if not holds.at(@time()) { return true }
+fn Event.counts(self, whereabouts: Whereabouts, sticky_spots: StickySpots) -> Bool {
+  if not sticky_spots.apply_at(@time()) { return true }
   match self {
     :start(start) => start.spot is :out_of_use or whereabouts.get(start.seat)?.spot != Spot.missing
     :sighting(seen) => whereabouts.get(seen.seat)?.spot != Spot.out_of_use
@@ -94,31 +87,31 @@ fn Event.counts(self, whereabouts: Whereabouts, holds: Holds) -> Bool {
 fn apply(
   take whereabouts: Whereabouts,
   event: Event,
-  holds: Holds,
+  sticky_spots: StickySpots,
   left_waiting: [SeatId],
 ) -> Whereabouts {
   spec before = old whereabouts
-  spec is_held =
-    holds is :always or (holds is :from(monday) and monday.start_of_day() <= event.time())
+  spec spots_stick = sticky_spots is :always
+    or (sticky_spots is :from(monday) and monday.start_of_day() <= event.time())
   claim every seat: SeatId {
-    result.get(seat) == moved(before.get(seat), seat, event, is_held, left_waiting)
+    result.get(seat) == moved(before.get(seat), seat, event, spots_stick, left_waiting)
   }
 
   // No ride or sighting brings back a booster that's out of use.
   claim every seat, was in before {
-    if is_held and was.spot is :out_of_use and event is :ride(_) | :sighting(_) {
+    if spots_stick and was.spot is :out_of_use and event is :ride(_) | :sighting(_) {
       result.get(seat) == was
     }
   }
 
   // No ride or start makes a missing booster count.
   claim every seat, was in before {
-    if is_held and was.spot is :missing and event is :ride(_) | :start(_) {
+    if spots_stick and was.spot is :missing and event is :ride(_) | :start(_) {
       result.get(seat)?.spot is some(:missing | :out_of_use)
     }
   }
 
-  if not event.counts(whereabouts, holds) { return whereabouts }
+  if not event.counts(whereabouts, sticky_spots) { return whereabouts }
   match event {
     :start(start) => whereabouts[start.seat] = Position { spot: start.spot, since: event.time() }
     :handover(handover) => hand_over(edit whereabouts, handover)
@@ -130,10 +123,10 @@ fn apply(
 }
 
 // All that an event's outcome depends on, other than where the boosters are.
-data Terms { removals: Map<SeatId, SchoolTime>, needs: Needs, holds: Holds }
+data Terms { removals: Map<SeatId, SchoolTime>, needs: Needs, sticky_spots: StickySpots }
 
 fn Schedule.terms(self) -> Terms {
-  Terms { removals: @removals, needs: @needs.value, holds: @holds }
+  Terms { removals: @removals, needs: @needs.value, sticky_spots: @sticky_spots }
 }
 
 fn Terms.trip(self, traced: Whereabouts, ride: Ride) -> Trip {
@@ -143,7 +136,7 @@ fn Terms.trip(self, traced: Whereabouts, ride: Ride) -> Trip {
 // Where the boosters are after one more event.
 fn Terms.follow(self, take whereabouts: Whereabouts, event: Event) -> Whereabouts {
   spec before = old whereabouts
-  claim identical(result, apply(before, event, @holds, passed_by(self, before, event)))
+  claim identical(result, apply(before, event, @sticky_spots, passed_by(self, before, event)))
 
   // A ride moves just the boosters that its trip has aboard. Nobody sees where a removed one goes.
   claim if event is :ride(ride) and @trip(before, ride) returns trip {
@@ -159,7 +152,7 @@ fn Terms.follow(self, take whereabouts: Whereabouts, event: Event) -> Whereabout
     left_waiting = @trip(whereabouts, ride).left_waiting
   }
 
-  apply(whereabouts, event, @holds, left_waiting)
+  apply(whereabouts, event, @sticky_spots, left_waiting)
 }
 
 // A booster that has been removed is traced like the rest, and is taken out of use here, before a
@@ -318,7 +311,7 @@ pub fn Schedule.between(take self, monday: Date, until: Date?) -> Schedule {
   claim result.handovers == (old @handovers).filter(it => is_between(it.errand.date, monday, until))
   claim result.sightings == (old @sightings).filter(it => is_between(it.date(), monday, until))
   claim identical(result.removals, old @removals)
-  claim identical(result.needs, old @needs) and result.holds == old @holds
+  claim identical(result.needs, old @needs) and result.sticky_spots == old @sticky_spots
   claim if (old self).has_no_repeats() { result.has_no_repeats() }
 
   // Each ride finds the boosters just where it would if all the weeks were traced.
@@ -340,7 +333,7 @@ pub fn Schedule.between(take self, monday: Date, until: Date?) -> Schedule {
     sightings: @sightings.filter(it => it.date() >= monday and is_before(it.date(), until)),
     removals: @removals,
     needs: @needs,
-    holds: @holds,
+    sticky_spots: @sticky_spots,
   }
 
   var earlier = self

@@ -196,7 +196,7 @@ pub fn Term.schedule(self) -> Schedule {
   var schedule = @first_day.schedule()
   children = @first_weeks_needs.map(kid => Text(kid.name))
   schedule.needs.value.past = [NeedsBefore { monday: day(8), children }]
-  if @upgraded_in is some(week) { schedule.holds = :from(day(1 + 7 * week)) }
+  if @upgraded_in is some(week) { schedule.sticky_spots = :from(day(1 + 7 * week)) }
 
   // The green booster is only listed once it's given a start here.
   schedule.starts.retain(start => start.seat != "green")
@@ -298,7 +298,11 @@ pub fn drive_by_the_clock(schedule: Schedule, until: Date = day(31)) -> Driven {
 }
 
 fn is_upgraded_by(date: Date, schedule: Schedule) -> Bool {
-  if schedule.holds is :from(monday) { monday <= date } else { schedule.holds is :always }
+  if schedule.sticky_spots is :from(monday) {
+    monday <= date
+  } else {
+    schedule.sticky_spots is :always
+  }
 }
 
 // Drives each ride stop by stop as the clock ticks. A booster that's on the road is in no list.
@@ -463,7 +467,7 @@ test "tracing agrees with the clock over three weeks, whatever order the lists a
 }
 
 test "no child sits in a booster whose latest start is Out of use" (term: Term) {
-  schedule = Schedule { ..term.schedule(), holds: :always }
+  schedule = Schedule { ..term.schedule(), sticky_spots: :always }
   for trip in schedule.trips() {
     for _, seat in trip.seating {
       starts = schedule.starts.filter(it => it.seat == seat and it.monday <= trip.ride.plan.date)
@@ -473,7 +477,7 @@ test "no child sits in a booster whose latest start is Out of use" (term: Term) 
 }
 
 test "no child sits in a booster that was last said to be missing" (term: Term) {
-  schedule = Schedule { ..term.schedule(), holds: :always }
+  schedule = Schedule { ..term.schedule(), sticky_spots: :always }
   for trip in schedule.trips() {
     for _, seat in trip.seating {
       said = schedule.sightings.filter(it => it.seat == seat and it.at < trip.ride.plan.start())
@@ -491,8 +495,8 @@ test "no child sits in a booster that was last said to be missing" (term: Term) 
 
 test "an upgrade changes nothing before its Monday" (term: Term, week: Week) {
   monday = day(1 + 7 * week)
-  was = Schedule { ..term.schedule(), holds: :not_yet }
-  upgraded = Schedule { ..was, holds: :from(monday) }
+  was = Schedule { ..term.schedule(), sticky_spots: :not_yet }
+  upgraded = Schedule { ..was, sticky_spots: :from(monday) }
   expect upgraded.between(day(1), monday).moves() == was.between(day(1), monday).moves()
   expect upgraded.between(monday, none).opening == was.between(monday, none).opening
 }

@@ -114,7 +114,7 @@ fn cause_of_change(before: State, after: State) -> Cause? {
     }
   }
 
-  if before.holds != after.holds { return :upgrade }
+  if before.sticky_spots != after.sticky_spots { return :upgrade }
   if not is_unchanged(before.sightings, after.sightings) {
     return change_of_sightings(before, after)
   }
@@ -192,7 +192,7 @@ spec fn flags_follow(before: State, after: State, tx: saved_state.Tx) -> Bool {
 
 spec fn has_same_plan(before: State, after: State) -> Bool {
   before.settings.school.time_zone == after.settings.school.time_zone
-    and before.holds == after.holds
+    and before.sticky_spots == after.sticky_spots
     and (every id: Text { identical(before.rides.row(id), after.rides.row(id)) })
     and (every id: Text { identical(before.handovers.row(id), after.handovers.row(id)) })
     and (every id: Text { identical(before.sightings.row(id), after.sightings.row(id)) })

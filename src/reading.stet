@@ -19,7 +19,7 @@ data PlanInputs {
   removals: read Removals,
   children: read Children,
   past_needs: read NeedsByWeek,
-  holds: Holds,
+  sticky_spots: StickySpots,
 }
 
 fn State.plan_inputs(self) -> PlanInputs {
@@ -31,7 +31,7 @@ fn State.plan_inputs(self) -> PlanInputs {
     removals: @removals,
     children: @children,
     past_needs: @past_needs,
-    holds: @holds,
+    sticky_spots: @sticky_spots,
   }
 }
 
@@ -126,7 +126,9 @@ fn State.schedule_from(self, monday: Date, until: Date?) -> Schedule {
 }
 
 fn PlanInputs.whole_schedule(self) -> Schedule {
-  claim result.opening.is_empty() and result.has_no_repeats() and result.holds == @holds
+  claim result.opening.is_empty()
+    and result.has_no_repeats()
+    and result.sticky_spots == @sticky_spots
   claim every start: Start {
     result.starts.has(start) == (@starts.row((start.monday, start.seat))?.spot == start.spot)
   }
@@ -154,7 +156,7 @@ fn PlanInputs.whole_schedule(self) -> Schedule {
     sightings: all_sightings(@sightings),
     removals: Map.of(@removals.all().to_list(), ((seat, saved)) => (copy seat, saved.at)),
     needs: Flat(@needs()),
-    holds: @holds,
+    sticky_spots: @sticky_spots,
   }
 }
 

@@ -2,7 +2,7 @@ import ../share/ride { day, week_after }
 import ../share/tracing { drive_by_the_clock, shortfalls_of, spots_of, Term }
 
 test "folding the earlier weeks into an opening agrees with driving them all" (term: Term) {
-  var whole = term.schedule(), db = State { holds: whole.holds }
+  var whole = term.schedule(), db = State { sticky_spots: whole.sticky_spots }
   whole.rides.retain(ride => ride.plan.is_well_formed())
   for start in whole.starts { db.put_start(start) }
   for ride in whole.rides { db.add_ride(ride) }
@@ -13,7 +13,11 @@ test "folding the earlier weeks into an opening agrees with driving them all" (t
   }
 
   for name in ["ada", "ben", "cleo", "dev"] {
-    child = Child { name: "Someone", home: "north", needs_booster: whole.needs.value.current.has(name) }
+    child = Child {
+      name: "Someone",
+      home: "north",
+      needs_booster: whole.needs.value.current.has(name),
+    }
 
     // Dev has been removed, but is still on his old rides.
     db.put_child(name, Listing { details: child, is_removed: name == "dev" })

@@ -128,8 +128,8 @@ pub proof fn begun_rides_are_spared(
 
 // With no sighting, no earlier week can tell the difference.
 fn upgrade_counts_from_this_week(before: State, after: State, now: SchoolTime) -> Bool {
-  after.holds == before.holds
-    or (before.holds is :not_yet and match after.holds {
+  after.sticky_spots == before.sticky_spots
+    or (before.sticky_spots is :not_yet and match after.sticky_spots {
       :always => after.sightings.size() == 0
       :from(monday) => monday == this_monday(now)
       :not_yet => false

@@ -23,7 +23,8 @@ import ../share/needs { Needs, NeedsBefore }
 import ../share/outlook { Cause, Flag, RideChange, Verb }
 import ../share/ride { can_both_happen, clash, Plan, Ride, SchoolTime, this_monday }
 import ../share/sighting { Sighting }
-import ../share/tracing { Holds, is_between, later_moves_spare_begun_rides, Schedule, Start }
+import ../share/sticky_spots { StickySpots }
+import ../share/tracing { is_between, later_moves_spare_begun_rides, Schedule, Start }
 import ../share/trip { Spot, Trip, Whereabouts }
 import ../share/warnings { warnings_on }
 import ../share/roster { Car, Child, Entry, Home, Name, Parent, Roster, School, Seat }
@@ -78,10 +79,10 @@ pub type State {
   past_needs: store.Table<Date, PastNeeds> = store.Table(),   // by Monday
   handovers: store.Table<Text, SavedHandover> = store.Table(),
   sightings: store.Table<Text, SavedSighting> = store.Table(),
-  holds: Holds = :not_yet,  // until upgrade.stet has run
+  sticky_spots: StickySpots = :not_yet,  // until upgrade.stet has run
 }
 
-pub State is store.Tables
+pub State is store.Tables { sticky_spots as "holds" }
 
 pub const database = saved_state.Database<State>.new()
 
@@ -129,7 +130,7 @@ pub State is saved_state.Stored {
       past_needs: _,
       handovers: _,
       sightings: _,
-      holds: _,
+      sticky_spots: _,
     } = after
 
     kept_standings = tx.keeps_rule(

@@ -177,14 +177,14 @@ test "a sighting only moves back as far as the clock has, and nothing else about
 }
 
 test "an upgrade is made once, and leaves the earlier weeks alone" {
-  holds: Holds = each(:always, :from(day(1)), :from(day(8)), :from(day(15)))
-  expect is_allowed("", db => db.holds = holds) == (holds == :from(day(8)))
+  sticky_spots: StickySpots = each(:always, :from(day(1)), :from(day(8)), :from(day(15)))
+  expect is_allowed("", db => db.sticky_spots = sticky_spots) == (sticky_spots == :from(day(8)))
 
-  upgraded = State { ..sample_state(), holds: :from(day(1)) }
+  upgraded = State { ..sample_state(), sticky_spots: :from(day(1)) }
   var tx = saved_state.fake_tx("", day(10).start_of_day(), 0)
-  again = State { ..copy upgraded, holds }
+  again = State { ..copy upgraded, sticky_spots }
   saved_state.run_rules(upgraded, again, edit tx)
-  expect (tx.broken_rule is none) == (holds == upgraded.holds)
+  expect (tx.broken_rule is none) == (sticky_spots == upgraded.sticky_spots)
 }
 
 test "nobody and no car is on two rides at once" {
