@@ -39,21 +39,14 @@ pub fn Move.shifts(self, seat: Str) -> Bool {
 
 // The trips, the attempts and the sightings, in the order that they count.
 pub fn Schedule.moves(self) -> List<Move> {
-  trips = Map.of(@trips(), trip => (copy trip.ride.id, copy trip))
-  attempts = Map.of(@attempts(), attempt => (copy attempt.handover.id, copy attempt))
   terms = @terms()
-  var whereabouts = copy @opening, moves = List<Move>()
-  for event in @events() {
-    match event {
-      :start(_) => {}
-      :handover(handover) => moves.push(:handover(attempts[handover.id]))
-      :ride(ride) => moves.push(:ride(trips[ride.id]))
-      :sighting(sighting) =>
-        moves.push(:sighting(sighting, event.counts(whereabouts, @sticky_spots)))
-    }
-
-    whereabouts = terms.follow(whereabouts, event)
-  }
+  var moves = List<Move>()
+  _ = terms.walk(@opening, @events(), (_, event, whereabouts) => match event {
+    :start(_) => {}
+    :handover(handover) => moves.push(:handover(terms.attempt(whereabouts, handover)))
+    :ride(ride) => moves.push(:ride(terms.trip(whereabouts, ride)))
+    :sighting(seen) => moves.push(:sighting(seen, event.counts(whereabouts, @sticky_spots)))
+  })
 
   moves
 }

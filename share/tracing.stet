@@ -1,5 +1,9 @@
 // Follows the boosters through the rides, and what moves them in between. The server does this to
 // flag rides, and the page to draw the week and to try out a change before it's saved.
+//
+// The rule is all in this file: `Event.turn` orders the events, `apply` says what each one does,
+// and `Terms.walk` goes through them. history.stet states it again for the claims. moves.stet and
+// what_if.stet only serve the screens.
 part history
 part moves
 part proofs/tracing
@@ -37,6 +41,13 @@ pub data Schedule {
 // A page that was opened on an earlier release goes on reading that name.
 pub Schedule is Json { sticky_spots as "holds" }
 
+// The organizer's word for that week, if they've given one.
+pub fn Schedule.start_of(self, seat: Str, monday: Date) -> Spot? {
+  @starts.first_where(start => start.seat == seat and start.monday == monday)?.spot
+}
+
+// ## The order of events
+
 type Event = start(Start) | handover(Handover) | ride(Ride) | sighting(Sighting)
 
 fn Event.time(self) -> SchoolTime {
@@ -72,6 +83,8 @@ fn Schedule.events(self) -> List<Event> {
   proof if @has_no_repeats() { sorts_without_ties(self, events) }
   events
 }
+
+// ## What each event does
 
 // "Out of use" holds against any sighting, and "missing" against any other start.
 fn Event.counts(self, whereabouts: Whereabouts, sticky_spots: StickySpots) -> Bool {
@@ -122,6 +135,8 @@ fn apply(
   whereabouts
 }
 
+// ## Going through the events
+
 // All that an event's outcome depends on, other than where the boosters are.
 data Terms { removals: Map<SeatId, SchoolTime>, needs: Needs, sticky_spots: StickySpots }
 
@@ -129,8 +144,23 @@ fn Schedule.terms(self) -> Terms {
   Terms { removals: @removals, needs: @needs.value, sticky_spots: @sticky_spots }
 }
 
-fn Terms.trip(self, traced: Whereabouts, ride: Ride) -> Trip {
-  Trip(ride, @after_removals(traced, ride.plan.start()), @needs.for_ride(ride))
+// Returns where the boosters end up. `visit` is shown each event, with its index and where they are
+// just before it.
+fn Terms.walk(
+  self,
+  opening: Whereabouts,
+  events: [Event],
+  visit: fn(Int, Event, Whereabouts),
+) -> Whereabouts {
+  var whereabouts = copy opening
+  for done, event in events {
+    invariant identical(whereabouts, followed(self, opening, events[..done]))
+
+    visit(done, event, whereabouts)
+    whereabouts = @follow(whereabouts, event)
+  }
+
+  whereabouts
 }
 
 // Where the boosters are after one more event.
@@ -155,6 +185,15 @@ fn Terms.follow(self, take whereabouts: Whereabouts, event: Event) -> Whereabout
   apply(whereabouts, event, @sticky_spots, left_waiting)
 }
 
+fn Terms.trip(self, traced: Whereabouts, ride: Ride) -> Trip {
+  Trip(ride, @after_removals(traced, ride.plan.start()), @needs.for_ride(ride))
+}
+
+fn Terms.attempt(self, traced: Whereabouts, handover: Handover) -> Attempt {
+  found = @after_removals(traced, handover.errand.at())
+  Attempt { handover, before: found.get(handover.errand.seat) }
+}
+
 // A booster that has been removed is traced like the rest, and is taken out of use here, before a
 // child is given it or anyone is told where it is.
 fn Terms.after_removals(self, traced: Whereabouts, moment: SchoolTime) -> Whereabouts {
@@ -173,6 +212,8 @@ fn Terms.after_removals(self, traced: Whereabouts, moment: SchoolTime) -> Wherea
 
   in_use
 }
+
+// ## What a schedule comes to
 
 // Gives a trip for each ride, in the order that they leave.
 pub fn Schedule.trips(self) -> List<Trip> {
@@ -202,32 +243,12 @@ pub fn Schedule.trips(self) -> List<Trip> {
     }
   }
 
-  terms = @terms()
-  var whereabouts = copy @opening, trips = List<Trip>()
-  events = @events()
-  for done, event in events {
-    invariant identical(whereabouts, followed(terms, @opening, events[..done]))
-    invariant every ride in @rides {
-      if events[..done].has(:ride(ride)) {
-        any trip in trips { trip.ride == ride }
-      }
-    }
-
-    invariant every trip in trips {
-      @rides.has(trip.ride) and events[..done].has(:ride(trip.ride))
-    }
-
-    invariant if @has_no_repeats() { trips.all_distinct(trip => trip.ride.id) }
-    invariant every trip in trips {
-      identical(trip, Trip(trip.ride, trip.before, @needs.value.for_ride(trip.ride)))
-    }
-
-    invariant if @has_no_repeats() {
-      every trip in trips { @leads_to(trip.ride, trip.before) }
-    }
-
+  (terms, events) = (@terms(), @events())
+  var trips = List<Trip>()
+  _ = terms.walk(@opening, events, (done, event, whereabouts) => {
+    invariant are_trips_for(self, events[..done], trips)
     invariant if @has_no_repeats() and @rides_take_time() {
-      never_share_a_booster(trips) and are_held(trips, whereabouts)
+      never_share_a_booster(trips) and are_held(trips, followed(terms, @opening, events[..done]))
     }
 
     proof if @has_no_repeats() { follows_the_trips(self, events, done, trips) }
@@ -236,8 +257,10 @@ pub fn Schedule.trips(self) -> List<Trip> {
       trips.push(terms.trip(whereabouts, ride))
     }
 
-    whereabouts = terms.follow(whereabouts, event)
-  }
+    prove if @has_no_repeats() and @rides_take_time() {
+      if terms.follow(whereabouts, event) returns next { are_held(trips, next) }
+    }
+  })
 
   trips
 }
@@ -253,11 +276,9 @@ pub fn Schedule.attempts(self) -> List<Attempt> {
     every attempt in result { attempt.before == @position_for(attempt.handover) }
   }
 
-  terms = @terms()
-  var whereabouts = copy @opening, attempts = List<Attempt>()
-  events = @events()
-  for done, event in events {
-    invariant identical(whereabouts, followed(terms, @opening, events[..done]))
+  (terms, events) = (@terms(), @events())
+  var attempts = List<Attempt>()
+  _ = terms.walk(@opening, events, (done, event, whereabouts) => {
     invariant every handover in @handovers {
       if events[..done].has(:handover(handover)) {
         any attempt in attempts { attempt.handover == handover }
@@ -266,26 +287,21 @@ pub fn Schedule.attempts(self) -> List<Attempt> {
 
     if event is :handover(handover) {
       proof if @has_no_repeats() { earlier_events(self, events, done) }
-      found = terms.after_removals(whereabouts, handover.errand.at())
-      attempts.push(Attempt { handover, before: found.get(handover.errand.seat) })
+      attempts.push(terms.attempt(whereabouts, handover))
     }
-
-    whereabouts = terms.follow(whereabouts, event)
-  }
+  })
 
   attempts
 }
 
 // Where the boosters are, or are being driven to. A ride that leaves at `moment` hasn't moved any.
 pub fn Schedule.whereabouts_at(self, moment: SchoolTime) -> Whereabouts {
+  var events = @events()
+  events.retain(
+    event => event.time() < moment or (event.time() == moment and event is not :ride(_))
+  )
   terms = @terms()
-  var whereabouts = copy @opening
-  for event in @events() {
-    has_happened = if event is :ride(_) { event.time() < moment } else { event.time() <= moment }
-    if has_happened { whereabouts = terms.follow(whereabouts, event) }
-  }
-
-  terms.after_removals(whereabouts, moment)
+  terms.after_removals(terms.walk(@opening, events, (_, _, _) => {}), moment)
 }
 
 // Takes no notice of removals.
@@ -294,13 +310,9 @@ pub fn Schedule.final_whereabouts(self) -> Whereabouts {
     identical(result, followed(@terms(), @opening, in_order(@all_events())))
   }
 
-  terms = @terms()
-  var whereabouts = copy @opening
   events = @events()
   proof if @has_no_repeats() { only_one_order(events, @all_events()) }
-  for event in events { whereabouts = terms.follow(whereabouts, event) }
-
-  whereabouts
+  @terms().walk(@opening, events, (_, _, _) => {})
 }
 
 // The plan from one Monday until another, or else to its end. The earlier weeks are folded into
@@ -351,8 +363,3 @@ pub fn Schedule.between(take self, monday: Date, until: Date?) -> Schedule {
 }
 
 fn is_before(date: Date, end: Date?) -> Bool { end.map(it => date < it) else true }
-
-// The organizer's word for that week, if they've given one.
-pub fn Schedule.start_of(self, seat: Str, monday: Date) -> Spot? {
-  @starts.first_where(start => start.seat == seat and start.monday == monday)?.spot
-}

@@ -466,6 +466,20 @@ test "tracing agrees with the clock over three weeks, whatever order the lists a
   }
 }
 
+test "the screens' moves have just the trips and the attempts that are proved" (
+  term: Term,
+  removed: Booster,
+) {
+  var schedule = term.schedule()
+  schedule.removals[removed.name] = day(8).start_of_day()
+  moves = schedule.moves()
+  expect moves.filter(move => move is :ride(_)) == schedule.trips().map(trip => Move.ride(trip))
+  expect moves.filter(move => move is :handover(_))
+    == schedule.attempts().map(attempt => Move.handover(attempt))
+  expect moves.count(move => move is :sighting(..)) == schedule.sightings.size
+  expect moves == moves.sorted_by(move => move.at())
+}
+
 test "no child sits in a booster whose latest start is Out of use" (term: Term) {
   schedule = Schedule { ..term.schedule(), sticky_spots: :always }
   for trip in schedule.trips() {

@@ -73,6 +73,30 @@ proof fn earlier_events(schedule: Schedule, sorted: [Event], at: Int) {
   only_one_order(sorted[..at], schedule.events_before(sorted[at]))
 }
 
+// ## The trips so far
+
+// What `Schedule.trips` claims of each trip, once it has gone through just these events.
+spec fn are_trips_for(schedule: Schedule, events: [Event], trips: [Trip]) -> Bool {
+  covers_each_ride = every ride in schedule.rides {
+    if events.has(:ride(ride)) {
+      any trip in trips { trip.ride == ride }
+    }
+  }
+
+  are_seated = every trip in trips {
+    schedule.rides.has(trip.ride)
+      and events.has(:ride(trip.ride))
+      and identical(trip, Trip(trip.ride, trip.before, schedule.needs.value.for_ride(trip.ride)))
+  }
+
+  covers_each_ride
+    and are_seated
+    and if schedule.has_no_repeats() {
+      trips.all_distinct(trip => trip.ride.id)
+        and every trip in trips { schedule.leads_to(trip.ride, trip.before) }
+    }
+}
+
 // ## One ride at a time for each booster
 
 // No booster is free until each ride that has had it is over.
