@@ -6,12 +6,13 @@ import error
 import json { Json }
 import smtp
 import zone
+import server/backend
 import server/jobs
 import server/mail
 import server/saved_state { Tx }
 import ../share/handover { Handover }
 import ../share/ride { Direction, Ride, SchoolTime, this_monday }
-import ../share/roster { Roster }
+import ../share/roster { ParentId, Roster }
 import ../share/trip { Trip }
 import ./mail_settings { Mailer }
 import ./mail_wording { MailNames, parent_called }
@@ -74,16 +75,18 @@ fn add(edit tx: Tx, concern: Concern, changed_by: Str, rides: [(Ride, List<Text>
   }
 }
 
-fn Alert.text(self, site_url: Href) -> Text {
-  var text: Text = "After a change by {@changed_by}, {@concern.harm()} when you drive on:\n"
-  for ride in @rides {
-    link: Href = "{site_url}/rides/{ride.id}"
-    text.add("\n{ride.when}\n")
-    for reason in ride.reasons { text.add("{reason}\n") }
-    text.add("{link}\n")
-  }
+Alert is Email {
+  fn recipient(self) -> ParentId { @driver }
+  fn subject(self) -> Text { @concern.subject() }
 
-  text
+  fn text(self, site_url: Href) -> Text {
+    items = @rides.map(ride => Item {
+      lines: [copy ride.when] + ride.reasons,
+      link: "{site_url}/rides/{ride.id}",
+    })
+
+    framed(@changed_by, "{@concern.harm()} when you drive on", items)
+  }
 }
 
 // ## Handovers that will miss
@@ -114,14 +117,18 @@ pub fn add_misses(edit tx: Tx, lists: Roster, by: Str, handovers: [Handover]) {
   }
 }
 
-fn Miss.text(self, site_url: Href) -> Text {
-  var text: Text = "After a change by {@changed_by}, you won't find the booster to hand over on:\n"
-  for at in @times {
-    link: Href = "{site_url}/driving?week={this_monday(at)}"
-    text.add("\n{day_and_time(at)}\n{link}\n")
-  }
+Miss is Email {
+  fn recipient(self) -> ParentId { @parent }
+  fn subject(self) -> Text { "A handover of yours won't find its booster" }
 
-  text
+  fn text(self, site_url: Href) -> Text {
+    items = @times.map(at => Item {
+      lines: [day_and_time(at)],
+      link: "{site_url}/driving?week={this_monday(at)}",
+    })
+
+    framed(@changed_by, "you won't find the booster to hand over on", items)
+  }
 }
 
 // ## Canceled rides
@@ -152,15 +159,21 @@ pub fn add_cancellation(edit tx: Tx, organizer: Str, lists: Roster, by: Str, can
   Cancellations {}.add(edit tx, organizer, Cancellation { organizer, changed_by, rides })
 }
 
-fn Cancellation.text(self, site_url: Href) -> Text {
-  var text: Text = "After a change by {@changed_by}, children may have no ride. Canceled:\n"
-  for ride in @rides {
-    way = if ride.direction is :to_school { "to school" } else { "from school" }
-    link: Href = "{site_url}/?week={this_monday(ride.start)}"
-    text.add("\n{ride.driver}'s ride {way} on {day_and_time(ride.start)}\n{link}\n")
-  }
+Cancellation is Email {
+  fn recipient(self) -> ParentId { @organizer }
+  fn subject(self) -> Text { "A ride has been canceled" }
 
-  text
+  fn text(self, site_url: Href) -> Text {
+    items = @rides.map(ride => {
+      way = if ride.direction is :to_school { "to school" } else { "from school" }
+      Item {
+        lines: ["{ride.driver}'s ride {way} on {day_and_time(ride.start)}"],
+        link: "{site_url}/?week={this_monday(ride.start)}",
+      }
+    })
+
+    framed(@changed_by, "children may have no ride. Canceled", items)
+  }
 }
 
 // ## What an earlier release left waiting
@@ -199,45 +212,51 @@ fn reword<Q: jobs.Queue of Copy>(queue: Q, edit tx: Tx, owner: Str, change: fn(e
   for value in take waiting { queue.add(edit tx, owner, value) }
 }
 
-// ## Sending
+// ## What every kind shares
+
+trait Email {
+  recipient(self) -> ParentId
+  subject(self) -> Text
+  text(self, site_url: Href) -> Text
+}
+
+// One ride or handover, as an email lists it.
+data Item { lines: List<Text>, link: Href }
+
+fn framed(changed_by: Str, harm: Str, items: [Item]) -> Text {
+  var text: Text = "After a change by {changed_by}, {harm}:\n"
+  for item in items { text.add("\n{item.lines.join("\n")}\n{item.link}\n") }
+  text
+}
 
 fn day_and_time(start: SchoolTime) -> Text { zone.format("%A, %B %-d at %-I:%M %p", start) }
 
-// These three run until the server stops. account_mail.stet logs what's wrong with the settings.
-pub fn send_to_drivers() {
+// This runs until the server stops. account_mail.stet logs what's wrong with the settings.
+fn keep_sending<Q: jobs.Queue of Email>(queue: Q) {
   (mailer, site_url) = (mail_settings.mailer(), mail_settings.site_url()) catch _ { return }
-  Alerts {}.run_calls(database, :one_peer, job => {
-    alert = job.value
-    send(mailer, job.idempotency_key, alert.driver, alert.concern.subject(), alert.text(site_url))
-  })
+  queue.run_calls(
+    database,
+    :one_peer,
+    job => send(mailer, site_url, job.idempotency_key, job.value),
+  )
 }
 
-pub fn send_misses() {
-  (mailer, site_url) = (mail_settings.mailer(), mail_settings.site_url()) catch _ { return }
-  Misses {}.run_calls(database, :one_peer, job => {
-    (parent, text) = (job.value.parent, job.value.text(site_url))
-    send(mailer, job.idempotency_key, parent, "A handover of yours won't find its booster", text)
-  })
+pub fn add_senders(edit router: backend.Router) {
+  router.background(() => keep_sending(Alerts {}))
+  router.background(() => keep_sending(Misses {}))
+  router.background(() => keep_sending(Cancellations {}))
 }
 
-pub fn send_to_organizers() {
-  (mailer, site_url) = (mail_settings.mailer(), mail_settings.site_url()) catch _ { return }
-  Cancellations {}.run_calls(database, :one_peer, job => {
-    (organizer, text) = (job.value.organizer, job.value.text(site_url))
-    send(mailer, job.idempotency_key, organizer, "A ride has been canceled", text)
-  })
-}
-
-fn send(mailer: Mailer, key: Str, member_id: Str, subject: Str, text: Str) {
-  member = database.members().get(member_id) else return
+fn send(mailer: Mailer, site_url: Href, key: Str, email: any Email) {
+  member = database.members().get(email.recipient()) else return
   if member.disabled { return }
   address =
     smtp.Address.parse_international(member.name) else fail jobs.give_up(error.other("bad address"))
   message = smtp.Mail {
     sender: smtp.Mailbox { name: "", address: mailer.sender },
     to: [smtp.Mailbox { name: "", address }],
-    subject,
-    text,
+    subject: email.subject(),
+    text: email.text(site_url),
   }
 
   jobs.require_sent(mail.try_send_smtp(mailer.relay, key, message))

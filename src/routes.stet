@@ -37,9 +37,7 @@ pub fn add(edit router: backend.Router) {
   backend.add_sign_out(edit router, database)
   router.background(() => account_mail.send_codes(database))
   router.background(() => account_mail.send_links(database))
-  router.background(() => alerts.send_to_drivers())
-  router.background(() => alerts.send_misses())
-  router.background(() => alerts.send_to_organizers())
+  alerts.add_senders(edit router)
 }
 
 // Says who sent each request.
