@@ -1,7 +1,7 @@
 // Emails a parent when someone else's change leaves a ride of theirs short, gives it a warning or
 // makes a handover of theirs miss, and the organizers when a ride is canceled. An email may be read
-// by anyone who sees the mailbox, so none has a child's name or address. Callers give ids, with
-// `by` for whoever made the change, and every name comes from `MailNames`.
+// by anyone who sees the mailbox, so none has a child's name or address. Callers give ids, and
+// every name comes from `MailNames`. The queues are only `pub` for upgrade.stet to reword.
 import error
 import json { Json }
 import smtp
@@ -15,8 +15,7 @@ import ../share/ride { Direction, Ride, SchoolTime, this_monday }
 import ../share/roster { ParentId, Roster }
 import ../share/trip { Trip }
 import ./mail_settings { Mailer }
-import ./mail_wording { MailNames, parent_called }
-import ./private_words { PrivateWords }
+import ./mail_wording { Author, MailNames }
 import ./state { database }
 
 // ## A driver's own rides
@@ -33,30 +32,35 @@ table Concern.harm(self) -> Str {
   :warning   => "a child's stop or the car may be wrong"
 }
 
-data Alert { driver: Text, changed_by: Text, rides: List<ShortRide>, concern: Concern = :shortfall }
+pub data Alert {
+  driver: Text,
+  changed_by: Text,
+  rides: List<ShortRide>,
+  concern: Concern = :shortfall,
+}
 
 // The reasons are saved in words, since the plan may change again before they're sent. A warning
 // has none, and nor does an alert that an earlier release saved.
-data ShortRide { id: Text, when: Text, reasons: List<Text> = [] }
+pub data ShortRide { id: Text, when: Text, reasons: List<Text> = [] }
 
 Alert is Json { is_saved = true }
 ShortRide is Json { is_saved = true }
 
-data Alerts {}
+pub data Alerts {}
 
 Alerts is jobs.Queue {
   name = "alerts"
   Value = Alert
 }
 
-pub fn add_shortfalls(edit tx: Tx, lists: Roster, by: Str, trips: [Trip]) {
+pub fn add_shortfalls(edit tx: Tx, lists: Roster, by: Author, trips: [Trip]) {
   if trips.is_empty() { return }
   names = MailNames(lists)
   rides = trips.map(trip => (copy trip.ride, names.why_short(trip)))
   add(edit tx, :shortfall, names.author(by), rides)
 }
 
-pub fn add_warnings(edit tx: Tx, lists: Roster, by: Str, rides: [Ride]) {
+pub fn add_warnings(edit tx: Tx, lists: Roster, by: Author, rides: [Ride]) {
   if rides.is_empty() { return }
   changed_by = MailNames(lists).author(by)
   add(edit tx, :warning, changed_by, rides.map(ride => (copy ride, List<Text>())))
@@ -92,11 +96,11 @@ Alert is Email {
 // ## Handovers that will miss
 // The email doesn't name the booster, which may be named after a child.
 
-data Miss { parent: Text, changed_by: Text, times: List<SchoolTime> }
+pub data Miss { parent: Text, changed_by: Text, times: List<SchoolTime> }
 
 Miss is Json { is_saved = true }
 
-data Misses {}
+pub data Misses {}
 
 Misses is jobs.Queue {
   name = "misses"
@@ -104,7 +108,7 @@ Misses is jobs.Queue {
 }
 
 // Each parent gets one email, however many of their handovers are listed.
-pub fn add_misses(edit tx: Tx, lists: Roster, by: Str, handovers: [Handover]) {
+pub fn add_misses(edit tx: Tx, lists: Roster, by: Author, handovers: [Handover]) {
   if handovers.is_empty() { return }
   changed_by = MailNames(lists).author(by)
   var by_parent = Map<Text, List<SchoolTime>>()
@@ -133,21 +137,21 @@ Miss is Email {
 
 // ## Canceled rides
 
-data Cancellation { organizer: Text, changed_by: Text, rides: List<CanceledRide> }
+pub data Cancellation { organizer: Text, changed_by: Text, rides: List<CanceledRide> }
 
 // `driver` is their name.
-data CanceledRide { driver: Text, start: SchoolTime, direction: Direction }
+pub data CanceledRide { driver: Text, start: SchoolTime, direction: Direction }
 
 Cancellation is Json { is_saved = true }
 
-data Cancellations {}
+pub data Cancellations {}
 
 Cancellations is jobs.Queue {
   name = "cancellations"
   Value = Cancellation
 }
 
-pub fn add_cancellation(edit tx: Tx, organizer: Str, lists: Roster, by: Str, canceled: [Ride]) {
+pub fn add_cancellation(edit tx: Tx, organizer: Str, lists: Roster, by: Author, canceled: [Ride]) {
   names = MailNames(lists)
   rides = canceled.map(ride => CanceledRide {
     driver: names.parent(ride.driver),
@@ -174,42 +178,6 @@ Cancellation is Email {
 
     framed(@changed_by, "children may have no ride. Canceled", items)
   }
-}
-
-// ## What an earlier release left waiting
-
-// It withheld fewer names. A reason is saved in words, so one that has such a name is left out.
-pub fn withhold_names_in_waiting(edit tx: Tx, lists: Roster) {
-  private = PrivateWords(lists)
-  for parent in lists.parents {
-    reword(Alerts {}, edit tx, parent.id, alert => {
-      alert.changed_by = parent_called(alert.changed_by, private)
-      for edit ride in alert.rides {
-        if ride.reasons.any(reason => private.are_in(reason)) { ride.reasons.clear() }
-      }
-    })
-
-    reword(Misses {}, edit tx, parent.id, miss => {
-      miss.changed_by = parent_called(miss.changed_by, private)
-    })
-
-    reword(Cancellations {}, edit tx, parent.id, notice => {
-      notice.changed_by = parent_called(notice.changed_by, private)
-      for edit ride in notice.rides { ride.driver = parent_called(ride.driver, private) }
-    })
-  }
-}
-
-// A job can't be edited, so each is taken out and put back, in the same order.
-fn reword<Q: jobs.Queue of Copy>(queue: Q, edit tx: Tx, owner: Str, change: fn(edit Q.Value)) {
-  var waiting = List<Q.Value>()
-  while queue.first_for(tx, owner) is some(job) {
-    waiting.push(copy job.value)
-    queue.cancel(edit tx, job)
-  }
-
-  for edit value in waiting { change(edit value) }
-  for value in take waiting { queue.add(edit tx, owner, value) }
 }
 
 // ## What every kind shares

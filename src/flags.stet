@@ -36,7 +36,7 @@ fn update_flags(before: State, edit after: State, edit tx: saved_state.Tx) {
   }
 
   prove every trip in to_tell { is_short_in(old after, trip, old tx.now) }
-  alerts.add_shortfalls(edit tx, after.lists(), tx.user_id, to_tell)
+  alerts.add_shortfalls(edit tx, after.lists(), author_of_change(before, after, tx), to_tell)
 }
 
 // The trips in this week and every later one.
@@ -114,7 +114,7 @@ fn cause_of_change(before: State, after: State) -> Cause? {
     }
   }
 
-  if before.sticky_spots != after.sticky_spots { return :upgrade }
+  if is_upgrade(before, after) { return :upgrade }
   if not is_unchanged(before.sightings, after.sightings) {
     return change_of_sightings(before, after)
   }

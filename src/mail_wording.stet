@@ -6,7 +6,7 @@ import unicode
 import zone
 import ../share/reasons { Wording }
 import ../share/ride { SchoolTime }
-import ../share/roster { Entry, is_listed, PlaceId, Roster, school_id }
+import ../share/roster { Entry, is_listed, ParentId, PlaceId, Roster, school_id }
 import ../share/trip { Trip }
 import ./private_words { PrivateWords }
 
@@ -63,9 +63,14 @@ pub fn parent_called(name: Str, private: PrivateWords) -> Text {
 
 pub fn MailNames.parent(self, id: Str) -> Text { @parents.get(id) else unnamed }
 
-// Only an upgrade is nobody's change.
-pub fn MailNames.author(self, id: Str) -> Text {
-  if id == "" { "the app's upgrade" } else { @parent(id) }
+// Who made a change.
+pub type Author = parent(ParentId) | upgrade
+
+pub fn MailNames.author(self, by: Author) -> Text {
+  match by {
+    :parent(id) => @parent(id)
+    :upgrade => "the app's upgrade"
+  }
 }
 
 // This is for the ride's driver.

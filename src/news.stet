@@ -2,18 +2,18 @@
 // change, so no mutation can forget to. They can only read the plan.
 part of state
 
+fn author_of_change(before: State, after: State, tx: saved_state.Tx) -> Author {
+  if is_upgrade(before, after) { :upgrade } else { :parent(tx.user_id) }
+}
+
 fn tell_of_warnings(before: State, after: State, edit tx: saved_state.Tx) {
   if is_unchanged(before.children, after.children) and is_unchanged(before.cars, after.cars) {
     return
   }
 
   warned = newly_warned(before, after, tx.user_id, after.school_time(tx.now))
-  alerts.add_warnings(
-    edit tx,
-    after.lists(),
-    tx.user_id,
-    warned.sorted_by(ride => ride.plan.start()),
-  )
+  rides = warned.sorted_by(ride => ride.plan.start())
+  alerts.add_warnings(edit tx, after.lists(), author_of_change(before, after, tx), rides)
 }
 
 // Other people's rides that the new lists give a warning, where the old ones didn't.
@@ -36,7 +36,13 @@ fn tell_of_cancellations(before: State, after: State, edit tx: saved_state.Tx) {
   })
 
   for organizer in organizers.filter(member => member.id != tx.user_id) {
-    alerts.add_cancellation(edit tx, organizer.id, after.lists(), tx.user_id, rides)
+    alerts.add_cancellation(
+      edit tx,
+      organizer.id,
+      after.lists(),
+      author_of_change(before, after, tx),
+      rides,
+    )
   }
 }
 
@@ -58,5 +64,5 @@ fn tell_of_misses(before: State, after: State, edit tx: saved_state.Tx) {
   )
 
   to_tell = missed.filter(handover => handover.parent != tx.user_id)
-  alerts.add_misses(edit tx, after.lists(), tx.user_id, to_tell)
+  alerts.add_misses(edit tx, after.lists(), author_of_change(before, after, tx), to_tell)
 }

@@ -14,6 +14,7 @@ import format { Flat }
 import time { Date }
 import tzdata
 import server/backend { Staff, User }
+import server/jobs
 import server/members
 import server/rules { no_caller }
 import server/saved_state
@@ -29,6 +30,8 @@ import ../share/trip { Spot, Trip, Whereabouts }
 import ../share/warnings { warnings_on }
 import ../share/roster { Car, Child, Entry, Home, Name, Parent, Roster, School, Seat }
 import ./alerts
+import ./mail_wording { Author, parent_called }
+import ./private_words { PrivateWords }
 import ./roles { Role }
 
 // Anyone can make an account, and then waits for an organizer to let them in.
