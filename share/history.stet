@@ -11,7 +11,7 @@ pub spec fn Schedule.has_no_repeats(self) -> Bool {
 
 // Whether `found` is where all that comes before this ride leaves the boosters.
 pub spec fn Schedule.leads_to(self, ride: Ride, found: Whereabouts) -> Bool {
-  traced = followed(@terms(), @opening, in_order(@events_before(:ride(ride))))
+  traced = followed(@tracer(), @opening, in_order(@events_before(:ride(ride))))
   every seat: SeatId {
     found.get(seat) == unless_removed(traced.get(seat), @removals.get(seat), ride.plan.start())
   }
@@ -20,7 +20,7 @@ pub spec fn Schedule.leads_to(self, ride: Ride, found: Whereabouts) -> Bool {
 // The same for a handover's booster.
 pub spec fn Schedule.position_for(self, handover: Handover) -> Position? {
   seat = handover.errand.seat
-  traced = followed(@terms(), @opening, in_order(@events_before(:handover(handover))))
+  traced = followed(@tracer(), @opening, in_order(@events_before(:handover(handover))))
   unless_removed(traced.get(seat), @removals.get(seat), handover.errand.at())
 }
 
@@ -42,8 +42,8 @@ pub proof fn removal_spares_begun_rides(
 
   earlier = in_order(before.events_before(:ride(ride)))
   later_removals_change_nothing(
-    before.terms(),
-    after.terms(),
+    before.tracer(),
+    after.tracer(),
     before.opening,
     earlier,
     ride.plan.start(),
@@ -59,7 +59,7 @@ pub proof fn later_moves_spare_begun_rides(
   ride: Ride,
 ) {
   require before.has_no_repeats() and after.has_no_repeats() and ride.plan.start() <= now
-  require identical((after.opening, after.terms()), (before.opening, before.terms()))
+  require identical((after.opening, after.tracer()), (before.opening, before.tracer()))
   require every it: Start { after.starts.has(it) == before.starts.has(it) }
   require every it: Ride {
     it.plan.start() > now or after.rides.has(it) == before.rides.has(it)
@@ -89,9 +89,9 @@ pub spec fn Schedule.rides_take_time(self) -> Bool {
 pub spec fn never_share_a_booster(trips: [Trip]) -> Bool {
   every later in 0..trips.size {
     every earlier in 0..later {
-      every load in trips[earlier].loads {
-        not trips[earlier].has_aboard(load.seat)
-          or not trips[later].finds(load.seat)
+      every found in trips[earlier].found_seats {
+        not trips[earlier].has_aboard(found.seat)
+          or not trips[later].finds(found.seat)
           or trips[earlier].ride.plan.end() <= trips[later].ride.plan.start()
       }
     }
@@ -138,18 +138,18 @@ spec fn in_order(events: [Event]) -> [Event] {
 // ## One event at a time
 
 // `moved` says what each event does, and `apply` claims to do just that.
-spec fn followed(terms: Terms, opening: Whereabouts, events: [Event]) -> Whereabouts {
+spec fn followed(tracer: Tracer, opening: Whereabouts, events: [Event]) -> Whereabouts {
   last = events.last() else return opening
-  before = followed(terms, opening, events[..events.size - 1])
-  apply(before, last, terms.sticky_spots, passed_by(terms, before, last))
+  before = followed(tracer, opening, events[..events.size - 1])
+  apply(before, last, tracer.sticky_spots, passed_by(tracer, before, last))
 }
 
 // The boosters that a ride finds, but that its driver's list doesn't pick up.
-spec fn passed_by(terms: Terms, before: Whereabouts, event: Event) -> [SeatId] {
+spec fn passed_by(tracer: Tracer, before: Whereabouts, event: Event) -> [SeatId] {
   :ride(ride) = event else return []
   if not has_one_already_there(ride.plan, before) { return [] }
-  needs = terms.needs.for_ride(ride)
-  Trip(ride, terms.after_removals(before, ride.plan.start()), needs).left_waiting
+  needs = tracer.needs.for_ride(ride)
+  Trip(ride, tracer.after_removals(before, ride.plan.start()), needs).left_waiting
 }
 
 // A ride that leaves at the very moment of a removal has begun by then, and keeps the booster.

@@ -1,7 +1,7 @@
 // A driver's list: what to pick up and leave at each stop.
 import ./ride { Plan, Rider }
 import ./roster { ChildId, PlaceId, SeatId }
-import ./trip { are_separate, Load, Trip }
+import ./trip { are_separate, FoundSeat, Trip }
 
 // An extra stop isn't on the route, and is made only to leave a booster.
 pub data Stop {
@@ -36,41 +36,41 @@ pub fn Itinerary.new(trip: Trip) -> Itinerary {
     itinerary.stops[plan.gets_out_at(rider)].get_out.push(rider.child)
   }
 
-  for done, load in trip.loads {
+  for done, found in trip.found_seats {
     invariant every seat: SeatId {
       itinerary.takes_along(seat)
-        == (trip.loads[..done].any(it => it.seat == seat) and not trip.left_waiting.has(seat))
+        == (trip.found_seats[..done].any(it => it.seat == seat) and not trip.left_waiting.has(seat))
     }
 
     invariant if are_separate(trip.seating) and plan.riders.all_distinct(it => it.child) {
       itinerary.never_unseats_a_child(trip)
     }
 
-    if not trip.left_waiting.has(load.seat) { itinerary.add_booster(trip, load) }
+    if not trip.left_waiting.has(found.seat) { itinerary.add_booster(trip, found) }
   }
 
   itinerary
 }
 
-fn Itinerary.add_booster(edit self, trip: Trip, load: Load) {
-  match load.collected_at {
-    some(stop) => @stops[stop].collect.push(load.seat)
-    none => @already_aboard.push(load.seat)
+fn Itinerary.add_booster(edit self, trip: Trip, found: FoundSeat) {
+  match found.at_stop {
+    some(stop) => @stops[stop].collect.push(found.seat)
+    none => @already_aboard.push(found.seat)
   }
 
-  place = trip.ride.plan.destination(load.seat) else return @keep.push(load.seat)
-  for stop in free_from(trip, load)..@stops.size {
-    if @stops[stop].place == place { return @stops[stop].leave.push(load.seat) }
+  place = trip.ride.plan.destination(found.seat) else return @keep.push(found.seat)
+  for stop in free_from(trip, found)..@stops.size {
+    if @stops[stop].place == place { return @stops[stop].leave.push(found.seat) }
   }
 
-  @stops.push(Stop { place, is_extra: true, leave: [copy load.seat] })
+  @stops.push(Stop { place, is_extra: true, leave: [copy found.seat] })
 }
 
 // The first stop at which the booster is in the car, and no child is going to need it.
-fn free_from(trip: Trip, load: Load) -> Int {
+fn free_from(trip: Trip, found: FoundSeat) -> Int {
   plan = trip.ride.plan
-  sitter = plan.riders.first_where(rider => trip.seating.get(rider.child) == load.seat)
-  if sitter is some(rider) { plan.gets_out_at(rider) } else { load.collected_at else 0 }
+  sitter = plan.riders.first_where(rider => trip.seating.get(rider.child) == found.seat)
+  if sitter is some(rider) { plan.gets_out_at(rider) } else { found.at_stop else 0 }
 }
 
 // ## The rule, as the claims state it

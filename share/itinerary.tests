@@ -88,7 +88,7 @@ fn follow_list(trip: Trip) {
   }
 
   expect children.is_empty()
-  for load in trip.loads {
-    expect spots.get(load.seat) == some(ending_spot(plan, load.seat))
+  for found in trip.found_seats {
+    expect spots.get(found.seat) == some(ending_spot(plan, found.seat))
   }
 }

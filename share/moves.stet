@@ -39,12 +39,12 @@ pub fn Move.shifts(self, seat: Str) -> Bool {
 
 // The trips, the attempts and the sightings, in the order that they count.
 pub fn Schedule.moves(self) -> List<Move> {
-  terms = @terms()
+  tracer = @tracer()
   var moves = List<Move>()
-  _ = terms.walk(@opening, @events(), (_, event, whereabouts) => match event {
+  _ = tracer.walk(@opening, @events(), (_, event, whereabouts) => match event {
     :start(_) => {}
-    :handover(handover) => moves.push(:handover(terms.attempt(whereabouts, handover)))
-    :ride(ride) => moves.push(:ride(terms.trip(whereabouts, ride)))
+    :handover(handover) => moves.push(:handover(tracer.attempt(whereabouts, handover)))
+    :ride(ride) => moves.push(:ride(tracer.trip(whereabouts, ride)))
     :sighting(seen) => moves.push(:sighting(seen, event.counts(whereabouts, @sticky_spots)))
   })
 

@@ -24,26 +24,26 @@ type Reason =
   | elsewhere(SeatId)
 
 fn reasons_of(trip: Trip) -> List<Reason> {
-  var found = trip.missing().map(seat => Reason.not_found(seat))
-  if trip.is_ready() { return found }
+  var reasons = trip.chosen_but_not_found().map(seat => Reason.not_found(seat))
+  if trip.is_ready() { return reasons }
 
-  // On a ride that's short, a booster only goes empty if it comes aboard too late.
-  for load in trip.loads {
-    stop = load.collected_at else continue
-    if trip.child_in(load.seat) is none { found.push(:too_late(load.seat, trip.route[stop])) }
+  // On a ride that's short, a booster only goes empty if it's found too late.
+  for found in trip.found_seats {
+    stop = found.at_stop else continue
+    if trip.child_in(found.seat) is none { reasons.push(:too_late(found.seat, trip.route[stop])) }
   }
 
   for seat in trip.seats_that_would_help() {
-    found.push(:would_help(seat, trip.before.get(seat)?.spot else continue))
+    reasons.push(:would_help(seat, trip.before.get(seat)?.spot else continue))
   }
 
-  if not found.is_empty() { return found }
-  found.push(:none_at_hand)
+  if not reasons.is_empty() { return reasons }
+  reasons.push(:none_at_hand)
   for seat, position in trip.before {
-    if not trip.finds(seat) and position.spot is not :out_of_use { found.push(:elsewhere(seat)) }
+    if not trip.finds(seat) and position.spot is not :out_of_use { reasons.push(:elsewhere(seat)) }
   }
 
-  found
+  reasons
 }
 
 // In the order that the sentences name them.
@@ -67,7 +67,7 @@ fn sentence(say: any Wording, trip: Trip, reason: Reason) -> Text {
     :would_help(seat, place) =>
       "{say.seat(seat)} is waiting {spot(say, place)}, and could be taken along."
     :none_at_hand => {
-      other = if trip.loads.is_empty() { "" } else { " other" }
+      other = if trip.found_seats.is_empty() { "" } else { " other" }
       "No{other} booster is in the car or waiting at the pickup."
     }
     :elsewhere(seat) => "{say.seat(seat)} is {whereabouts(say, trip.before.get(seat), start)}."

@@ -2,7 +2,7 @@
 // flag rides, and the page to draw the week and to try out a change before it's saved.
 //
 // The rule is all in this file: `Event.turn` orders the events, `apply` says what each one does,
-// and `Terms.walk` goes through them. history.stet states it again for the claims. moves.stet and
+// and `Tracer.walk` goes through them. history.stet states it again for the claims. moves.stet and
 // what_if.stet only serve the screens.
 part history
 part moves
@@ -137,16 +137,17 @@ fn apply(
 
 // ## Going through the events
 
-// All that an event's outcome depends on, other than where the boosters are.
-data Terms { removals: Map<SeatId, SchoolTime>, needs: Needs, sticky_spots: StickySpots }
+// Follows the boosters from event to event. It has all that an event's outcome depends on, other
+// than where they are.
+data Tracer { removals: Map<SeatId, SchoolTime>, needs: Needs, sticky_spots: StickySpots }
 
-fn Schedule.terms(self) -> Terms {
-  Terms { removals: @removals, needs: @needs.value, sticky_spots: @sticky_spots }
+fn Schedule.tracer(self) -> Tracer {
+  Tracer { removals: @removals, needs: @needs.value, sticky_spots: @sticky_spots }
 }
 
 // Returns where the boosters end up. `visit` is shown each event, with its index and where they are
 // just before it.
-fn Terms.walk(
+fn Tracer.walk(
   self,
   opening: Whereabouts,
   events: [Event],
@@ -164,7 +165,7 @@ fn Terms.walk(
 }
 
 // Where the boosters are after one more event.
-fn Terms.follow(self, take whereabouts: Whereabouts, event: Event) -> Whereabouts {
+fn Tracer.follow(self, take whereabouts: Whereabouts, event: Event) -> Whereabouts {
   spec before = old whereabouts
   claim identical(result, apply(before, event, @sticky_spots, passed_by(self, before, event)))
 
@@ -185,18 +186,18 @@ fn Terms.follow(self, take whereabouts: Whereabouts, event: Event) -> Whereabout
   apply(whereabouts, event, @sticky_spots, left_waiting)
 }
 
-fn Terms.trip(self, traced: Whereabouts, ride: Ride) -> Trip {
+fn Tracer.trip(self, traced: Whereabouts, ride: Ride) -> Trip {
   Trip(ride, @after_removals(traced, ride.plan.start()), @needs.for_ride(ride))
 }
 
-fn Terms.attempt(self, traced: Whereabouts, handover: Handover) -> Attempt {
+fn Tracer.attempt(self, traced: Whereabouts, handover: Handover) -> Attempt {
   found = @after_removals(traced, handover.errand.at())
   Attempt { handover, before: found.get(handover.errand.seat) }
 }
 
 // A booster that has been removed is traced like the rest, and is taken out of use here, before a
 // child is given it or anyone is told where it is.
-fn Terms.after_removals(self, traced: Whereabouts, moment: SchoolTime) -> Whereabouts {
+fn Tracer.after_removals(self, traced: Whereabouts, moment: SchoolTime) -> Whereabouts {
   claim every seat: SeatId {
     result.get(seat) == unless_removed(traced.get(seat), @removals.get(seat), moment)
   }
@@ -243,22 +244,23 @@ pub fn Schedule.trips(self) -> List<Trip> {
     }
   }
 
-  (terms, events) = (@terms(), @events())
+  (tracer, events) = (@tracer(), @events())
   var trips = List<Trip>()
-  _ = terms.walk(@opening, events, (done, event, whereabouts) => {
+  _ = tracer.walk(@opening, events, (done, event, whereabouts) => {
     invariant are_trips_for(self, events[..done], trips)
     invariant if @has_no_repeats() and @rides_take_time() {
-      never_share_a_booster(trips) and are_held(trips, followed(terms, @opening, events[..done]))
+      never_share_a_booster(trips)
+        and stay_busy_until_rides_end(trips, followed(tracer, @opening, events[..done]))
     }
 
     proof if @has_no_repeats() { follows_the_trips(self, events, done, trips) }
     if event is :ride(ride) {
       proof if @has_no_repeats() { earlier_events(self, events, done) }
-      trips.push(terms.trip(whereabouts, ride))
+      trips.push(tracer.trip(whereabouts, ride))
     }
 
     prove if @has_no_repeats() and @rides_take_time() {
-      if terms.follow(whereabouts, event) returns next { are_held(trips, next) }
+      if tracer.follow(whereabouts, event) returns next { stay_busy_until_rides_end(trips, next) }
     }
   })
 
@@ -276,9 +278,9 @@ pub fn Schedule.attempts(self) -> List<Attempt> {
     every attempt in result { attempt.before == @position_for(attempt.handover) }
   }
 
-  (terms, events) = (@terms(), @events())
+  (tracer, events) = (@tracer(), @events())
   var attempts = List<Attempt>()
-  _ = terms.walk(@opening, events, (done, event, whereabouts) => {
+  _ = tracer.walk(@opening, events, (done, event, whereabouts) => {
     invariant every handover in @handovers {
       if events[..done].has(:handover(handover)) {
         any attempt in attempts { attempt.handover == handover }
@@ -287,7 +289,7 @@ pub fn Schedule.attempts(self) -> List<Attempt> {
 
     if event is :handover(handover) {
       proof if @has_no_repeats() { earlier_events(self, events, done) }
-      attempts.push(terms.attempt(whereabouts, handover))
+      attempts.push(tracer.attempt(whereabouts, handover))
     }
   })
 
@@ -300,19 +302,19 @@ pub fn Schedule.whereabouts_at(self, moment: SchoolTime) -> Whereabouts {
   events.retain(
     event => event.time() < moment or (event.time() == moment and event is not :ride(_))
   )
-  terms = @terms()
-  terms.after_removals(terms.walk(@opening, events, (_, _, _) => {}), moment)
+  tracer = @tracer()
+  tracer.after_removals(tracer.walk(@opening, events, (_, _, _) => {}), moment)
 }
 
 // Takes no notice of removals.
 pub fn Schedule.final_whereabouts(self) -> Whereabouts {
   claim if @has_no_repeats() {
-    identical(result, followed(@terms(), @opening, in_order(@all_events())))
+    identical(result, followed(@tracer(), @opening, in_order(@all_events())))
   }
 
   events = @events()
   proof if @has_no_repeats() { only_one_order(events, @all_events()) }
-  @terms().walk(@opening, events, (_, _, _) => {})
+  @tracer().walk(@opening, events, (_, _, _) => {})
 }
 
 // The plan from one Monday until another, or else to its end. The earlier weeks are folded into

@@ -521,10 +521,10 @@ type Minutes = Int where -1 <= it <= 1
 
 test "a removal spares the rides that have begun, and the rest agree with the clock" (
   term: Term,
-  losses: [(Booster, RideChoice, Minutes); 2],
+  removals: [(Booster, RideChoice, Minutes); 2],
 ) {
   var schedule = term.schedule()
-  for (booster, choice, minutes) in losses {
+  for (booster, choice, minutes) in removals {
     if schedule.removals.has(booster.name) { continue }
     at = schedule.rides[schedule.rides.size - 1 - choice].plan.start() + 1m * minutes
     before = schedule.trips()

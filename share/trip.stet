@@ -30,17 +30,18 @@ pub type Means = handover | sighting
 
 pub type Whereabouts = Map<SeatId, Position>
 
-// A booster that a ride finds. `collected_at` is a stop, or none if it was already in the car.
-pub data Load { key seat: SeatId, collected_at: Int? }
+// A booster that a ride finds, whether or not it comes aboard. `at_stop` is none if it's already in
+// the car.
+pub data FoundSeat { key seat: SeatId, at_stop: Int? }
 
 pub data Trip {
   ride: Ride,
   route: List<PlaceId>,
   before: Whereabouts,
-  loads: List<Load>,
+  found_seats: List<FoundSeat>,
   seating: Map<ChildId, SeatId>,
   unseated: List<ChildId>,     // those who need a booster and have none
-  left_waiting: List<SeatId>,  // the loads that the driver doesn't pick up
+  left_waiting: List<SeatId>,  // those that are found, but not picked up
 }
 
 pub fn Trip.new(ride: Ride, before: Whereabouts, needs_booster: [ChildId]) -> Trip {
@@ -96,26 +97,26 @@ pub fn Trip.new(ride: Ride, before: Whereabouts, needs_booster: [ChildId]) -> Tr
 
   claim every _, seat in result.seating { result.has_aboard(seat) }
 
-  loads = find_loads(ride.plan, before)
+  found_seats = find_seats(ride.plan, before)
   in_need = ride.plan.riders.filter(rider => needs_booster.has(rider.child))
-  seating = seat_children(ride.plan, in_need, loads)
+  seating = seat_children(ride.plan, in_need, found_seats)
   unseated = in_need.filter(rider => not seating.has(rider.child)).map(rider => rider.child)
 
   // There's no point in carrying an empty booster round to where it already is.
-  left_waiting = loads.map(load => load.seat).filter(seat => {
+  left_waiting = found_seats.map(found => found.seat).filter(seat => {
     is_already_there(ride.plan, before, seat) and not seating.any((_, taken) => taken == seat)
   })
 
-  Trip { ride, route: ride.plan.route(), before, loads, seating, unseated, left_waiting }
+  Trip { ride, route: ride.plan.route(), before, found_seats, seating, unseated, left_waiting }
 }
 
 pub fn Trip.is_ready(self) -> Bool { @unseated.is_empty() }
-pub fn Trip.finds(self, seat: Str) -> Bool { @loads.any(load => load.seat == seat) }
+pub fn Trip.finds(self, seat: Str) -> Bool { @found_seats.any(found => found.seat == seat) }
 
 pub fn Trip.has_aboard(self, seat: Str) -> Bool { @finds(seat) and not @left_waiting.has(seat) }
 
 // The boosters that the driver chose, but won't find.
-pub fn Trip.missing(self) -> List<SeatId> {
+pub fn Trip.chosen_but_not_found(self) -> List<SeatId> {
   @ride.plan.seats.map(chosen => chosen.seat).filter(seat => not @finds(seat))
 }
 
@@ -125,8 +126,8 @@ pub fn Trip.seats_that_would_help(self) -> List<SeatId> {
   @before.keys().filter(seat => {
     var plan = copy @ride.plan
     plan.seats.push(SeatPlan { seat })
-    load = load_of(plan, seat, @before.get(seat) else return false) else return false
-    not @finds(seat) and riders.any(rider => is_aboard_for(plan, load, rider))
+    found = find_seat(plan, seat, @before.get(seat) else return false) else return false
+    not @finds(seat) and riders.any(rider => is_found_in_time(plan, found, rider))
   })
 }
 
@@ -160,33 +161,33 @@ spec fn is_at_hand(plan: Plan, before: Whereabouts, seat: SeatId, rider: Rider) 
 
 // ## Finding the boosters
 
-fn find_loads(plan: Plan, before: Whereabouts) -> List<Load> {
-  claim every load in result {
-    before.get(load.seat) is some(position)
-      and is_found(plan, load.seat, position)
-      and load.collected_at == stop_for(plan, position)
+fn find_seats(plan: Plan, before: Whereabouts) -> List<FoundSeat> {
+  claim every found in result {
+    before.get(found.seat) is some(position)
+      and is_found(plan, found.seat, position)
+      and found.at_stop == stop_for(plan, position)
   }
 
   claim every seat, position in before {
     if is_found(plan, seat, position) {
-      any load in result {
-        load.seat == seat and load.collected_at == stop_for(plan, position)
+      any found in result {
+        found.seat == seat and found.at_stop == stop_for(plan, position)
       }
     }
   }
 
-  before.keys().filter_map(seat => load_of(plan, seat, try before.get(seat)))
+  before.keys().filter_map(seat => find_seat(plan, seat, try before.get(seat)))
 }
 
 spec fn stop_for(plan: Plan, position: Position) -> Int? {
   if position.spot is :at(place) { plan.route().find(place) } else { none }
 }
 
-fn load_of(plan: Plan, seat: Str, position: Position) -> Load? {
+fn find_seat(plan: Plan, seat: Str, position: Position) -> FoundSeat? {
   if position.since > plan.start() { return none }
   match position.spot {
-    :in_car(car) if car == plan.car => Load { seat, collected_at: none }
-    :at(place) if plan.takes(seat) => Load { seat, collected_at: try plan.route().find(place) }
+    :in_car(car) if car == plan.car => FoundSeat { seat, at_stop: none }
+    :at(place) if plan.takes(seat) => FoundSeat { seat, at_stop: try plan.route().find(place) }
     else => none
   }
 }
@@ -204,20 +205,25 @@ pub fn has_one_already_there(plan: Plan, before: Whereabouts) -> Bool {
 
 // Whoever gets in first chooses first. Any booster that they could use would also suit those who
 // get in later, so no choice can cost another child their seat.
-fn seat_children(plan: Plan, riders: [Rider], loads: [Load]) -> Map<ChildId, SeatId> {
-  claim every rider in riders { had_their_pick(plan, rider, loads, result) }
-  claim are_separate(result) and uses_only(plan, riders, loads, result)
+fn seat_children(plan: Plan, riders: [Rider], found_seats: [FoundSeat]) -> Map<ChildId, SeatId> {
+  claim every rider in riders { had_their_pick(plan, rider, found_seats, result) }
+  claim are_separate(result) and uses_only(plan, riders, found_seats, result)
 
   var seating = Map<ChildId, SeatId>()
   in_order = riders.sorted_by(rider => (plan.boards_at(rider), plan.gets_out_at(rider)))
   for done, rider in in_order {
-    invariant every earlier in in_order[..done] { had_their_pick(plan, earlier, loads, seating) }
-    invariant are_separate(seating) and uses_only(plan, riders, loads, seating)
+    invariant every earlier in in_order[..done] {
+      had_their_pick(plan, earlier, found_seats, seating)
+    }
+
+    invariant are_separate(seating) and uses_only(plan, riders, found_seats, seating)
 
     if seating.has(rider.child) { continue }
     taken = seating.values()
-    free = loads.filter(load => is_aboard_for(plan, load, rider) and not taken.has(load.seat))
-    best = free.min_by(load => bother(plan, load, rider, riders)) else continue
+    free = found_seats.filter(
+      found => is_found_in_time(plan, found, rider) and not taken.has(found.seat)
+    )
+    best = free.min_by(found => bother(plan, found, rider, riders)) else continue
     seating[rider.child] = best.seat
   }
 
@@ -227,44 +233,44 @@ fn seat_children(plan: Plan, riders: [Rider], loads: [Load]) -> Map<ChildId, Sea
 spec fn had_their_pick(
   plan: Plan,
   rider: Rider,
-  loads: [Load],
+  found_seats: [FoundSeat],
   seating: Map<ChildId, SeatId>,
 ) -> Bool {
-  seating.has(rider.child) or every load in loads {
-    not comes_in_time(plan, load, rider) or is_taken(seating, load.seat)
+  seating.has(rider.child) or every found in found_seats {
+    not comes_in_time(plan, found, rider) or is_taken(seating, found.seat)
   }
 }
 
 spec fn uses_only(
   plan: Plan,
   riders: [Rider],
-  loads: [Load],
+  found_seats: [FoundSeat],
   seating: Map<ChildId, SeatId>,
 ) -> Bool {
   every child, seat in seating {
     any rider in riders {
       rider.child == child
-        and any load in loads { load.seat == seat and comes_in_time(plan, load, rider) }
+        and any found in found_seats { found.seat == seat and comes_in_time(plan, found, rider) }
     }
   }
 }
 
-spec fn comes_in_time(plan: Plan, load: Load, rider: Rider) -> Bool {
-  (load.collected_at else 0) <= plan.boards_at(rider)
+spec fn comes_in_time(plan: Plan, found: FoundSeat, rider: Rider) -> Bool {
+  (found.at_stop else 0) <= plan.boards_at(rider)
 }
 
-fn is_aboard_for(plan: Plan, load: Load, rider: Rider) -> Bool {
-  (load.collected_at else 0) <= plan.boards_at(rider)
+fn is_found_in_time(plan: Plan, found: FoundSeat, rider: Rider) -> Bool {
+  (found.at_stop else 0) <= plan.boards_at(rider)
 }
 
 // Ranks a child's choices. The worst is a booster whose destination comes before theirs, since the
 // driver would have to go back, and the next worst is one that's going home with another of
 // `riders`. The best gets out with the child, and then got in with them.
-fn bother(plan: Plan, load: Load, rider: Rider, riders: [Rider]) -> (Bool, Bool, Int, Int) {
+fn bother(plan: Plan, found: FoundSeat, rider: Rider, riders: [Rider]) -> (Bool, Bool, Int, Int) {
   (route, gets_out) = (plan.route(), plan.gets_out_at(rider))
-  left_at = route.find_last_where(place => plan.destination(load.seat) == place) else route.size
+  left_at = route.find_last_where(place => plan.destination(found.seat) == place) else route.size
   is_for_another = left_at != gets_out and riders.any(other => plan.gets_out_at(other) == left_at)
-  (left_at < gets_out, is_for_another, left_at, -(load.collected_at else -1))
+  (left_at < gets_out, is_for_another, left_at, -(found.at_stop else -1))
 }
 
 // ## Where the boosters end up
@@ -288,7 +294,7 @@ pub fn drive(edit whereabouts: Whereabouts, ride: Ride, left_waiting: [SeatId]) 
   }
 
   for seat, edit position in whereabouts {
-    if load_of(ride.plan, seat, position) is none or left_waiting.has(seat) { continue }
+    if find_seat(ride.plan, seat, position) is none or left_waiting.has(seat) { continue }
     position = Position {
       spot: ending_spot(ride.plan, seat),
       since: ride.plan.end(),

@@ -32,7 +32,7 @@ test "a booster that's anywhere else is missing" {
   trip = sample_trip(sample_ride("tom", :to_school, ["ada"], [take_to("red", "school")]), [
     ("red", spot),
   ])
-  expect trip.unseated == ["ada"] and trip.missing() == ["red"]
+  expect trip.unseated == ["ada"] and trip.chosen_but_not_found() == ["red"]
 }
 
 test "a booster at a later stop is too late" {

@@ -3,17 +3,17 @@ import calls
 import server/backend { Tx }
 import ../share/handover { Errand, Handover }
 import ../share/ride { last_day_to_plan, SchoolTime }
-import ./seats { check_in_use, check_listed }
+import ./lists { check_seat_is_listed, check_spot_is_listed }
 import ./state { State }
 
 export mutation add(edit db: State, edit tx: Tx, errand: Errand) -> Text {
   viewer = db.editor(tx)
   roster = db.roster(viewer)
-  check_in_use(roster, errand.seat)
+  check_seat_is_listed(roster, errand.seat)
   check_time(errand, db.school_time(tx.now))
   for spot in [errand.from, errand.to] {
     if not spot.is_somewhere() { fail calls.invalid("Choose the school, a home or a car.") }
-    check_listed(roster, spot)
+    check_spot_is_listed(roster, spot)
   }
 
   if errand.from == errand.to { fail calls.invalid("Choose two different spots.") }

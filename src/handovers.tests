@@ -13,6 +13,7 @@ import ./plans
 import ./removals
 import ./rides
 import ./sightings
+import ./seats
 
 with scenarios
 

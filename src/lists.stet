@@ -5,6 +5,7 @@ import tzdata
 import unicode
 import server/backend { Staff, Tx, User }
 import ../share/roster { Car, Child, Entry, Home, is_listed, listed, Roster, School }
+import ../share/trip { Spot }
 import ./state { Listing, State }
 
 export query all(user: User, db: State) -> Roster { db.roster(db.viewer(user)) }
@@ -139,3 +140,18 @@ pub fn check_name_is_free<T: Copy + Owned>(
 
 // A page draws any run of spaces as one.
 fn key_of(name: Str) -> Text { unicode.name_key(unicode.words(name).join(" ")) }
+
+// ## What starts, handovers and sightings may name
+
+// One that has only started a week "Out of use" is still listed.
+pub fn check_seat_is_listed(lists: Roster, seat: Str) {
+  if not is_listed(lists.seats, seat) {
+    fail calls.invalid("That booster is no longer on the list.")
+  }
+}
+
+pub fn check_spot_is_listed(lists: Roster, spot: Spot) {
+  if not spot.is_listed_in(lists) {
+    fail calls.invalid("That home or car is no longer on the list.")
+  }
+}

@@ -27,7 +27,7 @@ pub fn queries_tell_outsiders_nothing(user: User, db: State, now: Now, day: Date
     and is_kept_out(() => plans.around_ride(user, db, now, id))
 }
 
-pub type Attempt =
+pub type MutationCall =
   | add_ride(Plan)
   | update_ride(Text, Edit<Plan>)
   | cancel_ride(Seen<Ride>)
@@ -39,7 +39,7 @@ pub type Attempt =
   | update_car(Text, Edit<Car>)
   | remove_car(Seen<Entry<Car>>)
 
-pub fn mutations_tell_outsiders_nothing(edit db: State, edit tx: Tx, attempt: Attempt) -> Bool
+pub fn mutations_tell_outsiders_nothing(edit db: State, edit tx: Tx, attempt: MutationCall) -> Bool
     fails nothing {
   claim result
 

@@ -31,7 +31,7 @@ pub fn check_plan(db: State, viewer: Viewer, now: SchoolTime, ride: Ride, previo
     fail calls.invalid("Choose a car that you drive.", field: "car")
   }
 
-  check_listed(lists, plan, previous)
+  check_plan_is_listed(lists, plan, previous)
   if db.clashing_ride(viewer, ride) is some(other) {
     fail calls.invalid(describe_clash(lists, ride, other))
   }
@@ -58,7 +58,7 @@ fn check_date(date: time.Date, now: SchoolTime) {
 }
 
 // A ride that's being corrected may keep what has been removed since it was planned.
-fn check_listed(lists: Roster, plan: Plan, previous: Plan?) {
+fn check_plan_is_listed(lists: Roster, plan: Plan, previous: Plan?) {
   claim if succeeds {
     names_only(plan, lists.cars, lists.children, lists.homes, lists.seats)
   }

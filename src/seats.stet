@@ -3,10 +3,10 @@ import calls { Edit, Seen }
 import time { Date }
 import server/backend { Staff, Tx }
 import ../share/ride { last_day_to_plan, SchoolTime, this_monday }
-import ../share/roster { Entry, is_listed, Roster, Seat }
+import ../share/roster { Entry, Roster, Seat }
 import ../share/tracing { Start }
 import ../share/trip { Spot }
-import ./lists { check_name_is_free, still_listed }
+import ./lists { check_name_is_free, check_spot_is_listed, still_listed }
 import ./state { Listing, State }
 
 export mutation add(
@@ -19,7 +19,7 @@ export mutation add(
 ) -> Text {
   (id, roster) = (tx.new_id(), db.roster(db.organizer(staff)))
   check_week(monday, db.school_time(tx.now))
-  check_spot(roster, spot)
+  check_starting_spot(roster, spot)
   save(edit db, roster, id, seat)
   db.put_start(Start { monday, seat: id, spot })
   id
@@ -54,7 +54,7 @@ export mutation set_start(
   check_week(monday, db.school_time(tx.now))
   seen.check_unchanged(schedule.start_of(seat, monday))
   if spot is some(chosen) {
-    check_spot(roster, chosen)
+    check_starting_spot(roster, chosen)
     db.put_start(Start { monday, seat, spot: chosen })
   } else if schedule.opening.has(seat) {
     db.remove_start(monday, seat)
@@ -79,24 +79,10 @@ fn check_week(monday: Date, now: SchoolTime) {
   if monday > last_day_to_plan(now) { fail calls.invalid("You can plan up to 26 weeks ahead.") }
 }
 
-fn check_spot(roster: Roster, spot: Spot) {
+fn check_starting_spot(roster: Roster, spot: Spot) {
   if spot is :missing {
     fail calls.invalid("A booster can't start a week as missing.")
   }
 
-  check_listed(roster, spot)
-}
-
-// ## What handovers and sightings check too
-
-pub fn check_in_use(roster: Roster, seat: Str) {
-  if not is_listed(roster.seats, seat) {
-    fail calls.invalid("That booster is no longer on the list.")
-  }
-}
-
-pub fn check_listed(roster: Roster, spot: Spot) {
-  if not spot.is_listed_in(roster) {
-    fail calls.invalid("That home or car is no longer on the list.")
-  }
+  check_spot_is_listed(roster, spot)
 }

@@ -4,14 +4,14 @@ import server/backend { Tx }
 import ../share/ride { this_monday }
 import ../share/sighting { Sighting }
 import ../share/trip { Spot }
-import ./seats { check_in_use, check_listed }
+import ./lists { check_seat_is_listed, check_spot_is_listed }
 import ./state { State }
 
 export mutation add(edit db: State, edit tx: Tx, seat: Text, spot: Spot) {
   (viewer, now) = (db.editor(tx), db.school_time(tx.now))
   roster = db.roster(viewer)
-  check_in_use(roster, seat)
-  check_listed(roster, spot)
+  check_seat_is_listed(roster, seat)
+  check_spot_is_listed(roster, spot)
   if spot is :out_of_use {
     fail calls.invalid("Only the organizer takes a booster out of use.")
   }

@@ -16,7 +16,7 @@ fn sample_state() -> State {
   for date in [5, 8, 11] { sample.add_ride(ride_of("ann", "van", date)) }
   for date in [10, 11] { sample.add_handover(handover_of("ann", date)) }
   for date in [9, 11] { sample.add_sighting(sighting_of("ann", date)) }
-  sample.add_removal("lost", day(9).start_of_day())
+  sample.add_removal("blue", day(9).start_of_day())
   sample
 }
 
@@ -128,8 +128,8 @@ test "only an organizer removes a booster, and only from now on" {
   (user, date) = (each("olga", "ann"), each(9, 10, 11))
   expect is_allowed(user, db => db.add_removal("red", day(date).start_of_day()))
     == (user == "olga" and date == 10)
-  expect not is_allowed("olga", db => db.removals.remove("lost"))
-  expect not is_allowed("olga", db => db.removals.put("lost", SavedRemoval {
+  expect not is_allowed("olga", db => db.removals.remove("blue"))
+  expect not is_allowed("olga", db => db.removals.put("blue", SavedRemoval {
     at: day(10).start_of_day(),
   }))
 }

@@ -100,11 +100,11 @@ spec fn are_trips_for(schedule: Schedule, events: [Event], trips: [Trip]) -> Boo
 // ## One ride at a time for each booster
 
 // No booster is free until each ride that has had it is over.
-spec fn are_held(trips: [Trip], whereabouts: Whereabouts) -> Bool {
+spec fn stay_busy_until_rides_end(trips: [Trip], whereabouts: Whereabouts) -> Bool {
   every trip in trips {
-    every load in trip.loads {
-      if trip.has_aboard(load.seat) {
-        whereabouts.get(load.seat) is some(position) and trip.ride.plan.end() <= position.since
+    every found in trip.found_seats {
+      if trip.has_aboard(found.seat) {
+        whereabouts.get(found.seat) is some(position) and trip.ride.plan.end() <= position.since
       }
     }
   }
@@ -129,14 +129,14 @@ proof fn follows_the_trips(schedule: Schedule, sorted: [Event], at: Int, trips: 
 
 // ## A removal only counts from its time
 
-spec fn agree_until(a: Terms, b: Terms, moment: SchoolTime) -> Bool {
-  identical(b, Terms { ..a, removals: b.removals }) and every seat: SeatId {
+spec fn agree_until(a: Tracer, b: Tracer, moment: SchoolTime) -> Bool {
+  identical(b, Tracer { ..a, removals: b.removals }) and every seat: SeatId {
     a.removals.get(seat) == b.removals.get(seat)
       or not (is_removed(a.removals.get(seat), moment) or is_removed(b.removals.get(seat), moment))
   }
 }
 
-proof fn same_in_use(a: Terms, b: Terms, traced: Whereabouts, moment: SchoolTime) {
+proof fn same_in_use(a: Tracer, b: Tracer, traced: Whereabouts, moment: SchoolTime) {
   require agree_until(a, b, moment)
   claim identical(a.after_removals(traced, moment), b.after_removals(traced, moment))
 
@@ -144,8 +144,8 @@ proof fn same_in_use(a: Terms, b: Terms, traced: Whereabouts, moment: SchoolTime
 }
 
 proof fn later_removals_change_nothing(
-  a: Terms,
-  b: Terms,
+  a: Tracer,
+  b: Tracer,
   opening: Whereabouts,
   events: [Event],
   moment: SchoolTime,
@@ -163,14 +163,19 @@ proof fn later_removals_change_nothing(
 
 // ## Folding the earlier weeks
 
-proof fn follows_in_two_parts(terms: Terms, opening: Whereabouts, first: [Event], second: [Event]) {
+proof fn follows_in_two_parts(
+  tracer: Tracer,
+  opening: Whereabouts,
+  first: [Event],
+  second: [Event],
+) {
   claim identical(
-    followed(terms, opening, first + second),
-    followed(terms, followed(terms, opening, first), second),
+    followed(tracer, opening, first + second),
+    followed(tracer, followed(tracer, opening, first), second),
   )
 
   if second.size > 0 {
-    follows_in_two_parts(terms, opening, first, second[..second.size - 1])
+    follows_in_two_parts(tracer, opening, first, second[..second.size - 1])
   }
 }
 
@@ -303,14 +308,14 @@ proof fn folding_changes_nothing(
   require whole.has_no_repeats() and are_parts(whole, earlier, wanted, monday, until)
   require identical(
     wanted.opening,
-    followed(whole.terms(), whole.opening, in_order(earlier.all_events())),
+    followed(whole.tracer(), whole.opening, in_order(earlier.all_events())),
   )
-  require identical(wanted.terms(), whole.terms())
+  require identical(wanted.tracer(), whole.tracer())
   claim every ride in wanted.rides {
     every found: Whereabouts { wanted.leads_to(ride, found) == whole.leads_to(ride, found) }
   } by {
     splits_in_order(whole, earlier, wanted, monday, until, ride)
     (first, second) = (in_order(earlier.all_events()), in_order(wanted.events_before(:ride(ride))))
-    follows_in_two_parts(whole.terms(), whole.opening, first, second)
+    follows_in_two_parts(whole.tracer(), whole.opening, first, second)
   }
 }

@@ -42,8 +42,8 @@ view InTheCar(title: Str, lists: Roster, seats: List<Text>, verb: Str, children:
 
 // Who put each booster at a stop, or in the car if there's no `stop`, other than by a ride.
 view Placements(lists: Roster, trip: Trip, stop: Int?) {
-  for load in trip.loads if load.collected_at == stop {
-    if words.placement(lists, trip, load.seat) is some(line) { <p class="placed">{line}</p> }
+  for found in trip.found_seats if found.at_stop == stop {
+    if words.placement(lists, trip, found.seat) is some(line) { <p class="placed">{line}</p> }
   }
 }
 

@@ -46,7 +46,7 @@ pub view RideSheet(outlook: Outlook, trip: Trip) {
       </div>
       <Readiness trip={trip} has_ended={outlook.has_ended(trip.ride)}/>
     </header>
-    if not trip.is_ready() or not trip.missing().is_empty() {
+    if not trip.is_ready() or not trip.chosen_but_not_found().is_empty() {
       <div class="notice" class.short={not trip.is_ready()}>
         <Trouble outlook={outlook} trip={trip}/>
       </div>

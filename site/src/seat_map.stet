@@ -136,7 +136,7 @@ fn lanes_for(lists: Roster, opening: Whereabouts, moves: [Move]) -> List<Spot> {
   for move in moves {
     used.push(marked_spot(move))
     :ride(trip) = move else continue
-    for load in trip.loads { used.push(ending_spot(trip.ride.plan, load.seat)) }
+    for found in trip.found_seats { used.push(ending_spot(trip.ride.plan, found.seat)) }
   }
 
   homes = lists.homes.map(home => Spot.at(home.id))

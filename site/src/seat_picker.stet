@@ -46,8 +46,8 @@ view SeatChoice(
   live plan = trip.ride.plan
   live name = outlook.lists.seat_name(seat)
   live position = trip.before.get(seat)
-  live is_in_car = trip.loads.any(load => load.seat == seat and load.collected_at is none)
-  live is_missing = trip.missing().has(seat)
+  live is_in_car = trip.found_seats.any(found => found.seat == seat and found.at_stop is none)
+  live is_not_found = trip.chosen_but_not_found().has(seat)
 
   <li>
     <label>
@@ -75,13 +75,13 @@ view SeatChoice(
         <PlaceOptions lists={outlook.lists} chosen={@plan.destination(seat)} prefix="Leave at "/>
       </select>
     }
-    <small class.danger={@is_missing}>
+    <small class.danger={@is_not_found}>
       if @is_in_car {
         "It'll already be in your car."
       } else {
         "It'll be {words.whereabouts(outlook.lists, @position, @plan.start())}."
       }
-      if @is_missing and @plan.first_stop is none and @position is some(known) {
+      if @is_not_found and @plan.first_stop is none and @position is some(known) {
         if known.spot is :at(place) and known.since <= @plan.start() {
           <button type="button" class="link" on.click={on.stop_first(place)}>
             "Stop there first"
