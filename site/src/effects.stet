@@ -2,6 +2,7 @@
 import ../../share/handover { made_to_miss }
 import ../../share/outlook { Outlook }
 import ../../share/tracing { left_short, made_ready, Schedule }
+import ../../share/trip { Trip }
 import ./trouble { Lines, RideLines }
 import ./words
 
@@ -16,23 +17,34 @@ pub view Effects(outlook: Outlook, changed: Schedule) {
   live mended = made_ready(@before, @after)
 
   <div class="stack effects" role="status">
-    if not @harmed.is_empty() {
-      <div class="notice short">
-        <strong>"This would leave {@harmed.size.with_noun("ride", "rides")} short"</strong>
-        <RideLines outlook={outlook} rides={@harmed.map(trip => trip.ride)}/>
-      </div>
-    }
-    if not @mended.is_empty() {
-      <div class="notice ready">
-        <strong>"This would make {@mended.size.with_noun("ride", "rides")} ready"</strong>
-        <RideLines outlook={outlook} rides={@mended.map(trip => trip.ride)}/>
-      </div>
-    }
+    <LeftShort outlook={outlook} trips={@harmed}/>
+    <MadeReady outlook={outlook} trips={@mended}/>
     if @harmed.is_empty() and @mended.is_empty() {
       <p class="muted">"No ride would become ready or short."</p>
     }
     <Misses outlook={outlook} changed={changed}/>
   </div>
+}
+
+// ## The notices
+// Each draws nothing if it has nothing to list. `noun` is what to call a ride.
+
+pub view LeftShort(outlook: Outlook, trips: List<Trip>, noun: Str = "ride", ...div) {
+  if not trips.is_empty() {
+    <div class="notice short harmed" ...>
+      <strong>"This would leave {trips.size.with_noun(noun, "{noun}s")} short"</strong>
+      <RideLines outlook={outlook} rides={trips.map(trip => trip.ride)}/>
+    </div>
+  }
+}
+
+pub view MadeReady(outlook: Outlook, trips: List<Trip>, noun: Str = "ride", ...div) {
+  if not trips.is_empty() {
+    <div class="notice ready mended" ...>
+      <strong>"This would make {trips.size.with_noun(noun, "{noun}s")} ready"</strong>
+      <RideLines outlook={outlook} rides={trips.map(trip => trip.ride)}/>
+    </div>
+  }
 }
 
 pub view Misses(outlook: Outlook, changed: Schedule) {

@@ -3,9 +3,9 @@ import ../../share/outlook { Outlook }
 import ../../share/tracing { left_short, made_ready }
 import ../../share/trip { Trip }
 import ./driver_list { DriverList }
-import ./effects { Misses }
+import ./effects { LeftShort, MadeReady, Misses }
 import ./parts { Readiness }
-import ./trouble { RideLines, Warnings }
+import ./trouble { Warnings }
 import ./words
 
 // `trips` is the whole schedule as it would be, and `trip` is this ride's.
@@ -29,19 +29,7 @@ pub view Preview(outlook: Outlook, trip: Trip, trips: List<Trip>) {
   }
   <Warnings outlook={outlook} ride={trip.ride}/>
   <DriverList lists={outlook.lists} trip={trip}/>
-  if not @harmed.is_empty() {
-    <div class="notice short harmed" role="status">
-      <strong>
-        "This would leave {@harmed.size.with_noun("other ride", "other rides")} short"
-      </strong>
-      <RideLines outlook={outlook} rides={@harmed.map(other => other.ride)}/>
-    </div>
-  }
+  <LeftShort outlook={outlook} trips={@harmed} noun="other ride" role="status"/>
   <Misses outlook={outlook} changed={outlook.schedule.including(trip.ride)}/>
-  if not @mended.is_empty() {
-    <div class="notice ready mended" role="status">
-      <strong>"This would make {@mended.size.with_noun("other ride", "other rides")} ready"</strong>
-      <RideLines outlook={outlook} rides={@mended.map(other => other.ride)}/>
-    </div>
-  }
+  <MadeReady outlook={outlook} trips={@mended} noun="other ride" role="status"/>
 }

@@ -8,9 +8,9 @@ import ../../share/tracing { left_short }
 import ../../share/trip { Spot }
 import ../../src/seats
 import ./choices { key_of, spot_with_key, SpotOptions }
+import ./effects { LeftShort }
 import ./layout { Field }
 import ./parts { RemoveButton, SaveOrCancel, SeatIcon }
-import ./trouble { RideLines }
 import ./words
 
 pub view AddSeatDialog(outlook: Outlook, on.close) {
@@ -124,12 +124,7 @@ pub view StartDialog(outlook: Outlook, seat: Entry<Seat>, on.close) {
         </select>
       </label>
       <StillMissing outlook={outlook} seat={seat}/>
-      if not @harmed.is_empty() {
-        <div class="notice short" role="status">
-          <strong>"This would leave {@harmed.size.with_noun("ride", "rides")} short"</strong>
-          <RideLines outlook={outlook} rides={@harmed.map(trip => trip.ride)}/>
-        </div>
-      }
+      <LeftShort outlook={outlook} trips={@harmed} role="status"/>
       <SaveOrCancel on.cancel={on.close()}/>
     </form>
   </Dialog>
