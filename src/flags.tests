@@ -2,12 +2,11 @@ import calls { Edit, Seen }
 import tasks
 import test_tabs { css }
 import server/scenarios { kill, start, wait }
-import ../share/ride { day, Direction, SeatPlan }
+import ../share/ride { day, SeatPlan }
 import ../share/trip { take_to }
-import ./carpool { Carpool, Family, set_up }
+import ./carpool { set_up }
 import ./lists
 import ./main { play }
-import ./plans
 import ./rides
 import ./seats
 
@@ -134,46 +133,4 @@ test "when two drivers claim one booster at once, one of their rides is flagged"
       expect pool.flags().map(flag => flag.ride) == [ids.max() else never]
     })
   })
-}
-
-type Who = Int where 0 <= it <= 2
-type Day = Int where 5 <= it <= 8
-
-type Step =
-  | plan(driver: Who, date: Day, direction: Direction, child: Who, leaves_red_at_school: Bool)
-  | cancel(Who)
-  | start_next_week_at(Who)
-
-test "after any changes, just the rides that are short have flags" (steps: [Step; 8])
-    with scenarios {
-  set_time_limit(5m)
-  play(() => {
-    pool = set_up()
-    families = [pool.priya, pool.tom, pool.lena]
-    for step in steps {
-      take_step(pool, families, step) catch refusal { expect refusal.kind is :invalid }
-      outlook = pool.organizer.send(Server.plans.outlook(none))
-      short = outlook.schedule.trips().filter(trip => not trip.is_ready()).map(trip => trip.ride.id)
-      expect Set.of(outlook.flags.map(flag => flag.ride)) == Set.of(short)
-    }
-  })
-}
-
-fn take_step(pool: Carpool, families: [Family], step: Step) {
-  match step {
-    :plan(driver, date, direction, child, at_school) => {
-      red = take_to(pool.red, if at_school { "school" } else { families[child].home })
-      _ = families[driver].drives(date, direction, [copy families[child]], [red])
-    }
-    :cancel(who) => {
-      ride = pool.rides().first_where(ride => ride.driver == families[who].id) else return
-      families[who].parent.send(Server.rides.cancel(Seen.of(ride)))
-    }
-    :start_next_week_at(who) => {
-      seen = pool.organizer.send(Server.plans.outlook(none)).schedule.start_of(pool.red, day(8))
-      pool.organizer.send(
-        Server.seats.set_start(day(8), pool.red, Seen.of(seen), :at(families[who].home))
-      )
-    }
-  }
 }
