@@ -2,8 +2,7 @@ import calls { Seen }
 import server/scenarios { checkpoint, kill, last_as_reply, set_peer, start, wait }
 import ../share/ride { SeatPlan }
 import ../share/trip { take_to }
-import ./carpool { set_up }
-import ./mail_wording { cause_all_four_emails, expect_all_four_emails }
+import ./carpool { expect_all_four_emails, set_up }
 import ./main { play }
 import ./rides
 
@@ -91,7 +90,7 @@ test "an email of each kind waits for the relay across a restart, and is sent on
   play(() => {
     (pool, since) = (set_up(), checkpoint())
     set_peer("smtp", :down)
-    cause_all_four_emails(pool)
+    pool.cause_all_four_emails()
     flags = pool.flags()
     kill()
     set_peer("smtp", :ok)

@@ -1,11 +1,13 @@
-// The carpool that most scenes start from. A scene begins on Monday, March 1, at 9:00.
+// The carpool that most scenes start from, and the helpers that they share. A scene begins on
+// Monday, March 1, at 9:00.
 import calls { Edit, Seen }
+import time { Date }
 import server/scenarios { Checkpoint, last_as_reply, TestClient, wait }
 import ../share/handover { Errand }
 import ../share/outlook { Flag }
 import ../share/trip { Spot, take_to }
 import ../share/ride { clock, day, Direction, Plan, Ride, Rider, SeatPlan }
-import ../share/roster { Car, Child, find, Home, Roster, School, Seat }
+import ../share/roster { Car, Child, find, Home, Name, Roster, School, Seat }
 import ./account { signed_in }
 import ./handovers
 import ./lists
@@ -56,6 +58,11 @@ fn add_family(
   Family { parent, id, car, home, child }
 }
 
+// That's by UTC, on a day in March.
+pub fn wait_until(date: Int, at: Str) { wait(day(date).at(clock(at)) - Clock.now()) }
+
+// ## What parents do
+
 // A ride in this family's car, from 8:00 to 8:30 or from 15:00 to 15:30, on a day in March.
 pub fn Family.plan(
   self,
@@ -88,6 +95,71 @@ pub fn Family.drives(
   Ride { id: @parent.send(Server.rides.add(plan)), driver: @id, plan }
 }
 
+// Priya takes Ada to school on that day, choosing Red Graco and leaving it there.
+pub fn Carpool.take_ada_to_school(self, date: Int) -> Ride {
+  @priya.drives(date, :to_school, [@priya], [take_to(@red, "school")])
+}
+
+pub fn Family.changes(self, ride: Ride, seats: [SeatPlan]) -> Ride {
+  plan = @parent.send(Server.rides.update(ride.id, Edit.of(ride.plan, Plan { ..ride.plan, seats })))
+  Ride { ..ride, plan }
+}
+
+// Anyone else is taken off its drivers.
+pub fn Family.shares_car_with(self, others: [Family]) {
+  car = find(@parent.send(Server.lists.all()).cars, @car) else never
+  drivers = [copy @id] + others.map(other => other.id)
+  _ = @parent.send(Server.lists.update_car(@car, Edit.of(car, Car { ..car, drivers })))
+}
+
+// It takes Red Graco from White van to Shah home.
+pub fn Carpool.toms_errand(self, date: Int = 3, at: Str = "19:00") -> Errand {
+  Errand {
+    seat: @red,
+    date: day(date),
+    time: clock(at),
+    from: :in_car(@tom.car),
+    to: :at(@priya.home),
+  }
+}
+
+// Returns the handover's id.
+pub fn Family.hands_over(self, errand: Errand) -> Text {
+  @parent.send(Server.handovers.add(errand))
+}
+
+pub fn Family.sees(self, seat: Str, spot: Spot) { @parent.send(Server.sightings.add(seat, spot)) }
+
+// ## What the organizer does
+
+pub fn Carpool.move_school_to(self, time_zone: Str) {
+  school = @lists().school
+  _ = @organizer.send(Server.lists.update_school(Edit.of(school, School { ..school, time_zone })))
+}
+
+// `by` is another organizer.
+pub fn Carpool.change_child(self, family: Family, change: fn(edit Child), by: TestClient? = none) {
+  child = find(@lists().children, family.child) else never
+  var changed = copy child
+  change(edit changed)
+  _ = (by else @organizer).send(Server.lists.update_child(family.child, Edit.of(child, changed)))
+}
+
+// Gives the booster a start for the week of that Monday.
+pub fn Carpool.set_start(self, seat: Str, monday: Date, spot: Spot?) {
+  was = @organizer.send(Server.plans.outlook(monday)).schedule.start_of(seat, monday)
+  @organizer.send(Server.seats.set_start(monday, seat, Seen.of(was), spot))
+}
+
+pub fn Carpool.start_red(self, monday: Int, spot: Spot?) { @set_start(@red, day(monday), spot) }
+
+pub fn Carpool.remove_booster(self, id: Str) {
+  entry = @lists().seats.first_where(seat => seat.id == id) else never
+  @organizer.send(Server.seats.remove(Seen.of(entry)))
+}
+
+// ## Reading back
+
 pub fn Carpool.rides(self) -> List<Ride> {
   @organizer.send(Server.plans.outlook(none)).schedule.rides
 }
@@ -99,41 +171,11 @@ pub fn Carpool.readiness(self) -> List<Bool> {
 
 pub fn Carpool.lists(self) -> Roster { @organizer.send(Server.lists.all()) }
 
-pub fn Carpool.move_school_to(self, time_zone: Str) {
-  school = @lists().school
-  _ = @organizer.send(Server.lists.update_school(Edit.of(school, School { ..school, time_zone })))
-}
+pub fn Carpool.flags(self) -> List<Flag> { @organizer.send(Server.plans.outlook(none)).flags }
 
-pub fn Carpool.move_child(self, family: Family, home: Str) {
-  child = find(@lists().children, family.child) else never
-  _ = @organizer.send(Server.lists.update_child(family.child, Edit.of(child, Child {
-    ..child,
-    home,
-  })))
-}
-
-pub fn Carpool.set_need(self, family: Family, needs_booster: Bool) {
-  child = find(@lists().children, family.child) else never
-  change = Edit.of(child, Child { ..child, needs_booster })
-  _ = @organizer.send(Server.lists.update_child(family.child, change))
-}
-
-// Gives Red Graco a start for the week of that Monday in March.
-pub fn Carpool.start_red(self, monday: Int, spot: Spot?) {
-  was = @organizer.send(Server.plans.outlook(day(monday))).schedule.start_of(@red, day(monday))
-  @organizer.send(Server.seats.set_start(day(monday), @red, Seen.of(was), spot))
-}
-
-// Priya takes Ada to school on that day, choosing Red Graco and leaving it there.
-pub fn Carpool.take_ada_to_school(self, date: Int) -> Ride {
-  @priya.drives(date, :to_school, [@priya], [take_to(@red, "school")])
-}
-
-// Anyone else is taken off its drivers.
-pub fn Family.shares_car_with(self, others: [Family]) {
-  car = find(@parent.send(Server.lists.all()).cars, @car) else never
-  drivers = [copy @id] + others.map(other => other.id)
-  _ = @parent.send(Server.lists.update_car(@car, Edit.of(car, Car { ..car, drivers })))
+// Whether each handover misses, in order of time.
+pub fn Carpool.misses(self) -> List<Bool> {
+  @organizer.send(Server.plans.outlook(none)).schedule.attempts().map(attempt => attempt.misses())
 }
 
 // The lines of each email that they've been sent.
@@ -143,12 +185,14 @@ pub fn mail_to(name: Str, since: Checkpoint) -> List<List<Text>> {
   })
 }
 
-pub fn Family.changes(self, ride: Ride, seats: [SeatPlan]) -> Ride {
-  plan = @parent.send(Server.rides.update(ride.id, Edit.of(ride.plan, Plan { ..ride.plan, seats })))
-  Ride { ..ride, plan }
+// Turns a drawn number into one of the rides, with its driver's family.
+pub fn pick_ride(families: [Family], rides: [Ride], which: Size) -> (Family, Ride)? {
+  if rides.is_empty() { return none }
+  ride = rides[which % rides.size]
+  (try families.first_where(family => family.id == ride.driver), ride)
 }
 
-pub fn Carpool.flags(self) -> List<Flag> { @organizer.send(Server.plans.outlook(none)).flags }
+// ## Weeks that several features are tested on
 
 // Ada rides with the red booster, which Priya takes to school on Tuesday morning, Lena brings home
 // that afternoon, and Priya takes again on Wednesday. Returns those three rides.
@@ -184,15 +228,13 @@ pub fn busy_week() -> Carpool {
   pool
 }
 
-// ## Handovers and sightings
-
 // Red Graco is the only booster in use. On Wednesday, Priya takes Ada to school and leaves it
 // there, and Tom takes her home and keeps it in his van. So Lena's ride on Thursday is short.
 pub data Week { pool: Carpool, priyas: Ride, toms: Ride, lenas: Ride }
 
 pub fn kept_in_the_van() -> Week {
   pool = set_up()
-  pool.organizer.send(Server.seats.remove(Seen.of(pool.lists().seats[1])))
+  pool.remove_booster(pool.blue)
   (ada, to_school) = ([copy pool.priya], [take_to(pool.red, "school")])
   priyas = pool.priya.drives(3, :to_school, ada, to_school)
   toms = pool.tom.drives(3, :from_school, ada, [SeatPlan { seat: pool.red }])
@@ -200,28 +242,60 @@ pub fn kept_in_the_van() -> Week {
   Week { pool, priyas, toms, lenas }
 }
 
-// It takes Red Graco from White van to Shah home.
-pub fn Carpool.toms_errand(self, date: Int = 3, at: Str = "19:00") -> Errand {
-  Errand {
-    seat: @red,
-    date: day(date),
-    time: clock(at),
-    from: :in_car(@tom.car),
-    to: :at(@priya.home),
-  }
+// Red Graco is to start next week at Shah home, for Priya's ride that Monday. On Friday, Tom says
+// that it's missing. Returns her ride's id.
+pub fn Carpool.lose_on_friday(self) -> Text {
+  @start_red(8, :at(@priya.home))
+  ride = @take_ada_to_school(8)
+  wait_until(5, "09:00")
+  @tom.sees(@red, :missing)
+  ride.id
 }
 
-// Returns the handover's id.
-pub fn Family.hands_over(self, errand: Errand) -> Text {
-  @parent.send(Server.handovers.add(errand))
+// ## An email of each kind
+
+pub fn Carpool.rename_tom_and_red(self, tom: Name, red: Name) {
+  _ = @tom.parent.send(Server.account.rename(Edit.of("Tom", tom)))
+  seat = @lists().seats[0].details
+  _ = @organizer.send(Server.seats.update(@red, Edit.of(seat, Seat { ..seat, name: red })))
 }
 
-pub fn Family.sees(self, seat: Str, spot: Spot) { @parent.send(Server.sightings.add(seat, spot)) }
+// Tom cancels a ride, takes Lena off his van's drivers, and says that Red Graco is missing. She was
+// to hand that over, and then to take Ada in it.
+pub fn Carpool.cause_all_four_emails(self) {
+  (tom, lena) = (@tom, @lena)
+  tom.shares_car_with([lena])
+  _ = lena.parent.send(Server.rides.add(Plan { ..lena.plan(5, :to_school, [lena]), car: tom.car }))
+  _ = lena.hands_over(Errand { ..@toms_errand(), from: :at(@priya.home), to: :in_car(lena.car) })
 
-// Whether each handover misses, in order of time.
-pub fn Carpool.misses(self) -> List<Bool> {
-  @organizer.send(Server.plans.outlook(none)).schedule.attempts().map(attempt => attempt.misses())
+  _ = lena.drives(4, :to_school, [@priya], [take_to(@red, "school")])
+  tom.parent.send(Server.rides.cancel(Seen.of(tom.drives(2, :to_school, [tom]))))
+  tom.shares_car_with([])
+  tom.sees(@red, :missing)
 }
 
-// That's by UTC, on a day in March.
-pub fn wait_until(date: Int, at: Str) { wait(day(date).at(clock(at)) - Clock.now()) }
+// `tom` and `red` are what they have to call those two.
+pub fn expect_all_four_emails(since: Checkpoint, tom: Str, red: Str) {
+  wait(1m)
+  sent = mail_to("admin", since) + mail_to("lena", since)
+  said = sent.map(lines => lines.filter(line => line != "" and not line.starts_with("https:")))
+  expect said.sorted() == [
+    [
+      "After a change by {tom}, a child would be without a booster when you drive on:",
+      "Thursday, March 4 at 8:00 AM",
+      "{red} won't be on the route. It's missing, as {tom} said on Monday, Mar 1 at 9:00 AM.",
+    ],
+    [
+      "After a change by {tom}, a child's stop or the car may be wrong when you drive on:",
+      "Friday, March 5 at 8:00 AM",
+    ],
+    [
+      "After a change by {tom}, children may have no ride. Canceled:",
+      "{tom}'s ride to school on Tuesday, March 2 at 8:00 AM",
+    ],
+    [
+      "After a change by {tom}, you won't find the booster to hand over on:",
+      "Wednesday, March 3 at 7:00 PM",
+    ],
+  ]
+}

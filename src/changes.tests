@@ -6,9 +6,9 @@ import time { Date }
 import server/scenarios { checkpoint, Checkpoint, wait }
 import ../share/outlook { Outlook }
 import ../share/ride { day, Direction, Plan, Ride }
-import ../share/roster { Car, Child, find, Roster }
+import ../share/roster { Car, find, Roster }
 import ./account { signed_in }
-import ./carpool { Carpool, Family, mail_to, set_up }
+import ./carpool { Carpool, Family, mail_to, pick_ride, set_up }
 import ./lists
 import ./main { play }
 import ./plans
@@ -53,7 +53,10 @@ test "after any change, the week and the email say what has gone wrong" (
 fn Scene.new(take pool: Carpool) -> Scene {
   pool.organizer.send(Server.people.set_role(pool.tom.id, :organizer))
   pool.tom.shares_car_with([pool.priya, pool.lena])
-  for family in [pool.priya, pool.tom] { pool.set_need(family, false) }
+  for family in [pool.priya, pool.tom] {
+    pool.change_child(family, child => child.needs_booster = false)
+  }
+
   for (client, name) in [
     (pool.priya.parent, "Ada's mom"),
     (pool.tom.parent, "Tom for Ben"),
@@ -107,14 +110,14 @@ fn Scene.take_step(edit self, outlook: Outlook, step: Step) -> Text {
       family.id
     }
     :change_stop(which, home) => {
-      (family, ride) = @pick(rides, which) else return outlook.me
+      (family, ride) = pick_ride(@families, rides, which) else return outlook.me
       var plan = copy ride.plan
       plan.riders[0].home = @families[home].home
       _ = family.parent.send(Server.rides.update(ride.id, Edit.of(ride.plan, plan)))
       family.id
     }
     :cancel(which) => {
-      (family, ride) = @pick(rides, which) else return outlook.me
+      (family, ride) = pick_ride(@families, rides, which) else return outlook.me
       family.parent.send(Server.rides.cancel(Seen.of(ride)))
       family.id
     }
@@ -130,11 +133,8 @@ fn Scene.take_step(edit self, outlook: Outlook, step: Step) -> Text {
       @families[who].id
     }
     :move(who, home, by_tom) => {
-      id = @families[who].child
-      child = find(lists.children, id) else never
-      moving = Edit.of(child, Child { ..child, home: @families[home].home })
       client = if by_tom { @pool.tom.parent } else { @pool.organizer }
-      _ = client.send(Server.lists.update_child(id, moving))
+      @pool.change_child(@families[who], child => child.home = @families[home].home, by: client)
       if by_tom { @pool.tom.id } else { outlook.me }
     }
     :toggle_van_driver(who, by_tom) => {
@@ -151,12 +151,6 @@ fn Scene.take_step(edit self, outlook: Outlook, step: Step) -> Text {
       outlook.me
     }
   }
-}
-
-fn Scene.pick(self, rides: [Ride], which: Which) -> (Family, Ride)? {
-  if rides.is_empty() { return none }
-  ride = rides[which % rides.size]
-  (try @families.first_where(family => family.id == ride.driver), ride)
 }
 
 // ## What's right

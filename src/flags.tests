@@ -1,14 +1,12 @@
-import calls { Edit, Seen }
+import calls { Seen }
 import tasks
 import test_tabs { css }
 import server/scenarios { kill, start, wait }
 import ../share/ride { day, SeatPlan }
 import ../share/trip { take_to }
 import ./carpool { set_up }
-import ./lists
 import ./main { play }
 import ./rides
-import ./seats
 
 test "a change flags every later ride that it leaves short, until it's undone" with scenarios {
   play(() => {
@@ -81,13 +79,11 @@ test "the organizer's changes flag rides too" with scenarios {
   play(() => {
     pool = set_up()
     _ = pool.pass_red_along()
-    cleo = Child { name: "Cleo", home: pool.lena.home, needs_booster: false }
-    change = Edit.of(cleo, Child { ..cleo, needs_booster: true })
-    _ = pool.organizer.send(Server.lists.update_child(pool.lena.child, change))
+    pool.change_child(pool.lena, child => child.needs_booster = true)
     expect pool.flags().map(flag => flag.cause) == [:children]
 
     // Lena's ride was short by one, and is now short by two, so it's flagged afresh.
-    pool.organizer.send(Server.seats.remove(Seen.of(pool.lists().seats[0])))
+    pool.remove_booster(pool.red)
     expect pool.flags().map(flag => flag.cause)
       == [:booster_removed, :booster_removed, :booster_removed]
   })
@@ -110,9 +106,7 @@ test "a change of time zone that brings Sunday back brings its flags up to date"
     pool = set_up()
     sunday = pool.lena.drives(7, :from_school, [pool.lena])
     wait(24h * 6 + 15h)
-    cleo = Child { name: "Cleo", home: pool.lena.home, needs_booster: false }
-    change = Edit.of(cleo, Child { ..cleo, needs_booster: true })
-    _ = pool.organizer.send(Server.lists.update_child(pool.lena.child, change))
+    pool.change_child(pool.lena, child => child.needs_booster = true)
 
     // It was Monday, and is now an hour before Lena's ride.
     pool.move_school_to("Pacific/Honolulu")

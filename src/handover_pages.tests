@@ -1,5 +1,4 @@
 // What the screens say about handovers and sightings.
-import calls { Seen }
 import test_tabs { css }
 import server/scenarios
 import ../share/handover { Errand }
@@ -199,7 +198,7 @@ test "a booster is drawn from a sighting before its first week, even once it has
     wait_until(9, "09:00")
     pool.tom.sees(id, :at("school"))
     wait_until(16, "09:00")
-    pool.organizer.send(Server.seats.remove(Seen.of(pool.lists().seats[2])))
+    pool.remove_booster(id)
     tab = pool.lena.parent.open_tab("/boosters?week=2027-03-08")
     expect tab.attribute(css("path.seat-pink"), "d") == "M50 159 H100"
     expect tab.texts(css(".journey:last-child li"))[1]

@@ -13,7 +13,6 @@ import ./plans
 import ./removals
 import ./rides
 import ./sightings
-import ./seats
 
 with scenarios
 
@@ -78,7 +77,7 @@ test "a handover carries on into the next week, unless the organizer gives that 
     _ = pool.tom.hands_over(pool.toms_errand(7, "18:00"))
     wait(each(0h, 24h * 7))
     expect pool.readiness().last() == true
-    pool.organizer.send(Server.seats.set_start(day(8), pool.red, Seen.of(none), :at("school")))
+    pool.start_red(8, :at("school"))
     expect pool.readiness().last() == false
   })
 }
@@ -203,7 +202,7 @@ test "removing a booster makes its later handovers miss, and their parents are t
     _ = pool.priya.hands_over(Errand { ..pool.toms_errand(5), from: :at("school") })
     wait_until(4, "12:00")
     since = checkpoint()
-    pool.organizer.send(Server.seats.remove(Seen.of(pool.lists().seats[0])))
+    pool.remove_booster(pool.red)
     wait(1m)
     expect pool.misses() == [false, true] and pool.readiness() == [true, true, true]
     expect mail_to("priya", since).size == 1 and mail_to("tom", since).is_empty()

@@ -1,5 +1,5 @@
 // A booster that a driver chose, but that their list never picks up, stays where it's waiting.
-import calls { Edit, Seen }
+import calls { Edit }
 import test_tabs { css }
 import server/scenarios { checkpoint, wait }
 import ../share/handover { Errand }
@@ -9,7 +9,6 @@ import ./carpool { Carpool, mail_to, set_up, wait_until }
 import ./main { play }
 import ./plans
 import ./rides
-import ./seats
 
 with scenarios, test_tabs
 
@@ -100,7 +99,7 @@ test "it goes on the road once the booster that the child would have had is remo
     _ = pool.take_ada_to_school(2)
     has_begun = each(false, true)
     if has_begun { wait_until(2, "08:10") }
-    pool.organizer.send(Server.seats.remove(Seen.of(pool.lists().seats[1])))
+    pool.remove_booster(pool.blue)
     expect pool.readiness() == [true, has_begun]
   })
 }
@@ -112,7 +111,7 @@ test "a child who comes to need a booster doesn't change where an earlier week l
     _ = pool.lena.drives(9, :from_school, [pool.priya], [take_to(pool.red, pool.priya.home)])
     is_over = each(false, true)
     wait_until(if is_over { 8 } else { 5 }, "09:00")
-    pool.set_need(pool.lena, true)
+    pool.change_child(pool.lena, child => child.needs_booster = true)
     next_week = pool.lena.parent.send(Server.plans.outlook(day(8)))
     expect next_week.opening()[pool.red].spot
       == Spot.at(if is_over { "school" } else { pool.priya.home })

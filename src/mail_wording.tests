@@ -7,7 +7,7 @@ import ../share/ride { clock, Plan, SeatPlan }
 import ../share/roster { Car, Child, Home, Name, Parent, School, Seat }
 import ../share/trip { take_to }
 import ./account
-import ./carpool { Carpool, kept_in_the_van, mail_to, set_up, wait_until, Week }
+import ./carpool { expect_all_four_emails, kept_in_the_van, mail_to, set_up, wait_until, Week }
 import ./lists
 import ./main { play }
 import ./rides
@@ -93,7 +93,7 @@ test "the reason says who said that a booster is missing" {
 test "each driver is told that a removed booster is out of use" {
   play(() => {
     (pool, since) = (ready_week().pool, checkpoint())
-    pool.organizer.send(Server.seats.remove(Seen.of(pool.lists().seats[0])))
+    pool.remove_booster(pool.red)
     for name in ["priya", "tom", "lena"] {
       expect reasons_sent_to(name, since) == [["Red Graco won't be on the route. It's out of use."]]
     }
@@ -231,61 +231,6 @@ test "whatever is named after a child or an address is described instead" {
   })
 }
 
-pub fn rename_child(pool: Carpool, id: Str, name: Name) {
-  child = roster.find(pool.lists().children, id) else never
-  _ = pool.organizer.send(Server.lists.update_child(id, Edit.of(child, Child { ..child, name })))
-}
-
-pub fn rename_tom_and_red(pool: Carpool, tom: Name, red: Name) {
-  _ = pool.tom.parent.send(Server.account.rename(Edit.of("Tom", tom)))
-  seat = pool.lists().seats[0].details
-  _ = pool.organizer.send(Server.seats.update(pool.red, Edit.of(seat, Seat { ..seat, name: red })))
-}
-
-// Tom cancels a ride, takes Lena off his van's drivers, and says that Red Graco is missing. She was
-// to hand that over, and then to take Ada in it.
-pub fn cause_all_four_emails(pool: Carpool) {
-  (tom, lena) = (pool.tom, pool.lena)
-  tom.shares_car_with([lena])
-  _ = lena.parent.send(Server.rides.add(Plan { ..lena.plan(5, :to_school, [lena]), car: tom.car }))
-  _ = lena.hands_over(Errand {
-    ..pool.toms_errand(),
-    from: :at(pool.priya.home),
-    to: :in_car(lena.car),
-  })
-
-  _ = lena.drives(4, :to_school, [pool.priya], [take_to(pool.red, "school")])
-  tom.parent.send(Server.rides.cancel(Seen.of(tom.drives(2, :to_school, [tom]))))
-  tom.shares_car_with([])
-  tom.sees(pool.red, :missing)
-}
-
-// `tom` and `red` are what they have to call those two.
-pub fn expect_all_four_emails(since: Checkpoint, tom: Str, red: Str) {
-  wait(1m)
-  sent = mail_to("admin", since) + mail_to("lena", since)
-  said = sent.map(lines => lines.filter(line => line != "" and not line.starts_with("https:")))
-  expect said.sorted() == [
-    [
-      "After a change by {tom}, a child would be without a booster when you drive on:",
-      "Thursday, March 4 at 8:00 AM",
-      "{red} won't be on the route. It's missing, as {tom} said on Monday, Mar 1 at 9:00 AM.",
-    ],
-    [
-      "After a change by {tom}, a child's stop or the car may be wrong when you drive on:",
-      "Friday, March 5 at 8:00 AM",
-    ],
-    [
-      "After a change by {tom}, children may have no ride. Canceled:",
-      "{tom}'s ride to school on Tuesday, March 2 at 8:00 AM",
-    ],
-    [
-      "After a change by {tom}, you won't find the booster to hand over on:",
-      "Wednesday, March 3 at 7:00 PM",
-    ],
-  ]
-}
-
 test "all four emails withhold any word of a child's name, and keep a parent's first if they can" {
   play(() => {
     (child, tom, red, tom_in_mail, red_in_mail) = each(
@@ -297,9 +242,9 @@ test "all four emails withhold any word of a child's name, and keep a parent's f
       ("Ada", "Tom Okafor", "Red Graco", "Tom Okafor", "Red Graco"),
     )
     (pool, since) = (set_up(), checkpoint())
-    rename_child(pool, pool.priya.child, child)
-    rename_tom_and_red(pool, tom, red)
-    cause_all_four_emails(pool)
+    pool.change_child(pool.priya, ada => ada.name = child)
+    pool.rename_tom_and_red(tom, red)
+    pool.cause_all_four_emails()
     expect_all_four_emails(since, tom_in_mail, red_in_mail)
   })
 }

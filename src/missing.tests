@@ -1,25 +1,15 @@
 // A booster that's missing as a week begins stays missing, wherever it was to start.
 import test_tabs { css }
 import server/scenarios { checkpoint, wait }
-import ./carpool { Carpool, mail_to, set_up, wait_until }
+import ./carpool { mail_to, set_up, wait_until }
 import ./main { play }
 
 with scenarios, test_tabs
 
-// Red Graco is to start next week at Shah home, for Priya's ride that Monday. On Friday, Tom says
-// that it's missing. Returns her ride's id.
-pub fn lose_on_friday(pool: Carpool) -> Text {
-  pool.start_red(8, :at(pool.priya.home))
-  ride = pool.take_ada_to_school(8)
-  wait_until(5, "09:00")
-  pool.tom.sees(pool.red, :missing)
-  ride.id
-}
-
 test "no start makes a missing booster count, unless it's found before that Monday" {
   play(() => {
     (pool, since) = (set_up(), checkpoint())
-    id = lose_on_friday(pool)
+    id = pool.lose_on_friday()
     wait(1m)
     expect pool.flags().map(flag => (flag.ride, flag.by)) == [(id, pool.tom.id)]
     expect mail_to("priya", since).map(lines => lines[3])
@@ -38,7 +28,7 @@ test "no start makes a missing booster count, unless it's found before that Mond
 test "one that's found after Monday has begun is where it was found, and not at its start" {
   play(() => {
     pool = set_up()
-    _ = lose_on_friday(pool)
+    _ = pool.lose_on_friday()
     wait_until(8, "07:00")
     pool.lena.sees(pool.red, :at(pool.lena.home))
     expect pool.readiness() == [false]
@@ -54,7 +44,7 @@ test "one that's found after Monday has begun is where it was found, and not at 
 test "a start of Out of use replaces missing, so a later start brings the booster back" {
   play(() => {
     pool = set_up()
-    _ = lose_on_friday(pool)
+    _ = pool.lose_on_friday()
     pool.start_red(15, :at(pool.priya.home))
     _ = pool.take_ada_to_school(15)
     expect pool.readiness() == [false, false]
@@ -84,7 +74,7 @@ test "changing a week's start to Out of use and back doesn't find a missing boos
 test "the form for a start says what becomes of it, for as long as the booster is missing" {
   play(() => {
     pool = set_up()
-    _ = lose_on_friday(pool)
+    _ = pool.lose_on_friday()
     (week, kept) = each(
       ("2027-03-01", ""),
       ("2027-03-08", "This start is kept, and counts if it's found before Monday, Mar 8. "),

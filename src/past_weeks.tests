@@ -20,7 +20,7 @@ test "a child who now needs a booster leaves this week's rides short, and not la
     _ = pool.lena.drives(4, :to_school, [pool.lena])
     tuesday = pool.lena.drives(9, :to_school, [pool.lena])
     wait(24h * 7)
-    pool.set_need(pool.lena, true)
+    pool.change_child(pool.lena, child => child.needs_booster = true)
     expect badges(pool, 1) == ["Done"]
     kill()
     start([])
@@ -34,7 +34,7 @@ test "a ride that was short stays so, with its list, once the child needs no boo
     pool = set_up()
     ride = pool.lena.drives(4, :to_school, [pool.priya])
     wait(24h * 7)
-    pool.set_need(pool.priya, false)
+    pool.change_child(pool.priya, child => child.needs_booster = false)
     expect badges(pool, 1) == ["Was short"]
     tab = pool.lena.parent.open_tab(each("/rides/{ride.id}", "/driving?week=2027-03-01"))
     expect tab.texts(css(".stops > li")) == ["Shah home Ada has no booster", "School Ada gets out"]
@@ -48,9 +48,12 @@ test "each week keeps the need that it ended with, which counts from its Monday"
 
     // Nothing changes in the first and third weeks. It's Wednesday in the others.
     wait(24h * 9)
-    for needs_booster in [true, false, true] { pool.set_need(pool.lena, needs_booster) }
+    for needs_booster in [true, false, true] {
+      pool.change_child(pool.lena, child => child.needs_booster = needs_booster)
+    }
+
     wait(24h * 14)
-    pool.set_need(pool.lena, false)
+    pool.change_child(pool.lena, child => child.needs_booster = false)
     expect [1, 8, 15, 22].flat_map(monday => badges(pool, monday))
       == ["Done", "Was short", "Was short", "Done"]
   })
@@ -63,12 +66,12 @@ test "a week that a time zone reopens goes by who needs a booster as it ends aga
 
     // That's 1:00 on Monday the 15th, and Sunday afternoon in Honolulu.
     wait(24h * 13 + 16h)
-    pool.set_need(pool.lena, true)
+    pool.change_child(pool.lena, child => child.needs_booster = true)
     expect badges(pool, 8) == ["Done"]
     pool.move_school_to("Pacific/Honolulu")
     expect badges(pool, 1) == ["Done"] and badges(pool, 8) == ["Was short"]
     wait(24h)
-    pool.set_need(pool.lena, false)
+    pool.change_child(pool.lena, child => child.needs_booster = false)
     expect badges(pool, 1) == ["Done"] and badges(pool, 8) == ["Was short"]
   })
 }

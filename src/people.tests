@@ -1,4 +1,3 @@
-import calls { Seen }
 import test_tabs { css, open_tab }
 import server/scenarios { TestClient, anonymous, becomes_true, checkpoint, wait }
 import ../share/ride { day }
@@ -9,7 +8,6 @@ import ./lists
 import ./main { play }
 import ./people
 import ./reset
-import ./seats
 
 // Returns someone whom the first organizer has invited, and their account's id.
 pub fn invited(name: Str, role: Role = :parent) -> (TestClient, Text) {
@@ -127,8 +125,7 @@ test "removing a parent keeps the ride that they're on, and flags those that rel
 
     // Tom's last ride is left short too, but he's sent no more email.
     since = checkpoint()
-    in_van = Seen.of(some(Spot.in_car(tom.car)))
-    pool.organizer.send(Server.seats.set_start(day(1), pool.blue, in_van, :out_of_use))
+    pool.set_start(pool.blue, day(1), :out_of_use)
     wait(1m)
     expect pool.flags().size == 2 and since.outgoing_calls("MAIL tom@example.com").is_empty()
   })

@@ -6,7 +6,6 @@ import ../share/trip { take_to }
 import ./carpool { set_up }
 import ./main { play }
 import ./rides
-import ./seats
 
 with scenarios
 
@@ -91,7 +90,7 @@ test "a ride can't take what has been removed to another day" {
         office.send(Server.removals.child(Seen.of(lists.children[1])))
         office.send(Server.removals.home(Seen.of(lists.homes[1])))
       }
-      else => office.send(Server.seats.remove(Seen.of(lists.seats[0])))
+      else => pool.remove_booster(pool.red)
     }
 
     moving = Edit.of(plan, Plan { ..plan, date: day(3) })
@@ -110,7 +109,7 @@ test "a home can't be removed while it has a child or a booster" {
     expect office.send(removing) fails e and e.message == "Ada still lives at Shah home."
     office.send(Server.removals.child(Seen.of(lists.children[0])))
     expect office.send(removing) fails e and e.message == "Red Graco is still there."
-    office.send(Server.seats.remove(Seen.of(lists.seats[0])))
+    pool.remove_booster(pool.red)
     office.send(removing)
     expect listed(pool.lists().homes).size == 2
   })
@@ -123,9 +122,7 @@ test "a driver can remove their own car, unless a booster is or will be in it" {
     expect pool.tom.parent.send(cars[2]) fails e and e.kind is :forbidden
     expect pool.tom.parent.send(cars[1]) fails e and e.message == "Blue Britax is still there."
 
-    pool.organizer.send(
-      Server.seats.set_start(day(8), pool.red, Seen.of(none), :in_car(pool.priya.car))
-    )
+    pool.start_red(8, :in_car(pool.priya.car))
     expect pool.priya.parent.send(cars[0]) fails e
       and e.message == "Red Graco starts a later week there."
 

@@ -6,7 +6,6 @@ import ../share/ride { day, Ride }
 import ../share/trip { take_to }
 import ./carpool { Carpool, mail_to, set_up }
 import ./main { play }
-import ./seats
 import ./plans
 import ./rides
 import ./removals
@@ -25,10 +24,6 @@ fn plan_five_rides(pool: Carpool) -> Ride {
   priya.drives(4, :to_school, [priya], [take_to(pool.red, "school")])
 }
 
-fn remove_red(pool: Carpool) {
-  pool.organizer.send(Server.seats.remove(Seen.of(pool.lists().seats[0])))
-}
-
 test "the rides that have begun keep a booster that's removed, and no later one finds it" {
   play(() => {
     pool = set_up()
@@ -38,7 +33,7 @@ test "the rides that have begun keep a booster that's removed, and no later one 
     (later, fourth) = each((57h, "Done"), (54h + 10m, "Ready"))
     wait(later)
     since = checkpoint()
-    remove_red(pool)
+    pool.remove_booster(pool.red)
     wait(1m)
     kill()
     start([])
@@ -65,7 +60,7 @@ test "the boosters' screen shows a removed booster's week up to that moment" {
     pool = set_up()
     _ = plan_five_rides(pool)
     wait(54h + 10m)
-    remove_red(pool)
+    pool.remove_booster(pool.red)
     tab = pool.tom.parent.open_tab("/boosters")
     week: List<Text> = [
       "Starts the week at Shah home Set by the organizer",
@@ -98,7 +93,7 @@ test "a new time zone neither brings a removed booster back nor takes it from la
     pool = set_up()
     _ = plan_five_rides(pool)
     wait(57h)
-    remove_red(pool)
+    pool.remove_booster(pool.red)
 
     // At once, Honolulu's clock goes back to 8:00 on Wednesday, so the ride home is still to come.
     (later, time_zone, fourth) = each(
@@ -122,7 +117,7 @@ test "a booster that's kept in the car is gone from it too, and doesn't stop the
     tom = pool.tom
     _ = tom.drives(1, :to_school, [tom])
     afternoon = tom.drives(1, :from_school, [tom])
-    pool.organizer.send(Server.seats.remove(Seen.of(pool.lists().seats[1])))
+    pool.remove_booster(pool.blue)
     expect pool.readiness() == [true, false]
     tom.parent.send(Server.rides.cancel(Seen.of(afternoon)))
     tom.parent.send(Server.removals.car(Seen.of(pool.lists().cars[1])))

@@ -25,7 +25,7 @@ test "a week starts where the last one ended, until the organizer says otherwise
     expect pool.readiness() == [true, true]
     expect pool.organizer.send(sending_home) fails e and e.code == "changed_elsewhere"
 
-    pool.organizer.send(Server.seats.set_start(day(8), pool.red, Seen.of(at_home), none))
+    pool.start_red(8, none)
     expect pool.readiness() == [true, false]
   })
 }
@@ -71,11 +71,9 @@ test "a booster that's removed is gone for good, even from a later week's start"
   play(() => {
     pool = set_up()
     for date in [2, 9] { _ = pool.tom.drives(date, :to_school, [pool.tom]) }
-    pool.organizer.send(
-      Server.seats.set_start(day(8), pool.blue, Seen.of(none), :in_car(pool.tom.car))
-    )
+    pool.set_start(pool.blue, day(8), :in_car(pool.tom.car))
     expect pool.readiness() == [true, true]
-    pool.organizer.send(Server.seats.remove(Seen.of(pool.lists().seats[1])))
+    pool.remove_booster(pool.blue)
     expect pool.readiness() == [false, false]
   })
 }
@@ -84,8 +82,8 @@ test "removing a booster leaves the others' starts alone, and it can't be given 
   play(() => {
     pool = set_up()
     (office, at_school) = (pool.organizer, some(Spot.at("school")))
-    office.send(Server.seats.set_start(day(8), pool.red, Seen.of(none), at_school))
-    office.send(Server.seats.remove(Seen.of(pool.lists().seats[1])))
+    pool.start_red(8, at_school)
+    pool.remove_booster(pool.blue)
     expect office.send(Server.plans.outlook(none)).schedule.start_of(pool.red, day(8)) == at_school
     expect office.send(Server.seats.set_start(day(8), pool.blue, Seen.of(none), at_school)) fails e
       and e.message == "That's no longer on the list."
@@ -97,7 +95,7 @@ test "a booster's name is its own, until it's removed" {
     pool = set_up()
     adding = Server.seats.add(day(1), :at("school"), Seat { name: "red graco", color: :pink })
     expect pool.organizer.send(adding) fails e and e.field == "name"
-    pool.organizer.send(Server.seats.remove(Seen.of(pool.lists().seats[0])))
+    pool.remove_booster(pool.red)
     _ = pool.organizer.send(adding)
   })
 }
@@ -185,7 +183,7 @@ test "a start in a car that has since been removed is shown, and isn't lost by S
   play(() => {
     pool = set_up()
     (office, in_golf) = (pool.organizer, some(Spot.in_car(pool.lena.car)))
-    office.send(Server.seats.set_start(day(8), pool.red, Seen.of(none), in_golf))
+    pool.start_red(8, in_golf)
     _ = pool.lena.drives(8, :to_school, [pool.priya], [take_to(pool.red, "school")])
     wait(24h * 7)
     office.send(Server.removals.car(Seen.of(pool.lists().cars[2])))
@@ -206,7 +204,7 @@ test "a form saves the start that was chosen or says why not, whatever is remove
     pool = set_up()
     (office, lists) = (pool.organizer, pool.lists())
     office.send(Server.removals.child(Seen.of(lists.children[2])))
-    office.send(Server.seats.set_start(day(8), pool.red, Seen.of(none), :at("school")))
+    pool.start_red(8, :at("school"))
     starts = office.send(Server.plans.outlook(day(8))).schedule.starts
 
     tab = office.open_tab("/boosters?week=2027-03-08")

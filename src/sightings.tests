@@ -36,8 +36,7 @@ test "a sighting overrules a forgotten handover, and holds when the past is corr
     start([])
     expect pool.readiness() == [true, true, true]
 
-    seen = Seen.of(some(Spot.at(pool.priya.home)))
-    pool.organizer.send(Server.seats.set_start(day(1), pool.red, seen, :at("school")))
+    pool.start_red(1, :at("school"))
     expect pool.readiness() == [false, true, true]
     pool.start_red(1, :out_of_use)
     expect pool.readiness() == [false, false, false]
@@ -82,9 +81,7 @@ test "a booster stays missing in later weeks, and after its parent has left, unt
     pool.organizer.send(Server.people.remove(pool.tom.id))
     wait_until(9, "09:00")
     expect pool.readiness() == [false]
-    pool.organizer.send(
-      Server.seats.set_start(day(15), pool.red, Seen.of(none), :at(pool.priya.home))
-    )
+    pool.start_red(15, :at(pool.priya.home))
     expect pool.readiness() == [false]
     pool.lena.sees(pool.red, :at("school"))
     expect pool.readiness() == [true]

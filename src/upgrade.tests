@@ -1,6 +1,5 @@
 // Until it's upgraded, a store is traced just as an earlier release's was. So these scenes begin on
 // a server that leaves that out.
-import calls { Seen }
 import test_tabs { css }
 import server/backend
 import server/http
@@ -11,12 +10,9 @@ import ../share/ride { day, week_before }
 import ../share/trip { Spot }
 import ./carpool { mail_to, set_up, wait_until }
 import ./main { run_main, server_settings }
-import ./mail_wording { cause_all_four_emails, rename_child, rename_tom_and_red }
-import ./missing { lose_on_friday }
 import ./people
 import ./plans
 import ./routes
-import ./seats
 
 with scenarios, test_tabs
 
@@ -54,7 +50,7 @@ fn restart_upgraded() {
 test "a week before the upgrade keeps the start that brought back a missing booster" {
   play_from_earlier_release(() => {
     pool = set_up()
-    _ = lose_on_friday(pool)
+    _ = pool.lose_on_friday()
     wait_until(15, "09:00")
     restart_upgraded()
     if each(false, true) {
@@ -72,7 +68,7 @@ test "a week before the upgrade keeps the start that brought back a missing boos
 test "the week of the upgrade goes by the new rules, and its drivers are told" {
   play_from_earlier_release(() => {
     pool = set_up()
-    id = lose_on_friday(pool)
+    id = pool.lose_on_friday()
     _ = pool.lena.hands_over(Errand { ..pool.toms_errand(8), from: :at("school") })
     wait_until(8, "07:00")
     expect pool.flags().is_empty()
@@ -119,9 +115,7 @@ test "a new carpool has the rules even in the week before its first start" {
     // That's 23:00 on Sunday, February 28.
     pool.move_school_to("Pacific/Honolulu")
     pool.lena.sees(pool.red, :at("school"))
-    pool.organizer.send(
-      Server.seats.set_start(week_before(day(1)), pool.red, Seen.of(none), :out_of_use)
-    )
+    pool.set_start(pool.red, week_before(day(1)), :out_of_use)
     expect pool.lena.parent.open_tab("/boosters").texts(css(".journey header small"))[0]
       == "Now out of use"
   })
@@ -131,12 +125,12 @@ test "an email that was left waiting doesn't name a child either" {
   play_from_earlier_release(() => {
     pool = set_up()
     set_peer("smtp", :down)
-    rename_tom_and_red(pool, "Dad of Jane", "Jane's seat")
-    cause_all_four_emails(pool)
+    pool.rename_tom_and_red("Dad of Jane", "Jane's seat")
+    pool.cause_all_four_emails()
 
     // The names were saved in full, as an earlier release would have saved them for Mary Jane.
     is_a_childs = each(true, false)
-    if is_a_childs { rename_child(pool, pool.priya.child, "Mary Jane") }
+    if is_a_childs { pool.change_child(pool.priya, ada => ada.name = "Mary Jane") }
     kill()
     set_peer("smtp", :ok)
     since = checkpoint()

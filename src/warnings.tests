@@ -23,7 +23,7 @@ test "a ride to a child's old home stays as it is and warns, and so does its cop
     pool = set_up()
     ride = pool.lena.drives(2, :to_school, [pool.priya], [take_to(pool.red, "school")])
     since = checkpoint()
-    pool.move_child(pool.priya, add_home(pool, "Elm Street"))
+    pool.change_child(pool.priya, child => child.home = add_home(pool, "Elm Street"))
     expect pool.rides() == [ride] and pool.flags().is_empty()
 
     for address in ["/", "/driving", "/rides/{ride.id}", "/rides/{ride.id}/edit"] {
@@ -47,7 +47,7 @@ test "changing the stop clears that ride's warning, and not its copy's" {
   play(() => {
     pool = set_up()
     ride = pool.lena.drives(2, :to_school, [pool.priya], [take_to(pool.red, "school")])
-    pool.move_child(pool.priya, add_home(pool, "Elm Street"))
+    pool.change_child(pool.priya, child => child.home = add_home(pool, "Elm Street"))
     _ = pool.lena.parent.send(Server.rides.copy_last_week(day(8)))
 
     tab = pool.lena.parent.open_tab("/rides/{ride.id}/edit")
@@ -99,14 +99,14 @@ test "a child who moves again brings no second email, but another child on the r
   play(() => {
     pool = set_up()
     ride = pool.lena.drives(2, :from_school, [pool.priya, pool.lena])
-    pool.move_child(pool.priya, add_home(pool, "Elm Street"))
+    pool.change_child(pool.priya, child => child.home = add_home(pool, "Elm Street"))
     wait(1m)
     since = checkpoint()
-    pool.move_child(pool.priya, pool.tom.home)
+    pool.change_child(pool.priya, child => child.home = pool.tom.home)
     wait(1m)
     expect mail_to("lena", since).is_empty()
 
-    pool.move_child(pool.lena, pool.priya.home)
+    pool.change_child(pool.lena, child => child.home = pool.priya.home)
     wait(1m)
     expect mail_to("lena", since).size == 1
     expect pool.tom.parent.open_tab("/rides/{ride.id}").texts(css(".warnings li"))

@@ -10,13 +10,12 @@ import server/scenarios { checkpoint, Checkpoint, wait }
 import ../share/handover { Errand, Handover }
 import ../share/needs { Needs, NeedsBefore }
 import ../share/ride { clock, day, Direction, Plan, Ride, SeatPlan }
-import ../share/roster { Child, find, Seat }
+import ../share/roster { find, Seat }
 import ../share/sighting { Sighting }
 import ../share/tracing { drive_by_the_clock, Schedule, shortfalls_of, Start }
 import ../share/trip { Spot, Trip }
-import ./carpool { Carpool, Family, mail_to, set_up }
+import ./carpool { Carpool, Family, mail_to, pick_ride, set_up }
 import ./handovers
-import ./lists
 import ./main { play }
 import ./plans
 import ./rides
@@ -138,17 +137,18 @@ fn Model.open_rides(self) -> List<Ride> {
 // ## Taking a step on both
 
 fn Model.take_step(edit self, step: Step) {
-  before = @pool.organizer.send(Server.plans.outlook(none))
+  (before, open) = (@pool.organizer.send(Server.plans.outlook(none)), @open_rides())
   var since = checkpoint(), by = copy before.me
   match step {
     :plan(driver, offer) => by = @plan(@families()[driver], offer)
-    :replan(which, offer) => if @pick(which) is some((family, ride)) {
+    :replan(which, offer) => if pick_ride(@families(), open, which) is some((family, ride)) {
       by = @replan(family, ride, @plan_for(family, offer))
     }
-    :change_fates(which, red, blue) => if @pick(which) is some((family, ride)) {
+    :change_fates(which, red, blue) => if pick_ride(@families(), open, which)
+        is some((family, ride)) {
       by = @replan(family, ride, Plan { ..ride.plan, seats: @seats_for(ride.plan, red, blue) })
     }
-    :cancel(which) => if @pick(which) is some((family, ride)) {
+    :cancel(which) => if pick_ride(@families(), open, which) is some((family, ride)) {
       family.parent.send(Server.rides.cancel(Seen.of(ride)))
       @whole.rides.retain(other => other.id != ride.id)
       by = family.id
@@ -166,7 +166,7 @@ fn Model.take_step(edit self, step: Step) {
       since = checkpoint()
       @add(booster, details)
     }
-    :toggle_need(who) => @toggle_need(@families()[who].child)
+    :toggle_need(who) => @toggle_need(@families()[who])
     :move_school(zone) => @move_school(zone)
     :pause(pause) => if @today() < day(20) { wait(pause.length) }
     :wait_for_a_ride => if @today() < day(20) {
@@ -201,13 +201,6 @@ fn Model.compare(edit self, since: Checkpoint, by: Str) {
 
 fn begun(schedule: Schedule, now: Moment) -> List<Trip> {
   schedule.trips().filter(trip => trip.ride.plan.start() <= now)
-}
-
-fn Model.pick(self, which: Which) -> (Family, Ride)? {
-  open = @open_rides()
-  if open.is_empty() { return none }
-  ride = open[which % open.size]
-  (try @families().first_where(family => family.id == ride.driver), ride)
 }
 
 fn Model.plan_for(self, family: Family, offer: Offer) -> Plan {
@@ -340,10 +333,9 @@ fn Model.set_start(edit self, booster: Booster, is_next_week: Bool, chosen: Spot
 
 fn Model.remove(edit self, booster: Booster) -> Seat {
   id = @id_of(booster)
-  entry = @pool.lists().seats.first_where(it => it.id == id) else never
-  @pool.organizer.send(Server.seats.remove(Seen.of(entry)))
+  @pool.remove_booster(id)
   @whole.removals[id] = @now()
-  entry.details
+  find(@pool.lists().seats, id) else never
 }
 
 // The new booster waits at school, and no ride has chosen it yet.
@@ -354,12 +346,14 @@ fn Model.add(edit self, booster: Booster, details: Seat) {
   if booster is :red { @pool.red = id } else { @pool.blue = id }
 }
 
-fn Model.toggle_need(edit self, id: Text) {
-  child = find(@pool.lists().children, id) else never
-  toggling = Edit.of(child, Child { ..child, needs_booster: not child.needs_booster })
-  _ = @pool.organizer.send(Server.lists.update_child(id, toggling))
-  @whole.needs.value.current.retain(other => other != id)
-  if not child.needs_booster { @whole.needs.value.current.push(id) }
+fn Model.toggle_need(edit self, family: Family) {
+  @pool.change_child(family, child => child.needs_booster = not child.needs_booster)
+  edit in_need = @whole.needs.value.current
+  if in_need.find(family.child) is some(at) {
+    _ = in_need.remove(at)
+  } else {
+    in_need.push(family.child)
+  }
 }
 
 // That may reopen the week that has just ended.
