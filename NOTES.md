@@ -67,7 +67,7 @@
 ### Flags and warnings
 - A flag says whose change left the ride short, and what kind of change that was. It names the ride that they changed, unless another ride or a handover changed with it, as in copying a week or removing a parent.
 - A flag keeps those words until the ride is ready or gets shorter, even if its booster is removed meanwhile. The ride's reason then says that the booster is out of use.
-- Only a ride that hasn't ended has warnings, and it has one for a child's stop even if that was chosen on purpose. They show in the week, on the ride, on the driver's list and in the editor.
+- Only a ride that hasn't ended has warnings, and a stop that isn't a child's home gets one even if it was chosen on purpose. They show in the week, on the ride, on the driver's list and in the editor.
 
 ### The screens
 - From today on, each day of the week names the listed children who have no ride to school, and those who have no ride home. Where nobody has a ride that way, it says so without the names, except on a Saturday or Sunday that has no ride at all.
